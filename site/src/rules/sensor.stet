@@ -1,0 +1,61 @@
+// What kind of sensor a curve belongs to, and so which motion it describes, whatever its label
+// says.
+import ./transfer { Motion, Transfer }
+
+// `motion` is the one for which such a sensor's passband is flat.
+pub table Kind  | motion: Motion | phrase: Str {
+  seismometer   | :velocity      | "a seismometer"
+  accelerometer | :acceleration  | "an accelerometer"
+}
+
+// `frequency` is in the passband, where the amplitude goes as frequency to the power of `slope`.
+pub data Sensor { kind: Kind, frequency: F64, slope: Int }
+
+const trial_frequencies = [1.0, 2.0, 5.0, 10.0, 20.0, 30.0]
+const slope_tolerance = 0.2
+
+// Above its natural frequency, a seismometer's curve has bent down by two steps, or three if it has
+// a high-pass filter. An accelerometer's doesn't bend until its passband ends. Only the bends are
+// looked at, since zeros at the origin are what may be wrong.
+pub fn identify(transfer: Transfer) -> Sensor? {
+  for frequency in trial_frequencies {
+    if steady_turn(transfer, frequency) is some(turn) and turn is -2 | -3 {
+      return Sensor { kind: :seismometer, frequency, slope: origin_order(transfer) + turn }
+    }
+  }
+
+  if steady_turn(transfer, 1.0) == 0 and steady_turn(transfer, 5.0) == 0 {
+    return Sensor { kind: :accelerometer, frequency: 1.0, slope: origin_order(transfer) }
+  }
+
+  none
+}
+
+// How many more zeros the curve needs at the origin, if it's to describe this motion.
+pub fn Sensor.zeros_lacking(self, motion: Motion) -> Int {
+  @kind.motion.order - motion.order - @slope
+}
+
+pub fn Sensor.described_motion(self) -> Motion? {
+  Motion.all.first_where(motion => @zeros_lacking(motion) == 0)
+}
+
+// The slope of the curve below its first bend.
+pub fn origin_order(transfer: Transfer) -> Int {
+  transfer.zeros.count(zero => zero.is_origin()) - transfer.poles.count(pole => pole.is_origin())
+}
+
+// The slope on logarithmic axes, in decades of amplitude for each decade of frequency.
+pub fn slope_at(transfer: Transfer, hertz: F64) -> F64 {
+  step = 1.01
+  (transfer.level(hertz * step) - transfer.level(hertz / step)) / (2.0 * step.log10())
+}
+
+// How far the curve has turned by this frequency, or none if it's still in a bend there.
+fn steady_turn(transfer: Transfer, hertz: F64) -> Int? {
+  slope = slope_at(transfer, hertz).round()
+  is_straight =
+    [hertz, hertz * 1.4].all(at => slope_at(transfer, at).is_near(slope, slope_tolerance))
+  if not is_straight { return none }
+  (try slope.to_int()) - origin_order(transfer)
+}
