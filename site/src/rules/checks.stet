@@ -1,0 +1,95 @@
+// Compares the numbers that a file states with those that can be worked out from the rest of it.
+import math
+import ./description { Description }
+import ./sensor
+
+// The numbers that follow from others. Each may depend on those before it.
+pub table Total | phrase: Str {
+  factor        | "A0"
+  sensitivity   | "the sensitivity"
+  constant      | "CONSTANT"
+}
+
+pub type Subject = total(Total) | motion | amplitude
+
+pub data Check { subject: Subject, stated: F64, expected: F64 }
+
+// The station's real output for each m/s at one frequency, as its recordings show it.
+pub data Measurement { frequency: F64, amplitude: F64 }
+
+// Two sensors never record quite the same, so a comparison of their amplitudes gets more room.
+pub const amplitude_tolerance = 1.2
+
+// Recordings are divided by the file's response. So if they come out `ratio` times too large, the
+// real response is that many times the file's.
+pub fn measure(file: Description, ratio: F64, frequency: F64) -> Measurement {
+  Measurement { frequency, amplitude: ratio * velocity_amplitude(file, frequency) }
+}
+
+fn velocity_amplitude(file: Description, frequency: F64) -> F64 {
+  file.transfer().converted(:velocity).amplitude(frequency)
+}
+
+// Returns each check that there's enough information for.
+pub fn run_checks(file: Description, measurement: Measurement?) -> List<Check> {
+  var checks = Total.all.filter_map(total => check_total(file, total))
+  if sensor.identify(file.shape()) is some(found) {
+    // A wrong motion tilts the whole curve. Its size is taken at 1 Hz, where a zero is worth 2π.
+    expected = math.tau.powi(found.zeros_lacking(file.gain_motion))
+    checks.push(Check { subject: :motion, stated: 1.0, expected })
+  }
+
+  if measurement is some(seen) {
+    stated = velocity_amplitude(file, seen.frequency)
+    checks.push(Check { subject: :amplitude, stated, expected: seen.amplitude })
+  }
+
+  checks
+}
+
+pub fn check_total(file: Description, total: Total) -> Check? {
+  stated = try stated_total(file, total)
+  expected = match total {
+    :factor => file.expected_factor()
+    :sensitivity => try file.expected_sensitivity()
+    :constant => try file.expected_constant()
+  }
+
+  Check { subject: :total(total), stated, expected }
+}
+
+pub fn stated_total(file: Description, total: Total) -> F64? {
+  match total {
+    :factor => file.factor
+    :sensitivity => file.sensitivity
+    :constant => file.constant
+  }
+}
+
+// How many times larger one number is than the other, so 1 is a perfect match. Numbers that can't
+// be compared, such as two zeros, are infinitely far apart.
+pub fn Check.mismatch(self) -> F64 {
+  claim result >= 1.0
+
+  ratio = max(@stated.abs(), @expected.abs()) / min(@stated.abs(), @expected.abs())
+  if ratio >= 1.0 { ratio } else { F64.infinity() }
+}
+
+pub fn Check.agrees(self) -> Bool {
+  @mismatch() <= if @subject == :amplitude { amplitude_tolerance } else { description.tolerance }
+}
+
+// A wrong sign turns recordings upside down, and leaves their amplitudes alone.
+pub fn Check.has_wrong_sign(self) -> Bool { @stated * @expected < 0.0 }
+
+pub fn worst_mismatch(checks: [Check]) -> F64 {
+  claim every check in checks { check.mismatch() <= result }
+  claim result == 1.0 or any check in checks { check.mismatch() == result }
+
+  var worst = 1.0
+  for check in checks {
+    if check.mismatch() > worst { worst = check.mismatch() }
+  }
+
+  worst
+}

@@ -1,0 +1,111 @@
+// What a file says about one channel, right or wrong, and what follows from that.
+import math
+import ./complex { Complex }
+import ./sensor
+import ./transfer { Motion, Transfer }
+
+// `radians` is how many radians per second one of these is.
+pub table RootUnit   | radians: F64 | symbol: Str {
+  radians_per_second | 1.0          | "rad/s"
+  hertz              | math.tau     | "Hz"
+}
+
+// A pole or a zero, and the line of the file that gives it, if any does.
+pub data Root { at: Complex, line: Int? = none }
+
+pub data Gain { label: Text, value: F64 }
+
+pub data Description {
+  name: Text = "",
+  zeros: List<Root> = [],
+  poles: List<Root> = [],
+  unit: RootUnit = :radians_per_second,
+  // A SAC file's poles and zeros are for displacement, though its A0 and sensitivity aren't.
+  motion: Motion = :velocity,
+  gain_motion: Motion = :velocity,
+  output: Text = "counts",
+  // The normalization factor, A0, and the frequency at which it brings the curve to 1.
+  factor: F64? = none,
+  frequency: F64? = none,
+  // The gain of each stage, and the frequency at which the sensor's was measured.
+  gains: List<Gain> = [],
+  gain_frequency: F64? = none,
+  sensitivity: F64? = none,
+  sensitivity_frequency: F64? = none,
+  constant: F64? = none,
+}
+
+// The curve of the poles and zeros alone, for the motion that A0 and the gains are quoted for.
+pub fn Description.shape(self) -> Transfer { @curve(1.0).converted(@gain_motion) }
+
+// The response that a program would get by believing the file.
+pub fn Description.transfer(self) -> Transfer {
+  @curve(@constant else @expected_constant() else @factor_in_use())
+}
+
+fn Description.curve(self, constant: F64) -> Transfer {
+  Transfer {
+    zeros: @zeros.map(zero => zero.at.scaled(@unit.radians)),
+    poles: @poles.map(pole => pole.at.scaled(@unit.radians)),
+    scale: constant * @unit.radians.powi(@excess_poles()),
+    motion: @motion,
+  }
+}
+
+// Changing the unit of the poles and zeros changes A0 by this many factors of 2π.
+pub fn Description.excess_poles(self) -> Int { @poles.size - @zeros.size }
+
+// Whether the file gives the height of its curve, and not just the shape.
+pub fn Description.is_scaled(self) -> Bool { @constant is not none or @total_gain() is not none }
+
+pub fn Description.expected_factor(self) -> F64 { 1.0 / @shape().amplitude(@reference_frequency()) }
+
+pub fn Description.expected_sensitivity(self) -> F64? {
+  if @gains.is_empty() { return none }
+  var product = 1.0
+  for gain in @gains { product *= gain.value }
+  product * @rise(@gain_frequency, @sensitivity_frequency)
+}
+
+pub fn Description.expected_constant(self) -> F64? {
+  (try @total_gain()) * @factor_in_use() * @rise(@sensitivity_frequency, none)
+}
+
+pub fn Description.total_gain(self) -> F64? {
+  if @sensitivity is none { @expected_sensitivity() } else { @sensitivity }
+}
+
+pub fn Description.factor_in_use(self) -> F64 { @factor else @expected_factor() }
+
+// How much higher the curve is at one frequency than another. None is the reference frequency.
+fn Description.rise(self, from: F64?, to: F64?) -> F64 {
+  if from == to { return 1.0 }
+  (shape, reference) = (@shape(), @reference_frequency())
+  10.0.pow(shape.level(to else reference) - shape.level(from else reference))
+}
+
+const usual_frequencies = [1.0, 0.02, 0.05, 0.1, 0.2, 0.4, 0.5, 5.0, 10.0, 2.0, 15.0, 20.0, 30.0]
+
+// How many times too large or small a number may be, and still be put down to rounding.
+pub const tolerance = 1.02
+
+// A SAC file doesn't say where it was normalized. So as not to blame it for a wrong guess, this
+// takes a usual frequency in the passband at which its A0 is right, if there is one.
+pub fn Description.reference_frequency(self) -> F64 {
+  if @frequency is some(stated) { return stated }
+  shape = @shape()
+  found = sensor.identify(shape) else return 1.0
+  factor = @implied_factor() else return found.frequency
+  for hertz in usual_frequencies {
+    is_plausible = hertz == 1.0 or sensor.slope_at(shape, hertz).is_near(F64(found.slope), 0.2)
+    height = factor.abs() * shape.amplitude(hertz)
+    if is_plausible and 1.0 / tolerance <= height <= tolerance { return hertz }
+  }
+
+  found.frequency
+}
+
+fn Description.implied_factor(self) -> F64? {
+  if @factor is not none { return @factor }
+  (try @constant) / (try @sensitivity)
+}
