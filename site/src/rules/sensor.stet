@@ -1,5 +1,6 @@
 // What kind of sensor a curve belongs to, and so which motion it describes, whatever its label
 // says.
+import math
 import ./transfer { Motion, Transfer }
 
 // `motion` is the one for which such a sensor's passband is flat.
@@ -38,6 +39,24 @@ pub fn Sensor.zeros_lacking(self, motion: Motion) -> Int {
 
 pub fn Sensor.described_motion(self) -> Motion? {
   Motion.all.first_where(motion => @zeros_lacking(motion) == 0)
+}
+
+// A seismometer's natural period in seconds, which its lowest pair of poles sets.
+pub fn natural_period(transfer: Transfer) -> F64? {
+  found = try identify(transfer)
+  lowest = try transfer.poles.filter(pole => pole.im != 0.0).map(pole => pole.length()).min()
+  if found.kind != :seismometer or lowest > math.tau * found.frequency { return none }
+  math.tau / lowest
+}
+
+const usual_periods = [
+  360.0, 240.0, 120.0, 100.0, 60.0, 40.0, 30.0, 20.0, 10.0, 5.0, 2.0, 1.0, 0.5, 0.222, 0.1,
+]
+
+// Whether seismometers are commonly built with about this curve's natural period.
+pub fn has_usual_period(transfer: Transfer) -> Bool {
+  period = natural_period(transfer) else return false
+  usual_periods.any(usual => period.is_near(usual, usual * 0.1))
 }
 
 // The slope of the curve below its first bend.

@@ -1,0 +1,169 @@
+// The slips that people make in writing a response down, and how to undo each one.
+import math
+import ./checks { Total }
+import ./complex { origin }
+import ./description { Description, Gain, Root, RootUnit }
+import ./transfer { Motion }
+
+pub type Cause =
+  // The poles, the zeros and A0 are all in this unit, and only the label is wrong.
+  | unit_mislabeled(RootUnit)
+  // The poles and zeros are 2π times too small or too large for their label.
+  | roots_too_small
+  | roots_too_large
+  // A0 has had the conversion to this unit once more than the poles and zeros have.
+  | factor_converted_to(RootUnit)
+  // A0 was worked out with the frequency taken for radians per second.
+  | frequency_in_radians
+  | missing_zero
+  | extra_zero
+  | motion_mislabeled(Motion)
+  | gain_twice(Total, Gain)
+  | gain_left_out(Total, Gain)
+  | stage_repeated(Gain)
+
+// Every slip that this file could have in it. Of two that look alike, the commoner comes first.
+pub fn possible_causes(file: Description) -> List<Cause> {
+  unit_causes(file) + zero_causes(file) + gain_causes(file)
+}
+
+fn unit_causes(file: Description) -> List<Cause> {
+  var causes = List<Cause>()
+  has_factor = file.factor is not none or file.constant is not none
+
+  // With as many zeros as poles, A0 is the same in either unit.
+  if has_factor and file.excess_poles() != 0 {
+    for unit in RootUnit.all {
+      causes.push(:factor_converted_to(unit))
+      if unit != file.unit { causes.push(:unit_mislabeled(unit)) }
+    }
+  }
+
+  causes.extend([:roots_too_small, :roots_too_large])
+  if has_factor { causes.push(:frequency_in_radians) }
+  causes
+}
+
+fn zero_causes(file: Description) -> List<Cause> {
+  var causes: List<Cause> = [:missing_zero]
+  if file.zeros.any(zero => zero.at.is_origin()) { causes.push(:extra_zero) }
+  for motion in Motion.all {
+    if motion != file.gain_motion { causes.push(:motion_mislabeled(motion)) }
+  }
+
+  causes
+}
+
+fn gain_causes(file: Description) -> List<Cause> {
+  var causes = List<Cause>()
+  for total in Total.all {
+    if checks.stated_total(file, total) is none { continue }
+    for gain in suspect_gains(file, total) {
+      causes.push(:gain_twice(total, gain))
+      if total != :factor { causes.push(:gain_left_out(total, gain)) }
+    }
+  }
+
+  for i, gain in file.gains {
+    is_second = file.gains[..i].count(earlier => earlier.value == gain.value) == 1
+    if is_second and not is_unity(gain) { causes.push(:stage_repeated(gain)) }
+  }
+
+  causes
+}
+
+// The gains that might have gone into a total the wrong number of times, with no value repeated.
+fn suspect_gains(file: Description, total: Total) -> List<Gain> {
+  var gains = copy file.gains
+  if total != :sensitivity and file.total_gain() is some(value) {
+    gains.push(Gain { label: "sensitivity", value })
+  }
+
+  if total != :factor and file.factor is some(value) {
+    gains.push(Gain { label: "normalization factor", value })
+  }
+
+  var distinct = List<Gain>()
+  for gain in gains {
+    if not is_unity(gain) and distinct.all(other => other.value != gain.value) {
+      distinct.push(gain)
+    }
+  }
+
+  distinct
+}
+
+fn is_unity(gain: Gain) -> Bool { gain.value.abs().is_near(1.0, description.tolerance - 1.0) }
+
+// Returns the file as it would be without these slips.
+pub fn correct(file: Description, causes: [Cause]) -> Description {
+  var corrected = file
+  for cause in causes { corrected = carry_forward(corrected, undo(corrected, cause)) }
+  corrected
+}
+
+fn undo(take file: Description, cause: Cause) -> Description {
+  // A file with no A0 of its own has it inside CONSTANT.
+  factor_holder: Total = if file.factor is none { :constant } else { :factor }
+  match cause {
+    :unit_mislabeled(unit) => file.unit = unit
+    :roots_too_small => scale_roots(edit file, math.tau)
+    :roots_too_large => scale_roots(edit file, 1.0 / math.tau)
+    :factor_converted_to(unit) => {
+      power = if unit == :hertz { file.excess_poles() } else { -file.excess_poles() }
+      scale_total(edit file, factor_holder, math.tau.powi(power))
+    }
+    :frequency_in_radians => {
+      (shape, hertz) = (file.shape(), file.reference_frequency())
+      scale_total(
+        edit file,
+        factor_holder,
+        shape.amplitude(hertz / math.tau) / shape.amplitude(hertz),
+      )
+    }
+    :missing_zero => file.zeros.push(Root { at: origin })
+    :extra_zero => {
+      if file.zeros.find_last_where(zero => zero.at.is_origin()) is some(i) {
+        _ = file.zeros.remove(i)
+      }
+    }
+    :motion_mislabeled(motion) => {
+      if file.motion == file.gain_motion { file.motion = motion }
+      file.gain_motion = motion
+    }
+    :gain_twice(total, gain) => scale_total(edit file, total, 1.0 / gain.value)
+    :gain_left_out(total, gain) => scale_total(edit file, total, gain.value)
+    :stage_repeated(gain) => {
+      if file.gains.find(gain) is some(i) { _ = file.gains.remove(i) }
+    }
+  }
+
+  file
+}
+
+// A total that agreed with its parts was worked out from them, slip and all, so it follows them.
+fn carry_forward(before: Description, take after: Description) -> Description {
+  for total in Total.all {
+    was = checks.check_total(before, total) else continue
+    now = checks.check_total(after, total) else continue
+    if was.agrees() and now.stated == was.stated and not now.agrees() {
+      scale_total(edit after, total, now.expected / was.expected)
+    }
+  }
+
+  after
+}
+
+fn scale_roots(edit file: Description, by: F64) {
+  for edit zero in file.zeros { zero.at = zero.at.scaled(by) }
+  for edit pole in file.poles { pole.at = pole.at.scaled(by) }
+}
+
+fn scale_total(edit file: Description, total: Total, by: F64) {
+  scaled = checks.stated_total(file, total).map(value => value * by)
+  match total {
+    :factor => file.factor = scaled
+    :sensitivity => file.sensitivity = scaled
+    :constant => file.constant = scaled
+  }
+}

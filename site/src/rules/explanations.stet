@@ -1,0 +1,104 @@
+// Tries each possible slip on a file, and keeps those that would bring its numbers closer together.
+import ./causes { Cause }
+import ./checks { Check, Measurement, run_checks, worst_mismatch }
+import ./description { Description }
+import ./sensor
+
+// Only this file can make one, so no explanation comes without the mismatch that it would leave.
+pub type Explanation {
+  pub readonly causes: List<Cause>,
+  pub readonly corrected: Description,
+  pub readonly checks: List<Check>,
+  pub readonly leftover: F64,
+}
+  // The leftover hides no check, even one that the correction itself has broken.
+  claim every check in @checks { check.mismatch() <= @leftover }
+  claim @leftover == 1.0 or any check in @checks { check.mismatch() == @leftover }
+
+fn try_out(file: Description, measurement: Measurement?, slips: List<Cause>) -> Explanation {
+  claim is_honest(result, file, measurement)
+
+  corrected = causes.correct(file, slips)
+  results = run_checks(corrected, measurement)
+  leftover = worst_mismatch(results)
+  Explanation { causes: slips, corrected, checks: results, leftover }
+}
+
+// Its checks are those of the very file that its causes would give.
+spec fn is_honest(explanation: Explanation, file: Description, measurement: Measurement?) -> Bool {
+  identical(explanation.corrected, causes.correct(file, explanation.causes))
+    and identical(explanation.checks, run_checks(explanation.corrected, measurement))
+}
+
+pub fn Explanation.fits(self) -> Bool { @checks.all(check => check.agrees()) }
+
+// `rejected` has each single slip that was tried and isn't suggested. Both have the best first.
+pub data Diagnosis { suggested: List<Explanation> = [], rejected: List<Explanation> = [] }
+
+const most_partial_suggestions = 3
+
+// With more causes than this, there are so many pairs that one would fit by chance.
+const most_causes_to_pair = 45
+
+pub fn diagnose(file: Description, measurement: Measurement?) -> Diagnosis {
+  claim every explanation in result.suggested { is_honest(explanation, file, measurement) }
+  claim every explanation in result.rejected { is_honest(explanation, file, measurement) }
+
+  // Nobody is told to change a file that passes its checks.
+  claim if run_checks(file, measurement).all(check => check.agrees()) {
+    result.suggested.is_empty()
+  }
+
+  before = run_checks(file, measurement)
+  if before.all(check => check.agrees()) { return Diagnosis {} }
+
+  possible = causes.possible_causes(file)
+  singles = best_first(possible.map(cause => try_out(file, measurement, [cause])))
+  var suggested = singles.filter(single => single.fits())
+  if suggested.is_empty() and possible.size <= most_causes_to_pair {
+    doubles = pairs(possible).map(slips => try_out(file, measurement, slips))
+    suggested = best_first(doubles.filter(double => double.fits()))
+  }
+
+  if suggested.is_empty() {
+    suggested = singles.filter(single => helps(single.checks, before))
+    suggested.truncate(most_partial_suggestions)
+  }
+
+  rejected = singles.filter(single => suggested.all(other => other.causes != single.causes))
+  Diagnosis { suggested, rejected }
+}
+
+// Several slips can give the very same mismatch, and then one that leaves a believable sensor is
+// the likelier. Differences of under a thousandth are rounding, so they don't change the order.
+fn best_first(explanations: [Explanation]) -> List<Explanation> {
+  explanations.sorted_by(it => {
+    is_likely = it.fits() and sensor.has_usual_period(it.corrected.shape())
+    (not is_likely, (it.leftover.ln() * 1000.0).to_int_clamped())
+  })
+}
+
+// A partial explanation has to mend one check or shrink the worst, and make no other fail worse.
+fn helps(after: [Check], before: [Check]) -> Bool {
+  failing = after.filter(check => not check.agrees())
+  does_no_harm = failing.all(now => before.any(was => {
+    was.subject == now.subject
+      and not was.agrees()
+      and now.mismatch() <= was.mismatch() * description.tolerance
+  }))
+
+  mends_one = failing.size < before.count(check => not check.agrees())
+  does_no_harm
+    and (mends_one or worst_mismatch(after) * description.tolerance < worst_mismatch(before))
+}
+
+// Two zeros can be missing, but no other slip is made twice.
+fn pairs(possible: [Cause]) -> List<List<Cause>> {
+  var found = List<List<Cause>>()
+  for i, first in possible {
+    if first is :missing_zero | :extra_zero { found.push([first, first]) }
+    for second in possible[i + 1..] { found.push([first, second]) }
+  }
+
+  found
+}
