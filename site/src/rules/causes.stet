@@ -98,7 +98,10 @@ fn is_unity(gain: Gain) -> Bool { gain.value.abs().is_near(1.0, description.tole
 // Returns the file as it would be without these slips.
 pub fn correct(file: Description, causes: [Cause]) -> Description {
   var corrected = file
-  for cause in causes { corrected = carry_forward(corrected, undo(copy corrected, cause)) }
+  for cause in causes {
+    corrected = carry_forward(corrected, undo(copy corrected, cause))
+  }
+
   corrected
 }
 
