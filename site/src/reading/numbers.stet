@@ -72,3 +72,13 @@ fn parse_root(item: Str) -> List<Complex>? {
 
   [Complex(0.0, try parse_real(body))]
 }
+
+pub fn read_frequency(text: Str, line: Int) -> F64 {
+  hertz = read_real(text.lower_ascii().replace("hz", ""), line)
+  if hertz < 0.0 { fail unreadable(line, "A frequency can't be negative.") }
+
+  // Accelerometers are often normalized at 0 Hz, where a zero at the origin would give no answer.
+  max(hertz, nearly_zero_hertz)
+}
+
+const nearly_zero_hertz = 1e-6

@@ -75,6 +75,13 @@ fn gain_causes(file: Description) -> List<Cause> {
 // The gains that might have gone into a total the wrong number of times, with no value repeated.
 fn suspect_gains(file: Description, total: Total) -> List<Gain> {
   var gains = copy file.gains
+  if gains.is_empty() and file.sensor_gain is some(value) {
+    gains.push(Gain { label: "sensor gain", value })
+    if file.sensitivity is some(whole) and total != :sensitivity {
+      gains.push(Gain { label: "digitizer gain", value: whole / value })
+    }
+  }
+
   if total != :sensitivity and file.total_gain() is some(value) {
     gains.push(Gain { label: "sensitivity", value })
   }

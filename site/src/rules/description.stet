@@ -30,9 +30,13 @@ pub data Description {
   // The gain of each stage, and the frequency at which the sensor's was measured.
   gains: List<Gain> = [],
   gain_frequency: F64? = none,
+  // A SAC header gives the sensor's gain without the other stages'.
+  sensor_gain: F64? = none,
   sensitivity: F64? = none,
   sensitivity_frequency: F64? = none,
   constant: F64? = none,
+  // What was assumed or left out in reading the file.
+  notes: List<Text> = [],
 }
 
 // The curve of the poles and zeros alone, for the motion that A0 and the gains are quoted for.
@@ -108,4 +112,11 @@ pub fn Description.reference_frequency(self) -> F64 {
 fn Description.implied_factor(self) -> F64? {
   if @factor is not none { return @factor }
   (try @constant) / (try @sensitivity)
+}
+
+// Gives a name such as "IA.JAGI..BHZ, from 2024-03-01".
+pub fn channel_name(codes: [Text], start: Str) -> Text {
+  if codes.all(code => code.is_empty()) { return "" }
+  name = codes.map(code => if code is "??" | "--" { "" } else { code }).join(".")
+  if start.is_empty() { name } else { "{name}, from {start.first_bytes(10)}" }
 }

@@ -1,0 +1,185 @@
+// Reads SAC poles-and-zeros files, and datasheets that have been typed out as "label: value" lines.
+// The two can be mixed, so that someone can add what a SAC file leaves out.
+import ../rules/complex { origin }
+import ../rules/description { Description, Gain, Root, RootUnit }
+import ../rules/sensor
+import ../rules/transfer { Motion }
+import ./numbers { unreadable }
+import ./statements { Field, Row, Statement }
+import ./units { Quantity }
+
+// SAC itself allows 30. Without a limit, one mistyped count could fill the memory.
+const max_count = 200
+
+pub fn read(text: Str) -> List<Description> {
+  all = statements.read_statements(text)
+  if not all.any(it => it.field is :zeros | :poles) { return [] }
+  statements.split_channels(all).map(channel => describe(channel))
+}
+
+fn describe(channel: [Statement]) -> Description {
+  if not channel.any(it => it.field is :zeros | :poles) {
+    fail unreadable(
+      channel[0].line,
+      "This value has been given already, or begins a channel with no poles or zeros.",
+    )
+  }
+
+  var file = Description { name: name_of(channel) }
+  for it in channel {
+    match it.field {
+      :zeros => file.zeros = read_roots(it)
+      :poles => file.poles = read_roots(it)
+      :constant => file.constant = numbers.read_real(it.value, it.line)
+      :factor => file.factor = numbers.read_real(cut_frequency(it.value).0, it.line)
+      :frequency => file.frequency = numbers.read_frequency(it.value, it.line)
+      :unknown => file.notes.push("Line {it.line} wasn't recognized, so it isn't used.")
+      else => continue
+    }
+  }
+
+  if find(channel, :factor) is some(it) and quoted_frequency(it) is some(hertz) {
+    file.frequency = hertz
+  }
+
+  set_root_unit(edit file, channel)
+  gain_motion = set_gains(edit file, channel)
+  set_motions(edit file, channel, gain_motion)
+  file
+}
+
+fn find(channel: [Statement], field: Field) -> Statement? {
+  channel.first_where(it => it.field == field)
+}
+
+fn is_sac(channel: [Statement]) -> Bool { channel.any(it => it.is_counted) }
+
+fn name_of(channel: [Statement]) -> Text {
+  if name_part(channel, "name") != "" { return name_part(channel, "name") }
+  codes = ["network", "station", "location", "channel"].map(label => name_part(channel, label))
+  description.channel_name(codes, name_part(channel, "start"))
+}
+
+fn name_part(channel: [Statement], label: Str) -> Text {
+  channel.first_where(it => it.keyword() == label)?.value else ""
+}
+
+fn read_roots(list: Statement) -> List<Root> {
+  var roots = List<Root>()
+  rows = if list.is_counted {
+    list.rows
+  } else {
+    [Row { line: list.line, text: list.value }] + list.rows
+  }
+
+  for row in rows {
+    bare = row.text.lower_ascii().replace("rad/s", "").replace("hz", "")
+    for at in numbers.read_roots(bare, row.line) { roots.push(Root { at, line: row.line }) }
+  }
+
+  if not list.is_counted { return roots }
+  count = list.value.to_int() else -1
+  if not 0 <= count <= max_count {
+    fail unreadable(list.line, "Expected a count from 0 to {max_count}.")
+  }
+
+  if roots.size > count {
+    fail unreadable(list.line, "This line announces {count}, but {roots.size} are listed.")
+  }
+
+  // In SAC's format, those that aren't listed are at the origin.
+  List.filled(count - roots.size, Root { at: origin, line: list.line }) + roots
+}
+
+fn set_root_unit(edit file: Description, channel: [Statement]) {
+  var found: RootUnit? = none
+  for list in channel.filter(it => it.field is :zeros | :poles) {
+    text = "{list.label} {list.value} {list.rows.map(row => row.text).join(" ")}".lower_ascii()
+    for (word, unit) in [
+      ("hz", RootUnit.hertz),
+      ("hertz", RootUnit.hertz),
+      ("rad", RootUnit.radians_per_second),
+    ] {
+      if not text.contains(word) { continue }
+      if (found else unit) != unit {
+        fail unreadable(list.line, "Give all the poles and zeros in one unit.")
+      }
+
+      found = unit
+    }
+  }
+
+  file.unit = found else :radians_per_second
+  if found is none and not is_sac(channel) {
+    file.notes.push("The poles and zeros have no unit, so they're taken to be in rad/s.")
+  }
+}
+
+// Splits "1500 V/m/s at 1 Hz" before its frequency.
+fn cut_frequency(value: Str) -> (Str, Str?) {
+  if value.has('@') { value.cut('@') } else { value.cut_text(" at ") }
+}
+
+fn quoted_frequency(it: Statement) -> F64? {
+  text = if cut_frequency(it.value).1 is none { it.label } else { it.value }
+  numbers.read_frequency(try cut_frequency(text).1, it.line)
+}
+
+fn read_quantity(it: Statement) -> Quantity {
+  spaced = cut_frequency(it.value).0.replace("\t", " ")
+  (number, rest) = spaced.trim().cut(' ')
+  unit = rest else it.label.cut('(').1 else ""
+  units.convert_gain(numbers.read_real(number, it.line), unit) else fail unreadable(
+    it.line,
+    "“{unit.trim()}” isn't a unit that this page knows. Try V/(m/s), V/g or counts/V.",
+  )
+}
+
+// Returns the motion that the gains are quoted for, if they say.
+fn set_gains(edit file: Description, channel: [Statement]) -> Motion? {
+  var motion: Motion? = none, ends_in_volts = false
+  has_stages = find(channel, :gain) is not none
+  for it in channel.filter(it => it.field is :sensitivity | :sensor_gain | :gain) {
+    quantity = read_quantity(it)
+    if quantity.motion is not none and (motion is none or it.field == :sensitivity) {
+      motion = quantity.motion
+    }
+
+    ends_in_volts = quantity.gives_volts and file.sensitivity is none
+    if it.field == :sensor_gain and not has_stages {
+      file.sensor_gain = quantity.value
+    } else if it.field == :sensitivity {
+      (file.sensitivity, file.sensitivity_frequency) = (quantity.value, quoted_frequency(it))
+    } else {
+      label = if it.field == :gain { it.keyword() } else { "sensor gain" }
+      file.gains.push(Gain { label, value: quantity.value })
+      if quantity.motion is not none { file.gain_frequency = quoted_frequency(it) }
+    }
+  }
+
+  if find(channel, :output) is some(it) { ends_in_volts = it.value.lower_ascii().starts_with("v") }
+  if ends_in_volts { file.output = "V" }
+  motion
+}
+
+fn set_motions(edit file: Description, channel: [Statement], gain_motion: Motion?) {
+  if find(channel, :input) is some(it) {
+    unit = units.parse_ground_unit(it.value) else fail unreadable(
+      it.line,
+      "“{it.value}” isn't a unit of ground motion, such as m, m/s or m/s².",
+    )
+
+    file.motion = unit.motion
+    file.constant = file.constant.map(constant => constant / unit.size)
+  } else {
+    file.motion = if is_sac(channel) { :displacement } else { gain_motion else :velocity }
+    if is_sac(channel) or gain_motion is none {
+      file.notes.push(
+        "No input unit is given, so the file is taken to describe {file.motion.name}, as is usual for its format."
+      )
+    }
+  }
+
+  natural = sensor.identify(file.shape())?.kind.motion else :velocity
+  file.gain_motion = gain_motion else if is_sac(channel) { natural } else { file.motion }
+}

@@ -1,0 +1,94 @@
+import ../rules/complex { Complex, pair }
+import ./numbers { Unreadable }
+
+const sac = """
+  * **********************************
+  * NETWORK   (KNETWK): XX
+  * STATION    (KSTNM): POS1
+  * LOCATION   (KHOLE):
+  * CHANNEL   (KCMPNM): HHZ
+  * START             : 2026-03-01T00:00:00
+  * SAMPLE RATE       : 100.0
+  * INPUT UNIT        : M
+  * OUTPUT UNIT       : COUNTS
+  * INSTGAIN          : 1.500000e+03 (M/S)
+  * SENSITIVITY       : 6.000000e+08 (M/S)
+  * A0                : 2.0
+  ZEROS\t4
+  \t-9.000000e+01\t+0.000000e+00
+  POLES\t2
+  \t-4.000000e-02\t+3.000000e-02
+  \t-4.000000e-02\t-3.000000e-02
+  CONSTANT\t+1.200000e+09
+  """
+
+fn points(roots: [Root]) -> List<Complex> { roots.map(root => root.at) }
+
+test "a SAC file is read with its header, and its unlisted zeros are at the origin" {
+  [file] = read(sac) else panic("There should be one channel.")
+  expect file.name == "XX.POS1..HHZ, from 2026-03-01"
+  expect points(file.zeros) == [origin, origin, origin, Complex(-90.0, 0.0)]
+  expect points(file.poles) == pair(-0.04, 0.03) and file.poles[1].line == 17
+  expect file.motion == :displacement and file.gain_motion == :velocity
+  expect file.factor == 2.0 and file.sensitivity == 6e8 and file.constant == 1.2e9
+  expect file.sensor_gain == 1500.0 and file.gains == [] and file.notes == []
+}
+
+test "a digitizer's gain can be added to a SAC file, to complete its chain" {
+  expect read("{sac}\nDigitizer gain: 4e5")[0].expected_sensitivity() == 6e8
+}
+
+test "a constant for nanometers is converted" {
+  expect read("* INPUT UNIT : NM\nZEROS 0\nCONSTANT 2")[0].constant?.is_near(2e9, 1.0) == true
+}
+
+test "several channels are kept apart, with or without headers" {
+  bare = "ZEROS 1\nPOLES 1\n-1 0\nCONSTANT 7"
+  files = read("{bare}\n{sac}\n{sac}\n{bare}")
+  expect files.map(file => file.constant else 0.0) == [7.0, 1.2e9, 1.2e9, 7.0]
+  expect files.map(file => file.factor is none) == [true, false, false, true]
+}
+
+test "a datasheet is read, and says which lines it didn't use" {
+  file = read("""
+    Name: Spare sensor
+    Serial number: T3456
+    Zeros (Hz): 0, 0
+    Poles (Hz): -0.02 ± 0.01j,
+      -80  # The anti-alias filter.
+    Normalizing factor at 5 Hz: 80
+    Sensitivity: 800 V/(m/s) at 2 Hz
+    Digitizer gain (counts/V) = 4e5
+    Total sensitivity: 3.2e8 counts/(m/s) @ 3 Hz
+    """)[0]
+
+  expect file.name == "Spare sensor" and file.unit == :hertz and file.motion == :velocity
+  expect points(file.poles) == pair(-0.02, 0.01) + [Complex(-80.0, 0.0)]
+  expect file.gains == [
+    Gain { label: "sensor sensitivity", value: 800.0 },
+    Gain { label: "digitizer gain", value: 4e5 },
+  ]
+  expect file.frequency == 5.0 and file.gain_frequency == 2.0 and file.sensitivity_frequency == 3.0
+  expect file.sensitivity == 3.2e8 and file.output == "counts"
+  expect file.notes == ["Line 2 wasn't recognized, so it isn't used."]
+}
+
+expect read("Poles: -1\nSensor gain: 2 V/g")[0]
+  is Description { motion: :acceleration, output: "V", .. }
+
+expect read("Dear Budi") == []
+
+test "a mistake is reported with its line" {
+  text = each(
+    "ZEROS 2\nPOLES 1\n-1 1\n-1 -1",
+    "ZEROS 2\nPOLES 99999999999",
+    "ZEROS 2\nCONSTANT 1,5e9",
+    "CONSTANT 1\n-1 1",
+    "Zeros (Hz): 0\nPoles (rad/s): -1",
+    "Poles: -1\nSensor gain: 2 x 750",
+    "A0: 1\nA0: 2\nPoles: -1",
+    "Poles: -1\nInput: Pa",
+  )
+
+  expect read(text) fails Unreadable { line: 2, .. }
+}

@@ -1,0 +1,135 @@
+// Splits a SAC file or a datasheet into labeled values, and those into channels.
+import ./numbers { unreadable }
+
+pub type Field =
+  | zeros
+  | poles
+  | constant
+  | factor
+  | frequency
+  | sensitivity
+  | sensor_gain
+  | gain
+  | input
+  | output
+  | name
+  | unknown
+
+pub data Row { line: Int, text: Text }
+
+// `rows` are the lines of bare numbers that follow. `is_counted` is for SAC's "POLES 4", where the
+// value is how many there are.
+pub data Statement {
+  line: Int,
+  field: Field,
+  label: Text,
+  value: Text,
+  is_counted: Bool = false,
+  rows: List<Row> = [],
+}
+
+pub fn read_statements(text: Str) -> List<Statement> {
+  var statements = List<Statement>()
+  for index, whole in text.lines() {
+    (line, content) = (index + 1, whole.cut('#').0.trim())
+    if content.is_empty() { continue }
+    if content.strip_prefix("*") is some(comment) {
+      if parse_header(comment, line) is some(header) { statements.push(header) }
+    } else if content[0] is not '0'..='9' | '+' | '-' | '.' | '(' | '[' | ']' {
+      statements.push(parse_statement(content, line))
+    } else if statements.last() is some(above) and above.field is :zeros | :poles {
+      statements[statements.size - 1].rows.push(Row { line, text: content })
+    } else {
+      fail unreadable(line, "These numbers need a line above them that says ZEROS or POLES.")
+    }
+  }
+
+  statements
+}
+
+// A SAC file's comments hold its header, in which a field that isn't known is blank or "None".
+fn parse_header(comment: Str, line: Int) -> Statement? {
+  if not comment.has(':') { return none }
+  header = parse_statement(comment.trim(), line)
+  is_blank =
+    header.value.is_empty() or header.value.starts_with("None") or header.value.starts_with("(")
+  if header.field == :unknown or is_blank { none } else { header }
+}
+
+fn parse_statement(content: Str, line: Int) -> Statement {
+  if content.replace("=", ":").cut(':') is (label, some(value)) {
+    var name = label.trim().lower_ascii()
+
+    // On a datasheet, a plain "sensitivity" in volts is the sensor's own, and not the total.
+    is_in_volts =
+      ["v/", "vs/", "v·s", "v*s", "volt"].any(unit => content.lower_ascii().contains(unit))
+    if name.starts_with("sensitivity") and is_in_volts { name = "sensor {name}" }
+    return Statement { line, field: field_for(name), label: name, value: value.trim() }
+  }
+
+  words = content.words().list()
+  label = (words.first() else "").lower_ascii()
+  field = if label is "zeros" | "poles" | "constant" | "a0" { field_for(label) } else { :unknown }
+  Statement {
+    line,
+    field,
+    label,
+    value: content[label.size..].trim(),
+    is_counted: field is :zeros | :poles,
+  }
+}
+
+fn field_for(label: Str) -> Field {
+  match label.cut('(').0.trim() {
+    "constant" => :constant
+    "a0" | "k" => :factor
+    "instgain" => :sensor_gain
+    "sensitivity" => :sensitivity
+    "input" | "input unit" | "input units" => :input
+    "output" | "output unit" | "output units" => :output
+    "name" | "network" | "station" | "location" | "channel" | "start" => :name
+    else => field_for_phrase(label)
+  }
+}
+
+fn field_for_phrase(label: Str) -> Field {
+  if label.starts_with("zeros") or label.starts_with("zeroes") { return :zeros }
+  if label.starts_with("poles") { return :poles }
+  if label.starts_with("freq") or (label.contains("normali") and label.contains("freq")) {
+    return :frequency
+  }
+
+  if label.contains("normali") { return :factor }
+  if not ["gain", "sensitivity", "generator", "bit weight"].any(word => label.contains(word)) {
+    return :unknown
+  }
+
+  if label.starts_with("total") or label.starts_with("overall") { :sensitivity } else { :gain }
+}
+
+// The label without what's in its parentheses.
+pub fn Statement.keyword(self) -> Str { @label.cut('(').0.trim() }
+
+// A new channel begins where, after some poles or zeros, a field is given again or a header starts.
+pub fn split_channels(statements: [Statement]) -> List<List<Statement>> {
+  var channels = List<List<Statement>>(), current = List<Statement>()
+  for next in statements {
+    if begins_channel(next, current) { channels.push(replace(edit current, [])) }
+    current.push(next)
+  }
+
+  channels.push(current)
+  channels
+}
+
+fn begins_channel(next: Statement, current: [Statement]) -> Bool {
+  if next.field is :gain | :unknown { return false }
+  is_repeated =
+    current.any(it => it.field == next.field and (it.field != :name or it.label == next.label))
+  has_roots = current.any(it => it.field is :zeros | :poles)
+  if is_repeated and not has_roots {
+    fail unreadable(next.line, "This value has been given already.")
+  }
+
+  has_roots and (is_repeated or next.keyword() == "network")
+}
