@@ -84,7 +84,7 @@ fn read_roots(list: Statement) -> List<Root> {
   }
 
   if roots.size > count {
-    fail unreadable(list.line, "This line announces {count}, but {roots.size} are listed.")
+    fail unreadable(list.line, "This line announces {count}, but the file lists {roots.size}.")
   }
 
   // In SAC's format, those that aren't listed are at the origin.

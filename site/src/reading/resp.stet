@@ -1,0 +1,122 @@
+// Reads SEED RESP files, in which each line begins with the numbers of its blockette and field.
+import ../rules/complex { Complex }
+import ../rules/description { Description, Root, RootUnit }
+import ./numbers { unreadable }
+import ./stages { Channel, Stage }
+
+pub fn recognizes(text: Str) -> Bool { text.lines().any(line => is_field(line.trim())) }
+
+fn is_field(line: Str) -> Bool { line.size >= 7 and line.starts_with("B0") and line[4] == 'F' }
+
+data Entry { line: Int, code: Text, words: List<Text> }
+
+fn Entry.word(self, index: Size) -> Str { @words.get(index) else "" }
+
+fn Entry.number(self, index: Size) -> F64 { numbers.read_real(@word(index), @line) }
+
+fn Entry.whole_number(self) -> Int {
+  @word(0).to_int() else fail unreadable(@line, "Expected a whole number.")
+}
+
+fn Entry.root(self) -> Root { Root { at: Complex(@number(1), @number(2)), line: @line } }
+
+pub fn read(text: Str) -> List<Description> {
+  entries = read_entries(text)
+  check_counts(entries)
+  var channels = List<Channel>(), channel = Channel {}, stage_number = 1
+
+  // A stage's type comes before its number.
+  var unit: RootUnit? = none
+  for entry in entries {
+    if entry.code == "B050F03" and channel.stages.size > 0 {
+      channels.push(replace(edit channel, Channel { line: entry.line }))
+    }
+
+    match entry.code {
+      "B050F03" => channel.station = entry.word(0)
+      "B050F16" => channel.network = entry.word(0)
+      "B052F03" => channel.location = entry.word(0)
+      "B052F04" => channel.code = entry.word(0)
+      "B052F22" => channel.start = entry.word(0).first_bytes(8).replace(",", ".")
+      "B053F03" => unit = read_unit(entry)
+      "B053F04" => {
+        stage_number = entry.whole_number()
+        channel.stages.get_or_insert(stage_number, Stage {}).unit = unit
+      }
+      "B054F04" | "B058F03" => stage_number = entry.whole_number()
+      else => fill_in(edit channel.stages.get_or_insert(stage_number, Stage {}), entry)
+    }
+  }
+
+  channels.push(channel)
+  stages.describe_all(channels)
+}
+
+fn read_entries(text: Str) -> List<Entry> {
+  var entries = List<Entry>()
+  for index, line in text.lines() {
+    if line.is_blank() or line.trim().starts_with("#") { continue }
+    if not is_field(line.trim()) {
+      fail unreadable(
+        index + 1,
+        "Each line of a RESP file begins with # or a code such as B053F07.",
+      )
+    }
+
+    code = line.words().list()[0]
+    value = line.cut(':').1 else line.trim()[code.size..]
+    entries.push(Entry { line: index + 1, code, words: value.words().list().map(word => "{word}") })
+  }
+
+  entries
+}
+
+fn fill_in(edit stage: Stage, entry: Entry) {
+  is_repeated = (entry.code == "B058F04" and stage.gain is not none)
+    or (entry.code == "B053F07" and stage.factor is not none)
+  if is_repeated {
+    fail unreadable(entry.line, "A stage with this number has been given already.")
+  }
+
+  match entry.code {
+    "B053F05" | "B054F05" => stage.input = entry.word(0)
+    "B053F06" | "B054F06" => stage.output = entry.word(0)
+    "B053F07" => stage.factor = entry.number(0)
+    "B053F08" => stage.frequency = numbers.read_frequency(entry.word(0), entry.line)
+    "B053F10-13" => stage.zeros.push(entry.root())
+    "B053F15-18" => stage.poles.push(entry.root())
+    "B058F04" => stage.gain = entry.number(0)
+    "B058F05" => stage.gain_frequency = numbers.read_frequency(entry.word(0), entry.line)
+    else => return
+  }
+}
+
+fn read_unit(entry: Entry) -> RootUnit? {
+  match entry.word(0) {
+    "A" => :radians_per_second
+    "B" => :hertz
+    "D" => none
+    else => fail unreadable(entry.line, "The transfer function's type should be A, B or D.")
+  }
+}
+
+// Unlike a SAC file, a RESP file has to list all that it announces.
+fn check_counts(entries: [Entry]) {
+  for i, entry in entries {
+    row_code = match entry.code {
+      "B053F09" => "B053F10-13"
+      "B053F14" => "B053F15-18"
+      else => continue
+    }
+
+    rest = entries[i + 1..]
+    end = rest.find_where(later => later.code == entry.code) else rest.size
+    listed = rest[..end].count(later => later.code == row_code)
+    if listed != entry.whole_number() {
+      fail unreadable(
+        entry.line,
+        "This line announces {entry.word(0)}, but the file lists {listed}.",
+      )
+    }
+  }
+}

@@ -1,0 +1,130 @@
+// RESP and StationXML both describe a channel as a chain of stages, which this joins into one.
+import ../rules/description { Description, Gain, Root, RootUnit }
+import ./numbers { unreadable }
+import ./units { GroundUnit }
+
+// A digital filter has no `unit`. Its poles lie in the z-plane, where other rules apply.
+pub data Stage {
+  zeros: List<Root> = [],
+  poles: List<Root> = [],
+  unit: RootUnit? = none,
+  factor: F64? = none,
+  frequency: F64? = none,
+  gain: F64? = none,
+  gain_frequency: F64? = none,
+  input: Text = "",
+  output: Text = "",
+}
+
+pub data Channel {
+  line: Int = 1,
+  network: Text = "",
+  station: Text = "",
+  location: Text = "",
+  code: Text = "",
+  start: Text = "",
+  stages: Map<Int, Stage> = Map(),
+}
+
+// As in SEED, the gain of the stage with this number is the sensitivity of the whole chain.
+pub const whole_chain = 0
+
+// Leaves out channels that record something else, such as air pressure, and fails if all do.
+pub fn describe_all(channels: [Channel]) -> List<Description> {
+  var files = channels.filter_map(channel => describe(channel))
+  if files.is_empty() and channels.first() is some(first) {
+    fail unreadable(
+      first.line,
+      "No channel here begins with a poles-and-zeros stage whose input is ground motion.",
+    )
+  }
+
+  skipped = channels.size - files.size
+  if skipped > 0 {
+    for edit file in files {
+      file.notes.push(
+        "Left out for having no poles and zeros for ground motion: {skipped.with_noun("channel", "channels")}."
+      )
+    }
+  }
+
+  files
+}
+
+fn describe(channel: Channel) -> Description? {
+  sensor = try channel.stages.get(1)
+  ground = try units.parse_ground_unit(sensor.input)
+  var file = Description {
+    name: description.channel_name(
+      [channel.network, channel.station, channel.location, channel.code],
+      channel.start,
+    ),
+    unit: try sensor.unit,
+    motion: ground.motion,
+    gain_motion: ground.motion,
+    frequency: sensor.frequency,
+    gain_frequency: sensor.gain_frequency,
+  }
+
+  for number, stage in channel.stages {
+    if number == whole_chain {
+      set_sensitivity(edit file, stage, ground)
+      continue
+    }
+
+    add_roots(edit file, number, stage)
+    if stage.gain is some(gain) {
+      file.gains.push(Gain {
+        label: gain_label(number, stage),
+        value: if number == 1 { gain / ground.size } else { gain },
+      })
+    }
+
+    if not stage.output.is_empty() {
+      file.output = if is_counts(stage.output) { "counts" } else { stage.output }
+    }
+  }
+
+  file
+}
+
+fn set_sensitivity(edit file: Description, total: Stage, ground: GroundUnit) {
+  unit = units.parse_ground_unit(total.input) else ground
+  file.sensitivity = total.gain.map(gain => gain / unit.size)
+  file.sensitivity_frequency = total.gain_frequency
+  if unit.motion != ground.motion {
+    file.notes.push(
+      "The sensitivity is labeled {unit.motion.unit}, but the sensor's stage says {ground.motion.unit}, which is used here."
+    )
+  }
+}
+
+fn add_roots(edit file: Description, number: Int, stage: Stage) {
+  unit = stage.unit else {
+    if stage.zeros.size + stage.poles.size > 0 {
+      file.notes.push(
+        "Stage {number} is a digital filter, so its poles and zeros aren't plotted or checked."
+      )
+    }
+
+    return
+  }
+
+  ratio = unit.radians / file.unit.radians
+  file.zeros.append(stage.zeros.map(zero => Root { ..zero, at: zero.at.scaled(ratio) }))
+  file.poles.append(stage.poles.map(pole => Root { ..pole, at: pole.at.scaled(ratio) }))
+  if stage.factor is some(factor) {
+    file.factor = (file.factor else 1.0) * factor * ratio.powi(stage.poles.size - stage.zeros.size)
+  }
+}
+
+fn gain_label(number: Int, stage: Stage) -> Text {
+  if number == 1 { return "sensor gain" }
+  if is_counts(stage.output) and not is_counts(stage.input) {
+    "digitizer gain"
+  } else {
+    "stage {number} gain"
+  }
+}
+
+fn is_counts(unit: Str) -> Bool { unit.lower_ascii().starts_with("count") }
