@@ -1,0 +1,6 @@
+import ../rules/complex { Complex }
+
+test "text from Windows or a PDF is read" {
+  :channels([file]) = read("\u{feff}POLES\u{a0}1\r\n−2 0\r\n") else panic("It should be read.")
+  expect file.poles.map(pole => pole.at) == [Complex(-2.0, 0.0)]
+}
