@@ -1,0 +1,19 @@
+import test_tabs { BrowserTab, css, open_tab }
+
+pub const editor = "Response file's text"
+
+// A 1 Hz sensor with a damping of 0.6. It gives 1200 / 1.2 = 1000 at 1 Hz, with a phase of 90°.
+pub const geophone = """
+  Zeros (Hz): 0, 0
+  Poles (Hz): -0.6 ± 0.8j
+  A0: 1 at 100 Hz
+  Sensor gain: 1200 V/(m/s)
+  """
+
+pub fn open_with(text: Str) -> BrowserTab {
+  tab = open_tab("/")
+  tab.type(editor, text)
+  tab
+}
+
+pub fn path_of(tab: BrowserTab, selector: Str) -> Text { tab.attribute(css(selector), "d") else "" }

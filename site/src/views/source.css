@@ -1,0 +1,9 @@
+section {
+  --gap: 0.75rem;
+  --code-min-height: 16rem;
+  --code-max-height: 27rem;
+}
+
+.examples { display: flex; flex-wrap: wrap; align-items: center; gap: 0.375rem; font-size: 0.875rem }
+.examples button { border-radius: 1rem }
+.examples button[aria-pressed="true"] { background: var(--foreground); color: var(--background) }
