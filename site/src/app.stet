@@ -1,7 +1,10 @@
 import icons { Icon }
+import ./rules/description { Description }
 import ./session
 import ./views/chart { Chart }
+import ./views/checklist { Checklist }
 import ./views/source { Source }
+import ./views/verdict { Verdict }
 import ./views/welcome { Welcome }
 
 view Page() {
@@ -16,8 +19,14 @@ view Page() {
     <main>
       <div class="inputs stack"><Source/></div>
       <div class="results stack">
-        if session.file is some(file) { <Chart file={file}/> } else { <Welcome/> }
+        if session.file is some(file) { <Results file={file}/> } else { <Welcome/> }
       </div>
     </main>
   </div>
+}
+
+view Results(file: Description) {
+  <Verdict file={file}/>
+  <Chart file={file}/>
+  <Checklist file={file}/>
 }

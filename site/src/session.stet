@@ -1,6 +1,7 @@
 // What the person has entered and chosen, and all that follows from it.
 import ./examples { Example }
 import ./reading/reader
+import ./rules/checks
 import ./rules/description { Description }
 import ./rules/transfer { Motion }
 
@@ -13,6 +14,8 @@ pub live channels: List<Description> = if @reading is :channels(found) { found }
 pub live channel_index = if @chosen_channel < @channels.size { @chosen_channel } else { 0 }
 pub live file: Description? = @channels.get(@channel_index)
 pub live motion = @chosen_motion else @file?.gain_motion else Motion.velocity
+pub live flagged = @file?.flags() else []
+pub live results = @file.map(it => checks.run_checks(it, none)) else []
 
 pub fn set_text(typed: Str) { @text = typed }
 

@@ -1,6 +1,7 @@
 // What a file says about one channel, right or wrong, and what follows from that.
 import math
 import ./complex { Complex }
+import ./flags { Flag, find_flags }
 import ./sensor
 import ./transfer { Motion, Transfer }
 
@@ -37,6 +38,17 @@ pub data Description {
   constant: F64? = none,
   // What was assumed or left out in reading the file.
   notes: List<Text> = [],
+}
+
+pub fn Description.flags(self) -> List<Flag> {
+  claim every i, pole in @poles { result.has(:unstable_pole(i)) == (pole.at.re > 0.0) }
+  claim every i, pole in @poles {
+    pole.at.im == 0.0
+      or result.has(:unpaired_pole(i))
+      or any other in @poles { other.at.re == pole.at.re and other.at.im == -pole.at.im }
+  }
+
+  find_flags(@zeros.map(zero => zero.at), @poles.map(pole => pole.at))
 }
 
 // The curve of the poles and zeros alone, for the motion that A0 and the gains are quoted for.

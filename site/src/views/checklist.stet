@@ -1,0 +1,35 @@
+import ../figures
+import ../rules/checks { Subject }
+import ../rules/description { Description }
+import ../session
+import ../wording/findings
+
+pub view Checklist(file: Description) {
+  <section class="stack" aria-labelledby="checks-title">
+    <h2 id="checks-title">"What was checked"</h2>
+    <ul class="checks">
+      <Item file={file} subject={:total(:factor)}/>
+      if file.constant is not none { <Item file={file} subject={:total(:constant)}/> }
+      <Item file={file} subject={:total(:sensitivity)}/>
+      <Item file={file} subject={:motion}/>
+    </ul>
+  </section>
+}
+
+view Item(file: Description, subject: Subject) {
+  <li>
+    <h3>{findings.check_title(subject)}</h3>
+    if session.results.first_where(check => check.subject == subject) is some(check) {
+      if check.agrees() {
+        <span class="badge success">"Agrees"</span>
+      } else {
+        place = if subject == :motion { " at 1 Hz" } else { "" }
+        <span class="badge danger">"Off by {figures.mismatch(check.mismatch())}{place}"</span>
+      }
+      <p>{findings.check_detail(file, check)}</p>
+    } else {
+      <span class="badge">"Not checked"</span>
+      <p>{findings.unchecked_detail(file, subject)}</p>
+    }
+  </li>
+}

@@ -1,0 +1,3 @@
+.verdict { display: grid; gap: 0.375rem }
+.flags { display: grid; gap: 0.375rem; margin: 0.25rem 0 0; padding: 0; list-style: none }
+.note { font-size: 0.875rem }

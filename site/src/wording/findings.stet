@@ -1,0 +1,95 @@
+// Puts flags and checks into words.
+import ../figures { number }
+import ../rules/checks { Check, Subject }
+import ../rules/description { Description, Root }
+import ../rules/flags { Flag }
+import ../rules/sensor
+
+pub fn flagged_root(file: Description, flag: Flag) -> Root {
+  match flag {
+    :unstable_pole(i) | :unpaired_pole(i) | :undamped_pole(i) => file.poles[i]
+    :unpaired_zero(i) => file.zeros[i]
+  }
+}
+
+pub table flag_title(flag: Flag) -> Str {
+  :unstable_pole(_) => "Unstable pole"
+  :unpaired_pole(_) => "Pole with no conjugate"
+  :undamped_pole(_) => "Undamped pole"
+  :unpaired_zero(_) => "Zero with no conjugate"
+}
+
+pub fn flag_detail(file: Description, flag: Flag) -> Text {
+  root = flagged_root(file, flag)
+  place = if root.line is some(line) { "Line {line}: " } else { "" }
+  reason: Text = match flag {
+    :unstable_pole(_) =>
+      "has a positive real part, so the output would grow without end. Was a minus sign lost?"
+    :undamped_pole(_) => "has no real part, so the output would never settle."
+    else => "needs a partner of its own at exactly {figures.root(root.at.conjugate())}."
+  }
+
+  "{place}{figures.root(root.at)} {reason}"
+}
+
+pub table check_title(subject: Subject) -> Str {
+  :total(:factor)      => "Normalization factor, A0"
+  :total(:sensitivity) => "Chain of gains"
+  :total(:constant)    => "CONSTANT"
+  :motion              => "Kind of motion"
+  :amplitude           => "Your recordings"
+}
+
+pub fn check_detail(file: Description, check: Check) -> Text {
+  (stated, expected) = (number(check.stated), number(check.expected))
+  match check.subject {
+    :total(:factor) => "The file says {stated}. {recomputed_factor(file)}"
+    :total(:sensitivity) => {
+      chain =
+        file.gains.filter(gain => gain.value != 1.0).map(gain => number(gain.value, digits: 6))
+      listed = if chain.size > 1 { " ({chain.join(", ")})" } else { "" }
+      "The file's sensitivity is {stated}. Its gains{listed} come to {expected}."
+    }
+    :total(:constant) => "The file says {stated}. A0 times the sensitivity is {expected}."
+    :motion => motion_detail(file)
+    :amplitude => "The file gives {stated} {file.output} per m/s at that frequency. Your recordings imply {expected}."
+  }
+}
+
+// What can be said when there's too little in the file for a check.
+pub fn unchecked_detail(file: Description, subject: Subject) -> Text {
+  match subject {
+    :total(:factor) => "The file doesn't give one. {recomputed_factor(file)}"
+    :total(:sensitivity) if file.sensitivity is none =>
+      "Add the total, as in “Total sensitivity: 6e8 counts/(m/s)”."
+    :total(:sensitivity) => "Add the gain of each stage, as in “Digitizer gain: 400000 counts/V”."
+    :total(:constant) => {
+      implied = file.transfer().converted(file.gain_motion).amplitude(file.reference_frequency())
+      "It implies a sensitivity of {number(implied)} {file.output} per {file.gain_motion.unit}. Compare that with the calibration sheets."
+    }
+    else => motion_detail(file)
+  }
+}
+
+fn recomputed_factor(file: Description) -> Text {
+  assumed = if file.frequency is none {
+    " The file names no frequency, so that one is a guess. To set it, add a line such as “Frequency: 5 Hz”."
+  } else {
+    ""
+  }
+
+  "Its poles and zeros need {number(file.expected_factor())} at {figures.hertz(file.reference_frequency())}.{assumed}"
+}
+
+fn motion_detail(file: Description) -> Text {
+  label = "The file is for {file.motion.name}"
+  found = sensor.identify(file.transfer())
+    else return "{label}. Its curve isn't that of a usual seismometer or accelerometer, so the shape can't confirm that."
+
+  described = found.described_motion() else {
+    lacking = found.zeros_lacking(file.motion)
+    return "{label}, but {found.kind.phrase} would need {lacking.abs()} {if lacking > 0 { "more" } else { "fewer" }} of its zeros at the origin."
+  }
+
+  "{label}, {if described == file.motion { "and" } else { "but" }} its curve is that of {found.kind.phrase}'s response to {described.name}."
+}
