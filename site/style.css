@@ -24,6 +24,7 @@ h2 { font-family: var(--font-heading); font-size: 1.3rem }
 main { display: grid; grid-template-columns: minmax(0, 1fr); align-items: start; gap: 1.75rem }
 .inputs { --gap: 1.5rem }
 .results { --gap: 1rem; overflow-wrap: break-word }
+.columns { --column-width: 20rem; --gap: 1.75rem; align-items: start }
 
 @media (min-width: 64rem) {
   .masthead p { margin-inline-start: auto }

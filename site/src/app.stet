@@ -4,6 +4,7 @@ import ./session
 import ./views/chart { Chart }
 import ./views/checklist { Checklist }
 import ./views/source { Source }
+import ./views/suggestions { Suggestions }
 import ./views/verdict { Verdict }
 import ./views/welcome { Welcome }
 
@@ -28,5 +29,5 @@ view Page() {
 view Results(file: Description) {
   <Verdict file={file}/>
   <Chart file={file}/>
-  <Checklist file={file}/>
+  <div class="columns"><Suggestions file={file}/><Checklist file={file}/></div>
 }

@@ -1,13 +1,18 @@
 // What the person has entered and chosen, and all that follows from it.
 import ./examples { Example }
 import ./reading/reader
+import ./rules/causes { Cause }
 import ./rules/checks
 import ./rules/description { Description }
+import ./rules/explanations { Diagnosis }
 import ./rules/transfer { Motion }
 
 pub var text: Text = Example.hertz.contents()
 var chosen_channel = 0
 var chosen_motion: Motion? = none
+
+// This is empty once the person has switched every explanation off.
+var chosen_causes: List<Cause>? = none
 
 pub live reading = reader.read(@text)
 pub live channels: List<Description> = if @reading is :channels(found) { found } else { [] }
@@ -16,8 +21,19 @@ pub live file: Description? = @channels.get(@channel_index)
 pub live motion = @chosen_motion else @file?.gain_motion else Motion.velocity
 pub live flagged = @file?.flags() else []
 pub live results = @file.map(it => checks.run_checks(it, none)) else []
+pub live is_consistent = @results.all(check => check.agrees())
+pub live diagnosis = @file.map(it => explanations.diagnose(it, none)) else Diagnosis {}
 
-pub fn set_text(typed: Str) { @text = typed }
+// The explanation that's being tried, which until the person chooses is the best that fits.
+pub live trial = match @chosen_causes {
+  some(causes) => @diagnosis.suggested.first_where(it => it.causes == causes)
+  none => @diagnosis.suggested.first_where(it => it.fits())
+}
+
+pub fn set_text(typed: Str) {
+  @text = typed
+  @chosen_causes = none
+}
 
 // Choices that were made for one file mean nothing for the next.
 pub fn load(contents: Str) {
@@ -26,6 +42,11 @@ pub fn load(contents: Str) {
   @chosen_motion = none
 }
 
-pub fn choose_channel(index: Int) { @chosen_channel = index }
+pub fn choose_channel(index: Int) {
+  @chosen_channel = index
+  @chosen_causes = none
+}
+
+pub fn try_out(causes: List<Cause>) { @chosen_causes = causes }
 
 pub fn choose_motion(chosen: Motion) { @chosen_motion = chosen }

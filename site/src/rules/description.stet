@@ -68,8 +68,11 @@ fn Description.curve(self, constant: F64) -> Transfer {
   }
 }
 
-// Changing the unit of the poles and zeros changes A0 by this many factors of 2π.
-pub fn Description.excess_poles(self) -> Int { @poles.size - @zeros.size }
+// Changing the unit of the poles and zeros changes A0 by this many factors of 2π. The zeros that
+// were added to make a SAC file's displacement don't count, since A0 was worked out without them.
+pub fn Description.excess_poles(self) -> Int {
+  @poles.size - @zeros.size + @gain_motion.order - @motion.order
+}
 
 // Whether the file gives the height of its curve, and not just the shape.
 pub fn Description.is_scaled(self) -> Bool { @constant is not none or @total_gain() is not none }

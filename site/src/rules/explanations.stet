@@ -73,9 +73,16 @@ pub fn diagnose(file: Description, measurement: Measurement?) -> Diagnosis {
 // the likelier. Differences of under a thousandth are rounding, so they don't change the order.
 fn best_first(explanations: [Explanation]) -> List<Explanation> {
   explanations.sorted_by(it => {
-    is_likely = it.fits() and sensor.has_usual_period(it.corrected.shape())
-    (not is_likely, (it.leftover.ln() * 1000.0).to_int_clamped())
+    belief = if it.fits() { 1 + believability(it.corrected) } else { 0 }
+    (-belief, (it.leftover.ln() * 1000.0).to_int_clamped())
   })
+}
+
+// Makers quote a gain for the motion in which the passband is flat, and build to a few periods.
+fn believability(file: Description) -> Int {
+  shape = file.shape()
+  signs = [sensor.identify(shape)?.slope == 0, sensor.has_usual_period(shape)]
+  signs.count(is_there => is_there)
 }
 
 // A partial explanation has to mend one check or shrink the worst, and make no other fail worse.

@@ -1,4 +1,3 @@
-import math
 import ./complex { origin }
 import ./description { Gain }
 import ./samples { broadband, broadband_as_sac, broadband_in_hertz, roots }
@@ -16,6 +15,11 @@ test "a sound file gets no suggestions" {
 test "an A0 that was left in hertz is found, and so is the slip that looks just like it" {
   found = fitting(Description { ..broadband(), factor: 5e8 / 248.05 })
   expect found == [[:factor_converted_to(:hertz)], [:roots_too_large]]
+}
+
+test "a SAC file's extra zero doesn't change how many factors of 2π its A0 needs" {
+  file = Description { ..broadband_as_sac(), factor: 5e8 / 248.05, constant: 2.4e18 / 248.05 }
+  expect fitting(file).first() == [:factor_converted_to(:hertz)]
 }
 
 test "poles that were left in hertz are found" {
@@ -48,7 +52,7 @@ test "missing and extra zeros are found" {
 
 test "a velocity response that's called displacement is found" {
   file = Description { ..broadband(), motion: :displacement, gain_motion: :displacement }
-  expect fitting(file) == [[:missing_zero], [:motion_mislabeled(:velocity)]]
+  expect fitting(file) == [[:motion_mislabeled(:velocity)], [:missing_zero]]
 }
 
 test "a gain that's in a total twice, or not at all, is found" {

@@ -41,6 +41,12 @@ pub fn Sensor.described_motion(self) -> Motion? {
   Motion.all.first_where(motion => @zeros_lacking(motion) == 0)
 }
 
+// Whether the passband is upside down, allowing for the 90° that each step of its slope brings.
+pub fn is_inverted(transfer: Transfer) -> Bool {
+  found = identify(transfer) else return false
+  (transfer.phase(found.frequency) - 90.0 * F64(found.slope)).to_radians().cos() < -0.5
+}
+
 // A seismometer's natural period in seconds, which its lowest pair of poles sets.
 pub fn natural_period(transfer: Transfer) -> F64? {
   found = try identify(transfer)

@@ -12,6 +12,7 @@ line.minor { opacity: 0.35 }
 path { stroke-width: 2.25; stroke-linejoin: round }
 .phase path { stroke-width: 1.5 }
 path.written { stroke: var(--foreground) }
+.plot path.corrected { stroke: var(--good); stroke-width: 5; stroke-opacity: 0.65 }
 
 .tick, .name, .axis-title { color: var(--muted-foreground); font-size: 0.75rem; white-space: nowrap }
 .tick, .name { position: absolute }

@@ -10,7 +10,12 @@ const phase_ticks = [-180.0, 0.0, 180.0]
 
 pub view Chart(file: Description) {
   live written = file.transfer().converted(session.motion)
-  live frame = Frame.around([@written])
+  live corrected = session.trial?.corrected.transfer().converted(session.motion)
+  live frame = if @corrected is some(other) {
+    Frame.around([@written, other])
+  } else {
+    Frame.around([@written])
+  }
 
   <section class="card chart" aria-labelledby="chart-title">
     <header>
@@ -25,6 +30,9 @@ pub view Chart(file: Description) {
         label="Sensitivity against frequency"
         rules={@frame.up.ticks().map(tick => @frame.y(F64(tick)))}
       >
+        if @corrected is some(curve) {
+          <path class="corrected" d={plot.path(@frame.amplitudes(curve))}/>
+        }
         <path class="written" d={plot.path(@frame.amplitudes(@written))}/>
       </Paper>
       for tick in @frame.up.ticks() {
@@ -35,6 +43,9 @@ pub view Chart(file: Description) {
     </div>
     <div class="plot phase">
       <Paper frame={@frame} label="Phase against frequency" rules={[25.0, 50.0, 75.0]}>
+        if @corrected is some(curve) {
+          <path class="corrected" d={plot.path(@frame.phases(curve), longest_jump: 50.0)}/>
+        }
         <path class="written" d={plot.path(@frame.phases(@written), longest_jump: 50.0)}/>
       </Paper>
       <span class="name">"Phase"</span>

@@ -1,3 +1,7 @@
-.verdict { display: grid; gap: 0.375rem }
-.flags { display: grid; gap: 0.375rem; margin: 0.25rem 0 0; padding: 0; list-style: none }
-.note { font-size: 0.875rem }
+.verdict { --tone: var(--muted-foreground); display: grid; gap: 0.25rem }
+.verdict.bad { --tone: var(--bad) }
+.verdict.good { --tone: var(--good) }
+h2 { color: var(--tone); font-size: 1.875rem; line-height: 1.15 }
+.lead { font-size: 1rem }
+.flags { display: grid; gap: 0.375rem; margin: 0.25rem 0; padding: 0; list-style: none }
+.note { padding-inline-start: 0.625rem; border-inline-start: 2px solid var(--muted-foreground); font-size: 0.875rem }

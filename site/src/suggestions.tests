@@ -1,0 +1,72 @@
+import test_tabs { css, open_tab }
+import ./page_helpers { editor, geophone, open_with, path_of }
+
+with test_tabs
+
+fn switch_of(number: Int) -> Text { css(".suggestion:nth-of-type({number}) input") }
+
+test "each example gets the right explanation, with what it would leave" {
+  tab = open_tab("/")
+  for (example, off_by, title, left) in [
+    ("Hertz or radians", "×248", "A0 is scaled for hertz, unlike the poles.", "under 0.01%"),
+    ("Missing zero", "×6.29", "A zero at the origin is missing.", "0.13%"),
+    ("Gain twice", "×31.9", "The stage 2 gain is applied twice, through the sensitivity.", "0.16%"),
+    ("Wrong motion", "×6.28", "The input is really acceleration.", "under 0.01%"),
+  ] {
+    tab.click(example)
+    expect tab.texts(css(".verdict h2")) == ["This response is off by {off_by}."]
+    expect tab.texts(css(".lead"))
+      == ["Best guess: {title} Mending that would leave a mismatch of {left}."]
+    expect tab.texts(css(".suggestion h3"))[0] == title
+    expect tab.texts(css(".suggestion .badge"))[0] == "Mismatch left: {left}"
+    expect tab.count(css(".suggestion .badge")) == tab.count(css(".suggestion"))
+  }
+
+  tab.click("Nothing wrong")
+  expect tab.is_visible("This response agrees with itself.") and tab.count(css(".suggestion")) == 0
+}
+
+test "explanations that tie are told apart by the sensor that each implies" {
+  tab = open_tab("/")
+  expect tab.has_text(
+    css(".tried"),
+    "A0 differs by (2π)³ between hertz and radians. Multiply it by 248.1.",
+  )
+  expect tab.texts(css(".suggestion .muted")) == [
+    "It would then be a seismometer with a period of 120 s, giving 6 × 10⁸ counts per m/s at 1 Hz.",
+    "It would then be a seismometer with a period of 754 s, giving 5.97 × 10⁸ counts per m/s at 1 Hz.",
+  ]
+}
+
+test "one explanation is tried at a time, and its curve is drawn" {
+  tab = open_with("{geophone}\nAmplifier gain: 10 V/V\nTotal sensitivity: 120000 V/(m/s)")
+
+  // At 1 Hz, these are 10⁵ and 10⁴ on an axis from 10⁻¹ to 10⁶.
+  expect path_of(tab, ".amplitude path.written").contains("L50.00,14.29 ")
+  expect path_of(tab, ".amplitude path.corrected").contains("L50.00,28.57 ")
+  tab.click(switch_of(1))
+  expect tab.count(css("path.corrected")) == 0
+  tab.click("Hertz or radians")
+  expect tab.is_checked(switch_of(1))
+  tab.click(switch_of(2))
+  expect tab.is_checked(switch_of(2)) and not tab.is_checked(switch_of(1))
+  tab.type(editor, geophone)
+  expect tab.count(css("path.corrected")) == 0
+}
+
+test "partial and rejected explanations show what they leave too" {
+  tab = open_with("{geophone}\nAmplifier gain: 10\nTotal sensitivity: 180000")
+  expect tab.texts(css(".suggestion .badge")) == ["Mismatch left: 50%"]
+  expect not tab.is_checked(switch_of(1))
+  tab.click(css("summary"))
+  expect tab.texts(css(".rejected li"))
+    .has("The sensor gain is applied twice, through the sensitivity. Leaves ×80")
+}
+
+test "a reversed polarity is noted" {
+  tab = open_with(geophone)
+  expect tab.count(css(".note")) == 0
+  tab.type(editor, "{geophone}\nTotal sensitivity: -1200")
+  expect tab.texts(css(".note")).map(note => "{note.first_bytes(24)}")
+    == ["The sign of the sensitiv", "The polarity is reversed"]
+}

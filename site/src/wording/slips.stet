@@ -1,0 +1,75 @@
+// Puts explanations into words.
+import math
+import ../figures { number }
+import ../rules/causes { Cause }
+import ../rules/description { Description, Gain }
+import ../rules/explanations { Explanation }
+import ../rules/sensor
+
+// The page gets an explanation's name only together with what it would leave.
+pub data Summary { title: Text, leftover: Text }
+
+pub fn summarize(explanation: Explanation) -> Summary {
+  Summary {
+    title: explanation.causes.map(cause => "{title(cause)}.").join(" "),
+    leftover: figures.mismatch(explanation.leftover),
+  }
+}
+
+fn title(cause: Cause) -> Text {
+  match cause {
+    :unit_mislabeled(unit) => "The poles, zeros and A0 are really in {unit.symbol}"
+    :roots_too_small => "The poles and zeros lack a factor of 2π"
+    :roots_too_large => "The poles and zeros have a factor of 2π too many"
+    :factor_converted_to(:hertz) => "A0 is scaled for hertz, unlike the poles"
+    :factor_converted_to(:radians_per_second) => "A0 is scaled for radians, unlike the poles"
+    :frequency_in_radians => "A0 was worked out at f instead of 2πf"
+    :missing_zero => "A zero at the origin is missing"
+    :extra_zero => "There's a zero too many at the origin"
+    :motion_mislabeled(motion) => "The input is really {motion.name}"
+    :gain_twice(total, gain) => "The {gain.label} is applied twice, through {total.phrase}"
+    :gain_left_out(total, gain) => "The {gain.label} is missing from {total.phrase}"
+    :stage_repeated(gain) => "The {gain.label} repeats an earlier stage"
+  }
+}
+
+// What to change in the file, and why.
+pub fn remedy(file: Description, cause: Cause) -> Text {
+  match cause {
+    :unit_mislabeled(unit) =>
+      "They're being read as {file.unit.symbol}. Keep the numbers, and label them {unit.symbol}."
+    :roots_too_small =>
+      "That happens when values in hertz are copied as radians per second. Multiply each by 2π."
+    :roots_too_large =>
+      "That happens when values in radians per second are taken for hertz. Divide each by 2π."
+    :factor_converted_to(unit) => {
+      power = file.excess_poles().abs()
+      verb = if (unit == :hertz) == (file.excess_poles() > 0) { "Multiply" } else { "Divide" }
+      "For this {file.gain_motion.name} curve, A0 differs by (2π){figures.superscript(power)} between hertz and radians. {verb} it by {number(math.tau.powi(power))}."
+    }
+    :frequency_in_radians =>
+      "The frequency in hertz was used as radians per second. Work A0 out again."
+    :missing_zero =>
+      "Each step from acceleration to velocity to displacement needs one more. Add one."
+    :extra_zero => "That happens when a response is converted twice. Remove one."
+    :motion_mislabeled(motion) =>
+      "Keep the numbers, and change the unit from {file.gain_motion.unit} to {motion.unit}."
+    :gain_twice(total, gain) => "Divide {total.phrase} by {amount(gain)}."
+    :gain_left_out(total, gain) => "Multiply {total.phrase} by {amount(gain)}."
+    :stage_repeated(gain) => "Remove the second stage whose gain is {amount(gain)}."
+  }
+}
+
+fn amount(gain: Gain) -> Text { number(gain.value, digits: 6) }
+
+// The figures that someone can look up on a calibration sheet, to tell explanations apart.
+pub fn portrait(file: Description) -> Text {
+  transfer = file.transfer().converted(file.gain_motion)
+  kind = sensor.identify(transfer)?.kind.phrase else "a sensor"
+  period =
+    sensor.natural_period(transfer).map(it => " with a period of {figures.seconds(it)}") else ""
+  if not file.is_scaled() { return "{kind}{period}" }
+  hertz = file.reference_frequency()
+  sensitivity = number(transfer.amplitude(hertz), digits: 3)
+  "{kind}{period}, giving {sensitivity} {file.output} per {file.gain_motion.unit} at {figures.hertz(hertz)}"
+}
