@@ -1,6 +1,8 @@
 import icons { Icon }
+import widgets/tabs
 import ./rules/description { Description }
 import ./session
+import ./views/bend_table { BendTable }
 import ./views/chart { Chart }
 import ./views/checklist { Checklist }
 import ./views/source { Source }
@@ -26,8 +28,29 @@ view Page() {
   </div>
 }
 
+table Topic | title: Str {
+  diagnosis | "Diagnosis"
+  roots     | "Poles and zeros"
+}
+
+var topic = Topic.diagnosis
+
 view Results(file: Description) {
   <Verdict file={file}/>
   <Chart file={file}/>
-  <div class="columns"><Suggestions file={file}/><Checklist file={file}/></div>
+  <tabs.Tabs
+    id="topics"
+    aria-label="Details"
+    items={Topic.all}
+    selected={@topic}
+    on.select={@topic = value}
+  >
+    view label(tab) { {tab.title} }
+  </tabs.Tabs>
+  <tabs.Panel id="topics">
+    match @topic {
+      :diagnosis => <div class="columns"><Suggestions file={file}/><Checklist file={file}/></div>
+      :roots => <BendTable file={file}/>
+    }
+  </tabs.Panel>
 }

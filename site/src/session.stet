@@ -1,6 +1,7 @@
 // What the person has entered and chosen, and all that follows from it.
 import ./examples { Example }
 import ./reading/reader
+import ./rules/bends { Bend, find_bends }
 import ./rules/causes { Cause }
 import ./rules/checks
 import ./rules/description { Description }
@@ -10,6 +11,7 @@ import ./rules/transfer { Motion }
 pub var text: Text = Example.hertz.contents()
 var chosen_channel = 0
 var chosen_motion: Motion? = none
+pub var bend_index: Int? = none
 
 // This is empty once the person has switched every explanation off.
 var chosen_causes: List<Cause>? = none
@@ -20,6 +22,9 @@ pub live channel_index = if @chosen_channel < @channels.size { @chosen_channel }
 pub live file: Description? = @channels.get(@channel_index)
 pub live motion = @chosen_motion else @file?.gain_motion else Motion.velocity
 pub live flagged = @file?.flags() else []
+pub live flagged_roots = @file.map(it => @flagged.map(flag => it.flagged_root(flag))) else []
+pub live all_bends = @file.map(it => find_bends(it)) else []
+pub live bend: Bend? = if @bend_index is some(index) { @all_bends.get(index) } else { none }
 pub live results = @file.map(it => checks.run_checks(it, none)) else []
 pub live is_consistent = @results.all(check => check.agrees())
 pub live diagnosis = @file.map(it => explanations.diagnose(it, none)) else Diagnosis {}
@@ -32,7 +37,12 @@ pub live trial = match @chosen_causes {
 
 pub fn set_text(typed: Str) {
   @text = typed
+  forget_picks()
+}
+
+fn forget_picks() {
   @chosen_causes = none
+  @bend_index = none
 }
 
 // Choices that were made for one file mean nothing for the next.
@@ -44,8 +54,14 @@ pub fn load(contents: Str) {
 
 pub fn choose_channel(index: Int) {
   @chosen_channel = index
-  @chosen_causes = none
+  forget_picks()
 }
+
+pub fn toggle_bend(index: Int) {
+  @bend_index = if @bend_index == index { none } else { index }
+}
+
+pub fn is_flagged(bend: Bend) -> Bool { bend.roots.any(root => @flagged_roots.has(root)) }
 
 pub fn try_out(causes: List<Cause>) { @chosen_causes = causes }
 

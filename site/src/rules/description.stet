@@ -51,6 +51,13 @@ pub fn Description.flags(self) -> List<Flag> {
   find_flags(@zeros.map(zero => zero.at), @poles.map(pole => pole.at))
 }
 
+pub fn Description.flagged_root(self, flag: Flag) -> Root {
+  match flag {
+    :unstable_pole(i) | :unpaired_pole(i) | :undamped_pole(i) => @poles[i]
+    :unpaired_zero(i) => @zeros[i]
+  }
+}
+
 // The curve of the poles and zeros alone, for the motion that A0 and the gains are quoted for.
 pub fn Description.shape(self) -> Transfer { @curve(1.0).converted(@gain_motion) }
 

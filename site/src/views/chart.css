@@ -13,6 +13,11 @@ path { stroke-width: 2.25; stroke-linejoin: round }
 .phase path { stroke-width: 1.5 }
 path.written { stroke: var(--foreground) }
 .plot path.corrected { stroke: var(--good); stroke-width: 5; stroke-opacity: 0.65 }
+path.straightened { stroke: var(--picked); stroke-width: 1.75; stroke-dasharray: 6 4 }
+path.effect { fill: var(--picked); opacity: 0.12 }
+
+.story { margin-top: 0.5rem; padding-top: 0.625rem; border-top: 1px solid var(--grid) }
+.story strong { color: var(--picked) }
 
 .tick, .name, .axis-title { color: var(--muted-foreground); font-size: 0.75rem; white-space: nowrap }
 .tick, .name { position: absolute }

@@ -3,8 +3,10 @@
 import ../figures
 import ../plot { Frame }
 import ../rules/description { Description }
-import ../rules/transfer { Motion }
+import ../rules/transfer { Motion, Transfer }
 import ../session
+import ../wording/stories
+import ./pins { PinsOnCurve }
 
 const phase_ticks = [-180.0, 0.0, 180.0]
 
@@ -24,44 +26,74 @@ pub view Chart(file: Description) {
       </h2>
       <MotionPicker/>
     </header>
-    <div class="plot amplitude">
-      <Paper
-        frame={@frame}
-        label="Sensitivity against frequency"
-        rules={@frame.up.ticks().map(tick => @frame.y(F64(tick)))}
-      >
-        if @corrected is some(curve) {
-          <path class="corrected" d={plot.path(@frame.amplitudes(curve))}/>
-        }
-        <path class="written" d={plot.path(@frame.amplitudes(@written))}/>
-      </Paper>
-      for tick in @frame.up.ticks() {
-        <span class="tick left" style.top="{@frame.y(F64(tick))}%">
-          {figures.power_of_ten(tick)}
-        </span>
-      }
-    </div>
-    <div class="plot phase">
-      <Paper frame={@frame} label="Phase against frequency" rules={[25.0, 50.0, 75.0]}>
-        if @corrected is some(curve) {
-          <path class="corrected" d={plot.path(@frame.phases(curve), longest_jump: 50.0)}/>
-        }
-        <path class="written" d={plot.path(@frame.phases(@written), longest_jump: 50.0)}/>
-      </Paper>
-      <span class="name">"Phase"</span>
-      for i, degrees in phase_ticks key i {
-        <span class="tick left" style.top="{plot.phase_y(degrees)}%">
-          "{figures.number(degrees)}°"
-        </span>
-      }
-      for tick in @frame.across.ticks() {
-        <span class="tick below" style.left="{@frame.across.percent(F64(tick))}%">
-          {figures.number(10.0.powi(tick))}
-        </span>
-      }
-    </div>
+    <Amplitude file={file} frame={@frame} written={@written} corrected={@corrected}/>
+    <Phase frame={@frame} written={@written} corrected={@corrected}/>
     <p class="axis-title">"Frequency, Hz"</p>
+    <Story file={file}/>
   </section>
+}
+
+view Amplitude(file: Description, frame: Frame, written: Transfer, corrected: Transfer?) {
+  live points = frame.amplitudes(written)
+
+  <div class="plot amplitude">
+    <Paper
+      frame={frame}
+      label="Sensitivity against frequency"
+      rules={frame.up.ticks().map(tick => frame.y(F64(tick)))}
+    >
+      if session.bend is some(bend) {
+        straight = frame.amplitudes(bend.straighten(written, file))
+        <path class="effect" d={plot.path(straight + @points.reversed())}/>
+        <path class="straightened" d={plot.path(straight)}/>
+      }
+      if corrected is some(curve) {
+        <path class="corrected" d={plot.path(frame.amplitudes(curve))}/>
+      }
+      <path class="written" d={plot.path(@points)}/>
+    </Paper>
+    for tick in frame.up.ticks() {
+      <span class="tick left" style.top="{frame.y(F64(tick))}%">{figures.power_of_ten(tick)}</span>
+    }
+    <PinsOnCurve frame={frame} curve={written}/>
+  </div>
+}
+
+view Phase(frame: Frame, written: Transfer, corrected: Transfer?) {
+  <div class="plot phase">
+    <Paper frame={frame} label="Phase against frequency" rules={[25.0, 50.0, 75.0]}>
+      if corrected is some(curve) { <path class="corrected" d={phase_path(frame, curve)}/> }
+      <path class="written" d={phase_path(frame, written)}/>
+    </Paper>
+    <span class="name">"Phase"</span>
+    for i, degrees in phase_ticks key i {
+      <span class="tick left" style.top="{plot.phase_y(degrees)}%">
+        "{figures.number(degrees)}°"
+      </span>
+    }
+    for tick in frame.across.ticks() {
+      <span class="tick below" style.left="{frame.across.percent(F64(tick))}%">
+        {figures.number(10.0.powi(tick))}
+      </span>
+    }
+  </div>
+}
+
+fn phase_path(frame: Frame, curve: Transfer) -> Text {
+  plot.path(frame.phases(curve), longest_jump: 50.0)
+}
+
+view Story(file: Description) {
+  <p class="story" aria-live="polite">
+    if session.bend is some(bend) and session.bend_index is some(index) {
+      <strong>"{stories.heading(bend)}."</strong>
+      " {stories.story(file, session.motion, session.all_bends, index)}"
+    } else if not session.all_bends.is_empty() {
+      <span class="muted">
+        "Square pins are poles, which bend the curve down. Round ones are zeros, which bend it up. Press one to see the curve without it."
+      </span>
+    }
+  </p>
 }
 
 fn unit_of(file: Description, motion: Motion) -> Text {

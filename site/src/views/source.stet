@@ -24,7 +24,6 @@ pub view Source() {
 
 view Editor() {
   var draft = session.text
-  live lines: List<Int> = if session.reading is :unreadable(problem) { [problem.line] } else { [] }
 
   task follow_session {
     restart on session.text
@@ -36,9 +35,14 @@ view Editor() {
     aria-label="Response file's text"
     placeholder="Paste a SAC PZ, RESP or StationXML file"
     value={edit @draft}
-    marks={whole_lines(@draft, @lines)}
+    marks={whole_lines(@draft, lines_to_mark())}
     on.input={session.set_text(@draft)}
   />
+}
+
+fn lines_to_mark() -> List<Int> {
+  if session.reading is :unreadable(problem) { return [problem.line] }
+  (session.bend?.roots else session.flagged_roots).filter_map(root => root.line)
 }
 
 fn whole_lines(text: Str, numbers: [Int]) -> List<Mark> {

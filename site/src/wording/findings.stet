@@ -1,16 +1,9 @@
 // Puts flags and checks into words.
 import ../figures { number }
 import ../rules/checks { Check, Subject }
-import ../rules/description { Description, Root }
+import ../rules/description { Description }
 import ../rules/flags { Flag }
 import ../rules/sensor
-
-pub fn flagged_root(file: Description, flag: Flag) -> Root {
-  match flag {
-    :unstable_pole(i) | :unpaired_pole(i) | :undamped_pole(i) => file.poles[i]
-    :unpaired_zero(i) => file.zeros[i]
-  }
-}
 
 pub table flag_title(flag: Flag) -> Str {
   :unstable_pole(_) => "Unstable pole"
@@ -20,7 +13,7 @@ pub table flag_title(flag: Flag) -> Str {
 }
 
 pub fn flag_detail(file: Description, flag: Flag) -> Text {
-  root = flagged_root(file, flag)
+  root = file.flagged_root(flag)
   place = if root.line is some(line) { "Line {line}: " } else { "" }
   reason: Text = match flag {
     :unstable_pole(_) =>

@@ -1,0 +1,38 @@
+import test_tabs { css, open_tab }
+import ./page_helpers { editor, geophone, open_with, path_of }
+
+with test_tabs
+
+fn pin(number: Int) -> Text { css(".chart .pin", text: "{number}") }
+
+test "a pin is on its bend, and pressing it shows the curve without that bend" {
+  tab = open_with(geophone)
+  place = tab.attribute(css(".stem:has(.pole)"), "style") else ""
+  expect place.contains("left: 50%") and place.contains("top: 16.67%")
+  tab.click(pin(2))
+  expect tab.texts(css(".story")) == [
+    "2 poles at 1 Hz. The curve turns from rising ×100 a decade to flat. The damping is 0.6, so the corner has a peak.",
+  ]
+
+  // It would go on as 1200 f², which is 1200 at 1 Hz and 120000 at 10 Hz.
+  expect path_of(tab, "path.straightened").contains("L50.00,15.35 ")
+  expect path_of(tab, "path.straightened").contains("L75.00,-17.99 ")
+  tab.click("Displacement")
+  expect tab.has_text(css(".story"), "from rising ×1000 a decade to rising ×10 a decade")
+  tab.click(pin(2))
+  expect tab.count(css("path.straightened")) == 0
+}
+
+test "the table lists the bends in order, and shares its choice with the chart" {
+  tab = open_tab("/")
+  tab.click("Poles and zeros")
+  expect tab.texts(css(".bend-table td:nth-child(3)"))
+    == ["the origin", "0.00833 Hz (120 s)", "80 Hz", "160 Hz", "180 Hz"]
+  expect tab.texts(css(".bend-table td:nth-child(4)")) == ["+3", "−2", "−1", "−1", "−1"]
+  expect tab.is_visible("−0.03701 ± 0.03701j")
+  tab.click(css(".bend-table .pin", text: "5"))
+  expect tab.attribute(pin(5), "aria-pressed") == "true"
+  expect tab.has_text(css(".story"), "from falling ×100 a decade to falling ×1000 a decade")
+  tab.type(editor, geophone)
+  expect tab.count(css(".pin[aria-pressed=true]")) == 0
+}
