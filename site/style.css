@@ -25,6 +25,8 @@ main { display: grid; grid-template-columns: minmax(0, 1fr); align-items: start;
 .inputs { --gap: 1.5rem }
 .results { --gap: 1rem; overflow-wrap: break-word }
 .columns { --column-width: 20rem; --gap: 1.75rem; align-items: start }
+.roots { display: flex; flex-wrap: wrap; align-items: start; gap: 1.5rem }
+.bend-table { flex: 1 1 32rem; min-width: 0 }
 
 @media (min-width: 64rem) {
   .masthead p { margin-inline-start: auto }

@@ -5,6 +5,7 @@ import ./session
 import ./views/bend_table { BendTable }
 import ./views/chart { Chart }
 import ./views/checklist { Checklist }
+import ./views/root_map { RootMap }
 import ./views/source { Source }
 import ./views/suggestions { Suggestions }
 import ./views/verdict { Verdict }
@@ -50,7 +51,7 @@ view Results(file: Description) {
   <tabs.Panel id="topics">
     match @topic {
       :diagnosis => <div class="columns"><Suggestions file={file}/><Checklist file={file}/></div>
-      :roots => <BendTable file={file}/>
+      :roots => <div class="roots"><BendTable file={file}/><RootMap/></div>
     }
   </tabs.Panel>
 }

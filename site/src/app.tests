@@ -29,3 +29,14 @@ test "text that can't be read gets a reason, and no stale curve" {
   tab.click("Nothing wrong")
   expect tab.value(editor).starts_with("Name: A 30 s") and tab.count(css(".chart")) == 1
 }
+
+test "the curve can be read at a frequency that's typed or pointed at" {
+  tab = open_with(geophone)
+  expect tab.texts(css(".key")) == ["As written: 1000, +90°"]
+  tab.type("Frequency to read at", "0.01")
+  expect tab.texts(css(".key")) == ["As written: 0.12, +179°"]
+  tab.type("Frequency to read at", each("", "0", "-1"))
+  expect tab.texts(css(".key")) == ["As written"]
+  tab.hover(css(".amplitude"))
+  expect tab.value("Frequency to read at").to_float()?.is_near(1.0, 0.02) == true
+}

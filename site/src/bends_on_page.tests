@@ -36,3 +36,12 @@ test "the table lists the bends in order, and shares its choice with the chart" 
   tab.type(editor, geophone)
   expect tab.count(css(".pin[aria-pressed=true]")) == 0
 }
+
+test "the map keeps a pole's angle, and puts an unstable one on the right" {
+  // Both are 1 from the origin, which is halfway out, at a radius of 59.
+  tab = open_with("Poles: -0.6 + 0.8j, 0.8 - 0.6j")
+  tab.click("Poles and zeros")
+  expect tab.attribute(css(".root.flagged:nth-of-type(1) g"), "transform")
+    == "translate(-35.4 -47.2)"
+  expect tab.attribute(css(".root.flagged:nth-of-type(2) g"), "transform") == "translate(47.2 35.4)"
+}

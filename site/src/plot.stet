@@ -45,6 +45,12 @@ pub fn Frame.around(curves: [Transfer]) -> Frame {
 
 pub fn Frame.x(self, hertz: F64) -> F64 { @across.percent(hertz.log10()) }
 
+// It's rounded to three digits, since a pointer is no more exact than that.
+pub fn Frame.frequency_at(self, x: F64) -> F64 {
+  hertz = @across.value_at(x)
+  hertz.round_to((2.0 - hertz.log10().floor()).to_int_clamped(0, 15))
+}
+
 pub fn Frame.y(self, level: F64) -> F64 { 100.0 - @up.percent(level) }
 
 pub fn phase_y(degrees: F64) -> F64 { 50.0 - degrees / 3.6 }

@@ -8,6 +8,7 @@ h2 small { font: 0.875rem var(--font-sans) }
 svg { display: block; width: 100%; height: 100%; outline: 1px solid var(--grid) }
 line, path { vector-effect: non-scaling-stroke; fill: none }
 line { stroke: var(--grid) }
+line.probe { stroke: var(--muted-foreground); stroke-dasharray: 2 3 }
 line.minor { opacity: 0.35 }
 path { stroke-width: 2.25; stroke-linejoin: round }
 .phase path { stroke-width: 1.5 }

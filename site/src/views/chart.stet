@@ -7,10 +7,12 @@ import ../rules/transfer { Motion, Transfer }
 import ../session
 import ../wording/stories
 import ./pins { PinsOnCurve }
+import ./readout { Readout }
 
 const phase_ticks = [-180.0, 0.0, 180.0]
 
 pub view Chart(file: Description) {
+  var probe: F64? = 1.0
   live written = file.transfer().converted(session.motion)
   live corrected = session.trial?.corrected.transfer().converted(session.motion)
   live frame = if @corrected is some(other) {
@@ -26,17 +28,33 @@ pub view Chart(file: Description) {
       </h2>
       <MotionPicker/>
     </header>
-    <Amplitude file={file} frame={@frame} written={@written} corrected={@corrected}/>
+    <Readout hertz={edit @probe} written={@written} corrected={@corrected}/>
+    <Amplitude
+      probe={edit @probe}
+      file={file}
+      frame={@frame}
+      written={@written}
+      corrected={@corrected}
+    />
     <Phase frame={@frame} written={@written} corrected={@corrected}/>
     <p class="axis-title">"Frequency, Hz"</p>
     <Story file={file}/>
   </section>
 }
 
-view Amplitude(file: Description, frame: Frame, written: Transfer, corrected: Transfer?) {
+view Amplitude(
+  edit probe: F64?,
+  file: Description,
+  frame: Frame,
+  written: Transfer,
+  corrected: Transfer?,
+) {
   live points = frame.amplitudes(written)
 
-  <div class="plot amplitude">
+  <div
+    class="plot amplitude"
+    on.pointermove={@probe = frame.frequency_at(100.0 * event.x / event.width)}
+  >
     <Paper
       frame={frame}
       label="Sensitivity against frequency"
@@ -51,6 +69,9 @@ view Amplitude(file: Description, frame: Frame, written: Transfer, corrected: Tr
         <path class="corrected" d={plot.path(frame.amplitudes(curve))}/>
       }
       <path class="written" d={plot.path(@points)}/>
+      if @probe is some(hertz) and hertz > 0.0 {
+        <line class="probe" x1={frame.x(hertz)} x2={frame.x(hertz)} y1="0" y2="100"/>
+      }
     </Paper>
     for tick in frame.up.ticks() {
       <span class="tick left" style.top="{frame.y(F64(tick))}%">{figures.power_of_ten(tick)}</span>
