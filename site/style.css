@@ -22,7 +22,6 @@ h2 { font-family: var(--font-heading); font-size: 1.3rem }
 .masthead svg { width: 1.75rem; height: 1.75rem; color: var(--bad) }
 
 main { display: grid; grid-template-columns: minmax(0, 1fr); align-items: start; gap: 1.75rem }
-.inputs { --gap: 1.5rem }
 .results { --gap: 1rem; overflow-wrap: break-word }
 .columns { --column-width: 20rem; --gap: 1.75rem; align-items: start }
 .roots { display: flex; flex-wrap: wrap; align-items: start; gap: 1.5rem }
@@ -30,5 +29,6 @@ main { display: grid; grid-template-columns: minmax(0, 1fr); align-items: start;
 
 @media (min-width: 64rem) {
   .masthead p { margin-inline-start: auto }
-  main { grid-template-columns: clamp(21rem, 31vw, 28rem) minmax(0, 1fr) }
+  main { grid-template-columns: clamp(21rem, 31vw, 28rem) minmax(0, 1fr); grid-template-rows: auto 1fr }
+  .results { grid-area: 1 / 2 / span 2 }
 }

@@ -5,6 +5,7 @@ import ./session
 import ./views/bend_table { BendTable }
 import ./views/chart { Chart }
 import ./views/checklist { Checklist }
+import ./views/recordings { Recordings }
 import ./views/root_map { RootMap }
 import ./views/source { Source }
 import ./views/suggestions { Suggestions }
@@ -21,10 +22,11 @@ view Page() {
       </p>
     </header>
     <main>
-      <div class="inputs stack"><Source/></div>
+      <Source/>
       <div class="results stack">
         if session.file is some(file) { <Results file={file}/> } else { <Welcome/> }
       </div>
+      if session.file is some(file) { <Recordings file={file}/> }
     </main>
   </div>
 }

@@ -1,5 +1,6 @@
 // What the person has entered and chosen, and all that follows from it.
 import ./examples { Example }
+import ./observation
 import ./reading/reader
 import ./rules/bends { Bend, find_bends }
 import ./rules/causes { Cause }
@@ -25,9 +26,11 @@ pub live flagged = @file?.flags() else []
 pub live flagged_roots = @file.map(it => @flagged.map(flag => it.flagged_root(flag))) else []
 pub live all_bends = @file.map(it => find_bends(it)) else []
 pub live bend: Bend? = if @bend_index is some(index) { @all_bends.get(index) } else { none }
-pub live results = @file.map(it => checks.run_checks(it, none)) else []
+pub live results = @file.map(it => checks.run_checks(it, observation.measurement(it))) else []
 pub live is_consistent = @results.all(check => check.agrees())
-pub live diagnosis = @file.map(it => explanations.diagnose(it, none)) else Diagnosis {}
+
+pub live diagnosis = @file.map(it => explanations.diagnose(it, observation.measurement(it)))
+  else Diagnosis {}
 
 // The explanation that's being tried, which until the person chooses is the best that fits.
 pub live trial = match @chosen_causes {
@@ -48,13 +51,14 @@ fn forget_picks() {
 // Choices that were made for one file mean nothing for the next.
 pub fn load(contents: Str) {
   set_text(contents)
-  @chosen_channel = 0
+  choose_channel(0)
   @chosen_motion = none
 }
 
 pub fn choose_channel(index: Int) {
   @chosen_channel = index
   forget_picks()
+  observation.clear()
 }
 
 pub fn toggle_bend(index: Int) {

@@ -1,6 +1,6 @@
 .verdict { --tone: var(--muted-foreground); display: grid; gap: 0.25rem }
-.verdict.bad { --tone: var(--bad) }
-.verdict.good { --tone: var(--good) }
+.verdict.tone-bad { --tone: var(--bad) }
+.verdict.tone-good { --tone: var(--good) }
 h2 { color: var(--tone); font-size: 1.875rem; line-height: 1.15 }
 .lead { font-size: 1rem }
 .flags { display: grid; gap: 0.375rem; margin: 0.25rem 0; padding: 0; list-style: none }

@@ -1,0 +1,42 @@
+import test_tabs { css, open_tab }
+import ./page_helpers { geophone, open_with, path_of }
+
+with test_tabs
+
+test "a missing zero makes slow waves too small and fast ones too large, by 2πf" {
+  tab = open_tab("/")
+  tab.click("Missing zero")
+  expect tab.texts(css(".trace strong"))
+    == ["×3.18 too small", "×6.28 too large", "×31.4 too large"]
+  expect tab.texts(css(".magnitude")) == ["Magnitude −0.50", "Magnitude +0.80", "Magnitude +1.50"]
+
+  // The real wave peaks in the middle, where the other is a quarter of a cycle on.
+  expect path_of(tab, ".trace:first-of-type .real").contains("L50.00,5.00 ")
+  expect path_of(tab, ".trace:first-of-type .seen").contains("L50.00,50.00 ")
+  tab.click("Gain twice")
+  expect path_of(tab, ".trace:first-of-type .seen").contains("L50.00,48.59 ")
+}
+
+test "a comparison finds a slip in a file that agrees with itself" {
+  tab = open_with("{geophone}\nAmplifier gain: 32\nInput gain: 32\nTotal sensitivity: 1228800")
+  expect tab.is_visible("This response agrees with itself.")
+  tab.type("How many times", "30")
+  tab.type("Which way", "times too small")
+  expect tab.is_visible("This response and your recordings differ by ×30.")
+
+  // A 6.28 Hz sensor would give 32.7 times less at 1 Hz, so one comparison can't rule that out.
+  expect tab.texts(css(".suggestion h3"))
+    == ["The input gain repeats an earlier stage.", "The poles and zeros lack a factor of 2π."]
+  expect tab.texts(css(".suggestion .badge")) == ["Mismatch left: 6.7%", "Mismatch left: 8.9%"]
+  expect tab.has_text(css(".checks"), "Your recordings imply 34130.")
+}
+
+test "a comparison isn't used while it's half filled, or for the next file" {
+  tab = open_with(geophone)
+  tab.type("How many times", "30")
+  tab.type("Frequency of the comparison", each("", "0"))
+  expect tab.is_visible("This isn't used until both numbers are above zero.")
+  expect tab.is_visible("This response agrees with itself.")
+  tab.click("Nothing wrong")
+  expect tab.value("How many times") == ""
+}
