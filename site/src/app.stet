@@ -5,6 +5,7 @@ import ./session
 import ./views/bend_table { BendTable }
 import ./views/chart { Chart }
 import ./views/checklist { Checklist }
+import ./views/converter { Converter }
 import ./views/recordings { Recordings }
 import ./views/root_map { RootMap }
 import ./views/source { Source }
@@ -34,6 +35,7 @@ view Page() {
 table Topic | title: Str {
   diagnosis | "Diagnosis"
   roots     | "Poles and zeros"
+  convert   | "Convert"
 }
 
 var topic = Topic.diagnosis
@@ -53,6 +55,7 @@ view Results(file: Description) {
   <tabs.Panel id="topics">
     match @topic {
       :diagnosis => <div class="columns"><Suggestions file={file}/><Checklist file={file}/></div>
+      :convert => <Converter file={file}/>
       :roots => <div class="roots"><BendTable file={file}/><RootMap/></div>
     }
   </tabs.Panel>

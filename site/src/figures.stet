@@ -16,6 +16,14 @@ pub fn number(value: F64, digits: Int = 4) -> Text {
   "{F64.from_decimal(whole, 1 - digits)} × {power_of_ten(exponent)}"
 }
 
+// As C's "%e" writes it.
+pub fn scientific(value: F64) -> Text {
+  if not value.is_finite() { return "{value}" }
+  if value < 0.0 { return "-{scientific(-value)}" }
+  (whole, exponent) = if value == 0.0 { (0, 0) } else { round_to_digits(value, 7) }
+  "{F64.from_decimal(whole, -6).to_fixed(6)}e{if exponent < 0 { "-" } else { "+" }}{exponent.abs().zero_pad(2)}"
+}
+
 // Returns the leading digits of a positive number, and the power of ten that the first one counts.
 fn round_to_digits(value: F64, digits: Int) -> (Int, Int) {
   (all, shift) = value.decimal_digits() else panic("Only a finite number has digits.")

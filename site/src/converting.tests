@@ -1,0 +1,50 @@
+import test_tabs { css, open_tab }
+import ./page_helpers { editor, geophone, open_with }
+
+with test_tabs
+
+test "a velocity response is downloaded with exactly one more zero for displacement" {
+  tab = open_with(geophone)
+  tab.click("Convert")
+  expect tab.has_text(css(".conversion"), "velocity to displacement adds 1 zero at the origin.")
+  tab.click("Download")
+  expect tab.downloads()[0].text().ends_with("""
+    ZEROS 3
+       0.000000e+00   0.000000e+00
+       0.000000e+00   0.000000e+00
+       0.000000e+00   0.000000e+00
+    POLES 2
+      -3.769911e+00   5.026548e+00
+      -3.769911e+00  -5.026548e+00
+    CONSTANT 1.200000e+03\n
+    """)
+
+  tab.type("Ground motion", "Velocity")
+  tab.click("Download")
+  expect tab.downloads()[1].name == "velocity.sacpz"
+    and tab.downloads()[1].text().contains("ZEROS 2")
+}
+
+test "a corrected file says what it leaves, and passes when it's pasted back" {
+  tab = open_tab("/")
+  tab.click("Convert")
+  for i, example in ["Hertz or radians", "Missing zero", "Gain twice", "Wrong motion"] {
+    tab.click(example)
+    tab.click("Download")
+    text = tab.downloads()[i].text()
+    expect text.contains("* The mismatch left is ")
+    tab.type(editor, text)
+    expect tab.is_visible("This response agrees with itself.")
+  }
+}
+
+test "a file that's converted without mending says so" {
+  tab = open_tab("/")
+  tab.click(css(".tried input"))
+  tab.click("Convert")
+  expect tab.texts(css(".remarks")) == ["Nothing has been corrected. It's still off by ×248."]
+  tab.click("Download")
+  expect tab.downloads()[0].text().ends_with("CONSTANT 1.382556e+15\n")
+  tab.click("Mistyped poles")
+  expect tab.has_text(css(".remarks"), "flagged") and tab.count(css(".flags li")) == 3
+}
