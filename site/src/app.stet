@@ -1,8 +1,10 @@
 import icons { Icon }
 import widgets/tabs
+import widgets/toasts
 import ./rules/description { Description }
 import ./session
 import ./views/bend_table { BendTable }
+import ./views/channel_picker { ChannelPicker }
 import ./views/chart { Chart }
 import ./views/checklist { Checklist }
 import ./views/converter { Converter }
@@ -29,6 +31,7 @@ view Page() {
       </div>
       if session.file is some(file) { <Recordings file={file}/> }
     </main>
+    <toasts.ToastList/>
   </div>
 }
 
@@ -41,6 +44,7 @@ table Topic | title: Str {
 var topic = Topic.diagnosis
 
 view Results(file: Description) {
+  if session.channels.size > 1 { <ChannelPicker/> }
   <Verdict file={file}/>
   <Chart file={file}/>
   <tabs.Tabs

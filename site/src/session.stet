@@ -9,7 +9,8 @@ import ./rules/description { Description }
 import ./rules/explanations { Diagnosis }
 import ./rules/transfer { Motion }
 
-pub var text: Text = Example.hertz.contents()
+// What's saved is read only at the start, so that two tabs can hold two files side by side.
+pub var text: Text = Storage.get(:local, "response") else Example.hertz.contents()
 var chosen_channel = 0
 var chosen_motion: Motion? = none
 pub var bend_index: Int? = none
@@ -41,6 +42,9 @@ pub live trial = match @chosen_causes {
 pub fn set_text(typed: Str) {
   @text = typed
   forget_picks()
+
+  // If there's no room for this text, an older one mustn't come back in its place.
+  if not Storage.set(:local, "response", typed) { _ = Storage.set(:local, "response", none) }
 }
 
 fn forget_picks() {

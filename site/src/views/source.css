@@ -4,6 +4,9 @@ section {
   --code-max-height: 27rem;
 }
 
+header { display: flex; align-items: center; gap: 0.375rem }
+h2 { flex: 1 }
+
 .examples { display: flex; flex-wrap: wrap; align-items: center; gap: 0.375rem; font-size: 0.875rem }
 .examples button { border-radius: 1rem }
 .examples button[aria-pressed="true"] { background: var(--foreground); color: var(--background) }

@@ -1,25 +1,45 @@
 // Where the file comes in.
+import icons { Icon }
+import uploads
 import extra/code_view { CodeField, Mark }
 import ../examples { Example }
+import ../loading
 import ../session
 
 pub view Source() {
   <section class="stack" aria-labelledby="source-title">
-    <h2 id="source-title">"Response file"</h2>
-    <Editor/>
+    <header>
+      <h2 id="source-title">"Response file"</h2>
+      <uploads.FileButton class="small" multiple={false} on.files={open_first(value)}>
+        <Icon name={icons.folder_open}/>"Open"
+      </uploads.FileButton>
+      <button class="small" disabled={session.text.is_empty()} on.click={clear()}>
+        <Icon name={icons.eraser}/>"Clear"
+      </button>
+    </header>
+    <uploads.DropZone on.files={open_first(value)}><Editor/></uploads.DropZone>
     <div class="examples" role="group" aria-label="Examples">
       <span class="muted">"Or try a case:"</span>
       for example in Example.all {
         <button
           class="small"
           aria-pressed={session.text == example.contents()}
-          on.click={session.load(example.contents())}
+          on.click={loading.replace_text(example.contents())}
         >
           {example.title}
         </button>
       }
     </div>
   </section>
+}
+
+fn open_first(files: [File]) {
+  if files.first() is some(file) { loading.open_file(file) }
+}
+
+fn clear() {
+  loading.replace_text("")
+  Window.focus("response-text")
 }
 
 view Editor() {
@@ -32,6 +52,7 @@ view Editor() {
   }
 
   <CodeField
+    id="response-text"
     aria-label="Response file's text"
     placeholder="Paste a SAC PZ, RESP or StationXML file"
     value={edit @draft}

@@ -1,0 +1,32 @@
+// Replacing the whole text, by an example or a file, in a way that can be taken back.
+import widgets/toasts
+import ./examples { Example }
+import ./session
+
+// A response is far smaller than this, so a larger file is a whole network's, or a recording.
+const max_megabytes = 2
+
+pub action replace_text(contents: Text) {
+  overlap if running
+
+  previous = copy session.text
+  session.load(contents)
+  is_own_work =
+    not previous.is_blank() and Example.all.all(example => example.contents() != previous)
+  if is_own_work and await toasts.show_with_button("Your text was replaced.", "Undo") {
+    session.load(previous)
+  }
+}
+
+pub action open_file(file: File) {
+  restart if running
+
+  if Files.size(file) > max_megabytes * 1_000_000 {
+    toasts.show("That file is over {max_megabytes} MB. Export just the one station.", kind: :error)
+  } else if await Files.read_bytes(file) is some(bytes) and not bytes.has(0) {
+    // Older files have Latin-1 in their comments, which needn't stop them from being read.
+    replace_text(bytes.utf8_lossy())
+  } else {
+    toasts.show("That file couldn't be read as text.", kind: :error)
+  }
+}
