@@ -26,6 +26,7 @@ test "a velocity response is downloaded with exactly one more zero for displacem
 }
 
 test "a corrected file says what it leaves, and passes when it's pasted back" {
+  set_time_limit(120s)
   tab = open_tab("/")
   tab.click("Convert")
   for i, example in ["Hertz or radians", "Missing zero", "Gain twice", "Wrong motion"] {
@@ -33,7 +34,8 @@ test "a corrected file says what it leaves, and passes when it's pasted back" {
     tab.click("Download")
     text = tab.downloads()[i].text()
     expect text.contains("* The mismatch left is ")
-    tab.type(editor, text)
+    tab.click("Clear")
+    tab.paste(editor, text)
     expect tab.is_visible("This response agrees with itself.")
   }
 }

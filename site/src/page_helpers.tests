@@ -12,7 +12,8 @@ pub const geophone = """
 
 pub fn open_with(text: Str) -> BrowserTab {
   tab = open_tab("/")
-  tab.type(editor, text)
+  tab.click("Clear")
+  tab.paste(editor, text)
   tab
 }
 
