@@ -40,3 +40,23 @@ test "the curve can be read at a frequency that's typed or pointed at" {
   tab.hover(css(".amplitude"))
   expect tab.value("Frequency to read at").to_float()?.is_near(1.0, 0.02) == true
 }
+
+test "absurd numbers are shown without a false all-clear" {
+  set_time_limit(120s)
+  tab = open_with(
+    each(
+      "{geophone}\nTotal gain: 0",
+      "Poles (Hz): -1e308\nA0: 1",
+      "Zeros (Hz): 0±1j\nA0: 1",
+      "ZEROS 100\nA0: 1",
+      "POLES 0",
+    )
+  )
+  for topic in ["Poles and zeros", "Convert", "Diagnosis"] { tab.click(topic) }
+  expect tab.count(css(".chart")) == 1 and tab.count(css(".tone-good")) == 0
+}
+
+test "random use breaks nothing" {
+  set_time_limit(120s)
+  open_with(geophone).run_random_steps(60)
+}

@@ -6,6 +6,10 @@ pub data Unreadable { line: Int, message: Text }
 
 pub fn unreadable(line: Int, message: Str) -> Unreadable { Unreadable { line, message } }
 
+// The most poles, zeros or gains in a channel. Real ones have under 30, and a list of thousands
+// would freeze the page, and again after each reload.
+pub const max_count = 100
+
 // Fortran programs write an exponent with a D.
 pub fn parse_real(text: Str) -> F64? { text.trim().lower_ascii().replace("d", "e").to_float() }
 

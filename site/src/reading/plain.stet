@@ -4,12 +4,9 @@ import ../rules/complex { origin }
 import ../rules/description { Description, Gain, Root, RootUnit }
 import ../rules/sensor
 import ../rules/transfer { Motion }
-import ./numbers { unreadable }
+import ./numbers { max_count, unreadable }
 import ./statements { Field, Row, Statement }
 import ./units { Quantity }
-
-// SAC itself allows 30. Without a limit, one mistyped count could fill the memory.
-const max_count = 200
 
 pub fn read(text: Str) -> List<Description> {
   all = statements.read_statements(text)
@@ -33,7 +30,6 @@ fn describe(channel: [Statement]) -> Description {
       :constant => file.constant = numbers.read_real(it.value, it.line)
       :factor => file.factor = numbers.read_real(cut_frequency(it.value).0, it.line)
       :frequency => file.frequency = numbers.read_frequency(it.value, it.line)
-      :unknown => file.notes.push("Line {it.line} wasn't recognized, so it isn't used.")
       else => continue
     }
   }
@@ -42,10 +38,22 @@ fn describe(channel: [Statement]) -> Description {
     file.frequency = hertz
   }
 
+  note_unknown_lines(edit file, channel)
   set_root_unit(edit file, channel)
   gain_motion = set_gains(edit file, channel)
   set_motions(edit file, channel, gain_motion)
   file
+}
+
+const most_lines_to_name = 12
+
+fn note_unknown_lines(edit file: Description, channel: [Statement]) {
+  var lines = channel.filter(it => it.field == :unknown).map(it => "{it.line}")
+  if lines.is_empty() { return }
+  if lines.size > most_lines_to_name { lines = lines[..most_lines_to_name] + ["and more"] }
+  file.notes.push(
+    "Not recognized, so not used: {if lines.size == 1 { "line" } else { "lines" }} {lines.join(", ")}."
+  )
 }
 
 fn find(channel: [Statement], field: Field) -> Statement? {
@@ -138,7 +146,11 @@ fn read_quantity(it: Statement) -> Quantity {
 // Returns the motion that the gains are quoted for, if they say.
 fn set_gains(edit file: Description, channel: [Statement]) -> Motion? {
   var motion: Motion? = none, ends_in_volts = false
-  has_stages = find(channel, :gain) is not none
+
+  // A SAC header's sensor gain joins the chain once the other stages have been added.
+  stages = channel.filter(it => it.field == :gain)
+  lacks_sensor = not stages.is_empty()
+    and stages.all(it => not it.label.contains("sensor") and read_quantity(it).motion is none)
   for it in channel.filter(it => it.field is :sensitivity | :sensor_gain | :gain) {
     quantity = read_quantity(it)
     if quantity.motion is not none and (motion is none or it.field == :sensitivity) {
@@ -146,7 +158,7 @@ fn set_gains(edit file: Description, channel: [Statement]) -> Motion? {
     }
 
     ends_in_volts = quantity.gives_volts and file.sensitivity is none
-    if it.field == :sensor_gain and not has_stages {
+    if it.field == :sensor_gain and not lacks_sensor {
       file.sensor_gain = quantity.value
     } else if it.field == :sensitivity {
       (file.sensitivity, file.sensitivity_frequency) = (quantity.value, quoted_frequency(it))

@@ -38,6 +38,14 @@ test "a digitizer's gain can be added to a SAC file, to complete its chain" {
   expect read("{sac}\nDigitizer gain: 4e5")[0].expected_sensitivity() == 6e8
 }
 
+test "a sensor's gain that's typed in takes the place of the header's" {
+  expect read("{sac}\nSensor gain: 750\nDigitizer gain: 4e5")[0].expected_sensitivity() == 3e8
+}
+
+test "a gain's frequency isn't taken for a gain" {
+  expect read("{sac}\nGain frequency: 0.02\nFrequency range: wide")[0].gains == []
+}
+
 test "a constant for nanometers is converted" {
   expect read("* INPUT UNIT : NM\nZEROS 0\nCONSTANT 2")[0].constant?.is_near(2e9, 1.0) == true
 }
@@ -70,7 +78,7 @@ test "a datasheet is read, and says which lines it didn't use" {
   ]
   expect file.frequency == 5.0 and file.gain_frequency == 2.0 and file.sensitivity_frequency == 3.0
   expect file.sensitivity == 3.2e8 and file.output == "counts"
-  expect file.notes == ["Line 2 wasn't recognized, so it isn't used."]
+  expect file.notes == ["Not recognized, so not used: line 2."]
 }
 
 expect read("Poles: -1\nSensor gain: 2 V/g")[0]

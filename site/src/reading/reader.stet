@@ -1,5 +1,5 @@
 import ../rules/description { Description }
-import ./numbers { Unreadable }
+import ./numbers { Unreadable, max_count }
 import ./plain
 import ./resp
 import ./station_xml
@@ -13,7 +13,19 @@ pub fn read(pasted: Str) -> Reading {
   // Text that's copied from a PDF has its own minus signs and spaces.
   text =
     pasted.replace(byte_order_mark, "").replace("−", "-").replace("–", "-").replace("\u{a0}", " ")
-  :channels(read_channels(text) catch problem { return :unreadable(problem) })
+  channels = read_channels(text) catch problem { return :unreadable(problem) }
+  if channels.any(
+    it => [it.zeros.size, it.poles.size, it.gains.size].any(size => size > max_count)
+  ) {
+    return :unreadable(
+      numbers.unreadable(
+        1,
+        "A channel can have at most {max_count} each of poles, zeros and gains.",
+      )
+    )
+  }
+
+  :channels(channels)
 }
 
 fn read_channels(text: Str) -> List<Description> {

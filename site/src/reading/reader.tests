@@ -4,3 +4,6 @@ test "text from Windows or a PDF is read" {
   :channels([file]) = read("\u{feff}POLES\u{a0}1\r\n−2 0\r\n") else panic("It should be read.")
   expect file.poles.map(pole => pole.at) == [Complex(-2.0, 0.0)]
 }
+
+expect read("Poles: {"-1, ".repeat(max_count)}") is :channels(_)
+expect read("Poles: {"-1, ".repeat(max_count + 1)}") is :unreadable(_)

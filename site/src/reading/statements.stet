@@ -83,6 +83,7 @@ fn field_for(label: Str) -> Field {
   match label.cut('(').0.trim() {
     "constant" => :constant
     "a0" | "k" => :factor
+    "frequency" => :frequency
     "instgain" => :sensor_gain
     "sensitivity" => :sensitivity
     "input" | "input unit" | "input units" => :input
@@ -95,8 +96,8 @@ fn field_for(label: Str) -> Field {
 fn field_for_phrase(label: Str) -> Field {
   if label.starts_with("zeros") or label.starts_with("zeroes") { return :zeros }
   if label.starts_with("poles") { return :poles }
-  if label.starts_with("freq") or (label.contains("normali") and label.contains("freq")) {
-    return :frequency
+  if label.contains("freq") {
+    return if label.contains("normali") { :frequency } else { :unknown }
   }
 
   if label.contains("normali") { return :factor }

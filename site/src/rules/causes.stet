@@ -56,7 +56,9 @@ fn zero_causes(file: Description) -> List<Cause> {
 
 fn gain_causes(file: Description) -> List<Cause> {
   var causes = List<Cause>()
-  for total in Total.all {
+
+  // A later total has been through more arithmetic, so it's the likelier to be wrong.
+  for total in Total.all.reversed() {
     if checks.stated_total(file, total) is none { continue }
     for gain in suspect_gains(file, total) {
       causes.push(:gain_twice(total, gain))
