@@ -25,10 +25,11 @@ main { display: grid; grid-template-columns: minmax(0, 1fr); align-items: start;
 .results { --gap: 1rem; overflow-wrap: break-word }
 .columns { --column-width: 20rem; --gap: 1.75rem; align-items: start }
 .roots { display: flex; flex-wrap: wrap; align-items: start; gap: 1.5rem }
-.bend-table { flex: 1 1 32rem; min-width: 0 }
+.bend-table { flex: 1 1 32rem; min-width: 0; --background: var(--card) }
+.bend-table .pin { margin-inline-end: 0.375rem; vertical-align: middle }
 
 @media (min-width: 64rem) {
   .masthead p { margin-inline-start: auto }
-  main { grid-template-columns: clamp(21rem, 31vw, 28rem) minmax(0, 1fr); grid-template-rows: auto 1fr }
+  main { grid-template-columns: clamp(24rem, 36vw, 29rem) minmax(0, 1fr); grid-template-rows: auto 1fr }
   .results { grid-area: 1 / 2 / span 2 }
 }

@@ -60,7 +60,7 @@ view Results(file: Description) {
     match @topic {
       :diagnosis => <div class="columns"><Suggestions file={file}/><Checklist file={file}/></div>
       :convert => <Converter file={file}/>
-      :roots => <div class="roots"><BendTable file={file}/><RootMap/></div>
+      :roots => <div class="card roots"><BendTable file={file}/><RootMap/></div>
     }
   </tabs.Panel>
 }

@@ -60,3 +60,12 @@ test "random use breaks nothing" {
   set_time_limit(120s)
   open_with(geophone).run_random_steps(60)
 }
+
+test "every tab fits a phone" {
+  tab = test_tabs.open_tab("/")
+  tab.resize(360, 800)
+  for topic in ["Poles and zeros", "Convert", "Diagnosis"] {
+    tab.click(topic)
+    expect not tab.overflows_horizontally(css("html"))
+  }
+}

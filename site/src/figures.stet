@@ -1,7 +1,7 @@
 // How numbers are written on the page.
 import ./rules/complex { Complex }
 
-// Rounds to that many significant digits, as in "0.0589", "1500" or "6.29 × 10⁸". There are no
+// Rounds to that many significant digits, as in "0.0589", "1500" or "6.29×10⁸". There are no
 // commas between thousands, since an Indonesian reader would take one for a decimal mark.
 pub fn number(value: F64, digits: Int = 4) -> Text {
   if value.is_nan() { return "undefined" }
@@ -13,7 +13,7 @@ pub fn number(value: F64, digits: Int = 4) -> Text {
     return F64.from_decimal(whole, exponent - digits + 1).without_exponent()
   }
 
-  "{F64.from_decimal(whole, 1 - digits)} × {power_of_ten(exponent)}"
+  "{F64.from_decimal(whole, 1 - digits)}×{power_of_ten(exponent)}"
 }
 
 // As C's "%e" writes it.

@@ -1,6 +1,6 @@
 expect number(1500.0) == "1500" and number(-0.058912) == "−0.05891" and number(-0.0) == "0"
-expect number(629145000.0, digits: 3) == "6.29 × 10⁸" and number(2e-12) == "2 × 10⁻¹²"
-expect number(9.99996) == "10" and number(999999.0) == "1 × 10⁶"
+expect number(629145000.0, digits: 3) == "6.29×10⁸" and number(2e-12) == "2×10⁻¹²"
+expect number(9.99996) == "10" and number(999999.0) == "1×10⁶"
 expect number(F64.infinity()) == "∞" and number(F64.nan()) == "undefined"
 expect hertz_and_period(0.05) == "0.05 Hz (20 s)" and hertz_and_period(5.0) == "5 Hz"
 expect root(Complex(-1.5, -2.0)) == "−1.5 − 2j"

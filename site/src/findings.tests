@@ -8,12 +8,12 @@ test "the checks show the file's numbers beside the recomputed ones" {
   expect tab.texts(css(".checks .badge")) == ["Off by ×248", "Agrees", "Not checked", "Agrees"]
   expect tab.has_text(
     css(".checks"),
-    "The file says 2.304 × 10⁶. Its poles and zeros need 5.716 × 10⁸ at 1 Hz.",
+    "The file says 2.304×10⁶. Its poles and zeros need 5.716×10⁸ at 1 Hz.",
   )
   tab.click("Gain twice")
   expect tab.texts(css(".checks .badge")) == ["Agrees", "Off by ×31.9", "Agrees"]
   expect tab.is_visible(
-    "The file's sensitivity is 7.29 × 10¹⁰. Its gains (170, 32, 419430) come to 2.282 × 10⁹."
+    "The file's sensitivity is 7.29×10¹⁰. Its gains (170, 32, 419430) come to 2.282×10⁹."
   )
   tab.click("Wrong motion")
   expect tab.is_visible(
@@ -24,7 +24,7 @@ test "the checks show the file's numbers beside the recomputed ones" {
 test "the lines that the page suggests adding do what it says" {
   bare = "ZEROS 3\nPOLES 2\n-0.04 0.04\n-0.04 -0.04\nCONSTANT 6e8\n"
   tab = open_with(bare)
-  expect tab.has_text(css(".checks"), "It implies a sensitivity of 6 × 10⁸ counts per m/s.")
+  expect tab.has_text(css(".checks"), "It implies a sensitivity of 6×10⁸ counts per m/s.")
   expect tab.has_text(css(".note"), "taken to describe displacement")
   added = "Total sensitivity: 6e8 counts/(m/s)\nSensor gain: 1500\nDigitizer gain: 400000 counts/V\nFrequency: 5 Hz"
   tab.type(page_helpers.editor, bare + added)

@@ -7,14 +7,24 @@ fn switch_of(number: Int) -> Text { css(".suggestion:nth-of-type({number}) input
 
 test "each example gets the right explanation, with what it would leave" {
   tab = open_tab("/")
-  for (example, off_by, title, left) in [
-    ("Hertz or radians", "×248", "A0 is scaled for hertz, unlike the poles.", "under 0.01%"),
-    ("Missing zero", "×6.29", "A zero at the origin is missing.", "0.13%"),
-    ("Gain twice", "×31.9", "The stage 2 gain is applied twice, through the sensitivity.", "0.16%"),
-    ("Wrong motion", "×6.28", "The input is really acceleration.", "under 0.01%"),
+  for (example, fault, title, left) in [
+    ("Hertz or radians", "off by ×248", "A0 is scaled for hertz, unlike the poles.", "under 0.01%"),
+    ("Missing zero", "tilted, and off by ×6.29", "A zero at the origin is missing.", "0.13%"),
+    (
+      "Gain twice",
+      "off by ×31.9",
+      "The stage 2 gain is applied twice, through the sensitivity.",
+      "0.16%",
+    ),
+    (
+      "Wrong motion",
+      "tilted, and off by ×6.28",
+      "The input is really acceleration.",
+      "under 0.01%",
+    ),
   ] {
     tab.click(example)
-    expect tab.texts(css(".verdict h2")) == ["This response is off by {off_by}."]
+    expect tab.texts(css(".verdict h2")) == ["This response is {fault}."]
     expect tab.texts(css(".lead"))
       == ["Best guess: {title} Mending that would leave a mismatch of {left}."]
     expect tab.texts(css(".suggestion h3"))[0] == title
@@ -33,8 +43,8 @@ test "explanations that tie are told apart by the sensor that each implies" {
     "A0 differs by (2π)³ between hertz and radians. Multiply it by 248.1.",
   )
   expect tab.texts(css(".suggestion .muted")) == [
-    "It would then be a seismometer with a period of 120 s, giving 6 × 10⁸ counts per m/s at 1 Hz.",
-    "It would then be a seismometer with a period of 754 s, giving 5.97 × 10⁸ counts per m/s at 1 Hz.",
+    "It would then be a seismometer with a period of 120 s, giving 6×10⁸ counts per m/s at 1 Hz.",
+    "It would then be a seismometer with a period of 754 s, giving 5.97×10⁸ counts per m/s at 1 Hz.",
   ]
 }
 

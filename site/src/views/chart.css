@@ -2,7 +2,7 @@ header { display: flex; flex-wrap: wrap; align-items: center; justify-content: s
 h2 small { font: 0.875rem var(--font-sans) }
 
 .plot { position: relative; margin: 1rem 0.75rem 0 2.5rem }
-.amplitude { height: clamp(13rem, 29vh, 22rem) }
+.amplitude { height: clamp(14.5rem, 29vh, 22rem) }
 .phase { height: 4.5rem; margin-top: 1.25rem }
 
 svg { display: block; width: 100%; height: 100%; outline: 1px solid var(--grid) }
@@ -26,3 +26,7 @@ path.effect { fill: var(--picked); opacity: 0.12 }
 .tick.below { top: calc(100% + 0.4rem); translate: -50% 0 }
 .name { bottom: 0.125rem; left: 0.5rem }
 .axis-title { margin: 1.5rem 0 0 2.5rem; text-align: center }
+
+@media (max-width: 32rem) {
+  .tick.below { font-size: 0.625rem }
+}

@@ -33,4 +33,4 @@
   background: var(--muted-foreground);
 }
 
-.stem.upward { justify-content: start; translate: 0 -100% }
+.stem.upward { justify-content: start }

@@ -27,12 +27,16 @@ pub view PinsOnCurve(frame: Frame, curve: Transfer) {
   for i, bend in session.all_bends key i {
     point = @points[i]
     if not point.is_in_frame() { continue }
+
+    // A stem hangs down if there's room. A rem is at most 7% of the plot's height.
+    is_upward = point.y + 7.0 * @drops[i] > 100.0
     <span
       class="stem"
-      class.upward={point.y > 55.0}
+      class.upward={is_upward}
       style.left="{point.x.round_to(2)}%"
       style.top="{point.y.round_to(2)}%"
       style.height="{@drops[i]}rem"
+      style.margin-top="{if is_upward { -@drops[i] } else { 0.0 }}rem"
     >
       <Pin bend={bend} index={i}/>
     </span>
@@ -43,8 +47,8 @@ pub view PinsOnCurve(frame: Frame, curve: Transfer) {
 fn stagger(points: [Point]) -> List<F64> {
   var lengths = List<F64>(), tier = 0
   for i, point in points {
-    tier = if i > 0 and point.x - points[i - 1].x < 7.0 { (tier + 1) % 5 } else { 0 }
-    lengths.push(2.0 + 1.5 * F64(tier))
+    tier = if i > 0 and point.x - points[i - 1].x < 7.0 { (tier + 1) % 4 } else { 0 }
+    lengths.push(2.0 + 1.75 * F64(tier))
   }
 
   lengths

@@ -19,9 +19,9 @@ pub view Recordings(file: Description) {
     if session.trial is some(trial) {
       <div class="card stack">
         <p>
-          "If the explanation that you're trying is right, the ground moves "
-          <strong class="real">"like this"</strong>
-          ", and the file makes it look "<strong>"like this"</strong>"."
+          "If the explanation that you're trying is right, the "
+          <strong class="real">"thick line"</strong>
+          " is how the ground moves, and the thin one is what the file makes of it."
         </p>
         for wave in Wave.all {
           <Trace

@@ -1,7 +1,12 @@
+/* The height is fixed, so that the examples' buttons don't move from under the pointer. */
 section {
   --gap: 0.75rem;
-  --code-min-height: 16rem;
-  --code-max-height: 27rem;
+  --code-min-height: 11rem;
+  --code-max-height: var(--code-min-height);
+}
+
+@media (min-width: 64rem) {
+  section { --code-min-height: 26rem }
 }
 
 header { display: flex; align-items: center; gap: 0.375rem }

@@ -37,6 +37,8 @@ fn judge(results: [Check], flags: [Flag]) -> Headline {
   worst = figures.mismatch(checks.worst_mismatch(failing))
   if not flags.is_empty() {
     Headline { tone: :bad, text: "These poles and zeros can't be a real sensor's." }
+  } else if failing.any(check => check.subject == :motion) {
+    Headline { tone: :bad, text: "This response is tilted, and off by {worst}." }
   } else if failing.any(check => check.subject != :amplitude) {
     Headline { tone: :bad, text: "This response is off by {worst}." }
   } else if not failing.is_empty() {
