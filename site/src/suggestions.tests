@@ -48,6 +48,16 @@ test "explanations that tie are told apart by the sensor that each implies" {
   ]
 }
 
+test "following an explanation's instructions mends the file" {
+  tab = open_tab("/")
+  expect tab.has_text(css(".tried"), "Make A0 5.71572×10⁸, and CONSTANT 3.42943×10¹⁷.")
+  mended =
+    tab.value(editor).replace("2.304260e+06", "5.71572e8").replace("1.382556e+15", "3.42943e17")
+  tab.click("Clear")
+  tab.paste(editor, mended)
+  expect tab.is_visible("This response agrees with itself.")
+}
+
 test "one explanation is tried at a time, and its curve is drawn" {
   tab = open_with("{geophone}\nAmplifier gain: 10 V/V\nTotal sensitivity: 120000 V/(m/s)")
 

@@ -39,7 +39,7 @@ view Suggestion(file: Description, explanation: Explanation) {
 
   <article class="card suggestion" class.tried={@is_tried}>
     <h3>{@summary.title}</h3>
-    <p>{explanation.causes.map(cause => slips.remedy(file, cause)).join(" ")}</p>
+    <p>{slips.instructions(file, explanation)}</p>
     <p class="muted">"It would then be {slips.portrait(explanation.corrected)}."</p>
     <footer>
       <span class="badge" class.success={explanation.fits()} class.warning={not explanation.fits()}>

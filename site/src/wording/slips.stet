@@ -2,6 +2,7 @@
 import math
 import ../figures { number }
 import ../rules/causes { Cause }
+import ../rules/checks { Total }
 import ../rules/description { Description, Gain }
 import ../rules/explanations { Explanation }
 import ../rules/sensor
@@ -33,8 +34,21 @@ fn title(cause: Cause) -> Text {
   }
 }
 
-// What to change in the file, and why.
-pub fn remedy(file: Description, cause: Cause) -> Text {
+// What to change in the file. It names each total's new value, since one change can carry into
+// others.
+pub fn instructions(file: Description, explanation: Explanation) -> Text {
+  var sentences = explanation.causes.map(cause => remedy(file, cause))
+  changes = Total.all.filter_map(total => {
+    value = try checks.stated_total(explanation.corrected, total)
+    if checks.stated_total(file, total) == value { return none }
+    "{total.phrase} {number(value, digits: 6)}"
+  })
+
+  if not changes.is_empty() { sentences.push("Make {changes.join(", and ")}.") }
+  sentences.join(" ")
+}
+
+fn remedy(file: Description, cause: Cause) -> Text {
   match cause {
     :unit_mislabeled(unit) =>
       "They're being read as {file.unit.symbol}. Keep the numbers, and label them {unit.symbol}."
