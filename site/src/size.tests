@@ -1,0 +1,27 @@
+import test_tabs { becomes_true, css, open_tab }
+import ./examples { Example }
+import ./page_helpers
+
+with test_tabs
+
+test "a file of the largest size that can be opened is read" {
+  set_time_limit(300s)
+  coefficients = "B054F08-09  0  1.000000E-03  0.000000E+00\n".repeat(430)
+  network = "{Example.gain_twice.contents()}{coefficients}".repeat(100)
+  expect 1_900_000 < network.size <= 2_000_000
+  tab = open_tab("/")
+  tab.add_file("network.resp", "text/plain", network.bytes)
+  tab.drop_files(css(".drop-zone"), ["network.resp"])
+  expect becomes_true(10s, () => tab.count(css(".channel-picker option")) == 100)
+  tab.click(css(".chart .pin", text: "2"))
+  expect tab.has_text(css(".story"), "2 poles at 1 Hz.")
+}
+
+test "a channel with the most poles and zeros is diagnosed" {
+  set_time_limit(300s)
+  roots = List.filled_by(100, i => "-{i + 1}").join(", ")
+  tab = page_helpers.open_with(
+    "Zeros: {roots}\nPoles: {roots}\nA0: 7\nGain: 7\nTotal gain: 1e9\nCONSTANT 3"
+  )
+  expect tab.count(css(".tone-bad")) == 1
+}
