@@ -45,3 +45,12 @@ test "the map keeps a pole's angle, and puts an unstable one on the right" {
     == "translate(-35.4 -47.2)"
   expect tab.attribute(css(".root.flagged:nth-of-type(2) g"), "transform") == "translate(47.2 35.4)"
 }
+
+test "the text is marked at the flagged poles, or else at the chosen bend" {
+  marks = css("[class*=mark]")
+  tab = open_tab("/")
+  tab.click("Mistyped poles")
+  expect tab.texts(marks) == ["-0.148 + 0.148j", "-0.148 - 0.184j", "502.65"]
+  tab.click(pin(6))
+  expect tab.texts(marks) == ["-1130.97"]
+}

@@ -90,3 +90,17 @@ test "a reversed polarity is noted" {
   expect tab.texts(css(".note")).map(note => "{note.first_bytes(24)}")
     == ["The sign of the sensitiv", "The polarity is reversed"]
 }
+
+test "the corrected curve has its own phase and readout, for the motion that's plotted" {
+  tab = open_with("ZEROS 2\nPOLES 2\n-3.769911 5.026548\n-3.769911 -5.026548\nCONSTANT 1200")
+  expect tab.texts(css(".tried h3")) == ["A zero at the origin is missing."]
+  expect tab.texts(css(".key")) == ["As written: 159, 0°", "Corrected: 1000, +90°"]
+  expect path_of(tab, ".phase path.written").contains("L50.00,50.00 ")
+  expect path_of(tab, ".phase path.corrected").contains("L50.00,25.00 ")
+}
+
+test "a gain that's applied twice is divided out, and one that's missing is multiplied in" {
+  (total, advice) = each((120000, "Divide"), (1200, "Multiply"))
+  tab = open_with("{geophone}\nAmplifier gain: 10\nTotal sensitivity: {total}")
+  expect tab.is_visible("{advice} the sensitivity by 10. Make the sensitivity 12000.")
+}
