@@ -1,7 +1,7 @@
 // What a file says about one channel, right or wrong, and what follows from that.
 import math
 import ./complex { Complex }
-import ./flags { Flag, find_flags }
+import ./flags { Flag, find_flags, lacks_conjugate }
 import ./sensor
 import ./transfer { Motion, Transfer }
 
@@ -42,6 +42,10 @@ pub data Description {
 
 pub fn Description.flags(self) -> List<Flag> {
   claim every i, pole in @poles { result.has(:unstable_pole(i)) == (pole.at.re > 0.0) }
+  claim every i, pole in @poles {
+    result.has(:unpaired_pole(i)) == lacks_conjugate(pole.at, @poles.map(other => other.at))
+  }
+
   claim every i, pole in @poles {
     pole.at.im == 0.0
       or result.has(:unpaired_pole(i))

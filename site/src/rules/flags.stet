@@ -35,14 +35,14 @@ pub fn find_flags(zeros: [Complex], poles: [Complex]) -> List<Flag> {
   flags
 }
 
-spec fn lacks_conjugate(root: Complex, roots: [Complex]) -> Bool {
+pub spec fn lacks_conjugate(root: Complex, roots: [Complex]) -> Bool {
   mirrors = roots.count(other => other.re == root.re and other.im == -root.im)
   root.im != 0.0 and (mirrors == 0 or mirrors < roots.count(other => other == root))
 }
 
 // A root that's listed twice needs two conjugates. The match has to be exact, since a file prints
 // both halves of a pair with the same digits, and a tolerance would let a mistyped one through.
-pub fn is_unpaired(root: Complex, roots: [Complex]) -> Bool {
+fn is_unpaired(root: Complex, roots: [Complex]) -> Bool {
   if root.im == 0.0 { return false }
   conjugates = roots.count(other => other == root.conjugate())
   conjugates < max(1, roots.count(other => other == root))

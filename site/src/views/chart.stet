@@ -61,7 +61,7 @@ view Amplitude(
       rules={frame.up.ticks().map(tick => frame.y(F64(tick)))}
     >
       if session.bend is some(bend) {
-        straight = frame.amplitudes(bend.straighten(written, file))
+        straight = frame.amplitudes(bend.straighten(copy written, file))
         <path class="effect" d={plot.path(straight + @points.reversed())}/>
         <path class="straightened" d={plot.path(straight)}/>
       }

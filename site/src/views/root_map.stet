@@ -26,6 +26,7 @@ pub view RootMap() {
       for i, bend in session.all_bends key i {
         <g
           class="root"
+          role="presentation"
           class.picked={session.bend_index == i}
           class.flagged={session.is_flagged(bend)}
           on.click={session.toggle_bend(i)}

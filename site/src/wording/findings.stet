@@ -53,9 +53,8 @@ pub fn check_detail(file: Description, check: Check) -> Text {
 pub fn unchecked_detail(file: Description, subject: Subject) -> Text {
   match subject {
     :total(:factor) => "The file doesn't give one. {recomputed_factor(file)}"
-    :total(:sensitivity) if file.sensitivity is none =>
-      "Add the total, as in “Total sensitivity: 6e8 counts/(m/s)”."
-    :total(:sensitivity) => "Add the gain of each stage, as in “Digitizer gain: 400000 counts/V”."
+    :total(:sensitivity) if file.sensitivity is none => "The file gives no total. In a SAC file or a typed sheet, add one, as in “Total sensitivity: 6e8 counts/(m/s)”."
+    :total(:sensitivity) => "The file doesn't give every stage's gain. In a SAC file or a typed sheet, add them, as in “Digitizer gain: 400000 counts/V”."
     :total(:constant) => {
       implied = file.transfer().converted(file.gain_motion).amplitude(file.reference_frequency())
       "It implies a sensitivity of {number(implied)} {file.output} per {file.gain_motion.unit}. Compare that with the calibration sheets."
