@@ -2,7 +2,7 @@ header { display: flex; flex-wrap: wrap; align-items: center; justify-content: s
 h2 small { font: 0.875rem var(--font-sans) }
 
 .plot { position: relative; margin: 1rem 0.75rem 0 2.5rem }
-.amplitude { height: clamp(14.5rem, 29vh, 22rem) }
+.amplitude { height: clamp(17rem, 29vh, 22rem) }
 .phase { height: 4.5rem; margin-top: 1.25rem }
 
 svg { display: block; width: 100%; height: 100%; outline: 1px solid var(--grid) }

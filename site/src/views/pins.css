@@ -34,3 +34,7 @@
 }
 
 .stem.upward { justify-content: start }
+
+/* A dot shows which curve the pin belongs to. */
+.stem::before { content: ""; position: absolute; top: -3.5px; width: 7px; height: 7px; border-radius: 50%; background: var(--foreground) }
+.stem.upward::before { top: auto; bottom: -3.5px }

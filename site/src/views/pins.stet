@@ -28,8 +28,8 @@ pub view PinsOnCurve(frame: Frame, curve: Transfer) {
     point = @points[i]
     if not point.is_in_frame() { continue }
 
-    // A stem hangs down if there's room. A rem is at most 7% of the plot's height.
-    is_upward = point.y + 7.0 * @drops[i] > 100.0
+    // A stem hangs down if there's room. A rem is at most 6% of the plot's height.
+    is_upward = point.y + 6.0 * @drops[i] > 100.0
     <span
       class="stem"
       class.upward={is_upward}
