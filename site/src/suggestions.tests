@@ -104,3 +104,21 @@ test "a gain that's applied twice is divided out, and one that's missing is mult
   tab = open_with("{geophone}\nAmplifier gain: 10\nTotal sensitivity: {total}")
   expect tab.is_visible("{advice} the sensitivity by 10. Make the sensitivity 12000.")
 }
+
+test "a slip that would only hide a tilt isn't the best guess, and says what it leaves" {
+  tab = open_with("""
+    * SENSITIVITY : 1.07e5 (M/S)
+    * A0 : 9.866e7
+    ZEROS 1
+    POLES 3
+    -222.1 222.1
+    -222.1 -222.1
+    -1000 0
+    CONSTANT 1.05566e13
+    """)
+  expect tab.texts(css(".verdict h2")) == ["This response is tilted, and off by ×6.28."]
+  expect tab.texts(css(".suggestion h3")) == ["A zero at the origin is missing."]
+  tab.click(css("summary"))
+  expect tab.texts(css(".rejected li"))
+    .has("The poles and zeros have a factor of 2π too many. Leaves ×6.28")
+}

@@ -47,6 +47,35 @@ pub fn run_checks(file: Description, measurement: Measurement?) -> List<Check> {
   checks
 }
 
+// A correction can bend a curve until it's no longer a usual sensor's, and then its kind of motion
+// can't be judged. That mends nothing, so the check that was lost still counts.
+pub fn with_lost_checks(after: [Check], before: [Check], zeros_added: Int) -> List<Check> {
+  claim result.size == after.size + before.count(was => not was.is_among(after))
+  claim identical(result[..after.size], after)
+  claim every was in before {
+    was.is_among(after) or any now in result {
+      now.subject == was.subject and now.mismatch() >= was.mismatch()
+    }
+  }
+
+  after + before.filter(was => not was.is_among(after)).map(was => was.carried_over(zeros_added))
+}
+
+pub fn Check.is_among(self, checks: [Check]) -> Bool {
+  claim result == any other in checks { other.subject == @subject }
+
+  checks.any(other => other.subject == @subject)
+}
+
+// With no curve to judge by, added zeros get the blame for a worse tilt, but no credit for a
+// better.
+fn Check.carried_over(self, zeros_added: Int) -> Check {
+  claim result.subject == @subject and result.mismatch() >= @mismatch()
+
+  tilted = Check { ..self, expected: @expected / math.tau.powi(zeros_added) }
+  if @subject == :motion and tilted.mismatch() > @mismatch() { tilted } else { self }
+}
+
 pub fn check_total(file: Description, total: Total) -> Check? {
   stated = try stated_total(file, total)
   expected = match total {

@@ -85,6 +85,10 @@ pub fn Description.excess_poles(self) -> Int {
   @poles.size - @zeros.size + @gain_motion.order - @motion.order
 }
 
+// The slope of the displacement curve past its last bend. A correction that changes this has tilted
+// the whole curve by as much, since none adds or drops a bend.
+pub fn Description.tilt(self) -> Int { @zeros.size - @poles.size + @motion.order }
+
 // Whether the file gives the height of its curve, and not just the shape.
 pub fn Description.is_scaled(self) -> Bool { @constant is not none or @total_gain() is not none }
 

@@ -15,19 +15,47 @@ pub type Explanation {
   claim every check in @checks { check.mismatch() <= @leftover }
   claim @leftover == 1.0 or any check in @checks { check.mismatch() == @leftover }
 
-fn try_out(file: Description, measurement: Measurement?, slips: List<Cause>) -> Explanation {
-  claim is_honest(result, file, measurement)
+// `before` is passed in so that it isn't worked out again for each of a thousand pairs.
+fn try_out(
+  file: Description,
+  measurement: Measurement?,
+  before: [Check],
+  slips: List<Cause>,
+) -> Explanation {
+  claim is_honest(result, file, measurement, before)
+  claim hides_nothing(result, measurement, before)
 
   corrected = causes.correct(file, slips)
-  results = run_checks(corrected, measurement)
+  after = run_checks(corrected, measurement)
+  results = checks.with_lost_checks(after, before, corrected.tilt() - file.tilt())
   leftover = worst_mismatch(results)
   Explanation { causes: slips, corrected, checks: results, leftover }
 }
 
-// Its checks are those of the very file that its causes would give.
-spec fn is_honest(explanation: Explanation, file: Description, measurement: Measurement?) -> Bool {
+// Its checks are those of the very file that its causes would give. It has others only if that
+// file has lost a check.
+spec fn is_honest(
+  explanation: Explanation,
+  file: Description,
+  measurement: Measurement?,
+  before: [Check],
+) -> Bool {
+  after = run_checks(explanation.corrected, measurement)
   identical(explanation.corrected, causes.correct(file, explanation.causes))
-    and identical(explanation.checks, run_checks(explanation.corrected, measurement))
+    and explanation.checks.size == after.size + before.count(was => not was.is_among(after))
+    and identical(explanation.checks[..after.size], after)
+}
+
+// A mismatch can only be said to shrink if the same check has been made on the corrected file.
+spec fn hides_nothing(
+  explanation: Explanation,
+  measurement: Measurement?,
+  before: [Check],
+) -> Bool {
+  after = run_checks(explanation.corrected, measurement)
+  every was in before {
+    was.is_among(after) or was.mismatch() <= explanation.leftover
+  }
 }
 
 pub fn Explanation.fits(self) -> Bool { @checks.all(check => check.agrees()) }
@@ -41,8 +69,11 @@ const most_partial_suggestions = 3
 const most_causes_to_pair = 45
 
 pub fn diagnose(file: Description, measurement: Measurement?) -> Diagnosis {
-  claim every explanation in result.suggested { is_honest(explanation, file, measurement) }
-  claim every explanation in result.rejected { is_honest(explanation, file, measurement) }
+  spec original = run_checks(file, measurement)
+  claim every it in result.suggested { is_honest(it, file, measurement, original) }
+  claim every it in result.rejected { is_honest(it, file, measurement, original) }
+  claim every it in result.suggested { hides_nothing(it, measurement, original) }
+  claim every it in result.rejected { hides_nothing(it, measurement, original) }
 
   // Nobody is told to change a file that passes its checks.
   claim if run_checks(file, measurement).all(check => check.agrees()) {
@@ -53,10 +84,10 @@ pub fn diagnose(file: Description, measurement: Measurement?) -> Diagnosis {
   if before.all(check => check.agrees()) { return Diagnosis {} }
 
   possible = causes.possible_causes(file)
-  singles = best_first(possible.map(cause => try_out(file, measurement, [cause])))
+  singles = best_first(possible.map(cause => try_out(file, measurement, before, [cause])))
   var suggested = singles.filter(single => single.fits())
   if suggested.is_empty() and possible.size <= most_causes_to_pair {
-    doubles = pairs(possible).map(slips => try_out(file, measurement, slips))
+    doubles = pairs(possible).map(slips => try_out(file, measurement, before, slips))
     suggested = best_first(doubles.filter(double => double.fits()))
   }
 

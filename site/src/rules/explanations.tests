@@ -1,4 +1,5 @@
-import ./complex { origin }
+import math
+import ./complex { Complex, origin, pair }
 import ./description { Gain }
 import ./samples { broadband, broadband_as_sac, broadband_in_hertz, roots }
 
@@ -90,4 +91,36 @@ test "a slip that explains only part of a mismatch says what it leaves" {
 
 test "a file with a gain of zero gets no false hope" {
   expect diagnose(Description { ..broadband(), sensitivity: 0.0 }, none).suggested == []
+}
+
+// With its poles divided by 2π, its bends come so low that it isn't known for an accelerometer.
+fn accelerometer() -> Description {
+  Description {
+    poles: roots(pair(-222.1, 222.1) + [Complex(-1000.0, 0.0)]),
+    motion: :acceleration,
+    gain_motion: :acceleration,
+    factor: 9.866e7,
+    frequency: 1.0,
+  }
+}
+
+test "a correction that only stops the motion from being judged still leaves the tilt" {
+  file = Description { ..accelerometer(), motion: :velocity, gain_motion: :velocity }
+  expect fitting(file) == [[:motion_mislabeled(:acceleration)], [:missing_zero]]
+  hider = diagnose(file, none).rejected.first_where(it => it.causes == [:roots_too_large])
+  expect hider?.leftover.is_near(math.tau, 1e-9) == true
+}
+
+test "one correction can't hide the tilt that another brings" {
+  // A0 is (2π)⁴ too small, which three smaller poles and a wrong zero would make up for.
+  file = Description { ..accelerometer(), factor: 63300.0 }
+  both = try_out(file, none, run_checks(file, none), [:roots_too_large, :missing_zero])
+  expect both.leftover.is_near(math.tau, 1e-9)
+  expect fitting(file) == []
+}
+
+test "nor can it hide the tilt of a wrong label" {
+  file = accelerometer()
+  slips: List<Cause> = [:roots_too_large, :motion_mislabeled(:displacement)]
+  expect try_out(file, none, run_checks(file, none), slips).leftover.is_near(39.478, 1e-3)
 }
