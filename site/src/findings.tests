@@ -42,3 +42,18 @@ test "each bad pole is flagged, with its line" {
     "Unstable pole Line 6: 502.65 has a positive real part, so the output would grow without end. Was a minus sign lost?",
   ]
 }
+
+test "the headline has the color of its judgment" {
+  (text, tone, headline) = each(
+    ("{geophone}", "good", "This response agrees with itself."),
+    (geophone.replace("-0.6", "0.6"), "bad", "These poles and zeros can't be a real sensor's."),
+    (geophone.replace("A0: 1", "A0: 3"), "bad", "This response is off by ×3."),
+    (
+      geophone.replace("A0", "# A0"),
+      "unsure",
+      "There's too little in this file to check its scaling.",
+    ),
+  )
+
+  expect open_with(text).texts(css(".tone-{tone} h2")) == [headline]
+}

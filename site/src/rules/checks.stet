@@ -32,6 +32,21 @@ fn velocity_amplitude(file: Description, frequency: F64) -> F64 {
 
 // Returns each check that there's enough information for.
 pub fn run_checks(file: Description, measurement: Measurement?) -> List<Check> {
+  // No number that can be checked is passed over.
+  claim if file.factor is some(factor) { has_check(result, :factor, factor) }
+  claim if file.sensitivity is some(sensitivity) and not file.gains.is_empty() {
+    has_check(result, :sensitivity, sensitivity)
+  }
+
+  claim if file.constant is some(constant)
+      and (file.sensitivity is not none or not file.gains.is_empty()) {
+    has_check(result, :constant, constant)
+  }
+
+  claim (measurement is not none) == any check in result { check.subject == :amplitude }
+  claim (sensor.identify(file.shape()) is not none)
+    == any check in result { check.subject == :motion }
+
   var checks = Total.all.filter_map(total => check_total(file, total))
   if sensor.identify(file.shape()) is some(found) {
     // A wrong motion tilts the whole curve. Its size is taken at 1 Hz, where a zero is worth 2π.
@@ -45,6 +60,12 @@ pub fn run_checks(file: Description, measurement: Measurement?) -> List<Check> {
   }
 
   checks
+}
+
+spec fn has_check(checks: [Check], total: Total, stated: F64) -> Bool {
+  any check in checks {
+    check.subject == :total(total) and identical(check.stated, stated)
+  }
 }
 
 // A correction can bend a curve until it's no longer a usual sensor's, and then its kind of motion
@@ -105,6 +126,8 @@ pub fn Check.mismatch(self) -> F64 {
 }
 
 pub fn Check.agrees(self) -> Bool {
+  claim result == (@mismatch() <= 1.02 or (@subject == :amplitude and @mismatch() <= 1.2))
+
   @mismatch() <= if @subject == :amplitude { amplitude_tolerance } else { description.tolerance }
 }
 

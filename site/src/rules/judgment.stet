@@ -1,0 +1,60 @@
+// What a file comes to in all, which the page says in its headline.
+import ./checks { Check, Measurement, run_checks, worst_mismatch }
+import ./description { Description }
+import ./flags { lacks_conjugate }
+
+// Each number is the worst mismatch of the checks that fail.
+pub type Judgment =
+  | flagged
+  | tilted(F64)
+  | misscaled(F64)
+  | unlike_recordings(F64)
+  | too_little
+  | sound
+
+pub fn judge(file: Description, measurement: Measurement?) -> Judgment {
+  spec made = run_checks(file, measurement)
+  claim (result == :sound)
+    == (file.flags().is_empty()
+      and (every check in made { check.agrees() })
+      and (any check in made { check.subject is :total(_) }))
+
+  // Nothing takes the headline from a bad pole.
+  claim (result == :flagged) == not file.flags().is_empty()
+  claim every pole in file.poles {
+    if pole.at.re > 0.0 or lacks_conjugate(pole.at, file.poles.map(other => other.at)) {
+      result == :flagged
+    }
+  }
+
+  // Otherwise it has the figure of a check that fails, and no failure is worse than that.
+  claim every check in made {
+    check.agrees()
+      or result == :flagged
+      or (result.mismatch() is some(shown) and check.mismatch() <= shown)
+  }
+
+  claim if result.mismatch() is some(shown) {
+    any check in made { not check.agrees() and check.mismatch() == shown }
+  }
+
+  results = run_checks(file, measurement)
+  failing = results.filter(check => not check.agrees())
+  if not file.flags().is_empty() { return :flagged }
+  if not failing.is_empty() { return judge_failures(failing) }
+  if results.any(check => check.subject is :total(_)) { :sound } else { :too_little }
+}
+
+fn judge_failures(failing: [Check]) -> Judgment {
+  worst = worst_mismatch(failing)
+  if failing.any(check => check.subject == :motion) { return :tilted(worst) }
+  if failing.all(check => check.subject == :amplitude) { return :unlike_recordings(worst) }
+  :misscaled(worst)
+}
+
+pub spec fn Judgment.mismatch(self) -> F64? {
+  match self {
+    :tilted(worst) | :misscaled(worst) | :unlike_recordings(worst) => worst
+    else => none
+  }
+}

@@ -1,0 +1,20 @@
+import ./complex { Complex, origin }
+import ./samples { broadband, roots }
+
+expect judge(broadband(), none) == :sound
+expect judge(Description { ..broadband(), factor: none, sensitivity: none }, none) == :too_little
+expect judge(Description { ..broadband(), sensitivity: 9.6e9 }, none) == :misscaled(2.0)
+expect judge(Description { ..broadband(), zeros: roots([origin]) }, none) is :tilted(_)
+expect judge(broadband(), checks.measure(broadband(), 4.0, 1.0)) == :unlike_recordings(4.0)
+
+test "a lost minus sign changes no amplitude, and still takes the headline" {
+  var file = broadband()
+  file.poles[4].at = Complex(1000.0, 0.0)
+  expect run_checks(file, none).all(check => check.agrees())
+  expect judge(file, none) == :flagged
+}
+
+test "recordings that are near enough don't set the figure for a total that isn't" {
+  file = Description { ..broadband(), sensitivity: 5.1e9 }
+  expect judge(file, checks.measure(file, 1.15, 1.0)) == :misscaled(1.0625)
+}

@@ -1,0 +1,26 @@
+// Puts a judgment into words.
+import ../figures { mismatch }
+import ../rules/judgment { Judgment }
+
+pub type Tone = good | bad | unsure
+
+pub table tone(judgment: Judgment) -> Tone {
+  :sound      => :good
+  :too_little => :unsure
+  else        => :bad
+}
+
+pub fn headline(judgment: Judgment) -> Text {
+  claim (result == "This response agrees with itself.") == (judgment == :sound)
+
+  match judgment {
+    :flagged => "These poles and zeros can't be a real sensor's."
+    :tilted(worst) => "This response is tilted, and off by {mismatch(worst)}."
+    :misscaled(worst) => "This response is off by {mismatch(worst)}."
+    :unlike_recordings(worst) => "This response and your recordings differ by {mismatch(worst)}."
+    :too_little => "There's too little in this file to check its scaling."
+    :sound => "This response agrees with itself."
+  }
+}
+
+claim every judgment: Judgment { (tone(judgment) == :good) == (judgment == :sound) }
