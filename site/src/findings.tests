@@ -57,3 +57,18 @@ test "the headline has the color of its judgment" {
 
   expect open_with(text).texts(css(".tone-{tone} h2")) == [headline]
 }
+
+test "a pole on a line of its own is flagged" {
+  tab = open_with("{geophone}\nPole: 500")
+  expect tab.texts(css(".verdict h2")) == ["These poles and zeros can't be a real sensor's."]
+  expect tab.has_text(css(".flags"), "Unstable pole Line 5: 500 has a positive real part")
+}
+
+test "a line that could be a pole holds back the all-clear, until it's made a comment" {
+  tab = open_with("{geophone}\nKutub: 500")
+  expect tab.texts(css(".tone-unsure h2")) == ["Line 5 wasn't understood, and could hold a pole."]
+  expect tab.has_text(css(".lead"), "put a # before it")
+  tab.click("Clear")
+  tab.paste(page_helpers.editor, "{geophone}\n# Kutub: 500")
+  expect tab.is_visible("This response agrees with itself.")
+}

@@ -25,11 +25,12 @@ fn describe(channel: [Statement]) -> Description {
   var file = Description { name: name_of(channel) }
   for it in channel {
     match it.field {
-      :zeros => file.zeros = read_roots(it)
-      :poles => file.poles = read_roots(it)
+      :zeros => file.zeros.append(read_roots(it))
+      :poles => file.poles.append(read_roots(it))
       :constant => file.constant = numbers.read_real(it.value, it.line)
       :factor => file.factor = numbers.read_real(cut_frequency(it.value).0, it.line)
       :frequency => file.frequency = numbers.read_frequency(it.value, it.line)
+      :unknown if it.may_hide_pole() => file.unread_lines.push(it.line)
       else => continue
     }
   }

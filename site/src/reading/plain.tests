@@ -100,3 +100,36 @@ test "a mistake is reported with its line" {
 
   expect read(text) fails Unreadable { line: 2, .. }
 }
+
+test "a pole on a line of its own joins the others, before them or after" {
+  line = each("Pole: 500", "POLE 3 (rad/s): 500", "p3 = 500")
+  [after] = read("Poles: -1\n{line}") else panic("There should be one channel.")
+  [before] = read("{line}\n{line}\nPoles: -1") else panic("There should be one channel.")
+  expect after.poles.map(pole => pole.at.re) == [-1.0, 500.0] and after.poles[1].line == 2
+  expect before.poles.map(pole => pole.at.re) == [500.0, 500.0, -1.0]
+}
+
+expect points(read("Zero: 0\nz2: -3")[0].zeros) == [origin, Complex(-3.0, 0.0)]
+
+test "a line that could be a pole is kept in mind, and isn't taken for anything else" {
+  line = each(
+    "Pole 500",
+    "Pole #3: 500",
+    "Normalized poles: 500",
+    "Gain stage pole: 500",
+    "Zeros and poles: 500",
+    "Kutub: 500",
+    ", 500",
+    "±5j",
+  )
+
+  [file] = read("Poles: -1\n{line}") else panic("There should be one channel.")
+  expect file.unread_lines == [2] and file.poles.size == 1
+  expect file.factor is none and file.gains == [] and file.zeros == []
+}
+
+test "comments and paperwork raise no doubt" {
+  line = each("# Pole: 500", "* Pole: 500", "Serial number: 3456", "Date: 2026-03-01", "Dear Budi")
+  [file] = read("Poles: -1\n{line}") else panic("There should be one channel.")
+  expect file.unread_lines == [] and file.poles.size == 1
+}

@@ -10,10 +10,7 @@ const byte_order_mark = "\u{feff}"
 
 // Works out which format the text is in, and reads each of its channels.
 pub fn read(pasted: Str) -> Reading {
-  // Text that's copied from a PDF has its own minus signs and spaces.
-  text =
-    pasted.replace(byte_order_mark, "").replace("−", "-").replace("–", "-").replace("\u{a0}", " ")
-  channels = read_channels(text) catch problem { return :unreadable(problem) }
+  channels = read_channels(tidy(pasted)) catch problem { return :unreadable(problem) }
   if channels.any(
     it => [it.zeros.size, it.poles.size, it.gains.size].any(size => size > max_count)
   ) {
@@ -26,6 +23,18 @@ pub fn read(pasted: Str) -> Reading {
   }
 
   :channels(channels)
+}
+
+// Text that's copied from a PDF has its own minus signs and spaces. A line that ends in a bare
+// carriage return has to end, or a comment on it would swallow the next.
+fn tidy(pasted: Str) -> Text {
+  pasted
+    .replace(byte_order_mark, "")
+    .replace("−", "-")
+    .replace("–", "-")
+    .replace("\u{a0}", " ")
+    .replace("\r\n", "\n")
+    .replace("\r", "\n")
 }
 
 fn read_channels(text: Str) -> List<Description> {

@@ -7,3 +7,8 @@ test "text from Windows or a PDF is read" {
 
 expect read("Poles: {"-1, ".repeat(max_count)}") is :channels(_)
 expect read("Poles: {"-1, ".repeat(max_count + 1)}") is :unreadable(_)
+
+test "a comment ends at a bare carriage return" {
+  :channels([file]) = read("Poles: -1 # The filter.\r500") else panic("It should be read.")
+  expect file.flags() == [:unstable_pole(1)]
+}

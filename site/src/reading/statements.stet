@@ -18,13 +18,14 @@ pub type Field =
 pub data Row { line: Int, text: Text }
 
 // `rows` are the lines of bare numbers that follow. `is_counted` is for SAC's "POLES 4", where the
-// value is how many there are.
+// value is how many there are. `is_addition` is for "Pole 2: -80", which may be one of several.
 pub data Statement {
   line: Int,
   field: Field,
   label: Text,
   value: Text,
   is_counted: Bool = false,
+  is_addition: Bool = false,
   rows: List<Row> = [],
 }
 
@@ -53,12 +54,15 @@ fn parse_header(comment: Str, line: Int) -> Statement? {
   header = parse_statement(comment.trim(), line)
   is_blank =
     header.value.is_empty() or header.value.starts_with("None") or header.value.starts_with("(")
-  if header.field == :unknown or is_blank { none } else { header }
+  if header.field == :unknown or header.is_addition or is_blank { none } else { header }
 }
 
 fn parse_statement(content: Str, line: Int) -> Statement {
   if content.replace("=", ":").cut(':') is (label, some(value)) {
     var name = label.trim().lower_ascii()
+    if list_added_to(name) is some(field) {
+      return Statement { line, field, label: name, value: value.trim(), is_addition: true }
+    }
 
     // On a datasheet, a plain "sensitivity" in volts is the sensor's own, and not the total.
     is_in_volts =
@@ -79,8 +83,26 @@ fn parse_statement(content: Str, line: Int) -> Statement {
   }
 }
 
+// Knows labels such as "pole", "zero 2 (hz)" and "p3". A bare "z" is more often a component.
+fn list_added_to(label: Str) -> Field? {
+  keyword = label.cut('(').0.trim()
+  for (word, letter, field) in [("pole", "p", Field.poles), ("zero", "z", Field.zeros)] {
+    number = keyword.strip_prefix(word) else keyword.strip_prefix(letter) else continue
+    if keyword == word or number.trim().parse_digits(10) is not none { return field }
+  }
+
+  none
+}
+
 fn field_for(label: Str) -> Field {
-  match label.cut('(').0.trim() {
+  keyword = label.cut('(').0.trim()
+
+  // A "normalized pole" or a "gain stage pole" mustn't pass for A0 or a gain.
+  if keyword.contains("pole") {
+    return if keyword.starts_with("poles") { :poles } else { :unknown }
+  }
+
+  match keyword {
     "constant" => :constant
     "a0" | "k" => :factor
     "frequency" => :frequency
@@ -95,7 +117,6 @@ fn field_for(label: Str) -> Field {
 
 fn field_for_phrase(label: Str) -> Field {
   if label.starts_with("zeros") or label.starts_with("zeroes") { return :zeros }
-  if label.starts_with("poles") { return :poles }
   if label.contains("freq") {
     return if label.contains("normali") { :frequency } else { :unknown }
   }
@@ -111,6 +132,14 @@ fn field_for_phrase(label: Str) -> Field {
 // The label without what's in its parentheses.
 pub fn Statement.keyword(self) -> Str { @label.cut('(').0.trim() }
 
+// A line that isn't understood could be a pole in a form that nobody thought of.
+pub fn Statement.may_hide_pole(self) -> Bool {
+  if @field != :unknown { return false }
+  text = "{@label} {@value}".lower_ascii()
+  is_paperwork = ["serial", "model", "date"].any(word => text.starts_with(word))
+  text.contains("pole") or (text.bytes.any(byte => byte.is_digit()) and not is_paperwork)
+}
+
 // A new channel begins where, after some poles or zeros, a field is given again or a header starts.
 pub fn split_channels(statements: [Statement]) -> List<List<Statement>> {
   var channels = List<List<Statement>>(), current = List<Statement>()
@@ -124,9 +153,11 @@ pub fn split_channels(statements: [Statement]) -> List<List<Statement>> {
 }
 
 fn begins_channel(next: Statement, current: [Statement]) -> Bool {
-  if next.field is :gain | :unknown { return false }
-  is_repeated =
-    current.any(it => it.field == next.field and (it.field != :name or it.label == next.label))
+  if next.field is :gain | :unknown or next.is_addition { return false }
+  is_repeated = current.any(it => {
+    it.field == next.field and not it.is_addition and (it.field != :name or it.label == next.label)
+  })
+
   has_roots = current.any(it => it.field is :zeros | :poles)
   if is_repeated and not has_roots {
     fail unreadable(next.line, "This value has been given already.")

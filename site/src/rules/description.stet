@@ -36,6 +36,8 @@ pub data Description {
   sensitivity: F64? = none,
   sensitivity_frequency: F64? = none,
   constant: F64? = none,
+  // Lines that weren't understood, and could hold a pole.
+  unread_lines: List<Int> = [],
   // What was assumed or left out in reading the file.
   notes: List<Text> = [],
 }

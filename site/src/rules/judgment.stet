@@ -3,12 +3,13 @@ import ./checks { Check, Measurement, run_checks, worst_mismatch }
 import ./description { Description }
 import ./flags { lacks_conjugate }
 
-// Each number is the worst mismatch of the checks that fail.
+// Each F64 is the worst mismatch of the checks that fail.
 pub type Judgment =
   | flagged
   | tilted(F64)
   | misscaled(F64)
   | unlike_recordings(F64)
+  | partly_read(line: Int)
   | too_little
   | sound
 
@@ -16,6 +17,7 @@ pub fn judge(file: Description, measurement: Measurement?) -> Judgment {
   spec made = run_checks(file, measurement)
   claim (result == :sound)
     == (file.flags().is_empty()
+      and file.unread_lines.is_empty()
       and (every check in made { check.agrees() })
       and (any check in made { check.subject is :total(_) }))
 
@@ -42,6 +44,7 @@ pub fn judge(file: Description, measurement: Measurement?) -> Judgment {
   failing = results.filter(check => not check.agrees())
   if not file.flags().is_empty() { return :flagged }
   if not failing.is_empty() { return judge_failures(failing) }
+  if file.unread_lines.first() is some(line) { return :partly_read(line) }
   if results.any(check => check.subject is :total(_)) { :sound } else { :too_little }
 }
 

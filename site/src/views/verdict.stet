@@ -23,6 +23,9 @@ pub view Verdict(file: Description) {
         " Mending that would leave a mismatch of {summary.leftover}."
       </p>
     }
+    if @judged is :partly_read(_) {
+      <p class="lead">"If it does, write it as “Pole: -1.5 + 2j”. If not, put a # before it."</p>
+    }
     <p class="portrait muted">"As written, it's {slips.portrait(file)}."</p>
     for i, note in file.notes + sign_notes(file) key i { <p class="note">{note}</p> }
   </section>

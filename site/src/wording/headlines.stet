@@ -5,9 +5,9 @@ import ../rules/judgment { Judgment }
 pub type Tone = good | bad | unsure
 
 pub table tone(judgment: Judgment) -> Tone {
-  :sound      => :good
-  :too_little => :unsure
-  else        => :bad
+  :sound                         => :good
+  :too_little or :partly_read(_) => :unsure
+  else                           => :bad
 }
 
 pub fn headline(judgment: Judgment) -> Text {
@@ -18,6 +18,7 @@ pub fn headline(judgment: Judgment) -> Text {
     :tilted(worst) => "This response is tilted, and off by {mismatch(worst)}."
     :misscaled(worst) => "This response is off by {mismatch(worst)}."
     :unlike_recordings(worst) => "This response and your recordings differ by {mismatch(worst)}."
+    :partly_read(line) => "Line {line} wasn't understood, and could hold a pole."
     :too_little => "There's too little in this file to check its scaling."
     :sound => "This response agrees with itself."
   }
