@@ -1,8 +1,8 @@
 // Reads SEED RESP files, in which each line begins with the numbers of its blockette and field.
 import ../rules/complex { Complex }
-import ../rules/description { Description, Root, RootUnit }
+import ../rules/description { Description, Root }
 import ./numbers { unreadable }
-import ./stages { Channel, Stage }
+import ./stages { Channel, Filter, Stage }
 
 pub fn recognizes(text: Str) -> Bool { text.lines().any(line => is_field(line.trim())) }
 
@@ -26,8 +26,12 @@ pub fn read(text: Str) -> List<Description> {
   var channels = List<Channel>(), channel = Channel {}, stage_number = 1
 
   // A stage's type comes before its number.
-  var unit: RootUnit? = none
+  var filter = Filter.untyped
   for entry in entries {
+    if filter != :untyped and entry.code != "B053F04" {
+      fail unreadable(entry.line, "Expected the stage's number, B053F04, after its type.")
+    }
+
     if entry.code == "B050F03" and channel.stages.size > 0 {
       channels.push(replace(edit channel, Channel { line: entry.line }))
     }
@@ -38,10 +42,11 @@ pub fn read(text: Str) -> List<Description> {
       "B052F03" => channel.location = entry.word(0)
       "B052F04" => channel.code = entry.word(0)
       "B052F22" => channel.start = entry.word(0).first_bytes(8).replace(",", ".")
-      "B053F03" => unit = read_unit(entry)
+      "B053F03" => filter = read_filter(entry)
       "B053F04" => {
         stage_number = entry.whole_number()
-        channel.stages.get_or_insert(stage_number, Stage {}).unit = unit
+        channel.stages.get_or_insert(stage_number, Stage {}).set_filter(filter, entry.line)
+        filter = :untyped
       }
       "B054F04" | "B058F03" => stage_number = entry.whole_number()
       else => fill_in(edit channel.stages.get_or_insert(stage_number, Stage {}), entry)
@@ -87,15 +92,19 @@ fn fill_in(edit stage: Stage, entry: Entry) {
     "B053F15-18" => stage.poles.push(entry.root())
     "B058F04" => stage.gain = entry.number(0)
     "B058F05" => stage.gain_frequency = numbers.read_frequency(entry.word(0), entry.line)
-    else => return
+    "B053F09" | "B053F14" => return
+    // Blockette 43 is the other one that holds poles.
+    else => if entry.code.starts_with("B053") or entry.code.starts_with("B043") {
+      fail unreadable(entry.line, "This page can't read poles and zeros under {entry.code}.")
+    }
   }
 }
 
-fn read_unit(entry: Entry) -> RootUnit? {
+fn read_filter(entry: Entry) -> Filter {
   match entry.word(0) {
-    "A" => :radians_per_second
-    "B" => :hertz
-    "D" => none
+    "A" => :analog(:radians_per_second)
+    "B" => :analog(:hertz)
+    "D" => :digital
     else => fail unreadable(entry.line, "The transfer function's type should be A, B or D.")
   }
 }

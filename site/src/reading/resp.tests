@@ -43,3 +43,23 @@ test "a barometer is left out, with a note" {
 
 expect read(sample.replace("B053F10-13  1", "#")) fails Unreadable { line: 14, .. }
 expect read(sample.replace("number:   2", "number: 1")) fails Unreadable { line: 25, .. }
+
+test "a stage that gives no type is analog, even after a digital one" {
+  untyped = "\nB053F04 Stage: 5\nB053F14 Poles: 1\nB053F15-18 0 0.5 0 0 0"
+  expect read(sample + filter_stage("D") + untyped)[0].flags() == [:unstable_pole(2)]
+}
+
+test "poles under the whole chain's number aren't lost" {
+  expect read(sample + filter_stage("A").replace("number: 4", "number: 0"))[0].poles.size == 3
+}
+
+test "what would hide a pole is refused" {
+  extra = each(
+    "#\nB043F16-19 0 500 0 0 0",
+    "#\nB053F15 0 500 0 0 0",
+    "B053F03 Type: D\nB053F04 Stage: 1",
+    "B053F03 Type: A\nB053F14 Poles: 1\nB053F15-18 0 0.5 0 0 0",
+  )
+
+  expect read(sample + extra) fails Unreadable { line: 40, .. }
+}

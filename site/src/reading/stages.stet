@@ -3,17 +3,32 @@ import ../rules/description { Description, Gain, Root, RootUnit }
 import ./numbers { unreadable }
 import ./units { GroundUnit }
 
-// A digital filter has no `unit`. Its poles lie in the z-plane, where other rules apply.
+// A digital filter's poles lie in the z-plane, where other rules apply.
+pub type Filter = untyped | analog(RootUnit) | digital
+
 pub data Stage {
   zeros: List<Root> = [],
   poles: List<Root> = [],
-  unit: RootUnit? = none,
+  filter: Filter = :untyped,
   factor: F64? = none,
   frequency: F64? = none,
   gain: F64? = none,
   gain_frequency: F64? = none,
   input: Text = "",
   output: Text = "",
+}
+
+pub fn Stage.first_root(self) -> Root? {
+  if @poles.is_empty() { @zeros.first() } else { @poles.first() }
+}
+
+// A second type could make digital what was listed as analog.
+pub fn Stage.set_filter(edit self, filter: Filter, line: Int) {
+  if @filter != :untyped {
+    fail unreadable(line, "This stage's type has been given already.")
+  }
+
+  @filter = filter
 }
 
 pub data Channel {
@@ -54,12 +69,13 @@ pub fn describe_all(channels: [Channel]) -> List<Description> {
 fn describe(channel: Channel) -> Description? {
   sensor = try channel.stages.get(1)
   ground = try units.parse_ground_unit(sensor.input)
+  :analog(unit) = sensor.filter else return none
   var file = Description {
     name: description.channel_name(
       [channel.network, channel.station, channel.location, channel.code],
       channel.start,
     ),
-    unit: try sensor.unit,
+    unit,
     motion: ground.motion,
     gain_motion: ground.motion,
     frequency: sensor.frequency,
@@ -67,12 +83,12 @@ fn describe(channel: Channel) -> Description? {
   }
 
   for number, stage in channel.stages {
+    add_roots(edit file, number, stage)
     if number == whole_chain {
       set_sensitivity(edit file, stage, ground)
       continue
     }
 
-    add_roots(edit file, number, stage)
     if stage.gain is some(gain) {
       file.gains.push(Gain {
         label: gain_label(number, stage),
@@ -100,17 +116,18 @@ fn set_sensitivity(edit file: Description, total: Stage, ground: GroundUnit) {
 }
 
 fn add_roots(edit file: Description, number: Int, stage: Stage) {
-  unit = stage.unit else {
-    if stage.zeros.size + stage.poles.size > 0 {
-      file.notes.push(
+  if stage.filter is not :analog(_) and stage.first_root() is not none {
+    file.notes.push(
+      if stage.filter == :digital {
         "Stage {number} is a digital filter, so its poles and zeros aren't plotted or checked."
-      )
-    }
-
-    return
+      } else {
+        "Stage {number} gives no type, so it's taken to be analog, in {file.unit.symbol}."
+      }
+    )
   }
 
-  ratio = unit.radians / file.unit.radians
+  if stage.filter == :digital { return }
+  ratio = if stage.filter is :analog(unit) { unit.radians / file.unit.radians } else { 1.0 }
   file.zeros.append(stage.zeros.map(zero => Root { ..zero, at: zero.at.scaled(ratio) }))
   file.poles.append(stage.poles.map(pole => Root { ..pole, at: pole.at.scaled(ratio) }))
   if stage.factor is some(factor) {

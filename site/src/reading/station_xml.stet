@@ -1,8 +1,8 @@
 // Reads FDSN StationXML, whether it's a whole document or only a <Response> that was cut from one.
 import ../rules/complex { Complex }
-import ../rules/description { Description, Root, RootUnit }
+import ../rules/description { Description, Root }
 import ./numbers { unreadable }
-import ./stages { Channel, Stage }
+import ./stages { Channel, Filter, Stage }
 import ./tags { Element }
 
 pub fn recognizes(text: Str) -> Bool { text.trim().starts_with("<") }
@@ -21,9 +21,11 @@ pub fn read(text: Str) -> List<Description> {
     match event {
       :opened(element) => reader.open(element)
       :closed(element) => reader.close(element)
+      :empty(element) => if element.name is "Pole" | "Zero" { reader.close(element) }
     }
   }
 
+  reader.clear_stage()
   reader.finish_channel()
   stages.describe_all(reader.finished)
 }
@@ -38,7 +40,7 @@ fn Reader.open(edit self, element: Element) {
       @channel.location = element.attribute("locationCode")
       @channel.start = element.attribute("startDate")
     }
-    "Stage" | "InstrumentSensitivity" => @stage = Stage {}
+    "Stage" | "InstrumentSensitivity" => @clear_stage()
     else => return
   }
 }
@@ -46,10 +48,10 @@ fn Reader.open(edit self, element: Element) {
 fn Reader.close(edit self, element: Element) {
   match element.name {
     "Response" => @finish_channel()
-    "InstrumentSensitivity" => @channel.stages[stages.whole_chain] = @stage
-    "Stage" => @finish_stage(element)
-    "Real" => @real = numbers.read_real(element.text, element.line)
-    "Imaginary" => @imaginary = numbers.read_real(element.text, element.line)
+    "InstrumentSensitivity" => @finish_stage(stages.whole_chain, element)
+    "Stage" => @finish_stage(stage_number(element), element)
+    "Real" => @real = read_part(element, @real)
+    "Imaginary" => @imaginary = read_part(element, @imaginary)
     "Zero" => @stage.zeros.push(@finish_root(element))
     "Pole" => @stage.poles.push(@finish_root(element))
     else => fill_in(edit @stage, element)
@@ -62,13 +64,38 @@ fn Reader.finish_channel(edit self) {
   @channel.stages = Map()
 }
 
-fn Reader.finish_stage(edit self, element: Element) {
+// A finished stage takes its poles and zeros with it, so any that are left had no stage.
+fn Reader.clear_stage(edit self) {
+  if @stage.first_root() is some(root) {
+    fail unreadable(root.line else 1, "Each pole and zero has to be in just one <Stage>.")
+  }
+
+  @stage = Stage {}
+}
+
+fn stage_number(element: Element) -> Int {
   number = element.attribute("number").to_int() else 0
-  if number < 1 or @channel.stages.has(number) {
+  if number < 1 {
     fail unreadable(element.line, "This stage needs a number of its own.")
   }
 
-  @channel.stages[number] = @stage
+  number
+}
+
+fn Reader.finish_stage(edit self, number: Int, element: Element) {
+  if @channel.stages.has(number) {
+    fail unreadable(element.line, "This <{element.name}> has been given already.")
+  }
+
+  @channel.stages[number] = replace(edit @stage, Stage {})
+}
+
+fn read_part(element: Element, earlier: F64?) -> F64 {
+  if earlier is not none or element.parent is not "Pole" | "Zero" {
+    fail unreadable(element.line, "This <{element.name}> needs a <Pole> or a <Zero> of its own.")
+  }
+
+  numbers.read_real(element.text, element.line)
 }
 
 fn Reader.finish_root(edit self, element: Element) -> Root {
@@ -83,7 +110,7 @@ fn fill_in(edit stage: Stage, element: Element) {
   match "{element.parent}/{element.name}" {
     "InputUnits/Name" => stage.input = text
     "OutputUnits/Name" => stage.output = text
-    "PolesZeros/PzTransferFunctionType" => stage.unit = read_unit(element)
+    "PolesZeros/PzTransferFunctionType" => stage.set_filter(read_filter(element), line)
     "PolesZeros/NormalizationFactor" => stage.factor = numbers.read_real(text, line)
     "PolesZeros/NormalizationFrequency" => stage.frequency = numbers.read_frequency(text, line)
     "StageGain/Value" | "InstrumentSensitivity/Value" => stage.gain = numbers.read_real(text, line)
@@ -93,11 +120,11 @@ fn fill_in(edit stage: Stage, element: Element) {
   }
 }
 
-fn read_unit(element: Element) -> RootUnit? {
+fn read_filter(element: Element) -> Filter {
   match element.text.upper_ascii() {
-    "LAPLACE (RADIANS/SECOND)" => :radians_per_second
-    "LAPLACE (HERTZ)" => :hertz
-    "DIGITAL (Z-TRANSFORM)" => none
+    "LAPLACE (RADIANS/SECOND)" => :analog(:radians_per_second)
+    "LAPLACE (HERTZ)" => :analog(:hertz)
+    "DIGITAL (Z-TRANSFORM)" => :digital
     else => fail unreadable(
       element.line,
       "This isn't one of StationXML's three types of transfer function.",

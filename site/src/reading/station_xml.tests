@@ -20,3 +20,33 @@ test "each channel has only its own stages" {
 
 expect read(sample.cut_text("<Pole>").0) fails Unreadable { line: 11, .. }
 expect read(sample.replace("<Imaginary>-1009</Imaginary>", "")) fails Unreadable { line: 20, .. }
+
+const unstable = "<Pole><Real>500</Real><Imaginary>0</Imaginary></Pole>"
+
+test "a stage that gives no type is taken to be analog, so its poles are flagged" {
+  stage = `<Stage number="3"><PolesZeros>` + "{unstable}</PolesZeros></Stage>"
+  file = read(sample.replace("</Response>", "{stage}</Response>"))[0]
+  expect file.flags() == [:unstable_pole(4)] and file.poles[4].at.re == 500.0
+  expect file.notes == ["Stage 3 gives no type, so it's taken to be analog, in rad/s."]
+}
+
+test "a pole that's in no stage is refused" {
+  (tag, line) =
+    each(("<InstrumentSensitivity>", 6), (`<Stage number="2">`, 26), ("</Response>", 33))
+  expect read(sample.replace(tag, "{unstable}{tag}")) fails problem and problem.line == line
+}
+
+test "what would hide a pole inside a stage is refused" {
+  extra = each(
+    unstable.replace("Pole", "pole"),
+    unstable.replace("<Imaginary>", "<Real>-1</Real><Imaginary>"),
+    "<Pole real='500'/>",
+    "<Pole/>",
+    "<PzTransferFunctionType>DIGITAL (Z-TRANSFORM)</PzTransferFunctionType>",
+  )
+
+  text = sample.replace("</PolesZeros>", "{extra}</PolesZeros>")
+  expect read(text) fails Unreadable { line: 23, .. }
+}
+
+expect read(sample.replace("<Response>", "<Sensor/><Response><Stage />")) == read(sample)

@@ -3,7 +3,8 @@ import ./numbers { unreadable }
 
 pub data Element { name: Text, parent: Text, tag: Text, line: Int, text: Text = "" }
 
-pub type Event = opened(Element) | closed(Element)
+// An empty element is one that's written as <Name/>.
+pub type Event = opened(Element) | closed(Element) | empty(Element)
 
 pub fn Element.attribute(self, name: Str) -> Text {
   tag = @tag.words().list().join(" ").replace("'", "\"")
@@ -22,10 +23,14 @@ pub fn scan(text: Str) -> List<Event> {
       element = open.pop() else fail unreadable(line, "This closes an element that isn't open.")
       if element.name != name_of(tag) { fail never_closed(element) }
       events.push(:closed(Element { ..element, text: before.trim() }))
-    } else if not (tag.starts_with("!") or tag.starts_with("?") or tag.ends_with("/")) {
+    } else if not (tag.starts_with("!") or tag.starts_with("?")) {
       element = Element { name: name_of(tag), parent: open.last()?.name else "", tag, line }
-      events.push(:opened(element))
-      open.push(element)
+      if tag.ends_with("/") {
+        events.push(:empty(element))
+      } else {
+        events.push(:opened(element))
+        open.push(element)
+      }
     }
 
     line += line_breaks(tag)
@@ -48,6 +53,6 @@ fn ending_of(tag: Str) -> Str {
 
 // Drops any namespace.
 fn name_of(tag: Str) -> Text {
-  whole = (tag.strip_prefix("/") else tag).words().list().first() else ""
+  whole = (tag.strip_prefix("/") else tag.strip_suffix("/") else tag).words().list().first() else ""
   whole.cut(':').1 else whole
 }
