@@ -1,4 +1,5 @@
 import test_tabs { css, open_tab }
+import ./examples { Example }
 import ./page_helpers { geophone, open_with }
 
 with test_tabs
@@ -71,4 +72,26 @@ test "a line that could be a pole holds back the all-clear, until it's made a co
   tab.click("Clear")
   tab.paste(page_helpers.editor, "{geophone}\n# Kutub: 500")
   expect tab.is_visible("This response agrees with itself.")
+}
+
+// A sound channel of 38 lines, with a digital filter whose pole is on line 42.
+fn filtered_channel(pole: F64) -> Text {
+  sound = Example.gain_twice.contents().replace("7.29E+10", "2.28E+09")
+  "{sound}B053F03 Type: D\nB053F04 Stage: 4\nB053F14 Poles: 1\nB053F15-18 0 {pole} 0 0 0\n"
+}
+
+test "a digital filter's pole is flagged only outside the unit circle" {
+  expect open_with(filtered_channel(0.9999)).is_visible("This response agrees with itself.")
+  tab = open_with(filtered_channel(500.0).repeat(14))
+  expect tab.texts(css(".tone-bad h2")) == ["Poles or zeros are flagged elsewhere in this file."]
+  listed = tab.texts(css(".flags li"))
+  expect listed[0].starts_with("Unstable pole Line 42: 500 is outside the unit circle")
+  expect listed[12..] == ["And 2 more."]
+}
+
+test "a bad pole is flagged in a channel that doesn't record ground motion" {
+  barometer = filtered_channel(0.5).replace("M/S", "PA").replace("Type: D", "Type: A")
+  tab = open_with(barometer + filtered_channel(0.5))
+  expect tab.texts(css(".tone-bad h2")) == ["Poles or zeros are flagged elsewhere in this file."]
+  expect tab.has_text(css(".flags li"), "Unstable pole Line 42: 0.5 has a positive real part")
 }

@@ -30,6 +30,7 @@ test "a dropped file is read, unless it isn't text or is too large" {
 test "a bad pole is flagged even in a channel that isn't showing" {
   tab = open_with("{geophone}\nZeros: 0\nPoles: 5")
   expect tab.is_visible("Poles or zeros are flagged in 1 of them.")
+  expect tab.texts(css(".tone-bad h2")) == ["Poles or zeros are flagged elsewhere in this file."]
   tab.type("Channel", "2. Unnamed (flagged)")
   expect tab.texts(css(".flags .badge")) == ["Unstable pole"]
   tab.type(editor, geophone)

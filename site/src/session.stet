@@ -5,6 +5,7 @@ import ./reading/reader
 import ./rules/bends { Bend, find_bends }
 import ./rules/causes { Cause }
 import ./rules/checks
+import ./rules/contents { Contents }
 import ./rules/description { Description }
 import ./rules/explanations { Diagnosis }
 import ./rules/transfer { Motion }
@@ -19,7 +20,8 @@ pub var bend_index: Int? = none
 var chosen_causes: List<Cause>? = none
 
 pub live reading = reader.read(@text)
-pub live channels: List<Description> = if @reading is :channels(found) { found } else { [] }
+pub live whole = if @reading is :readable(found) { found } else { Contents {} }
+pub live channels = @whole.channels
 pub live channel_index = if @chosen_channel < @channels.size { @chosen_channel } else { 0 }
 pub live file: Description? = @channels.get(@channel_index)
 pub live motion = @chosen_motion else @file?.gain_motion else Motion.velocity

@@ -4,6 +4,7 @@ import ./plot { Frame }
 import ./reading/reader
 import ./rules/causes { Cause }
 import ./rules/checks
+import ./rules/contents { Contents }
 import ./rules/description { Description }
 import ./rules/explanations
 import ./sac_writer
@@ -30,7 +31,8 @@ fn sac_file(model: Model, origin_zeros: Int = 3, extra_gain: F64 = 1.0) -> Descr
     CONSTANT {model.factor * 6e8 * extra_gain}
     """
 
-  :channels([file]) = reader.read(text) else panic("It should have one channel.")
+  :readable(Contents { channels: [file], .. }) =
+    reader.read(text) else panic("It should have one channel.")
   file
 }
 
@@ -59,7 +61,7 @@ test "no damage to an example causes a panic" (example: Example, edits: List<(u1
     bytes = concat([bytes[..start], insertions[Int(choice) % insertions.size], bytes[end..]])
   }
 
-  :channels(files) = reader.read(bytes.utf8_lossy()) else return
+  :readable(Contents { channels: files, .. }) = reader.read(bytes.utf8_lossy()) else return
   for file in files {
     for check in checks.run_checks(file, none) { expect findings.check_detail(file, check) != "" }
     for it in explanations.diagnose(file, none).suggested {

@@ -1,19 +1,17 @@
-import ../rules/description { Description }
+import ../rules/contents { Contents }
 import ./numbers { Unreadable, max_count }
 import ./plain
 import ./resp
 import ./station_xml
 
-pub type Reading = channels(List<Description>) | unreadable(Unreadable)
+pub type Reading = readable(Contents) | unreadable(Unreadable)
 
 const byte_order_mark = "\u{feff}"
 
 // Works out which format the text is in, and reads each of its channels.
 pub fn read(pasted: Str) -> Reading {
-  channels = read_channels(tidy(pasted)) catch problem { return :unreadable(problem) }
-  if channels.any(
-    it => [it.zeros.size, it.poles.size, it.gains.size].any(size => size > max_count)
-  ) {
+  whole = read_contents(tidy(pasted)) catch problem { return :unreadable(problem) }
+  if is_too_large(whole) {
     return :unreadable(
       numbers.unreadable(
         1,
@@ -22,7 +20,13 @@ pub fn read(pasted: Str) -> Reading {
     )
   }
 
-  :channels(channels)
+  :readable(whole)
+}
+
+fn is_too_large(whole: Contents) -> Bool {
+  whole.channels.any(
+    it => [it.zeros.size, it.poles.size, it.gains.size].any(size => size > max_count)
+  ) or whole.unplotted.any(stage => stage.poles.size > max_count)
 }
 
 // Text that's copied from a PDF has its own minus signs and spaces. A line that ends in a bare
@@ -37,7 +41,7 @@ fn tidy(pasted: Str) -> Text {
     .replace("\r", "\n")
 }
 
-fn read_channels(text: Str) -> List<Description> {
+fn read_contents(text: Str) -> Contents {
   if station_xml.recognizes(text) { return station_xml.read(text) }
-  if resp.recognizes(text) { resp.read(text) } else { plain.read(text) }
+  if resp.recognizes(text) { resp.read(text) } else { Contents { channels: plain.read(text) } }
 }

@@ -1,14 +1,16 @@
 import ../rules/complex { Complex }
 
 test "text from Windows or a PDF is read" {
-  :channels([file]) = read("\u{feff}POLES\u{a0}1\r\n−2 0\r\n") else panic("It should be read.")
+  :readable(Contents { channels: [file], .. }) =
+    read("\u{feff}POLES\u{a0}1\r\n−2 0\r\n") else panic("It should be read.")
   expect file.poles.map(pole => pole.at) == [Complex(-2.0, 0.0)]
 }
 
-expect read("Poles: {"-1, ".repeat(max_count)}") is :channels(_)
+expect read("Poles: {"-1, ".repeat(max_count)}") is :readable(_)
 expect read("Poles: {"-1, ".repeat(max_count + 1)}") is :unreadable(_)
 
 test "a comment ends at a bare carriage return" {
-  :channels([file]) = read("Poles: -1 # The filter.\r500") else panic("It should be read.")
+  :readable(Contents { channels: [file], .. }) =
+    read("Poles: -1 # The filter.\r500") else panic("It should be read.")
   expect file.flags() == [:unstable_pole(1)]
 }

@@ -1,6 +1,7 @@
 // Reads SEED RESP files, in which each line begins with the numbers of its blockette and field.
 import ../rules/complex { Complex }
-import ../rules/description { Description, Root }
+import ../rules/contents { Contents }
+import ../rules/description { Root }
 import ./numbers { unreadable }
 import ./stages { Channel, Filter, Stage }
 
@@ -20,7 +21,7 @@ fn Entry.whole_number(self) -> Int {
 
 fn Entry.root(self) -> Root { Root { at: Complex(@number(1), @number(2)), line: @line } }
 
-pub fn read(text: Str) -> List<Description> {
+pub fn read(text: Str) -> Contents {
   entries = read_entries(text)
   check_counts(entries)
   var channels = List<Channel>(), channel = Channel {}, stage_number = 1

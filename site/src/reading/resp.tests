@@ -15,7 +15,7 @@ fn filter_stage(kind: Str) -> Text {
 }
 
 test "a RESP file is read stage by stage" {
-  [file] = read(sample) else panic("There should be one channel.")
+  [file] = read(sample).channels else panic("There should be one channel.")
   expect file.name == "XX.KWAH.00.EHZ, from 2026.318" and file.motion == :velocity
   expect file.zeros.map(zero => zero.at) == [origin, origin]
   expect file.poles.map(pole => pole.at) == pair(-4.443, 4.443) and file.poles[0].line == 18
@@ -25,19 +25,19 @@ test "a RESP file is read stage by stage" {
 }
 
 test "a later analog stage is brought to the sensor's unit" {
-  file = read(sample + filter_stage("B [Analog (Hz)]"))[0]
+  file = read(sample + filter_stage("B [Analog (Hz)]")).channels[0]
   expect file.poles[2].at == Complex(-100.0 * math.tau, 0.0)
   expect file.factor?.is_near(628.82, 0.01) == true
 }
 
 test "a digital stage's poles are left out, with a note" {
-  file = read(sample + filter_stage("D"))[0]
+  file = read(sample + filter_stage("D")).channels[0]
   expect file.poles.size == 2 and file.notes.size == 1
 }
 
 test "a barometer is left out, with a note" {
   barometer = sample.replace("M/S", "PA")
-  expect read(sample + barometer + sample).map(file => file.notes.size) == [1, 1]
+  expect read(sample + barometer + sample).channels.map(file => file.notes.size) == [1, 1]
   expect read(barometer) fails Unreadable { .. }
 }
 
@@ -46,11 +46,12 @@ expect read(sample.replace("number:   2", "number: 1")) fails Unreadable { line:
 
 test "a stage that gives no type is analog, even after a digital one" {
   untyped = "\nB053F04 Stage: 5\nB053F14 Poles: 1\nB053F15-18 0 0.5 0 0 0"
-  expect read(sample + filter_stage("D") + untyped)[0].flags() == [:unstable_pole(2)]
+  expect read(sample + filter_stage("D") + untyped).channels[0].flags() == [:unstable_pole(2)]
 }
 
 test "poles under the whole chain's number aren't lost" {
-  expect read(sample + filter_stage("A").replace("number: 4", "number: 0"))[0].poles.size == 3
+  expect read(sample + filter_stage("A").replace("number: 4", "number: 0")).channels[0].poles.size
+    == 3
 }
 
 test "what would hide a pole is refused" {

@@ -1,4 +1,5 @@
 // RESP and StationXML both describe a channel as a chain of stages, which this joins into one.
+import ../rules/contents { Contents, UnplottedStage }
 import ../rules/description { Description, Gain, Root, RootUnit }
 import ./numbers { unreadable }
 import ./units { GroundUnit }
@@ -44,9 +45,15 @@ pub data Channel {
 // As in SEED, the gain of the stage with this number is the sensitivity of the whole chain.
 pub const whole_chain = 0
 
-// Leaves out channels that record something else, such as air pressure, and fails if all do.
-pub fn describe_all(channels: [Channel]) -> List<Description> {
-  var files = channels.filter_map(channel => describe(channel))
+// Sets aside channels that record something else, such as air pressure, and fails if all do.
+pub fn describe_all(channels: [Channel]) -> Contents {
+  var files = List<Description>(), unplotted = List<UnplottedStage>()
+  for channel in channels {
+    described = describe(channel)
+    unplotted.append(unplotted_stages(channel, described is not none))
+    if described is some(file) { files.push(file) }
+  }
+
   if files.is_empty() and channels.first() is some(first) {
     fail unreadable(
       first.line,
@@ -63,7 +70,19 @@ pub fn describe_all(channels: [Channel]) -> List<Description> {
     }
   }
 
-  files
+  Contents { channels: files, unplotted }
+}
+
+fn unplotted_stages(channel: Channel, is_described: Bool) -> List<UnplottedStage> {
+  var unplotted = List<UnplottedStage>()
+  for _, stage in channel.stages {
+    is_digital = stage.filter == :digital
+    if not stage.poles.is_empty() and (is_digital or not is_described) {
+      unplotted.push(UnplottedStage { poles: stage.poles, is_digital })
+    }
+  }
+
+  unplotted
 }
 
 fn describe(channel: Channel) -> Description? {
@@ -119,7 +138,7 @@ fn add_roots(edit file: Description, number: Int, stage: Stage) {
   if stage.filter is not :analog(_) and stage.first_root() is not none {
     file.notes.push(
       if stage.filter == :digital {
-        "Stage {number} is a digital filter, so its poles and zeros aren't plotted or checked."
+        "Stage {number} is a digital filter, so its poles and zeros aren't part of the curve."
       } else {
         "Stage {number} gives no type, so it's taken to be analog, in {file.unit.symbol}."
       }

@@ -1,6 +1,7 @@
 // Reads FDSN StationXML, whether it's a whole document or only a <Response> that was cut from one.
 import ../rules/complex { Complex }
-import ../rules/description { Description, Root }
+import ../rules/contents { Contents }
+import ../rules/description { Root }
 import ./numbers { unreadable }
 import ./stages { Channel, Filter, Stage }
 import ./tags { Element }
@@ -15,7 +16,7 @@ data Reader {
   imaginary: F64? = none,
 }
 
-pub fn read(text: Str) -> List<Description> {
+pub fn read(text: Str) -> Contents {
   var reader = Reader {}
   for event in tags.scan(text) {
     match event {

@@ -5,7 +5,7 @@ const sample: Str = embed "../examples/accelerometer.xml"
 
 test "StationXML is read, with or without a namespace" {
   text = each("{sample}", sample.replace("Pole>", "s:Pole>").replace("\"", "'"))
-  [file] = read(text) else panic("There should be one channel.")
+  [file] = read(text).channels else panic("There should be one channel.")
   expect file.name == "XX.PALU.10.HNZ, from 2026-09-02" and file.output == "counts"
   expect file.poles.map(pole => pole.at) == pair(-981.0, 1009.0) + pair(-3290.0, 1263.0)
   expect file.poles[0].line == 19 and file.zeros == []
@@ -14,7 +14,7 @@ test "StationXML is read, with or without a namespace" {
 }
 
 test "each channel has only its own stages" {
-  files = read(sample + sample.replace("RADIANS/SECOND", "HERTZ"))
+  files = read(sample + sample.replace("RADIANS/SECOND", "HERTZ")).channels
   expect files.map(file => (file.unit, file.poles.size)) == [(:radians_per_second, 4), (:hertz, 4)]
 }
 
@@ -25,7 +25,7 @@ const unstable = "<Pole><Real>500</Real><Imaginary>0</Imaginary></Pole>"
 
 test "a stage that gives no type is taken to be analog, so its poles are flagged" {
   stage = `<Stage number="3"><PolesZeros>` + "{unstable}</PolesZeros></Stage>"
-  file = read(sample.replace("</Response>", "{stage}</Response>"))[0]
+  file = read(sample.replace("</Response>", "{stage}</Response>")).channels[0]
   expect file.flags() == [:unstable_pole(4)] and file.poles[4].at.re == 500.0
   expect file.notes == ["Stage 3 gives no type, so it's taken to be analog, in rad/s."]
 }

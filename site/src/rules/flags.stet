@@ -4,6 +4,12 @@ import ./complex { Complex }
 // Each case holds a position in the list of poles, or of zeros.
 pub type Flag = unstable_pole(Int) | unpaired_pole(Int) | undamped_pole(Int) | unpaired_zero(Int)
 
+pub fn Flag.position(self) -> Int {
+  match self {
+    :unstable_pole(i) | :unpaired_pole(i) | :undamped_pole(i) | :unpaired_zero(i) => i
+  }
+}
+
 pub fn find_flags(zeros: [Complex], poles: [Complex]) -> List<Flag> {
   claim every i, pole in poles { result.has(:unstable_pole(i)) == (pole.re > 0.0) }
   claim every i, pole in poles {
@@ -42,7 +48,9 @@ pub spec fn lacks_conjugate(root: Complex, roots: [Complex]) -> Bool {
 
 // A root that's listed twice needs two conjugates. The match has to be exact, since a file prints
 // both halves of a pair with the same digits, and a tolerance would let a mistyped one through.
-fn is_unpaired(root: Complex, roots: [Complex]) -> Bool {
+pub fn is_unpaired(root: Complex, roots: [Complex]) -> Bool {
+  claim result == lacks_conjugate(root, roots)
+
   if root.im == 0.0 { return false }
   conjugates = roots.count(other => other == root.conjugate())
   conjugates < max(1, roots.count(other => other == root))

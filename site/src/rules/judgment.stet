@@ -1,5 +1,6 @@
 // What a file comes to in all, which the page says in its headline.
 import ./checks { Check, Measurement, run_checks, worst_mismatch }
+import ./contents { Contents }
 import ./description { Description }
 import ./flags { lacks_conjugate }
 
@@ -9,14 +10,18 @@ pub type Judgment =
   | tilted(F64)
   | misscaled(F64)
   | unlike_recordings(F64)
+  | flagged_elsewhere
   | partly_read(line: Int)
   | too_little
   | sound
 
-pub fn judge(file: Description, measurement: Measurement?) -> Judgment {
+// `file` is the channel that's showing, and `whole` is all that was pasted with it.
+pub fn judge(file: Description, whole: Contents, measurement: Measurement?) -> Judgment {
   spec made = run_checks(file, measurement)
   claim (result == :sound)
     == (file.flags().is_empty()
+      and (every channel in whole.channels { channel.flags().is_empty() })
+      and (every stage in whole.unplotted { stage.flags().is_empty() })
       and file.unread_lines.is_empty()
       and (every check in made { check.agrees() })
       and (any check in made { check.subject is :total(_) }))
@@ -44,6 +49,7 @@ pub fn judge(file: Description, measurement: Measurement?) -> Judgment {
   failing = results.filter(check => not check.agrees())
   if not file.flags().is_empty() { return :flagged }
   if not failing.is_empty() { return judge_failures(failing) }
+  if whole.has_flags() { return :flagged_elsewhere }
   if file.unread_lines.first() is some(line) { return :partly_read(line) }
   if results.any(check => check.subject is :total(_)) { :sound } else { :too_little }
 }

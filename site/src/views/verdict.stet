@@ -9,7 +9,7 @@ import ../wording/headlines
 import ../wording/slips
 
 pub view Verdict(file: Description) {
-  live judged = judgment.judge(file, observation.measurement(file))
+  live judged = judgment.judge(file, session.whole, observation.measurement(file))
 
   <section class="verdict tone-{headlines.tone(@judged).name}" aria-label="Verdict">
     <h2 aria-live="polite">{headlines.headline(@judged)}</h2>
@@ -23,6 +23,7 @@ pub view Verdict(file: Description) {
         " Mending that would leave a mismatch of {summary.leftover}."
       </p>
     }
+    <UnplottedFlags/>
     if @judged is :partly_read(_) {
       <p class="lead">"If it does, write it as “Pole: -1.5 + 2j”. If not, put a # before it."</p>
     }
@@ -38,6 +39,25 @@ view Flags(file: Description) {
         <span class="badge danger">{findings.flag_title(flag)}</span>
         " {findings.flag_detail(file, flag)}"
       </li>
+    }
+  </ul>
+}
+
+// A network's file can repeat one bad filter for every channel.
+const most_unplotted_flags = 12
+
+view UnplottedFlags() {
+  live found = session.whole.unplotted.flat_map(stage => stage.flags().map(flag => {
+    (findings.flag_title(flag), findings.unplotted_detail(stage, flag))
+  }))
+
+  if @found.is_empty() { return }
+  <ul class="flags">
+    for i, (title, detail) in @found[..min(@found.size, most_unplotted_flags)] key i {
+      <li><span class="badge danger">{title}</span>" {detail}"</li>
+    }
+    if @found.size > most_unplotted_flags {
+      <li>"And {@found.size - most_unplotted_flags} more."</li>
     }
   </ul>
 }

@@ -1,7 +1,8 @@
 // Puts flags and checks into words.
 import ../figures { number }
 import ../rules/checks { Check, Subject }
-import ../rules/description { Description }
+import ../rules/contents { UnplottedStage }
+import ../rules/description { Description, Root }
 import ../rules/flags { Flag }
 import ../rules/sensor
 
@@ -13,9 +14,19 @@ pub table flag_title(flag: Flag) -> Str {
 }
 
 pub fn flag_detail(file: Description, flag: Flag) -> Text {
-  root = file.flagged_root(flag)
+  root_detail(file.flagged_root(flag), flag)
+}
+
+pub fn unplotted_detail(stage: UnplottedStage, flag: Flag) -> Text {
+  detail = root_detail(stage.poles[flag.position()], flag, is_digital: stage.is_digital)
+  "{detail} Its stage isn't plotted."
+}
+
+fn root_detail(root: Root, flag: Flag, is_digital: Bool = false) -> Text {
   place = if root.line is some(line) { "Line {line}: " } else { "" }
   reason: Text = match flag {
+    :unstable_pole(_) if is_digital =>
+      "is outside the unit circle, so a digital filter's output would grow without end."
     :unstable_pole(_) =>
       "has a positive real part, so the output would grow without end. Was a minus sign lost?"
     :undamped_pole(_) => "has no real part, so the output would never settle."

@@ -1,0 +1,44 @@
+// All that was read from a text, of which the page plots one channel at a time.
+import ./description { Description, Root }
+import ./flags { Flag, lacks_conjugate }
+
+pub data Contents { channels: List<Description> = [], unplotted: List<UnplottedStage> = [] }
+
+// A digital filter, or a stage of a channel that doesn't record ground motion.
+pub data UnplottedStage { poles: List<Root>, is_digital: Bool }
+
+// A digital filter's poles lie in the z-plane, whose unstable part is outside the unit circle.
+pub fn UnplottedStage.flags(self) -> List<Flag> {
+  claim every i, pole in @poles {
+    result.has(:unstable_pole(i))
+      == if @is_digital { pole.at.length() > 1.0 } else { pole.at.re > 0.0 }
+  }
+
+  claim every i, pole in @poles {
+    result.has(:unpaired_pole(i)) == lacks_conjugate(pole.at, @poles.map(other => other.at))
+  }
+
+  points = @poles.map(pole => pole.at)
+  var found = List<Flag>()
+  for i, point in points {
+    invariant every j, other in points {
+      found.has(:unpaired_pole(j)) == (j < i and lacks_conjugate(other, points))
+    }
+
+    invariant every j, other in points {
+      found.has(:unstable_pole(j))
+        == (j < i and if @is_digital { other.length() > 1.0 } else { other.re > 0.0 })
+    }
+
+    is_unstable = if @is_digital { point.length() > 1.0 } else { point.re > 0.0 }
+    if is_unstable { found.push(:unstable_pole(i)) }
+    if flags.is_unpaired(point, points) { found.push(:unpaired_pole(i)) }
+  }
+
+  found
+}
+
+pub fn Contents.has_flags(self) -> Bool {
+  @channels.any(channel => not channel.flags().is_empty())
+    or @unplotted.any(stage => not stage.flags().is_empty())
+}
