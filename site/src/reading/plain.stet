@@ -9,12 +9,34 @@ import ./statements { Field, Row, Statement }
 import ./units { Quantity }
 
 pub fn read(text: Str) -> List<Description> {
+  claim if succeeds { keeps_poles(result, text) }
+
   all = statements.read_statements(text)
   if not all.any(it => it.field is :zeros | :poles) { return [] }
   statements.split_channels(all).map(channel => describe(channel))
 }
 
+// A text with no lists has no channel, and so no file to note its unread lines in.
+spec fn keeps_poles(files: [Description], text: Str) -> Bool {
+  if statements.read_statements(text) returns all {
+    every it in all {
+      (files.is_empty() and it.field != :poles) or any file in files { accounts_for(file, it) }
+    }
+  }
+}
+
+// The file has each pole that this statement gives, or knows that it may have missed one.
+spec fn accounts_for(file: Description, it: Statement) -> Bool {
+  (if it.field == :poles and read_roots(it) returns given {
+    every pole in given { pole.is_in(file.poles) }
+  }) and (if it.may_hide_pole() { file.unread_lines.has(it.line) })
+}
+
 fn describe(channel: [Statement]) -> Description {
+  claim if succeeds {
+    every it in channel { accounts_for(result, it) }
+  }
+
   if not channel.any(it => it.field is :zeros | :poles) {
     fail unreadable(
       channel[0].line,
@@ -22,15 +44,18 @@ fn describe(channel: [Statement]) -> Description {
     )
   }
 
-  var file = Description { name: name_of(channel) }
+  var file = Description {
+    name: name_of(channel),
+    zeros: gather_roots(channel, :zeros),
+    poles: gather_roots(channel, :poles),
+    unread_lines: channel.filter(it => it.may_hide_pole()).map(it => it.line),
+  }
+
   for it in channel {
     match it.field {
-      :zeros => file.zeros.append(read_roots(it))
-      :poles => file.poles.append(read_roots(it))
       :constant => file.constant = numbers.read_real(it.value, it.line)
       :factor => file.factor = numbers.read_real(cut_frequency(it.value).0, it.line)
       :frequency => file.frequency = numbers.read_frequency(it.value, it.line)
-      :unknown if it.may_hide_pole() => file.unread_lines.push(it.line)
       else => continue
     }
   }
@@ -73,19 +98,46 @@ fn name_part(channel: [Statement], label: Str) -> Text {
   channel.first_where(it => it.keyword() == label)?.value else ""
 }
 
-fn read_roots(list: Statement) -> List<Root> {
+fn gather_roots(channel: [Statement], field: Field) -> List<Root> {
+  claim if succeeds {
+    every it in channel {
+      if it.field == field and read_roots(it) returns given {
+        every root in given { root.is_in(result) }
+      }
+    }
+  }
+
   var roots = List<Root>()
-  rows = if list.is_counted {
-    list.rows
-  } else {
-    [Row { line: list.line, text: list.value }] + list.rows
+  for it in channel {
+    if it.field == field { roots.append(read_roots(it)) }
   }
 
-  for row in rows {
-    bare = row.text.lower_ascii().replace("rad/s", "").replace("hz", "")
-    for at in numbers.read_roots(bare, row.line) { roots.push(Root { at, line: row.line }) }
+  roots
+}
+
+fn read_row(row: Row) -> List<Root> {
+  bare = row.text.lower_ascii().replace("rad/s", "").replace("hz", "")
+  numbers.read_roots(bare, row.line).map(at => Root { at, line: row.line })
+}
+
+spec fn has_row(roots: [Root], row: Row) -> Bool {
+  if read_row(row) returns given {
+    every root in given { root.is_in(roots) }
+  }
+}
+
+fn read_roots(list: Statement) -> List<Root> {
+  claim if succeeds {
+    every row in list.rows { has_row(result, row) }
   }
 
+  claim if succeeds and not list.is_counted {
+    has_row(result, Row { line: list.line, text: list.value })
+  }
+
+  var roots = List<Root>()
+  if not list.is_counted { roots = read_row(Row { line: list.line, text: list.value }) }
+  for row in list.rows { roots.append(read_row(row)) }
   if not list.is_counted { return roots }
   count = list.value.to_int() else -1
   if not 0 <= count <= max_count {

@@ -30,9 +30,16 @@ pub data Statement {
 }
 
 pub fn read_statements(text: Str) -> List<Statement> {
+  claim if succeeds {
+    every index, whole in text.lines() { covers(result, index + 1, content_of(whole)) }
+  }
+
   var statements = List<Statement>()
-  for index, whole in text.lines() {
-    (line, content) = (index + 1, whole.cut('#').0.trim())
+  lines = text.lines()
+  for index, whole in lines {
+    invariant every done in 0..index { covers(statements, done + 1, content_of(lines[done])) }
+
+    (line, content) = (index + 1, content_of(whole))
     if content.is_empty() { continue }
     if content.strip_prefix("*") is some(comment) {
       if parse_header(comment, line) is some(header) { statements.push(header) }
@@ -48,6 +55,20 @@ pub fn read_statements(text: Str) -> List<Statement> {
   statements
 }
 
+fn content_of(line: Str) -> Str { line.cut('#').0.trim() }
+
+// Unless it's blank or a comment, a line is a statement, or a row of a list of poles or zeros.
+spec fn covers(statements: [Statement], line: Int, content: Str) -> Bool {
+  content.is_empty()
+    or content.starts_with("*")
+    or any it in statements { it.includes(line, content) }
+}
+
+spec fn Statement.includes(self, line: Int, content: Str) -> Bool {
+  Statement { ..self, rows: [] } == parse_statement(content, line)
+    or (@field is :zeros | :poles and any row in @rows { row.line == line and row.text == content })
+}
+
 // A SAC file's comments hold its header, in which a field that isn't known is blank or "None".
 fn parse_header(comment: Str, line: Int) -> Statement? {
   if not comment.has(':') { return none }
@@ -58,6 +79,8 @@ fn parse_header(comment: Str, line: Int) -> Statement? {
 }
 
 fn parse_statement(content: Str, line: Int) -> Statement {
+  claim result.line == line and result.rows.is_empty()
+
   if content.replace("=", ":").cut(':') is (label, some(value)) {
     var name = label.trim().lower_ascii()
     if list_added_to(name) is some(field) {
@@ -95,9 +118,10 @@ fn list_added_to(label: Str) -> Field? {
 }
 
 fn field_for(label: Str) -> Field {
-  keyword = label.cut('(').0.trim()
+  // A label that speaks of poles is never taken for something else, such as A0 or a gain.
+  claim if label.cut('(').0.trim().contains("pole") { result is :poles | :unknown }
 
-  // A "normalized pole" or a "gain stage pole" mustn't pass for A0 or a gain.
+  keyword = label.cut('(').0.trim()
   if keyword.contains("pole") {
     return if keyword.starts_with("poles") { :poles } else { :unknown }
   }
@@ -142,6 +166,12 @@ pub fn Statement.may_hide_pole(self) -> Bool {
 
 // A new channel begins where, after some poles or zeros, a field is given again or a header starts.
 pub fn split_channels(statements: [Statement]) -> List<List<Statement>> {
+  claim if succeeds {
+    every it in statements {
+      any channel in result { channel.has(it) }
+    }
+  }
+
   var channels = List<List<Statement>>(), current = List<Statement>()
   for next in statements {
     if begins_channel(next, current) { channels.push(replace(edit current, [])) }

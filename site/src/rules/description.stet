@@ -14,6 +14,10 @@ pub table RootUnit   | radians: F64 | symbol: Str {
 // A pole or a zero, and the line of the file that gives it, if any does.
 pub data Root { at: Complex, line: Int? = none }
 
+pub spec fn Root.is_in(self, roots: [Root]) -> Bool {
+  any other in roots { identical(other, self) }
+}
+
 pub data Gain { label: Text, value: F64 }
 
 pub data Description {
