@@ -22,13 +22,49 @@ fn Entry.whole_number(self) -> Int {
 fn Entry.root(self) -> Root { Root { at: Complex(@number(1), @number(2)), line: @line } }
 
 pub fn read(text: Str) -> Contents {
+  claim if succeeds and read_entries(text) returns all {
+    every entry in all {
+      if entry.code == "B053F15-18" and entry.root() returns pole {
+        result.keeps(pole, false) or (says_digital(all) and result.keeps(pole, true))
+      }
+    }
+  }
+
   entries = read_entries(text)
   check_counts(entries)
+  stages.describe_all(gather_channels(entries))
+}
+
+spec fn says_digital(entries: [Entry]) -> Bool {
+  any entry in entries { entry.code == "B053F03" and entry.word(0) == "D" }
+}
+
+fn gather_channels(entries: [Entry]) -> List<Channel> {
+  claim if succeeds {
+    says_digital(entries) or every it in result { it.is_analog() }
+  }
+
+  claim if succeeds {
+    every entry in entries {
+      if entry.code == "B053F15-18" and entry.root() returns pole {
+        any it in result { it.lists(pole) }
+      }
+    }
+  }
+
   var channels = List<Channel>(), channel = Channel {}, stage_number = 1
 
   // A stage's type comes before its number.
   var filter = Filter.untyped
-  for entry in entries {
+  for at, entry in entries {
+    invariant says_digital(entries)
+      or (filter != :digital and channel.is_analog() and every it in channels { it.is_analog() })
+    invariant every done in entries[..at] {
+      if done.code == "B053F15-18" and done.root() returns pole {
+        channel.lists(pole) or any it in channels { it.lists(pole) }
+      }
+    }
+
     if filter != :untyped and entry.code != "B053F04" {
       fail unreadable(entry.line, "Expected the stage's number, B053F04, after its type.")
     }
@@ -55,26 +91,33 @@ pub fn read(text: Str) -> Contents {
   }
 
   channels.push(channel)
-  stages.describe_all(channels)
+  channels
 }
 
 fn read_entries(text: Str) -> List<Entry> {
+  claim if succeeds {
+    every index, line in text.lines() {
+      line.is_blank() or line.trim().starts_with("#") or result.has(read_entry(line, index + 1))
+    }
+  }
+
   var entries = List<Entry>()
   for index, line in text.lines() {
     if line.is_blank() or line.trim().starts_with("#") { continue }
-    if not is_field(line.trim()) {
-      fail unreadable(
-        index + 1,
-        "Each line of a RESP file begins with # or a code such as B053F07.",
-      )
-    }
-
-    code = line.words().list()[0]
-    value = line.cut(':').1 else line.trim()[code.size..]
-    entries.push(Entry { line: index + 1, code, words: value.words().list().map(word => "{word}") })
+    entries.push(read_entry(line, index + 1))
   }
 
   entries
+}
+
+fn read_entry(text: Str, line: Int) -> Entry {
+  if not is_field(text.trim()) {
+    fail unreadable(line, "Each line of a RESP file begins with # or a code such as B053F07.")
+  }
+
+  code = text.words().list()[0]
+  value = text.cut(':').1 else text.trim()[code.size..]
+  Entry { line, code, words: value.words().list().map(word => "{word}") }
 }
 
 fn fill_in(edit stage: Stage, entry: Entry) {

@@ -42,11 +42,27 @@ pub data Channel {
   stages: Map<Int, Stage> = Map(),
 }
 
+pub spec fn Channel.lists(self, pole: Root) -> Bool {
+  any _, stage in @stages { pole.is_in(stage.poles) }
+}
+
+pub spec fn Channel.is_analog(self) -> Bool {
+  every _, stage in @stages { stage.filter != :digital }
+}
+
 // As in SEED, the gain of the stage with this number is the sensitivity of the whole chain.
 pub const whole_chain = 0
 
 // Sets aside channels that record something else, such as air pressure, and fails if all do.
 pub fn describe_all(channels: [Channel]) -> Contents {
+  claim if succeeds {
+    every channel in channels {
+      every _, stage in channel.stages {
+        every pole in stage.poles { result.keeps(pole, stage.filter == :digital) }
+      }
+    }
+  }
+
   var files = List<Description>(), unplotted = List<UnplottedStage>()
   for channel in channels {
     described = describe(channel)
@@ -74,6 +90,12 @@ pub fn describe_all(channels: [Channel]) -> Contents {
 }
 
 fn unplotted_stages(channel: Channel, is_described: Bool) -> List<UnplottedStage> {
+  claim every _, stage in channel.stages {
+    stage.poles.is_empty() or (is_described and stage.filter != :digital) or any it in result {
+      identical(it.poles, stage.poles) and it.is_digital == (stage.filter == :digital)
+    }
+  }
+
   var unplotted = List<UnplottedStage>()
   for _, stage in channel.stages {
     is_digital = stage.filter == :digital
@@ -86,6 +108,12 @@ fn unplotted_stages(channel: Channel, is_described: Bool) -> List<UnplottedStage
 }
 
 fn describe(channel: Channel) -> Description? {
+  claim if result is some(file) {
+    every _, stage in channel.stages {
+      stage.filter == :digital or every pole in stage.poles { pole.is_among(file.poles) }
+    }
+  }
+
   sensor = try channel.stages.get(1)
   ground = try units.parse_ground_unit(sensor.input)
   :analog(unit) = sensor.filter else return none
@@ -135,6 +163,11 @@ fn set_sensitivity(edit file: Description, total: Stage, ground: GroundUnit) {
 }
 
 fn add_roots(edit file: Description, number: Int, stage: Stage) {
+  claim stage.filter == :digital or every pole in stage.poles { pole.is_among(file.poles) }
+  claim every pole: Root {
+    if pole.is_among(old file.poles) { pole.is_among(file.poles) }
+  }
+
   if stage.filter is not :analog(_) and stage.first_root() is not none {
     file.notes.push(
       if stage.filter == :digital {
@@ -146,7 +179,8 @@ fn add_roots(edit file: Description, number: Int, stage: Stage) {
   }
 
   if stage.filter == :digital { return }
-  ratio = if stage.filter is :analog(unit) { unit.radians / file.unit.radians } else { 1.0 }
+  unit = if stage.filter is :analog(own) { own } else { file.unit }
+  ratio = unit.radians / file.unit.radians
   file.zeros.append(stage.zeros.map(zero => Root { ..zero, at: zero.at.scaled(ratio) }))
   file.poles.append(stage.poles.map(pole => Root { ..pole, at: pole.at.scaled(ratio) }))
   if stage.factor is some(factor) {

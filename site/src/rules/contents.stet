@@ -42,3 +42,13 @@ pub fn Contents.has_flags(self) -> Bool {
   @channels.any(channel => not channel.flags().is_empty())
     or @unplotted.any(stage => not stage.flags().is_empty())
 }
+
+// The pole is somewhere that it gets checked, by the rules for its kind of filter.
+pub spec fn Contents.keeps(self, pole: Root, is_digital: Bool) -> Bool {
+  (not is_digital and any channel in @channels { pole.is_among(channel.poles) })
+    or any stage in @unplotted { stage.is_digital == is_digital and pole.is_in(stage.poles) }
+}
+
+pub proof fn a_kept_unstable_pole_is_flagged(whole: Contents, pole: Root) {
+  claim if pole.at.re > 0.0 and whole.keeps(pole, false) { whole.has_flags() }
+}

@@ -18,6 +18,17 @@ pub spec fn Root.is_in(self, roots: [Root]) -> Bool {
   any other in roots { identical(other, self) }
 }
 
+// The same, though it may have been brought to another unit.
+pub spec fn Root.is_among(self, roots: [Root]) -> Bool {
+  any other in roots { other.line == @line and is_converted(other.at, @at) }
+}
+
+pub spec fn is_converted(after: Complex, before: Complex) -> Bool {
+  any from: RootUnit {
+    any to: RootUnit { identical(after, before.scaled(from.radians / to.radians)) }
+  }
+}
+
 pub data Gain { label: Text, value: F64 }
 
 pub data Description {
