@@ -42,6 +42,7 @@ test "what would hide a pole inside a stage is refused" {
     unstable.replace("<Imaginary>", "<Real>-1</Real><Imaginary>"),
     "<Pole real='500'/>",
     "<Pole/>",
+    unstable.replace("</Real>", "</Real><Zero><Imaginary>0</Imaginary></Zero><Real>-1</Real>"),
     "<PzTransferFunctionType>DIGITAL (Z-TRANSFORM)</PzTransferFunctionType>",
   )
 
