@@ -15,6 +15,9 @@ import ./views/suggestions { Suggestions }
 import ./views/verdict { Verdict }
 import ./views/welcome { Welcome }
 
+// So what's proved of the SAC writer holds of every file that the page hands out.
+claim never uses Files.download except [converter.download]
+
 view Page() {
   <div class="page">
     <header class="masthead">

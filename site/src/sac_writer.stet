@@ -10,11 +10,57 @@ table unit_name(motion: Motion) -> Str {
   :acceleration => "M/S**2"
 }
 
+const origin_row = "   0.000000e+00   0.000000e+00\n"
+
 pub fn write(file: Description, motion: Motion, remarks: [Text]) -> Text {
-  transfer = file.transfer().converted(motion)
-  comments = (remarks + header(file, motion)).map(comment => "* {comment}")
-  lines = comments + listing("ZEROS", transfer.zeros) + listing("POLES", transfer.poles)
-  "{lines.join("\n")}\nCONSTANT {scientific(transfer.scale)}\n"
+  spec own = file.transfer()
+  spec top = comments(remarks, header(file, motion))
+  spec rest = rows(own.zeros)
+    + "POLES {file.poles.size}\n"
+    + rows(own.poles)
+    + "CONSTANT {scientific(own.scale)}\n"
+
+  // A velocity response's two files differ, below their comments, by just one zero at the origin.
+  claim if motion == file.motion { result == top + "ZEROS {file.zeros.size}\n" + rest }
+  claim if file.motion == :velocity and motion == :displacement {
+    result == top + "ZEROS {file.zeros.size + 1}\n" + "   0.000000e+00   0.000000e+00\n" + rest
+  }
+
+  written = file.transfer()
+  transfer = written.converted(motion)
+  proof one_more_row(written.zeros, transfer.zeros)
+  comments(remarks, header(file, motion))
+    + listing("ZEROS", transfer.zeros)
+    + listing("POLES", transfer.poles)
+    + "CONSTANT {scientific(transfer.scale)}\n"
+}
+
+// Some of these words come from the pasted file, where a line break could smuggle in a zero.
+fn comments(remarks: [Text], fields: [Text]) -> Text {
+  claim is_all_comments(result)
+
+  var text = ""
+  for comment in remarks + fields {
+    invariant is_all_comments(text)
+
+    text.add("* {on_one_line(comment)}\n")
+  }
+
+  text
+}
+
+spec fn is_all_comments(text: [u8]) -> Bool {
+  (text.is_empty() or (text[0] == '*' and text[text.size - 1] == '\n'))
+    and not text.has('\r')
+    and every i in 1..text.size { text[i - 1] != '\n' or text[i] == '*' }
+}
+
+fn on_one_line(text: Str) -> Text {
+  claim not result.bytes.has('\n') and not result.bytes.has('\r')
+
+  unbroken = text.replace("\n", " ")
+  proof replace_lacks(unbroken, "\r", " ", '\n')
+  unbroken.replace("\r", " ")
 }
 
 fn header(file: Description, motion: Motion) -> List<Text> {
@@ -35,9 +81,34 @@ fn header(file: Description, motion: Motion) -> List<Text> {
 }
 
 // SAC lets those at the origin go unlisted, but they're the ones that people need to count.
-fn listing(keyword: Str, roots: [Complex]) -> List<Text> {
-  ordered = roots.sorted_by(root => not root.is_origin())
-  rows =
-    ordered.map(root => " {scientific(root.re).pad_start(14)} {scientific(root.im).pad_start(14)}")
-  ["{keyword} {roots.size}"] + rows
+fn listing(keyword: Str, roots: [Complex]) -> Text {
+  claim result == "{keyword} {roots.size}\n" + rows(roots)
+
+  var others = ""
+  for root in roots.filter(root => not root.is_origin()) { others.add(row(root)) }
+  "{keyword} {roots.size}\n{origin_row.repeat(roots.count(root => root.is_origin()))}{others}"
+}
+
+spec fn rows(roots: [Complex]) -> [u8] {
+  origin_row.repeat(roots.count(root => root.is_origin()))
+    + roots.filter(root => not root.is_origin()).flat_map(root => row(root).bytes)
+}
+
+proof fn one_more_row(before: [Complex], after: [Complex]) {
+  claim if identical(after, before + [Complex { re: 0.0, im: 0.0 }]) {
+    rows(after) == origin_row + rows(before)
+  }
+
+  repeats_in_front(origin_row.bytes, before.count(root => root.is_origin()))
+}
+
+proof fn repeats_in_front(part: [u8], count: Int) {
+  require count >= 0
+  claim part.repeat(count + 1) == part + part.repeat(count)
+
+  if count > 0 { repeats_in_front(part, count - 1) }
+}
+
+fn row(root: Complex) -> Text {
+  " {scientific(root.re).pad_start(14)} {scientific(root.im).pad_start(14)}\n"
 }

@@ -84,6 +84,15 @@ pub fn Description.shape(self) -> Transfer { @curve(1.0).converted(@gain_motion)
 
 // The response that a program would get by believing the file.
 pub fn Description.transfer(self) -> Transfer {
+  claim result.motion == @motion
+    and result.zeros.size == @zeros.size
+    and result.poles.size == @poles.size
+
+  // Going from hertz to radians moves no zero onto the origin, or off it.
+  claim every i, zero in @zeros {
+    result.zeros[i].is_origin() == (zero.at.re == 0.0 and zero.at.im == 0.0)
+  }
+
   @curve(@constant else @expected_constant() else @factor_in_use())
 }
 

@@ -29,13 +29,26 @@ pub view Converter(file: Description) {
         "{stories.conversion(@source.motion, @motion)} Most programs expect a SAC file to be for displacement."
       </p>
       <div>
-        <button class="primary" on.click={Files.download(File([@text], "{@motion.name}.sacpz"))}>
+        <button class="primary" on.click={download(@source, @motion, remarks())}>
           <Icon name={icons.download}/>"Download"
         </button>
       </div>
     </section>
     <code_view.Code text={@text} title="{@motion.name}.sacpz" line_numbers={false} wrap={true}/>
   </div>
+}
+
+pub fn download(source: Description, motion: Motion, lines: [Text]) {
+  claim before Files.download(saved) {
+    any Files.from_bytes(_, _, _) returned made { identical(made, saved) }
+  }
+
+  claim before Files.from_bytes(_, _, bytes) {
+    bytes == sac_writer.write(source, motion, lines).bytes
+  }
+
+  text = sac_writer.write(source, motion, lines)
+  Files.download(Files.from_bytes("{motion.name}.sacpz", "application/octet-stream", text.bytes))
 }
 
 // These go in the file too, so that whoever gets it knows how far to trust it.
