@@ -50,3 +50,14 @@ test "a file that's converted without mending says so" {
   tab.click("Mistyped poles")
   expect tab.has_text(css(".remarks"), "flagged") and tab.count(css(".flags li")) == 3
 }
+
+test "the download is what the page showed, with its warnings" {
+  tab = open_with("{geophone}\nPole: 500\nKutub: 600")
+  tab.click("Convert")
+  tab.click("Download")
+  lines = tab.downloads()[0].text().lines().map(line => "{line.trim()}")
+  expect lines.has("* Some poles or zeros are flagged, and need mending by hand.")
+  expect lines.has("* Some of the original wasn't understood, so a pole could be missing.")
+  expect lines.has("3.141593e+03   0.000000e+00")
+  for line in lines { expect tab.has_text(css(".converter"), line) }
+}

@@ -38,6 +38,7 @@ pub fn write(file: Description, motion: Motion, remarks: [Text]) -> Text {
 // Some of these words come from the pasted file, where a line break could smuggle in a zero.
 fn comments(remarks: [Text], fields: [Text]) -> Text {
   claim is_all_comments(result)
+  claim result == (remarks + fields).flat_map(comment => "* {on_one_line(comment)}\n".bytes)
 
   var text = ""
   for comment in remarks + fields {

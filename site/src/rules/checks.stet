@@ -121,6 +121,10 @@ pub fn stated_total(file: Description, total: Total) -> F64? {
 pub fn Check.mismatch(self) -> F64 {
   claim result >= 1.0
 
+  // It's never played down, whichever number is the larger.
+  claim if @stated.abs() > @expected.abs() { result >= @stated.abs() / @expected.abs() }
+  claim if @expected.abs() > @stated.abs() { result >= @expected.abs() / @stated.abs() }
+
   ratio = max(@stated.abs(), @expected.abs()) / min(@stated.abs(), @expected.abs())
   if ratio >= 1.0 { ratio } else { F64.infinity() }
 }

@@ -1,24 +1,23 @@
 import browser
 import icons { Icon }
 import extra/code_view
-import ../figures
-import ../rules/checks
 import ../rules/description { Description }
 import ../rules/transfer { Motion }
 import ../sac_writer
 import ../session
-import ../wording/slips
+import ../wording/remarks { remarks_on }
 import ../wording/stories
 
 pub view Converter(file: Description) {
   var motion = Motion.displacement
   live source = session.trial?.corrected else file
-  live text = sac_writer.write(@source, @motion, remarks())
+  live lines = remarks_on(file, session.results, session.trial)
+  live text = sac_writer.write(@source, @motion, @lines)
 
   <div class="columns converter">
     <section class="stack">
       <h2>"Write it out as SAC poles and zeros"</h2>
-      <p class="remarks">{remarks().join(" ")}</p>
+      <p class="remarks">{@lines.join(" ")}</p>
       <label>
         "Ground motion"
         <select value={edit @motion}>
@@ -29,7 +28,7 @@ pub view Converter(file: Description) {
         "{stories.conversion(@source.motion, @motion)} Most programs expect a SAC file to be for displacement."
       </p>
       <div>
-        <button class="primary" on.click={download(@source, @motion, remarks())}>
+        <button class="primary" on.click={download(@source, @motion, @lines)}>
           <Icon name={icons.download}/>"Download"
         </button>
       </div>
@@ -49,28 +48,4 @@ pub fn download(source: Description, motion: Motion, lines: [Text]) {
 
   text = sac_writer.write(source, motion, lines)
   Files.download(Files.from_bytes("{motion.name}.sacpz", "application/octet-stream", text.bytes))
-}
-
-// These go in the file too, so that whoever gets it knows how far to trust it.
-fn remarks() -> List<Text> {
-  var lines = List<Text>()
-  if session.trial is some(trial) {
-    summary = slips.summarize(trial)
-    lines = [
-      "Corrected for a suggested explanation.",
-      summary.title,
-      "The mismatch left is {summary.leftover}.",
-    ]
-  } else {
-    lines.push("Nothing has been corrected.")
-    if not session.is_consistent {
-      lines.push("It's still off by {figures.mismatch(checks.worst_mismatch(session.results))}.")
-    }
-  }
-
-  if not session.flagged.is_empty() {
-    lines.push("Some poles or zeros are flagged, and need mending by hand.")
-  }
-
-  lines
 }

@@ -11,6 +11,8 @@ import ../rules/sensor
 pub data Summary { title: Text, leftover: Text }
 
 pub fn summarize(explanation: Explanation) -> Summary {
+  claim result.leftover == figures.mismatch(explanation.leftover)
+
   Summary {
     title: explanation.causes.map(cause => "{title(cause)}.").join(" "),
     leftover: figures.mismatch(explanation.leftover),

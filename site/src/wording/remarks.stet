@@ -1,0 +1,39 @@
+// What a written file says of itself, so that whoever gets it knows how far to trust it.
+import ../figures
+import ../rules/checks { Check, worst_mismatch }
+import ../rules/description { Description }
+import ../rules/explanations { Explanation }
+import ./slips
+
+const flag_warning = "Some poles or zeros are flagged, and need mending by hand."
+const unread_warning = "Some of the original wasn't understood, so a pole could be missing."
+
+// `results` are the checks of the file as it was, and `trial` is what it's been corrected for.
+pub fn remarks_on(file: Description, results: [Check], trial: Explanation?) -> List<Text> {
+  claim file.flags().is_empty() or result.has(flag_warning)
+  claim file.unread_lines.is_empty() or result.has(unread_warning)
+  claim if trial is some(tried) {
+    result.has("The mismatch left is {figures.mismatch(tried.leftover)}.")
+  } else if any check in results { not check.agrees() } {
+    result.has("It's still off by {figures.mismatch(worst_mismatch(results))}.")
+  }
+
+  var lines = List<Text>()
+  if trial is some(tried) {
+    summary = slips.summarize(tried)
+    lines = [
+      "Corrected for a suggested explanation.",
+      summary.title,
+      "The mismatch left is {summary.leftover}.",
+    ]
+  } else {
+    lines.push("Nothing has been corrected.")
+    if not results.all(check => check.agrees()) {
+      lines.push("It's still off by {figures.mismatch(worst_mismatch(results))}.")
+    }
+  }
+
+  if not file.flags().is_empty() { lines.push(flag_warning) }
+  if not file.unread_lines.is_empty() { lines.push(unread_warning) }
+  lines
+}
