@@ -41,11 +41,7 @@ fn comments(remarks: [Text], fields: [Text]) -> Text {
   claim result == (remarks + fields).flat_map(comment => "* {on_one_line(comment)}\n".bytes)
 
   var text = ""
-  for comment in remarks + fields {
-    invariant is_all_comments(text)
-
-    text.add("* {on_one_line(comment)}\n")
-  }
+  for comment in remarks + fields { text.add("* {on_one_line(comment)}\n") }
 
   text
 }
@@ -59,9 +55,7 @@ spec fn is_all_comments(text: [u8]) -> Bool {
 fn on_one_line(text: Str) -> Text {
   claim not result.bytes.has('\n') and not result.bytes.has('\r')
 
-  unbroken = text.replace("\n", " ")
-  proof replace_lacks(unbroken, "\r", " ", '\n')
-  unbroken.replace("\r", " ")
+  text.replace("\n", " ").replace("\r", " ")
 }
 
 fn header(file: Description, motion: Motion) -> List<Text> {

@@ -35,10 +35,7 @@ pub fn read_statements(text: Str) -> List<Statement> {
   }
 
   var statements = List<Statement>()
-  lines = text.lines()
-  for index, whole in lines {
-    invariant every done in 0..index { covers(statements, done + 1, content_of(lines[done])) }
-
+  for index, whole in text.lines() {
     (line, content) = (index + 1, content_of(whole))
     if content.is_empty() { continue }
     if content.strip_prefix("*") is some(comment) {

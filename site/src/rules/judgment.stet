@@ -55,6 +55,10 @@ pub fn judge(file: Description, whole: Contents, measurement: Measurement?) -> J
 }
 
 fn judge_failures(failing: [Check]) -> Judgment {
+  claim result.mismatch() is some(shown)
+    and (every check in failing { check.mismatch() <= shown })
+    and (failing.is_empty() or any check in failing { check.mismatch() == shown })
+
   worst = worst_mismatch(failing)
   if failing.any(check => check.subject == :motion) { return :tilted(worst) }
   if failing.all(check => check.subject == :amplitude) { return :unlike_recordings(worst) }
