@@ -24,19 +24,54 @@ It's written in Stet, whose pages are experimental. It has been tried only in Ch
 
 ## The rules that it keeps
 
-| Rule | Proved | Only tested |
-|-|-|-|
-| Unstable poles, and complex poles with no conjugate, are always flagged. | Of the poles that were read, one is flagged as unstable exactly when its real part is positive, and as unpaired exactly when it has fewer conjugates than copies. | Reading the poles, and showing the flags. |
-| Converting velocity to displacement adds exactly one zero at the origin. | The conversion adds that zero, and leaves the other zeros, the poles and the scale alone. No conversion changes a pole or zero that's off the origin. | Changing hertz to radians beforehand, the plot, and the file that's written. |
-| A suggested explanation always shows how much mismatch it would leave. | Each explanation carries the worst mismatch that the checks find in its corrected file. A file that passes its checks gets no suggestion. | That the page shows the figure, that the checks and corrections do the right arithmetic, and that the right slip is found. |
+**Unstable poles, and complex poles with no conjugate, are always flagged.**
+- Proved: a pole that was read is flagged as unstable exactly when its real part is positive (in a
+  digital filter, when it's outside the unit circle), and as unpaired exactly when it's complex and
+  has fewer conjugates than copies. That goes for stages that aren't plotted too.
+- Proved: unless the text is refused, each pole reaches those checks, changed at most between hertz
+  and radians. That's each one in a list of poles in a SAC file or a sheet, on a `B053F15-18` line
+  of RESP, or in a `<Pole>`. None is taken for digital unless the file says so of some stage.
+- Only tested: telling formats apart; knowing labels, tags and numbers; that it's the right stage
+  that's digital; that no pole is invented; that a good file isn't refused; and showing the flags.
 
-The proofs are about calls that return. All else is only tested, against answers worked out by hand,
+**A flagged or failing file is never called sound.**
+- Proved: the headline is "This response agrees with itself", in the good tone, exactly when nothing
+  in the whole text is flagged, and the channel that's showing passes every check, has a total that
+  was checked, and has no unread line that could hold a pole. If a check fails, the headline is
+  about flags, or goes by the worst failure.
+- Proved: A0 is checked if it's stated, and so are the sensitivity and CONSTANT if their parts are.
+  A check passes exactly when its mismatch is within 2% (20% for recordings), and a mismatch is
+  never less than the ratio of the two numbers' sizes.
+- Only tested: the number that each check expects, which lines could hold a pole, the wording of the
+  other headlines, and that the page judges the channel that it shows and draws the answer.
+
+**Converting velocity to displacement adds exactly one zero at the origin.**
+- Proved: below its comments, a velocity response's SAC file for displacement is its file for
+  velocity, with one more in the count of zeros and one more row at the origin. No name or remark
+  can break out of the comments. Every download is exactly what that writer gives.
+- Proved: no change of motion moves a pole or zero that's off the origin, and going from hertz to
+  radians moves no zero onto it or off it.
+- Only tested: the factor of 2π, the digits that are printed, the header's values, the plot, and
+  that the button passes on the chosen response and motion.
+
+**A suggested explanation always shows how much mismatch it would leave.**
+- Proved: each explanation carries the worst mismatch of its corrected file's checks, and of any
+  check that the correction has made impossible. Such a check counts at least as much as it did
+  before. A file that passes its checks gets no suggestion.
+- Proved: the remarks for a download give that figure, or that of an uncorrected file that fails,
+  and warn of the channel's flags and unread lines.
+- Only tested: rounding and showing the figure, that the corrections do the right arithmetic, that
+  the right slip is found, and that a corrected file passes when it's pasted back.
+
+The proofs are about calls that return, and those on downloads assume that Stet's page runtime
+behaves as its model says. All else is only tested, on generated poles, answers worked out by hand,
 five common sensors' nominal responses, and damaged copies of the examples. The samples were written
 from knowledge of the formats and sensors. No file from a real data center has been tried.
 
 ## What it decides, and what it can't know
 
-- **A file can agree with itself and still be wrong,** as when it's the old sensor's.
+- **A file can agree with itself and still be wrong,** as when it's the old sensor's. A wrong sign
+  gets only a note, and a kind of motion that can't be judged is only listed as not checked.
 - Numbers agree if they're within 2%, or 20% for a comparison of recordings. Conjugates have to
   match exactly. Poles on the imaginary axis, and zeros with no conjugate, are flagged too.
 - The curve's height comes from CONSTANT, or else from A0 and the stated sensitivity, or else from
@@ -47,15 +82,23 @@ from knowledge of the formats and sensors. No file from a real data center has b
   An unusual instrument may get no judgment, or a wrong one. A tilt is measured at 1 Hz.
 - Different slips can give the same mismatch. All that fit are listed, with the most believable
   sensor first. If no one slip fits, pairs are tried, unless there are too many to mean anything.
-- Digital filter stages, and channels that don't record ground motion, are left out with a note, so
-  their poles aren't flagged. Analog stages are joined, and checked at the sensor's frequency.
+- Digital filter stages, and channels that don't record ground motion, aren't plotted, but their
+  poles are flagged. The first 12 such flags are listed, and the rest counted. Analog stages are
+  joined, and checked at the sensor's frequency. A later stage that gives no type is taken to be
+  analog, in the sensor's unit, with a note.
+- A sheet can give roots one to a line, as `Pole: -80`, `Zero 2: 0` or `p3 = -80`. A line that isn't
+  understood holds back the all-clear if it says "pole", or has a digit and doesn't begin with
+  "serial", "model" or "date". A `#` before it clears that.
+- A file is refused where a pole would otherwise be lost, as when it's outside any `<Stage>`, its
+  stage has two types, or it's in RESP's blockette 43.
 - A comma between digits is refused, since "1,500" differs in Indonesian and English.
 - A channel can have 100 each of poles, zeros and gains. A file to open can be 2 MB.
 
 ## The code
 
-In site/src, rules/ has the mathematics and the claims, reading/ the formats, wording/ the
-sentences, and views/ the page, whose state is in session.stet and observation.stet.
+In site/src, rules/ has the mathematics and the judgment, reading/ the formats, wording/ the
+sentences, and views/ the page, whose state is in session.stet and observation.stet. Each claim is
+beside the code that it's about, and `stet prove --list-claims` lists them.
 
 It uses Stet's look, icons, tabs, toasts, uploads, code_view and data_table. These parts were left:
 zoomable would magnify the chart's labels without redrawing its axes; panes fill a fixed space,
