@@ -73,3 +73,26 @@ test "no damage to an example causes a panic" (example: Example, edits: List<(u1
     expect sac_writer.write(file, :acceleration, []) != ""
   }
 }
+
+// A KS-54000, as the data centers write it. Its A0 is for 0.02 Hz, where the curve has begun to
+// fall.
+const borehole = """
+  * INPUT UNIT        : M
+  * INSTGAIN          : 2.204000e+03 (M/S)
+  * SENSITIVITY       : 9.244000e+08 (M/S)
+  * A0                : 8.608300e+04
+  ZEROS 3
+  POLES 5
+  -5.943130e+01 +0.000000e+00
+  -2.271210e+01 +2.710650e+01
+  -2.271210e+01 -2.710650e+01
+  -4.800400e-03 +0.000000e+00
+  -7.319900e-02 +0.000000e+00
+  CONSTANT 7.957513e+13
+  """
+
+test "a SAC file that's normalized on the shoulder of its passband needs no correction" {
+  :readable(whole) = reader.read(borehole) else panic("It should be read.")
+  expect whole.channels[0].reference_frequency() == 0.02
+  expect best_guess(whole.channels[0]) == []
+}
