@@ -58,3 +58,17 @@ test "numbers that can't be compared never agree" {
   odd = each(0.0, F64.infinity(), F64.nan())
   expect not Check { subject: :motion, stated: odd, expected: each(odd, 1.0) }.agrees()
 }
+
+test "a right A0 passes with no frequency, if that was a usual one within 3 dB of the passband" {
+  corner = each(1.0 / 120.0, 1.0 / 60.0, 1.0 / 30.0, 0.2, 1.0)
+  damping = each(0.6, 0.707, 0.95)
+  poles = roots(pair(-damping * corner, corner * (1.0 - damping * damping).sqrt()))
+  for hertz in [0.02, 0.05, 0.1, 0.5, 1.0, 2.0, 5.0, 10.0] {
+    // A damped spring's response, as the textbooks give it.
+    x = hertz / corner
+    height = x * x / (1.0 - x * x).hypot(2.0 * damping * x)
+    file = Description { ..geophone(), poles, factor: 1.0 / height }
+    if height > 0.75 { expect failing(file) == [] }
+    if height < 0.5 { expect failing(file) == [:total(:factor)] }
+  }
+}
