@@ -157,7 +157,7 @@ pub fn Description.reference_frequency(self) -> F64 {
   found = sensor.identify(shape) else return 1.0
   factor = @implied_factor() else return found.frequency
   for hertz in usual_frequencies {
-    is_plausible = hertz == 1.0 or sensor.slope_at(shape, hertz).is_near(F64(found.slope), 0.2)
+    is_plausible = hertz == 1.0 or found.passes(shape, hertz)
     height = factor.abs() * shape.amplitude(hertz)
     if is_plausible and 1.0 / tolerance <= height <= tolerance { return hertz }
   }

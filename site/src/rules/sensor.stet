@@ -41,6 +41,12 @@ pub fn Sensor.described_motion(self) -> Motion? {
   Motion.all.first_where(motion => @zeros_lacking(motion) == 0)
 }
 
+// Whether this frequency is in the passband, which ends where the curve is 3 dB off its line.
+pub fn Sensor.passes(self, transfer: Transfer, hertz: F64) -> Bool {
+  line = transfer.level(@frequency) + F64(@slope) * (hertz / @frequency).log10()
+  transfer.level(hertz).is_near(line, 3.0 / 20.0)
+}
+
 // Whether the passband is upside down, allowing for the 90° that each step of its slope brings.
 pub fn is_inverted(transfer: Transfer) -> Bool {
   found = identify(transfer) else return false
@@ -71,7 +77,7 @@ pub fn origin_order(transfer: Transfer) -> Int {
 }
 
 // The slope on logarithmic axes, in decades of amplitude for each decade of frequency.
-pub fn slope_at(transfer: Transfer, hertz: F64) -> F64 {
+fn slope_at(transfer: Transfer, hertz: F64) -> F64 {
   step = 1.01
   (transfer.level(hertz * step) - transfer.level(hertz / step)) / (2.0 * step.log10())
 }
