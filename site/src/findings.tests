@@ -95,3 +95,11 @@ test "a bad pole is flagged in a channel that doesn't record ground motion" {
   expect tab.texts(css(".tone-bad h2")) == ["Poles or zeros are flagged elsewhere in this file."]
   expect tab.has_text(css(".flags li"), "Unstable pole Line 42: 0.5 has a positive real part")
 }
+
+test "a total with the wrong sign doesn't agree, on the page or in the download" {
+  tab = open_with("{geophone}\nCONSTANT -1200")
+  expect tab.texts(css(".tone-bad h2")) == ["The sign of CONSTANT doesn't match the rest."]
+  expect tab.texts(css(".checks .badge")) == ["Agrees", "Wrong sign", "Not checked", "Agrees"]
+  tab.click("Convert")
+  expect tab.has_text(css(".remarks"), "recordings could come out upside down")
+}
