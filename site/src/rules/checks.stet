@@ -136,7 +136,16 @@ pub fn Check.agrees(self) -> Bool {
 }
 
 // A wrong sign turns recordings upside down, and leaves their amplitudes alone.
-pub fn Check.has_wrong_sign(self) -> Bool { @stated * @expected < 0.0 }
+pub fn wrong_signs(file: Description) -> List<Total> {
+  Total.all.filter(total => {
+    check = check_total(file, total) else return false
+
+    // The sign that A0 needs comes from the passband, so it isn't known for an unusual curve.
+    needs_passband = total == :factor or (total == :constant and file.factor is none)
+    check.stated * check.expected < 0.0
+      and not (needs_passband and sensor.identify(file.shape()) is none)
+  })
+}
 
 pub fn worst_mismatch(checks: [Check]) -> F64 {
   claim every check in checks { check.mismatch() <= result }

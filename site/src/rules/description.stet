@@ -118,7 +118,12 @@ pub fn Description.tilt(self) -> Int { @zeros.size - @poles.size + @motion.order
 // Whether the file gives the height of its curve, and not just the shape.
 pub fn Description.is_scaled(self) -> Bool { @constant is not none or @total_gain() is not none }
 
-pub fn Description.expected_factor(self) -> F64 { 1.0 / @shape().amplitude(@reference_frequency()) }
+// It's negative if the poles and zeros alone would turn the passband upside down.
+pub fn Description.expected_factor(self) -> F64 {
+  shape = @shape()
+  sign = if sensor.is_inverted(shape) { -1.0 } else { 1.0 }
+  sign / shape.amplitude(@reference_frequency())
+}
 
 pub fn Description.expected_sensitivity(self) -> F64? {
   if @gains.is_empty() { return none }

@@ -1,5 +1,5 @@
 // What a file comes to in all, which the page says in its headline.
-import ./checks { Check, Measurement, run_checks, worst_mismatch }
+import ./checks { Check, Measurement, Total, run_checks, worst_mismatch, wrong_signs }
 import ./contents { Contents }
 import ./description { Description }
 import ./flags { lacks_conjugate }
@@ -10,6 +10,7 @@ pub type Judgment =
   | tilted(F64)
   | misscaled(F64)
   | unlike_recordings(F64)
+  | wrong_sign(Total)
   | flagged_elsewhere
   | partly_read(line: Int)
   | too_little
@@ -23,6 +24,7 @@ pub fn judge(file: Description, whole: Contents, measurement: Measurement?) -> J
       and (every channel in whole.channels { channel.flags().is_empty() })
       and (every stage in whole.unplotted { stage.flags().is_empty() })
       and file.unread_lines.is_empty()
+      and wrong_signs(file).is_empty()
       and (every check in made { check.agrees() })
       and (any check in made { check.subject is :total(_) }))
 
@@ -49,6 +51,7 @@ pub fn judge(file: Description, whole: Contents, measurement: Measurement?) -> J
   failing = results.filter(check => not check.agrees())
   if not file.flags().is_empty() { return :flagged }
   if not failing.is_empty() { return judge_failures(failing) }
+  if wrong_signs(file).first() is some(total) { return :wrong_sign(total) }
   if whole.has_flags() { return :flagged_elsewhere }
   if file.unread_lines.first() is some(line) { return :partly_read(line) }
   if results.any(check => check.subject is :total(_)) { :sound } else { :too_little }

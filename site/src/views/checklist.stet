@@ -22,7 +22,9 @@ view Item(file: Description, subject: Subject) {
   <li>
     <h3>{findings.check_title(subject)}</h3>
     if session.results.first_where(check => check.subject == subject) is some(check) {
-      if check.agrees() {
+      if check.agrees() and subject is :total(total) and checks.wrong_signs(file).has(total) {
+        <span class="badge danger">"Wrong sign"</span>
+      } else if check.agrees() {
         <span class="badge success">"Agrees"</span>
       } else {
         place = if subject == :motion { " at 1 Hz" } else { "" }

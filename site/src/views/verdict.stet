@@ -1,5 +1,6 @@
 // The answer in brief. Flags are here, and not under a tab, so that nothing can hide them.
 import ../observation
+import ../rules/checks
 import ../rules/description { Description }
 import ../rules/judgment
 import ../rules/sensor
@@ -63,12 +64,8 @@ view UnplottedFlags() {
 }
 
 fn sign_notes(file: Description) -> List<Text> {
-  var notes = List<Text>()
-  for check in session.results {
-    if check.has_wrong_sign() and check.subject is :total(total) and total != :factor {
-      notes.push("The sign of {total.phrase} doesn't match that of its parts.")
-    }
-  }
+  var notes =
+    checks.wrong_signs(file).map(total => "The sign of {total.phrase} doesn't match that of its parts.")
 
   if sensor.is_inverted(file.transfer()) {
     notes.push("The polarity is reversed: in the passband, the output falls as the ground rises.")

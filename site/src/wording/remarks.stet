@@ -6,12 +6,14 @@ import ../rules/explanations { Explanation }
 import ./slips
 
 const flag_warning = "Some poles or zeros are flagged, and need mending by hand."
+const sign_warning = "Its signs disagree, so recordings could come out upside down."
 const unread_warning = "Some of the original wasn't understood, so a pole could be missing."
 
 // `results` are the checks of the file as it was, and `trial` is what it's been corrected for.
 pub fn remarks_on(file: Description, results: [Check], trial: Explanation?) -> List<Text> {
   claim file.flags().is_empty() or result.has(flag_warning)
   claim file.unread_lines.is_empty() or result.has(unread_warning)
+  claim checks.wrong_signs(trial?.corrected else file).is_empty() or result.has(sign_warning)
   claim if trial is some(tried) {
     result.has("The mismatch left is {figures.mismatch(tried.leftover)}.")
   } else if any check in results { not check.agrees() } {
@@ -35,5 +37,6 @@ pub fn remarks_on(file: Description, results: [Check], trial: Explanation?) -> L
 
   if not file.flags().is_empty() { lines.push(flag_warning) }
   if not file.unread_lines.is_empty() { lines.push(unread_warning) }
+  if not checks.wrong_signs(trial?.corrected else file).is_empty() { lines.push(sign_warning) }
   lines
 }
