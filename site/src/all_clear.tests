@@ -37,3 +37,14 @@ test "an A0 that the page works out leaves the polarity to the gain" {
   file = read("{roots_with(zero)}\nSensor gain: {gain * 800} V/(m/s)").channels[0]
   expect file.transfer().phase(1.0).to_radians().cos().is_near(F64(gain), 0.01)
 }
+
+test "a missing zero isn't cleared because the curve is an unusual one" {
+  // An accelerometer with a high-pass filter needs two zeros for velocity.
+  expect not is_cleared(
+    "Zeros: 0\nPoles: -0.06, -222.1±222.1j\nA0: 98660 at 1 Hz\nSensor gain: 1 V/(m/s)"
+  )
+}
+
+test "a CONSTANT with a gain in it twice isn't cleared because A0 is right" {
+  expect not is_cleared("* A0 : 1\nZEROS 3\nPOLES 2\n-0.04 0.04\n-0.04 -0.04\nCONSTANT 9e11")
+}
