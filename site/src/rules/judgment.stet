@@ -28,6 +28,12 @@ pub fn judge(file: Description, whole: Contents, measurement: Measurement?) -> J
       and (every check in made { check.agrees() })
       and (any check in made { check.subject is :total(_) }))
 
+  // The all-clear never stands for a kind of motion, or a CONSTANT, that wasn't checked.
+  claim if result == :sound {
+    (any check in made { check.subject == :motion })
+      and (file.constant is none or any check in made { check.subject == :total(:constant) })
+  }
+
   // Nothing takes the headline from a bad pole.
   claim (result == :flagged) == not file.flags().is_empty()
   claim every pole in file.poles {
