@@ -14,6 +14,7 @@ pub type Judgment =
   | flagged_elsewhere
   | partly_read(line: Int)
   | too_little
+  | unknown_motion
   | sound
 
 // `file` is the channel that's showing, and `whole` is all that was pasted with it.
@@ -26,13 +27,9 @@ pub fn judge(file: Description, whole: Contents, measurement: Measurement?) -> J
       and file.unread_lines.is_empty()
       and wrong_signs(file).is_empty()
       and (every check in made { check.agrees() })
-      and (any check in made { check.subject is :total(_) }))
-
-  // The all-clear never stands for a kind of motion, or a CONSTANT, that wasn't checked.
-  claim if result == :sound {
-    (any check in made { check.subject == :motion })
-      and (file.constant is none or any check in made { check.subject == :total(:constant) })
-  }
+      and (any check in made { check.subject is :total(_) })
+      and (any check in made { check.subject == :motion })
+      and (file.constant is none or any check in made { check.subject == :total(:constant) }))
 
   // Nothing takes the headline from a bad pole.
   claim (result == :flagged) == not file.flags().is_empty()
@@ -60,7 +57,14 @@ pub fn judge(file: Description, whole: Contents, measurement: Measurement?) -> J
   if wrong_signs(file).first() is some(total) { return :wrong_sign(total) }
   if whole.has_flags() { return :flagged_elsewhere }
   if file.unread_lines.first() is some(line) { return :partly_read(line) }
-  if results.any(check => check.subject is :total(_)) { :sound } else { :too_little }
+  if not results.any(check => check.subject is :total(_)) { return :too_little }
+
+  // Programs go by CONSTANT alone, so a right A0 doesn't vouch for the scaling.
+  if file.constant is not none and not results.any(check => check.subject == :total(:constant)) {
+    return :too_little
+  }
+
+  if results.any(check => check.subject == :motion) { :sound } else { :unknown_motion }
 }
 
 fn judge_failures(failing: [Check]) -> Judgment {

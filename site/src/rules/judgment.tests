@@ -25,3 +25,8 @@ test "recordings that are near enough don't set the figure for a total that isn'
   file = Description { ..broadband(), sensitivity: 5.1e9 }
   expect judge_alone(file, checks.measure(file, 1.15, 1.0)) == :misscaled(1.0625)
 }
+
+test "an unusual curve whose numbers agree is neither cleared nor blamed" {
+  file = Description { poles: roots([Complex(-1.0, 0.0)]), factor: 1.0, frequency: 1e-6 }
+  expect judge_alone(file, none) == :unknown_motion
+}

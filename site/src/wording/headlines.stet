@@ -6,7 +6,7 @@ pub type Tone = good | bad | unsure
 
 pub table tone(judgment: Judgment) -> Tone {
   :sound                         => :good
-  :too_little or :partly_read(_) => :unsure
+  :too_little or :unknown_motion or :partly_read(_) => :unsure
   else                           => :bad
 }
 
@@ -22,6 +22,7 @@ pub fn headline(judgment: Judgment) -> Text {
     :flagged_elsewhere => "Poles or zeros are flagged elsewhere in this file."
     :partly_read(line) => "Line {line} wasn't understood, and could hold a pole."
     :too_little => "There's too little in this file to check its scaling."
+    :unknown_motion => "The numbers agree, but the kind of motion couldn't be checked."
     :sound => "This response agrees with itself."
   }
 }
