@@ -1,4 +1,5 @@
 // Damages sound files in every way of some kind, and expects the all-clear only where it's true.
+import ./examples { Example }
 import ./reading/reader
 import ./rules/contents { Contents }
 import ./rules/judgment
@@ -47,4 +48,16 @@ test "a missing zero isn't cleared because the curve is an unusual one" {
 
 test "a CONSTANT with a gain in it twice isn't cleared because A0 is right" {
   expect not is_cleared("* A0 : 1\nZEROS 3\nPOLES 2\n-0.04 0.04\n-0.04 -0.04\nCONSTANT 9e11")
+}
+
+// A sound accelerometer, if both units are for acceleration.
+fn accelerometer(stage_unit: Str, total_unit: Str) -> Text {
+  total = "<InputUnits><Name>{total_unit}</Name></InputUnits></InstrumentSensitivity>"
+  Example.wrong_motion.contents()
+    .replace("m/s", stage_unit)
+    .replace("</InstrumentSensitivity>", total)
+}
+
+test "an accelerometer whose sensitivity is labeled for velocity isn't cleared" {
+  expect not is_cleared(accelerometer("m/s**2", "m/s"))
 }
