@@ -61,3 +61,23 @@ fn accelerometer(stage_unit: Str, total_unit: Str) -> Text {
 test "an accelerometer whose sensitivity is labeled for velocity isn't cleared" {
   expect not is_cleared(accelerometer("m/s**2", "m/s"))
 }
+
+test "each gain's label has to name the right motion, in any format that has two" {
+  (stage, total) = (each("m", "m/s", "m/s**2"), each("m", "m/s", "m/s**2"))
+  expect is_cleared(accelerometer(stage, total)) == (stage == "m/s**2" and total == "m/s**2")
+  sheet =
+    Example.sound.contents().replace("V/(m/s)", "V/({stage})").replace("s/(m/s)", "s/({total})")
+  sac = """
+    * INSTGAIN : 1500 ({stage})
+    * SENSITIVITY : 6e8 ({total})
+    ZEROS 3
+    POLES 2
+    -0.04 0.04
+    -0.04 -0.04
+    CONSTANT 6e8
+    """
+
+  for text in [sheet, sac] {
+    expect is_cleared(text) == (stage == "m/s" and total == "m/s")
+  }
+}
