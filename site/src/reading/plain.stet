@@ -206,8 +206,9 @@ fn set_gains(edit file: Description, channel: [Statement]) -> Motion? {
     and stages.all(it => not it.label.contains("sensor") and read_quantity(it).motion is none)
   for it in channel.filter(it => it.field is :sensitivity | :sensor_gain | :gain) {
     quantity = read_quantity(it)
-    if quantity.motion is not none and (motion is none or it.field == :sensitivity) {
-      motion = quantity.motion
+    if quantity.motion is some(labeled) {
+      if (motion else labeled) != labeled { file.has_mixed_labels = true }
+      if motion is none or it.field == :sensitivity { motion = labeled }
     }
 
     ends_in_volts = quantity.gives_volts and file.sensitivity is none

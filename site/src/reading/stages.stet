@@ -156,6 +156,7 @@ fn set_sensitivity(edit file: Description, total: Stage, ground: GroundUnit) {
   file.sensitivity = total.gain.map(gain => gain / unit.size)
   file.sensitivity_frequency = total.gain_frequency
   if unit.motion != ground.motion {
+    file.has_mixed_labels = true
     file.notes.push(
       "The sensitivity is labeled {unit.motion.unit}, but the sensor's stage says {ground.motion.unit}, which is used here."
     )

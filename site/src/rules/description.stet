@@ -39,6 +39,8 @@ pub data Description {
   // A SAC file's poles and zeros are for displacement, though its A0 and sensitivity aren't.
   motion: Motion = :velocity,
   gain_motion: Motion = :velocity,
+  // One gain is labeled for another kind of motion than `gain_motion`.
+  has_mixed_labels: Bool = false,
   output: Text = "counts",
   // The normalization factor, A0, and the frequency at which it brings the curve to 1.
   factor: F64? = none,

@@ -11,6 +11,7 @@ pub type Judgment =
   | misscaled(F64)
   | unlike_recordings(F64)
   | wrong_sign(Total)
+  | mixed_labels
   | flagged_elsewhere
   | partly_read(line: Int)
   | too_little
@@ -26,6 +27,7 @@ pub fn judge(file: Description, whole: Contents, measurement: Measurement?) -> J
       and (every stage in whole.unplotted { stage.flags().is_empty() })
       and file.unread_lines.is_empty()
       and wrong_signs(file).is_empty()
+      and not file.has_mixed_labels
       and (every check in made { check.agrees() })
       and (any check in made { check.subject is :total(_) })
       and (any check in made { check.subject == :motion })
@@ -55,6 +57,7 @@ pub fn judge(file: Description, whole: Contents, measurement: Measurement?) -> J
   if not file.flags().is_empty() { return :flagged }
   if not failing.is_empty() { return judge_failures(failing) }
   if wrong_signs(file).first() is some(total) { return :wrong_sign(total) }
+  if file.has_mixed_labels { return :mixed_labels }
   if whole.has_flags() { return :flagged_elsewhere }
   if file.unread_lines.first() is some(line) { return :partly_read(line) }
   if not results.any(check => check.subject is :total(_)) { return :too_little }

@@ -19,6 +19,7 @@ pub fn headline(judgment: Judgment) -> Text {
     :misscaled(worst) => "This response is off by {mismatch(worst)}."
     :unlike_recordings(worst) => "This response and your recordings differ by {mismatch(worst)}."
     :wrong_sign(total) => "The sign of {total.phrase} doesn't match the rest."
+    :mixed_labels => "The gains are labeled for different kinds of motion."
     :flagged_elsewhere => "Poles or zeros are flagged elsewhere in this file."
     :partly_read(line) => "Line {line} wasn't understood, and could hold a pole."
     :too_little => "There's too little in this file to check its scaling."
