@@ -1,4 +1,5 @@
 import test_tabs { becomes_true, css, open_tab }
+import ./examples { Example }
 import ./page_helpers { editor, geophone, open_with }
 
 with test_tabs
@@ -35,4 +36,13 @@ test "a bad pole is flagged even in a channel that isn't showing" {
   expect tab.texts(css(".flags .badge")) == ["Unstable pole"]
   tab.type(editor, geophone)
   expect tab.is_visible("This response agrees with itself.")
+}
+
+test "the old sensor's epoch doesn't clear a file in which the new sensor's is wrong" {
+  new_epoch = Example.gain_twice.contents()
+  tab = open_with(new_epoch.replace("7.29E+10", "2.28E+09").replace("2026", "2019") + new_epoch)
+  expect tab.texts(css(".tone-unsure h2"))
+    == ["Another channel or epoch in this file needs a look."]
+  expect tab.texts(css(".channel-picker option"))
+    == ["1. XX.KWAH.00.EHZ, from 2019.318", "2. XX.KWAH.00.EHZ, from 2026.318 (needs a look)"]
 }
