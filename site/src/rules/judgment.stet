@@ -33,6 +33,14 @@ pub fn judge(file: Description, whole: Contents, measurement: Measurement?) -> J
       and (any check in made { check.subject == :motion })
       and (file.constant is none or any check in made { check.subject == :total(:constant) }))
 
+  // Nobody is sent away content because the page opened on the wrong channel.
+  claim if result == :sound {
+    every channel in whole.channels {
+      channel.unread_lines.is_empty()
+        and every check in run_checks(channel, none) { check.agrees() }
+    }
+  }
+
   // Nothing takes the headline from a bad pole.
   claim (result == :flagged) == not file.flags().is_empty()
   claim every pole in file.poles {

@@ -64,8 +64,8 @@ view UnplottedFlags() {
 }
 
 fn sign_notes(file: Description) -> List<Text> {
-  var notes =
-    checks.wrong_signs(file).map(total => "The sign of {total.phrase} doesn't match that of its parts.")
+  var notes = checks.wrong_signs(file)
+    .map(total => "The sign of {total.phrase} doesn't match that of its parts.")
 
   if sensor.is_inverted(file.transfer()) {
     notes.push("The polarity is reversed: in the passband, the output falls as the ground rises.")

@@ -5,9 +5,9 @@ import ../rules/judgment { Judgment }
 pub type Tone = good | bad | unsure
 
 pub table tone(judgment: Judgment) -> Tone {
-  :sound                         => :good
+  :sound => :good
   :too_little or :unknown_motion or :partly_read(_) => :unsure
-  else                           => :bad
+  else   => :bad
 }
 
 pub fn headline(judgment: Judgment) -> Text {
