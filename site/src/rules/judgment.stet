@@ -16,6 +16,7 @@ pub type Judgment =
   | partly_read(line: Int)
   | too_little
   | unknown_motion
+  | fault_elsewhere
   | sound
 
 // `file` is the channel that's showing, and `whole` is all that was pasted with it.
@@ -24,6 +25,7 @@ pub fn judge(file: Description, whole: Contents, measurement: Measurement?) -> J
   claim (result == :sound)
     == (file.flags().is_empty()
       and (every channel in whole.channels { channel.flags().is_empty() })
+      and (every channel in whole.channels { not needs_a_look(channel) })
       and (every stage in whole.unplotted { stage.flags().is_empty() })
       and file.unread_lines.is_empty()
       and wrong_signs(file).is_empty()
@@ -75,7 +77,16 @@ pub fn judge(file: Description, whole: Contents, measurement: Measurement?) -> J
     return :too_little
   }
 
-  if results.any(check => check.subject == :motion) { :sound } else { :unknown_motion }
+  if not results.any(check => check.subject == :motion) { return :unknown_motion }
+  if whole.channels.any(channel => needs_a_look(channel)) { :fault_elsewhere } else { :sound }
+}
+
+// Whether the channel has a fault other than a flag, or wasn't all read.
+pub fn needs_a_look(channel: Description) -> Bool {
+  not channel.unread_lines.is_empty()
+    or channel.has_mixed_labels
+    or run_checks(channel, none).any(check => not check.agrees())
+    or not wrong_signs(channel).is_empty()
 }
 
 fn judge_failures(failing: [Check]) -> Judgment {

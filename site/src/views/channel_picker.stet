@@ -1,4 +1,5 @@
 import ../rules/description { Description }
+import ../rules/judgment
 import ../session
 
 pub view ChannelPicker() {
@@ -23,5 +24,6 @@ pub view ChannelPicker() {
 
 fn title(channel: Description) -> Text {
   name: Text = if channel.name.is_empty() { "Unnamed" } else { channel.name }
-  if channel.flags().is_empty() { name } else { "{name} (flagged)" }
+  if not channel.flags().is_empty() { return "{name} (flagged)" }
+  if judgment.needs_a_look(channel) { "{name} (needs a look)" } else { name }
 }

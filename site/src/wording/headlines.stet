@@ -5,9 +5,10 @@ import ../rules/judgment { Judgment }
 pub type Tone = good | bad | unsure
 
 pub table tone(judgment: Judgment) -> Tone {
-  :sound => :good
-  :too_little or :unknown_motion or :partly_read(_) => :unsure
-  else   => :bad
+  :sound                              => :good
+  :too_little or :unknown_motion      => :unsure
+  :partly_read(_) or :fault_elsewhere => :unsure
+  else                                => :bad
 }
 
 pub fn headline(judgment: Judgment) -> Text {
@@ -24,6 +25,7 @@ pub fn headline(judgment: Judgment) -> Text {
     :partly_read(line) => "Line {line} wasn't understood, and could hold a pole."
     :too_little => "There's too little in this file to check its scaling."
     :unknown_motion => "The numbers agree, but the kind of motion couldn't be checked."
+    :fault_elsewhere => "Another channel or epoch in this file needs a look."
     :sound => "This response agrees with itself."
   }
 }
