@@ -133,3 +133,7 @@ test "comments and paperwork raise no doubt" {
   [file] = read("Poles: -1\n{line}") else panic("There should be one channel.")
   expect file.unread_lines == [] and file.poles.size == 1
 }
+
+test "a note about the old sensor isn't taken for a gain" {
+  expect read("* Old gain: 750\n{sac}")[0].gains == []
+}
