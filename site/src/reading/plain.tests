@@ -137,3 +137,11 @@ test "comments and paperwork raise no doubt" {
 test "a note about the old sensor isn't taken for a gain" {
   expect read("* Old gain: 750\n{sac}")[0].gains == []
 }
+
+test "no comment changes what's read, unless it's one of the header's fields" {
+  topic = each("gain", "sensitivity", "poles", "zeros", "normalization", "generator", "constant")
+  label = each("Old {topic}", "{topic} as found", "Total {topic} before the swap")
+  comment = "* {label}{each(": 750", ": see the manual", " at 03:00")}"
+  expect read("{comment}\n{sac}") == read("*\n{sac}")
+  expect read("{sac}\n{comment}") == read(sac)
+}
