@@ -66,13 +66,36 @@ spec fn Statement.includes(self, line: Int, content: Str) -> Bool {
     or (@field is :zeros | :poles and any row in @rows { row.line == line and row.text == content })
 }
 
-// A SAC file's comments hold its header, in which a field that isn't known is blank or "None".
+const header_keywords: List<Text> = [
+  "name",
+  "network",
+  "station",
+  "location",
+  "channel",
+  "start",
+  "input",
+  "input unit",
+  "input units",
+  "output",
+  "output unit",
+  "output units",
+  "instgain",
+  "sensitivity",
+  "total sensitivity",
+  "a0",
+  "normalization factor",
+  "frequency",
+  "normalization frequency",
+]
+
+// A SAC file's comments hold its header, in which a field that isn't known is blank or "None". Any
+// other comment is someone's note, even if it speaks of a gain.
 fn parse_header(comment: Str, line: Int) -> Statement? {
   if not comment.has(':') { return none }
   header = parse_statement(comment.trim(), line)
   is_blank =
     header.value.is_empty() or header.value.starts_with("None") or header.value.starts_with("(")
-  if header.field == :unknown or header.is_addition or is_blank { none } else { header }
+  if is_blank or not header_keywords.has(header.keyword()) { none } else { header }
 }
 
 fn parse_statement(content: Str, line: Int) -> Statement {
