@@ -96,3 +96,9 @@ test "a SAC file that's normalized on the shoulder of its passband needs no corr
   expect whole.channels[0].reference_frequency() == 0.02
   expect best_guess(whole.channels[0]) == []
 }
+
+test "a sheet may leave out the digitizer's gain" {
+  text = Example.sound.contents().replace("Digitizer gain", "#")
+  :readable(whole) = reader.read(text) else panic("It should be read.")
+  expect best_guess(whole.channels[0]) == []
+}
