@@ -198,7 +198,7 @@ fn read_quantity(it: Statement) -> Quantity {
 
 // Returns the motion that the gains are quoted for, if they say.
 fn set_gains(edit file: Description, channel: [Statement]) -> Motion? {
-  var motion: Motion? = none, ends_in_volts = false
+  var motion: Motion? = none, chain = List<Quantity>()
 
   // A SAC header's sensor gain joins the chain once the other stages have been added.
   stages = channel.filter(it => it.field == :gain)
@@ -211,7 +211,6 @@ fn set_gains(edit file: Description, channel: [Statement]) -> Motion? {
       if motion is none or it.field == :sensitivity { motion = labeled }
     }
 
-    ends_in_volts = quantity.gives_volts and file.sensitivity is none
     if it.field == :sensor_gain and not lacks_sensor {
       file.sensor_gain = quantity.value
     } else if it.field == :sensitivity {
@@ -219,13 +218,35 @@ fn set_gains(edit file: Description, channel: [Statement]) -> Motion? {
     } else {
       label = if it.field == :gain { it.keyword() } else { "sensor gain" }
       file.gains.push(Gain { label, value: quantity.value })
+      chain.push(quantity)
       if quantity.motion is not none { file.gain_frequency = quoted_frequency(it) }
     }
   }
 
-  if find(channel, :output) is some(it) { ends_in_volts = it.value.lower_ascii().starts_with("v") }
-  if ends_in_volts { file.output = "V" }
+  if ends_in_volts(channel, chain) { file.output = "V" }
+  if missing_stage(chain, file.output) is some(stage) {
+    file.notes.push("The {stage}'s gain isn't given, so the gains aren't multiplied out.")
+    file.gains = []
+    file.sensor_gain = chain.first_where(it => it.motion is not none)?.value
+  }
+
   motion
+}
+
+fn ends_in_volts(channel: [Statement], chain: [Quantity]) -> Bool {
+  if find(channel, :output) is some(it) { return it.value.lower_ascii().starts_with("v") }
+  if find(channel, :sensitivity) is some(it) and read_quantity(it).motion is not none {
+    return read_quantity(it).gives_volts
+  }
+
+  not is_sac(channel) and not chain.is_empty() and chain.all(it => it.gives_volts)
+}
+
+// Names a stage if the gains' units show that they don't lead from the ground to the output.
+fn missing_stage(chain: [Quantity], output: Str) -> Text? {
+  if chain.is_empty() { return none }
+  if chain.all(it => it.follows_sensor) { return "sensor" }
+  if output == "counts" and chain.all(it => it.gives_volts) { "digitizer" } else { none }
 }
 
 fn set_motions(edit file: Description, channel: [Statement], gain_motion: Motion?) {

@@ -24,13 +24,22 @@ pub fn parse_ground_unit(text: Str) -> GroundUnit? {
   GroundUnit { motion, size: try prefix_size(try length.strip_suffix("m")) }
 }
 
-// A gain in volts, counts, meters and seconds. A sensor's has the motion that it's quoted for.
-pub data Quantity { value: F64, motion: Motion? = none, gives_volts: Bool = false }
+// A gain in volts, counts, meters and seconds. A sensor's has the motion that it's quoted for, and
+// `follows_sensor` is for one whose unit makes it an amplifier's or a digitizer's.
+pub data Quantity {
+  value: F64,
+  motion: Motion? = none,
+  gives_volts: Bool = false,
+  follows_sensor: Bool = false,
+}
 
 pub fn convert_gain(value: F64, unit: Str) -> Quantity? {
   name = respell(unit)
-  if name is "" | "x" { return Quantity { value } }
-  if name == "db" { return Quantity { value: 10.0.pow(value / 20.0) } }
+  if name == "" { return Quantity { value } }
+  if name is "x" | "db" {
+    ratio = if name == "db" { 10.0.pow(value / 20.0) } else { value }
+    return Quantity { value: ratio, gives_volts: true, follows_sensor: true }
+  }
 
   // A SAC header names just the input, as in "(M/S)".
   if parse_ground_unit(name) is some(ground) {
@@ -46,10 +55,10 @@ pub fn convert_gain(value: F64, unit: Str) -> Quantity? {
 
   // A digitizer is often described upside down, by the voltage of one count.
   if bottom == "count" {
-    return Quantity { value: if gives_volts { 1.0 / output } else { output } }
+    return Quantity { value: if gives_volts { 1.0 / output } else { output }, follows_sensor: true }
   }
 
-  Quantity { value: output / (try volts(bottom)), gives_volts }
+  Quantity { value: output / (try volts(bottom)), gives_volts, follows_sensor: true }
 }
 
 fn volts(name: Str) -> F64? { prefix_size(try name.strip_suffix("v")) }
