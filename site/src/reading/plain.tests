@@ -145,3 +145,11 @@ test "no comment changes what's read, unless it's one of the header's fields" {
   expect read("{comment}\n{sac}") == read("*\n{sac}")
   expect read("{sac}\n{comment}") == read(sac)
 }
+
+test "poles in millihertz aren't taken for hertz" {
+  expect read("Zeros: 0, 0\nPoles (mHz): -5.89 ± 5.89j") fails Unreadable { line: 2, .. }
+}
+
+test "a bare sensitivity isn't taken to be for m/s when the input is in nm/s" {
+  expect read("Input: nm/s\nTotal sensitivity: 0.6\nPoles: -1") fails Unreadable { line: 1, .. }
+}
