@@ -153,3 +153,42 @@ test "poles in millihertz aren't taken for hertz" {
 test "a bare sensitivity isn't taken to be for m/s when the input is in nm/s" {
   expect read("Input: nm/s\nTotal sensitivity: 0.6\nPoles: -1") fails Unreadable { line: 1, .. }
 }
+
+test "a label's unit of frequency is honored, or else the number isn't used" {
+  (unit, hertz) = each(
+    ("Hz", 1.0),
+    ("hertz", 1.0),
+    ("mHz", 1e-3),
+    ("kHz", 1e3),
+    ("millihertz", 1e-3),
+    ("µHz", 1e-6),
+    ("rad/s", 0.159155),
+    ("radians/sec", 0.159155),
+    ("krad/s", 159.155),
+  )
+
+  label = each(" ({unit})", " in {unit}", " [{unit}]")
+  poles = read("Poles{label}: -1") catch _ { [] }
+  expect poles.is_empty() == not 0.1 < hertz <= 1.0
+  for file in poles {
+    expect (file.transfer().poles[0].length() / 6.283185).is_near(hertz, hertz * 1e-5)
+  }
+
+  frequencies = read("Poles: -1\nNormalization frequency{label}: 1") catch _ { [] }
+  expect frequencies.is_empty() == (hertz != 1.0)
+  for file in frequencies { expect file.frequency == hertz }
+}
+
+test "the input's unit is honored, or else the gain is refused" {
+  (unit, size) = each(("m/s", 1.0), ("nm/s", 1e-9), ("cm/s", 1e-2), ("g", 9.80665))
+  (label, is_bare) = (each("Total sensitivity", "Sensor gain"), each(true, false))
+  gain: Text = if is_bare { "1" } else { "1 counts/({unit})" }
+  files = read("Poles:\nInput: {unit}\n{label}: {gain}") catch _ { [] }
+  expect files.is_empty() == (is_bare and size != 1.0)
+  for file in files { expect (file.transfer().scale * size).is_near(1.0, 1e-9) }
+}
+
+test "a normalization period isn't taken for A0" {
+  file = read("Poles: -1\nNormalization period: 50")[0]
+  expect file.factor is none and file.unread_lines == [2]
+}
