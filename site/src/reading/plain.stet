@@ -55,7 +55,7 @@ fn describe(channel: [Statement]) -> Description {
     match it.field {
       :constant => file.constant = numbers.read_real(it.value, it.line)
       :factor => file.factor = numbers.read_real(cut_frequency(it.value).0, it.line)
-      :frequency => file.frequency = numbers.read_frequency(it.value, it.line)
+      :frequency => file.frequency = read_frequency(it)
       else => continue
     }
   }
@@ -155,6 +155,10 @@ fn read_roots(list: Statement) -> List<Root> {
 fn set_root_unit(edit file: Description, channel: [Statement]) {
   var found: RootUnit? = none
   for list in channel.filter(it => it.field is :zeros | :poles) {
+    if units.has_prefixed_frequency(list.label) {
+      fail unreadable(list.line, "Give the poles and zeros in Hz or in rad/s.")
+    }
+
     text = "{list.label} {list.value} {list.rows.map(row => row.text).join(" ")}".lower_ascii()
     for (word, unit) in [
       ("hz", RootUnit.hertz),
@@ -174,6 +178,14 @@ fn set_root_unit(edit file: Description, channel: [Statement]) {
   if found is none and not is_sac(channel) {
     file.notes.push("The poles and zeros have no unit, so they're taken to be in rad/s.")
   }
+}
+
+fn read_frequency(it: Statement) -> F64 {
+  if units.has_prefixed_frequency(it.label) or it.label.contains("rad") {
+    fail unreadable(it.line, "Give this frequency in Hz.")
+  }
+
+  numbers.read_frequency(it.value, it.line)
 }
 
 // Splits "1500 V/m/s at 1 Hz" before its frequency.
@@ -255,6 +267,14 @@ fn set_motions(edit file: Description, channel: [Statement], gain_motion: Motion
       it.line,
       "“{it.value}” isn't a unit of ground motion, such as m, m/s or m/s².",
     )
+
+    // Such a gain could be for this unit or for meters, and both are common.
+    if unit.size != 1.0 and gain_motion is none and file.total_gain() is not none {
+      fail unreadable(
+        it.line,
+        "With this input, the sensitivity or the sensor's gain needs its unit, such as counts/({it.value}).",
+      )
+    }
 
     file.motion = unit.motion
     file.constant = file.constant.map(constant => constant / unit.size)

@@ -165,7 +165,10 @@ fn field_for_phrase(label: Str) -> Field {
     return if label.contains("normali") { :frequency } else { :unknown }
   }
 
-  if label.contains("normali") { return :factor }
+  if label.contains("normali") {
+    return if label.contains("period") { :unknown } else { :factor }
+  }
+
   if not ["gain", "sensitivity", "generator", "bit weight"].any(word => label.contains(word)) {
     return :unknown
   }

@@ -72,6 +72,14 @@ table prefix_size(prefix: Str) -> F64? {
   else => none
 }
 
+// Whether a label in lower case has a unit such as "khz" or "krad/s".
+pub fn has_prefixed_frequency(label: Str) -> Bool {
+  ["hz", "hertz", "rad/", "radian"].any(unit => {
+    at = label.bytes.find_bytes(unit) else return false
+    at > 0 and (label[at - 1] is 'a'..='z' or label[at - 1] >= 128)
+  })
+}
+
 const spellings: List<(Text, Text)> = [
   (" per ", "/"), (" ", ""), ("(", ""), (")", ""), ("*", ""), ("·", ""), ("^", ""), ("²", "2"),
   ("µ", "u"), ("μ", "u"), ("sec", "s"), ("volts", "v"), ("volt", "v"), ("counts", "count"),
