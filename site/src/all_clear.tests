@@ -81,3 +81,14 @@ test "each gain's label has to name the right motion, in any format that has two
     expect is_cleared(text) == (stage == "m/s" and total == "m/s")
   }
 }
+
+test "an unstable pole that's typed below StationXML isn't passed over" {
+  expect reader.read(accelerometer("m/s**2", "m/s**2") + "Pole: 500") is :unreadable(problem)
+    and problem.line == 35
+}
+
+test "a remark after a RESP file's pole doesn't take its place" {
+  text = Example.gain_twice.contents()
+    .replace("-4.443   4.443  0  0", "4.443 4.443 0 0 # was: 0 -4.443 4.443")
+  expect read(text).channels[0].flags().has(:unstable_pole(0))
+}
