@@ -92,3 +92,40 @@ test "a remark after a RESP file's pole doesn't take its place" {
     .replace("-4.443   4.443  0  0", "4.443 4.443 0 0 # was: 0 -4.443 4.443")
   expect read(text).channels[0].flags().has(:unstable_pole(0))
 }
+
+fn sound_files() -> List<Text> {
+  [
+    Example.sound.contents(),
+    Example.missing_zero.contents().replace("ZEROS 5", "ZEROS 6"),
+    Example.gain_twice.contents().replace("7.29E+10", "2.28E+09"),
+    accelerometer("m/s**2", "m/s**2"),
+  ]
+}
+
+test "an unstable pole in any format, on any line of any other, ends the all-clear" {
+  text = sound_files()[each(0..4)]
+  pole: Text = each(
+    "Pole: 500",
+    "POLES 1\n500 0",
+    "B053F15-18 0 500 0 0 0",
+    "<Pole><Real>500</Real><Imaginary>0</Imaginary></Pole>",
+  )
+
+  expect is_cleared(text)
+  lines = text.lines().map(line => "{line}")
+  for i in 0..=lines.size {
+    damaged = (lines[..i] + [pole] + lines[i..]).join("\n")
+    expect reader.read(damaged) is :unreadable(_) or not is_cleared(damaged)
+  }
+}
+
+test "a remark at the end of any line changes nothing that's read" {
+  text = sound_files()[each(0..3)]
+  expect read(text.replace("\n", " # was: 0 -1 0\n")) == read(text)
+}
+
+test "nor does a comment in the middle of any of StationXML's numbers" {
+  text = sound_files()[3]
+  start = each(">-", ">1", ">2", ">4")
+  expect read(text.replace(start, "{start}<!-- was: -1 -->")) == read(text)
+}
