@@ -116,7 +116,11 @@ fn read_entry(text: Str, line: Int) -> Entry {
   }
 
   code = text.words().list()[0]
-  value = text.cut(':').1 else text.trim()[code.size..]
+  rest = text.trim()[code.size..].cut('#').0
+
+  // A label begins with a letter, so a row's numbers are never taken for one.
+  has_label = rest.trim().bytes.first() is some('A'..='Z' | 'a'..='z')
+  value = if has_label { rest.cut(':').1 else rest } else { rest }
   Entry { line, code, words: value.words().list().map(word => "{word}") }
 }
 

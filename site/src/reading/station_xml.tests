@@ -51,3 +51,14 @@ test "what would hide a pole inside a stage is refused" {
 }
 
 expect read(sample.replace("<Response>", "<Sensor/><Response><Stage />")) == read(sample)
+
+test "what XML allows around the numbers changes nothing" {
+  extra = each(
+    `<?xml version="1.0" encoding="UTF-8"?>`,
+    `<Sensor name="Budi's V->counts" id = '"1"' />`,
+    "<Description>Gunung Awu, 1 > 0</Description >",
+    "<Description><![CDATA[<b>new</b>]]></Description>",
+  )
+
+  expect read(sample.replace("<Response>", "{extra}<Response>")) == read(sample)
+}

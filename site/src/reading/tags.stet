@@ -14,16 +14,24 @@ pub fn Element.attribute(self, name: Str) -> Text {
 
 pub fn scan(text: Str) -> List<Event> {
   var events = List<Event>(), open = List<Element>(), rest = text, line = 1
+
+  // The text since the last tag, less any comments.
+  var words = ""
   while rest.cut('<') is (before, some(inside)) {
     line += line_breaks(before)
-    (tag, some(after)) = inside.cut_text(ending_of(inside))
-      else fail unreadable(line, "The text stops in the middle of a tag.")
+    words.add(before)
+    (tag, some(after)) =
+      cut_tag(inside, line) else fail unreadable(line, "The text stops in the middle of a tag.")
 
     if tag.starts_with("/") {
       element = open.pop() else fail unreadable(line, "This closes an element that isn't open.")
       if element.name != name_of(tag) { fail never_closed(element) }
-      events.push(:closed(Element { ..element, text: before.trim() }))
+      if events.last() is not some(:opened(_)) { refuse_stray(words, line) }
+      events.push(:closed(Element { ..element, text: words.trim() }))
+      words.clear()
     } else if not (tag.starts_with("!") or tag.starts_with("?")) {
+      refuse_stray(words, line)
+      words.clear()
       element = Element { name: name_of(tag), parent: open.last()?.name else "", tag, line }
       if tag.ends_with("/") {
         events.push(:empty(element))
@@ -38,7 +46,17 @@ pub fn scan(text: Str) -> List<Event> {
   }
 
   if open.last() is some(element) { fail never_closed(element) }
+  refuse_stray(rest, line + line_breaks(rest))
   events
+}
+
+// StationXML has no text between its elements, so any that's there could be a pole in another form.
+fn refuse_stray(words: Str, last_line: Int) {
+  start = words.bytes.find_where(byte => not byte.is_space()) else return
+  fail unreadable(
+    last_line - line_breaks(words[start..]),
+    "This text isn't in an element of its own. Remove it, or make it a <!-- comment -->.",
+  )
 }
 
 fn never_closed(element: Element) -> numbers.Unreadable {
@@ -47,8 +65,33 @@ fn never_closed(element: Element) -> numbers.Unreadable {
 
 fn line_breaks(text: Str) -> Int { text.bytes.count(byte => byte == '\n') }
 
-fn ending_of(tag: Str) -> Str {
-  if tag.starts_with("!--") { "-->" } else if tag.starts_with("![CDATA[") { "]]>" } else { ">" }
+fn cut_tag(inside: Str, line: Int) -> (Str, Str?) {
+  if inside.starts_with("!--") { return inside.cut_text("-->") }
+  if inside.starts_with("![CDATA[") { return inside.cut_text("]]>") }
+  if inside.starts_with("!") or inside.starts_with("?") { return inside.cut('>') }
+  var quote: u8? = none, unquoted = List<u8>()
+  for i, byte in inside.bytes {
+    if quote is some(mark) {
+      if byte == mark { quote = none }
+    } else if byte is '"' | '\'' {
+      quote = byte
+    } else if byte == '>' {
+      refuse_stray_words(unquoted.utf8_lossy(), line)
+      return (inside[..i], inside[i + 1..])
+    } else {
+      unquoted.push(byte)
+    }
+  }
+
+  (inside, none)
+}
+
+// Outside its quotes, a tag has its own name, and then one name for each equals sign.
+fn refuse_stray_words(unquoted: Str, line: Int) {
+  names = unquoted.replace("=", " ").replace("/", " ").words().list().size
+  if names > 1 + unquoted.bytes.count(byte => byte == '=') {
+    fail unreadable(line, "This tag has words in it that aren't attributes.")
+  }
 }
 
 // Drops any namespace.
