@@ -27,7 +27,7 @@ test "a RESP file is read stage by stage" {
 test "a later analog stage is brought to the sensor's unit" {
   file = read(sample + filter_stage("B [Analog (Hz)]")).channels[0]
   expect file.poles[2].at == Complex(-100.0 * math.tau, 0.0)
-  expect file.factor?.is_near(628.82, 0.01) == true
+  expect file.factor == 1.0008 and file.later_factor.is_near(628.32, 0.01)
 }
 
 test "a digital stage's poles are left out, with a note" {

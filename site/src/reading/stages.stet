@@ -1,6 +1,7 @@
 // RESP and StationXML both describe a channel as a chain of stages, which this joins into one.
 import ../rules/contents { Contents, UnplottedStage }
 import ../rules/description { Description, Gain, Root, RootUnit }
+import ../rules/transfer { Transfer }
 import ./numbers { unreadable }
 import ./units { GroundUnit }
 
@@ -21,6 +22,25 @@ pub data Stage {
 
 pub fn Stage.first_root(self) -> Root? {
   if @poles.is_empty() { @zeros.first() } else { @poles.first() }
+}
+
+fn Stage.unit_or(self, sensors: RootUnit) -> RootUnit {
+  if @filter is :analog(own) { own } else { sensors }
+}
+
+// How much higher an analog stage's own curve is at one frequency than another, if both are known.
+fn Stage.rise(self, sensors: RootUnit, from: F64?, to: F64?) -> F64 {
+  (some(start), some(end)) = (from, to) else return 1.0
+  if @filter == :digital { return 1.0 }
+  radians = @unit_or(sensors).radians
+  curve = Transfer {
+    zeros: @zeros.map(zero => zero.at.scaled(radians)),
+    poles: @poles.map(pole => pole.at.scaled(radians)),
+    scale: 1.0,
+    motion: :velocity,
+  }
+
+  10.0.pow(curve.level(end) - curve.level(start))
 }
 
 // A second type could make digital what was listed as analog.
@@ -139,7 +159,11 @@ fn describe(channel: Channel) -> Description? {
     if stage.gain is some(gain) {
       file.gains.push(Gain {
         label: gain_label(number, stage),
-        value: if number == 1 { gain / ground.size } else { gain },
+        value: if number == 1 {
+          gain / ground.size
+        } else {
+          gain * stage.rise(unit, stage.gain_frequency, sensor.gain_frequency)
+        },
       })
     }
 
@@ -180,12 +204,15 @@ fn add_roots(edit file: Description, number: Int, stage: Stage) {
   }
 
   if stage.filter == :digital { return }
-  unit = if stage.filter is :analog(own) { own } else { file.unit }
+  (unit, is_later) = (stage.unit_or(file.unit), number != 1)
   ratio = unit.radians / file.unit.radians
-  file.zeros.append(stage.zeros.map(zero => Root { ..zero, at: zero.at.scaled(ratio) }))
-  file.poles.append(stage.poles.map(pole => Root { ..pole, at: pole.at.scaled(ratio) }))
-  if stage.factor is some(factor) {
-    file.factor = (file.factor else 1.0) * factor * ratio.powi(stage.poles.size - stage.zeros.size)
+  file.zeros.append(stage.zeros.map(zero => Root { ..zero, at: zero.at.scaled(ratio), is_later }))
+  file.poles.append(stage.poles.map(pole => Root { ..pole, at: pole.at.scaled(ratio), is_later }))
+  if not is_later {
+    file.factor = stage.factor
+  } else if stage.factor is some(factor) {
+    in_radians = factor * unit.radians.powi(stage.poles.size - stage.zeros.size)
+    file.later_factor *= in_radians / stage.rise(unit, stage.frequency, file.frequency)
   }
 }
 

@@ -1,4 +1,6 @@
-// The slips that people make in writing a response down, and how to undo each one.
+// The slips that people make in writing a response down, and how to undo each one. Those in the
+// poles, the zeros and A0 are looked for in the sensor's stage, which is the one that gets
+// replaced.
 import math
 import ./checks { Total }
 import ./complex { origin }
@@ -46,13 +48,15 @@ fn unit_causes(file: Description) -> List<Cause> {
 
 fn zero_causes(file: Description) -> List<Cause> {
   var causes: List<Cause> = [:missing_zero]
-  if file.zeros.any(zero => zero.at.is_origin()) { causes.push(:extra_zero) }
+  if file.zeros.any(could_be_extra) { causes.push(:extra_zero) }
   for motion in Motion.all {
     if motion != file.gain_motion { causes.push(:motion_mislabeled(motion)) }
   }
 
   causes
 }
+
+fn could_be_extra(zero: Root) -> Bool { zero.at.is_origin() and not zero.is_later }
 
 fn gain_causes(file: Description) -> List<Cause> {
   var causes = List<Cause>()
@@ -118,7 +122,10 @@ fn undo(take file: Description, cause: Cause) -> Description {
   // A file with no A0 of its own has it inside CONSTANT.
   factor_holder: Total = if file.factor is none { :constant } else { :factor }
   match cause {
-    :unit_mislabeled(unit) => file.unit = unit
+    :unit_mislabeled(unit) => {
+      scale_roots(edit file, file.unit.radians / unit.radians, is_later: true)
+      file.unit = unit
+    }
     :roots_too_small => scale_roots(edit file, math.tau)
     :roots_too_large => scale_roots(edit file, 1.0 / math.tau)
     :factor_converted_to(unit) => {
@@ -126,7 +133,7 @@ fn undo(take file: Description, cause: Cause) -> Description {
       scale_total(edit file, factor_holder, math.tau.powi(power))
     }
     :frequency_in_radians => {
-      (shape, hertz) = (file.shape(), file.reference_frequency())
+      (shape, hertz) = (file.sensor_shape(), file.reference_frequency())
       scale_total(
         edit file,
         factor_holder,
@@ -135,9 +142,7 @@ fn undo(take file: Description, cause: Cause) -> Description {
     }
     :missing_zero => file.zeros.push(Root { at: origin })
     :extra_zero => {
-      if file.zeros.find_last_where(zero => zero.at.is_origin()) is some(i) {
-        _ = file.zeros.remove(i)
-      }
+      if file.zeros.find_last_where(could_be_extra) is some(i) { _ = file.zeros.remove(i) }
     }
     :motion_mislabeled(motion) => {
       if file.motion == file.gain_motion { file.motion = motion }
@@ -166,9 +171,14 @@ fn carry_forward(before: Description, take after: Description) -> Description {
   after
 }
 
-fn scale_roots(edit file: Description, by: F64) {
-  for edit zero in file.zeros { zero.at = zero.at.scaled(by) }
-  for edit pole in file.poles { pole.at = pole.at.scaled(by) }
+fn scale_roots(edit file: Description, by: F64, is_later: Bool = false) {
+  for edit zero in file.zeros {
+    if zero.is_later == is_later { zero.at = zero.at.scaled(by) }
+  }
+
+  for edit pole in file.poles {
+    if pole.is_later == is_later { pole.at = pole.at.scaled(by) }
+  }
 }
 
 fn scale_total(edit file: Description, total: Total, by: F64) {

@@ -11,8 +11,9 @@ pub table RootUnit   | radians: F64 | symbol: Str {
   hertz              | math.tau     | "Hz"
 }
 
-// A pole or a zero, and the line of the file that gives it, if any does.
-pub data Root { at: Complex, line: Int? = none }
+// A pole or a zero, and the line of the file that gives it, if any does. `is_later` is for one in
+// a stage after the sensor's, such as a digitizer's analog filter.
+pub data Root { at: Complex, line: Int? = none, is_later: Bool = false }
 
 pub spec fn Root.is_in(self, roots: [Root]) -> Bool {
   any other in roots { identical(other, self) }
@@ -42,9 +43,11 @@ pub data Description {
   // One gain is labeled for another kind of motion than `gain_motion`.
   has_mixed_labels: Bool = false,
   output: Text = "counts",
-  // The normalization factor, A0, and the frequency at which it brings the curve to 1.
+  // The sensor's normalization factor, A0, and the frequency at which it brings the curve to 1.
   factor: F64? = none,
   frequency: F64? = none,
+  // The product of the later stages' A0s, brought to that frequency and to radians per second.
+  later_factor: F64 = 1.0,
   // The gain of each stage, and the frequency at which the sensor's was measured.
   gains: List<Gain> = [],
   gain_frequency: F64? = none,
@@ -84,6 +87,12 @@ pub fn Description.flagged_root(self, flag: Flag) -> Root {
 // The curve of the poles and zeros alone, for the motion that A0 and the gains are quoted for.
 pub fn Description.shape(self) -> Transfer { @curve(1.0).converted(@gain_motion) }
 
+// The same, without the later stages' bends.
+pub fn Description.sensor_shape(self) -> Transfer {
+  zeros = @zeros.filter(zero => not zero.is_later)
+  Description { ..self, zeros, poles: @poles.filter(pole => not pole.is_later) }.shape()
+}
+
 // The response that a program would get by believing the file.
 pub fn Description.transfer(self) -> Transfer {
   claim result.motion == @motion
@@ -102,7 +111,7 @@ fn Description.curve(self, constant: F64) -> Transfer {
   Transfer {
     zeros: @zeros.map(zero => zero.at.scaled(@unit.radians)),
     poles: @poles.map(pole => pole.at.scaled(@unit.radians)),
-    scale: constant * @unit.radians.powi(@excess_poles()),
+    scale: constant * @unit.radians.powi(@excess_poles()) * @later_factor,
     motion: @motion,
   }
 }
@@ -110,7 +119,8 @@ fn Description.curve(self, constant: F64) -> Transfer {
 // Changing the unit of the poles and zeros changes A0 by this many factors of 2π. The zeros that
 // were added to make a SAC file's displacement don't count, since A0 was worked out without them.
 pub fn Description.excess_poles(self) -> Int {
-  @poles.size - @zeros.size + @gain_motion.order - @motion.order
+  own = @poles.count(pole => not pole.is_later) - @zeros.count(zero => not zero.is_later)
+  own + @gain_motion.order - @motion.order
 }
 
 // The slope of the displacement curve past its last bend. A correction that changes this has tilted
