@@ -61,3 +61,10 @@ test "the download is what the page showed, with its warnings" {
   expect lines.has("3.141593e+03   0.000000e+00")
   for line in lines { expect tab.has_text(css(".converter"), line) }
 }
+
+test "a sheet with no gain isn't downloaded as if it gave one count for each m/s" {
+  tab = open_with(geophone.replace("Sensor gain", "#"))
+  tab.click("Convert")
+  tab.click("Download")
+  expect tab.downloads()[0].text().contains("* No sensitivity is known, so CONSTANT is only A0.")
+}
