@@ -6,6 +6,10 @@ import ../rules/explanations { Explanation }
 import ./slips
 
 const flag_warning = "Some poles or zeros are flagged, and need mending by hand."
+
+const gain_warning =
+  "No sensitivity is known, so CONSTANT is only A0. Multiply it by the sensitivity."
+
 const sign_warning = "Its signs disagree, so recordings could come out upside down."
 const unread_warning = "Some of the original wasn't understood, so a pole could be missing."
 
@@ -14,6 +18,10 @@ pub fn remarks_on(file: Description, results: [Check], trial: Explanation?) -> L
   claim file.flags().is_empty() or result.has(flag_warning)
   claim file.unread_lines.is_empty() or result.has(unread_warning)
   claim checks.wrong_signs(trial?.corrected else file).is_empty() or result.has(sign_warning)
+  claim if file.constant is none and file.sensitivity is none and file.gains.is_empty() {
+    result.has(gain_warning)
+  }
+
   claim if trial is some(tried) {
     result.has("The mismatch left is {figures.mismatch(tried.leftover)}.")
   } else if any check in results { not check.agrees() } {
