@@ -45,6 +45,7 @@ pub fn remarks_on(file: Description, results: [Check], trial: Explanation?) -> L
 
   if not file.flags().is_empty() { lines.push(flag_warning) }
   if not file.unread_lines.is_empty() { lines.push(unread_warning) }
+  if not file.is_scaled() { lines.push(gain_warning) }
   if not checks.wrong_signs(trial?.corrected else file).is_empty() { lines.push(sign_warning) }
   lines
 }
