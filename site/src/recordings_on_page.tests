@@ -1,5 +1,5 @@
 import test_tabs { css, open_tab }
-import ./page_helpers { geophone, open_with, path_of }
+import ./page_helpers { editor, geophone, open_with, path_of }
 
 with test_tabs
 
@@ -39,4 +39,14 @@ test "a comparison isn't used while it's half filled, or for the next file" {
   expect tab.is_visible("This response agrees with itself.")
   tab.click("Nothing wrong")
   expect tab.value("How many times") == ""
+}
+
+test "a file that's been mended isn't blamed again for the same comparison" {
+  mended = "{geophone}\nAmplifier gain: 32"
+  tab = open_with("{mended}\nInput gain: 32")
+  tab.type("How many times", "30")
+  tab.type("Which way", "times too small")
+  expect tab.texts(css(".tried h3")) == ["The input gain repeats an earlier stage."]
+  tab.type(editor, mended)
+  expect tab.texts(css(".tried h3")) == []
 }
