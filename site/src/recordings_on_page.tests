@@ -50,3 +50,22 @@ test "a file that's been mended isn't blamed again for the same comparison" {
   tab.type(editor, mended)
   expect tab.texts(css(".tried h3")) == []
 }
+
+test "a comparison counts only against the response that it was made with" {
+  set_time_limit(120s)
+  tab = open_with(geophone)
+  tab.type("How many times", "30")
+  for (before, after, is_same_response) in [
+    ("1200", "600", false),
+    ("0, 0", "0, 0 # At the origin.", true),
+    ("0, 0", "0", false),
+    ("0.8j", "0.9j", false),
+    ("(Hz)", "(rad/s)", false),
+    ("(m/s)", "m", false),
+    ("1200", "1.2e3", true),
+  ] {
+    tab.type(editor, geophone.replace(before, after))
+    expect tab.texts(css(".checks h3")).has("Your recordings") == is_same_response
+    expect tab.value("How many times") == "30"
+  }
+}
