@@ -49,6 +49,8 @@ test "a file that's been mended isn't blamed again for the same comparison" {
   expect tab.texts(css(".tried h3")) == ["The input gain repeats an earlier stage."]
   tab.type(editor, mended)
   expect tab.texts(css(".tried h3")) == []
+  tab.click("Use it anyway")
+  expect tab.is_visible("This response and your recordings differ by ×30.")
 }
 
 test "a comparison counts only against the response that it was made with" {

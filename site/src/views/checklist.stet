@@ -13,7 +13,7 @@ pub view Checklist(file: Description) {
       if file.constant is not none { <Item file={file} subject={:total(:constant)}/> }
       <Item file={file} subject={:total(:sensitivity)}/>
       <Item file={file} subject={:motion}/>
-      if observation.is_complete { <Item file={file} subject={:amplitude}/> }
+      if observation.measurement(file) is not none { <Item file={file} subject={:amplitude}/> }
     </ul>
   </section>
 }

@@ -15,7 +15,7 @@ table Wave | title: Str            | hertz: F64 | drawn_cycles: F64 {
 pub view Recordings(file: Description) {
   <section class="recordings stack" aria-labelledby="recordings-title">
     <h2 id="recordings-title">"Your recordings"</h2>
-    <ObservationForm/>
+    <ObservationForm file={file}/>
     if session.trial is some(trial) {
       <div class="card stack">
         <p>
