@@ -46,3 +46,29 @@ test "the old sensor's epoch doesn't clear a file in which the new sensor's is w
   expect tab.texts(css(".channel-picker option"))
     == ["1. XX.KWAH.00.EHZ, from 2019.318", "2. XX.KWAH.00.EHZ, from 2026.318 (needs a look)"]
 }
+
+test "Undo doesn't lose what's been typed since" {
+  tab = open_with("Poles: -1")
+  tab.click("Clear")
+  tab.paste(editor, "Poles: -2")
+  tab.click("Undo")
+  expect tab.value(editor) == "Poles: -1"
+  tab.click("Undo")
+  expect tab.value(editor) == "Poles: -2"
+}
+
+test "a sheet isn't lost by looking at an example" {
+  tab = open_with("Poles: -1")
+  tab.click("Gain twice")
+  tab.reload()
+  expect tab.value(editor) == "Poles: -1"
+}
+
+test "the page says when it can't keep the text" {
+  warning = "This browser can't keep this text, so copy it before you leave."
+  tab = open_with("Poles: -1")
+  expect not tab.is_visible(warning)
+  tab.set_storage_full(true)
+  tab.type(editor, "Poles: -20")
+  expect tab.is_visible(warning)
+}
