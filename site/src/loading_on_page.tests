@@ -72,3 +72,33 @@ test "the page says when it can't keep the text" {
   tab.type(editor, "Poles: -20")
   expect tab.is_visible(warning)
 }
+
+test "after a reload each tab has its own text, whatever either has done" {
+  set_time_limit(120s)
+  tabs = [open_with("Poles: -1"), open_with("Poles: -2")]
+  var own: List<Text> = ["Poles: -1", "Poles: -2"]
+  for step in ["Gain twice", "type", "Clear"] {
+    for i, tab in tabs {
+      if step == "type" {
+        own[i] = "Zeros: {i}"
+        tab.type(editor, own[i])
+      } else {
+        if step == "Clear" { own[i] = "" }
+        tab.click(step)
+      }
+
+      for j, other in tabs {
+        other.reload()
+        expect other.value(editor) == own[j]
+      }
+    }
+  }
+}
+
+test "a new tab opens on the latest text, and keeps it when another moves on" {
+  first = open_with("Poles: -1")
+  second = open_tab("/")
+  first.type(editor, "Poles: -2")
+  second.reload()
+  expect second.value(editor) == "Poles: -1"
+}
