@@ -24,3 +24,5 @@ pub fn Example.contents(self) -> Str {
     :sound => sound
   }
 }
+
+pub fn is_example(text: Str) -> Bool { Example.all.any(example => example.contents() == text) }

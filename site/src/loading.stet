@@ -1,6 +1,6 @@
 // Replacing the whole text, by an example or a file, in a way that can be taken back.
 import widgets/toasts
-import ./examples { Example }
+import ./examples
 import ./session
 
 // A response is far smaller than this, so a larger file is a whole network's, or a recording.
@@ -9,12 +9,14 @@ const max_megabytes = 2
 pub action replace_text(contents: Text) {
   overlap if running
 
-  previous = copy session.text
-  session.load(contents)
-  is_own_work =
-    not previous.is_blank() and Example.all.all(example => example.contents() != previous)
-  if is_own_work and await toasts.show_with_button("Your text was replaced.", "Undo") {
-    session.load(previous)
+  // Undo replaces the text too, so it can be taken back in its turn.
+  var next = contents
+  loop {
+    previous = copy session.text
+    session.load(next)
+    if previous.is_blank() or examples.is_example(previous) { return }
+    if not await toasts.show_with_button("Your text was replaced.", "Undo") { return }
+    next = previous
   }
 }
 

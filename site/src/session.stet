@@ -9,9 +9,10 @@ import ./rules/contents { Contents }
 import ./rules/description { Description }
 import ./rules/explanations { Diagnosis }
 import ./rules/transfer { Motion }
+import ./saving
 
-// What's saved is read only at the start, so that two tabs can hold two files side by side.
-pub var text: Text = Storage.get(:local, "response") else Example.hertz.contents()
+pub var text: Text = saving.restore() else Example.hertz.contents()
+pub var is_unsaved = false
 var chosen_channel = 0
 var chosen_motion: Motion? = none
 pub var bend_index: Int? = none
@@ -45,8 +46,8 @@ pub fn set_text(typed: Str) {
   @text = typed
   forget_picks()
 
-  // If there's no room for this text, an older one mustn't come back in its place.
-  if not Storage.set(:local, "response", typed) { _ = Storage.set(:local, "response", none) }
+  // An example isn't saved, since it would take the place of the person's own text.
+  @is_unsaved = not examples.is_example(typed) and not saving.save(typed)
 }
 
 fn forget_picks() {

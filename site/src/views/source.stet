@@ -18,6 +18,11 @@ pub view Source() {
       </button>
     </header>
     <uploads.DropZone on.files={open_first(value)}><Editor/></uploads.DropZone>
+    if session.is_unsaved {
+      <p class="warning" role="status">
+        "This browser can't keep this text, so copy it before you leave."
+      </p>
+    }
     <div class="examples" role="group" aria-label="Examples">
       <span class="muted">"Or try a case:"</span>
       for example in Example.all {
