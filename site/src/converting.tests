@@ -68,3 +68,17 @@ test "a sheet with no gain isn't downloaded as if it gave one count for each m/s
   tab.click("Download")
   expect tab.downloads()[0].text().contains("* No sensitivity is known, so CONSTANT is only A0.")
 }
+
+test "a conversion says when it adds a pole, for want of a zero to take away" {
+  (zeros, change) = each(
+    ("", "adds 2 poles"),
+    ("0", "takes away 1 zero and adds 1 pole"),
+    ("0, 0", "takes away 2 zeros"),
+    ("0, 0, 0", "takes away 2 zeros"),
+  )
+
+  tab = open_with("Input: m\nZeros: {zeros}\nPoles: -1")
+  tab.click("Convert")
+  tab.type("Ground motion", "Acceleration")
+  expect tab.has_text(css(".conversion"), "to acceleration {change} at the origin.")
+}
