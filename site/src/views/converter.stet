@@ -25,7 +25,7 @@ pub view Converter(file: Description) {
         </select>
       </label>
       <p class="conversion muted">
-        "{stories.conversion(@source.motion, @motion)} Most programs expect a SAC file to be for displacement."
+        "{stories.conversion(@source.transfer(), @motion)} Most programs expect a SAC file to be for displacement."
       </p>
       <div>
         <button class="primary" on.click={download(@source, @motion, @lines)}>

@@ -3,7 +3,7 @@ import ../figures
 import ../rules/bends { Bend }
 import ../rules/description { Description }
 import ../rules/sensor
-import ../rules/transfer { Motion }
+import ../rules/transfer { Motion, Transfer }
 
 pub fn name(bend: Bend) -> Text {
   bend.roots.size.with_noun(bend.role.name, "{bend.role.name}s")
@@ -22,7 +22,7 @@ pub fn story(file: Description, motion: Motion, all: [Bend], index: Size) -> Tex
   bend = all[index]
   first_slope = sensor.origin_order(file.transfer().converted(motion))
   if bend.at().is_origin() {
-    return "This makes no bend, but tilts the whole curve, which starts out {slope_phrase(first_slope)}. {conversion(file.motion, motion)}".trim()
+    return "This makes no bend, but tilts the whole curve, which starts out {slope_phrase(first_slope)}. {conversion(file.transfer(), motion)}".trim()
   }
 
   before = first_slope + all[..index].filter(it => not it.at().is_origin()).sum(it => it.turn())
@@ -31,11 +31,19 @@ pub fn story(file: Description, motion: Motion, all: [Bend], index: Size) -> Tex
   "{turn} The damping is {figures.number(bend.damping(), digits: 2)}, so {corner_phrase(bend.damping())}."
 }
 
-pub fn conversion(from: Motion, to: Motion) -> Text {
-  steps = from.order - to.order
-  if steps == 0 { return "" }
-  verb = if steps > 0 { "adds" } else { "takes away" }
-  "Going from the file's {from.name} to {to.name} {verb} {steps.abs().with_noun("zero", "zeros")} at the origin."
+pub fn conversion(before: Transfer, to: Motion) -> Text {
+  after = before.converted(to)
+  (zeros, poles) = (after.zeros.size - before.zeros.size, after.poles.size - before.poles.size)
+  var changes = List<Text>()
+  if zeros != 0 {
+    changes.push(
+      "{if zeros > 0 { "adds" } else { "takes away" }} {zeros.abs().with_noun("zero", "zeros")}"
+    )
+  }
+
+  if poles > 0 { changes.push("adds {poles.with_noun("pole", "poles")}") }
+  if changes.is_empty() { return "" }
+  "Going from the file's {before.motion.name} to {to.name} {changes.join(" and ")} at the origin."
 }
 
 fn slope_phrase(slope: Int) -> Text {
