@@ -31,6 +31,13 @@ test "a sensor's A0 in hertz is found behind a filter, and the new A0 is the sen
   expect best.fits()
 }
 
+test "a wrong A0 in the filter fails the check of A0 too" {
+  sound = Example.wrong_motion.contents().replace("m/s", "m/s**2")
+  file =
+    read(sound.replace("</Response>", "{anti_alias.replace(">63165<", ">6316.5<")}</Response>"))
+  expect checks.check_total(file, :factor)?.mismatch().is_near(10.0, 0.001) == true
+}
+
 data Filter { is_high_pass: Bool, is_in_hertz: Bool, normalized_at: F64 }
 
 fn Filter.corner(self) -> F64 {
