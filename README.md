@@ -12,6 +12,21 @@ It's written in Stet, whose pages are experimental. It has been tried only in Ch
     stet prove
     stet release        # writes the site to site/dist
 
+## Questions for the owner
+
+1. **Should a sheet that's all in hertz, but labeled rad/s, get a warning?** Its numbers often agree,
+   so it's cleared, and the only sign is the period: a 30 s sensor shows as 189 s. The page could
+   warn when the other unit gives a usual period.
+2. **Should the best guess be switched on from the start?** It is if it fits, even as a pair of
+   slips, so **Download** gives the corrected file, and says so, unless it's switched off.
+3. **Should people be able to say what kind of sensor it is?** The page goes by the shape, so a sound
+   28 Hz geophone or a Wood-Anderson response is called tilted.
+4. **Should a guessed frequency be enough for the all-clear?** It is, or no plain SAC file would get
+   one. But it can hide an A0 that's up to 3 dB off, or more for a geophone. If the gain is quoted
+   for a motion in which the curve isn't flat, it can hide a factor such as 10.
+5. **Should a SAC file with a barometer among its channels be read?** It's refused at that line,
+   whereas RESP and StationXML set such a channel aside.
+
 ## Using it
 
 1. Paste, drop or open a SAC poles-and-zeros file, a SEED RESP file or StationXML. Or type out a
@@ -19,7 +34,8 @@ It's written in Stet, whose pages are experimental. It has been tried only in Ch
 2. Read the verdict. Press a numbered pin to see the curve without that bend.
 3. Under **Diagnosis**, try an explanation. The chart draws the corrected curve, and **Your
    recordings** shows what the slip does to amplitudes and magnitudes. If you've compared the
-   station with a trusted one, enter the ratio there, and it becomes one more check.
+   station with a trusted one, enter the ratio there, and it becomes one more check, until an edit
+   changes the response.
 4. Under **Convert**, download the response as a SAC file, corrected or as it was.
 
 ## The rules that it keeps
@@ -31,19 +47,21 @@ It's written in Stet, whose pages are experimental. It has been tried only in Ch
 - Proved: unless the text is refused, each pole reaches those checks, changed at most between hertz
   and radians. That's each one in a list of poles in a SAC file or a sheet, on a `B053F15-18` line
   of RESP, or in a `<Pole>`. None is taken for digital unless the file says so of some stage.
-- Only tested: telling formats apart; knowing labels, tags and numbers; that it's the right stage
-  that's digital; that no pole is invented; that a good file isn't refused; and showing the flags.
+- Only tested: telling formats apart; knowing labels, tags, comments and numbers; that it's the right
+  stage that's digital; that no pole is invented; that a good file isn't refused; and showing flags.
 
 **A flagged or failing file is never called sound.**
 - Proved: the headline is "This response agrees with itself", in the good tone, exactly when nothing
-  in the whole text is flagged, and the channel that's showing passes every check, has a total that
-  was checked, and has no unread line that could hold a pole. If a check fails, the headline is
-  about flags, or goes by the worst failure.
-- Proved: A0 is checked if it's stated, and so are the sensitivity and CONSTANT if their parts are.
+  in the whole text is flagged; no channel fails a check, or was found to have a wrong sign, labels
+  for two kinds of motion or an unread line that could hold a pole; and the channel that's showing
+  has had a total, its kind of motion and any CONSTANT checked. If one of that channel's checks
+  fails, the headline is about flags, or goes by the worst failure.
+- Proved: A0 is checked if it was read, and so are the sensitivity and CONSTANT if their parts were.
   A check passes exactly when its mismatch is within 2% (20% for recordings), and a mismatch is
   never less than the ratio of the two numbers' sizes.
-- Only tested: the number that each check expects, which lines could hold a pole, the wording of the
-  other headlines, and that the page judges the channel that it shows and draws the answer.
+- Only tested: the number that each check expects; finding wrong signs, mixed labels, chains of gains
+  that lack a stage, and lines that could hold a pole; the wording of the other headlines; and that
+  the page judges the channel that it shows and draws the answer.
 
 **Converting velocity to displacement adds exactly one zero at the origin.**
 - Proved: below its comments, a velocity response's SAC file for displacement is its file for
@@ -59,46 +77,58 @@ It's written in Stet, whose pages are experimental. It has been tried only in Ch
   check that the correction has made impossible. Such a check counts at least as much as it did
   before. A file that passes its checks gets no suggestion.
 - Proved: the remarks for a download give that figure, or that of an uncorrected file that fails,
-  and warn of the channel's flags and unread lines.
+  and warn of the channel's flags, its unread lines, a wrong sign that was found, and having no gain.
 - Only tested: rounding and showing the figure, that the corrections do the right arithmetic, that
   the right slip is found, and that a corrected file passes when it's pasted back.
 
 The proofs are about calls that return, and those on downloads assume that Stet's page runtime
 behaves as its model says. All else is only tested, on generated poles, answers worked out by hand,
-five common sensors' nominal responses, and damaged copies of the examples. The samples were written
+seven common sensors' nominal responses, and damaged copies of the examples. The samples were written
 from knowledge of the formats and sensors. No file from a real data center has been tried.
 
 ## What it decides, and what it can't know
 
-- **A file can agree with itself and still be wrong,** as when it's the old sensor's. A wrong sign
-  gets only a note, and a kind of motion that can't be judged is only listed as not checked.
+- **A file can agree with itself and still be wrong,** as when it's the old sensor's. A sensitivity
+  that comes without its stages' gains is taken on trust.
+- A0's sign should keep the passband upright, and each other total's should be that of its parts.
+  A polarity that's reversed in a gain and in its totals alike gets only a note.
 - Numbers agree if they're within 2%, or 20% for a comparison of recordings. Conjugates have to
   match exactly. Poles on the imaginary axis, and zeros with no conjugate, are flagged too.
 - The curve's height comes from CONSTANT, or else from A0 and the stated sensitivity, or else from
   A0 and the stages' gains. Some programs choose differently.
 - A SAC file is for displacement unless it says otherwise. It names no normalization frequency, so
-  the page takes a usual one at which A0 is right, if there is one, and says that it has guessed.
+  the page takes 1 Hz or a usual one within 3 dB of the passband, at which A0 is right, if there is
+  one, and says that it has guessed. Only the header's own fields are read from its `*` comments.
+- If their units show that a sheet's gains lack the sensor or the digitizer, they aren't multiplied
+  out, and a note says so.
 - The kind of motion is judged by the shape of an ordinary seismometer's or accelerometer's curve.
   An unusual instrument may get no judgment, or a wrong one. A tilt is measured at 1 Hz.
 - Different slips can give the same mismatch. All that fit are listed, with the most believable
   sensor first. If no one slip fits, pairs are tried, unless there are too many to mean anything.
 - Digital filter stages, and channels that don't record ground motion, aren't plotted, but their
-  poles are flagged. The first 12 such flags are listed, and the rest counted. Analog stages are
-  joined, and checked at the sensor's frequency. A later stage that gives no type is taken to be
+  poles are flagged. The first 12 such flags are listed, and the rest counted. A filter that's given
+  by its coefficients isn't checked.
+- Analog stages are joined into one curve. The A0 that's shown and corrected is the sensor's, so a
+  slip in a later stage shows as a mismatch in that. A later stage that gives no type is taken to be
   analog, in the sensor's unit, with a note.
 - A sheet can give roots one to a line, as `Pole: -80`, `Zero 2: 0` or `p3 = -80`. A line that isn't
   understood holds back the all-clear if it says "pole", or has a digit and doesn't begin with
   "serial", "model" or "date". A `#` before it clears that.
+- On a sheet, `0 0` is one complex number and `0, 0` is two. `Zeros: 3` is a zero at 3, and not a
+  count. A second `Poles:` line begins another channel.
 - A file is refused where a pole would otherwise be lost, as when it's outside any `<Stage>`, its
-  stage has two types, or it's in RESP's blockette 43.
-- A comma between digits is refused, since "1,500" differs in Indonesian and English.
+  stage has two types, it's in RESP's blockette 43, or there's stray text among XML's elements.
+- A comma between digits is refused, since "1,500" differs in Indonesian and English. So are roots
+  in a unit such as kHz, and gains with no unit of motion when the input is in one such as nm/s.
+- Each tab keeps its own text through a reload, and a new tab opens on the latest. Examples and
+  comparisons of recordings aren't kept.
 - A channel can have 100 each of poles, zeros and gains. A file to open can be 2 MB.
 
 ## The code
 
 In site/src, rules/ has the mathematics and the judgment, reading/ the formats, wording/ the
-sentences, and views/ the page, whose state is in session.stet and observation.stet. Each claim is
-beside the code that it's about, and `stet prove --list-claims` lists them.
+sentences, and views/ the page, whose state is in session.stet, saving.stet and observation.stet.
+Each claim is beside the code that it's about, and `stet prove --list-claims` lists them.
 
 It uses Stet's look, icons, tabs, toasts, uploads, code_view and data_table. These parts were left:
 zoomable would magnify the chart's labels without redrawing its axes; panes fill a fixed space,
