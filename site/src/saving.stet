@@ -1,7 +1,7 @@
-import page
-
 // Keeps the person's own text in the browser. Each tab has a copy, so that two can hold two files
 // side by side, and a new tab starts from the latest.
+import page
+
 const storage_key = "response"
 
 pub fn restore() -> Text? {
