@@ -1,0 +1,55 @@
+// Nothing is corrected until the person switches an explanation on.
+import test_tabs { BrowserTab, css }
+import ./page_helpers { editor, open_with }
+
+with test_tabs
+
+// A 118 s sensor, whose only fault is an A0 that's 3% too large.
+const sheet = """
+  Zeros: 0, 0, -90, -160.7, -3108
+  Poles: -0.03852 ± 0.03658j, -178, -135 ± 160j, -671 ± 1154j
+  A0: 317700 at 1 Hz
+  Sensor gain: 1201 V/(m/s)
+  """
+
+const as_typed = """
+  ZEROS 6
+     0.000000e+00   0.000000e+00
+     0.000000e+00   0.000000e+00
+     0.000000e+00   0.000000e+00
+    -9.000000e+01   0.000000e+00
+    -1.607000e+02   0.000000e+00
+    -3.108000e+03   0.000000e+00
+  POLES 7
+    -3.852000e-02   3.658000e-02
+    -3.852000e-02  -3.658000e-02
+    -1.780000e+02   0.000000e+00
+    -1.350000e+02   1.600000e+02
+    -1.350000e+02  -1.600000e+02
+    -6.710000e+02   1.154000e+03
+    -6.710000e+02  -1.154000e+03
+  CONSTANT 3.815577e+08\n
+  """
+
+fn download(tab: BrowserTab) -> Text {
+  tab.click("Convert")
+  tab.click("Download")
+  tab.click("Diagnosis")
+  tab.downloads().last()?.text() else panic("There should be a download.")
+}
+
+test "a sheet whose A0 is 3% off is downloaded as typed, until an explanation is switched on" {
+  set_time_limit(120s)
+  tab = open_with(sheet)
+  expect tab.texts(css(".verdict h2")) == ["This response is off by 3%."]
+  untouched = download(tab)
+  expect untouched.ends_with(as_typed)
+  expect untouched.starts_with("* Nothing has been corrected.\n* It's still off by 3%.\n")
+  expect tab.count(css(".suggestion input")) > 0 and tab.count(css("input:checked")) == 0
+
+  tab.click(css(".suggestion:first-of-type input"))
+  corrected = download(tab)
+  expect corrected.starts_with("* Corrected for") and not corrected.ends_with(as_typed)
+  tab.type(editor, "{sheet}\n")
+  expect download(tab) == untouched
+}
