@@ -1,6 +1,9 @@
 // Nothing is corrected until the person switches an explanation on.
 import test_tabs { BrowserTab, css }
+import ./examples { Example }
 import ./page_helpers { editor, open_with }
+import ./reading/reader
+import ./sac_writer
 
 with test_tabs
 
@@ -52,4 +55,56 @@ test "a sheet whose A0 is 3% off is downloaded as typed, until an explanation is
   expect corrected.starts_with("* Corrected for") and not corrected.ends_with(as_typed)
   tab.type(editor, "{sheet}\n")
   expect download(tab) == untouched
+}
+
+// It's sound, but is taken for an accelerometer with zeros too many.
+const fast_geophone =
+  "Zeros (Hz): 0, 0\nPoles (Hz): -19.8 ± 19.8j\nA0: 1 at 300 Hz\nGain: 28 V/(m/s)"
+
+// The chart and the download have the channel's own response, and no switch is on.
+fn expect_as_pasted(tab: BrowserTab) {
+  :readable(whole) = reader.read(tab.value(editor)) else panic("It should be read.")
+  index = if whole.channels.size == 1 { 0 } else { tab.value("Channel").to_int() else -1 }
+  written = download(tab)
+  expect written.starts_with("* Nothing has been corrected.")
+  expect written.ends_with(sac_writer.write(whole.channels[index], :displacement, []))
+  expect tab.count(css("path.corrected, .trace, input:checked")) == 0
+}
+
+fn switch_on(tab: BrowserTab) {
+  tab.click(css(".suggestion:first-of-type input"))
+  expect tab.count(css("path.corrected")) == 2 and tab.count(css("input:checked")) == 1
+}
+
+test "however a response comes to be showing, it's as pasted until its own switch is pressed" {
+  set_time_limit(300s)
+  tab = open_with("{sheet}\n{sheet}")
+  for step in ["switch off", "edit", "channel", "reload", "example", "undo", "geophone"] {
+    expect_as_pasted(tab)
+    switch_on(tab)
+    match step {
+      "switch off" => tab.click(css(".tried input"))
+      "edit" => tab.type(editor, "{sheet}\n{sheet} # Checked.")
+      "channel" => tab.type("Channel", "2. Unnamed (needs a look)")
+      "reload" => tab.reload()
+      "example" => tab.click("Gain twice")
+      "undo" => tab.click("Undo")
+      else => tab.type(editor, fast_geophone)
+    }
+  }
+
+  expect_as_pasted(tab)
+}
+
+test "no example is corrected unasked, and nor is a file that's unlike its recordings" {
+  set_time_limit(300s)
+  tab = test_tabs.open_tab("/")
+  for example in Example.all {
+    tab.click(example.title)
+    expect_as_pasted(tab)
+  }
+
+  tab.type("How many times", "2000")
+  expect tab.count(css(".suggestion .success")) > 0
+  expect_as_pasted(tab)
 }
