@@ -17,14 +17,12 @@ It's written in Stet, whose pages are experimental. It has been tried only in Ch
 1. **Should a sheet that's all in hertz, but labeled rad/s, get a warning?** Its numbers often agree,
    so it's cleared, and the only sign is the period: a 30 s sensor shows as 189 s. The page could
    warn when the other unit gives a usual period.
-2. **Should the best guess be switched on from the start?** It is if it fits, even as a pair of
-   slips, so **Download** gives the corrected file, and says so, unless it's switched off.
-3. **Should people be able to say what kind of sensor it is?** The page goes by the shape, so a sound
+2. **Should people be able to say what kind of sensor it is?** The page goes by the shape, so a sound
    28 Hz geophone or a Wood-Anderson response is called tilted.
-4. **Should a guessed frequency be enough for the all-clear?** It is, or no plain SAC file would get
+3. **Should a guessed frequency be enough for the all-clear?** It is, or no plain SAC file would get
    one. But it can hide an A0 that's up to 3 dB off, or more for a geophone. If the gain is quoted
    for a motion in which the curve isn't flat, it can hide a factor such as 10.
-5. **Should a SAC file with a barometer among its channels be read?** It's refused at that line,
+4. **Should a SAC file with a barometer among its channels be read?** It's refused at that line,
    whereas RESP and StationXML set such a channel aside.
 
 ## Using it
@@ -32,11 +30,11 @@ It's written in Stet, whose pages are experimental. It has been tried only in Ch
 1. Paste, drop or open a SAC poles-and-zeros file, a SEED RESP file or StationXML. Or type out a
    calibration sheet as `label: value` lines. **Clear** shows how, and there are six cases to try.
 2. Read the verdict. Press a numbered pin to see the curve without that bend.
-3. Under **Diagnosis**, try an explanation. The chart draws the corrected curve, and **Your
-   recordings** shows what the slip does to amplitudes and magnitudes. If you've compared the
-   station with a trusted one, enter the ratio there, and it becomes one more check, until an edit
-   changes the response.
-4. Under **Convert**, download the response as a SAC file, corrected or as it was.
+3. Under **Diagnosis**, switch on an explanation's **Try it**. The chart draws the corrected curve,
+   and **Your recordings** shows what the slip does to amplitudes and magnitudes. If you've compared
+   the station with a trusted one, enter the ratio there, and it becomes one more check, until an
+   edit changes the response.
+4. Under **Convert**, download the response as a SAC file. It's corrected only if an explanation is on.
 
 ## The rules that it keeps
 
@@ -71,6 +69,11 @@ It's written in Stet, whose pages are experimental. It has been tried only in Ch
   radians moves no zero onto it or off it.
 - Only tested: the factor of 2π, the digits that are printed, the header's values, the plot, and
   that the button passes on the chosen response and motion.
+
+**A download has the pasted response, converted as you chose, unless you switched an explanation on.**
+- None starts switched on, even if it's the only one that fits. Editing the text, or choosing another
+  channel, switches it off. The verdict still names the best guess, which may fit by chance.
+- Only tested: all of this, after each way that a response can come to be showing.
 
 **A suggested explanation always shows how much mismatch it would leave.**
 - Proved: each explanation carries the worst mismatch of its corrected file's checks, and of any

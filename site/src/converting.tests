@@ -1,5 +1,5 @@
 import test_tabs { css, open_tab }
-import ./page_helpers { editor, geophone, open_with }
+import ./page_helpers { editor, geophone, open_with, try_best_guess }
 
 with test_tabs
 
@@ -28,9 +28,11 @@ test "a velocity response is downloaded with exactly one more zero for displacem
 test "a corrected file says what it leaves, and passes when it's pasted back" {
   set_time_limit(120s)
   tab = open_tab("/")
-  tab.click("Convert")
   for i, example in ["Hertz or radians", "Missing zero", "Gain twice", "Wrong motion"] {
     tab.click(example)
+    tab.click("Diagnosis")
+    try_best_guess(tab)
+    tab.click("Convert")
     tab.click("Download")
     text = tab.downloads()[i].text()
     expect text.contains("* The mismatch left is ")
@@ -42,7 +44,6 @@ test "a corrected file says what it leaves, and passes when it's pasted back" {
 
 test "a file that's converted without mending says so" {
   tab = open_tab("/")
-  tab.click(css(".tried input"))
   tab.click("Convert")
   expect tab.texts(css(".remarks")) == ["Nothing has been corrected. It's still off by ×248."]
   tab.click("Download")

@@ -18,3 +18,5 @@ pub fn open_with(text: Str) -> BrowserTab {
 }
 
 pub fn path_of(tab: BrowserTab, selector: Str) -> Text { tab.attribute(css(selector), "d") else "" }
+
+pub fn try_best_guess(tab: BrowserTab) { tab.click(css(".suggestion:first-of-type input")) }

@@ -1,11 +1,12 @@
 import test_tabs { css, open_tab }
-import ./page_helpers { editor, geophone, open_with, path_of }
+import ./page_helpers { editor, geophone, open_with, path_of, try_best_guess }
 
 with test_tabs
 
 test "a missing zero makes slow waves too small and fast ones too large, by 2πf" {
   tab = open_tab("/")
   tab.click("Missing zero")
+  try_best_guess(tab)
   expect tab.texts(css(".trace strong"))
     == ["×3.18 too small", "×6.28 too large", "×31.4 too large"]
   expect tab.texts(css(".magnitude")) == ["Magnitude −0.50", "Magnitude +0.80", "Magnitude +1.50"]
@@ -14,6 +15,7 @@ test "a missing zero makes slow waves too small and fast ones too large, by 2πf
   expect path_of(tab, ".trace:first-of-type .real").contains("L50.00,5.00 ")
   expect path_of(tab, ".trace:first-of-type .seen").contains("L50.00,50.00 ")
   tab.click("Gain twice")
+  try_best_guess(tab)
   expect path_of(tab, ".trace:first-of-type .seen").contains("L50.00,48.59 ")
 }
 
@@ -46,9 +48,10 @@ test "a file that's been mended isn't blamed again for the same comparison" {
   tab = open_with("{mended}\nInput gain: 32")
   tab.type("How many times", "30")
   tab.type("Which way", "times too small")
+  try_best_guess(tab)
   expect tab.texts(css(".tried h3")) == ["The input gain repeats an earlier stage."]
   tab.type(editor, mended)
-  expect tab.texts(css(".tried h3")) == []
+  expect tab.texts(css(".suggestion h3")) == []
   tab.click("Use it anyway")
   expect tab.is_visible("This response and your recordings differ by ×30.")
 }

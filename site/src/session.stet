@@ -17,8 +17,8 @@ var chosen_channel = 0
 var chosen_motion: Motion? = none
 pub var bend_index: Int? = none
 
-// This is empty once the person has switched every explanation off.
-var chosen_causes: List<Cause>? = none
+// This is empty until the person switches an explanation on.
+var chosen_causes: List<Cause> = []
 
 pub live reading = reader.read(@text)
 pub live whole = if @reading is :readable(found) { found } else { Contents {} }
@@ -36,11 +36,9 @@ pub live is_consistent = @results.all(check => check.agrees())
 pub live diagnosis = @file.map(it => explanations.diagnose(it, observation.measurement(it)))
   else Diagnosis {}
 
-// The explanation that's being tried, which until the person chooses is the best that fits.
-pub live trial = match @chosen_causes {
-  some(causes) => @diagnosis.suggested.first_where(it => it.causes == causes)
-  none => @diagnosis.suggested.first_where(it => it.fits())
-}
+// The explanation that's being tried. Even the only one that fits may fit by chance, so none is
+// tried unasked.
+pub live trial = @diagnosis.suggested.first_where(it => it.causes == @chosen_causes)
 
 pub fn set_text(typed: Str) {
   @text = typed
@@ -51,7 +49,7 @@ pub fn set_text(typed: Str) {
 }
 
 fn forget_picks() {
-  @chosen_causes = none
+  @chosen_causes = []
   @bend_index = none
 }
 

@@ -1,5 +1,5 @@
 import test_tabs { css, open_tab }
-import ./page_helpers { editor, geophone, open_with, path_of }
+import ./page_helpers { editor, geophone, open_with, path_of, try_best_guess }
 
 with test_tabs
 
@@ -38,6 +38,7 @@ test "each example gets the right explanation, with what it would leave" {
 
 test "explanations that tie are told apart by the sensor that each implies" {
   tab = open_tab("/")
+  try_best_guess(tab)
   expect tab.has_text(
     css(".tried"),
     "A0 differs by (2π)³ between hertz and radians. Multiply it by 248.1.",
@@ -50,6 +51,7 @@ test "explanations that tie are told apart by the sensor that each implies" {
 
 test "following an explanation's instructions mends the file" {
   tab = open_tab("/")
+  try_best_guess(tab)
   expect tab.has_text(css(".tried"), "Make A0 5.71572×10⁸, and CONSTANT 3.42943×10¹⁷.")
   mended =
     tab.value(editor).replace("2.304260e+06", "5.71572e8").replace("1.382556e+15", "3.42943e17")
@@ -60,6 +62,7 @@ test "following an explanation's instructions mends the file" {
 
 test "one explanation is tried at a time, and its curve is drawn" {
   tab = open_with("{geophone}\nAmplifier gain: 10 V/V\nTotal sensitivity: 120000 V/(m/s)")
+  tab.click(switch_of(1))
 
   // At 1 Hz, these are 10⁵ and 10⁴ on an axis from 10⁻¹ to 10⁶.
   expect path_of(tab, ".amplitude path.written").contains("L50.00,14.29 ")
@@ -67,6 +70,7 @@ test "one explanation is tried at a time, and its curve is drawn" {
   tab.click(switch_of(1))
   expect tab.count(css("path.corrected")) == 0
   tab.click("Hertz or radians")
+  tab.click(switch_of(1))
   expect tab.is_checked(switch_of(1))
   tab.click(switch_of(2))
   expect tab.is_checked(switch_of(2)) and not tab.is_checked(switch_of(1))
@@ -93,6 +97,7 @@ test "a reversed polarity is noted" {
 
 test "the corrected curve has its own phase and readout, for the motion that's plotted" {
   tab = open_with("ZEROS 2\nPOLES 2\n-3.769911 5.026548\n-3.769911 -5.026548\nCONSTANT 1200")
+  try_best_guess(tab)
   expect tab.texts(css(".tried h3")) == ["A zero at the origin is missing."]
   expect tab.texts(css(".key")) == ["As written: 159, 0°", "Corrected: 1000, +90°"]
   expect path_of(tab, ".phase path.written").contains("L50.00,50.00 ")

@@ -1,7 +1,7 @@
 // Nothing is corrected until the person switches an explanation on.
 import test_tabs { BrowserTab, css }
 import ./examples { Example }
-import ./page_helpers { editor, open_with }
+import ./page_helpers { editor, geophone, open_with, try_best_guess }
 import ./reading/reader
 import ./sac_writer
 
@@ -49,8 +49,10 @@ test "a sheet whose A0 is 3% off is downloaded as typed, until an explanation is
   expect untouched.ends_with(as_typed)
   expect untouched.starts_with("* Nothing has been corrected.\n* It's still off by 3%.\n")
   expect tab.count(css(".suggestion input")) > 0 and tab.count(css("input:checked")) == 0
+  expect tab.has_text(css(".how-to-try"), "switch on its “Try it”, under Diagnosis.")
 
-  tab.click(css(".suggestion:first-of-type input"))
+  try_best_guess(tab)
+  expect tab.count(css(".how-to-try")) == 0
   corrected = download(tab)
   expect corrected.starts_with("* Corrected for") and not corrected.ends_with(as_typed)
   tab.type(editor, "{sheet}\n")
@@ -72,7 +74,7 @@ fn expect_as_pasted(tab: BrowserTab) {
 }
 
 fn switch_on(tab: BrowserTab) {
-  tab.click(css(".suggestion:first-of-type input"))
+  try_best_guess(tab)
   expect tab.count(css("path.corrected")) == 2 and tab.count(css("input:checked")) == 1
 }
 
@@ -104,7 +106,9 @@ test "no example is corrected unasked, and nor is a file that's unlike its recor
     expect_as_pasted(tab)
   }
 
-  tab.type("How many times", "2000")
+  tab.type(editor, "{geophone}\nAmplifier gain: 32\nInput gain: 32")
+  tab.type("How many times", "30")
+  tab.type("Which way", "times too small")
   expect tab.count(css(".suggestion .success")) > 0
   expect_as_pasted(tab)
 }

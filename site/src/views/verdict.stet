@@ -24,6 +24,11 @@ pub view Verdict(file: Description) {
         " Mending that would leave a mismatch of {summary.leftover}."
       </p>
     }
+    if session.trial is none and not session.diagnosis.suggested.is_empty() {
+      <p class="how-to-try">
+        "The chart and the download show the file as pasted. To try an explanation, switch on its “Try it”, under Diagnosis."
+      </p>
+    }
     <UnplottedFlags/>
     if @judged is :partly_read(_) {
       <p class="lead">"If it does, write it as “Pole: -1.5 + 2j”. If not, put a # before it."</p>
