@@ -1,6 +1,11 @@
 // A SAC file gets its zeros at the origin from the sensitivity's label, even if that's wrong.
+import math
 import test_tabs { css }
 import ./page_helpers { editor, open_with, try_best_guess }
+import ./reading/reader
+import ./rules/description { Description }
+import ./rules/explanations { diagnose }
+import ./rules/transfer { Motion }
 
 // An accelerometer that was entered as a velocity sensor.
 const mislabeled = """
@@ -43,4 +48,43 @@ test "an accelerometer that was entered as a velocity sensor is offered that sli
 
   tab.type(editor, text)
   expect tab.is_visible("This response agrees with itself.")
+}
+
+// `zeros` is how many it has for displacement, and `factor` is A0 at 1 Hz where the curve is flat.
+table Sensor    | zeros: Int | flat_for: Motion | factor: F64 | poles: Str {
+  broadband     | 3          | :velocity        | 5e8         | "-0.04 ± 0.04j, -500 ± 500j, -1000"
+  accelerometer | 2          | :acceleration    | 9.866e7     | "-222.1 ± 222.1j, -1000"
+}
+
+// What a converter writes for `input`, from a response to `real` that it's told is for `label`.
+fn converted(sensor: Sensor, real: Motion, label: Motion, input: Motion) -> Description? {
+  zeros = sensor.zeros - real.order + label.order - input.order
+  if zeros < 0 { return none }
+  factor = sensor.factor * math.tau.powi(real.order - sensor.flat_for.order)
+  :readable(whole) = reader.read("""
+    * INPUT UNIT : {input.unit}
+    * SENSITIVITY : 1.07e5 ({label.unit})
+    * A0 : {factor}
+    ZEROS {zeros}
+    Poles: {sensor.poles}
+    CONSTANT {factor * 1.07e5}
+    """)
+    else panic("It should be read.")
+  whole.channels[0]
+}
+
+test "whichever motion was taken for whichever other, the real sensor is among the suggestions" {
+  sensor = each(Sensor.broadband, Sensor.accelerometer)
+  (real, label, input) = (Motion.all[each(0..3)], Motion.all[each(0..3)], Motion.all[each(0..3)])
+  file = converted(sensor, real, label, input) else return
+  truth = converted(sensor, real, real, input) else panic("The right label leaves enough zeros.")
+  suggested = diagnose(file, none).suggested
+  expect suggested.is_empty() == (label == real)
+  expect label == real or suggested.any(it => it.fits() and is_same(it.corrected, truth))
+}
+
+fn is_same(file: Description, truth: Description) -> Bool {
+  file.transfer() == truth.transfer()
+    and file.gain_motion == truth.gain_motion
+    and (file.factor, file.sensitivity) == (truth.factor, truth.sensitivity)
 }
