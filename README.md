@@ -108,6 +108,10 @@ from knowledge of the formats and sensors. No file from a real data center has b
   An unusual instrument may get no judgment, or a wrong one. A tilt is measured at 1 Hz.
 - Different slips can give the same mismatch. All that fit are listed, with the most believable
   sensor first. If no one slip fits, pairs are tried, unless there are too many to mean anything.
+- One slip is that a SAC file was made from the wrong label, for any two kinds of motion. Its mend
+  changes the sensitivity's unit and the zeros at the origin, and keeps A0, the sensitivity's number
+  and CONSTANT. The numbers can't tell it from missing or extra zeros, so those are listed beside it,
+  even as a pair. It's also tried on a sheet whose input isn't the motion that its gain is for.
 - Digital filter stages, and channels that don't record ground motion, aren't plotted, but their
   poles are flagged. The first 12 such flags are listed, and the rest counted. A filter that's given
   by its coefficients isn't checked.

@@ -122,7 +122,11 @@ test "a slip that would only hide a tilt isn't the best guess, and says what it 
     CONSTANT 1.05566e13
     """)
   expect tab.texts(css(".verdict h2")) == ["This response is tilted, and off by ×6.28."]
-  expect tab.texts(css(".suggestion h3")) == ["A zero at the origin is missing."]
+  expect tab.texts(css(".suggestion h3")) == [
+    "The file was made from the wrong label, and its sensitivity is really per m/s².",
+    "A zero at the origin is missing.",
+  ]
+
   tab.click(css("summary"))
   expect tab.texts(css(".rejected li"))
     .has("The poles and zeros have a factor of 2π too many. Leaves ×6.28")

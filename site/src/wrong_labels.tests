@@ -1,8 +1,10 @@
 // A SAC file gets its zeros at the origin from the sensitivity's label, even if that's wrong.
 import math
 import test_tabs { css }
-import ./page_helpers { editor, open_with, try_best_guess }
+import ./examples { Example }
+import ./page_helpers { editor, geophone, open_with, try_best_guess }
 import ./reading/reader
+import ./rules/causes { Cause, possible_causes }
 import ./rules/description { Description }
 import ./rules/explanations { diagnose }
 import ./rules/transfer { Motion }
@@ -87,4 +89,34 @@ fn is_same(file: Description, truth: Description) -> Bool {
   file.transfer() == truth.transfer()
     and file.gain_motion == truth.gain_motion
     and (file.factor, file.sensitivity) == (truth.factor, truth.sensitivity)
+}
+
+fn suggested_for(file: Description?) -> List<List<Cause>> {
+  diagnose(file else panic("There should be a file."), none).suggested.map(it => it.causes)
+}
+
+test "a wrong label is suggested beside the other slips that fit, even a pair" {
+  expect suggested_for(converted(:broadband, :velocity, :displacement, :displacement)) == [
+    [:motion_mislabeled(:velocity)],
+    [:made_from_wrong_label(:displacement, :velocity)],
+    [:missing_zero],
+  ]
+
+  found = suggested_for(converted(:accelerometer, :displacement, :acceleration, :displacement))
+  expect found.has([:made_from_wrong_label(:acceleration, :displacement)])
+  expect found.has([:extra_zero, :extra_zero])
+}
+
+test "a wrong label is found together with a second slip" {
+  file = converted(:accelerometer, :acceleration, :velocity, :displacement)
+    .map(it => Description { ..it, constant: 1.05566e13 * 1.07e5 })
+  expect suggested_for(file)[0]
+    is [:made_from_wrong_label(:velocity, :acceleration), :gain_twice(:constant, _)]
+}
+
+test "it isn't tried where nothing was converted, or there's no gain to have a label" {
+  :readable(whole) = reader.read(
+    each(geophone, Example.wrong_motion.contents(), mislabeled.replace("* SENS", "# SENS"))
+  ) else panic("It should be read.")
+  expect possible_causes(whole.channels[0]).all(it => it is not :made_from_wrong_label(_, _))
 }

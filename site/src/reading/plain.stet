@@ -46,6 +46,7 @@ fn describe(channel: [Statement]) -> Description {
 
   var file = Description {
     name: name_of(channel),
+    format: if is_sac(channel) { :sac } else { :sheet },
     zeros: gather_roots(channel, :zeros),
     poles: gather_roots(channel, :poles),
     unread_lines: channel.filter(it => it.may_hide_pole()).map(it => it.line),

@@ -20,13 +20,15 @@ pub type Cause =
   | missing_zero
   | extra_zero
   | motion_mislabeled(Motion)
+  // A SAC file was made from a gain with the wrong label, which set its zeros at the origin too.
+  | made_from_wrong_label(label: Motion, real: Motion)
   | gain_twice(Total, Gain)
   | gain_left_out(Total, Gain)
   | stage_repeated(Gain)
 
 // Every slip that this file could have in it. Of two that look alike, the commoner comes first.
 pub fn possible_causes(file: Description) -> List<Cause> {
-  unit_causes(file) + zero_causes(file) + gain_causes(file)
+  unit_causes(file) + zero_causes(file) + label_causes(file) + gain_causes(file)
 }
 
 fn unit_causes(file: Description) -> List<Cause> {
@@ -57,6 +59,22 @@ fn zero_causes(file: Description) -> List<Cause> {
 }
 
 fn could_be_extra(zero: Root) -> Bool { zero.at.is_origin() and not zero.is_later }
+
+fn label_causes(file: Description) -> List<Cause> {
+  // A sheet whose input isn't its gain's has been converted, just as a SAC file has.
+  was_converted = file.format == :sac or file.motion != file.gain_motion
+  has_gain = file.total_gain() is not none or file.sensor_gain is not none
+  if not was_converted or not has_gain { return [] }
+  Motion.all
+    .filter(real => can_relabel(file, file.gain_motion, real))
+    .map(real => :made_from_wrong_label(file.gain_motion, real))
+}
+
+fn can_relabel(file: Description, label: Motion, real: Motion) -> Bool {
+  label == file.gain_motion
+    and real != label
+    and file.zeros.count(could_be_extra) >= label.order - real.order
+}
 
 fn gain_causes(file: Description) -> List<Cause> {
   var causes = List<Cause>()
@@ -141,12 +159,17 @@ fn undo(take file: Description, cause: Cause) -> Description {
       )
     }
     :missing_zero => file.zeros.push(Root { at: origin })
-    :extra_zero => {
-      if file.zeros.find_last_where(could_be_extra) is some(i) { _ = file.zeros.remove(i) }
-    }
+    :extra_zero => remove_zero(edit file)
     :motion_mislabeled(motion) => {
       if file.motion == file.gain_motion { file.motion = motion }
       file.gain_motion = motion
+    }
+    :made_from_wrong_label(label, real) => {
+      // The other slip of a pair may have changed the label, or taken the zeros.
+      if not can_relabel(file, label, real) { return file }
+      for _ in label.order..real.order { file.zeros.push(Root { at: origin }) }
+      for _ in real.order..label.order { remove_zero(edit file) }
+      file.gain_motion = real
     }
     :gain_twice(total, gain) => scale_total(edit file, total, 1.0 / gain.value)
     :gain_left_out(total, gain) => scale_total(edit file, total, gain.value)
@@ -169,6 +192,10 @@ fn carry_forward(before: Description, take after: Description) -> Description {
   }
 
   after
+}
+
+fn remove_zero(edit file: Description) {
+  if file.zeros.find_last_where(could_be_extra) is some(i) { _ = file.zeros.remove(i) }
 }
 
 fn scale_roots(edit file: Description, by: F64, is_later: Bool = false) {

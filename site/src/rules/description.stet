@@ -32,8 +32,11 @@ pub spec fn is_converted(after: Complex, before: Complex) -> Bool {
 
 pub data Gain { label: Text, value: F64 }
 
+pub type Format = sheet | sac
+
 pub data Description {
   name: Text = "",
+  format: Format = :sheet,
   zeros: List<Root> = [],
   poles: List<Root> = [],
   unit: RootUnit = :radians_per_second,

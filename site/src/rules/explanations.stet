@@ -86,9 +86,13 @@ pub fn diagnose(file: Description, measurement: Measurement?) -> Diagnosis {
   possible = causes.possible_causes(file)
   singles = best_first(possible.map(cause => try_out(file, measurement, before, [cause])))
   var suggested = singles.filter(single => single.fits())
-  if suggested.is_empty() and possible.size <= most_causes_to_pair {
-    doubles = pairs(possible).map(slips => try_out(file, measurement, before, slips))
-    suggested = best_first(doubles.filter(double => double.fits()))
+
+  // A wrong label is two changes in one, so it doesn't rule out the pairs of other slips.
+  simple = possible.filter(cause => cause is not :made_from_wrong_label(_, _))
+  if suggested.all(it => not simple.has(it.causes[0])) and simple.size <= most_causes_to_pair {
+    doubles = pairs(if suggested.is_empty() { possible } else { simple })
+      .map(slips => try_out(file, measurement, before, slips))
+    suggested = best_first(suggested + doubles.filter(double => double.fits()))
   }
 
   if suggested.is_empty() {

@@ -17,7 +17,7 @@ pub view Suggestions(file: Description) {
       <p class="muted">
         "None of the usual slips helps. Look for a mistyped number, or one that's left over from the old sensor."
       </p>
-    } else if @suggested.any(it => it.causes.size > 1) {
+    } else if @suggested.all(it => it.causes.size > 1) {
       <p class="muted">
         "No one slip fits, but two together do. A pair can fit by chance, so confirm both."
       </p>

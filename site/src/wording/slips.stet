@@ -30,6 +30,8 @@ fn title(cause: Cause) -> Text {
     :missing_zero => "A zero at the origin is missing"
     :extra_zero => "There's a zero too many at the origin"
     :motion_mislabeled(motion) => "The input is really {motion.name}"
+    :made_from_wrong_label(_, real) =>
+      "The file was made from the wrong label, and its sensitivity is really per {real.unit}"
     :gain_twice(total, gain) => "The {gain.label} is applied twice, through {total.phrase}"
     :gain_left_out(total, gain) => "The {gain.label} is missing from {total.phrase}"
     :stage_repeated(gain) => "The {gain.label} repeats an earlier stage"
@@ -70,6 +72,11 @@ fn remedy(file: Description, cause: Cause) -> Text {
     :extra_zero => "That happens when a response is converted twice. Remove one."
     :motion_mislabeled(motion) =>
       "Keep the numbers, and change the unit from {file.gain_motion.unit} to {motion.unit}."
+    :made_from_wrong_label(label, real) => {
+      verb = if real.order > label.order { "add" } else { "remove" }
+      zeros = (real.order - label.order).abs().with_noun("zero", "zeros")
+      "Change the sensitivity's unit from {label.unit} to {real.unit}, and {verb} {zeros} at the origin. Keep the other numbers."
+    }
     :gain_twice(total, gain) => "Divide {total.phrase} by {amount(gain)}."
     :gain_left_out(total, gain) => "Multiply {total.phrase} by {amount(gain)}."
     :stage_repeated(gain) => "Remove the second stage whose gain is {amount(gain)}."
