@@ -16,7 +16,7 @@ fn is_cleared(text: Str) -> Bool {
 
 // A zero in the right half-plane, as some Güralp sensors have, calls for a negative A0.
 fn roots_with(zero_sign: Int) -> Text {
-  "Zeros (Hz): 0, 0, {zero_sign * 200}\nPoles (Hz): -0.02 ± 0.02j, -100"
+  "Zeros (Hz): 0, 0, {zero_sign * 200}\nPoles (Hz): -0.02356 ± 0.02356j, -100"
 }
 
 test "signs have to multiply out, whichever of them are negative" {

@@ -20,3 +20,10 @@ pub fn open_with(text: Str) -> BrowserTab {
 pub fn path_of(tab: BrowserTab, selector: Str) -> Text { tab.attribute(css(selector), "d") else "" }
 
 pub fn try_best_guess(tab: BrowserTab) { tab.click(css(".suggestion:first-of-type input")) }
+
+pub fn download(tab: BrowserTab) -> Text {
+  tab.click("Convert")
+  tab.click("Download")
+  tab.click("Diagnosis")
+  tab.downloads().last()?.text() else panic("There should be a download.")
+}

@@ -1,7 +1,7 @@
 // Nothing is corrected until the person switches an explanation on.
 import test_tabs { BrowserTab, css }
 import ./examples { Example }
-import ./page_helpers { editor, geophone, open_with, try_best_guess }
+import ./page_helpers { download, editor, geophone, open_with, try_best_guess }
 import ./reading/reader
 import ./sac_writer
 
@@ -33,13 +33,6 @@ const as_typed = """
     -6.710000e+02  -1.154000e+03
   CONSTANT 3.815577e+08\n
   """
-
-fn download(tab: BrowserTab) -> Text {
-  tab.click("Convert")
-  tab.click("Download")
-  tab.click("Diagnosis")
-  tab.downloads().last()?.text() else panic("There should be a download.")
-}
 
 test "a sheet whose A0 is 3% off is downloaded as typed, until an explanation is switched on" {
   set_time_limit(120s)

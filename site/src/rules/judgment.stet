@@ -2,6 +2,7 @@
 import ./checks { Check, Measurement, Total, run_checks, worst_mismatch, wrong_signs }
 import ./contents { Contents }
 import ./description { Description }
+import ./doubts { Doubt, find_doubts, period_doubt }
 import ./flags { lacks_conjugate }
 
 // Each F64 is the worst mismatch of the checks that fail.
@@ -16,6 +17,7 @@ pub type Judgment =
   | partly_read(line: Int)
   | too_little
   | unknown_motion
+  | doubted(Doubt)
   | fault_elsewhere
   | sound
 
@@ -30,6 +32,7 @@ pub fn judge(file: Description, whole: Contents, measurement: Measurement?) -> J
       and file.unread_lines.is_empty()
       and wrong_signs(file).is_empty()
       and not file.has_mixed_labels
+      and period_doubt(file) is none
       and (every check in made { check.agrees() })
       and (any check in made { check.subject is :total(_) })
       and (any check in made { check.subject == :motion })
@@ -39,6 +42,7 @@ pub fn judge(file: Description, whole: Contents, measurement: Measurement?) -> J
   claim if result == :sound {
     every channel in whole.channels {
       channel.unread_lines.is_empty()
+        and period_doubt(channel) is none
         and every check in run_checks(channel, none) { check.agrees() }
     }
   }
@@ -78,15 +82,17 @@ pub fn judge(file: Description, whole: Contents, measurement: Measurement?) -> J
   }
 
   if not results.any(check => check.subject == :motion) { return :unknown_motion }
+  if find_doubts(file).first() is some(doubt) { return :doubted(doubt) }
   if whole.channels.any(channel => needs_a_look(channel)) { :fault_elsewhere } else { :sound }
 }
 
-// Whether the channel has a fault other than a flag, or wasn't all read.
+// Whether the channel has a fault other than a flag, has a period in doubt, or wasn't all read.
 pub fn needs_a_look(channel: Description) -> Bool {
   not channel.unread_lines.is_empty()
     or channel.has_mixed_labels
     or run_checks(channel, none).any(check => not check.agrees())
     or not wrong_signs(channel).is_empty()
+    or period_doubt(channel) is not none
 }
 
 fn judge_failures(failing: [Check]) -> Judgment {

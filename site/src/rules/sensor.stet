@@ -67,7 +67,10 @@ const usual_periods = [
 
 // Whether seismometers are commonly built with about this curve's natural period.
 pub fn has_usual_period(transfer: Transfer) -> Bool {
-  period = natural_period(transfer) else return false
+  natural_period(transfer) is some(period) and is_usual_period(period)
+}
+
+pub fn is_usual_period(period: F64) -> Bool {
   usual_periods.any(usual => period.is_near(usual, usual * 0.1))
 }
 

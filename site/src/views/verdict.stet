@@ -2,6 +2,7 @@
 import ../observation
 import ../rules/checks
 import ../rules/description { Description }
+import ../rules/doubts
 import ../rules/judgment
 import ../rules/sensor
 import ../session
@@ -32,6 +33,11 @@ pub view Verdict(file: Description) {
     <UnplottedFlags/>
     if @judged is :partly_read(_) {
       <p class="lead">"If it does, write it as “Pole: -1.5 + 2j”. If not, put a # before it."</p>
+    }
+    for i, doubt in doubts.find_doubts(file) key i {
+      <p class={if @judged == :doubted(doubt) { "lead" } else { "note" }}>
+        {findings.doubt_detail(file, doubt)}
+      </p>
     }
     <p class="portrait muted">"As written, it's {slips.portrait(file)}."</p>
     for i, note in file.notes + sign_notes(file) key i { <p class="note">{note}</p> }

@@ -1,8 +1,9 @@
-// Puts flags and checks into words.
+// Puts flags, doubts and checks into words.
 import ../figures { number }
 import ../rules/checks { Check, Subject }
 import ../rules/contents { UnplottedStage }
 import ../rules/description { Description, Root }
+import ../rules/doubts { Doubt }
 import ../rules/flags { Flag }
 import ../rules/sensor
 
@@ -34,6 +35,12 @@ fn root_detail(root: Root, flag: Flag, is_digital: Bool = false) -> Text {
   }
 
   "{place}{figures.root(root.at)} {reason}"
+}
+
+pub fn doubt_detail(file: Description, doubt: Doubt) -> Text {
+  match doubt {
+    :unusual_period(period) => "{figures.seconds(period.written)} is an unusual period. It would be {figures.seconds(period.other)} if the poles are really in {period.other_unit.symbol}. They were read as {file.unit.symbol}."
+  }
 }
 
 pub table check_title(subject: Subject) -> Str {

@@ -8,6 +8,7 @@ pub table tone(judgment: Judgment) -> Tone {
   :sound                              => :good
   :too_little or :unknown_motion      => :unsure
   :partly_read(_) or :fault_elsewhere => :unsure
+  :doubted(_)                         => :unsure
   else                                => :bad
 }
 
@@ -25,6 +26,7 @@ pub fn headline(judgment: Judgment) -> Text {
     :partly_read(line) => "Line {line} wasn't understood, and could hold a pole."
     :too_little => "There's too little in this file to check its scaling."
     :unknown_motion => "The numbers agree, but the kind of motion couldn't be checked."
+    :doubted(:unusual_period(_)) => "The numbers agree, but the poles may be in the wrong unit."
     :fault_elsewhere => "Another channel or epoch in this file needs a look."
     :sound => "This response agrees with itself."
   }

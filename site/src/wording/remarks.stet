@@ -2,7 +2,9 @@
 import ../figures
 import ../rules/checks { Check, worst_mismatch }
 import ../rules/description { Description }
+import ../rules/doubts { find_doubts }
 import ../rules/explanations { Explanation }
+import ./findings
 import ./slips
 
 const flag_warning = "Some poles or zeros are flagged, and need mending by hand."
@@ -20,6 +22,10 @@ pub fn remarks_on(file: Description, results: [Check], trial: Explanation?) -> L
   claim checks.wrong_signs(trial?.corrected else file).is_empty() or result.has(sign_warning)
   claim if file.constant is none and file.sensitivity is none and file.gains.is_empty() {
     result.has(gain_warning)
+  }
+
+  claim every doubt in find_doubts(trial?.corrected else file) {
+    result.has(findings.doubt_detail(trial?.corrected else file, doubt))
   }
 
   claim if trial is some(tried) {
@@ -43,9 +49,11 @@ pub fn remarks_on(file: Description, results: [Check], trial: Explanation?) -> L
     }
   }
 
+  written = trial?.corrected else file
+  for doubt in find_doubts(written) { lines.push(findings.doubt_detail(written, doubt)) }
   if not file.flags().is_empty() { lines.push(flag_warning) }
   if not file.unread_lines.is_empty() { lines.push(unread_warning) }
   if not file.is_scaled() { lines.push(gain_warning) }
-  if not checks.wrong_signs(trial?.corrected else file).is_empty() { lines.push(sign_warning) }
+  if not checks.wrong_signs(written).is_empty() { lines.push(sign_warning) }
   lines
 }
