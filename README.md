@@ -16,10 +16,7 @@ It's written in Stet, whose pages are experimental. It has been tried only in Ch
 
 1. **Should people be able to say what kind of sensor it is?** The page goes by the shape, so a sound
    28 Hz geophone or a Wood-Anderson response is called tilted.
-2. **Should a guessed frequency be enough for the all-clear?** It is, or no plain SAC file would get
-   one. But it can hide an A0 that's up to 3 dB off, or more for a geophone. If the gain is quoted
-   for a motion in which the curve isn't flat, it can hide a factor such as 10.
-3. **Should a SAC file with a barometer among its channels be read?** It's refused at that line,
+2. **Should a SAC file with a barometer among its channels be read?** It's refused at that line,
    whereas RESP and StationXML set such a channel aside.
 
 ## Using it
@@ -99,10 +96,17 @@ from knowledge of the formats and sensors. No file from a real data center has b
 - A SAC file is for displacement unless it says otherwise. It names no normalization frequency, so
   the page takes 1 Hz or a usual one within 3 dB of the passband, at which A0 is right, if there is
   one, and says that it has guessed. Only the header's own fields are read from its `*` comments.
+- **An A0 that's right only at that guess is doubted,** whether it's stated or implied by CONSTANT,
+  in any file that names no frequency. The verdict gives the guess, the mismatch at 1 Hz and the line
+  to add. This doesn't mark the channel, so another one can still get the all-clear. A download calls
+  the frequency a guess, so it isn't read back as a fact. An A0 that's right at 1 Hz is taken on trust.
 - **An unusual period is doubted** if it would be usual with the poles in the other unit, Hz or
   rad/s, and the channel is marked as needing a look. A usual one is within 10% of 360, 240, 120,
   100, 60, 40, 30, 20, 10, 5, 2, 1, 0.5, 0.222 or 0.1 s. So a 120 s sensor misread as 19 s still
   passes. The period is that of the sensor's lowest complex pair, so one with no such pair has none.
+- Neither doubt is a failed check, so neither brings a suggestion or changes a number. A doubt takes
+  the headline, in the unsure tone, only from the all-clear or "Another channel or epoch…", the period
+  first. Otherwise it's a note. A download's comments repeat each doubt about the response in it.
 - If their units show that a sheet's gains lack the sensor or the digitizer, they aren't multiplied
   out, and a note says so.
 - The kind of motion is judged by the shape of an ordinary seismometer's or accelerometer's curve.

@@ -1,5 +1,5 @@
 import test_tabs { BrowserTab, css, open_tab }
-import ./page_helpers { download, editor, geophone, open_with }
+import ./page_helpers { broadband_sac, download, editor, geophone, open_with }
 
 with test_tabs
 
@@ -62,4 +62,62 @@ test "a download doubts the period that's written, and not the one that was past
   page_helpers.try_best_guess(tab)
   expect tab.texts(css(".tried h3")) == ["The poles and zeros lack a factor of 2π."]
   expect not download(tab).contains("unusual period")
+}
+
+fn sac_with(factor: Str, constant: Str) -> Text {
+  broadband_sac.replace("5.716e8", factor).replace("2.2864e17", constant)
+}
+
+const guess_headline = "The numbers agree, but only at a guessed frequency."
+const guess_warning = "A0 is right only if it was set at 0.05 Hz, and is off by 9.3% at 1 Hz."
+
+const guess_advice =
+  "To settle it, look up where it was set, and add a line such as “Frequency: 0.05 Hz” below A0."
+
+test "a SAC file whose A0 is right at 1 Hz is cleared with no doubt" {
+  tab = open_with(broadband_sac)
+  expect headline(tab, "good") == [all_clear] and tab.count(css(".lead, .note")) == 0
+  expect download(tab).starts_with("* Nothing has been corrected.\n* NAME ")
+}
+
+test "an A0 that's right only at a guess isn't cleared, until the file names the frequency" {
+  set_time_limit(300s)
+  text = sac_with("6.25e8", "2.5e17")
+  tab = open_with(text)
+  expect headline(tab, "unsure") == [guess_headline]
+  expect tab.texts(css(".lead")) == ["{guess_warning} {guess_advice}"]
+  expect tab.count(css(".suggestion")) == 0
+  written = download(tab)
+  expect written.contains("* {guess_warning}\n") and written.ends_with("CONSTANT 2.500000e+17\n")
+  tab.type(editor, "Frequency: 0.05 Hz\n{text}")
+  expect headline(tab, "good") == [all_clear]
+  tab.type(editor, "Frequency: 1 Hz\n{text}")
+  expect headline(tab, "bad") == ["This response is off by 9.3%."]
+
+  // Passing through the page doesn't turn the guess into a fact.
+  tab.type(editor, written)
+  expect headline(tab, "unsure") == [guess_headline]
+}
+
+test "a guess doesn't mark its channel, and comes before another channel's fault" {
+  set_time_limit(120s)
+  guessed = sac_with("6.25e8", "2.5e17")
+  tab = open_with("{broadband_sac}\n{guessed}")
+  expect headline(tab, "good") == [all_clear]
+  expect tab.texts(css(".channel-picker option")) == ["1. Unnamed", "2. Unnamed"]
+  tab.type(editor, "{guessed}\n{wrong_unit}")
+  expect headline(tab, "unsure") == [guess_headline]
+}
+
+test "a guess is a note under the period's headline, or a worse one" {
+  set_time_limit(120s)
+
+  // At 5 Hz, the three high poles bring the curve down by 1.074 × 1.019 × 1.015.
+  tab = open_with(wrong_unit.replace("2304000 at 1 Hz", "2560000"))
+  expect headline(tab, "unsure") == ["The numbers agree, but the poles may be in the wrong unit."]
+  expect tab.texts(css(".lead")) == [period_warning]
+  expect tab.has_text(css(".note"), "A0 is right only if it was set at 5 Hz")
+  tab.type(editor, sac_with("6.25e8", "7.5e17"))
+  expect headline(tab, "bad") == ["This response is off by ×3."]
+  expect tab.texts(css(".note")) == ["{guess_warning} {guess_advice}"]
 }

@@ -10,6 +10,21 @@ pub const geophone = """
   Sensor gain: 1200 V/(m/s)
   """
 
+// A sound 30 s sensor, whose A0 is right at 1 Hz.
+pub const broadband_sac = """
+  * INPUT UNIT : M
+  * SENSITIVITY : 4e8 (M/S)
+  * A0 : 5.716e8
+  ZEROS 3
+  POLES 5
+  -0.148 0.148
+  -0.148 -0.148
+  -502.65 0
+  -1005.3 0
+  -1131 0
+  CONSTANT 2.2864e17
+  """
+
 pub fn open_with(text: Str) -> BrowserTab {
   tab = open_tab("/")
   tab.click("Clear")

@@ -2,6 +2,7 @@
 import ./figures { scientific }
 import ./rules/complex { Complex }
 import ./rules/description { Description }
+import ./rules/doubts
 import ./rules/transfer { Motion }
 
 table unit_name(motion: Motion) -> Str {
@@ -59,12 +60,14 @@ fn on_one_line(text: Str) -> Text {
 }
 
 fn header(file: Description, motion: Motion) -> List<Text> {
+  // Under the header's own label, a doubtful guess would be read back as a fact, and be cleared.
+  label = if doubts.frequency_doubt(file) is none { "FREQUENCY  " } else { "GUESSED FREQUENCY" }
   var lines: List<Text> = [
     "NAME        : {file.name}",
     "INPUT UNIT  : {unit_name(motion)}",
     "OUTPUT UNIT : {file.output.upper_ascii()}",
     "A0          : {scientific(file.factor_in_use() * file.shape().scale)}",
-    "FREQUENCY   : {scientific(file.reference_frequency())} Hz",
+    "{label} : {scientific(file.reference_frequency())} Hz",
   ]
 
   if file.expected_constant() is some(constant) {

@@ -32,7 +32,7 @@ pub fn read(text: Str) -> Contents {
 
   entries = read_entries(text)
   check_counts(entries)
-  stages.describe_all(gather_channels(entries))
+  stages.describe_all(gather_channels(entries), :resp)
 }
 
 spec fn says_digital(entries: [Entry]) -> Bool {

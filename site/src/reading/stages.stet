@@ -1,6 +1,6 @@
 // RESP and StationXML both describe a channel as a chain of stages, which this joins into one.
 import ../rules/contents { Contents, UnplottedStage }
-import ../rules/description { Description, Gain, Root, RootUnit }
+import ../rules/description { Description, Format, Gain, Root, RootUnit }
 import ../rules/transfer { Transfer }
 import ./numbers { unreadable }
 import ./units { GroundUnit }
@@ -74,7 +74,7 @@ pub spec fn Channel.is_analog(self) -> Bool {
 pub const whole_chain = 0
 
 // Sets aside channels that record something else, such as air pressure, and fails if all do.
-pub fn describe_all(channels: [Channel]) -> Contents {
+pub fn describe_all(channels: [Channel], format: Format) -> Contents {
   claim if succeeds {
     every channel in channels {
       every _, stage in channel.stages {
@@ -85,7 +85,7 @@ pub fn describe_all(channels: [Channel]) -> Contents {
 
   var files = List<Description>(), unplotted = List<UnplottedStage>()
   for channel in channels {
-    described = describe(channel)
+    described = describe(channel, format)
     unplotted.append(unplotted_stages(channel, described is not none))
     if described is some(file) { files.push(file) }
   }
@@ -127,7 +127,7 @@ fn unplotted_stages(channel: Channel, is_described: Bool) -> List<UnplottedStage
   unplotted
 }
 
-fn describe(channel: Channel) -> Description? {
+fn describe(channel: Channel, format: Format) -> Description? {
   claim if result is some(file) {
     every _, stage in channel.stages {
       stage.filter == :digital or every pole in stage.poles { pole.is_among(file.poles) }
@@ -142,6 +142,7 @@ fn describe(channel: Channel) -> Description? {
       [channel.network, channel.station, channel.location, channel.code],
       channel.start,
     ),
+    format,
     unit,
     motion: ground.motion,
     gain_motion: ground.motion,

@@ -30,7 +30,7 @@ pub fn read(text: Str) -> Contents {
     }
   }
 
-  stages.describe_all(gather_channels(tags.scan(text)))
+  stages.describe_all(gather_channels(tags.scan(text)), :station_xml)
 }
 
 spec fn is_of_pole(part: Element) -> Bool {

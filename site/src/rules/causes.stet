@@ -137,8 +137,7 @@ pub fn correct(file: Description, causes: [Cause]) -> Description {
 }
 
 fn undo(take file: Description, cause: Cause) -> Description {
-  // A file with no A0 of its own has it inside CONSTANT.
-  factor_holder: Total = if file.factor is none { :constant } else { :factor }
+  factor_holder = checks.factor_holder(file)
   match cause {
     :unit_mislabeled(unit) => {
       scale_roots(edit file, file.unit.radians / unit.radians, is_later: true)

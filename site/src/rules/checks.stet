@@ -108,6 +108,11 @@ pub fn check_total(file: Description, total: Total) -> Check? {
   Check { subject: :total(total), stated, expected }
 }
 
+// A file with no A0 of its own has it inside CONSTANT.
+pub fn factor_holder(file: Description) -> Total {
+  if file.factor is none { :constant } else { :factor }
+}
+
 pub fn stated_total(file: Description, total: Total) -> F64? {
   match total {
     :factor => file.factor

@@ -32,7 +32,7 @@ pub spec fn is_converted(after: Complex, before: Complex) -> Bool {
 
 pub data Gain { label: Text, value: F64 }
 
-pub type Format = sheet | sac
+pub type Format = sheet | sac | resp | station_xml
 
 pub data Description {
   name: Text = "",

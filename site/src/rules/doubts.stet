@@ -1,16 +1,22 @@
 // Reasons not to trust a file whose numbers agree. None is a failed check, so none gets a
 // suggestion or changes a number.
+import ./checks { Total, check_total }
 import ./description { Description, RootUnit }
 import ./sensor
 
-pub type Doubt = unusual_period(PeriodDoubt)
+pub type Doubt = unusual_period(PeriodDoubt) | guessed_frequency(FrequencyDoubt)
 
 // The period in seconds as it's written, and as it would be with the poles in the other unit.
 pub data PeriodDoubt { written: F64, other: F64, other_unit: RootUnit }
 
+// `holder` is the total that gives A0, and `mismatch` is how far off that would be at 1 Hz.
+pub data FrequencyDoubt { guess: F64, holder: Total, mismatch: F64 }
+
+// The period comes first.
 pub fn find_doubts(file: Description) -> List<Doubt> {
   var found = List<Doubt>()
   if period_doubt(file) is some(doubt) { found.push(:unusual_period(doubt)) }
+  if frequency_doubt(file) is some(doubt) { found.push(:guessed_frequency(doubt)) }
   found
 }
 
@@ -21,4 +27,14 @@ pub fn period_doubt(file: Description) -> PeriodDoubt? {
   other = written * file.unit.radians / other_unit.radians
   if sensor.is_usual_period(written) or not sensor.is_usual_period(other) { return none }
   PeriodDoubt { written, other, other_unit }
+}
+
+// The guess is chosen to suit A0, so it can suit a wrong one.
+pub fn frequency_doubt(file: Description) -> FrequencyDoubt? {
+  if file.frequency is not none { return none }
+  holder = checks.factor_holder(file)
+  at_guess = try check_total(file, holder)
+  at_one_hertz = try check_total(Description { ..file, frequency: 1.0 }, holder)
+  if not at_guess.agrees() or at_one_hertz.agrees() { return none }
+  FrequencyDoubt { guess: file.reference_frequency(), holder, mismatch: at_one_hertz.mismatch() }
 }

@@ -2,7 +2,7 @@
 import ./checks { Check, Measurement, Total, run_checks, worst_mismatch, wrong_signs }
 import ./contents { Contents }
 import ./description { Description }
-import ./doubts { Doubt, find_doubts, period_doubt }
+import ./doubts { Doubt, find_doubts, frequency_doubt, period_doubt }
 import ./flags { lacks_conjugate }
 
 // Each F64 is the worst mismatch of the checks that fail.
@@ -33,6 +33,7 @@ pub fn judge(file: Description, whole: Contents, measurement: Measurement?) -> J
       and wrong_signs(file).is_empty()
       and not file.has_mixed_labels
       and period_doubt(file) is none
+      and frequency_doubt(file) is none
       and (every check in made { check.agrees() })
       and (any check in made { check.subject is :total(_) })
       and (any check in made { check.subject == :motion })
@@ -44,6 +45,14 @@ pub fn judge(file: Description, whole: Contents, measurement: Measurement?) -> J
       channel.unread_lines.is_empty()
         and period_doubt(channel) is none
         and every check in run_checks(channel, none) { check.agrees() }
+    }
+  }
+
+  // No A0 is cleared on the strength of a guess: with no frequency given, it's right at 1 Hz.
+  claim if result == :sound and file.frequency is none {
+    holder: Total = if file.factor is none { :constant } else { :factor }
+    if checks.check_total(Description { ..file, frequency: 1.0 }, holder) is some(check) {
+      check.agrees()
     }
   }
 

@@ -37,6 +37,7 @@ pub view Verdict(file: Description) {
     for i, doubt in doubts.find_doubts(file) key i {
       <p class={if @judged == :doubted(doubt) { "lead" } else { "note" }}>
         {findings.doubt_detail(file, doubt)}
+        if doubt is :guessed_frequency(it) { " {findings.how_to_settle(file, it)}" }
       </p>
     }
     <p class="portrait muted">"As written, it's {slips.portrait(file)}."</p>

@@ -2,8 +2,8 @@
 import ../figures { number }
 import ../rules/checks { Check, Subject }
 import ../rules/contents { UnplottedStage }
-import ../rules/description { Description, Root }
-import ../rules/doubts { Doubt }
+import ../rules/description { Description, Format, Root }
+import ../rules/doubts { Doubt, FrequencyDoubt }
 import ../rules/flags { Flag }
 import ../rules/sensor
 
@@ -40,6 +40,19 @@ fn root_detail(root: Root, flag: Flag, is_digital: Bool = false) -> Text {
 pub fn doubt_detail(file: Description, doubt: Doubt) -> Text {
   match doubt {
     :unusual_period(period) => "{figures.seconds(period.written)} is an unusual period. It would be {figures.seconds(period.other)} if the poles are really in {period.other_unit.symbol}. They were read as {file.unit.symbol}."
+    :guessed_frequency(it) => "A0 is right only if it was set at {figures.hertz(it.guess)}, and is off by {figures.mismatch(it.mismatch)} at 1 Hz."
+  }
+}
+
+pub fn how_to_settle(file: Description, doubt: FrequencyDoubt) -> Text {
+  "To settle it, look up where it was set, and add a line such as “{frequency_line(file.format, doubt.guess)}” below {doubt.holder.phrase}."
+}
+
+fn frequency_line(format: Format, hertz: F64) -> Text {
+  match format {
+    :sheet | :sac => "Frequency: {figures.hertz(hertz)}"
+    :resp => "B053F08 Normalization frequency: {number(hertz)}"
+    :station_xml => "<NormalizationFrequency>{number(hertz)}</NormalizationFrequency>"
   }
 }
 
@@ -82,8 +95,8 @@ pub fn unchecked_detail(file: Description, subject: Subject) -> Text {
 }
 
 fn recomputed_factor(file: Description) -> Text {
-  assumed = if file.frequency is none {
-    " The file names no frequency, so that one is a guess. To set it, add a line such as “Frequency: 5 Hz”."
+  assumed: Text = if file.frequency is none {
+    " The file names no frequency, so that one is a guess. To set it, add a line such as “{frequency_line(file.format, 5.0)}”."
   } else {
     ""
   }

@@ -27,6 +27,7 @@ pub fn headline(judgment: Judgment) -> Text {
     :too_little => "There's too little in this file to check its scaling."
     :unknown_motion => "The numbers agree, but the kind of motion couldn't be checked."
     :doubted(:unusual_period(_)) => "The numbers agree, but the poles may be in the wrong unit."
+    :doubted(:guessed_frequency(_)) => "The numbers agree, but only at a guessed frequency."
     :fault_elsewhere => "Another channel or epoch in this file needs a look."
     :sound => "This response agrees with itself."
   }
