@@ -100,6 +100,7 @@ from knowledge of the formats and sensors. No file from a real data center has b
   in any file that names no frequency. The verdict gives the guess, the mismatch at 1 Hz and the line
   to add. This doesn't mark the channel, so another one can still get the all-clear. A download calls
   the frequency a guess, so it isn't read back as a fact. An A0 that's right at 1 Hz is taken on trust.
+  An explanation whose corrected file rests on such a guess says so beside its mismatch left.
 - **An unusual period is doubted** if it would be usual with the poles in the other unit, Hz or
   rad/s, and the channel is marked as needing a look. A usual one is within 10% of 360, 240, 120,
   100, 60, 40, 30, 20, 10, 5, 2, 1, 0.5, 0.222 or 0.1 s. So a 120 s sensor misread as 19 s still

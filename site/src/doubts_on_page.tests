@@ -121,3 +121,30 @@ test "a guess is a note under the period's headline, or a worse one" {
   expect headline(tab, "bad") == ["This response is off by ×3."]
   expect tab.texts(css(".note")) == ["{guess_warning} {guess_advice}"]
 }
+
+test "an explanation that rests on a guess says so, wherever it says what it leaves" {
+  set_time_limit(120s)
+  guess = "This is at a guessed 0.2 Hz. At 1 Hz, A0's mismatch would be ×5."
+  tab = open_with(sac_with("7.18e8", "2.872e17"))
+  expect headline(tab, "bad") == ["This response is off by 26%."]
+  expect tab.count(css("input:checked")) == 0
+  expect tab.texts(css(".lead")) == [
+    "Best guess: The input is really acceleration. Mending that would leave a mismatch of 0.064%. {guess}",
+  ]
+
+  expect tab.texts(css(".suggestion:first-of-type .badge")) == ["Mismatch left: 0.064%"]
+  expect tab.texts(css(".suggestion:first-of-type .guess")) == [guess]
+  expect not download(tab).contains("right only if")
+  page_helpers.try_best_guess(tab)
+  expect download(tab).contains(
+    "* The mismatch left is 0.064%.\n* A0 is right only if it was set at 0.2 Hz, and is off by ×5 at 1 Hz.\n"
+  )
+}
+
+test "so does one that was tried and isn't suggested" {
+  tab = open_with(sac_with("6.25e8", "7.5e17"))
+  tab.click(css("summary"))
+  expect tab.texts(css(".rejected li")).has(
+    "The sensitivity is missing from CONSTANT. Leaves ×1.2×10⁹ This is at a guessed 0.05 Hz. At 1 Hz, A0's mismatch would be 9.3%."
+  )
+}

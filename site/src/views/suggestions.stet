@@ -55,6 +55,7 @@ view Suggestion(file: Description, explanation: Explanation) {
         "Try it"
       </label>
     </footer>
+    if @summary.guess is some(guess) { <p class="guess">{guess}</p> }
   </article>
 }
 
@@ -64,7 +65,11 @@ view Rejected(explanations: [Explanation]) {
     <ul class="rejected">
       for i, explanation in explanations key i {
         summary = slips.summarize(explanation)
-        <li>"{summary.title} "<span class="muted">"Leaves {summary.leftover}"</span></li>
+        <li>
+          "{summary.title} "
+          <span class="muted">"Leaves {summary.leftover}"</span>
+          if summary.guess is some(guess) { <small class="muted">" {guess}"</small> }
+        </li>
       }
     </ul>
   </details>

@@ -23,6 +23,7 @@ pub view Verdict(file: Description) {
         "Best guess: "
         <strong>{summary.title}</strong>
         " Mending that would leave a mismatch of {summary.leftover}."
+        if summary.guess is some(guess) { " {guess}" }
       </p>
     }
     if session.trial is none and not session.diagnosis.suggested.is_empty() {

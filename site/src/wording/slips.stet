@@ -4,18 +4,24 @@ import ../figures { number }
 import ../rules/causes { Cause }
 import ../rules/checks { Total }
 import ../rules/description { Description, Gain }
+import ../rules/doubts { frequency_doubt }
 import ../rules/explanations { Explanation }
 import ../rules/sensor
 
-// The page gets an explanation's name only together with what it would leave.
-pub data Summary { title: Text, leftover: Text }
+// The page gets an explanation's name only together with what it would leave, and any guess that
+// this rests on.
+pub data Summary { title: Text, leftover: Text, guess: Text? }
 
 pub fn summarize(explanation: Explanation) -> Summary {
   claim result.leftover == figures.mismatch(explanation.leftover)
+  claim (result.guess is none) == (frequency_doubt(explanation.corrected) is none)
 
   Summary {
     title: explanation.causes.map(cause => "{title(cause)}.").join(" "),
     leftover: figures.mismatch(explanation.leftover),
+    guess: frequency_doubt(explanation.corrected).map(it => {
+      "This is at a guessed {figures.hertz(it.guess)}. At 1 Hz, A0's mismatch would be {figures.mismatch(it.mismatch)}."
+    }),
   }
 }
 
