@@ -119,8 +119,8 @@ from knowledge of the formats and sensors. No file from a real data center has b
   and CONSTANT. The numbers can't tell it from missing or extra zeros, so those are listed beside it,
   even as a pair. It's also tried on a sheet whose input isn't the motion that its gain is for.
 - Digital filter stages, and channels that don't record ground motion, aren't plotted, but their
-  poles are flagged. The first 12 such flags are listed, and the rest counted. A filter that's given
-  by its coefficients isn't checked.
+  poles are flagged, and such a channel gets every flag that a plotted one would. The first 12 such
+  flags are listed, and the rest counted. A filter that's given by its coefficients isn't checked.
 - Analog stages are joined into one curve. The A0 that's shown and corrected is the sensor's, so a
   slip in a later stage shows as a mismatch in that. A later stage that gives no type is taken to be
   analog, in the sensor's unit, with a note.

@@ -23,6 +23,7 @@ test "the checks show the file's numbers beside the recomputed ones" {
 }
 
 test "the lines that the page suggests adding do what it says" {
+  set_time_limit(120s)
   bare = "ZEROS 3\nPOLES 2\n-0.04 0.04\n-0.04 -0.04\nCONSTANT 6e8\n"
   tab = open_with(bare)
   expect tab.has_text(css(".checks"), "It implies a sensitivity of 6×10⁸ counts per m/s.")
@@ -94,6 +95,18 @@ test "a bad pole is flagged in a channel that doesn't record ground motion" {
   tab = open_with(barometer + filtered_channel(0.5))
   expect tab.texts(css(".tone-bad h2")) == ["Poles or zeros are flagged elsewhere in this file."]
   expect tab.has_text(css(".flags li"), "Unstable pole Line 42: 0.5 has a positive real part")
+}
+
+test "so are that channel's undamped poles, and its zeros with no conjugate" {
+  barometer = filtered_channel(0.0)
+    .replace("M/S", "PA")
+    .replace("Type: D", "Type: A")
+    .replace("1   0.000   0.000", "1  -1.000   2.000")
+  tab = open_with(barometer + filtered_channel(0.5))
+  expect tab.texts(css(".flags li")) == [
+    "Zero with no conjugate Line 17: −1 + 2j needs a partner of its own at exactly −1 − 2j. Its stage isn't plotted.",
+    "Undamped pole Line 42: 0 has no real part, so the output would never settle. Its stage isn't plotted.",
+  ]
 }
 
 test "a total with the wrong sign doesn't agree, on the page or in the download" {

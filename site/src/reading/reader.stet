@@ -26,7 +26,7 @@ pub fn read(pasted: Str) -> Reading {
 fn is_too_large(whole: Contents) -> Bool {
   whole.channels.any(
     it => [it.zeros.size, it.poles.size, it.gains.size].any(size => size > max_count)
-  ) or whole.unplotted.any(stage => stage.poles.size > max_count)
+  ) or whole.unplotted.any(stage => max(stage.zeros.size, stage.poles.size) > max_count)
 }
 
 // Text that's copied from a PDF has its own minus signs and spaces. A line that ends in a bare

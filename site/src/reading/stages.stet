@@ -119,8 +119,10 @@ fn unplotted_stages(channel: Channel, is_described: Bool) -> List<UnplottedStage
   var unplotted = List<UnplottedStage>()
   for _, stage in channel.stages {
     is_digital = stage.filter == :digital
-    if not stage.poles.is_empty() and (is_digital or not is_described) {
+    if is_digital and not stage.poles.is_empty() {
       unplotted.push(UnplottedStage { poles: stage.poles, is_digital })
+    } else if not is_digital and not is_described {
+      unplotted.push(UnplottedStage { zeros: stage.zeros, poles: stage.poles, is_digital })
     }
   }
 

@@ -5,7 +5,7 @@ import ./flags { Flag, lacks_conjugate }
 pub data Contents { channels: List<Description> = [], unplotted: List<UnplottedStage> = [] }
 
 // A digital filter, or a stage of a channel that doesn't record ground motion.
-pub data UnplottedStage { poles: List<Root>, is_digital: Bool }
+pub data UnplottedStage { zeros: List<Root> = [], poles: List<Root>, is_digital: Bool }
 
 // A digital filter's poles lie in the z-plane, whose unstable part is outside the unit circle.
 pub fn UnplottedStage.flags(self) -> List<Flag> {
@@ -18,7 +18,11 @@ pub fn UnplottedStage.flags(self) -> List<Flag> {
     result.has(:unpaired_pole(i)) == lacks_conjugate(pole.at, @poles.map(other => other.at))
   }
 
+  // Setting a channel aside hides none of the flags that it would get if it were plotted.
+  claim @is_digital or identical(result, Description { zeros: @zeros, poles: @poles }.flags())
+
   points = @poles.map(pole => pole.at)
+  if not @is_digital { return flags.find_flags(@zeros.map(zero => zero.at), points) }
   var found = List<Flag>()
   for i, point in points {
     invariant every j, other in points {
@@ -26,12 +30,10 @@ pub fn UnplottedStage.flags(self) -> List<Flag> {
     }
 
     invariant every j, other in points {
-      found.has(:unstable_pole(j))
-        == (j < i and if @is_digital { other.length() > 1.0 } else { other.re > 0.0 })
+      found.has(:unstable_pole(j)) == (j < i and other.length() > 1.0)
     }
 
-    is_unstable = if @is_digital { point.length() > 1.0 } else { point.re > 0.0 }
-    if is_unstable { found.push(:unstable_pole(i)) }
+    if point.length() > 1.0 { found.push(:unstable_pole(i)) }
     if flags.is_unpaired(point, points) { found.push(:unpaired_pole(i)) }
   }
 

@@ -19,7 +19,8 @@ pub fn flag_detail(file: Description, flag: Flag) -> Text {
 }
 
 pub fn unplotted_detail(stage: UnplottedStage, flag: Flag) -> Text {
-  detail = root_detail(stage.poles[flag.position()], flag, is_digital: stage.is_digital)
+  roots = if flag is :unpaired_zero(_) { stage.zeros } else { stage.poles }
+  detail = root_detail(roots[flag.position()], flag, is_digital: stage.is_digital)
   "{detail} Its stage isn't plotted."
 }
 
