@@ -21,7 +21,7 @@ fn sheet(sensor: Sensor) -> Description {
     Digitizer gain: 4e5 counts/V
     Total sensitivity: 6.8e7 counts/({sensor.unit})
     CONSTANT {sensor.factor * 6.8e7}
-    """)[0]
+    """).channels[0]
 }
 
 test "whatever slip is planted, a suggestion that fits gives a file that passes every check" {
@@ -34,7 +34,7 @@ test "whatever slip is planted, a suggestion that fits gives a file that passes 
     stale = Description { ..planted, factor: sound.factor, constant: sound.constant }
     for file in [planted, stale] {
       for it in explanations.diagnose(file, none).suggested.filter(it => it.fits()) {
-        again = plain.read(sac_writer.write(it.corrected, :displacement, []))[0]
+        again = plain.read(sac_writer.write(it.corrected, :displacement, [])).channels[0]
         results = run_checks(again, none)
         expect results.map(check => check.subject) == [:total(:factor), :total(:constant), :motion]
 

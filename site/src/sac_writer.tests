@@ -5,7 +5,7 @@ import ./rules/samples { broadband, broadband_as_sac, broadband_in_hertz, roots 
 
 test "what's written reads back as the same sound instrument" (motion: Motion) {
   file = each(broadband(), broadband_in_hertz(), broadband_as_sac())
-  [again] = plain.read(write(file, motion, ["A remark about a gain."]))
+  [again] = plain.read(write(file, motion, ["A remark about a gain."])).channels
     else panic("There should be one channel.")
   expect again.motion == motion and again.flags() == [] and again.notes == []
   expect checks.run_checks(again, none).map(check => check.agrees()) == [true, true, true]
@@ -53,7 +53,7 @@ test "any velocity response reads back with one more zero at the origin, and no 
     return
   }
 
-  [again] = plain.read(text) else panic("There should be one channel.")
+  [again] = plain.read(text).channels else panic("There should be one channel.")
   scale = if unit == :hertz { 6.283185307 } else { 1.0 }
   wanted = ([Complex(0.0, 0.0)] + points_of(zeros)).sorted_by(zero => zero.length() > 0.0)
   expect again.motion == :displacement and again.unit == :radians_per_second

@@ -1,6 +1,7 @@
 // Reads SAC poles-and-zeros files, and datasheets that have been typed out as "label: value" lines.
 // The two can be mixed, so that someone can add what a SAC file leaves out.
 import ../rules/complex { origin }
+import ../rules/contents { Contents }
 import ../rules/description { Description, Gain, Root, RootUnit }
 import ../rules/sensor
 import ../rules/transfer { Motion }
@@ -8,12 +9,12 @@ import ./numbers { max_count, unreadable }
 import ./statements { Field, Row, Statement }
 import ./units { Quantity }
 
-pub fn read(text: Str) -> List<Description> {
-  claim if succeeds { keeps_poles(result, text) }
+pub fn read(text: Str) -> Contents {
+  claim if succeeds { keeps_poles(result.channels, text) }
 
   all = statements.read_statements(text)
-  if not all.any(it => it.field is :zeros | :poles) { return [] }
-  statements.split_channels(all).map(channel => describe(channel))
+  if not all.any(it => it.field is :zeros | :poles) { return Contents {} }
+  Contents { channels: statements.split_channels(all).map(channel => describe(channel)) }
 }
 
 // A text with no lists has no channel, and so no file to note its unread lines in.

@@ -22,10 +22,12 @@ const sac = """
   CONSTANT\t+1.200000e+09
   """
 
+fn channels_in(text: Str) -> List<Description> { read(text).channels }
+
 fn points(roots: [Root]) -> List<Complex> { roots.map(root => root.at) }
 
 test "a SAC file is read with its header, and its unlisted zeros are at the origin" {
-  [file] = read(sac) else panic("There should be one channel.")
+  [file] = channels_in(sac) else panic("There should be one channel.")
   expect file.name == "XX.POS1..HHZ, from 2026-03-01"
   expect points(file.zeros) == [origin, origin, origin, Complex(-90.0, 0.0)]
   expect points(file.poles) == pair(-0.04, 0.03) and file.poles[1].line == 17
@@ -35,30 +37,32 @@ test "a SAC file is read with its header, and its unlisted zeros are at the orig
 }
 
 test "a digitizer's gain can be added to a SAC file, to complete its chain" {
-  expect read("{sac}\nDigitizer gain: 4e5")[0].expected_sensitivity() == 6e8
+  expect channels_in("{sac}\nDigitizer gain: 4e5")[0].expected_sensitivity() == 6e8
 }
 
 test "a sensor's gain that's typed in takes the place of the header's" {
-  expect read("{sac}\nSensor gain: 750\nDigitizer gain: 4e5")[0].expected_sensitivity() == 3e8
+  expect channels_in("{sac}\nSensor gain: 750\nDigitizer gain: 4e5")[0].expected_sensitivity()
+    == 3e8
 }
 
 test "a gain's frequency isn't taken for a gain" {
-  expect read("{sac}\nGain frequency: 0.02\nFrequency range: wide")[0].gains == []
+  expect channels_in("{sac}\nGain frequency: 0.02\nFrequency range: wide")[0].gains == []
 }
 
 test "a constant for nanometers is converted" {
-  expect read("* INPUT UNIT : NM\nZEROS 0\nCONSTANT 2")[0].constant?.is_near(2e9, 1.0) == true
+  expect channels_in("* INPUT UNIT : NM\nZEROS 0\nCONSTANT 2")[0].constant?.is_near(2e9, 1.0)
+    == true
 }
 
 test "several channels are kept apart, with or without headers" {
   bare = "ZEROS 1\nPOLES 1\n-1 0\nCONSTANT 7"
-  files = read("{bare}\n{sac}\n{sac}\n{bare}")
+  files = channels_in("{bare}\n{sac}\n{sac}\n{bare}")
   expect files.map(file => file.constant else 0.0) == [7.0, 1.2e9, 1.2e9, 7.0]
   expect files.map(file => file.factor is none) == [true, false, false, true]
 }
 
 test "a datasheet is read, and says which lines it didn't use" {
-  file = read("""
+  file = channels_in("""
     Name: Spare sensor
     Serial number: T3456
     Zeros (Hz): 0, 0
@@ -81,10 +85,10 @@ test "a datasheet is read, and says which lines it didn't use" {
   expect file.notes == ["Not recognized, so not used: line 2."]
 }
 
-expect read("Poles: -1\nSensor gain: 2 V/g")[0]
+expect channels_in("Poles: -1\nSensor gain: 2 V/g")[0]
   is Description { motion: :acceleration, output: "V", .. }
 
-expect read("Dear Budi") == []
+expect channels_in("Dear Budi") == []
 
 test "a mistake is reported with its line" {
   text = each(
@@ -98,18 +102,18 @@ test "a mistake is reported with its line" {
     "Poles: -1\nInput: Pa",
   )
 
-  expect read(text) fails Unreadable { line: 2, .. }
+  expect channels_in(text) fails Unreadable { line: 2, .. }
 }
 
 test "a pole on a line of its own joins the others, before them or after" {
   line = each("Pole: 500", "POLE 3 (rad/s): 500", "p3 = 500")
-  [after] = read("Poles: -1\n{line}") else panic("There should be one channel.")
-  [before] = read("{line}\n{line}\nPoles: -1") else panic("There should be one channel.")
+  [after] = channels_in("Poles: -1\n{line}") else panic("There should be one channel.")
+  [before] = channels_in("{line}\n{line}\nPoles: -1") else panic("There should be one channel.")
   expect after.poles.map(pole => pole.at.re) == [-1.0, 500.0] and after.poles[1].line == 2
   expect before.poles.map(pole => pole.at.re) == [500.0, 500.0, -1.0]
 }
 
-expect points(read("Zero: 0\nz2: -3")[0].zeros) == [origin, Complex(-3.0, 0.0)]
+expect points(channels_in("Zero: 0\nz2: -3")[0].zeros) == [origin, Complex(-3.0, 0.0)]
 
 test "a line that could be a pole is kept in mind, and isn't taken for anything else" {
   line = each(
@@ -123,35 +127,38 @@ test "a line that could be a pole is kept in mind, and isn't taken for anything 
     "±5j",
   )
 
-  [file] = read("Poles: -1\n{line}") else panic("There should be one channel.")
+  [file] = channels_in("Poles: -1\n{line}") else panic("There should be one channel.")
   expect file.unread_lines == [2] and file.poles.size == 1
   expect file.factor is none and file.gains == [] and file.zeros == []
 }
 
 test "comments and paperwork raise no doubt" {
   line = each("# Pole: 500", "* Pole: 500", "Serial number: 3456", "Date: 2026-03-01", "Dear Budi")
-  [file] = read("Poles: -1\n{line}") else panic("There should be one channel.")
+  [file] = channels_in("Poles: -1\n{line}") else panic("There should be one channel.")
   expect file.unread_lines == [] and file.poles.size == 1
 }
 
 test "a note about the old sensor isn't taken for a gain" {
-  expect read("* Old gain: 750\n{sac}")[0].gains == []
+  expect channels_in("* Old gain: 750\n{sac}")[0].gains == []
 }
 
 test "no comment changes what's read, unless it's one of the header's fields" {
   topic = each("gain", "sensitivity", "poles", "zeros", "normalization", "generator", "constant")
   label = each("Old {topic}", "{topic} as found", "Total {topic} before the swap")
   comment = "* {label}{each(": 750", ": see the manual", " at 03:00")}"
-  expect read("{comment}\n{sac}") == read("*\n{sac}")
-  expect read("{sac}\n{comment}") == read(sac)
+  expect channels_in("{comment}\n{sac}") == channels_in("*\n{sac}")
+  expect channels_in("{sac}\n{comment}") == channels_in(sac)
 }
 
 test "poles in millihertz aren't taken for hertz" {
-  expect read("Zeros: 0, 0\nPoles (mHz): -5.89 ± 5.89j") fails Unreadable { line: 2, .. }
+  expect channels_in("Zeros: 0, 0\nPoles (mHz): -5.89 ± 5.89j") fails Unreadable { line: 2, .. }
 }
 
 test "a bare sensitivity isn't taken to be for m/s when the input is in nm/s" {
-  expect read("Input: nm/s\nTotal sensitivity: 0.6\nPoles: -1") fails Unreadable { line: 1, .. }
+  expect channels_in("Input: nm/s\nTotal sensitivity: 0.6\nPoles: -1") fails Unreadable {
+    line: 1,
+    ..,
+  }
 }
 
 test "a label's unit of frequency is honored, or else the number isn't used" {
@@ -168,13 +175,13 @@ test "a label's unit of frequency is honored, or else the number isn't used" {
   )
 
   label = each(" ({unit})", " in {unit}", " [{unit}]")
-  poles = read("Poles{label}: -1") catch _ { [] }
+  poles = channels_in("Poles{label}: -1") catch _ { [] }
   expect poles.is_empty() == not 0.1 < hertz <= 1.0
   for file in poles {
     expect (file.transfer().poles[0].length() / 6.283185).is_near(hertz, hertz * 1e-5)
   }
 
-  frequencies = read("Poles: -1\nNormalization frequency{label}: 1") catch _ { [] }
+  frequencies = channels_in("Poles: -1\nNormalization frequency{label}: 1") catch _ { [] }
   expect frequencies.is_empty() == (hertz != 1.0)
   for file in frequencies { expect file.frequency == hertz }
 }
@@ -183,12 +190,12 @@ test "the input's unit is honored, or else the gain is refused" {
   (unit, size) = each(("m/s", 1.0), ("nm/s", 1e-9), ("cm/s", 1e-2), ("g", 9.80665))
   (label, is_bare) = (each("Total sensitivity", "Sensor gain"), each(true, false))
   gain: Text = if is_bare { "1" } else { "1 counts/({unit})" }
-  files = read("Poles:\nInput: {unit}\n{label}: {gain}") catch _ { [] }
+  files = channels_in("Poles:\nInput: {unit}\n{label}: {gain}") catch _ { [] }
   expect files.is_empty() == (is_bare and size != 1.0)
   for file in files { expect (file.transfer().scale * size).is_near(1.0, 1e-9) }
 }
 
 test "a normalization period isn't taken for A0" {
-  file = read("Poles: -1\nNormalization period: 50")[0]
+  file = channels_in("Poles: -1\nNormalization period: 50")[0]
   expect file.factor is none and file.unread_lines == [2]
 }

@@ -43,5 +43,5 @@ fn tidy(pasted: Str) -> Text {
 
 fn read_contents(text: Str) -> Contents {
   if station_xml.recognizes(text) { return station_xml.read(text) }
-  if resp.recognizes(text) { resp.read(text) } else { Contents { channels: plain.read(text) } }
+  if resp.recognizes(text) { resp.read(text) } else { plain.read(text) }
 }
