@@ -16,8 +16,6 @@ It's written in Stet, whose pages are experimental. It has been tried only in Ch
 
 1. **Should people be able to say what kind of sensor it is?** The page goes by the shape, so a sound
    28 Hz geophone or a Wood-Anderson response is called tilted.
-2. **Should a SAC file with a barometer among its channels be read?** It's refused at that line,
-   whereas RESP and StationXML set such a channel aside.
 
 ## Using it
 
@@ -121,6 +119,10 @@ from knowledge of the formats and sensors. No file from a real data center has b
 - Digital filter stages, and channels that don't record ground motion, aren't plotted, but their
   poles are flagged, and such a channel gets every flag that a plotted one would. The first 12 such
   flags are listed, and the rest counted. A filter that's given by its coefficients isn't checked.
+- **A SAC file's barometer is set aside** in that way, with a note. That's a channel whose header's
+  INPUT UNIT or SENSITIVITY is in Pa, hPa, mbar or V, in either case. A file with no other channel is
+  refused, as is any other unknown unit, or one of these on a typed line. The channel runs from its
+  header to its CONSTANT, and takes in any gains, single poles or unknown lines straight after that.
 - Analog stages are joined into one curve. The A0 that's shown and corrected is the sensor's, so a
   slip in a later stage shows as a mismatch in that. A later stage that gives no type is taken to be
   analog, in the sensor's unit, with a note.

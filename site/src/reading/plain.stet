@@ -1,48 +1,88 @@
 // Reads SAC poles-and-zeros files, and datasheets that have been typed out as "label: value" lines.
 // The two can be mixed, so that someone can add what a SAC file leaves out.
 import ../rules/complex { origin }
-import ../rules/contents { Contents }
+import ../rules/contents { Contents, UnplottedStage }
 import ../rules/description { Description, Gain, Root, RootUnit }
 import ../rules/sensor
 import ../rules/transfer { Motion }
 import ./numbers { max_count, unreadable }
-import ./statements { Field, Row, Statement }
+import ./stages { note_left_out }
+import ./statements { Field, Row, Statement, cut_frequency }
 import ./units { Quantity }
 
 pub fn read(text: Str) -> Contents {
-  claim if succeeds { keeps_poles(result.channels, text) }
+  claim if succeeds { keeps_poles(result, text) }
 
   all = statements.read_statements(text)
-  if not all.any(it => it.field is :zeros | :poles) { return Contents {} }
-  Contents { channels: statements.split_channels(all).map(channel => describe(channel)) }
+  if not all.any(it => it.is_list()) { return Contents {} }
+  var files = List<Description>(), unplotted = List<UnplottedStage>()
+  for channel in statements.split_channels(all) {
+    if not channel.any(it => it.is_list()) {
+      fail unreadable(
+        channel[0].line,
+        "This value has been given already, or begins a channel with no poles or zeros.",
+      )
+    }
+
+    if channel.any(it => it.names_other_input()) {
+      unplotted.push(set_aside(channel))
+    } else {
+      files.push(describe(channel))
+    }
+  }
+
+  if files.is_empty() and all.first_where(it => it.names_other_input()) is some(it) {
+    fail unreadable(
+      it.line,
+      "This channel records pressure or voltage, and the file has no channel of ground motion.",
+    )
+  }
+
+  note_left_out(edit files, unplotted.size)
+  Contents { channels: files, unplotted }
 }
 
 // A text with no lists has no channel, and so no file to note its unread lines in.
-spec fn keeps_poles(files: [Description], text: Str) -> Bool {
+spec fn keeps_poles(whole: Contents, text: Str) -> Bool {
   if statements.read_statements(text) returns all {
     every it in all {
-      (files.is_empty() and it.field != :poles) or any file in files { accounts_for(file, it) }
+      (whole.channels.is_empty() and it.field != :poles)
+        or (any file in whole.channels { accounts_for(file.poles, file.unread_lines, it) })
+        or any stage in whole.unplotted {
+          not stage.is_digital and accounts_for(stage.poles, stage.unread_lines, it)
+        }
     }
   }
 }
 
-// The file has each pole that this statement gives, or knows that it may have missed one.
-spec fn accounts_for(file: Description, it: Statement) -> Bool {
+// The channel has each pole that this statement gives, or knows that it may have missed one.
+spec fn accounts_for(poles: [Root], unread_lines: [Int], it: Statement) -> Bool {
   (if it.field == :poles and read_roots(it) returns given {
-    every pole in given { pole.is_in(file.poles) }
-  }) and (if it.may_hide_pole() { file.unread_lines.has(it.line) })
+    every pole in given { pole.is_in(poles) }
+  }) and (if it.may_hide_pole() { unread_lines.has(it.line) })
+}
+
+fn set_aside(channel: [Statement]) -> UnplottedStage {
+  claim if succeeds {
+    not result.is_digital
+      and every it in channel { accounts_for(result.poles, result.unread_lines, it) }
+  }
+
+  UnplottedStage {
+    zeros: gather_roots(channel, :zeros),
+    poles: gather_roots(channel, :poles),
+    is_digital: false,
+    unread_lines: find_unread_lines(channel),
+  }
+}
+
+fn find_unread_lines(channel: [Statement]) -> List<Int> {
+  channel.filter(it => it.may_hide_pole()).map(it => it.line)
 }
 
 fn describe(channel: [Statement]) -> Description {
   claim if succeeds {
-    every it in channel { accounts_for(result, it) }
-  }
-
-  if not channel.any(it => it.field is :zeros | :poles) {
-    fail unreadable(
-      channel[0].line,
-      "This value has been given already, or begins a channel with no poles or zeros.",
-    )
+    every it in channel { accounts_for(result.poles, result.unread_lines, it) }
   }
 
   var file = Description {
@@ -50,7 +90,7 @@ fn describe(channel: [Statement]) -> Description {
     format: if is_sac(channel) { :sac } else { :sheet },
     zeros: gather_roots(channel, :zeros),
     poles: gather_roots(channel, :poles),
-    unread_lines: channel.filter(it => it.may_hide_pole()).map(it => it.line),
+    unread_lines: find_unread_lines(channel),
   }
 
   for it in channel {
@@ -156,7 +196,7 @@ fn read_roots(list: Statement) -> List<Root> {
 
 fn set_root_unit(edit file: Description, channel: [Statement]) {
   var found: RootUnit? = none
-  for list in channel.filter(it => it.field is :zeros | :poles) {
+  for list in channel.filter(it => it.is_list()) {
     if units.has_prefixed_frequency(list.label) {
       fail unreadable(list.line, "Give the poles and zeros in Hz or in rad/s.")
     }
@@ -190,20 +230,13 @@ fn read_frequency(it: Statement) -> F64 {
   numbers.read_frequency(it.value, it.line)
 }
 
-// Splits "1500 V/m/s at 1 Hz" before its frequency.
-fn cut_frequency(value: Str) -> (Str, Str?) {
-  if value.has('@') { value.cut('@') } else { value.cut_text(" at ") }
-}
-
 fn quoted_frequency(it: Statement) -> F64? {
   text = if cut_frequency(it.value).1 is none { it.label } else { it.value }
   numbers.read_frequency(try cut_frequency(text).1, it.line)
 }
 
 fn read_quantity(it: Statement) -> Quantity {
-  spaced = cut_frequency(it.value).0.replace("\t", " ")
-  (number, rest) = spaced.trim().cut(' ')
-  unit = rest else it.label.cut('(').1 else ""
+  (number, unit) = it.number_and_unit()
   units.convert_gain(numbers.read_real(number, it.line), unit) else fail unreadable(
     it.line,
     "“{unit.trim()}” isn't a unit that this page knows. Try V/(m/s), V/g or counts/V.",

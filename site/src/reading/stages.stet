@@ -97,16 +97,17 @@ pub fn describe_all(channels: [Channel], format: Format) -> Contents {
     )
   }
 
-  skipped = channels.size - files.size
-  if skipped > 0 {
-    for edit file in files {
-      file.notes.push(
-        "Left out for having no poles and zeros for ground motion: {skipped.with_noun("channel", "channels")}."
-      )
-    }
-  }
-
+  note_left_out(edit files, channels.size - files.size)
   Contents { channels: files, unplotted }
+}
+
+pub fn note_left_out(edit files: List<Description>, count: Int) {
+  if count == 0 { return }
+  for edit file in files {
+    file.notes.push(
+      "Left out for having no poles and zeros for ground motion: {count.with_noun("channel", "channels")}."
+    )
+  }
 }
 
 fn unplotted_stages(channel: Channel, is_described: Bool) -> List<UnplottedStage> {

@@ -1,5 +1,6 @@
 // Splits a SAC file or a datasheet into labeled values, and those into channels.
 import ./numbers { unreadable }
+import ./units
 
 pub type Field =
   | zeros
@@ -19,6 +20,7 @@ pub data Row { line: Int, text: Text }
 
 // `rows` are the lines of bare numbers that follow. `is_counted` is for SAC's "POLES 4", where the
 // value is how many there are. `is_addition` is for "Pole 2: -80", which may be one of several.
+// `is_header` is for a field in a SAC file's comments.
 pub data Statement {
   line: Int,
   field: Field,
@@ -26,6 +28,7 @@ pub data Statement {
   value: Text,
   is_counted: Bool = false,
   is_addition: Bool = false,
+  is_header: Bool = false,
   rows: List<Row> = [],
 }
 
@@ -95,7 +98,8 @@ fn parse_header(comment: Str, line: Int) -> Statement? {
   header = parse_statement(comment.trim(), line)
   is_blank =
     header.value.is_empty() or header.value.starts_with("None") or header.value.starts_with("(")
-  if is_blank or not header_keywords.has(header.keyword()) { none } else { header }
+  if is_blank or not header_keywords.has(header.keyword()) { return none }
+  Statement { ..header, is_header: true }
 }
 
 fn parse_statement(content: Str, line: Int) -> Statement {
@@ -179,6 +183,29 @@ fn field_for_phrase(label: Str) -> Field {
 // The label without what's in its parentheses.
 pub fn Statement.keyword(self) -> Str { @label.cut('(').0.trim() }
 
+// Splits "1500 V/m/s at 1 Hz" before its frequency.
+pub fn cut_frequency(value: Str) -> (Str, Str?) {
+  if value.has('@') { value.cut('@') } else { value.cut_text(" at ") }
+}
+
+// A gain's unit follows its number, or else is in its label.
+pub fn Statement.number_and_unit(self) -> (Text, Text) {
+  spaced = cut_frequency(@value).0.replace("\t", " ")
+  (number, rest) = spaced.trim().cut(' ')
+  (number, rest else @label.cut('(').1 else "")
+}
+
+// Whether it's a SAC header's way of saying that the channel doesn't record ground motion.
+pub fn Statement.names_other_input(self) -> Bool {
+  @is_header and match @field {
+    :input => units.is_other_input(@value)
+    :sensitivity => units.is_other_input(@number_and_unit().1)
+    else => false
+  }
+}
+
+pub fn Statement.is_list(self) -> Bool { @field is :zeros | :poles }
+
 // A line that isn't understood could be a pole in a form that nobody thought of.
 pub fn Statement.may_hide_pole(self) -> Bool {
   if @field != :unknown { return false }
@@ -196,8 +223,8 @@ pub fn split_channels(statements: [Statement]) -> List<List<Statement>> {
   }
 
   var channels = List<List<Statement>>(), current = List<Statement>()
-  for next in statements {
-    if begins_channel(next, current) { channels.push(replace(edit current, [])) }
+  for i, next in statements {
+    if begins_channel(current, statements[i..]) { channels.push(replace(edit current, [])) }
     current.push(next)
   }
 
@@ -205,16 +232,32 @@ pub fn split_channels(statements: [Statement]) -> List<List<Statement>> {
   channels
 }
 
-fn begins_channel(next: Statement, current: [Statement]) -> Bool {
+fn begins_channel(current: [Statement], rest: [Statement]) -> Bool {
+  next = rest[0]
   if next.field is :gain | :unknown or next.is_addition { return false }
   is_repeated = current.any(it => {
     it.field == next.field and not it.is_addition and (it.field != :name or it.label == next.label)
   })
 
-  has_roots = current.any(it => it.field is :zeros | :poles)
+  has_roots = current.any(it => it.is_list())
   if is_repeated and not has_roots {
     fail unreadable(next.line, "This value has been given already.")
   }
 
-  has_roots and (is_repeated or next.keyword() == "network")
+  has_roots and (is_repeated or next.keyword() == "network" or borders_other_input(current, rest))
+}
+
+// A barometer needn't repeat its neighbor's fields, and neither may get the other's.
+fn borders_other_input(current: [Statement], rest: [Statement]) -> Bool {
+  list_at = rest.find_where(it => it.is_list()) else return false
+  (header, is_leaving) = (rest[..list_at], current.any(it => it.names_other_input()))
+  if rest[0].is_header {
+    // A header that has NETWORK begins there.
+    return (is_leaving or header.any(it => it.names_other_input()))
+      and header.all(it => it.keyword() != "network")
+  }
+
+  // It's whole once it has POLES and CONSTANT, unless its own ZEROS has been put last.
+  is_whole = current.any(it => it.field == :poles) and current.any(it => it.field == :constant)
+  is_leaving and is_whole and (rest[0].field != :zeros or rest.get(1)?.field == Field.poles)
 }

@@ -24,6 +24,12 @@ pub fn parse_ground_unit(text: Str) -> GroundUnit? {
   GroundUnit { motion, size: try prefix_size(try length.strip_suffix("m")) }
 }
 
+// Whether this is a unit of pressure or voltage, or counts for each unit of pressure.
+pub fn is_other_input(unit: Str) -> Bool {
+  name = respell(unit)
+  name == "v" or (name.strip_prefix("count/") else name) is "pa" | "hpa" | "mbar"
+}
+
 // A gain in volts, counts, meters and seconds. A sensor's has the motion that it's quoted for, and
 // `follows_sensor` is for one whose unit makes it an amplifier's or a digitizer's.
 pub data Quantity {

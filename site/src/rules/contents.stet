@@ -5,7 +5,13 @@ import ./flags { Flag, lacks_conjugate }
 pub data Contents { channels: List<Description> = [], unplotted: List<UnplottedStage> = [] }
 
 // A digital filter, or a stage of a channel that doesn't record ground motion.
-pub data UnplottedStage { zeros: List<Root> = [], poles: List<Root>, is_digital: Bool }
+pub data UnplottedStage {
+  zeros: List<Root> = [],
+  poles: List<Root>,
+  is_digital: Bool,
+  // Lines that weren't understood, and could hold a pole.
+  unread_lines: List<Int> = [],
+}
 
 // A digital filter's poles lie in the z-plane, whose unstable part is outside the unit circle.
 pub fn UnplottedStage.flags(self) -> List<Flag> {

@@ -29,6 +29,7 @@ pub fn judge(file: Description, whole: Contents, measurement: Measurement?) -> J
       and (every channel in whole.channels { channel.flags().is_empty() })
       and (every channel in whole.channels { not needs_a_look(channel) })
       and (every stage in whole.unplotted { stage.flags().is_empty() })
+      and (every stage in whole.unplotted { stage.unread_lines.is_empty() })
       and file.unread_lines.is_empty()
       and wrong_signs(file).is_empty()
       and not file.has_mixed_labels
@@ -82,7 +83,8 @@ pub fn judge(file: Description, whole: Contents, measurement: Measurement?) -> J
   if wrong_signs(file).first() is some(total) { return :wrong_sign(total) }
   if file.has_mixed_labels { return :mixed_labels }
   if whole.has_flags() { return :flagged_elsewhere }
-  if file.unread_lines.first() is some(line) { return :partly_read(line) }
+  unread_lines = file.unread_lines + whole.unplotted.flat_map(stage => stage.unread_lines)
+  if unread_lines.first() is some(line) { return :partly_read(line) }
   if not results.any(check => check.subject is :total(_)) { return :too_little }
 
   // Programs go by CONSTANT alone, so a right A0 doesn't vouch for the scaling.
