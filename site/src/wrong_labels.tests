@@ -107,6 +107,17 @@ test "a wrong label is suggested beside the other slips that fit, even a pair" {
   expect found.has([:extra_zero, :extra_zero])
 }
 
+test "nor does it take the place of a slip that only helps" {
+  // Three zeros are missing, and the totals are wrong too.
+  file = converted(:broadband, :acceleration, :displacement, :displacement).map(it => {
+    Description { ..it, zeros: [], factor: 6.5e8, constant: 1e14 }
+  })
+
+  found = suggested_for(file)
+  expect found.has([:made_from_wrong_label(:displacement, :acceleration)])
+  expect found.count(it => not it[0].is_wrong_label()) == 3
+}
+
 test "a wrong label is found together with a second slip" {
   file = converted(:accelerometer, :acceleration, :velocity, :displacement)
     .map(it => Description { ..it, constant: 1.05566e13 * 1.07e5 })
@@ -118,5 +129,5 @@ test "it isn't tried where nothing was converted, or there's no gain to have a l
   :readable(whole) = reader.read(
     each(geophone, Example.wrong_motion.contents(), mislabeled.replace("* SENS", "# SENS"))
   ) else panic("It should be read.")
-  expect possible_causes(whole.channels[0]).all(it => it is not :made_from_wrong_label(_, _))
+  expect possible_causes(whole.channels[0]).all(it => not it.is_wrong_label())
 }

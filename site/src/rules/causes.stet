@@ -26,6 +26,8 @@ pub type Cause =
   | gain_left_out(Total, Gain)
   | stage_repeated(Gain)
 
+pub fn Cause.is_wrong_label(self) -> Bool { self is :made_from_wrong_label(_, _) }
+
 // Every slip that this file could have in it. Of two that look alike, the commoner comes first.
 pub fn possible_causes(file: Description) -> List<Cause> {
   unit_causes(file) + zero_causes(file) + label_causes(file) + gain_causes(file)

@@ -60,6 +60,8 @@ spec fn hides_nothing(
 
 pub fn Explanation.fits(self) -> Bool { @checks.all(check => check.agrees()) }
 
+fn Explanation.has_wrong_label(self) -> Bool { @causes.any(cause => cause.is_wrong_label()) }
+
 // `rejected` has each single slip that was tried and isn't suggested. Both have the best first.
 pub data Diagnosis { suggested: List<Explanation> = [], rejected: List<Explanation> = [] }
 
@@ -88,20 +90,27 @@ pub fn diagnose(file: Description, measurement: Measurement?) -> Diagnosis {
   var suggested = singles.filter(single => single.fits())
 
   // A wrong label is two changes in one, so it doesn't rule out the pairs of other slips.
-  simple = possible.filter(cause => cause is not :made_from_wrong_label(_, _))
-  if suggested.all(it => not simple.has(it.causes[0])) and simple.size <= most_causes_to_pair {
+  simple = possible.filter(cause => not cause.is_wrong_label())
+  if suggested.all(it => it.has_wrong_label()) and simple.size <= most_causes_to_pair {
     doubles = pairs(if suggested.is_empty() { possible } else { simple })
       .map(slips => try_out(file, measurement, before, slips))
     suggested = best_first(suggested + doubles.filter(double => double.fits()))
   }
 
-  if suggested.is_empty() {
-    suggested = singles.filter(single => helps(single.checks, before))
-    suggested.truncate(most_partial_suggestions)
-  }
-
+  if suggested.is_empty() { suggested = partial_suggestions(singles, before) }
   rejected = singles.filter(single => suggested.all(other => other.causes != single.causes))
   Diagnosis { suggested, rejected }
+}
+
+// A wrong label takes none of the other slips' places.
+fn partial_suggestions(singles: [Explanation], before: [Check]) -> List<Explanation> {
+  var found = List<Explanation>()
+  for single in singles {
+    has_room = found.count(it => not it.has_wrong_label()) < most_partial_suggestions
+    if has_room and helps(single.checks, before) { found.push(single) }
+  }
+
+  found
 }
 
 // Several slips can give the very same mismatch, and then one that leaves a believable sensor is
