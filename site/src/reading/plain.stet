@@ -16,7 +16,12 @@ pub fn read(text: Str) -> Contents {
   all = statements.read_statements(text)
   if not all.any(it => it.is_list()) { return Contents {} }
   var files = List<Description>(), unplotted = List<UnplottedStage>()
-  for channel in statements.split_channels(all) {
+  channels = statements.split_channels(all)
+  for at, channel in channels {
+    invariant every done in channels[..at] {
+      every it in done { is_kept(it, files, unplotted) }
+    }
+
     if not channel.any(it => it.is_list()) {
       fail unreadable(
         channel[0].line,
@@ -38,7 +43,9 @@ pub fn read(text: Str) -> Contents {
     )
   }
 
+  prove every it in all { is_kept(it, files, unplotted) }
   note_left_out(edit files, unplotted.size)
+  prove every it in all { is_kept(it, files, unplotted) }
   Contents { channels: files, unplotted }
 }
 
@@ -47,12 +54,16 @@ spec fn keeps_poles(whole: Contents, text: Str) -> Bool {
   if statements.read_statements(text) returns all {
     every it in all {
       (whole.channels.is_empty() and it.field != :poles)
-        or (any file in whole.channels { accounts_for(file.poles, file.unread_lines, it) })
-        or any stage in whole.unplotted {
-          not stage.is_digital and accounts_for(stage.poles, stage.unread_lines, it)
-        }
+        or is_kept(it, whole.channels, whole.unplotted)
     }
   }
+}
+
+spec fn is_kept(it: Statement, files: [Description], unplotted: [UnplottedStage]) -> Bool {
+  (any file in files { accounts_for(file.poles, file.unread_lines, it) })
+    or any stage in unplotted {
+      not stage.is_digital and accounts_for(stage.poles, stage.unread_lines, it)
+    }
 }
 
 // The channel has each pole that this statement gives, or knows that it may have missed one.

@@ -102,6 +102,11 @@ pub fn describe_all(channels: [Channel], format: Format) -> Contents {
 }
 
 pub fn note_left_out(edit files: List<Description>, count: Int) {
+  claim files.size == (old files).size
+  claim every i, file in old files {
+    identical(files[i], Description { ..file, notes: files[i].notes })
+  }
+
   if count == 0 { return }
   for edit file in files {
     file.notes.push(

@@ -43,6 +43,12 @@ pub fn run_checks(file: Description, measurement: Measurement?) -> List<Check> {
     has_check(result, :constant, constant)
   }
 
+  claim every total: Total {
+    if check_total(file, total) is some(made) {
+      any check in result { identical(check, made) }
+    }
+  }
+
   claim (measurement is not none) == any check in result { check.subject == :amplitude }
   claim (sensor.identify(file.shape()) is not none)
     == any check in result { check.subject == :motion }

@@ -1,6 +1,6 @@
 // Reasons not to trust a file whose numbers agree. None is a failed check, so none gets a
 // suggestion or changes a number.
-import ./checks { Total, check_total }
+import ./checks { Measurement, Total, check_total }
 import ./description { Description, RootUnit }
 import ./sensor
 
@@ -37,4 +37,18 @@ pub fn frequency_doubt(file: Description) -> FrequencyDoubt? {
   at_one_hertz = try check_total(Description { ..file, frequency: 1.0 }, holder)
   if not at_guess.agrees() or at_one_hertz.agrees() { return none }
   FrequencyDoubt { guess: file.reference_frequency(), holder, mismatch: at_one_hertz.mismatch() }
+}
+
+// Its A0, or else its CONSTANT, would pass if the file said "Frequency: 1 Hz".
+pub spec fn is_right_at_one_hertz(file: Description) -> Bool {
+  holder: Total = if file.factor is none { :constant } else { :factor }
+  if check_total(Description { ..file, frequency: 1.0 }, holder) is some(check) { check.agrees() }
+}
+
+pub proof fn an_undoubted_factor_is_right_at_one_hertz(file: Description, seen: Measurement?) {
+  claim if file.frequency is none
+      and frequency_doubt(file) is none
+      and (every check in checks.run_checks(file, seen) { check.agrees() }) {
+    is_right_at_one_hertz(file)
+  }
 }

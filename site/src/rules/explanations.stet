@@ -40,6 +40,8 @@ spec fn is_honest(
   measurement: Measurement?,
   before: [Check],
 ) -> Bool {
+  opaque
+
   after = run_checks(explanation.corrected, measurement)
   identical(explanation.corrected, causes.correct(file, explanation.causes))
     and explanation.checks.size == after.size + before.count(was => not was.is_among(after))
@@ -52,10 +54,16 @@ spec fn hides_nothing(
   measurement: Measurement?,
   before: [Check],
 ) -> Bool {
+  opaque
+
   after = run_checks(explanation.corrected, measurement)
   every was in before {
     was.is_among(after) or was.mismatch() <= explanation.leftover
   }
+}
+
+spec fn Explanation.is_in(self, explanations: [Explanation]) -> Bool {
+  any other in explanations { identical(other, self) }
 }
 
 pub fn Explanation.fits(self) -> Bool { @checks.all(check => check.agrees()) }
@@ -87,6 +95,8 @@ pub fn diagnose(file: Description, measurement: Measurement?) -> Diagnosis {
 
   possible = causes.possible_causes(file)
   singles = best_first(possible.map(cause => try_out(file, measurement, before, [cause])))
+  prove every it in singles { is_honest(it, file, measurement, before) }
+  prove every it in singles { hides_nothing(it, measurement, before) }
   var suggested = singles.filter(single => single.fits())
 
   // A wrong label is two changes in one, so it doesn't rule out the pairs of other slips.
@@ -94,8 +104,14 @@ pub fn diagnose(file: Description, measurement: Measurement?) -> Diagnosis {
   if suggested.all(it => it.has_wrong_label()) and simple.size <= most_causes_to_pair {
     doubles = pairs(if suggested.is_empty() { possible } else { simple })
       .map(slips => try_out(file, measurement, before, slips))
+    prove every it in doubles { is_honest(it, file, measurement, before) }
+    prove every it in doubles { hides_nothing(it, measurement, before) }
     suggested = best_first(suggested + doubles.filter(double => double.fits()))
+    prove every it in suggested { it.is_in(singles) or it.is_in(doubles) }
   }
+
+  prove every it in suggested { is_honest(it, file, measurement, before) }
+  prove every it in suggested { hides_nothing(it, measurement, before) }
 
   if suggested.is_empty() { suggested = partial_suggestions(singles, before) }
   rejected = singles.filter(single => suggested.all(other => other.causes != single.causes))
@@ -104,6 +120,8 @@ pub fn diagnose(file: Description, measurement: Measurement?) -> Diagnosis {
 
 // A wrong label takes none of the other slips' places.
 fn partial_suggestions(singles: [Explanation], before: [Check]) -> List<Explanation> {
+  claim every it in result { it.is_in(singles) }
+
   var found = List<Explanation>()
   for single in singles {
     has_room = found.count(it => not it.has_wrong_label()) < most_partial_suggestions
@@ -116,6 +134,8 @@ fn partial_suggestions(singles: [Explanation], before: [Check]) -> List<Explanat
 // Several slips can give the very same mismatch, and then one that leaves a believable sensor is
 // the likelier. Differences of under a thousandth are rounding, so they don't change the order.
 fn best_first(explanations: [Explanation]) -> List<Explanation> {
+  claim every it in result { it.is_in(explanations) }
+
   explanations.sorted_by(it => {
     belief = if it.fits() { 1 + believability(it.corrected) } else { 0 }
     (-belief, (it.leftover.ln() * 1000.0).to_int_clamped())

@@ -2,7 +2,7 @@
 import ./checks { Check, Measurement, Total, run_checks, worst_mismatch, wrong_signs }
 import ./contents { Contents }
 import ./description { Description }
-import ./doubts { Doubt, find_doubts, frequency_doubt, period_doubt }
+import ./doubts { Doubt, find_doubts, frequency_doubt, is_right_at_one_hertz, period_doubt }
 import ./flags { lacks_conjugate }
 
 // Each F64 is the worst mismatch of the checks that fail.
@@ -24,21 +24,28 @@ pub type Judgment =
 // `file` is the channel that's showing, and `whole` is all that was pasted with it.
 pub fn judge(file: Description, whole: Contents, measurement: Measurement?) -> Judgment {
   spec made = run_checks(file, measurement)
+  spec passes = file.flags().is_empty()
+    and (every channel in whole.channels { channel.flags().is_empty() })
+    and (every stage in whole.unplotted { stage.flags().is_empty() })
+    and (every stage in whole.unplotted { stage.unread_lines.is_empty() })
+    and file.unread_lines.is_empty()
+    and wrong_signs(file).is_empty()
+    and not file.has_mixed_labels
+    and (every check in made { check.agrees() })
+    and (any check in made { check.subject is :total(_) })
+    and (any check in made { check.subject == :motion })
+    and (file.constant is none or any check in made { check.subject == :total(:constant) })
+
   claim (result == :sound)
-    == (file.flags().is_empty()
-      and (every channel in whole.channels { channel.flags().is_empty() })
-      and (every channel in whole.channels { not needs_a_look(channel) })
-      and (every stage in whole.unplotted { stage.flags().is_empty() })
-      and (every stage in whole.unplotted { stage.unread_lines.is_empty() })
-      and file.unread_lines.is_empty()
-      and wrong_signs(file).is_empty()
-      and not file.has_mixed_labels
+    == (passes
       and period_doubt(file) is none
       and frequency_doubt(file) is none
-      and (every check in made { check.agrees() })
-      and (any check in made { check.subject is :total(_) })
-      and (any check in made { check.subject == :motion })
-      and (file.constant is none or any check in made { check.subject == :total(:constant) }))
+      and every channel in whole.channels { not needs_a_look(channel) })
+
+  // A doubt takes the headline only from the all-clear or another channel's fault.
+  claim (result is :doubted(:unusual_period(_))) == (passes and period_doubt(file) is not none)
+  claim (result is :doubted(:guessed_frequency(_)))
+    == (passes and period_doubt(file) is none and frequency_doubt(file) is not none)
 
   // Nobody is sent away content because the page opened on the wrong channel.
   claim if result == :sound {
@@ -49,13 +56,8 @@ pub fn judge(file: Description, whole: Contents, measurement: Measurement?) -> J
     }
   }
 
-  // No A0 is cleared on the strength of a guess: with no frequency given, it's right at 1 Hz.
-  claim if result == :sound and file.frequency is none {
-    holder: Total = if file.factor is none { :constant } else { :factor }
-    if checks.check_total(Description { ..file, frequency: 1.0 }, holder) is some(check) {
-      check.agrees()
-    }
-  }
+  // No A0 is cleared on the strength of a guess.
+  claim if result == :sound and file.frequency is none { is_right_at_one_hertz(file) }
 
   // Nothing takes the headline from a bad pole.
   claim (result == :flagged) == not file.flags().is_empty()
@@ -76,6 +78,7 @@ pub fn judge(file: Description, whole: Contents, measurement: Measurement?) -> J
     any check in made { not check.agrees() and check.mismatch() == shown }
   }
 
+  proof doubts.an_undoubted_factor_is_right_at_one_hertz(file, measurement)
   results = run_checks(file, measurement)
   failing = results.filter(check => not check.agrees())
   if not file.flags().is_empty() { return :flagged }
