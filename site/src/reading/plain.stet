@@ -45,7 +45,6 @@ pub fn read(text: Str) -> Contents {
 
   prove every it in all { is_kept(it, files, unplotted) }
   note_left_out(edit files, unplotted.size)
-  prove every it in all { is_kept(it, files, unplotted) }
   Contents { channels: files, unplotted }
 }
 
