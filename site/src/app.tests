@@ -69,3 +69,17 @@ test "every tab fits a phone" {
     expect not tab.overflows_horizontally(css("html"))
   }
 }
+
+test "no column is squeezed, on any screen" {
+  set_time_limit(120s)
+  tab = test_tabs.open_tab("/")
+  for topic in ["Convert", "Diagnosis"] {
+    tab.click(topic)
+    for width in [360, 390, 600, 1024, 1400] {
+      tab.resize(width, 800)
+      for side in ["first", "last"] {
+        expect tab.bounding_box(css(".results .columns > :{side}-child")).width >= 300.0
+      }
+    }
+  }
+}
