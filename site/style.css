@@ -24,6 +24,7 @@ h2 { font-family: var(--font-heading); font-size: 1.3rem }
 main { display: grid; grid-template-columns: minmax(0, 1fr); align-items: start; gap: 1.75rem }
 .results { --gap: 1rem; overflow-wrap: break-word }
 .columns { --column-width: 20rem; --gap: 1.75rem; align-items: start }
+.converter > * { min-width: min(100%, var(--column-width)) }
 .roots { display: flex; flex-wrap: wrap; align-items: start; gap: 1.5rem }
 .bend-table { flex: 1 1 32rem; min-width: 0; --background: var(--card) }
 .bend-table .pin { margin-inline-end: 0.375rem; vertical-align: middle }
