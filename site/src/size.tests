@@ -17,6 +17,19 @@ test "a file of the largest size that can be opened is read" {
   expect tab.has_text(css(".story"), "2 poles at 1 Hz.")
 }
 
+test "so is a SAC file of that size, in which every other channel is a barometer" {
+  set_time_limit(300s)
+  comments = "* COMMENT     : as a data center writes one\n".repeat(20)
+  barometer = "* CHANNEL : BDF\n* INPUT UNIT : PA\nZEROS 1\nPOLES 1\n-0.0628 0\nCONSTANT 8000\n"
+  network = "{comments}{page_helpers.broadband_sac}\n{comments}{barometer}".repeat(990)
+  expect 1_900_000 < network.size <= 2_000_000
+  tab = open_tab("/")
+  tab.add_file("network.sacpz", "text/plain", network.bytes)
+  tab.drop_files(css(".drop-zone"), ["network.sacpz"])
+  expect becomes_true(10s, () => tab.count(css(".channel-picker option")) == 990)
+  expect tab.count(css(".tone-good")) == 1 and tab.has_text(css(".note"), ": 990 channels.")
+}
+
 test "a channel with the most poles and zeros is diagnosed" {
   set_time_limit(300s)
   roots = List.filled_by(100, i => "-{i + 1}").join(", ")
