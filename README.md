@@ -12,11 +12,6 @@ It's written in Stet, whose pages are experimental. It has been tried only in Ch
     stet prove
     stet release        # writes the site to site/dist
 
-## Questions for the owner
-
-1. **Should people be able to say what kind of sensor it is?** The page goes by the shape, so a sound
-   28 Hz geophone or a Wood-Anderson response is called tilted.
-
 ## Using it
 
 1. Paste, drop or open a SAC poles-and-zeros file, a SEED RESP file or StationXML. Or type out a
@@ -40,18 +35,29 @@ It's written in Stet, whose pages are experimental. It has been tried only in Ch
 - Only tested: telling formats apart; knowing labels, tags, comments and numbers; that it's the right
   stage that's digital; that no pole is invented; that a good file isn't refused; and showing flags.
 
-**A flagged or failing file is never called sound.**
+**Setting a channel aside hides none of its flags, and changes no other channel's numbers.**
+- Proved: an analog stage that isn't plotted gets the very flags that a channel with its poles and
+  zeros would. Its poles, and in a SAC file its unread lines, are kept as any channel's are.
+- Only tested: which channels are set aside, where each begins and ends, that its zeros are kept,
+  and that its neighbors are read as they would be alone.
+
+**A flagged, failing or doubted file is never called sound.**
 - Proved: the headline is "This response agrees with itself", in the good tone, exactly when nothing
   in the whole text is flagged; no channel fails a check, or was found to have a wrong sign, labels
-  for two kinds of motion or an unread line that could hold a pole; and the channel that's showing
-  has had a total, its kind of motion and any CONSTANT checked. If one of that channel's checks
-  fails, the headline is about flags, or goes by the worst failure.
+  for two kinds of motion, a doubtful period or an unread line that could hold a pole; and the
+  channel that's showing has had a total, its kind of motion and any CONSTANT checked, and wasn't
+  found to rest on a guessed frequency. If one of that channel's checks fails, the headline is about
+  flags, or goes by the worst failure.
+- Proved: a channel that's cleared with no frequency named has an A0, or else a CONSTANT, that passes
+  its check at 1 Hz. A doubt that was found takes the headline exactly when only doubts or another
+  channel's fault stand in the way of the all-clear, and the period comes first.
 - Proved: A0 is checked if it was read, and so are the sensitivity and CONSTANT if their parts were.
   A check passes exactly when its mismatch is within 2% (20% for recordings), and a mismatch is
   never less than the ratio of the two numbers' sizes.
 - Only tested: the number that each check expects; finding wrong signs, mixed labels, chains of gains
-  that lack a stage, and lines that could hold a pole; the wording of the other headlines; and that
-  the page judges the channel that it shows and draws the answer.
+  that lack a stage, doubtful periods, and lines that could hold a pole; the figures in a doubt; the
+  wording of the other headlines; and that the page judges the channel that it shows and draws the
+  answer.
 
 **Converting velocity to displacement adds exactly one zero at the origin.**
 - Proved: below its comments, a velocity response's SAC file for displacement is its file for
@@ -72,9 +78,11 @@ It's written in Stet, whose pages are experimental. It has been tried only in Ch
   check that the correction has made impossible. Such a check counts at least as much as it did
   before. A file that passes its checks gets no suggestion.
 - Proved: the remarks for a download give that figure, or that of an uncorrected file that fails,
-  and warn of the channel's flags, its unread lines, a wrong sign that was found, and having no gain.
-- Only tested: rounding and showing the figure, that the corrections do the right arithmetic, that
-  the right slip is found, and that a corrected file passes when it's pasted back.
+  and warn of the channel's flags, its unread lines, having no gain, and any wrong sign or doubt that
+  was found in the response that's written.
+- Only tested: rounding and showing the figure and any guess that it rests on, that the corrections
+  do the right arithmetic, that the right slip is found, and that a corrected file passes its checks
+  when it's pasted back.
 
 The proofs are about calls that return, and those on downloads assume that Stet's page runtime
 behaves as its model says. All else is only tested, on generated poles, answers worked out by hand,
@@ -103,13 +111,15 @@ from knowledge of the formats and sensors. No file from a real data center has b
   rad/s, and the channel is marked as needing a look. A usual one is within 10% of 360, 240, 120,
   100, 60, 40, 30, 20, 10, 5, 2, 1, 0.5, 0.222 or 0.1 s. So a 120 s sensor misread as 19 s still
   passes. The period is that of the sensor's lowest complex pair, so one with no such pair has none.
+  A download is in rad/s, so if poles in Hz were doubted, only its comments remember that.
 - Neither doubt is a failed check, so neither brings a suggestion or changes a number. A doubt takes
   the headline, in the unsure tone, only from the all-clear or "Another channel or epoch…", the period
   first. Otherwise it's a note. A download's comments repeat each doubt about the response in it.
 - If their units show that a sheet's gains lack the sensor or the digitizer, they aren't multiplied
   out, and a note says so.
-- The kind of motion is judged by the shape of an ordinary seismometer's or accelerometer's curve.
-  An unusual instrument may get no judgment, or a wrong one. A tilt is measured at 1 Hz.
+- **The kind of sensor is judged by its shape,** and so is the kind of motion, going by an ordinary
+  seismometer's or accelerometer's curve. An unusual instrument may get no judgment, or a wrong one:
+  a sound 28 Hz geophone and a sound Wood-Anderson are both called tilted. A tilt is measured at 1 Hz.
 - Different slips can give the same mismatch. All that fit are listed, with the most believable
   sensor first. If no one slip fits, pairs are tried, unless there are too many to mean anything.
 - One slip is that a SAC file was made from the wrong label, for any two kinds of motion. Its mend
