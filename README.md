@@ -48,9 +48,9 @@ It's written in Stet, whose pages are experimental. It has been tried only in Ch
   channel that's showing has had a total, its kind of motion and any CONSTANT checked, and wasn't
   found to rest on a guessed frequency. If one of that channel's checks fails, the headline is about
   flags, or goes by the worst failure.
-- Proved: a channel that's cleared with no frequency named has an A0, or else a CONSTANT, that passes
-  its check at 1 Hz. A doubt that was found takes the headline exactly when only doubts or another
-  channel's fault stand in the way of the all-clear, and the period comes first.
+- Proved: if a channel that names no frequency is cleared, its A0, or else any CONSTANT that it has,
+  passes its check at 1 Hz. A doubt that was found takes the headline exactly when only doubts or
+  another channel's fault stand in the way of the all-clear, and the period comes first.
 - Proved: A0 is checked if it was read, and so are the sensitivity and CONSTANT if their parts were.
   A check passes exactly when its mismatch is within 2% (20% for recordings), and a mismatch is
   never less than the ratio of the two numbers' sizes.
