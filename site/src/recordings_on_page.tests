@@ -44,6 +44,7 @@ test "a comparison isn't used while it's half filled, or for the next file" {
 }
 
 test "a file that's been mended isn't blamed again for the same comparison" {
+  set_time_limit(120s)
   mended = "{geophone}\nAmplifier gain: 32"
   tab = open_with("{mended}\nInput gain: 32")
   tab.type("How many times", "30")
