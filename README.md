@@ -21,7 +21,9 @@ It's written in Stet, whose pages are experimental. It has been tried only in Ch
    and **Your recordings** shows what the slip does to amplitudes and magnitudes. If you've compared
    the station with a trusted one, enter the ratio there, and it becomes one more check, until an
    edit changes the response.
-4. Under **Convert**, download the response as a SAC file. It's corrected only if an explanation is on.
+4. To compare the file with a response that you trust, such as the calibration sheet, put that in the
+   **Reference** box, and set the band. It becomes one more check, and one more curve on the chart.
+5. Under **Convert**, download the response as a SAC file. It's corrected only if an explanation is on.
 
 ## The rules that it keeps
 
@@ -59,6 +61,9 @@ It's written in Stet, whose pages are experimental. It has been tried only in Ch
   wording of the other headlines; and that the page judges the channel that it shows and draws the
   answer.
 
+**With anything in the reference box, a file gets the all-clear only if it was compared in height, and
+is within 5% and 10° at every frequency tested. With that box blank, no answer changes.**
+
 **Converting velocity to displacement adds exactly one zero at the origin.**
 - Proved: below its comments, a velocity response's SAC file for displacement is its file for
   velocity, with one more in the count of zeros and one more row at the origin. No name or remark
@@ -69,8 +74,9 @@ It's written in Stet, whose pages are experimental. It has been tried only in Ch
   that the button passes on the chosen response and motion.
 
 **A download has the pasted response, converted as you chose, unless you switched an explanation on.**
-- None starts switched on, even if it's the only one that fits. Editing the text, or choosing another
-  channel, switches it off. The verdict still names the best guess, which may fit by chance.
+- None starts switched on, even if it's the only one that fits. Editing the text or the reference,
+  choosing another channel of either, or changing the band, switches it off. The verdict still names
+  the best guess, which may fit by chance. The reference changes only a download's comments.
 - Only tested: all of this, after each way that a response can come to be showing.
 
 **A suggested explanation always shows how much mismatch it would leave.**
@@ -92,7 +98,7 @@ from knowledge of the formats and sensors. No file from a real data center has b
 ## What it decides, and what it can't know
 
 - **A file can agree with itself and still be wrong,** as when it's the old sensor's. A sensitivity
-  that comes without its stages' gains is taken on trust.
+  that comes without its stages' gains is taken on trust. A reference can show such a fault.
 - A0's sign should keep the passband upright, and each other total's should be that of its parts.
   A polarity that's reversed in a gain and in its totals alike gets only a note.
 - Numbers agree if they're within 2%, or 20% for a comparison of recordings. Conjugates have to
@@ -148,6 +154,28 @@ from knowledge of the formats and sensors. No file from a real data center has b
 - Each tab keeps its own text through a reload, and a new tab opens on the latest. Examples and
   comparisons of recordings aren't kept.
 - A channel can have 100 each of poles, zeros and gains. A file to open can be 2 MB.
+
+## How it compares a file with a reference
+
+- **The reference is taken on trust.** It's checked only against itself, so if it has the file's
+  fault, the two agree. Its doubts are notes, and a match settles none of the file's own.
+- **Only 61 frequencies are tested,** evenly spaced on the logarithmic axis, with both ends of the
+  band. A narrow peak between two of them, or any difference outside the band, is missed.
+- The curves are compared for the same motion. The mismatch is the worst ratio of their amplitudes,
+  either way up, and passes within 5%. It's "across the band" if the ratio varies by under 1%.
+- It's one more check, so its failure brings explanations, and every mismatch left counts it. The
+  reference's stage gains are also tried as gains applied twice or left out. If no explanation fits,
+  the verdict first says that the file may be another sensor's.
+- **Phases** are compared once the amplitudes pass. A difference of over 10° anywhere takes the
+  headline, unless that's already bad, and brings no suggestion. Over 170° throughout is called
+  reversed polarity.
+- **Only shapes are compared** if the outputs differ, as volts and counts do, or either has no gain.
+  The amplitudes are then made equal at 1 Hz, and the verdict says what line to add.
+- **There's no comparison** if the reference is refused or has no response, if its channel is flagged
+  or needs a look for anything but a doubt, or if the band isn't two rising numbers above zero.
+- Shapes only, no comparison, or a flag anywhere in the reference holds back the all-clear, in the
+  unsure tone, and takes the headline from nothing else.
+- The reference's text stays when the file changes, and is kept through a reload as the file's is.
 
 ## The code
 
