@@ -3,6 +3,7 @@
 // replaced.
 import math
 import ./checks { Total }
+import ./comparison { Baseline }
 import ./complex { origin }
 import ./description { Description, Gain, Root, RootUnit }
 import ./transfer { Motion }
@@ -25,12 +26,15 @@ pub type Cause =
   | gain_twice(Total, Gain)
   | gain_left_out(Total, Gain)
   | stage_repeated(Gain)
+  // The file lists its stages, and lacks one that the reference has.
+  | stage_left_out(Gain)
 
 pub fn Cause.is_wrong_label(self) -> Bool { self is :made_from_wrong_label(_, _) }
 
 // Every slip that this file could have in it. Of two that look alike, the commoner comes first.
-pub fn possible_causes(file: Description) -> List<Cause> {
-  unit_causes(file) + zero_causes(file) + label_causes(file) + gain_causes(file)
+pub fn possible_causes(file: Description, baseline: Baseline? = none) -> List<Cause> {
+  trusted = baseline.map(it => stage_gains(it.response).map(gain => Gain { ..gain, is_from_reference: true })) else []
+  unit_causes(file) + zero_causes(file) + label_causes(file) + gain_causes(file, trusted) + missing_stages(file, trusted)
 }
 
 fn unit_causes(file: Description) -> List<Cause> {
@@ -78,13 +82,14 @@ fn can_relabel(file: Description, label: Motion, real: Motion) -> Bool {
     and file.zeros.count(could_be_extra) >= label.order - real.order
 }
 
-fn gain_causes(file: Description) -> List<Cause> {
+fn gain_causes(file: Description, trusted: [Gain]) -> List<Cause> {
   var causes = List<Cause>()
 
   // A later total has been through more arithmetic, so it's the likelier to be wrong.
   for total in Total.all.reversed() {
     if checks.stated_total(file, total) is none { continue }
-    for gain in suspect_gains(file, total) {
+    own = suspect_gains(file, total)
+    for gain in own + unlike(trusted, own) {
       causes.push(:gain_twice(total, gain))
       if total != :factor { causes.push(:gain_left_out(total, gain)) }
     }
@@ -100,14 +105,8 @@ fn gain_causes(file: Description) -> List<Cause> {
 
 // The gains that might have gone into a total the wrong number of times, with no value repeated.
 fn suspect_gains(file: Description, total: Total) -> List<Gain> {
-  var gains = copy file.gains
-  if gains.is_empty() and file.sensor_gain is some(value) {
-    gains.push(Gain { label: "sensor gain", value })
-    if file.sensitivity is some(whole) and total != :sensitivity {
-      gains.push(Gain { label: "digitizer gain", value: whole / value })
-    }
-  }
-
+  // A gain that's worked out from the sensitivity can't be what's wrong with it.
+  var gains = stage_gains(if total == :sensitivity { Description { ..file, sensitivity: none } } else { file })
   if total != :sensitivity and file.total_gain() is some(value) {
     gains.push(Gain { label: "sensitivity", value })
   }
@@ -124,6 +123,43 @@ fn suspect_gains(file: Description, total: Total) -> List<Gain> {
   }
 
   distinct
+}
+
+// A SAC header gives just the sensor's, and the rest of its sensitivity is the digitizer's.
+fn stage_gains(file: Description) -> List<Gain> {
+  var gains = copy file.gains
+  if gains.is_empty() and file.sensor_gain is some(value) {
+    gains.push(Gain { label: "sensor gain", value })
+    if file.sensitivity is some(whole) {
+      gains.push(Gain { label: "digitizer gain", value: whole / value })
+    }
+  }
+
+  gains
+}
+
+// The reference's gains that aren't being tried already.
+fn unlike(trusted: [Gain], own: [Gain]) -> List<Gain> {
+  var others = List<Gain>()
+  for gain in trusted {
+    if not is_unity(gain) and copies(gain, own) + copies(gain, others) == 0 { others.push(gain) }
+  }
+
+  others
+}
+
+// A file with as many stages as the reference has other gains, and hasn't left one out.
+fn missing_stages(file: Description, trusted: [Gain]) -> List<Cause> {
+  is_short = file.gains.count(gain => not is_unity(gain)) < trusted.count(gain => not is_unity(gain))
+  if file.gains.is_empty() or not is_short { return [] }
+  unlike(trusted, [])
+    .filter(gain => copies(gain, file.gains) < copies(gain, trusted))
+    .map(gain => :stage_left_out(gain))
+}
+
+// Two files may round one gain differently.
+fn copies(gain: Gain, gains: [Gain]) -> Int {
+  gains.count(other => (other.value / gain.value).is_near(1.0, 0.001))
 }
 
 fn is_unity(gain: Gain) -> Bool { gain.value.abs().is_near(1.0, description.tolerance - 1.0) }
@@ -177,6 +213,7 @@ fn undo(take file: Description, cause: Cause) -> Description {
     :stage_repeated(gain) => {
       if file.gains.find(gain) is some(i) { _ = file.gains.remove(i) }
     }
+    :stage_left_out(gain) => file.gains.push(gain)
   }
 
   file

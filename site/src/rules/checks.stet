@@ -1,5 +1,6 @@
 // Compares the numbers that a file states with those that can be worked out from the rest of it.
 import math
+import ./comparison { Baseline, reference_tolerance }
 import ./description { Description }
 import ./sensor
 
@@ -10,7 +11,7 @@ pub table Total | phrase: Str {
   constant      | "CONSTANT"
 }
 
-pub type Subject = total(Total) | motion | amplitude
+pub type Subject = total(Total) | motion | amplitude | reference
 
 pub data Check { subject: Subject, stated: F64, expected: F64 }
 
@@ -31,7 +32,11 @@ fn velocity_amplitude(file: Description, frequency: F64) -> F64 {
 }
 
 // Returns each check that there's enough information for.
-pub fn run_checks(file: Description, measurement: Measurement?) -> List<Check> {
+pub fn run_checks(
+  file: Description,
+  measurement: Measurement?,
+  baseline: Baseline? = none,
+) -> List<Check> {
   // No number that can be checked is passed over.
   claim if file.factor is some(factor) { has_check(result, :factor, factor) }
   claim if file.sensitivity is some(sensitivity) and not file.gains.is_empty() {
@@ -50,6 +55,13 @@ pub fn run_checks(file: Description, measurement: Measurement?) -> List<Check> {
   }
 
   claim (measurement is not none) == any check in result { check.subject == :amplitude }
+  claim (baseline is not none) == any check in result { check.subject == :reference }
+  claim if baseline is some(trusted) {
+    every check in result {
+      check.subject != :reference or check.mismatch() == trusted.compare(file).mismatch
+    }
+  }
+
   claim (sensor.identify(file.shape()) is not none)
     == any check in result { check.subject == :motion }
 
@@ -63,6 +75,14 @@ pub fn run_checks(file: Description, measurement: Measurement?) -> List<Check> {
   if measurement is some(seen) {
     stated = velocity_amplitude(file, seen.frequency)
     checks.push(Check { subject: :amplitude, stated, expected: seen.amplitude })
+  }
+
+  if baseline is some(trusted) {
+    checks.push(Check {
+      subject: :reference,
+      stated: trusted.compare(file).mismatch,
+      expected: 1.0,
+    })
   }
 
   checks
@@ -141,9 +161,16 @@ pub fn Check.mismatch(self) -> F64 {
 }
 
 pub fn Check.agrees(self) -> Bool {
-  claim result == (@mismatch() <= 1.02 or (@subject == :amplitude and @mismatch() <= 1.2))
+  claim result
+    == (@mismatch() <= 1.02
+      or (@subject == :amplitude and @mismatch() <= 1.2)
+      or (@subject == :reference and @mismatch() <= 1.050000000001))
 
-  @mismatch() <= if @subject == :amplitude { amplitude_tolerance } else { description.tolerance }
+  @mismatch() <= match @subject {
+    :amplitude => amplitude_tolerance
+    :reference => reference_tolerance
+    else => description.tolerance
+  }
 }
 
 // A wrong sign turns recordings upside down, and leaves their amplitudes alone.

@@ -30,7 +30,8 @@ pub spec fn is_converted(after: Complex, before: Complex) -> Bool {
   }
 }
 
-pub data Gain { label: Text, value: F64 }
+// `is_from_reference` is for one that's suspected in a file because the reference has it.
+pub data Gain { label: Text, value: F64, is_from_reference: Bool = false }
 
 pub type Format = sheet | sac | resp | station_xml
 

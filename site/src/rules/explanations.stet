@@ -1,6 +1,7 @@
 // Tries each possible slip on a file, and keeps those that would bring its numbers closer together.
 import ./causes { Cause }
 import ./checks { Check, Measurement, run_checks, worst_mismatch }
+import ./comparison { Baseline }
 import ./description { Description }
 import ./sensor
 
@@ -21,12 +22,13 @@ fn try_out(
   measurement: Measurement?,
   before: [Check],
   slips: List<Cause>,
+  baseline: Baseline? = none,
 ) -> Explanation {
-  claim is_honest(result, file, measurement, before)
-  claim hides_nothing(result, measurement, before)
+  claim is_honest(result, file, measurement, baseline, before)
+  claim hides_nothing(result, measurement, baseline, before)
 
   corrected = causes.correct(file, slips)
-  after = run_checks(corrected, measurement)
+  after = run_checks(corrected, measurement, baseline: baseline)
   results = checks.with_lost_checks(after, before, corrected.tilt() - file.tilt())
   leftover = worst_mismatch(results)
   Explanation { causes: slips, corrected, checks: results, leftover }
@@ -38,11 +40,12 @@ spec fn is_honest(
   explanation: Explanation,
   file: Description,
   measurement: Measurement?,
+  baseline: Baseline?,
   before: [Check],
 ) -> Bool {
   opaque
 
-  after = run_checks(explanation.corrected, measurement)
+  after = run_checks(explanation.corrected, measurement, baseline: baseline)
   identical(explanation.corrected, causes.correct(file, explanation.causes))
     and explanation.checks.size == after.size + before.count(was => not was.is_among(after))
     and identical(explanation.checks[..after.size], after)
@@ -52,11 +55,12 @@ spec fn is_honest(
 spec fn hides_nothing(
   explanation: Explanation,
   measurement: Measurement?,
+  baseline: Baseline?,
   before: [Check],
 ) -> Bool {
   opaque
 
-  after = run_checks(explanation.corrected, measurement)
+  after = run_checks(explanation.corrected, measurement, baseline: baseline)
   every was in before {
     was.is_among(after) or was.mismatch() <= explanation.leftover
   }
@@ -78,40 +82,52 @@ const most_partial_suggestions = 3
 // With more causes than this, there are so many pairs that one would fit by chance.
 const most_causes_to_pair = 45
 
-pub fn diagnose(file: Description, measurement: Measurement?) -> Diagnosis {
-  spec original = run_checks(file, measurement)
-  claim every it in result.suggested { is_honest(it, file, measurement, original) }
-  claim every it in result.rejected { is_honest(it, file, measurement, original) }
-  claim every it in result.suggested { hides_nothing(it, measurement, original) }
-  claim every it in result.rejected { hides_nothing(it, measurement, original) }
+pub fn diagnose(
+  file: Description,
+  measurement: Measurement?,
+  baseline: Baseline? = none,
+) -> Diagnosis {
+  spec original = run_checks(file, measurement, baseline: baseline)
+  claim every it in result.suggested { is_honest(it, file, measurement, baseline, original) }
+  claim every it in result.rejected { is_honest(it, file, measurement, baseline, original) }
+  claim every it in result.suggested { hides_nothing(it, measurement, baseline, original) }
+  claim every it in result.rejected { hides_nothing(it, measurement, baseline, original) }
+
+  // No explanation is made to look closer to the reference than its corrected file is.
+  claim if baseline is some(trusted) {
+    (every it in result.suggested { trusted.compare(it.corrected).mismatch <= it.leftover })
+      and every it in result.rejected { trusted.compare(it.corrected).mismatch <= it.leftover }
+  }
 
   // Nobody is told to change a file that passes its checks.
-  claim if run_checks(file, measurement).all(check => check.agrees()) {
+  claim if run_checks(file, measurement, baseline: baseline).all(check => check.agrees()) {
     result.suggested.is_empty()
   }
 
-  before = run_checks(file, measurement)
+  before = run_checks(file, measurement, baseline: baseline)
   if before.all(check => check.agrees()) { return Diagnosis {} }
 
-  possible = causes.possible_causes(file)
-  singles = best_first(possible.map(cause => try_out(file, measurement, before, [cause])))
-  prove every it in singles { is_honest(it, file, measurement, before) }
-  prove every it in singles { hides_nothing(it, measurement, before) }
+  possible = causes.possible_causes(file, baseline: baseline)
+  singles = best_first(
+    possible.map(cause => try_out(file, measurement, before, [cause], baseline: baseline))
+  )
+  prove every it in singles { is_honest(it, file, measurement, baseline, before) }
+  prove every it in singles { hides_nothing(it, measurement, baseline, before) }
   var suggested = singles.filter(single => single.fits())
 
   // A wrong label is two changes in one, so it doesn't rule out the pairs of other slips.
   simple = possible.filter(cause => not cause.is_wrong_label())
   if suggested.all(it => it.has_wrong_label()) and simple.size <= most_causes_to_pair {
     doubles = pairs(if suggested.is_empty() { possible } else { simple })
-      .map(slips => try_out(file, measurement, before, slips))
-    prove every it in doubles { is_honest(it, file, measurement, before) }
-    prove every it in doubles { hides_nothing(it, measurement, before) }
+      .map(slips => try_out(file, measurement, before, slips, baseline: baseline))
+    prove every it in doubles { is_honest(it, file, measurement, baseline, before) }
+    prove every it in doubles { hides_nothing(it, measurement, baseline, before) }
     suggested = best_first(suggested + doubles.filter(double => double.fits()))
     prove every it in suggested { it.is_in(singles) or it.is_in(doubles) }
   }
 
-  prove every it in suggested { is_honest(it, file, measurement, before) }
-  prove every it in suggested { hides_nothing(it, measurement, before) }
+  prove every it in suggested { is_honest(it, file, measurement, baseline, before) }
+  prove every it in suggested { hides_nothing(it, measurement, baseline, before) }
 
   if suggested.is_empty() { suggested = partial_suggestions(singles, before) }
   rejected = singles.filter(single => suggested.all(other => other.causes != single.causes))

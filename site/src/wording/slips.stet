@@ -38,10 +38,16 @@ fn title(cause: Cause) -> Text {
     :motion_mislabeled(motion) => "The input is really {motion.name}"
     :made_from_wrong_label(_, real) =>
       "The file was made from the wrong label, and its sensitivity is really per {real.unit}"
-    :gain_twice(total, gain) => "The {gain.label} is applied twice, through {total.phrase}"
-    :gain_left_out(total, gain) => "The {gain.label} is missing from {total.phrase}"
+    :gain_twice(total, gain) => "The {name(gain)} is applied twice, through {total.phrase}"
+    :gain_left_out(total, gain) => "The {name(gain)} is missing from {total.phrase}"
     :stage_repeated(gain) => "The {gain.label} repeats an earlier stage"
+    :stage_left_out(gain) => "The {name(gain)} is missing from the stages"
   }
+}
+
+// The reference's gain may be nowhere in the file, so it's named with its value.
+fn name(gain: Gain) -> Text {
+  if gain.is_from_reference { "reference's {gain.label} of {amount(gain)}" } else { gain.label }
 }
 
 // What to change in the file. It names each total's new value, since one change can carry into
@@ -86,6 +92,7 @@ fn remedy(file: Description, cause: Cause) -> Text {
     :gain_twice(total, gain) => "Divide {total.phrase} by {amount(gain)}."
     :gain_left_out(total, gain) => "Multiply {total.phrase} by {amount(gain)}."
     :stage_repeated(gain) => "Remove the second stage whose gain is {amount(gain)}."
+    :stage_left_out(gain) => "Add a stage whose gain is {amount(gain)}."
   }
 }
 
