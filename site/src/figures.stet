@@ -45,6 +45,8 @@ pub fn hertz(frequency: F64) -> Text { "{number(frequency, digits: 3)} Hz" }
 
 pub fn seconds(period: F64) -> Text { "{number(period, digits: 3)} s" }
 
+pub fn degrees(angle: F64) -> Text { "{angle.to_fixed(0)}°" }
+
 // Seismologists speak of anything under 1 Hz by its period.
 pub fn hertz_and_period(frequency: F64) -> Text {
   if frequency < 0.995 {

@@ -33,8 +33,14 @@ pub fn Cause.is_wrong_label(self) -> Bool { self is :made_from_wrong_label(_, _)
 
 // Every slip that this file could have in it. Of two that look alike, the commoner comes first.
 pub fn possible_causes(file: Description, baseline: Baseline? = none) -> List<Cause> {
-  trusted = baseline.map(it => stage_gains(it.response).map(gain => Gain { ..gain, is_from_reference: true })) else []
-  unit_causes(file) + zero_causes(file) + label_causes(file) + gain_causes(file, trusted) + missing_stages(file, trusted)
+  trusted = baseline.map(it => stage_gains(it.response)
+      .map(gain => Gain { ..gain, is_from_reference: true }))
+    else []
+  unit_causes(file)
+    + zero_causes(file)
+    + label_causes(file)
+    + gain_causes(file, trusted)
+    + missing_stages(file, trusted)
 }
 
 fn unit_causes(file: Description) -> List<Cause> {
@@ -106,7 +112,9 @@ fn gain_causes(file: Description, trusted: [Gain]) -> List<Cause> {
 // The gains that might have gone into a total the wrong number of times, with no value repeated.
 fn suspect_gains(file: Description, total: Total) -> List<Gain> {
   // A gain that's worked out from the sensitivity can't be what's wrong with it.
-  var gains = stage_gains(if total == :sensitivity { Description { ..file, sensitivity: none } } else { file })
+  var gains = stage_gains(
+    if total == :sensitivity { Description { ..file, sensitivity: none } } else { file }
+  )
   if total != :sensitivity and file.total_gain() is some(value) {
     gains.push(Gain { label: "sensitivity", value })
   }
@@ -150,7 +158,8 @@ fn unlike(trusted: [Gain], own: [Gain]) -> List<Gain> {
 
 // A file with as many stages as the reference has other gains, and hasn't left one out.
 fn missing_stages(file: Description, trusted: [Gain]) -> List<Cause> {
-  is_short = file.gains.count(gain => not is_unity(gain)) < trusted.count(gain => not is_unity(gain))
+  is_short =
+    file.gains.count(gain => not is_unity(gain)) < trusted.count(gain => not is_unity(gain))
   if file.gains.is_empty() or not is_short { return [] }
   unlike(trusted, [])
     .filter(gain => copies(gain, file.gains) < copies(gain, trusted))

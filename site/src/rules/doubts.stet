@@ -1,6 +1,7 @@
 // Reasons not to trust a file whose numbers agree. None is a failed check, so none gets a
 // suggestion or changes a number.
 import ./checks { Measurement, Total, check_total }
+import ./comparison { Baseline }
 import ./description { Description, RootUnit }
 import ./sensor
 
@@ -45,10 +46,14 @@ pub spec fn is_right_at_one_hertz(file: Description) -> Bool {
   if check_total(Description { ..file, frequency: 1.0 }, holder) is some(check) { check.agrees() }
 }
 
-pub proof fn an_undoubted_factor_is_right_at_one_hertz(file: Description, seen: Measurement?) {
+pub proof fn an_undoubted_factor_is_right_at_one_hertz(
+  file: Description,
+  seen: Measurement?,
+  baseline: Baseline?,
+) {
   claim if file.frequency is none
       and frequency_doubt(file) is none
-      and (every check in checks.run_checks(file, seen) { check.agrees() }) {
+      and (every check in checks.run_checks(file, seen, baseline: baseline) { check.agrees() }) {
     is_right_at_one_hertz(file)
   }
 }

@@ -1,9 +1,12 @@
 // What a file comes to in all, which the page says in its headline.
 import ./checks { Check, Measurement, Total, run_checks, worst_mismatch, wrong_signs }
+import ./comparison { Baseline, PhaseFault, degrees_apart }
 import ./contents { Contents }
 import ./description { Description }
+import ./distortion { distortion }
 import ./doubts { Doubt, find_doubts, frequency_doubt, is_right_at_one_hertz, period_doubt }
 import ./flags { lacks_conjugate }
+import ./reference { Reference }
 
 // Each F64 is the worst mismatch of the checks that fail.
 pub type Judgment =
@@ -11,19 +14,33 @@ pub type Judgment =
   | tilted(F64)
   | misscaled(F64)
   | unlike_recordings(F64)
+  | unlike_reference(F64)
   | wrong_sign(Total)
   | mixed_labels
   | flagged_elsewhere
+  | out_of_phase(PhaseFault)
   | partly_read(line: Int)
   | too_little
   | unknown_motion
   | doubted(Doubt)
   | fault_elsewhere
+  | not_compared
+  | shapes_only
+  | reference_flagged
   | sound
+  | sound_and_like_reference
+
+pub spec fn Judgment.is_all_clear(self) -> Bool { self is :sound | :sound_and_like_reference }
 
 // `file` is the channel that's showing, and `whole` is all that was pasted with it.
-pub fn judge(file: Description, whole: Contents, measurement: Measurement?) -> Judgment {
-  spec made = run_checks(file, measurement)
+pub fn judge(
+  file: Description,
+  whole: Contents,
+  measurement: Measurement?,
+  reference: Reference = :blank,
+) -> Judgment {
+  spec made = run_checks(file, measurement, baseline: reference.baseline())
+  spec phase = reference.baseline()?.phase_fault(file)
   spec passes = file.flags().is_empty()
     and (every channel in whole.channels { channel.flags().is_empty() })
     and (every stage in whole.unplotted { stage.flags().is_empty() })
@@ -32,15 +49,40 @@ pub fn judge(file: Description, whole: Contents, measurement: Measurement?) -> J
     and wrong_signs(file).is_empty()
     and not file.has_mixed_labels
     and (every check in made { check.agrees() })
+    and phase is none
     and (any check in made { check.subject is :total(_) })
     and (any check in made { check.subject == :motion })
     and (file.constant is none or any check in made { check.subject == :total(:constant) })
 
-  claim (result == :sound)
-    == (passes
-      and period_doubt(file) is none
-      and frequency_doubt(file) is none
-      and every channel in whole.channels { not needs_a_look(channel) })
+  spec is_faultless = passes
+    and period_doubt(file) is none
+    and frequency_doubt(file) is none
+    and every channel in whole.channels { not needs_a_look(channel) }
+
+  claim (result == :sound) == (is_faultless and reference == :blank)
+  claim (result == :sound_and_like_reference)
+    == (is_faultless and reference is :usable(trusted, false) and trusted.gives_heights(file))
+
+  // What keeps a reference from vouching for a file takes the headline only from the all-clear.
+  claim (result.is_all_clear() or result is :not_compared | :shapes_only | :reference_flagged)
+    == is_faultless
+
+  // Nobody who gave a reference is sent away content with a file that's unlike it.
+  claim if result.is_all_clear() and reference != :blank {
+    reference is :usable(trusted, _) and is_alike(file, trusted)
+  }
+
+  // A phase fault takes the headline, unless that's already bad.
+  claim if phase is some(fault) {
+    identical(result, :out_of_phase(fault))
+      or result.mismatch() is not none
+      or result is :flagged | :wrong_sign(_) | :mixed_labels | :flagged_elsewhere
+  }
+
+  claim (result is :unlike_reference(_))
+    == (file.flags().is_empty()
+      and (any check in made { not check.agrees() })
+      and every check in made { check.agrees() or check.subject == :reference })
 
   // A doubt takes the headline only from the all-clear or another channel's fault.
   claim (result is :doubted(:unusual_period(_))) == (passes and period_doubt(file) is not none)
@@ -48,7 +90,7 @@ pub fn judge(file: Description, whole: Contents, measurement: Measurement?) -> J
     == (passes and period_doubt(file) is none and frequency_doubt(file) is not none)
 
   // Nobody is sent away content because the page opened on the wrong channel.
-  claim if result == :sound {
+  claim if result.is_all_clear() {
     every channel in whole.channels {
       channel.unread_lines.is_empty()
         and period_doubt(channel) is none
@@ -57,7 +99,7 @@ pub fn judge(file: Description, whole: Contents, measurement: Measurement?) -> J
   }
 
   // No A0 is cleared on the strength of a guess.
-  claim if result == :sound and file.frequency is none { is_right_at_one_hertz(file) }
+  claim if result.is_all_clear() and file.frequency is none { is_right_at_one_hertz(file) }
 
   // Nothing takes the headline from a bad pole.
   claim (result == :flagged) == not file.flags().is_empty()
@@ -78,14 +120,16 @@ pub fn judge(file: Description, whole: Contents, measurement: Measurement?) -> J
     any check in made { not check.agrees() and check.mismatch() == shown }
   }
 
-  proof doubts.an_undoubted_factor_is_right_at_one_hertz(file, measurement)
-  results = run_checks(file, measurement)
+  proof doubts.an_undoubted_factor_is_right_at_one_hertz(file, measurement, reference.baseline())
+  baseline = reference.baseline()
+  results = run_checks(file, measurement, baseline: baseline)
   failing = results.filter(check => not check.agrees())
   if not file.flags().is_empty() { return :flagged }
   if not failing.is_empty() { return judge_failures(failing) }
   if wrong_signs(file).first() is some(total) { return :wrong_sign(total) }
   if file.has_mixed_labels { return :mixed_labels }
   if whole.has_flags() { return :flagged_elsewhere }
+  if baseline?.phase_fault(file) is some(fault) { return :out_of_phase(fault) }
   unread_lines = file.unread_lines + whole.unplotted.flat_map(stage => stage.unread_lines)
   if unread_lines.first() is some(line) { return :partly_read(line) }
   if not results.any(check => check.subject is :total(_)) { return :too_little }
@@ -97,7 +141,27 @@ pub fn judge(file: Description, whole: Contents, measurement: Measurement?) -> J
 
   if not results.any(check => check.subject == :motion) { return :unknown_motion }
   if find_doubts(file).first() is some(doubt) { return :doubted(doubt) }
-  if whole.channels.any(channel => needs_a_look(channel)) { :fault_elsewhere } else { :sound }
+  if whole.channels.any(channel => needs_a_look(channel)) { return :fault_elsewhere }
+  match reference {
+    :blank => :sound
+    :unusable(_) => :not_compared
+    :usable(trusted, _) if not trusted.gives_heights(file) => :shapes_only
+    :usable(_, has_flags) => if has_flags { :reference_flagged } else { :sound_and_like_reference }
+  }
+}
+
+// Both have a height in one unit, and with neither one rescaled, they're within 5% and 10°.
+spec fn is_alike(file: Description, baseline: Baseline) -> Bool {
+  (written, trusted) = (file.transfer(), baseline.response.transfer().converted(file.motion))
+  file.is_scaled()
+    and baseline.response.is_scaled()
+    and comparison.output_of(file) == comparison.output_of(baseline.response)
+    and every hertz in baseline.band.frequencies() {
+      ratio = distortion(written, trusted, hertz).ratio
+      ratio <= 1.050000000001
+        and 1.0 / ratio <= 1.050000000001
+        and degrees_apart(written, trusted, hertz) <= 10.0
+    }
 }
 
 // Whether the channel has a fault other than a flag, has a period in doubt, or wasn't all read.
@@ -114,15 +178,20 @@ fn judge_failures(failing: [Check]) -> Judgment {
     and (every check in failing { check.mismatch() <= shown })
     and (failing.is_empty() or any check in failing { check.mismatch() == shown })
 
+  claim (result is :unlike_reference(_))
+    == (not failing.is_empty() and every check in failing { check.subject == :reference })
+
   worst = worst_mismatch(failing)
   if failing.any(check => check.subject == :motion) { return :tilted(worst) }
   if failing.all(check => check.subject == :amplitude) { return :unlike_recordings(worst) }
+  if failing.all(check => check.subject == :reference) { return :unlike_reference(worst) }
   :misscaled(worst)
 }
 
 pub spec fn Judgment.mismatch(self) -> F64? {
   match self {
-    :tilted(worst) | :misscaled(worst) | :unlike_recordings(worst) => worst
+    :tilted(worst) | :misscaled(worst) | :unlike_recordings(worst) | :unlike_reference(worst) =>
+      worst
     else => none
   }
 }

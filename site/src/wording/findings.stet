@@ -79,7 +79,8 @@ pub fn check_detail(file: Description, check: Check) -> Text {
     :total(:constant) => "The file says {stated}. A0 times the sensitivity is {expected}."
     :motion => motion_detail(file)
     :amplitude => "The file gives {stated} {file.output} per m/s at that frequency. Your recordings imply {expected}."
-    :reference => "Its amplitudes and the reference's differ by {figures.mismatch(check.mismatch())}."
+    :reference =>
+      "Its amplitudes and the reference's differ by {figures.mismatch(check.mismatch())}."
   }
 }
 
