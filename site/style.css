@@ -31,6 +31,6 @@ main { display: grid; grid-template-columns: minmax(0, 1fr); align-items: start;
 
 @media (min-width: 64rem) {
   .masthead p { margin-inline-start: auto }
-  main { grid-template-columns: clamp(24rem, 36vw, 29rem) minmax(0, 1fr); grid-template-rows: auto 1fr }
-  .results { grid-area: 1 / 2 / span 2 }
+  main { grid-template-columns: clamp(24rem, 36vw, 29rem) minmax(0, 1fr); grid-template-rows: auto auto 1fr }
+  .results { grid-area: 1 / 2 / span 3 }
 }

@@ -10,7 +10,7 @@ import ./views/checklist { Checklist }
 import ./views/converter { Converter }
 import ./views/recordings { Recordings }
 import ./views/root_map { RootMap }
-import ./views/source { Source }
+import ./views/source { ReferenceSource, Source }
 import ./views/suggestions { Suggestions }
 import ./views/verdict { Verdict }
 import ./views/welcome { Welcome }
@@ -29,6 +29,7 @@ view Page() {
     </header>
     <main>
       <Source/>
+      <ReferenceSource/>
       <div class="results stack">
         if session.file is some(file) { <Results file={file}/> } else { <Welcome/> }
       </div>

@@ -19,11 +19,11 @@ test "a dropped file is read, unless it isn't text or is too large" {
   tab.add_file("sensor.txt", "text/plain", geophone.bytes)
   tab.add_file("day.mseed", "application/octet-stream", [1, 0, 255])
   tab.add_file("network.xml", "text/xml", " ".repeat(2_000_001).bytes)
-  tab.drop_files(css(".drop-zone"), ["sensor.txt"])
+  tab.drop_files(css(".source .drop-zone"), ["sensor.txt"])
   expect becomes_true(2s, () => tab.value(editor) == geophone)
-  tab.drop_files(css(".drop-zone"), ["day.mseed"])
+  tab.drop_files(css(".source .drop-zone"), ["day.mseed"])
   expect becomes_true(2s, () => tab.is_visible("That file couldn't be read as text."))
-  tab.drop_files(css(".drop-zone"), ["network.xml"])
+  tab.drop_files(css(".source .drop-zone"), ["network.xml"])
   expect tab.is_visible("That file is over 2 MB. Export just the one station.")
   expect tab.value(editor) == geophone
 }

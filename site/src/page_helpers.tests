@@ -1,6 +1,7 @@
 import test_tabs { BrowserTab, css, open_tab }
 
 pub const editor = "Response file's text"
+pub const reference_editor = "Reference's text"
 
 // A 1 Hz sensor with a damping of 0.6. It gives 1200 / 1.2 = 1000 at 1 Hz, with a phase of 90°.
 pub const geophone = """
@@ -30,6 +31,17 @@ pub fn open_with(text: Str) -> BrowserTab {
   tab.click("Clear")
   tab.paste(editor, text)
   tab
+}
+
+pub fn open_both(text: Str, reference: Str) -> BrowserTab {
+  tab = open_with(text)
+  tab.paste(reference_editor, reference)
+  tab
+}
+
+pub fn set_band(tab: BrowserTab, low: Str, high: Str) {
+  tab.type("Band's lowest frequency", low)
+  tab.type("Band's highest frequency", high)
 }
 
 pub fn path_of(tab: BrowserTab, selector: Str) -> Text { tab.attribute(css(selector), "d") else "" }

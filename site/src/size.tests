@@ -11,7 +11,7 @@ test "a file of the largest size that can be opened is read" {
   expect 1_900_000 < network.size <= 2_000_000
   tab = open_tab("/")
   tab.add_file("network.resp", "text/plain", network.bytes)
-  tab.drop_files(css(".drop-zone"), ["network.resp"])
+  tab.drop_files(css(".source .drop-zone"), ["network.resp"])
   expect becomes_true(10s, () => tab.count(css(".channel-picker option")) == 100)
   tab.click(css(".chart .pin", text: "2"))
   expect tab.has_text(css(".story"), "2 poles at 1 Hz.")
@@ -25,7 +25,7 @@ test "so is a SAC file of that size, in which every other channel is a barometer
   expect 1_900_000 < network.size <= 2_000_000
   tab = open_tab("/")
   tab.add_file("network.sacpz", "text/plain", network.bytes)
-  tab.drop_files(css(".drop-zone"), ["network.sacpz"])
+  tab.drop_files(css(".source .drop-zone"), ["network.sacpz"])
   expect becomes_true(10s, () => tab.count(css(".channel-picker option")) == 990)
   expect tab.count(css(".tone-good")) == 1 and tab.has_text(css(".note"), ": 990 channels.")
 }

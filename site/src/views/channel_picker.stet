@@ -22,6 +22,21 @@ pub view ChannelPicker() {
   }
 }
 
+pub view ReferenceChannelPicker() {
+  <label class="reference-picker">
+    "The reference has {session.reference_whole.channels.size} channels or epochs"
+    <select
+      aria-label="Reference's channel"
+      value={session.reference_index}
+      on.change={session.choose_reference_channel(value)}
+    >
+      for i, channel in session.reference_whole.channels key i {
+        <option value={i}>"{i + 1}. {title(channel)}"</option>
+      }
+    </select>
+  </label>
+}
+
 fn title(channel: Description) -> Text {
   name: Text = if channel.name.is_empty() { "Unnamed" } else { channel.name }
   if not channel.flags().is_empty() { return "{name} (flagged)" }

@@ -11,7 +11,8 @@ import ../wording/headlines
 import ../wording/slips
 
 pub view Verdict(file: Description) {
-  live judged = judgment.judge(file, session.whole, observation.measurement(file))
+  live judged =
+    judgment.judge(file, session.whole, observation.measurement(file), reference: session.reference)
 
   <section class="verdict tone-{headlines.tone(@judged).name}" aria-label="Verdict">
     <h2 aria-live="polite">{headlines.headline(@judged)}</h2>
