@@ -12,7 +12,7 @@ import ./views/recordings { Recordings }
 import ./views/root_map { RootMap }
 import ./views/source { ReferenceSource, Source }
 import ./views/suggestions { Suggestions }
-import ./views/verdict { Verdict }
+import ./views/verdict { ReferenceFaults, Verdict }
 import ./views/welcome { Welcome }
 
 // So what's proved of the SAC writer holds of every file that the page hands out.
@@ -31,7 +31,12 @@ view Page() {
       <Source/>
       <ReferenceSource/>
       <div class="results stack">
-        if session.file is some(file) { <Results file={file}/> } else { <Welcome/> }
+        if session.file is some(file) {
+          <Results file={file}/>
+        } else {
+          <Welcome/>
+          <ReferenceFaults is_leading={false}/>
+        }
       </div>
       if session.file is some(file) { <Recordings file={file}/> }
     </main>

@@ -59,6 +59,9 @@ pub live results =
 
 pub live is_consistent = @results.all(check => check.agrees())
 
+pub live is_unlike_reference =
+  @results.any(check => check.subject == :reference and not check.agrees())
+
 pub live diagnosis = @file.map(
   it => explanations.diagnose(it, observation.measurement(it), baseline: @baseline)
 ) else Diagnosis {}

@@ -3,6 +3,7 @@ import ../observation
 import ../rules/checks { Subject }
 import ../rules/description { Description }
 import ../session
+import ../wording/comparisons
 import ../wording/findings
 
 pub view Checklist(file: Description) {
@@ -14,8 +15,34 @@ pub view Checklist(file: Description) {
       <Item file={file} subject={:total(:sensitivity)}/>
       <Item file={file} subject={:motion}/>
       if observation.measurement(file) is not none { <Item file={file} subject={:amplitude}/> }
+      if session.reference != :blank { <ReferenceItem file={file}/> }
     </ul>
   </section>
+}
+
+view ReferenceItem(file: Description) {
+  <li>
+    <h3>{findings.check_title(:reference)}</h3>
+    if session.baseline is some(baseline) {
+      (found, fault) = (baseline.compare(file), baseline.phase_fault(file))
+      if not found.agrees() {
+        <span class="badge danger">"Off by {figures.mismatch(found.mismatch)}"</span>
+      } else if fault is not none {
+        <span class="badge danger">"Phases differ"</span>
+      } else if baseline.gives_heights(file) {
+        <span class="badge success">"Agrees"</span>
+      } else {
+        <span class="badge warning">"Shapes agree"</span>
+      }
+      <p>
+        {comparisons.outcome(file, baseline)}
+        if fault is some(it) { " {comparisons.phase_detail(it)}" }
+      </p>
+    } else if session.reference is :unusable(obstacle) {
+      <span class="badge">"Not checked"</span>
+      <p>{comparisons.why_not_compared(obstacle)}</p>
+    }
+  </li>
 }
 
 view Item(file: Description, subject: Subject) {

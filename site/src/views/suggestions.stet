@@ -8,7 +8,9 @@ pub view Suggestions(file: Description) {
 
   <section class="stack" aria-labelledby="suggestions-title">
     <h2 id="suggestions-title">"What could explain it"</h2>
-    if session.is_consistent {
+    if session.is_consistent and session.baseline?.gives_heights(file) == true {
+      <p class="muted">"There's no mismatch in the scaling to explain."</p>
+    } else if session.is_consistent {
       <p class="muted">
         "There's no mismatch in the scaling to explain. A file can agree with itself and still be "
         "for the old sensor, or for another setting of the digitizer, so compare it with the calibration sheets."

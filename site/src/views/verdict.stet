@@ -1,11 +1,13 @@
 // The answer in brief. Flags are here, and not under a tab, so that nothing can hide them.
 import ../observation
 import ../rules/checks
+import ../rules/comparison { Baseline }
 import ../rules/description { Description }
 import ../rules/doubts
-import ../rules/judgment
+import ../rules/judgment { Judgment }
 import ../rules/sensor
 import ../session
+import ../wording/comparisons
 import ../wording/findings
 import ../wording/headlines
 import ../wording/slips
@@ -14,8 +16,17 @@ pub view Verdict(file: Description) {
   live judged =
     judgment.judge(file, session.whole, observation.measurement(file), reference: session.reference)
 
+  live is_unexplained =
+    session.is_unlike_reference and not session.diagnosis.suggested.any(it => it.fits())
+
   <section class="verdict tone-{headlines.tone(@judged).name}" aria-label="Verdict">
     <h2 aria-live="polite">{headlines.headline(@judged)}</h2>
+    if session.baseline is some(baseline) {
+      if @is_unexplained {
+        <p class="lead">{comparisons.another_sensor(file, baseline)}</p>
+      }
+      <Comparison file={file} baseline={baseline} judged={@judged}/>
+    }
     if not session.flagged.is_empty() {
       <Flags file={file}/>
     } else if session.diagnosis.suggested.first() is some(best) {
@@ -42,9 +53,61 @@ pub view Verdict(file: Description) {
         if doubt is :guessed_frequency(it) { " {findings.how_to_settle(file, it)}" }
       </p>
     }
-    <p class="portrait muted">"As written, it's {slips.portrait(file)}."</p>
+    <ReferenceFaults is_leading={@judged == :not_compared}/>
+    if not @is_unexplained {
+      <p class="portrait muted">"As written, it's {slips.portrait(file)}."</p>
+    }
     for i, note in file.notes + sign_notes(file) key i { <p class="note">{note}</p> }
+    if session.reference_channel is some(trusted) {
+      for i, note in reference_notes(trusted) key i {
+        <p class="note">"In the reference: {note}"</p>
+      }
+    }
   </section>
+}
+
+view Comparison(file: Description, baseline: Baseline, judged: Judgment) {
+  <p class="comparison lead">{comparisons.outcome(file, baseline)}</p>
+  if baseline.phase_fault(file) is some(fault) {
+    <p class={if judged is :out_of_phase(_) { "lead" } else { "note" }}>
+      {comparisons.phase_detail(fault)}
+    </p>
+  }
+  if not baseline.gives_heights(file) {
+    <p class={if judged == :shapes_only { "lead" } else { "note" }}>
+      {comparisons.how_to_compare_heights(file, baseline.response)}
+    </p>
+  }
+}
+
+// These are shown even while there's no file.
+pub view ReferenceFaults(is_leading: Bool) {
+  var is_showing_all = false
+  live found = findings.reference_flags(session.reference_whole)
+  live count = if @is_showing_all { @found.size } else { min(@found.size, most_listed_flags) }
+
+  if session.reference is :unusable(obstacle) {
+    <p class="obstacle" class.lead={is_leading} class.note={not is_leading}>
+      {comparisons.why_not_compared(obstacle)}
+    </p>
+  }
+  if @found.is_empty() { return }
+  <ul class="flags">
+    for i, (title, detail) in @found[..@count] key i {
+      <li><span class="badge danger">{title}</span>" {detail}"</li>
+    }
+    if @count < @found.size {
+      <li>
+        <button class="small" on.click={@is_showing_all = true}>
+          "Show {@found.size - @count} more in the reference"
+        </button>
+      </li>
+    }
+  </ul>
+}
+
+fn reference_notes(trusted: Description) -> List<Text> {
+  doubts.find_doubts(trusted).map(doubt => findings.doubt_detail(trusted, doubt)) + trusted.notes
 }
 
 view Flags(file: Description) {
@@ -59,7 +122,7 @@ view Flags(file: Description) {
 }
 
 // A network's file can repeat one bad filter for every channel.
-const most_unplotted_flags = 12
+const most_listed_flags = 12
 
 view UnplottedFlags() {
   live found = session.whole.unplotted.flat_map(stage => stage.flags().map(flag => {
@@ -68,11 +131,11 @@ view UnplottedFlags() {
 
   if @found.is_empty() { return }
   <ul class="flags">
-    for i, (title, detail) in @found[..min(@found.size, most_unplotted_flags)] key i {
+    for i, (title, detail) in @found[..min(@found.size, most_listed_flags)] key i {
       <li><span class="badge danger">{title}</span>" {detail}"</li>
     }
-    if @found.size > most_unplotted_flags {
-      <li>"And {@found.size - most_unplotted_flags} more."</li>
+    if @found.size > most_listed_flags {
+      <li>"And {@found.size - most_listed_flags} more."</li>
     }
   </ul>
 }

@@ -1,7 +1,7 @@
 // Puts flags, doubts and checks into words.
 import ../figures { number }
 import ../rules/checks { Check, Subject }
-import ../rules/contents { UnplottedStage }
+import ../rules/contents { Contents, UnplottedStage }
 import ../rules/description { Description, Format, Root }
 import ../rules/doubts { Doubt, FrequencyDoubt }
 import ../rules/flags { Flag }
@@ -14,18 +14,38 @@ pub table flag_title(flag: Flag) -> Str {
   :unpaired_zero(_) => "Zero with no conjugate"
 }
 
-pub fn flag_detail(file: Description, flag: Flag) -> Text {
-  root_detail(file.flagged_root(flag), flag)
+pub fn flag_detail(file: Description, flag: Flag, source: Str = "") -> Text {
+  root_detail(file.flagged_root(flag), flag, source)
 }
 
-pub fn unplotted_detail(stage: UnplottedStage, flag: Flag) -> Text {
+pub fn unplotted_detail(stage: UnplottedStage, flag: Flag, source: Str = "") -> Text {
   roots = if flag is :unpaired_zero(_) { stage.zeros } else { stage.poles }
-  detail = root_detail(roots[flag.position()], flag, is_digital: stage.is_digital)
+  detail = root_detail(roots[flag.position()], flag, source, is_digital: stage.is_digital)
   "{detail} Its stage isn't plotted."
 }
 
-fn root_detail(root: Root, flag: Flag, is_digital: Bool = false) -> Text {
-  place = if root.line is some(line) { "Line {line}: " } else { "" }
+// Gives the title and the detail of each flag in any channel or stage.
+pub fn reference_flags(whole: Contents) -> List<(Text, Text)> {
+  source = " of the reference"
+  var found = List<(Text, Text)>()
+  for channel in whole.channels {
+    for flag in channel.flags() {
+      found.push((flag_title(flag), flag_detail(channel, flag, source: source)))
+    }
+  }
+
+  for stage in whole.unplotted {
+    for flag in stage.flags() {
+      found.push((flag_title(flag), unplotted_detail(stage, flag, source: source)))
+    }
+  }
+
+  found
+}
+
+// `source` says which text the line is in, unless that's the file.
+fn root_detail(root: Root, flag: Flag, source: Str, is_digital: Bool = false) -> Text {
+  place = if root.line is some(line) { "Line {line}{source}: " } else { "" }
   reason: Text = match flag {
     :unstable_pole(_) if is_digital =>
       "is outside the unit circle, so a digital filter's output would grow without end."
