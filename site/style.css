@@ -8,6 +8,7 @@
   --grid: light-dark(#e3d5c0, #3d3730);
   --good: light-dark(#0b7a75, #4fd1c5);
   --bad: light-dark(#b93815, #ff9270);
+  --reference: light-dark(#c77700, #f2b632);
   --picked: light-dark(#6d3fc7, #bda2ff);
 }
 

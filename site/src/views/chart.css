@@ -14,6 +14,7 @@ path { stroke-width: 2.25; stroke-linejoin: round }
 .phase path { stroke-width: 1.5 }
 path.written { stroke: var(--foreground) }
 .plot path.corrected { stroke: var(--good); stroke-width: 5; stroke-opacity: 0.65 }
+.plot path.reference { stroke: var(--reference); stroke-width: 5; stroke-linecap: round; stroke-dasharray: 0 11 }
 path.straightened { stroke: var(--picked); stroke-width: 1.75; stroke-dasharray: 6 4 }
 path.effect { fill: var(--picked); opacity: 0.12 }
 

@@ -15,11 +15,11 @@ pub view Chart(file: Description) {
   var probe: F64? = 1.0
   live written = file.transfer().converted(session.motion)
   live corrected = session.trial?.corrected.transfer().converted(session.motion)
-  live frame = if @corrected is some(other) {
-    Frame.around([@written, other])
-  } else {
-    Frame.around([@written])
-  }
+
+  // If it has only a shape to give, it meets the curve that's being tried.
+  live reference =
+    session.baseline?.curve_for(session.trial?.corrected else file).converted(session.motion)
+  live frame = Frame.around([some(@written), @corrected, @reference].filter_map(curve => curve))
 
   <section class="card chart" aria-labelledby="chart-title">
     <header>
@@ -28,15 +28,22 @@ pub view Chart(file: Description) {
       </h2>
       <MotionPicker/>
     </header>
-    <Readout hertz={edit @probe} written={@written} corrected={@corrected}/>
+    <Readout
+      hertz={edit @probe}
+      written={@written}
+      corrected={@corrected}
+      reference={@reference}
+      is_rescaled={session.baseline?.gives_heights(file) == false}
+    />
     <Amplitude
       probe={edit @probe}
       file={file}
       frame={@frame}
       written={@written}
       corrected={@corrected}
+      reference={@reference}
     />
-    <Phase frame={@frame} written={@written} corrected={@corrected}/>
+    <Phase frame={@frame} written={@written} corrected={@corrected} reference={@reference}/>
     <p class="axis-title">"Frequency, Hz"</p>
     <Story file={file}/>
   </section>
@@ -48,6 +55,7 @@ view Amplitude(
   frame: Frame,
   written: Transfer,
   corrected: Transfer?,
+  reference: Transfer?,
 ) {
   live points = frame.amplitudes(written)
 
@@ -68,6 +76,9 @@ view Amplitude(
       if corrected is some(curve) {
         <path class="corrected" d={plot.path(frame.amplitudes(curve))}/>
       }
+      if reference is some(curve) {
+        <path class="reference" d={plot.path(frame.amplitudes(curve))}/>
+      }
       <path class="written" d={plot.path(@points)}/>
       if @probe is some(hertz) and hertz > 0.0 {
         <line class="probe" x1={frame.x(hertz)} x2={frame.x(hertz)} y1="0" y2="100"/>
@@ -80,10 +91,11 @@ view Amplitude(
   </div>
 }
 
-view Phase(frame: Frame, written: Transfer, corrected: Transfer?) {
+view Phase(frame: Frame, written: Transfer, corrected: Transfer?, reference: Transfer?) {
   <div class="plot phase">
     <Paper frame={frame} label="Phase against frequency" rules={[25.0, 50.0, 75.0]}>
       if corrected is some(curve) { <path class="corrected" d={phase_path(frame, curve)}/> }
+      if reference is some(curve) { <path class="reference" d={phase_path(frame, curve)}/> }
       <path class="written" d={phase_path(frame, written)}/>
     </Paper>
     <span class="name">"Phase"</span>

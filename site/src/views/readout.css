@@ -4,3 +4,4 @@ input { width: 5rem; height: 1.75rem; min-height: 0; padding: 0 0.5rem }
 .key { display: flex; align-items: center; gap: 0.5rem; min-width: 14rem }
 .key::before { content: ""; width: 1.5rem; height: 2px; background: var(--foreground) }
 .key.corrected::before { height: 5px; background: var(--good); opacity: 0.65 }
+.key.reference::before { flex: none; height: 0; border-top: 5px dotted var(--reference); background: none }

@@ -2,7 +2,13 @@
 import ../figures
 import ../rules/transfer { Transfer }
 
-pub view Readout(edit hertz: F64?, written: Transfer, corrected: Transfer?) {
+pub view Readout(
+  edit hertz: F64?,
+  written: Transfer,
+  corrected: Transfer?,
+  reference: Transfer?,
+  is_rescaled: Bool,
+) {
   <div class="readout">
     <label>
       "At"<input aria-label="Frequency to read at" inputmode="decimal" value={edit @hertz}/>"Hz"
@@ -10,6 +16,10 @@ pub view Readout(edit hertz: F64?, written: Transfer, corrected: Transfer?) {
     <span class="key">"As written{value_at(written, @hertz)}"</span>
     if corrected is some(curve) {
       <span class="key corrected">"Corrected{value_at(curve, @hertz)}"</span>
+    }
+    if reference is some(curve) {
+      name = if is_rescaled { "Reference, made equal at 1 Hz" } else { "Reference" }
+      <span class="key reference">"{name}{value_at(curve, @hertz)}"</span>
     }
   </div>
 }

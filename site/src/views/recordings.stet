@@ -4,6 +4,7 @@ import ../observation { ObservationForm }
 import ../plot { Point }
 import ../rules/description { Description }
 import ../rules/distortion { Distortion }
+import ../rules/transfer { Transfer }
 import ../session
 
 table Wave | title: Str            | hertz: F64 | drawn_cycles: F64 {
@@ -17,21 +18,30 @@ pub view Recordings(file: Description) {
     <h2 id="recordings-title">"Your recordings"</h2>
     <ObservationForm file={file}/>
     if session.trial is some(trial) {
-      <div class="card stack">
-        <p>
-          "If the explanation that you're trying is right, the "
-          <strong class="real">"thick line"</strong>
-          " is how the ground moves, and the thin one is what the file makes of it."
-        </p>
-        for wave in Wave.all {
-          <Trace
-            wave={wave}
-            error={distortion.distortion(file.transfer(), trial.corrected.transfer(), wave.hertz)}
-          />
-        }
-      </div>
+      <Traces
+        premise="the explanation that you're trying"
+        written={file.transfer()}
+        real={trial.corrected.transfer()}
+      />
+    } else if session.is_unlike_reference
+        and session.baseline is some(baseline)
+        and baseline.gives_heights(file) {
+      <Traces premise="the reference" written={file.transfer()} real={baseline.curve_for(file)}/>
     }
   </section>
+}
+
+view Traces(premise: Str, written: Transfer, real: Transfer) {
+  <div class="card stack">
+    <p>
+      "If {premise} is right, the "
+      <strong class="real">"thick line"</strong>
+      " is how the ground moves, and the thin one is what the file makes of it."
+    </p>
+    for wave in Wave.all {
+      <Trace wave={wave} error={distortion.distortion(written, real, wave.hertz)}/>
+    }
+  </div>
 }
 
 view Trace(wave: Wave, error: Distortion) {
