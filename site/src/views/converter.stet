@@ -11,7 +11,7 @@ import ../wording/stories
 pub view Converter(file: Description) {
   var motion = Motion.displacement
   live source = session.trial?.corrected else file
-  live lines = remarks_on(file, session.results, session.trial)
+  live lines = remarks_on(file, session.results, session.trial, session.reference)
   live text = sac_writer.write(@source, @motion, @lines)
 
   <div class="columns converter">

@@ -4,6 +4,8 @@ import ../rules/checks { Check, worst_mismatch }
 import ../rules/description { Description }
 import ../rules/doubts { find_doubts }
 import ../rules/explanations { Explanation }
+import ../rules/reference { Reference }
+import ./comparisons
 import ./findings
 import ./slips
 
@@ -16,7 +18,12 @@ const sign_warning = "Its signs disagree, so recordings could come out upside do
 const unread_warning = "Some of the original wasn't understood, so a pole could be missing."
 
 // `results` are the checks of the file as it was, and `trial` is what it's been corrected for.
-pub fn remarks_on(file: Description, results: [Check], trial: Explanation?) -> List<Text> {
+pub fn remarks_on(
+  file: Description,
+  results: [Check],
+  trial: Explanation?,
+  reference: Reference,
+) -> List<Text> {
   claim file.flags().is_empty() or result.has(flag_warning)
   claim file.unread_lines.is_empty() or result.has(unread_warning)
   claim checks.wrong_signs(trial?.corrected else file).is_empty() or result.has(sign_warning)
@@ -34,6 +41,16 @@ pub fn remarks_on(file: Description, results: [Check], trial: Explanation?) -> L
     result.has("It's still off by {figures.mismatch(worst_mismatch(results))}.")
   }
 
+  // It's the response that's written whose comparison is given, and not the one that was pasted.
+  claim if reference is :usable(baseline, _) {
+    result.has(comparisons.outcome(trial?.corrected else file, baseline))
+      and if baseline.phase_fault(trial?.corrected else file) is some(fault) {
+        result.has(comparisons.phase_detail(fault))
+      }
+  }
+
+  claim if reference is :unusable(obstacle) { result.has(comparisons.why_not_compared(obstacle)) }
+
   var lines = List<Text>()
   if trial is some(tried) {
     summary = slips.summarize(tried)
@@ -50,6 +67,17 @@ pub fn remarks_on(file: Description, results: [Check], trial: Explanation?) -> L
   }
 
   written = trial?.corrected else file
+  match reference {
+    :blank => {}
+    :unusable(obstacle) => lines.push(comparisons.why_not_compared(obstacle))
+    :usable(baseline, _) => {
+      lines.push(comparisons.outcome(written, baseline))
+      if baseline.phase_fault(written) is some(fault) {
+        lines.push(comparisons.phase_detail(fault))
+      }
+    }
+  }
+
   for doubt in find_doubts(written) { lines.push(findings.doubt_detail(written, doubt)) }
   if not file.flags().is_empty() { lines.push(flag_warning) }
   if not file.unread_lines.is_empty() { lines.push(unread_warning) }
