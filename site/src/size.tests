@@ -38,3 +38,29 @@ test "a channel with the most poles and zeros is diagnosed" {
   )
   expect tab.count(css(".tone-bad")) == 1
 }
+
+test "a reference of the largest size is read beside such a file, with a flag in every channel" {
+  set_time_limit(300s)
+  coefficients = "B054F08-09  0  1.000000E-03  0.000000E+00\n".repeat(430)
+  network = "{Example.gain_twice.contents()}{coefficients}".repeat(100)
+  tab = open_tab("/")
+  tab.add_file("network.resp", "text/plain", network.bytes)
+  tab.add_file("unstable.resp", "text/plain", network.replace("1  -4.443", "1   4.443").bytes)
+  tab.drop_files(css(".source .drop-zone"), ["network.resp"])
+  tab.drop_files(css(".reference .drop-zone"), ["unstable.resp"])
+  expect becomes_true(10s, () => tab.count(css(".reference-picker option")) == 100)
+  tab.click("Show 288 more in the reference")
+  expect tab.count(css(".flags li")) == 300 and tab.count(css(".channel-picker option")) == 100
+}
+
+test "two channels with the most poles, zeros and gains are compared, and pairs of slips are tried" {
+  set_time_limit(300s)
+  roots = List.filled_by(100, i => "-{i + 1}").join(", ")
+  gains = List.filled_by(100, i => "Gain: {if i < 4 { i + 2 } else { 1 }}").join("\n")
+  reference = "Input: m/s2\nZeros: {roots}\nPoles: {roots}\n{gains}"
+  tab = page_helpers.open_both(
+    "Zeros: {roots}\nPoles: {roots}\nA0: 7\nGain: 7\nTotal gain: 1e9\nCONSTANT 3",
+    reference,
+  )
+  expect tab.count(css(".tone-bad")) == 1 and tab.has_text(css(".verdict"), "another sensor's")
+}

@@ -1,6 +1,6 @@
 // Holds a file's curve against one that the person trusts.
 import ./description { Description }
-import ./distortion { distortion }
+import ./distortion { amplitude_ratio, distortion }
 import ./transfer { Transfer }
 
 // In hertz.
@@ -46,7 +46,7 @@ pub fn Baseline.curve_for(self, file: Description) -> Transfer {
   }
 
   var curve = @response.transfer().converted(file.motion)
-  if not @gives_heights(file) { curve.scale /= distortion(file.transfer(), curve, 1.0).ratio }
+  if not @gives_heights(file) { curve.scale /= amplitude_ratio(file.transfer(), curve, 1.0) }
   curve
 }
 
@@ -60,12 +60,12 @@ pub fn Baseline.compare(self, file: Description) -> Comparison {
 
   // It's never played down, at any frequency, whichever curve is the higher.
   claim result.mismatch == F64.infinity() or every hertz in @band.frequencies() {
-    ratio = distortion(file.transfer(), @curve_for(file), hertz).ratio
+    ratio = amplitude_ratio(file.transfer(), @curve_for(file), hertz)
     ratio <= result.mismatch and 1.0 / ratio <= result.mismatch
   }
 
   (written, trusted, frequencies) = (file.transfer(), @curve_for(file), @band.frequencies())
-  ratios = frequencies.map(hertz => distortion(written, trusted, hertz).ratio)
+  ratios = frequencies.map(hertz => amplitude_ratio(written, trusted, hertz))
   sizes = ratios.map(either_way_up)
   worst = find_largest(sizes)
   is_level = ratios.all(one => ratios.all(other => one / other < level_tolerance))

@@ -8,9 +8,14 @@ pub data Distortion { ratio: F64, phase: F64 }
 pub fn distortion(written: Transfer, real: Transfer, hertz: F64) -> Distortion {
   alike = real.converted(written.motion)
   Distortion {
-    ratio: 10.0.pow(alike.level(hertz) - written.level(hertz)),
+    ratio: amplitude_ratio(written, alike, hertz),
     phase: alike.phase(hertz) - written.phase(hertz),
   }
+}
+
+// The two have to be for the same motion.
+pub fn amplitude_ratio(written: Transfer, real: Transfer, hertz: F64) -> F64 {
+  10.0.pow(real.level(hertz) - written.level(hertz))
 }
 
 // Ms, mb and ML are each the logarithm of an amplitude, plus terms that don't depend on it.

@@ -3,7 +3,7 @@ import ./checks { Check, Measurement, Total, run_checks, worst_mismatch, wrong_s
 import ./comparison { Baseline, PhaseFault, degrees_apart }
 import ./contents { Contents }
 import ./description { Description }
-import ./distortion { distortion }
+import ./distortion { amplitude_ratio }
 import ./doubts { Doubt, find_doubts, frequency_doubt, is_right_at_one_hertz, period_doubt }
 import ./flags { lacks_conjugate }
 import ./reference { Reference }
@@ -157,7 +157,7 @@ spec fn is_alike(file: Description, baseline: Baseline) -> Bool {
     and baseline.response.is_scaled()
     and comparison.output_of(file) == comparison.output_of(baseline.response)
     and every hertz in baseline.band.frequencies() {
-      ratio = distortion(written, trusted, hertz).ratio
+      ratio = amplitude_ratio(written, trusted, hertz)
       ratio <= 1.050000000001
         and 1.0 / ratio <= 1.050000000001
         and degrees_apart(written, trusted, hertz) <= 10.0
