@@ -111,8 +111,10 @@ test "7: reversed polarity takes the headline, or is a note under a bad one" {
   expect leads(tab)[0].contains("amplitudes agree") and leads(tab)[1] == detail
   expect tab.count(css(".suggestion")) == 0
   tab.type(editor, "{sac}\nPOLES 1\n5 0")
-  expect tab.is_visible("Poles or zeros are flagged elsewhere in this file.")
-    and notes(tab) == [detail]
+  expect tab.is_visible("Poles or zeros are flagged elsewhere in this file.") and leads(tab) == []
+  expect notes(tab).size == 2
+    and notes(tab)[0].contains("amplitudes agree")
+    and notes(tab)[1] == detail
 }
 
 test "8: a reference that's flagged, or off by itself, isn't used" {
@@ -155,4 +157,34 @@ test "the reference's doubts are notes" {
   tab = open_both(old_sensor, old_sensor.replace("1 at 10 Hz", "1"))
   expect tab.is_visible(all_clear) and notes(tab).size == 1
   expect notes(tab)[0].starts_with("In the reference: A0 is right only if it was set at ")
+}
+
+test "a match doesn't settle the file's doubt, or come before it" {
+  tab = open_both(old_sensor.replace("1 at 10 Hz", "1"), old_sensor)
+  expect tab.texts(css(".tone-unsure h2"))
+    == ["The numbers agree, but only at a guessed frequency."]
+  expect tab.texts(css(".verdict p"))[0].starts_with("A0 is right only if")
+  expect notes(tab)[0].contains("its amplitudes agree with the reference's")
+}
+
+test "absurd references and bands are shown without a false all-clear" {
+  set_time_limit(300s)
+  tab = open_with(sac)
+  for reference in [
+    sheet.replace("1500", "0"), sheet.replace("1500", "1e308"), "Zeros (Hz): 0±1j",
+    "Poles (Hz): -1e308", "POLES 0",
+  ] {
+    tab.type(reference_editor, reference)
+    for topic in ["Convert", "Diagnosis"] { tab.click(topic) }
+    expect tab.count(css(".chart")) == 1 and tab.count(css(".tone-good")) == 0
+  }
+
+  tab.type(reference_editor, sheet)
+  set_band(tab, "1e-300", "1e308")
+  expect tab.count(css(".comparison")) == 1 and tab.count(css(".tone-good")) == 0
+}
+
+test "random use with a reference breaks nothing" {
+  set_time_limit(300s)
+  open_both(digitizer_twice, "{sheet}\n{sheet_in_volts}").run_random_steps(60)
 }

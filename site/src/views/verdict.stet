@@ -16,6 +16,7 @@ pub view Verdict(file: Description) {
   live judged =
     judgment.judge(file, session.whole, observation.measurement(file), reference: session.reference)
 
+  live is_about_reference = headlines.is_about_comparison(@judged)
   live is_unexplained =
     session.is_unlike_reference and not session.diagnosis.suggested.any(it => it.fits())
 
@@ -25,7 +26,9 @@ pub view Verdict(file: Description) {
       if @is_unexplained {
         <p class="lead">{comparisons.another_sensor(file, baseline)}</p>
       }
-      <Comparison file={file} baseline={baseline} judged={@judged}/>
+      if @is_about_reference {
+        <Comparison file={file} baseline={baseline} judged={@judged}/>
+      }
     }
     if not session.flagged.is_empty() {
       <Flags file={file}/>
@@ -53,6 +56,9 @@ pub view Verdict(file: Description) {
         if doubt is :guessed_frequency(it) { " {findings.how_to_settle(file, it)}" }
       </p>
     }
+    if not @is_about_reference and session.baseline is some(baseline) {
+      <Comparison file={file} baseline={baseline} judged={@judged}/>
+    }
     <ReferenceFaults is_leading={@judged == :not_compared}/>
     if not @is_unexplained {
       <p class="portrait muted">"As written, it's {slips.portrait(file)}."</p>
@@ -67,7 +73,13 @@ pub view Verdict(file: Description) {
 }
 
 view Comparison(file: Description, baseline: Baseline, judged: Judgment) {
-  <p class="comparison lead">{comparisons.outcome(file, baseline)}</p>
+  <p
+    class={
+      if headlines.is_about_comparison(judged) { "comparison lead" } else { "comparison note" }
+    }
+  >
+    {comparisons.outcome(file, baseline)}
+  </p>
   if baseline.phase_fault(file) is some(fault) {
     <p class={if judged is :out_of_phase(_) { "lead" } else { "note" }}>
       {comparisons.phase_detail(fault)}

@@ -13,6 +13,13 @@ pub table tone(judgment: Judgment) -> Tone {
   else                                => :bad
 }
 
+pub table is_about_comparison(judgment: Judgment) -> Bool {
+  :unlike_reference(_) or :out_of_phase(_) => true
+  :shapes_only or :reference_flagged       => true
+  :sound_and_like_reference                => true
+  else                                     => false
+}
+
 pub fn headline(judgment: Judgment) -> Text {
   claim (result == "This response agrees with itself.") == (judgment == :sound)
   claim (result == "This response agrees with itself and with the reference.")
