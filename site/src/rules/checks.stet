@@ -77,15 +77,17 @@ pub fn run_checks(
     checks.push(Check { subject: :amplitude, stated, expected: seen.amplitude })
   }
 
-  if baseline is some(trusted) {
-    checks.push(Check {
-      subject: :reference,
-      stated: trusted.compare(file).mismatch,
-      expected: 1.0,
-    })
-  }
-
+  if baseline is some(trusted) { checks.push(reference_check(trusted.compare(file).mismatch)) }
   checks
+}
+
+fn reference_check(mismatch: F64) -> Check {
+  require mismatch >= 1.0
+  claim result.subject == :reference and result.mismatch() == mismatch
+
+  prove mismatch / 1.0 == mismatch
+  prove mismatch.abs() == mismatch
+  Check { subject: :reference, stated: mismatch, expected: 1.0 }
 }
 
 spec fn has_check(checks: [Check], total: Total, stated: F64) -> Bool {

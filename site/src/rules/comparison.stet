@@ -68,12 +68,18 @@ pub fn Baseline.compare(self, file: Description) -> Comparison {
   ratios = frequencies.map(hertz => amplitude_ratio(written, trusted, hertz))
   sizes = ratios.map(either_way_up)
   worst = find_largest(sizes)
+  prove every size in sizes { size <= sizes[worst] }
+  prove sizes[worst] == F64.infinity()
+    or every ratio in ratios { ratio <= sizes[worst] and 1.0 / ratio <= sizes[worst] }
   is_level = ratios.all(one => ratios.all(other => one / other < level_tolerance))
   Comparison { mismatch: sizes[worst], hertz: if is_level { none } else { frequencies[worst] } }
 }
 
 // Amplitudes that can't be compared, such as two zeros, are infinitely far apart.
 fn either_way_up(ratio: F64) -> F64 {
+  claim result >= 1.0
+  claim result == F64.infinity() or (ratio <= result and 1.0 / ratio <= result)
+
   size = if ratio >= 1.0 { ratio } else { 1.0 / ratio }
   if size >= 1.0 { size } else { F64.infinity() }
 }

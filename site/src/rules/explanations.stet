@@ -26,6 +26,7 @@ fn try_out(
 ) -> Explanation {
   claim is_honest(result, file, measurement, baseline, before)
   claim hides_nothing(result, measurement, baseline, before)
+  claim counts_reference(result, baseline)
 
   corrected = causes.correct(file, slips)
   after = run_checks(corrected, measurement, baseline: baseline)
@@ -66,6 +67,14 @@ spec fn hides_nothing(
   }
 }
 
+spec fn counts_reference(explanation: Explanation, baseline: Baseline?) -> Bool {
+  opaque
+
+  if baseline is some(trusted) {
+    trusted.compare(explanation.corrected).mismatch <= explanation.leftover
+  }
+}
+
 spec fn Explanation.is_in(self, explanations: [Explanation]) -> Bool {
   any other in explanations { identical(other, self) }
 }
@@ -94,10 +103,8 @@ pub fn diagnose(
   claim every it in result.rejected { hides_nothing(it, measurement, baseline, original) }
 
   // No explanation is made to look closer to the reference than its corrected file is.
-  claim if baseline is some(trusted) {
-    (every it in result.suggested { trusted.compare(it.corrected).mismatch <= it.leftover })
-      and every it in result.rejected { trusted.compare(it.corrected).mismatch <= it.leftover }
-  }
+  claim every it in result.suggested { counts_reference(it, baseline) }
+  claim every it in result.rejected { counts_reference(it, baseline) }
 
   // Nobody is told to change a file that passes its checks.
   claim if run_checks(file, measurement, baseline: baseline).all(check => check.agrees()) {
@@ -113,6 +120,7 @@ pub fn diagnose(
   )
   prove every it in singles { is_honest(it, file, measurement, baseline, before) }
   prove every it in singles { hides_nothing(it, measurement, baseline, before) }
+  prove every it in singles { counts_reference(it, baseline) }
   var suggested = singles.filter(single => single.fits())
 
   // A wrong label is two changes in one, so it doesn't rule out the pairs of other slips.
@@ -122,12 +130,14 @@ pub fn diagnose(
       .map(slips => try_out(file, measurement, before, slips, baseline: baseline))
     prove every it in doubles { is_honest(it, file, measurement, baseline, before) }
     prove every it in doubles { hides_nothing(it, measurement, baseline, before) }
+    prove every it in doubles { counts_reference(it, baseline) }
     suggested = best_first(suggested + doubles.filter(double => double.fits()))
     prove every it in suggested { it.is_in(singles) or it.is_in(doubles) }
   }
 
   prove every it in suggested { is_honest(it, file, measurement, baseline, before) }
   prove every it in suggested { hides_nothing(it, measurement, baseline, before) }
+  prove every it in suggested { counts_reference(it, baseline) }
 
   if suggested.is_empty() { suggested = partial_suggestions(singles, before) }
   rejected = singles.filter(single => suggested.all(other => other.causes != single.causes))

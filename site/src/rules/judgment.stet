@@ -121,17 +121,39 @@ pub fn judge(
   }
 
   proof doubts.an_undoubted_factor_is_right_at_one_hertz(file, measurement, reference.baseline())
+  proof a_file_that_passes_is_alike(file, measurement, reference)
   baseline = reference.baseline()
   results = run_checks(file, measurement, baseline: baseline)
   failing = results.filter(check => not check.agrees())
   if not file.flags().is_empty() { return :flagged }
-  if not failing.is_empty() { return judge_failures(failing) }
+  if not failing.is_empty() {
+    prove identical(results, made)
+    prove every check in failing {
+      not check.agrees() and any other in made { identical(other, check) }
+    }
+
+    prove every check in made {
+      check.agrees() or any other in failing { identical(other, check) }
+    }
+
+    prove not failing[0].agrees()
+    prove any check in made { not check.agrees() }
+    prove not passes
+    return judge_failures(failing)
+  }
+
+  prove every check in made { check.agrees() }
   if wrong_signs(file).first() is some(total) { return :wrong_sign(total) }
   if file.has_mixed_labels { return :mixed_labels }
   if whole.has_flags() { return :flagged_elsewhere }
   if baseline?.phase_fault(file) is some(fault) { return :out_of_phase(fault) }
   unread_lines = file.unread_lines + whole.unplotted.flat_map(stage => stage.unread_lines)
-  if unread_lines.first() is some(line) { return :partly_read(line) }
+  if unread_lines.first() is some(line) {
+    prove not passes
+    return :partly_read(line)
+  }
+
+  prove every stage in whole.unplotted { stage.unread_lines.is_empty() }
   if not results.any(check => check.subject is :total(_)) { return :too_little }
 
   // Programs go by CONSTANT alone, so a right A0 doesn't vouch for the scaling.
@@ -140,8 +162,20 @@ pub fn judge(
   }
 
   if not results.any(check => check.subject == :motion) { return :unknown_motion }
+  prove passes
   if find_doubts(file).first() is some(doubt) { return :doubted(doubt) }
   if whole.channels.any(channel => needs_a_look(channel)) { return :fault_elsewhere }
+  prove is_faultless
+  judge_reference(file, reference)
+}
+
+// For a file in which nothing else was found.
+fn judge_reference(file: Description, reference: Reference) -> Judgment {
+  claim result.is_all_clear() or result is :not_compared | :shapes_only | :reference_flagged
+  claim (result == :sound) == (reference == :blank)
+  claim (result == :sound_and_like_reference)
+    == (reference is :usable(trusted, false) and trusted.gives_heights(file))
+
   match reference {
     :blank => :sound
     :unusable(_) => :not_compared
@@ -152,6 +186,8 @@ pub fn judge(
 
 // Both have a height in one unit, and with neither one rescaled, they're within 5% and 10°.
 spec fn is_alike(file: Description, baseline: Baseline) -> Bool {
+  opaque
+
   (written, trusted) = (file.transfer(), baseline.response.transfer().converted(file.motion))
   file.is_scaled()
     and baseline.response.is_scaled()
@@ -162,6 +198,21 @@ spec fn is_alike(file: Description, baseline: Baseline) -> Bool {
         and 1.0 / ratio <= 1.050000000001
         and degrees_apart(written, trusted, hertz) <= 10.0
     }
+}
+
+proof fn a_file_that_passes_is_alike(
+  file: Description,
+  measurement: Measurement?,
+  reference: Reference,
+) {
+  claim if reference is :usable(trusted, _)
+      and trusted.gives_heights(file)
+      and trusted.phase_fault(file) is none
+      and (every check in run_checks(file, measurement, baseline: reference.baseline()) {
+        check.agrees()
+      }) {
+    is_alike(file, trusted)
+  }
 }
 
 // Whether the channel has a fault other than a flag, has a period in doubt, or wasn't all read.
