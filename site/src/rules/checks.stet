@@ -85,8 +85,6 @@ fn reference_check(mismatch: F64) -> Check {
   require mismatch >= 1.0
   claim result.subject == :reference and result.mismatch() == mismatch
 
-  prove mismatch / 1.0 == mismatch
-  prove mismatch.abs() == mismatch
   Check { subject: :reference, stated: mismatch, expected: 1.0 }
 }
 

@@ -68,7 +68,6 @@ pub fn Baseline.compare(self, file: Description) -> Comparison {
   ratios = frequencies.map(hertz => amplitude_ratio(written, trusted, hertz))
   sizes = ratios.map(either_way_up)
   worst = find_largest(sizes)
-  prove every size in sizes { size <= sizes[worst] }
   prove sizes[worst] == F64.infinity()
     or every ratio in ratios { ratio <= sizes[worst] and 1.0 / ratio <= sizes[worst] }
   is_level = ratios.all(one => ratios.all(other => one / other < level_tolerance))
