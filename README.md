@@ -44,18 +44,18 @@ It's written in Stet, whose pages are experimental. It has been tried only in Ch
   and that its neighbors are read as they would be alone.
 
 **A flagged, failing or doubted file is never called sound.**
-- Proved: the headline is "This response agrees with itself", in the good tone, exactly when nothing
-  in the whole text is flagged; no channel fails a check, or was found to have a wrong sign, labels
-  for two kinds of motion, a doubtful period or an unread line that could hold a pole; and the
-  channel that's showing has had a total, its kind of motion and any CONSTANT checked, and wasn't
-  found to rest on a guessed frequency. If one of that channel's checks fails, the headline is about
-  flags, or goes by the worst failure.
+- Proved: with no reference, the headline is "This response agrees with itself", in the good tone,
+  exactly when nothing in the whole text is flagged; no channel fails a check, or was found to have
+  a wrong sign, labels for two kinds of motion, a doubtful period or an unread line that could hold
+  a pole; and the channel that's showing has had a total, its kind of motion and any CONSTANT
+  checked, and wasn't found to rest on a guessed frequency. If one of that channel's checks fails,
+  the headline is about flags, or goes by the worst failure.
 - Proved: if a channel that names no frequency is cleared, its A0, or else any CONSTANT that it has,
   passes its check at 1 Hz. A doubt that was found takes the headline exactly when only doubts or
   another channel's fault stand in the way of the all-clear, and the period comes first.
 - Proved: A0 is checked if it was read, and so are the sensitivity and CONSTANT if their parts were.
-  A check passes exactly when its mismatch is within 2% (20% for recordings), and a mismatch is
-  never less than the ratio of the two numbers' sizes.
+  A check passes exactly when its mismatch is within 2% (20% for recordings, 5% for a reference),
+  and a mismatch is never less than the ratio of the two numbers' sizes.
 - Only tested: the number that each check expects; finding wrong signs, mixed labels, chains of gains
   that lack a stage, doubtful periods, and lines that could hold a pole; the figures in a doubt; the
   wording of the other headlines; and that the page judges the channel that it shows and draws the
@@ -63,6 +63,20 @@ It's written in Stet, whose pages are experimental. It has been tried only in Ch
 
 **With anything in the reference box, a file gets the all-clear only if it was compared in height, and
 is within 5% and 10° at every frequency tested. With that box blank, no answer changes.**
+- Proved: the headline is "This response agrees with itself and with the reference" exactly when all
+  that the other all-clear needs is true, the reference is usable and has no flag anywhere, heights
+  were compared, and both amplitudes and phases pass. Only a blank box allows the other all-clear.
+- Proved: a file that's cleared beside a reference has a gain, as the reference does, for the same
+  output. With neither rescaled, their ratio is within 5% either way up, and their phases within 10°,
+  at each of 61 frequencies that include the band's ends. The 5% has 10⁻¹² added for rounding.
+- Proved: a reference is used exactly when it was read, the band is two rising numbers above zero,
+  and its chosen channel has no flag or failing check, and wasn't found to have a wrong sign, mixed
+  labels or an unread line that could hold a pole. A phase fault takes any headline that isn't bad.
+  Shapes only, no comparison and the reference's flags take none but the all-clear.
+- Only tested: working out the ratio and the angle at one frequency; the frequencies' spacing; knowing
+  two spellings of one output; making shapes equal at 1 Hz; where the worst mismatch is said to be,
+  and that it isn't overstated; which reason is given for not comparing; the lines to add; the chart;
+  showing the reference's flags; keeping its text; and that a blank box changes no other answer.
 
 **Converting velocity to displacement adds exactly one zero at the origin.**
 - Proved: below its comments, a velocity response's SAC file for displacement is its file for
@@ -83,12 +97,15 @@ is within 5% and 10° at every frequency tested. With that box blank, no answer 
 - Proved: each explanation carries the worst mismatch of its corrected file's checks, and of any
   check that the correction has made impossible. Such a check counts at least as much as it did
   before. A file that passes its checks gets no suggestion.
+- Proved: no explanation's mismatch left is less than its corrected file's mismatch with the
+  reference, whether it's suggested or among the other slips.
 - Proved: the remarks for a download give that figure, or that of an uncorrected file that fails,
   and warn of the channel's flags, its unread lines, having no gain, and any wrong sign or doubt that
-  was found in the response that's written.
-- Only tested: rounding and showing the figure and any guess that it rests on, that the corrections
-  do the right arithmetic, that the right slip is found, and that a corrected file passes its checks
-  when it's pasted back.
+  was found in the response that's written. They have the sentences on how that response compares
+  with the reference, in amplitude and phase, or on why it wasn't compared.
+- Only tested: rounding and showing the figure and any guess that it rests on, the wording of those
+  sentences, that the corrections do the right arithmetic, that the right slip is found, and that a
+  corrected file passes its checks when it's pasted back.
 
 The proofs are about calls that return, and those on downloads assume that Stet's page runtime
 behaves as its model says. All else is only tested, on generated poles, answers worked out by hand,
@@ -109,10 +126,11 @@ from knowledge of the formats and sensors. No file from a real data center has b
   the page takes 1 Hz or a usual one within 3 dB of the passband, at which A0 is right, if there is
   one, and says that it has guessed. Only the header's own fields are read from its `*` comments.
 - **An A0 that's right only at that guess is doubted,** whether it's stated or implied by CONSTANT,
-  in any file that names no frequency. The verdict gives the guess, the mismatch at 1 Hz and the line
-  to add. This doesn't mark the channel, so another one can still get the all-clear. A download calls
-  the frequency a guess, so it isn't read back as a fact. An A0 that's right at 1 Hz is taken on trust.
-  An explanation whose corrected file rests on such a guess says so beside its mismatch left.
+  in any file that names no frequency. The verdict gives the guess, the mismatch at 1 Hz and the
+  line to add. This doesn't mark the channel, so another one can still get the all-clear. A download
+  calls the frequency a guess, so it isn't read back as a fact. An A0 that's right at 1 Hz is taken
+  on trust. An explanation whose corrected file rests on such a guess says so beside its mismatch
+  left.
 - **An unusual period is doubted** if it would be usual with the poles in the other unit, Hz or
   rad/s, and the channel is marked as needing a look. A usual one is within 10% of 360, 240, 120,
   100, 60, 40, 30, 20, 10, 5, 2, 1, 0.5, 0.222 or 0.1 s. So a 120 s sensor misread as 19 s still
@@ -166,16 +184,24 @@ from knowledge of the formats and sensors. No file from a real data center has b
 - It's one more check, so its failure brings explanations, and every mismatch left counts it. The
   reference's stage gains are also tried as gains applied twice or left out. If no explanation fits,
   the verdict first says that the file may be another sensor's.
+- Those gains are tried in the file's totals. If the file lists its own stages, and has fewer than
+  the reference, each that it lacks is tried as a missing stage too. A gain that's been multiplied
+  into another stage's number isn't found.
 - **Phases** are compared once the amplitudes pass. A difference of over 10° anywhere takes the
   headline, unless that's already bad, and brings no suggestion. Over 170° throughout is called
   reversed polarity.
 - **Only shapes are compared** if the outputs differ, as volts and counts do, or either has no gain.
-  The amplitudes are then made equal at 1 Hz, and the verdict says what line to add.
+  The amplitudes are then made equal at 1 Hz, and the verdict says what line to add, whose number is
+  only an example. The phases aren't made equal, so a gain that isn't given counts as positive. On the
+  chart, such a reference meets the corrected curve while an explanation is on.
 - **There's no comparison** if the reference is refused or has no response, if its channel is flagged
   or needs a look for anything but a doubt, or if the band isn't two rising numbers above zero.
 - Shapes only, no comparison, or a flag anywhere in the reference holds back the all-clear, in the
   unsure tone, and takes the headline from nothing else.
+- A reference that isn't used isn't drawn. Its flags are listed in any case, even with no file, the
+  first 12 at once and the rest by a button. What was assumed in reading it is a note.
 - The reference's text stays when the file changes, and is kept through a reload as the file's is.
+  Its channel and the band aren't kept. A box with only spaces and line breaks is blank.
 
 ## The code
 
