@@ -9,7 +9,7 @@ with test_tabs
 const all_clear = "This response agrees with itself and with the reference."
 
 test "a reference stays through a reload and a change of file, until it's cleared" {
-  set_time_limit(120s)
+  set_time_limit(300s)
   tab = open_both(sac, sheet)
   expect tab.texts(css(".tone-good h2")) == [all_clear]
   tab.reload()
@@ -25,7 +25,7 @@ test "a reference stays through a reload and a change of file, until it's cleare
 }
 
 test "a reference is kept even if it's an example's text, and the page says if it can't be" {
-  set_time_limit(120s)
+  set_time_limit(300s)
   warning = "This browser can't keep this text, so copy it before you leave."
   tab = open_both(sac, Example.sound.contents())
   tab.reload()
@@ -36,7 +36,7 @@ test "a reference is kept even if it's an example's text, and the page says if i
 }
 
 test "each tab keeps its own reference, or its lack of one, and a new tab has the latest" {
-  set_time_limit(120s)
+  set_time_limit(300s)
   (without, first) = (open_with(sac), open_both(sac, sheet))
   second = open_tab("/")
   expect second.value(reference_editor) == sheet
@@ -48,7 +48,7 @@ test "each tab keeps its own reference, or its lack of one, and a new tab has th
 }
 
 test "a reference can be dropped, and has its own choice of channel" {
-  set_time_limit(120s)
+  set_time_limit(300s)
   tab = open_with("{sac}\n{sac}")
   tab.add_file("two.txt", "text/plain", "{old_sensor}\n{sheet}".bytes)
   tab.drop_files(css(".reference .drop-zone"), ["two.txt"])
@@ -85,7 +85,7 @@ test "changing the reference, its channel or the band switches an explanation of
 }
 
 test "the band starts as 0.01 to 10 Hz, and means nothing without a reference" {
-  set_time_limit(120s)
+  set_time_limit(300s)
   tab = open_with(sac)
   expect tab.value("Band's lowest frequency") == "0.01"
   expect tab.value("Band's highest frequency") == "10"

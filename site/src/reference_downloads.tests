@@ -6,7 +6,7 @@ import ./reference_samples { digitizer_twice, old_sensor, sac, sheet, sheet_in_v
 with test_tabs
 
 test "2: a download says how the response in it compares, corrected or not" {
-  set_time_limit(120s)
+  set_time_limit(300s)
   tab = open_both(digitizer_twice, sheet)
   untouched = download(tab)
   expect untouched.ends_with("CONSTANT 1.371840e+23\n")

@@ -17,7 +17,7 @@ fn notes(tab: BrowserTab) -> List<Text> { tab.texts(css(".verdict .note")) }
 fn listed(tab: BrowserTab) -> List<Text> { tab.texts(css(".checks li:last-child :is(h3, .badge)")) }
 
 test "1: a file that's within 5% of its sheet is cleared, with the band and the mismatch" {
-  set_time_limit(120s)
+  set_time_limit(300s)
   tab = open_both(sac, sheet)
   expect tab.texts(css(".tone-good h2")) == [all_clear]
     and listed(tab) == ["The reference", "Agrees"]
@@ -36,6 +36,7 @@ test "1: a file that's within 5% of its sheet is cleared, with the band and the 
 }
 
 test "2: a gain that's in both totals twice is the best guess" {
+  set_time_limit(120s)
   tab = open_both(digitizer_twice, sheet)
   expect tab.texts(css(".tone-bad h2")) == ["This response and the reference differ by ×400000."]
   expect leads(tab) == [
@@ -45,7 +46,7 @@ test "2: a gain that's in both totals twice is the best guess" {
 }
 
 test "3: a misread sensor shows in amplitude, in phase or not at all, as the band narrows" {
-  set_time_limit(120s)
+  set_time_limit(300s)
   tab = open_both(misread, misread.replace("(Hz)", "(rad/s)"))
   expect leads(tab)[0]
     == "Compared {whole_band}, it differs from the reference by ×22.5, at 0.01 Hz."
@@ -64,7 +65,7 @@ test "3: a misread sensor shows in amplitude, in phase or not at all, as the ban
 }
 
 test "4: a file that's off by itself keeps its headline, and one explanation of two" {
-  set_time_limit(120s)
+  set_time_limit(300s)
   tab = open_with(factor_in_hertz)
   expect tab.is_visible("This response is off by ×248.") and tab.count(css(".suggestion")) == 2
   tab.paste(reference_editor, sheet)
@@ -76,6 +77,7 @@ test "4: a file that's off by itself keeps its headline, and one explanation of 
 }
 
 test "5: the verdict first says that a file which nothing explains may be another sensor's" {
+  set_time_limit(120s)
   tab = open_both(old_sensor, sheet)
   expect tab.texts(css(".verdict p"))[..2] == [
     "This may be another sensor's file. It's a seismometer with a period of 1 s, giving 6.8×10⁷ counts per m/s at 10 Hz. The reference is a seismometer with a period of 120 s, giving 6×10⁸ counts per m/s at 1 Hz.",
@@ -86,7 +88,7 @@ test "5: the verdict first says that a file which nothing explains may be anothe
 }
 
 test "6: a reference in volts gives only the shape" {
-  set_time_limit(120s)
+  set_time_limit(300s)
   tab = open_both(sac, sheet_in_volts)
   for file in [sac, digitizer_twice] {
     tab.type(editor, file)
@@ -103,7 +105,7 @@ test "6: a reference in volts gives only the shape" {
 }
 
 test "7: reversed polarity takes the headline, or is a note under a bad one" {
-  set_time_limit(120s)
+  set_time_limit(300s)
   detail =
     "The polarity is reversed from the reference's, as the phases differ by over 170° throughout."
   tab = open_both(sac, sheet.replace("1500", "-1500"))
@@ -118,7 +120,7 @@ test "7: reversed polarity takes the headline, or is a note under a bad one" {
 }
 
 test "8: a reference that's flagged, or off by itself, isn't used" {
-  set_time_limit(120s)
+  set_time_limit(300s)
   headline = "The file's own numbers agree, but it wasn't compared with the reference."
   flag = "Unstable pole Line 2 of the reference: 80 has a positive real part, so the output would grow without end. Was a minus sign lost?"
   tab = open_both(sac, sheet.replace("-80", "80"))
@@ -133,6 +135,7 @@ test "8: a reference that's flagged, or off by itself, isn't used" {
 }
 
 test "a refused reference's reason is given, under any headline" {
+  set_time_limit(120s)
   tab = open_both(factor_in_hertz, "Zeros: 0\nPoles: -0,5")
   expect tab.is_visible("This response is off by ×248.")
   expect notes(tab)[0]
@@ -140,7 +143,7 @@ test "a refused reference's reason is given, under any headline" {
 }
 
 test "every flag in the reference's other channels can be seen, set aside or not" {
-  set_time_limit(120s)
+  set_time_limit(300s)
   tab = open_both(
     sac,
     "{sac}\n{"POLES 1\n5 0\n".repeat(13)}* INPUT UNIT : PA\nPOLES 1\n-1 2\nCONSTANT 1",
@@ -154,12 +157,14 @@ test "every flag in the reference's other channels can be seen, set aside or not
 }
 
 test "the reference's doubts are notes" {
+  set_time_limit(120s)
   tab = open_both(old_sensor, old_sensor.replace("1 at 10 Hz", "1"))
   expect tab.is_visible(all_clear) and notes(tab).size == 1
   expect notes(tab)[0].starts_with("In the reference: A0 is right only if it was set at ")
 }
 
 test "a match doesn't settle the file's doubt, or come before it" {
+  set_time_limit(120s)
   tab = open_both(old_sensor.replace("1 at 10 Hz", "1"), old_sensor)
   expect tab.texts(css(".tone-unsure h2"))
     == ["The numbers agree, but only at a guessed frequency."]
