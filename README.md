@@ -15,7 +15,8 @@ It's written in Stet, whose pages are experimental. It has been tried only in Ch
 ## Using it
 
 1. Paste, drop or open a SAC poles-and-zeros file, a SEED RESP file or StationXML. Or type out a
-   calibration sheet as `label: value` lines. **Clear** shows how, and there are six cases to try.
+   calibration sheet as `label: value` lines, with its poles or its natural frequency and damping.
+   **Clear** shows how, and there are six cases to try.
 2. Read the verdict. Press a numbered pin to see the curve without that bend.
 3. Under **Diagnosis**, switch on an explanation's **Try it**. The chart draws the corrected curve,
    and **Your recordings** shows what the slip does to amplitudes and magnitudes. If you've compared
@@ -172,6 +173,32 @@ from knowledge of the formats and sensors. No file from a real data center has b
 - Each tab keeps its own text through a reload, and a new tab opens on the latest. Examples and
   comparisons of recordings aren't kept.
 - A channel can have 100 each of poles, zeros and gains. A file to open can be 2 MB.
+
+## How it reads a natural frequency and a damping
+
+- A typed sheet, in either box, can say `Natural frequency: 1 Hz` or `Natural period: 1 s`, with
+  `Damping: 0.6` or `Damping: 60%`. A frequency f and a damping h give the poles −f(h ± √(h² − 1)) Hz,
+  which are brought to the unit of any listed poles or zeros. A note gives them.
+- A velocity sheet that lists no poles gets two zeros at the origin, unless it lists zeros, and is
+  normalized at 100 times f, unless it names a frequency. Other sheets get neither. A sheet is for
+  its `Input:`, or else its gain's motion, or else velocity. An empty `Zeros:` or `Poles:` lists none.
+- Each listed complex pole whose size is from half to twice f gives way to the two, and the note names
+  it. The ends have 10⁻¹² added for rounding. Other poles and all zeros stay.
+- **A listed real pole never gives way.** So if a sheet lists an overdamped sensor's own two poles,
+  they're there twice, until you take them out.
+- **Nor does a pole that's unstable or has no conjugate,** since those are always flagged. It stays
+  beside the new ones, and the note says so.
+- **The typed numbers are taken on trust.** An explanation about hertz and radians changes only the
+  listed poles and zeros, and which of them give way is then decided afresh. The typed period isn't
+  doubted, since it would be the same with those in the other unit.
+- A missing unit means Hz or s. A unit can be in the label, as in `Damping (%): 60`. Any other unit,
+  or a frequency or period that isn't above zero, is refused, even if the other number is lacking.
+  A damping of zero or less is read, and its poles are flagged. A line with no digit in its value
+  gives no number, and isn't understood.
+- A second frequency or period, or a second damping, begins another channel. In a channel with only
+  one of the two, that line isn't used, and the page says what's lacking. If that leaves the channel
+  with no poles or zeros, while another has some, the text is refused.
+- These lines aren't read in RESP, in StationXML, or in a channel with SAC's `ZEROS 3` or `POLES 5`.
 
 ## How it compares a file with a reference
 
