@@ -10,6 +10,10 @@ pub fn unreadable(line: Int, message: Str) -> Unreadable { Unreadable { line, me
 // would freeze the page, and again after each reload.
 pub const max_count = 100
 
+pub fn too_many() -> Unreadable {
+  unreadable(1, "A channel can have at most {max_count} each of poles, zeros and gains.")
+}
+
 // Fortran programs write an exponent with a D.
 pub fn parse_real(text: Str) -> F64? { text.trim().lower_ascii().replace("d", "e").to_float() }
 

@@ -5,16 +5,17 @@ import ../rules/contents { Contents, UnplottedStage }
 import ../rules/description { Description, Gain, Root, RootUnit }
 import ../rules/sensor
 import ../rules/transfer { Motion }
+import ./calibrations
 import ./numbers { max_count, unreadable }
 import ./stages { note_left_out }
-import ./statements { Field, Row, Statement, cut_frequency }
+import ./statements { Field, Row, Statement, cut_frequency, find, is_calibrated }
 import ./units { Quantity }
 
 pub fn read(text: Str) -> Contents {
   claim if succeeds { keeps_poles(result, text) }
 
   all = statements.read_statements(text)
-  if not all.any(it => it.is_list()) { return Contents {} }
+  if not all.any(it => it.is_list()) and not is_calibrated(all) { return Contents {} }
   var files = List<Description>(), unplotted = List<UnplottedStage>()
   channels = statements.split_channels(all)
   for at, channel in channels {
@@ -22,7 +23,7 @@ pub fn read(text: Str) -> Contents {
       every it in done { is_kept(it, files, unplotted) }
     }
 
-    if not channel.any(it => it.is_list()) {
+    if not channel.any(it => it.is_list()) and not is_calibrated(channel) {
       fail unreadable(
         channel[0].line,
         "This value has been given already, or begins a channel with no poles or zeros.",
@@ -87,7 +88,12 @@ fn set_aside(channel: [Statement]) -> UnplottedStage {
 }
 
 fn find_unread_lines(channel: [Statement]) -> List<Int> {
-  channel.filter(it => it.may_hide_pole()).map(it => it.line)
+  unused(channel).filter(it => it.is_calibration() or it.may_hide_pole()).map(it => it.line)
+}
+
+fn unused(channel: [Statement]) -> List<Statement> {
+  uses_calibration = is_calibrated(channel)
+  channel.filter(it => it.field == :unknown or (it.is_calibration() and not uses_calibration))
 }
 
 fn describe(channel: [Statement]) -> Description {
@@ -120,22 +126,19 @@ fn describe(channel: [Statement]) -> Description {
   set_root_unit(edit file, channel)
   gain_motion = set_gains(edit file, channel)
   set_motions(edit file, channel, gain_motion)
+  calibrations.calibrate(edit file, channel)
   file
 }
 
 const most_lines_to_name = 12
 
 fn note_unknown_lines(edit file: Description, channel: [Statement]) {
-  var lines = channel.filter(it => it.field == :unknown).map(it => "{it.line}")
+  var lines = unused(channel).map(it => "{it.line}")
   if lines.is_empty() { return }
   if lines.size > most_lines_to_name { lines = lines[..most_lines_to_name] + ["and more"] }
   file.notes.push(
     "Not recognized, so not used: {if lines.size == 1 { "line" } else { "lines" }} {lines.join(", ")}."
   )
-}
-
-fn find(channel: [Statement], field: Field) -> Statement? {
-  channel.first_where(it => it.field == field)
 }
 
 fn is_sac(channel: [Statement]) -> Bool { channel.any(it => it.is_counted) }
@@ -205,7 +208,8 @@ fn read_roots(list: Statement) -> List<Root> {
 }
 
 fn set_root_unit(edit file: Description, channel: [Statement]) {
-  var found: RootUnit? = none
+  // A sheet with no lists has only the poles of its natural frequency, which are in Hz.
+  var found: RootUnit? = if channel.any(it => it.is_list()) { none } else { RootUnit.hertz }
   for list in channel.filter(it => it.is_list()) {
     if units.has_prefixed_frequency(list.label) {
       fail unreadable(list.line, "Give the poles and zeros in Hz or in rad/s.")

@@ -11,15 +11,7 @@ const byte_order_mark = "\u{feff}"
 // Works out which format the text is in, and reads each of its channels.
 pub fn read(pasted: Str) -> Reading {
   whole = read_contents(tidy(pasted)) catch problem { return :unreadable(problem) }
-  if is_too_large(whole) {
-    return :unreadable(
-      numbers.unreadable(
-        1,
-        "A channel can have at most {max_count} each of poles, zeros and gains.",
-      )
-    )
-  }
-
+  if is_too_large(whole) { return :unreadable(numbers.too_many()) }
   :readable(whole)
 }
 

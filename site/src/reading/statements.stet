@@ -8,6 +8,8 @@ pub type Field =
   | constant
   | factor
   | frequency
+  | natural_frequency  // It may be given as a period.
+  | damping
   | sensitivity
   | sensor_gain
   | gain
@@ -115,7 +117,12 @@ fn parse_statement(content: Str, line: Int) -> Statement {
     is_in_volts =
       ["v/", "vs/", "v·s", "v*s", "volt"].any(unit => content.lower_ascii().contains(unit))
     if name.starts_with("sensitivity") and is_in_volts { name = "sensor {name}" }
-    return Statement { line, field: field_for(name), label: name, value: value.trim() }
+    var field = field_for(name)
+
+    // "Damping: see the manual" is only a remark.
+    has_digit = value.bytes.any(byte => byte.is_digit())
+    if field is :natural_frequency | :damping and not has_digit { field = :unknown }
+    return Statement { line, field, label: name, value: value.trim() }
   }
 
   words = content.words().list()
@@ -154,6 +161,8 @@ fn field_for(label: Str) -> Field {
     "constant" => :constant
     "a0" | "k" => :factor
     "frequency" => :frequency
+    "natural frequency" | "natural period" => :natural_frequency
+    "damping" => :damping
     "instgain" => :sensor_gain
     "sensitivity" => :sensitivity
     "input" | "input unit" | "input units" => :input
@@ -206,6 +215,23 @@ pub fn Statement.names_other_input(self) -> Bool {
 
 pub fn Statement.is_list(self) -> Bool { @field is :zeros | :poles }
 
+pub fn Statement.is_calibration(self) -> Bool { @field is :natural_frequency | :damping }
+
+pub fn find(channel: [Statement], field: Field) -> Statement? {
+  channel.first_where(it => it.field == field)
+}
+
+// Only a typed sheet's natural frequency and damping are read, and not those in a SAC file.
+fn is_sheet(channel: [Statement]) -> Bool {
+  not channel.any(it => it.is_counted or it.names_other_input())
+}
+
+pub fn is_calibrated(channel: [Statement]) -> Bool {
+  channel.any(it => it.field == :natural_frequency)
+    and channel.any(it => it.field == :damping)
+    and is_sheet(channel)
+}
+
 // A line that isn't understood could be a pole in a form that nobody thought of.
 pub fn Statement.may_hide_pole(self) -> Bool {
   if @field != :unknown { return false }
@@ -234,7 +260,7 @@ pub fn split_channels(statements: [Statement]) -> List<List<Statement>> {
 
 fn begins_channel(current: [Statement], rest: [Statement]) -> Bool {
   next = rest[0]
-  if next.field is :gain | :unknown or next.is_addition { return false }
+  if next.field is :gain | :unknown or next.is_calibration() or next.is_addition { return false }
   is_repeated = current.any(it => {
     it.field == next.field and not it.is_addition and (it.field != :name or it.label == next.label)
   })

@@ -1,5 +1,6 @@
 // What a file says about one channel, right or wrong, and what follows from that.
 import math
+import ./calibration { Calibration }
 import ./complex { Complex }
 import ./flags { Flag, find_flags, lacks_conjugate }
 import ./sensor
@@ -41,6 +42,8 @@ pub data Description {
   zeros: List<Root> = [],
   poles: List<Root> = [],
   unit: RootUnit = :radians_per_second,
+  // A sheet's natural frequency and damping, from which `poles` was worked out.
+  calibration: Calibration? = none,
   // A SAC file's poles and zeros are for displacement, though its A0 and sensitivity aren't.
   motion: Motion = :velocity,
   gain_motion: Motion = :velocity,

@@ -1,0 +1,79 @@
+// Reads a sheet's natural frequency or period and its damping, and puts their poles in its
+// response.
+import ../rules/calibration { Calibration }
+import ../rules/complex { origin }
+import ../rules/description { Description, Root }
+import ../wording/calibrations as wording
+import ./numbers { max_count, unreadable }
+import ./statements { Statement, find }
+
+// The file's own poles, zeros, unit and motion have been read already.
+pub fn calibrate(edit file: Description, channel: [Statement]) {
+  if not statements.is_calibrated(channel) { return }
+  (some(natural), some(damped)) = (find(channel, :natural_frequency), find(channel, :damping))
+    else panic("A calibrated channel has both.")
+  (hertz, damping) = (read_hertz(natural), read_damping(damped))
+
+  // The limit is on those that are listed too, however many of them would give way.
+  if file.poles.size > max_count { fail numbers.too_many() }
+
+  // If the two poles are flagged, it's for their damping.
+  line = if damping > 0.0 { natural.line } else { damped.line }
+  found = Calibration { hertz, damping, line, listed: file.poles }
+  file.poles = found.poles(file.unit)
+  file.notes.push(wording.poles_note(found, file.unit))
+  if file.motion == :velocity and found.listed.is_empty() { complete_geophone(edit file, hertz) }
+  file.calibration = found
+}
+
+// This many times above its natural frequency, a geophone's curve is flat.
+const flat_ratio = 100.0
+
+fn complete_geophone(edit file: Description, hertz: F64) {
+  if file.zeros.is_empty() {
+    file.zeros = List.filled(2, Root { at: origin })
+    file.notes.push(wording.zeros_note)
+  }
+
+  if file.frequency is none {
+    file.frequency = flat_ratio * hertz
+    file.notes.push(wording.frequency_note(flat_ratio * hertz))
+  }
+}
+
+fn read_hertz(it: Statement) -> F64 {
+  is_period = it.keyword() == "natural period"
+  (number, unit) = read_with_unit(it)
+  if is_period and unit is not "" | "s" | "sec" | "second" | "seconds" {
+    fail unreadable(it.line, "Give the natural period in seconds, as in “Natural period: 1 s”.")
+  }
+
+  if not is_period and unit is not "" | "hz" | "hertz" {
+    fail unreadable(it.line, "Give the natural frequency in Hz, as in “Natural frequency: 1 Hz”.")
+  }
+
+  if number <= 0.0 {
+    fail unreadable(it.line, "The {it.keyword()} has to be above zero.")
+  }
+
+  if is_period { 1.0 / number } else { number }
+}
+
+fn read_damping(it: Statement) -> F64 {
+  (number, unit) = read_with_unit(it)
+  match unit {
+    "" => number
+    "%" | "percent" => number / 100.0
+    else => fail unreadable(it.line, "Give the damping as in “Damping: 0.6” or “Damping: 60%”.")
+  }
+}
+
+const numeral = ascii_set("0123456789+-.,eEdD")
+
+// The unit follows the number, with or without a space, or else is in the label.
+fn read_with_unit(it: Statement) -> (F64, Text) {
+  end = it.value.bytes.skip(0, numeral)
+  number = numbers.read_real(if end == 0 { it.value } else { it.value[..end] }, it.line)
+  unit = if end < it.value.size { it.value[end..] } else { it.label.cut('(').1 else "" }
+  (number, (unit.strip_suffix(")") else unit).trim().lower_ascii())
+}
