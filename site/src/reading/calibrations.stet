@@ -7,6 +7,17 @@ import ../wording/calibrations as wording
 import ./numbers { max_count, unreadable }
 import ./statements { Statement, find }
 
+// Says what's lacking, if a sheet has only one of the two numbers. A bad one is still refused.
+pub fn lack_notes(channel: [Statement]) -> List<Text> {
+  lack = statements.find_lack(channel) else return []
+  for it in channel {
+    if it.field == :natural_frequency { _ = read_hertz(it) }
+    if it.field == :damping { _ = read_damping(it) }
+  }
+
+  [lack]
+}
+
 // The file's own poles, zeros, unit and motion have been read already.
 pub fn calibrate(edit file: Description, channel: [Statement]) {
   if not statements.is_calibrated(channel) { return }

@@ -156,3 +156,70 @@ test "the limit on poles counts both those that are listed and those that result
   poles = each("-80, ".repeat(99), "-1 ± 1j, ".repeat(51))
   expect refusal("{geophone}\nPoles (Hz): {poles}") == numbers.too_many()
 }
+
+const faster = geophone.replace("1 Hz", "2 Hz")
+
+test "8: named sheets are two channels" {
+  [z, n] = reference_samples.read("Name: Z\n{geophone}\nName: N\n{faster}").channels
+    else panic("There should be two channels.")
+  expect z.name == "Z" and points(z.poles) == pair(-0.6, 0.8)
+  expect n.name == "N" and points(n.poles) == pair(-1.2, 1.6)
+}
+
+test "a second frequency or period, or a second damping, begins another channel" {
+  first = each(geophone, "{geophone}\nPoles (Hz): -80")
+  second = each(
+    faster,
+    "Natural period: 0.5\nDamping: 0.6\n{gains}",
+    "Damping: 0.6\n{gains}\nNatural frequency: 2",
+  )
+
+  files = reference_samples.read("{first}\n{second}").channels
+  expect files.map(file => points(file.poles[..2])) == [pair(-0.6, 0.8), pair(-1.2, 1.6)]
+  expect files.map(file => file.expected_sensitivity() else 0.0) == [6.8e7, 6.8e7]
+}
+
+test "a sheet is read beside a SAC file's channel" {
+  sac = "Name: S\n{reference_samples.sac}\nDamping: 0.7"
+  after = reference_samples.read("{sac}\nName: Z\n{geophone}\nName: N\n{faster}").channels
+  expect after.map(file => file.calibration?.hertz else 0.0) == [0.0, 1.0, 2.0]
+  before = reference_samples.read("Name: Z\n{recalibrated}\n{sac}").channels
+  expect before.map(file => file.calibration?.hertz else 0.0) == [0.01, 0.0]
+}
+
+test "4: one number without the other isn't used, and a note says what's lacking" {
+  (line, lack) = each(
+    ("Natural period: 100 s", "The damping is lacking, so the natural period"),
+    ("Natural frequency: 0.01", "The damping is lacking, so the natural frequency"),
+    ("Damping: 0.6", "The natural frequency or period is lacking, so the damping"),
+  )
+
+  unknown = only_channel("{reference_samples.sheet}\nKutub: 1")
+  expect only_channel("{reference_samples.sheet}\n{line}")
+    == Description { ..unknown, notes: unknown.notes + ["{lack} on line 6 isn't used."] }
+}
+
+test "7: without poles either, there's no channel" {
+  whole = reference_samples.read(geophone.replace("Damping: 0.6", each("", "Damping: unknown")))
+  expect whole.channels == []
+  expect whole.notes == ["The damping is lacking, so the natural frequency on line 1 isn't used."]
+}
+
+test "such a channel isn't dropped from among others, nor does it borrow their numbers" {
+  short = geophone.replace("Damping: 0.6\n", "")
+  (text, line) = each(
+    ("{short}\n{faster}", 1),
+    ("{faster}\n{short}", 6),
+    ("Name: Z\n{short}\nName: N\n{faster}", 6),
+    ("Natural period: 1 s\n{geophone}", 1),
+  )
+
+  expect refusal(text).line == line and refusal(text).message.contains(" The damping is lacking")
+}
+
+expect refusal("{each("", "Poles: -1")}\nNatural frequency: {each("0", "1 rad/s")}").line == 2
+
+test "a remark on the damping isn't a number, and holds nothing back" {
+  file = only_channel("{reference_samples.sheet}\nDamping: see the manual\nDamping:")
+  expect file.unread_lines == [] and file.notes == ["Not recognized, so not used: lines 6, 7."]
+}

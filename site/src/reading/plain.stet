@@ -15,7 +15,10 @@ pub fn read(text: Str) -> Contents {
   claim if succeeds { keeps_poles(result, text) }
 
   all = statements.read_statements(text)
-  if not all.any(it => it.is_list()) and not is_calibrated(all) { return Contents {} }
+  if not all.any(it => it.is_list()) and not is_calibrated(all) {
+    return Contents { notes: calibrations.lack_notes(all) }
+  }
+
   var files = List<Description>(), unplotted = List<UnplottedStage>()
   channels = statements.split_channels(all)
   for at, channel in channels {
@@ -24,10 +27,8 @@ pub fn read(text: Str) -> Contents {
     }
 
     if not channel.any(it => it.is_list()) and not is_calibrated(channel) {
-      fail unreadable(
-        channel[0].line,
-        "This value has been given already, or begins a channel with no poles or zeros.",
-      )
+      reason = "This value has been given already, or begins a channel with no poles or zeros."
+      fail unreadable(channel[0].line, ([reason] + calibrations.lack_notes(channel)).join(" "))
     }
 
     if channel.any(it => it.names_other_input()) {
@@ -123,6 +124,7 @@ fn describe(channel: [Statement]) -> Description {
   }
 
   note_unknown_lines(edit file, channel)
+  file.notes.append(calibrations.lack_notes(channel))
   set_root_unit(edit file, channel)
   gain_motion = set_gains(edit file, channel)
   set_motions(edit file, channel, gain_motion)

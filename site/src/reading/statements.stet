@@ -222,7 +222,7 @@ pub fn find(channel: [Statement], field: Field) -> Statement? {
 }
 
 // Only a typed sheet's natural frequency and damping are read, and not those in a SAC file.
-fn is_sheet(channel: [Statement]) -> Bool {
+pub fn is_sheet(channel: [Statement]) -> Bool {
   not channel.any(it => it.is_counted or it.names_other_input())
 }
 
@@ -230,6 +230,14 @@ pub fn is_calibrated(channel: [Statement]) -> Bool {
   channel.any(it => it.field == :natural_frequency)
     and channel.any(it => it.field == :damping)
     and is_sheet(channel)
+}
+
+// Says what's lacking, if a sheet has only one of the two numbers.
+pub fn find_lack(channel: [Statement]) -> Text? {
+  if is_calibrated(channel) or not is_sheet(channel) { return none }
+  given = try channel.first_where(it => it.is_calibration())
+  other = if given.field == :damping { "natural frequency or period" } else { "damping" }
+  "The {other} is lacking, so the {given.keyword()} on line {given.line} isn't used."
 }
 
 // A line that isn't understood could be a pole in a form that nobody thought of.
@@ -241,6 +249,7 @@ pub fn Statement.may_hide_pole(self) -> Bool {
 }
 
 // A new channel begins where, after some poles or zeros, a field is given again or a header starts.
+// On a sheet, it also begins at a second natural frequency or damping.
 pub fn split_channels(statements: [Statement]) -> List<List<Statement>> {
   claim if succeeds {
     every it in statements {
@@ -249,8 +258,16 @@ pub fn split_channels(statements: [Statement]) -> List<List<Statement>> {
   }
 
   var channels = List<List<Statement>>(), current = List<Statement>()
+  var is_above_sac = false
   for i, next in statements {
-    if begins_channel(current, statements[i..]) { channels.push(replace(edit current, [])) }
+    if i == 0 or statements[i - 1].is_list() {
+      is_above_sac = statements[i..].first_where(it => it.is_list())?.is_counted == true
+    }
+
+    if begins_channel(current, statements[i..], is_above_sac) {
+      channels.push(replace(edit current, []))
+    }
+
     current.push(next)
   }
 
@@ -258,16 +275,23 @@ pub fn split_channels(statements: [Statement]) -> List<List<Statement>> {
   channels
 }
 
-fn begins_channel(current: [Statement], rest: [Statement]) -> Bool {
+// `is_above_sac` is whether the first list in `rest` is a SAC file's.
+fn begins_channel(current: [Statement], rest: [Statement], is_above_sac: Bool) -> Bool {
   next = rest[0]
-  if next.field is :gain | :unknown or next.is_calibration() or next.is_addition { return false }
+  if next.field is :gain | :unknown or next.is_addition { return false }
   is_repeated = current.any(it => {
     it.field == next.field and not it.is_addition and (it.field != :name or it.label == next.label)
   })
 
   has_roots = current.any(it => it.is_list())
+  if is_repeated and (next.is_calibration() or is_calibrated(current)) {
+    // Lines above a SAC file's first list are that file's too.
+    if is_sheet(current) and (has_roots or not is_above_sac) { return true }
+    if next.is_calibration() { return false }
+  }
+
   if is_repeated and not has_roots {
-    fail unreadable(next.line, "This value has been given already.")
+    fail unreadable(next.line, "This value has been given already. {find_lack(current) else ""}".trim())
   }
 
   has_roots and (is_repeated or next.keyword() == "network" or borders_other_input(current, rest))

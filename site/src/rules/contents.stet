@@ -2,7 +2,12 @@
 import ./description { Description, Root }
 import ./flags { Flag, lacks_conjugate }
 
-pub data Contents { channels: List<Description> = [], unplotted: List<UnplottedStage> = [] }
+pub data Contents {
+  channels: List<Description> = [],
+  unplotted: List<UnplottedStage> = [],
+  // What's lacking in a text that has no channel to note it in.
+  notes: List<Text> = [],
+}
 
 // A digital filter, or a stage of a channel that doesn't record ground motion.
 pub data UnplottedStage {
