@@ -47,15 +47,19 @@ fn unit_causes(file: Description) -> List<Cause> {
   var causes = List<Cause>()
   has_factor = file.factor is not none or file.constant is not none
 
+  // The poles of a natural frequency and damping can't be in the wrong unit.
+  has_listed_roots = file.calibration?.listed.is_empty() != true
+    or file.zeros.any(zero => not zero.at.is_origin())
+
   // With as many zeros as poles, A0 is the same in either unit.
   if has_factor and file.excess_poles() != 0 {
     for unit in RootUnit.all {
       causes.push(:factor_converted_to(unit))
-      if unit != file.unit { causes.push(:unit_mislabeled(unit)) }
+      if unit != file.unit and has_listed_roots { causes.push(:unit_mislabeled(unit)) }
     }
   }
 
-  causes.extend([:roots_too_small, :roots_too_large])
+  if has_listed_roots { causes.extend([:roots_too_small, :roots_too_large]) }
   if has_factor { causes.push(:frequency_in_radians) }
   causes
 }
@@ -225,6 +229,8 @@ fn undo(take file: Description, cause: Cause) -> Description {
     :stage_left_out(gain) => file.gains.push(gain)
   }
 
+  // The natural frequency stays as it was typed, and other listed poles may now give way to it.
+  if file.calibration is some(typed) { file.poles = typed.poles(file.unit) }
   file
 }
 
@@ -252,6 +258,10 @@ fn scale_roots(edit file: Description, by: F64, is_later: Bool = false) {
 
   for edit pole in file.poles {
     if pole.is_later == is_later { pole.at = pole.at.scaled(by) }
+  }
+
+  if not is_later and edit file.calibration is some(typed) {
+    for edit pole in typed.listed { pole.at = pole.at.scaled(by) }
   }
 }
 

@@ -24,6 +24,9 @@ pub fn find_doubts(file: Description) -> List<Doubt> {
 // A sheet that's all in one unit, and labeled for the other, shows it only by its period.
 pub fn period_doubt(file: Description) -> PeriodDoubt? {
   written = try sensor.natural_period(file.sensor_shape())
+
+  // A period that was typed as such is the same whichever unit the listed poles are in.
+  if file.calibration is some(typed) and (written * typed.hertz).is_near(1.0, 1e-9) { return none }
   other_unit: RootUnit = if file.unit == :hertz { :radians_per_second } else { :hertz }
   other = written * file.unit.radians / other_unit.radians
   if sensor.is_usual_period(written) or not sensor.is_usual_period(other) { return none }
