@@ -101,6 +101,7 @@ pub view ReferenceFaults(is_leading: Bool) {
   if session.reference is :unusable(obstacle) {
     <p class="obstacle" class.lead={is_leading} class.note={not is_leading}>
       {comparisons.why_not_compared(obstacle)}
+      for i, note in session.reference_whole.notes key i { " {note}" }
     </p>
   }
   if @found.is_empty() { return }

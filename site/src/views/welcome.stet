@@ -2,12 +2,17 @@ import extra/code_view
 import ../examples { Example }
 import ../session
 
+const geophone: Str = embed "../examples/geophone.txt"
+
 // Stands in for the results while there's no response to show.
 pub view Welcome() {
   if session.reading is :unreadable(problem) {
     <p class="alert danger" role="alert">"Line {problem.line}: {problem.message}"</p>
   } else if not session.text.is_blank() {
-    <p class="alert warning" role="alert">"No poles or zeros were found in this text."</p>
+    <p class="alert warning" role="alert">
+      "No poles or zeros were found in this text."
+      for i, note in session.whole.notes key i { " {note}" }
+    </p>
   }
   <section class="card stack">
     <h2>"What you can paste"</h2>
@@ -20,5 +25,10 @@ pub view Welcome() {
       title="A calibration sheet"
       line_numbers={false}
     />
+    <p>
+      "A geophone's sheet or a field calibration gives a natural frequency and a damping. Type those "
+      "in place of the poles, or beside them. You can also write “Natural period: 1 s” or “Damping: 60%”."
+    </p>
+    <code_view.Code text={geophone} title="A geophone's sheet" line_numbers={false}/>
   </section>
 }
