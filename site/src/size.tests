@@ -1,4 +1,5 @@
 import test_tabs { becomes_true, css, open_tab }
+import ./calibration_samples
 import ./examples { Example }
 import ./page_helpers
 
@@ -63,4 +64,25 @@ test "two channels with the most poles, zeros and gains are compared, and pairs 
     reference,
   )
   expect tab.count(css(".tone-bad")) == 1 and tab.has_text(css(".verdict"), "another sensor's")
+}
+
+test "a sheet of the largest size is read, with thousands of geophones and no list" {
+  set_time_limit(300s)
+  network = "{calibration_samples.geophone}\n".repeat(14_800)
+  expect 1_900_000 < network.size <= 2_000_000
+  tab = open_tab("/")
+  tab.add_file("geophones.txt", "text/plain", network.bytes)
+  tab.drop_files(css(".source .drop-zone"), ["geophones.txt"])
+  expect becomes_true(10s, () => tab.count(css(".channel-picker option")) == 14_800)
+  expect tab.count(css(".tone-good")) == 1
+}
+
+test "a calibrated channel with the most poles and zeros is diagnosed" {
+  set_time_limit(300s)
+  zeros = List.filled_by(100, i => "-{i + 1}").join(", ")
+  poles = List.filled_by(50, i => "-{i + 1} ± 1j").join(", ")
+  tab = page_helpers.open_with(
+    "Zeros: {zeros}\nPoles: {poles}\nNatural frequency: 4\nDamping: 0.6\nA0: 7\nGain: 7\nTotal gain: 1e9"
+  )
+  expect tab.count(css(".tone-bad")) == 1 and tab.has_text(css(".verdict"), "gave way")
 }
