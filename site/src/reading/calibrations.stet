@@ -20,6 +20,35 @@ pub fn lack_notes(channel: [Statement]) -> List<Text> {
 
 // The file's own poles, zeros, unit and motion have been read already.
 pub fn calibrate(edit file: Description, channel: [Statement]) {
+  proved require file.calibration is none
+  claim if succeeds {
+    (file.calibration is not none) == statements.is_calibrated(channel)
+      and file.follows_calibration()
+      and identical(file.listed_poles(), old file.poles)
+      and identical(file.unread_lines, old file.unread_lines)
+  }
+
+  claim statements.is_calibrated(channel) or (succeeds and identical(file, old file))
+
+  // No listed zero is lost, and only a velocity sheet with no poles gets zeros or a frequency.
+  spec is_geophone =
+    statements.is_calibrated(channel) and old file.motion == :velocity and old file.poles.is_empty()
+  claim if succeeds {
+    if is_geophone and old file.zeros.is_empty() {
+      file.zeros.size == 2 and every zero in file.zeros { zero.at.is_origin() }
+    } else {
+      identical(file.zeros, old file.zeros)
+    }
+  }
+
+  claim if succeeds {
+    if is_geophone and old file.frequency is none {
+      identical(file.frequency, file.calibration.map(typed => 100.0 * typed.hertz))
+    } else {
+      identical(file.frequency, old file.frequency)
+    }
+  }
+
   if not statements.is_calibrated(channel) { return }
   (some(natural), some(damped)) = (find(channel, :natural_frequency), find(channel, :damping))
     else panic("A calibrated channel has both.")

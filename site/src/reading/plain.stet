@@ -13,6 +13,13 @@ import ./units { Quantity }
 
 pub fn read(text: Str) -> Contents {
   claim if succeeds { keeps_poles(result, text) }
+  claim if succeeds {
+    every file in result.channels {
+      file.follows_calibration()
+        and (file.calibration is none
+          or (statements.read_statements(text) returns all and has_both_numbers(all)))
+    }
+  }
 
   all = statements.read_statements(text)
   if not all.any(it => it.is_list()) and not is_calibrated(all) {
@@ -24,6 +31,10 @@ pub fn read(text: Str) -> Contents {
   for at, channel in channels {
     invariant every done in channels[..at] {
       every it in done { is_kept(it, files, unplotted) }
+    }
+
+    invariant every file in files {
+      file.follows_calibration() and (file.calibration is none or has_both_numbers(all))
     }
 
     if not channel.any(it => it.is_list()) and not is_calibrated(channel) {
@@ -50,6 +61,10 @@ pub fn read(text: Str) -> Contents {
   Contents { channels: files, unplotted }
 }
 
+spec fn has_both_numbers(all: [Statement]) -> Bool {
+  (any it in all { it.field == :natural_frequency }) and any it in all { it.field == :damping }
+}
+
 // A text with no lists has no channel, and so no file to note its unread lines in.
 spec fn keeps_poles(whole: Contents, text: Str) -> Bool {
   if statements.read_statements(text) returns all {
@@ -61,7 +76,7 @@ spec fn keeps_poles(whole: Contents, text: Str) -> Bool {
 }
 
 spec fn is_kept(it: Statement, files: [Description], unplotted: [UnplottedStage]) -> Bool {
-  (any file in files { accounts_for(file.poles, file.unread_lines, it) })
+  (any file in files { accounts_for(file.listed_poles(), file.unread_lines, it) })
     or any stage in unplotted {
       not stage.is_digital and accounts_for(stage.poles, stage.unread_lines, it)
     }
@@ -89,6 +104,12 @@ fn set_aside(channel: [Statement]) -> UnplottedStage {
 }
 
 fn find_unread_lines(channel: [Statement]) -> List<Int> {
+  claim every it in channel {
+    if it.may_hide_pole() or (it.is_calibration() and not is_calibrated(channel)) {
+      result.has(it.line)
+    }
+  }
+
   unused(channel).filter(it => it.is_calibration() or it.may_hide_pole()).map(it => it.line)
 }
 
@@ -99,7 +120,16 @@ fn unused(channel: [Statement]) -> List<Statement> {
 
 fn describe(channel: [Statement]) -> Description {
   claim if succeeds {
-    every it in channel { accounts_for(result.poles, result.unread_lines, it) }
+    every it in channel { accounts_for(result.listed_poles(), result.unread_lines, it) }
+  }
+
+  claim if succeeds {
+    result.follows_calibration() and (result.calibration is not none) == is_calibrated(channel)
+  }
+
+  // A natural frequency or a damping that isn't used holds back the all-clear.
+  claim if succeeds and result.calibration is none {
+    every it in channel { not it.is_calibration() or result.unread_lines.has(it.line) }
   }
 
   var file = Description {

@@ -257,6 +257,12 @@ pub fn split_channels(statements: [Statement]) -> List<List<Statement>> {
     }
   }
 
+  claim if succeeds {
+    every channel in result {
+      every it in channel { statements.has(it) }
+    }
+  }
+
   var channels = List<List<Statement>>(), current = List<Statement>()
   var is_above_sac = false
   for i, next in statements {
@@ -291,7 +297,10 @@ fn begins_channel(current: [Statement], rest: [Statement], is_above_sac: Bool) -
   }
 
   if is_repeated and not has_roots {
-    fail unreadable(next.line, "This value has been given already. {find_lack(current) else ""}".trim())
+    fail unreadable(
+      next.line,
+      "This value has been given already. {find_lack(current) else ""}".trim(),
+    )
   }
 
   has_roots and (is_repeated or next.keyword() == "network" or borders_other_input(current, rest))

@@ -48,8 +48,8 @@ fn unit_causes(file: Description) -> List<Cause> {
   has_factor = file.factor is not none or file.constant is not none
 
   // The poles of a natural frequency and damping can't be in the wrong unit.
-  has_listed_roots = file.calibration?.listed.is_empty() != true
-    or file.zeros.any(zero => not zero.at.is_origin())
+  has_listed_roots =
+    file.calibration?.listed.is_empty() != true or file.zeros.any(zero => not zero.at.is_origin())
 
   // With as many zeros as poles, A0 is the same in either unit.
   if has_factor and file.excess_poles() != 0 {
@@ -179,15 +179,31 @@ fn is_unity(gain: Gain) -> Bool { gain.value.abs().is_near(1.0, description.tole
 
 // Returns the file as it would be without these slips.
 pub fn correct(file: Description, causes: [Cause]) -> Description {
+  // No slip changes a natural frequency or a damping that was typed, or parts the poles from them.
+  claim keeps_calibration(result, file)
+
   var corrected = file
   for cause in causes {
+    invariant keeps_calibration(corrected, file)
+
     corrected = carry_forward(corrected, undo(copy corrected, cause))
   }
 
   corrected
 }
 
+spec fn keeps_calibration(after: Description, before: Description) -> Bool {
+  if before.calibration is some(typed) and before.follows_calibration() {
+    after.calibration is some(kept)
+      and identical(kept.hertz, typed.hertz)
+      and identical(kept.damping, typed.damping)
+      and after.follows_calibration()
+  }
+}
+
 fn undo(take file: Description, cause: Cause) -> Description {
+  claim keeps_calibration(result, file)
+
   factor_holder = checks.factor_holder(file)
   match cause {
     :unit_mislabeled(unit) => {
@@ -236,6 +252,10 @@ fn undo(take file: Description, cause: Cause) -> Description {
 
 // A total that agreed with its parts was worked out from them, slip and all, so it follows them.
 fn carry_forward(before: Description, take after: Description) -> Description {
+  claim identical(result.calibration, after.calibration)
+    and identical(result.poles, after.poles)
+    and result.unit == after.unit
+
   for total in Total.all {
     was = checks.check_total(before, total) else continue
     now = checks.check_total(after, total) else continue
@@ -252,6 +272,12 @@ fn remove_zero(edit file: Description) {
 }
 
 fn scale_roots(edit file: Description, by: F64, is_later: Bool = false) {
+  claim if old file.calibration is some(typed) {
+    file.calibration is some(kept)
+      and identical(kept.hertz, typed.hertz)
+      and identical(kept.damping, typed.damping)
+  }
+
   for edit zero in file.zeros {
     if zero.is_later == is_later { zero.at = zero.at.scaled(by) }
   }

@@ -69,6 +69,30 @@ pub data Description {
   notes: List<Text> = [],
 }
 
+// The poles that the text lists, of which some may have given way to a calibration's.
+pub spec fn Description.listed_poles(self) -> [Root] {
+  if @calibration is some(typed) { typed.listed } else { @poles }
+}
+
+// If it has a calibration, its poles are just those that this gives.
+pub spec fn Description.follows_calibration(self) -> Bool {
+  if @calibration is some(typed) { identical(@poles, typed.poles(@unit)) }
+}
+
+pub proof fn a_bad_listed_pole_is_flagged(file: Description, pole: Root) {
+  spec points = file.listed_poles().map(other => other.at)
+  claim if file.follows_calibration()
+      and pole.is_in(file.listed_poles())
+      and file.flags() returns found {
+    (if pole.at.re > 0.0 {
+      any i, kept in file.poles { identical(kept, pole) and found.has(:unstable_pole(i)) }
+    })
+      and (if lacks_conjugate(pole.at, points) {
+        any i, kept in file.poles { identical(kept, pole) and found.has(:unpaired_pole(i)) }
+      })
+  }
+}
+
 pub fn Description.flags(self) -> List<Flag> {
   claim every i, pole in @poles { result.has(:unstable_pole(i)) == (pole.at.re > 0.0) }
   claim every i, pole in @poles {

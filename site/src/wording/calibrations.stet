@@ -12,7 +12,10 @@ pub fn poles_note(found: Calibration, unit: RootUnit) -> Text {
   replaced = near.filter(at => found.replaces(at, unit))
   if not replaced.is_empty() { note.add(" The listed {list(replaced)} gave way to {own}.") }
   kept = near.filter(at => not replaced.has(at))
-  if not kept.is_empty() { note.add(" A flagged pole doesn't give way, which leaves {list(kept)}.") }
+  if not kept.is_empty() {
+    note.add(" A flagged pole doesn't give way, which leaves {list(kept)}.")
+  }
+
   note
 }
 
