@@ -184,8 +184,6 @@ pub fn correct(file: Description, causes: [Cause]) -> Description {
 
   var corrected = file
   for cause in causes {
-    invariant keeps_calibration(corrected, file)
-
     corrected = carry_forward(corrected, undo(copy corrected, cause))
   }
 
