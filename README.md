@@ -35,6 +35,8 @@ It's written in Stet, whose pages are experimental. It has been tried only in Ch
 - Proved: unless the text is refused, each pole reaches those checks, changed at most between hertz
   and radians. That's each one in a list of poles in a SAC file or a sheet, on a `B053F15-18` line
   of RESP, or in a `<Pole>`. None is taken for digital unless the file says so of some stage.
+- Proved: the one exception is a sheet's pole that gives way to a natural frequency and damping. One
+  that's unstable, or has no conjugate among those listed, never does, and still gets its flag.
 - Only tested: telling formats apart; knowing labels, tags, comments and numbers; that it's the right
   stage that's digital; that no pole is invented; that a good file isn't refused; and showing flags.
 
@@ -43,6 +45,19 @@ It's written in Stet, whose pages are experimental. It has been tried only in Ch
   zeros would. Its poles, and in a SAC file its unread lines, are kept as any channel's are.
 - Only tested: which channels are set aside, where each begins and ends, that its zeros are kept,
   and that its neighbors are read as they would be alone.
+
+**A natural frequency and a damping give two poles with just those figures, whichever unit the listed
+poles are in. A text without those lines is read as it was before they were accepted.**
+- Proved: such a channel's poles are two new ones, both real or else exact conjugates, and then all
+  those listed but the stable, paired, complex ones from half to twice the frequency. Only a velocity
+  sheet with no poles gets the two zeros or a normalization frequency, and only if it has none.
+- Proved: no explanation changes the frequency or the damping, and its corrected file's poles are
+  still worked out from them in that way.
+- Proved: no pole gives way or is added by these lines unless the text has both numbers. In a plotted
+  channel that doesn't use such a line, it counts as unread.
+- Only tested: the two poles' arithmetic, in both units; reading the numbers and their units;
+  refusals; where a channel begins; the notes; leaving SAC files alone; and that nothing else about
+  other texts has changed.
 
 **A flagged, failing or doubted file is never called sound.**
 - Proved: with no reference, the headline is "This response agrees with itself", in the good tone,
@@ -172,7 +187,8 @@ from knowledge of the formats and sensors. No file from a real data center has b
   in a unit such as kHz, and gains with no unit of motion when the input is in one such as nm/s.
 - Each tab keeps its own text through a reload, and a new tab opens on the latest. Examples and
   comparisons of recordings aren't kept.
-- A channel can have 100 each of poles, zeros and gains. A file to open can be 2 MB.
+- A channel can have 100 each of poles, zeros and gains, counting any two poles from a natural
+  frequency. A file to open can be 2 MB.
 
 ## How it reads a natural frequency and a damping
 
@@ -190,15 +206,17 @@ from knowledge of the formats and sensors. No file from a real data center has b
   beside the new ones, and the note says so.
 - **The typed numbers are taken on trust.** An explanation about hertz and radians changes only the
   listed poles and zeros, and which of them give way is then decided afresh. The typed period isn't
-  doubted, since it would be the same with those in the other unit.
+  doubted, since it would be the same with those in the other unit. Explanations treat a velocity
+  sheet's two added zeros, and its normalization frequency, as if they had been typed.
 - A missing unit means Hz or s. A unit can be in the label, as in `Damping (%): 60`. Any other unit,
   or a frequency or period that isn't above zero, is refused, even if the other number is lacking.
   A damping of zero or less is read, and its poles are flagged. A line with no digit in its value
   gives no number, and isn't understood.
 - A second frequency or period, or a second damping, begins another channel. In a channel with only
   one of the two, that line isn't used, and the page says what's lacking. If that leaves the channel
-  with no poles or zeros, while another has some, the text is refused.
+  with no poles or zeros, and another has a list or the other number, the text is refused.
 - These lines aren't read in RESP, in StationXML, or in a channel with SAC's `ZEROS 3` or `POLES 5`.
+  A sheet with no lists that comes just above such a channel is taken as part of it.
 
 ## How it compares a file with a reference
 
