@@ -28,6 +28,11 @@ It's written in Stet, whose pages are experimental. It has been tried only in Ch
 
 ## The rules that it keeps
 
+**The proofs are about the numbers as they were read. Reading them is only tested:** telling formats
+apart, knowing labels, tags, comments, numbers and units, which lines are gains, and where each channel
+begins and ends. So a misread file can get the all-clear, and REVIEWS.md has cases where it does. Check
+the verdict's "As written" figures against your sheet. What the page draws is only tested too.
+
 **Unstable poles, and complex poles with no conjugate, are always flagged.**
 - Proved: a pole that was read is flagged as unstable exactly when its real part is positive (in a
   digital filter, when it's outside the unit circle), and as unpaired exactly when it's complex and
@@ -37,45 +42,54 @@ It's written in Stet, whose pages are experimental. It has been tried only in Ch
   of RESP, or in a `<Pole>`. None is taken for digital unless the file says so of some stage.
 - Proved: the one exception is a sheet's pole that gives way to a natural frequency and damping. One
   that's unstable, or has no conjugate among those listed, never does, and still gets its flag.
-- Only tested: telling formats apart; knowing labels, tags, comments and numbers; that it's the right
-  stage that's digital; that no pole is invented; that a good file isn't refused; and showing flags.
+- Only tested: that it's the right stage that's digital, that no pole is invented, and that a good
+  file isn't refused.
 
-**Setting a channel aside hides none of its flags, and changes no other channel's numbers.**
-- Proved: an analog stage that isn't plotted gets the very flags that a channel with its poles and
-  zeros would. Its poles, and in a SAC file its unread lines, are kept as any channel's are.
-- Only tested: which channels are set aside, where each begins and ends, that its zeros are kept,
-  and that its neighbors are read as they would be alone.
+**Setting a channel aside, such as a barometer, hides none of its flags, and changes no other
+channel's numbers.**
+- Proved: an analog stage that isn't plotted gets the same flags as if it were. Its poles, and in a
+  SAC file its unread lines, are kept as any channel's are.
+- Only tested: which channels are set aside, that their zeros are kept, and that their neighbors are
+  read as they would be alone.
 
 **A natural frequency and a damping give two poles with just those figures, whichever unit the listed
 poles are in. A text without those lines is read as it was before they were accepted.**
-- Proved: such a channel's poles are two new ones, both real or else exact conjugates, and then all
-  those listed but the stable, paired, complex ones from half to twice the frequency. Only a velocity
-  sheet with no poles gets the two zeros or a normalization frequency, and only if it has none.
+- Proved: such a channel gets two new poles, both real or else exact conjugates. A listed pole gives
+  way to them exactly when it's complex, has its conjugate, isn't unstable, and is from half to twice
+  the frequency in size.
+- Proved: only a velocity sheet that lists no poles is given two zeros or a normalization frequency,
+  and neither replaces what the sheet says.
 - Proved: no explanation changes the frequency or the damping, and its corrected file's poles are
   still worked out from them in that way.
 - Proved: no pole gives way or is added by these lines unless the text has both numbers. In a plotted
   channel that doesn't use such a line, it counts as unread.
-- Only tested: the two poles' arithmetic, in both units; reading the numbers and their units;
-  refusals; where a channel begins; the notes; leaving SAC files alone; and that nothing else about
-  other texts has changed.
+- Only tested: that the two poles have the typed figures, in both units; refusals; the notes; leaving
+  SAC files alone; and that nothing else about other texts has changed.
 
-**A flagged, failing or doubted file is never called sound.**
-- Proved: with no reference, the headline is "This response agrees with itself", in the good tone,
-  exactly when nothing in the whole text is flagged; no channel fails a check, or was found to have
-  a wrong sign, labels for two kinds of motion, a doubtful period or an unread line that could hold
-  a pole; and the channel that's showing has had a total, its kind of motion and any CONSTANT
-  checked, and wasn't found to rest on a guessed frequency. If one of that channel's checks fails,
-  the headline is about flags, or goes by the worst failure.
+**A flagged, failing or doubted file never gets the all-clear.**
+- Proved: with no reference, the all-clear, "This response agrees with itself", is given exactly when
+  all of these are true.
+  - Nothing in the whole text is flagged, and no channel fails a check.
+  - No channel was found to have a wrong sign, labels for two kinds of motion, a doubtful period, or
+    an unread line that could hold a pole.
+  - The channel that's showing has had its kind of motion checked, and at least one of A0, the total
+    sensitivity and CONSTANT. If it has a CONSTANT, that was checked.
+  - Its A0 or CONSTANT wasn't found to be right only at a guessed frequency.
+- **So the all-clear doesn't always vouch for the curve's height.** A right A0 is enough, even if the
+  gains were never checked or there are none. "What was checked" shows which. And a file with no A0,
+  CONSTANT or frequency can be cleared with its height set at a guessed frequency.
 - Proved: if a channel that names no frequency is cleared, its A0, or else any CONSTANT that it has,
-  passes its check at 1 Hz. A doubt that was found takes the headline exactly when only doubts or
-  another channel's fault stand in the way of the all-clear, and the period comes first.
+  passes its check at 1 Hz.
+- Proved: if the channel that's showing fails a check, the headline is about its flags, or else goes
+  by its worst failure.
+- Proved: with no reference, a doubt takes the headline exactly when nothing else holds back the
+  all-clear, apart from another channel that needs a look. A doubtful period comes first.
 - Proved: A0 is checked if it was read, and so are the sensitivity and CONSTANT if their parts were.
   A check passes exactly when its mismatch is within 2% (20% for recordings, 5% for a reference),
   and a mismatch is never less than the ratio of the two numbers' sizes.
-- Only tested: the number that each check expects; finding wrong signs, mixed labels, chains of gains
-  that lack a stage, doubtful periods, and lines that could hold a pole; the figures in a doubt; the
-  wording of the other headlines; and that the page judges the channel that it shows and draws the
-  answer.
+- Only tested: the number that each check expects; finding wrong signs, mixed labels, a sheet's
+  missing stage, doubtful periods, and lines that could hold a pole; the figures in a doubt; the
+  wording of the other headlines; and that the page judges the channel that it shows.
 
 **With anything in the reference box, a file gets the all-clear only if it was compared in height, and
 is within 5% and 10° at every frequency tested. With that box blank, no answer changes.**
@@ -87,12 +101,14 @@ is within 5% and 10° at every frequency tested. With that box blank, no answer 
   at each of 61 frequencies that include the band's ends. The 5% has 10⁻¹² added for rounding.
 - Proved: a reference is used exactly when it was read, the band is two rising numbers above zero,
   and its chosen channel has no flag or failing check, and wasn't found to have a wrong sign, mixed
-  labels or an unread line that could hold a pole. A phase fault takes any headline that isn't bad.
-  Shapes only, no comparison and the reference's flags take none but the all-clear.
+  labels or an unread line that could hold a pole.
+- Proved: a difference in phase takes the headline, unless that's already in the bad tone. Comparing
+  only shapes, making no comparison, or a flag in the reference changes the headline only if it would
+  have been the all-clear.
 - Only tested: working out the ratio and the angle at one frequency; the frequencies' spacing; knowing
   two spellings of one output; making shapes equal at 1 Hz; where the worst mismatch is said to be,
-  and that it isn't overstated; which reason is given for not comparing; the lines to add; the chart;
-  showing the reference's flags; keeping its text; and that a blank box changes no other answer.
+  and that it isn't overstated; which reason is given for not comparing; the lines to add; keeping the
+  reference's text; and that a blank box changes no other answer.
 
 **Converting velocity to displacement adds exactly one zero at the origin.**
 - Proved: below its comments, a velocity response's SAC file for displacement is its file for
@@ -100,8 +116,8 @@ is within 5% and 10° at every frequency tested. With that box blank, no answer 
   can break out of the comments. Every download is exactly what that writer gives.
 - Proved: no change of motion moves a pole or zero that's off the origin, and going from hertz to
   radians moves no zero onto it or off it.
-- Only tested: the factor of 2π, the digits that are printed, the header's values, the plot, and
-  that the button passes on the chosen response and motion.
+- Only tested: the factor of 2π, the digits that are printed, the header's values, and that the
+  button passes on the chosen response, motion and remarks.
 
 **A download has the pasted response, converted as you chose, unless you switched an explanation on.**
 - None starts switched on, even if it's the only one that fits. Editing the text or the reference,
@@ -110,17 +126,18 @@ is within 5% and 10° at every frequency tested. With that box blank, no answer 
 - Only tested: all of this, after each way that a response can come to be showing.
 
 **A suggested explanation always shows how much mismatch it would leave.**
-- Proved: each explanation carries the worst mismatch of its corrected file's checks, and of any
-  check that the correction has made impossible. Such a check counts at least as much as it did
-  before. A file that passes its checks gets no suggestion.
+- Proved: an explanation's mismatch left is the worst of its corrected file's checks. If the correction
+  makes a check impossible, that one still counts, at least as much as it did before. A file that
+  passes its checks gets no suggestion.
 - Proved: no explanation's mismatch left is less than its corrected file's mismatch with the
   reference, whether it's suggested or among the other slips.
-- Proved: the remarks for a download give that figure, or that of an uncorrected file that fails,
-  and warn of the channel's flags, its unread lines, having no gain, and any wrong sign or doubt that
-  was found in the response that's written. They have the sentences on how that response compares
-  with the reference, in amplitude and phase, or on why it wasn't compared.
-- Only tested: rounding and showing the figure and any guess that it rests on, the wording of those
-  sentences, that the corrections do the right arithmetic, that the right slip is found, and that a
+- Proved: a download's remarks give the mismatch left, or the mismatch of an uncorrected file that
+  fails. They say how the downloaded response compares with the reference, or why it wasn't compared.
+- Proved: they also warn of flags on the plotted poles and zeros, unread lines, having no gain, and
+  any wrong sign or doubt that was found. **They don't warn** of labels for two kinds of motion, or of
+  a flag in the channel's digital stages.
+- Only tested: rounding and showing the figure and any guess that it rests on, the wording of the
+  remarks, that the corrections do the right arithmetic, that the right slip is found, and that a
   corrected file passes its checks when it's pasted back.
 
 The proofs are about calls that return, and those on downloads assume that Stet's page runtime
