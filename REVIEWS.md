@@ -111,3 +111,105 @@ README.md names the first five, at least in part.
   sensor gain of 0, whose download has CONSTANT 0.
 - **A download says nothing of mixed labels, or of an unstable digital stage,** though either turns
   the page's headline bad. Its only remark is "Nothing has been corrected."
+
+## 2027-01-08, second review, of commit c03253a
+
+**Tried,** on the page in Chromium, where the first review didn't look: the explanations, following
+their instructions by hand, gains that aren't per meter, downloads pasted back, the recordings' form,
+two tabs, the channel pickers, Windows line ends, extreme numbers, and 2 MB texts of six kinds. I also
+planted twelve slips in eight sensors' SAC and RESP files, half of the sensors with a reference too,
+and compared each corrected download with a curve worked out apart from the page. I saw no panic, no
+lost flag, and nothing slower than 9 s. The first review's six bugs weren't tried again.
+
+The cases use sheet A, above, and this accelerometer, which gets the all-clear.
+
+    # Sheet K
+    Poles (Hz): -30 ± 40j
+    A0: 2500 at 1 Hz
+    Sensor gain: 2.5 V/g
+    Digitizer gain: 400000 counts/V
+    Total sensitivity: 1e6 counts/g
+
+### Bugs, worst first
+
+**7. If a file isn't in meters, an explanation says to put the wrong number in it.** The figure is per
+meter, with no unit shown, so following it breaks the file, though the card promises 0.16% or less. It
+should be in the file's own unit, or name its unit.
+
+| The file | It says | Right | Once that's typed in |
+|-|-|-|-|
+| gain_twice.resp with `NM/S`, a sensor gain of `1.7E-07` and a sensitivity of `72.9` | "Make the sensitivity 2.27813×10⁹" | 2.27813 | off by ×9.98×10⁸ |
+| hertz.sacpz with `INPUT UNIT : NM` and `CONSTANT 1.382556e+06` | "Make A0 5.71572×10⁸, and CONSTANT 3.42943×10¹⁷" | CONSTANT 3.42943×10⁸ | off by ×1×10⁹ |
+| K with a total of `4e11 counts/g` | "Make the sensitivity 101972" | 10⁶ | off by ×9.81 |
+
+"What was checked" misquotes in the same way, as in "The file says 1.383×10¹⁵" for that CONSTANT.
+
+**8. A sensor's gain in V/g or V/(cm/s) is corrected by the wrong amount.**
+- Write A's sensor gain as `1500 V/g`. The best guess is "The input is really velocity. Keep the
+  numbers", leaving 0.011%. Keeping the numbers gives A, with CONSTANT 3.429046e+17. With **Try it** on,
+  the download has 3.496654e+16, which is 9.8 times too low, and says that it's corrected.
+- Give K a total of `2.5e6 counts/g`, which is its sensor's gain applied twice. The spec asks for that
+  to be found, and it is if both units are per `(m/s2)`. Here that slip is rejected as leaving ×9.81,
+  and the best guess is the opposite, that the gain is *missing*: "Multiply the sensitivity by
+  0.254929". With K as its reference, it "may be another sensor's file".
+- A with `15 V/(cm/s)` and `Total sensitivity: 9e7 counts/(cm/s)` has the same slip, and no suggestion.
+
+**9. A line that's labeled `Sensitivity:` is taken for the total, whatever its unit says.** Each should
+be read as the stage that its unit shows, or be refused.
+- In A, write the digitizer's line as `Sensitivity: 400000 counts/V`. The sound sheet is "off by ×267",
+  "giving 400000 V per m/s", and its download has CONSTANT 2.286031e+14. Without the sensor's line too,
+  it gets the all-clear, "giving 400000 counts per m/s", and no note that the sensor's gain is lacking.
+- In A, write the sensor's line as `Sensitivity: 1500 V per m/s`. It gets the all-clear at 1500 V per
+  m/s, with the digitizer left out and a note that "The sensor's gain isn't given". The same line with
+  `V/(m/s)`, or with the label `Sensor gain:`, gives the right 6×10⁸ counts per m/s.
+
+**10. A sensor gain's frequency is dropped without a note if the gain has no unit.** Unlike bug 2, this
+has no parentheses.
+
+    Natural frequency: 1 Hz
+    Damping: 0.6
+    Sensor gain: 141.7 at 1 Hz
+    Digitizer gain: 400000 counts/V
+    A0: 1
+    Input: m/s
+
+It should read 5.67×10⁷ at 1 Hz, as it does with `141.7 V/(m/s) at 1 Hz`. It reads 4.72×10⁷, with the
+all-clear.
+
+**11. A RESP channel's output changes from counts to volts when it follows another channel.** Take the
+first 34 lines of gain_twice.resp, so that it has no stage 0, and add the usual
+`B052F23 End date: No Ending Time` below its start date. Paste that twice. The two channels should be
+alike. The first gives 2.28×10⁹ counts per m/s, and the second "2.28×10⁹ V per m/s", with the all-clear
+and `OUTPUT UNIT : V` in its download. As references for a file with half the gain, the first says
+"differ by ×2", and the second "The shapes agree".
+
+### Gaps that could hurt, for the owner to decide
+
+README.md names the first four, at least in part.
+
+- **For a gain that's in the stages twice, the best guess is that it's missing from the total.** Give
+  gain_twice.resp its right sensitivity, `2.28E+09`, and repeat the digitizer's gain as stage 4. The best
+  guess would make it 9.56×10¹⁴ counts per m/s, and the right slip is second, as it was for all eight
+  sensors. If the sensor's gain is 5440 instead, with the preamplifier's 32 folded in, the only
+  suggestion makes the right total 32 times too large, and leaves "0.075%".
+- **A download of a failing file can get the all-clear when it's pasted back,** as gain_twice.resp's
+  does, still 32 times too high. Only its comment says so, and the page doesn't read that. A gainless
+  file's download is read as 1 count per m/s, so as a reference it makes A "differ by ×6×10⁸".
+- **A filter that's given by coefficients gets no note.** The mended accelerometer.xml gets the all-clear
+  with a `DIGITAL` stage whose denominators are 1 and −2, which is unstable, and with an
+  `ANALOG (HERTZ)` low-pass stage, which the curve leaves out.
+- **An accelerometer that's all in Hz, and labeled rad/s, gets the all-clear.** With its true response
+  as the reference, the phases differ by 29°, but nothing suggests the unit.
+- **RESP gains in blockette 48 are skipped with no note.** With its digitizer under `B060`, `B044` and
+  `B048F05`, and its right sensitivity, gain_twice.resp is "off by ×419000".
+- **`Preamp gain: 32`, with no unit, is taken to give counts.** In place of A's digitizer it gets the
+  all-clear at "48000 counts per m/s". With `32 x` it's rightly volts.
+- **A `#` inside a label hides the line's digits.** A with `Preamp #1 gain: 32 x` gets the all-clear at
+  6×10⁸, and only a note that the line wasn't used.
+- **An explanation comes back on with a new ratio.** Add `Preamp gain: 32 x` and `Amplifier gain: 32 x`
+  to A, enter 32 times too small, and switch on the best guess. Empty the ratio, and the switch is gone
+  and the download is uncorrected. Enter 100, and it's on again, leaving ×3.12.
+- **Clear, pressed on an example, erases the saved text with no Undo.** Type A and press "Gain twice".
+  A reload still brings A back, but not after Clear.
+- **Of two files that are dropped together, the second is ignored without a word,** even if it has an
+  unstable pole.
