@@ -32,3 +32,64 @@ test "an amplifier's gain in dB is a stage" {
   text = "{broadband}\nPreamp gain: 20 dB"
   expect headline(text) == all_clear and has_height(channel(text), 6e9)
 }
+
+const roots = broadband.cut_text("\nSensor").0
+
+// True things that a sheet could say of that sensor and digitizer, of which none is another stage.
+fn bystanders() -> List<Text> {
+  var lines = List<Text>()
+  for label in ["Gain", "Stage gain", "Nominal sensitivity", "Generator constant", "Bit weight"] {
+    for (number, unit) in [
+      ("1500", "V/(m/s)"),
+      ("15", "V per cm/s"),
+      ("1500", "V·s/m"),
+      ("0.6", "counts/(nm/s)"),
+      ("400000", "counts/V"),
+      ("400", "counts/mV"),
+      ("2.5", "µV/count"),
+    ] {
+      lines.extend(["{label}: {number} {unit}", "{label} ({unit}): {number}"])
+    }
+  }
+
+  for label in ["Cross-axis sensitivity", "Sensitivity to tilt", "Sensor sensitivity"] {
+    for rest in [": -40 dB", ": -40dB", " (dB): -40", " in dB: -40", ": 63.5 dB re 1 V/(m/s)"] {
+      lines.push(label + rest)
+    }
+  }
+
+  for word in ["against", "again", "regained", "Gainesville", "bargain"] {
+    lines.extend(["{word}: 4021", "Checked {word}: 4021", "Total {word}: 3"])
+  }
+
+  lines
+}
+
+test "whatever else a sheet says of its gains, and wherever, it has its true height or is refused" {
+  stages: List<Text> = [
+    "Sensor gain: 1500 V/(m/s)",
+    "Preamp gain: 20 dB",
+    "Digitizer gain: 400000 counts/V",
+  ]
+  for line in bystanders() {
+    for at in 0..=stages.size {
+      text = "{roots}\n{(stages[..at] + [line] + stages[at..]).join("\n")}"
+      if is_refused(text) { continue }
+      expect has_height(channel(text), 6e9) and channel(text).unread_lines == [4 + at]
+    }
+  }
+}
+
+test "stages that can follow one another are all multiplied, however they're labeled" {
+  sensor = each("Sensor gain", "Sensitivity", "Generator constant", "Gain1")
+  amplifiers = each(
+    "Preamp gain: 2 x\nPreamp gain: 5 x",
+    "Pre-gain: 10 V/V\nFIR_gain: 1 counts/count",
+    "Gain (dB): 20",
+    "Amplifier sensitivity: 10",
+  )
+
+  digitizer = each("Digitizer gain: 400000 counts/V", "Bit weight: 2.5 µV/count")
+  text = "{roots}\n{sensor}: 1500 V/(m/s)\n{amplifiers}\n{digitizer}"
+  expect headline(text) == all_clear and has_height(channel(text), 6e9)
+}
