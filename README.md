@@ -207,6 +207,20 @@ from knowledge of the formats and sensors. No file from a real data center has b
 - A channel can have 100 each of poles, zeros and gains, counting any two poles from a natural
   frequency. A file to open can be 2 MB.
 
+## How it reads gains
+
+- **These typed lines are multiplied as stages:** any whose label has the word "gain", or has
+  "sensitivity", "generator" or "bit weight". A label that begins with "total" or "overall" gives the
+  total instead, and so does a plain `Sensitivity:` that isn't in volts.
+- A text is refused if two of a channel's typed stages are both per ground motion, or both between
+  volts and counts. A sensitivity in dB is never a stage, and nor is a line whose label has "gain" only
+  inside a longer word, such as "against". Those lines aren't understood. A total can still be in dB,
+  and SAC's `INSTGAIN` is the sensor's gain, with or without its `*`.
+- **Any other line with such a label is still multiplied,** and can get the all-clear. That's so of
+  `System sensitivity: 6e8` with no unit, `Cross-axis sensitivity: 0.01`, `Gain error: 0.1 dB`, an
+  amplifier that's typed twice, and a digitizer beside a `System sensitivity` that's the only gain
+  per ground motion. Put a `#` before a line that isn't a stage.
+
 ## How it reads a natural frequency and a damping
 
 - A typed sheet, in either box, can say `Natural frequency: 1 Hz` or `Natural period: 1 s`, with

@@ -293,8 +293,11 @@ fn read_quantity(it: Statement) -> Quantity {
 fn set_gains(edit file: Description, channel: [Statement]) -> Motion? {
   var motion: Motion? = none, chain = List<Quantity>()
 
-  // A SAC header's sensor gain joins the chain once the other stages have been added.
   stages = channel.filter(it => it.field == :gain)
+  refuse_second(stages.filter(it => read_quantity(it).motion is not none), "per ground motion")
+  refuse_second(stages.filter(it => read_quantity(it).digitizes), "between volts and counts")
+
+  // A SAC header's sensor gain joins the chain once the other stages have been added.
   lacks_sensor = not stages.is_empty()
     and stages.all(it => not it.label.contains("sensor") and read_quantity(it).motion is none)
   for it in channel.filter(it => it.field is :sensitivity | :sensor_gain | :gain) {
@@ -324,6 +327,15 @@ fn set_gains(edit file: Description, channel: [Statement]) -> Motion? {
   }
 
   motion
+}
+
+// A chain has one sensor and one digitizer, so a second gain for either is a total or a repeat.
+fn refuse_second(alike: [Statement], kind: Str) {
+  [first, second, ..] = alike else return
+  fail unreadable(
+    second.line,
+    "Lines {first.line} and {second.line} both give a gain {kind}, and only one stage can have that. Put a # before one of them. A total is written as in “Total sensitivity: 6e8 counts/(m/s)”.",
+  )
 }
 
 fn ends_in_volts(channel: [Statement], chain: [Quantity]) -> Bool {

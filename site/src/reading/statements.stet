@@ -122,6 +122,7 @@ fn parse_statement(content: Str, line: Int) -> Statement {
     // "Damping: see the manual" is only a remark.
     has_digit = value.bytes.any(byte => byte.is_digit())
     if field is :natural_frequency | :damping and not has_digit { field = :unknown }
+    if field == :gain and is_never_a_stage(name, value) { field = :unknown }
     return Statement { line, field, label: name, value: value.trim() }
   }
 
@@ -182,11 +183,25 @@ fn field_for_phrase(label: Str) -> Field {
     return if label.contains("period") { :unknown } else { :factor }
   }
 
-  if not ["gain", "sensitivity", "generator", "bit weight"].any(word => label.contains(word)) {
-    return :unknown
-  }
-
+  is_gain = has_word(label, "gain")
+    or ["sensitivity", "generator", "bit weight"].any(word => label.contains(word))
+  if not is_gain { return :unknown }
   if label.starts_with("total") or label.starts_with("overall") { :sensitivity } else { :gain }
+}
+
+// Such as a cross-axis sensitivity in dB, or a sensitivity against another sensor's.
+fn is_never_a_stage(label: Str, value: Str) -> Bool {
+  (label.contains("sensitivity") and has_word("{label} {value}".lower_ascii(), "db"))
+    or (label.contains("gain") and not has_word(label, "gain"))
+}
+
+const letters = ascii_set_where(c => c is 'a'..='z')
+
+// Whether a text in lower case has this word other than inside a longer one.
+fn has_word(text: Str, word: Str) -> Bool {
+  text.bytes.find_all_bytes(word).any(at => {
+    not letters.has(text.get(at - 1) else ' ') and not letters.has(text.get(at + word.size) else ' ')
+  })
 }
 
 // The label without what's in its parentheses.

@@ -31,12 +31,14 @@ pub fn is_other_input(unit: Str) -> Bool {
 }
 
 // A gain in volts, counts, meters and seconds. A sensor's has the motion that it's quoted for, and
-// `follows_sensor` is for one whose unit makes it an amplifier's or a digitizer's.
+// `follows_sensor` is for one whose unit makes it an amplifier's or a digitizer's. `digitizes` is
+// for one between volts and counts.
 pub data Quantity {
   value: F64,
   motion: Motion? = none,
   gives_volts: Bool = false,
   follows_sensor: Bool = false,
+  digitizes: Bool = false,
 }
 
 pub fn convert_gain(value: F64, unit: Str) -> Quantity? {
@@ -61,10 +63,16 @@ pub fn convert_gain(value: F64, unit: Str) -> Quantity? {
 
   // A digitizer is often described upside down, by the voltage of one count.
   if bottom == "count" {
-    return Quantity { value: if gives_volts { 1.0 / output } else { output }, follows_sensor: true }
+    ratio = if gives_volts { 1.0 / output } else { output }
+    return Quantity { value: ratio, follows_sensor: true, digitizes: gives_volts }
   }
 
-  Quantity { value: output / (try volts(bottom)), gives_volts, follows_sensor: true }
+  Quantity {
+    value: output / (try volts(bottom)),
+    gives_volts,
+    follows_sensor: true,
+    digitizes: not gives_volts,
+  }
 }
 
 fn volts(name: Str) -> F64? { prefix_size(try name.strip_suffix("v")) }
