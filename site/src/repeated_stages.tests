@@ -1,7 +1,9 @@
 // A gain that's in the stages twice looks just like one that's missing from the total.
 import ./examples { Example }
 import ./outcomes { channel }
+import ./rules/description { Description, Gain }
 import ./rules/explanations { diagnose }
+import ./rules/samples { broadband, broadband_as_sac }
 import ./sac_writer
 import ./wording/slips
 
@@ -28,4 +30,26 @@ test "removing a repeated stage is the best guess, and the opposite is listed af
   expect slips.summarize(found[0]).leftover == "0.075%"
   expect sac_writer.write(found[0].corrected, :displacement, [])
     .ends_with("CONSTANT 2.281824e+09\n")
+}
+
+test "whichever stages are repeated, the best guess leaves a right total alone" {
+  sac = broadband_as_sac()
+  sound = each(broadband(), sac, Description { ..sac, sensitivity: none })
+
+  // Rounding in the totals can favor either slip, and a lost zero makes each one of a pair.
+  rounding = each(1.0, 0.9985, 1.0015, 1.012)
+  (repeats, lost_zeros) = each(([0], 0), ([1], 0), ([2], 0), ([2], 1), ([0], 1), ([1, 2], 0))
+  file = Description {
+    ..sound,
+    gains: sound.gains + repeats.map(i => Gain { ..sound.gains[i], label: "repeat" }),
+    zeros: sound.zeros[lost_zeros..],
+    sensitivity: sound.sensitivity.map(value => value * rounding),
+    constant: sound.constant.map(value => value * rounding),
+  }
+
+  found = diagnose(file, none).suggested
+  best = found[0].corrected
+  expect found[0].fits() and best.gains == sound.gains
+  expect (best.sensitivity, best.constant) == (file.sensitivity, file.constant)
+  expect found.any(it => it.fits() and it.causes.any(cause => cause is :gain_left_out(_, _)))
 }
