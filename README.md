@@ -179,6 +179,9 @@ from knowledge of the formats and sensors. No file from a real data center has b
   a sound 28 Hz geophone and a sound Wood-Anderson are both called tilted. A tilt is measured at 1 Hz.
 - Different slips can give the same mismatch. All that fit are listed, with the most believable
   sensor first. If no one slip fits, pairs are tried, unless there are too many to mean anything.
+- **The numbers can't tell a repeated stage from a gain that's missing from a total.** Both are listed.
+  Where removing the stage fits, that comes before any explanation that multiplies a total by its
+  gain. If the chain really has two such stages, the later one is right.
 - One slip is that a SAC file was made from the wrong label, for any two kinds of motion. Its mend
   changes the sensitivity's unit and the zeros at the origin, and keeps A0, the sensitivity's number
   and CONSTANT. The numbers can't tell it from missing or extra zeros, so those are listed beside it,

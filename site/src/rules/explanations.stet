@@ -162,10 +162,26 @@ fn partial_suggestions(singles: [Explanation], before: [Check]) -> List<Explanat
 fn best_first(explanations: [Explanation]) -> List<Explanation> {
   claim every it in result { it.is_in(explanations) }
 
-  explanations.sorted_by(it => {
+  ranked = explanations.sorted_by(it => {
     belief = if it.fits() { 1 + believability(it.corrected) } else { 0 }
     (-belief, (it.leftover.ln() * 1000.0).to_int_clamped())
   })
+
+  var ordered = List<Explanation>()
+  for it in ranked {
+    ordered.insert(ordered.find_where(earlier => it.outranks(earlier)) else ordered.size, it)
+  }
+
+  ordered
+}
+
+// The numbers can't tell a repeated stage from a gain that a total lacks. Removing the stage comes
+// first, since multiplying a total that was right would ruin the download.
+fn Explanation.outranks(self, other: Explanation) -> Bool {
+  @causes.any(cause => {
+    cause is :stage_repeated(repeated)
+      and other.causes.any(it => it is :gain_left_out(_, gain) and gain.value == repeated.value)
+  }) and @fits()
 }
 
 // Makers quote a gain for the motion in which the passband is flat, and build to a few periods.
