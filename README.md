@@ -223,6 +223,14 @@ from knowledge of the formats and sensors. No file from a real data center has b
   `System sensitivity: 6e8` with no unit, `Cross-axis sensitivity: 0.01`, `Gain error: 0.1 dB`, an
   amplifier that's typed twice, and a digitizer beside a `System sensitivity` that's the only gain
   per ground motion. Put a `#` before a line that isn't a stage.
+- **A frequency beside A0, the sensor's gain or the total counts the same anywhere on its line,** as in
+  `A0 (at 5 Hz): 1`, `A0 (5 Hz): 1` or `A0: 1 @ 5 Hz`. "At DC" is 0 Hz. The line is refused if it gives
+  two different ones, a range, one in another unit, or one that may be of something else, as in
+  `(4.5 Hz geophone)`. RESP has fields for these frequencies, so there such a line is always refused.
+- The sensor's gain is the one per ground motion, or else one with no unit whose label has "sensor" or
+  "generator", or else the only one with no unit. Other stages are taken to be flat. If a line that
+  could be the sensor's has a frequency that isn't used, a note says so. So does one if A0's own
+  frequency overrules a `Frequency:` line.
 
 ## How it reads a natural frequency and a damping
 

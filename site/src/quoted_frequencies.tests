@@ -126,7 +126,7 @@ test "other numbers on a line aren't frequencies" {
   (line, plain) = each(
     ("Sensor gain (at 20 °C): 170 V/(m/s)", "Sensor gain: 170 V/(m/s)"),
     ("Sensor gain (at 70% damping) (120 s): 170 V/(m/s)", "Sensor gain: 170 V/(m/s)"),
-    ("Sensor gain: 170 V/(m/s)\nGain (0.1 to 50 Hz): 2", "Sensor gain: 170 V/(m/s)\nGain: 2"),
+    ("Sensor gain: 170 V/(m/s)\nGain (1-9 Hz): 2 x", "Sensor gain: 170 V/(m/s)\nGain: 2 x"),
     ("Normalization factor A0 Hz: 2", "A0 (Hz): 2"),
     ("* Sensitivity at 03:00 was low", ""),
   )

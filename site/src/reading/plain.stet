@@ -8,7 +8,7 @@ import ../rules/transfer { Motion }
 import ./calibrations
 import ./numbers { max_count, unreadable }
 import ./stages { note_left_out }
-import ./statements { Field, Row, Statement, cut_frequency, find, is_calibrated }
+import ./statements { Field, Row, Statement, find, is_calibrated }
 import ./units { Quantity }
 
 pub fn read(text: Str) -> Contents {
@@ -143,13 +143,17 @@ fn describe(channel: [Statement]) -> Description {
   for it in channel {
     match it.field {
       :constant => file.constant = numbers.read_real(it.value, it.line)
-      :factor => file.factor = numbers.read_real(cut_frequency(it.value).0, it.line)
+      :factor => file.factor = numbers.read_real(it.value, it.line)
       :frequency => file.frequency = read_frequency(it)
       else => continue
     }
   }
 
-  if find(channel, :factor) is some(it) and quoted_frequency(it) is some(hertz) {
+  if find(channel, :factor) is some(it) and it.frequency() is some(hertz) {
+    if find(channel, :frequency) is some(other) and file.frequency != hertz {
+      file.notes.push("The frequency on line {other.line} isn't used, since A0 has its own.")
+    }
+
     file.frequency = hertz
   }
 
@@ -276,11 +280,6 @@ fn read_frequency(it: Statement) -> F64 {
   numbers.read_frequency(it.value, it.line)
 }
 
-fn quoted_frequency(it: Statement) -> F64? {
-  text = if cut_frequency(it.value).1 is none { it.label } else { it.value }
-  numbers.read_frequency(try cut_frequency(text).1, it.line)
-}
-
 fn read_quantity(it: Statement) -> Quantity {
   (number, unit) = it.number_and_unit()
   units.convert_gain(numbers.read_real(number, it.line), unit) else fail unreadable(
@@ -310,15 +309,15 @@ fn set_gains(edit file: Description, channel: [Statement]) -> Motion? {
     if it.field == :sensor_gain and not lacks_sensor {
       file.sensor_gain = quantity.value
     } else if it.field == :sensitivity {
-      (file.sensitivity, file.sensitivity_frequency) = (quantity.value, quoted_frequency(it))
+      (file.sensitivity, file.sensitivity_frequency) = (quantity.value, it.frequency())
     } else {
       label = if it.field == :gain { it.keyword() } else { "sensor gain" }
       file.gains.push(Gain { label, value: quantity.value })
       chain.push(quantity)
-      if quantity.motion is not none { file.gain_frequency = quoted_frequency(it) }
     }
   }
 
+  set_gain_frequency(edit file, channel, lacks_sensor)
   if ends_in_volts(channel, chain) { file.output = "V" }
   if missing_stage(chain, file.output) is some(stage) {
     file.notes.push("The {stage}'s gain isn't given, so the gains aren't multiplied out.")
@@ -327,6 +326,31 @@ fn set_gains(edit file: Description, channel: [Statement]) -> Motion? {
   }
 
   motion
+}
+
+// Later stages are taken to be flat, so only the sensor's frequency matters. `uses_header` is
+// whether a SAC header's sensor gain is in the chain.
+fn set_gain_frequency(edit file: Description, channel: [Statement], uses_header: Bool) {
+  gains = channel.filter(it => it.field is :gain | :sensor_gain)
+  candidates =
+    gains.filter(it => (it.field == :gain or uses_header) and not read_quantity(it).follows_sensor)
+  line = candidates.first_where(it => read_quantity(it).motion is not none)?.line
+    else candidates.first_where(names_sensor)?.line
+    else if candidates is [only] { only.line } else { none }
+  for it in gains {
+    could_be_sensor = names_sensor(it) or (line is none and not read_quantity(it).follows_sensor)
+    if it.line == line {
+      file.gain_frequency = it.frequency()
+    } else if could_be_sensor and it.frequency() is not none {
+      file.notes.push(
+        "The frequency on line {it.line} isn't used, since that line isn't taken for the sensor's stage."
+      )
+    }
+  }
+}
+
+fn names_sensor(it: Statement) -> Bool {
+  it.field == :sensor_gain or it.label.contains("sensor") or it.label.contains("generator")
 }
 
 // A chain has one sensor and one digitizer, so a second gain for either is a total or a repeat.

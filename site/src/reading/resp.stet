@@ -2,6 +2,7 @@
 import ../rules/complex { Complex }
 import ../rules/contents { Contents }
 import ../rules/description { Root }
+import ./frequencies
 import ./numbers { unreadable }
 import ./stages { Channel, Filter, Stage }
 
@@ -117,6 +118,10 @@ fn read_entry(text: Str, line: Int) -> Entry {
 
   code = text.words().list()[0]
   rest = text.trim()[code.size..].cut('#').0
+  if code is "B053F07" | "B058F04" and frequencies.is_in(rest) {
+    field = if code == "B053F07" { "B053F08" } else { "B058F05" }
+    fail unreadable(line, "In a RESP file, this frequency goes on a {field} line of its own.")
+  }
 
   // A label begins with a letter, so a row's numbers are never taken for one.
   has_label = rest.trim().bytes.first() is some('A'..='Z' | 'a'..='z')

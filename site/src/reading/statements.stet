@@ -1,4 +1,5 @@
 // Splits a SAC file or a datasheet into labeled values, and those into channels.
+import ./frequencies { Mention, cut_at }
 import ./numbers { unreadable }
 import ./units
 
@@ -22,7 +23,8 @@ pub data Row { line: Int, text: Text }
 
 // `rows` are the lines of bare numbers that follow. `is_counted` is for SAC's "POLES 4", where the
 // value is how many there are. `is_addition` is for "Pole 2: -80", which may be one of several.
-// `is_header` is for a field in a SAC file's comments.
+// `is_header` is for a field in a SAC file's comments. `mentions` are the frequencies that have been
+// taken out of the label and the value of A0 or a gain.
 pub data Statement {
   line: Int,
   field: Field,
@@ -32,6 +34,7 @@ pub data Statement {
   is_addition: Bool = false,
   is_header: Bool = false,
   rows: List<Row> = [],
+  mentions: List<Mention> = [],
 }
 
 pub fn read_statements(text: Str) -> List<Statement> {
@@ -113,6 +116,9 @@ fn parse_statement(content: Str, line: Int) -> Statement {
       return Statement { line, field, label: name, value: value.trim(), is_addition: true }
     }
 
+    (bare, mentions) = frequencies.take_out(name, is_label: true)
+    if field_for(bare).has_frequency() { name = bare }
+
     // On a datasheet, a plain "sensitivity" in volts is the sensor's own, and not the total.
     is_in_volts =
       ["v/", "vs/", "v·s", "v*s", "volt"].any(unit => content.lower_ascii().contains(unit))
@@ -123,7 +129,7 @@ fn parse_statement(content: Str, line: Int) -> Statement {
     has_digit = value.bytes.any(byte => byte.is_digit())
     if field is :natural_frequency | :damping and not has_digit { field = :unknown }
     if field == :gain and is_never_a_stage(name, value) { field = :unknown }
-    return Statement { line, field, label: name, value: value.trim() }
+    return Statement { line, field, label: name, value: value.trim() }.with_frequencies(mentions)
   }
 
   words = content.words().list()
@@ -135,7 +141,27 @@ fn parse_statement(content: Str, line: Int) -> Statement {
     label,
     value: content[label.size..].trim(),
     is_counted: field is :zeros | :poles,
+  }.with_frequencies([])
+}
+
+fn Field.has_frequency(self) -> Bool { self is :factor | :sensitivity | :sensor_gain | :gain }
+
+fn Statement.with_frequencies(take self, in_label: [Mention]) -> Statement {
+  claim result.line == @line and result.rows == @rows
+
+  if not @field.has_frequency() { return self }
+  (rest, in_value) = frequencies.take_out(@value)
+  var mentions = in_label + in_value
+
+  // Anything else that follows "at" is taken for a frequency too, so that it's read or refused.
+  (value, other) = cut_at(rest)
+  if other is some(number) { mentions.push(:hertz(number)) }
+  if cut_at(@label).1 is some(number)
+      and (mentions.is_empty() or numbers.parse_real(number) is not none) {
+    mentions.push(:hertz(number))
   }
+
+  Statement { ..self, value, mentions }
 }
 
 // Knows labels such as "pole", "zero 2 (hz)" and "p3". A bare "z" is more often a component.
@@ -207,14 +233,11 @@ fn has_word(text: Str, word: Str) -> Bool {
 // The label without what's in its parentheses.
 pub fn Statement.keyword(self) -> Str { @label.cut('(').0.trim() }
 
-// Splits "1500 V/m/s at 1 Hz" before its frequency.
-pub fn cut_frequency(value: Str) -> (Str, Str?) {
-  if value.has('@') { value.cut('@') } else { value.cut_text(" at ") }
-}
+pub fn Statement.frequency(self) -> F64? { frequencies.read(@mentions, @line) }
 
 // A gain's unit follows its number, or else is in its label.
 pub fn Statement.number_and_unit(self) -> (Text, Text) {
-  spaced = cut_frequency(@value).0.replace("\t", " ")
+  spaced = @value.replace("\t", " ")
   (number, rest) = spaced.trim().cut(' ')
   (number, rest else @label.cut('(').1 else "")
 }
