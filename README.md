@@ -70,8 +70,8 @@ poles are in. A text without those lines is read as it was before they were acce
 - Proved: with no reference, the all-clear, "This response agrees with itself", is given exactly when
   all of these are true.
   - Nothing in the whole text is flagged, and no channel fails a check.
-  - No channel was found to have a wrong sign, labels for two kinds of motion, a doubtful period, or
-    an unread line that could hold a pole.
+  - No channel was found to have a wrong sign, labels for two kinds of motion, a doubtful period, a
+    stage that has lost its gain, or an unread line that could hold a pole.
   - The channel that's showing has had its kind of motion checked, and at least one of A0, the total
     sensitivity and CONSTANT. If it has a CONSTANT, that was checked.
   - Its A0 or CONSTANT wasn't found to be right only at a guessed frequency.
@@ -88,7 +88,7 @@ poles are in. A text without those lines is read as it was before they were acce
   A check passes exactly when its mismatch is within 2% (20% for recordings, 5% for a reference),
   and a mismatch is never less than the ratio of the two numbers' sizes.
 - Only tested: the number that each check expects; finding wrong signs, mixed labels, a sheet's
-  missing stage, doubtful periods, and lines that could hold a pole; the figures in a doubt; the
+  missing stage, a lost gain, doubtful periods, and lines that could hold a pole; the figures in a doubt; the
   wording of the other headlines; and that the page judges the channel that it shows.
 
 **With anything in the reference box, a file gets the all-clear only if it was compared in height, and
@@ -101,7 +101,7 @@ is within 5% and 10° at every frequency tested. With that box blank, no answer 
   at each of 61 frequencies that include the band's ends. The 5% has 10⁻¹² added for rounding.
 - Proved: a reference is used exactly when it was read, the band is two rising numbers above zero,
   and its chosen channel has no flag or failing check, and wasn't found to have a wrong sign, mixed
-  labels or an unread line that could hold a pole.
+  labels, a lost gain or an unread line that could hold a pole.
 - Proved: a difference in phase takes the headline, unless that's already in the bad tone. Comparing
   only shapes, making no comparison, or a flag in the reference changes the headline only if it would
   have been the all-clear.
@@ -134,7 +134,7 @@ is within 5% and 10° at every frequency tested. With that box blank, no answer 
 - Proved: a download's remarks give the mismatch left, or the mismatch of an uncorrected file that
   fails. They say how the downloaded response compares with the reference, or why it wasn't compared.
 - Proved: they also warn of flags on the plotted poles and zeros, unread lines, having no gain, and
-  any wrong sign or doubt that was found. **They don't warn** of labels for two kinds of motion, or of
+  any lost gain, wrong sign or doubt that was found. **They don't warn** of labels for two kinds of motion, or of
   a flag in the channel's digital stages.
 - Only tested: rounding and showing the figure and any guess that it rests on, the wording of the
   remarks, that the corrections do the right arithmetic, that the right slip is found, and that a
@@ -172,8 +172,6 @@ from knowledge of the formats and sensors. No file from a real data center has b
 - Neither doubt is a failed check, so neither brings a suggestion or changes a number. A doubt takes
   the headline, in the unsure tone, only from the all-clear or "Another channel or epoch…", the period
   first. Otherwise it's a note. A download's comments repeat each doubt about the response in it.
-- If their units show that a sheet's gains lack the sensor or the digitizer, they aren't multiplied
-  out, and a note says so.
 - **The kind of sensor is judged by its shape,** and so is the kind of motion, going by an ordinary
   seismometer's or accelerometer's curve. An unusual instrument may get no judgment, or a wrong one:
   a sound 28 Hz geophone and a sound Wood-Anderson are both called tilted. A tilt is measured at 1 Hz.
@@ -223,6 +221,13 @@ from knowledge of the formats and sensors. No file from a real data center has b
   `System sensitivity: 6e8` with no unit, `Cross-axis sensitivity: 0.01`, `Gain error: 0.1 dB`, an
   amplifier that's typed twice, and a digitizer beside a `System sensitivity` that's the only gain
   per ground motion. Put a `#` before a line that isn't a stage.
+- If their units show that a sheet's gains lack the sensor or the digitizer, they aren't multiplied
+  out, and a note says so.
+- **In RESP or StationXML, a stage has lost its gain** if it changes the unit and has none, while
+  another stage has one. The gains then aren't multiplied out, so the height comes from the total, if
+  there is one. Even so, the channel needs a look and can't be a reference. The page and the download
+  name the stage. RESP's units are read from blockettes 53 to 56, 61 and 62. A later stage that names
+  no output, or that's missing altogether, isn't noticed unless the total shows it.
 - **A frequency beside A0, the sensor's gain or the total counts the same anywhere on its line,** as in
   `A0 (at 5 Hz): 1`, `A0 (5 Hz): 1` or `A0: 1 @ 5 Hz`. "At DC" is 0 Hz. The line is refused if it gives
   two different ones, a range, one in another unit, or one that may be of something else, as in

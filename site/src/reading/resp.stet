@@ -86,7 +86,8 @@ fn gather_channels(entries: [Entry]) -> List<Channel> {
         channel.stages.get_or_insert(stage_number, Stage {}).set_filter(filter, entry.line)
         filter = :untyped
       }
-      "B054F04" | "B058F03" => stage_number = entry.whole_number()
+      "B054F04" | "B055F03" | "B056F03" | "B058F03" | "B061F03" | "B062F04" =>
+        stage_number = entry.whole_number()
       else => fill_in(edit channel.stages.get_or_insert(stage_number, Stage {}), entry)
     }
   }
@@ -137,8 +138,10 @@ fn fill_in(edit stage: Stage, entry: Entry) {
   }
 
   match entry.code {
-    "B053F05" | "B054F05" => stage.input = entry.word(0)
-    "B053F06" | "B054F06" => stage.output = entry.word(0)
+    "B053F05" | "B054F05" | "B055F04" | "B056F04" | "B061F06" | "B062F05" =>
+      stage.input = entry.word(0)
+    "B053F06" | "B054F06" | "B055F05" | "B056F05" | "B061F07" | "B062F06" =>
+      stage.output = entry.word(0)
     "B053F07" => stage.factor = entry.number(0)
     "B053F08" => stage.frequency = numbers.read_frequency(entry.word(0), entry.line)
     "B053F10-13" => stage.zeros.push(entry.root())

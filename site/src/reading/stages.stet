@@ -2,6 +2,7 @@
 import ../rules/contents { Contents, UnplottedStage }
 import ../rules/description { Description, Format, Gain, Root, RootUnit }
 import ../rules/transfer { Transfer }
+import ../wording/findings
 import ./numbers { unreadable }
 import ./units { GroundUnit }
 
@@ -142,6 +143,9 @@ fn describe(channel: Channel, format: Format) -> Description? {
     }
   }
 
+  // A chain that has a gap is never multiplied out.
+  claim if result is some(file) { file.gainless_stages.is_empty() or file.gains.is_empty() }
+
   sensor = try channel.stages.get(1)
   ground = try units.parse_ground_unit(sensor.input)
   :analog(unit) = sensor.filter else return none
@@ -181,7 +185,30 @@ fn describe(channel: Channel, format: Format) -> Description? {
     }
   }
 
+  file.gainless_stages = find_gainless_stages(channel)
+  if not file.gainless_stages.is_empty() {
+    file.notes.append(file.gainless_stages.map(findings.gainless_detail))
+    file.gains = []
+    file.sensor_gain = sensor.gain.map(gain => gain / ground.size)
+  }
+
   file
+}
+
+fn find_gainless_stages(channel: Channel) -> List<Int> {
+  if channel.stages.all((number, stage) => number == whole_chain or stage.gain is none) { return [] }
+
+  // A stage that names no input takes what the one before it gives.
+  var found = List<Int>(), unit = ""
+  for number in channel.stages.keys().filter(number => number != whole_chain).sorted() {
+    stage = channel.stages[number]
+    if not stage.input.is_empty() { unit = stage.input }
+    changes_unit = if stage.output.is_empty() { number == 1 } else { not units.is_same(unit, stage.output) }
+    if changes_unit and stage.gain is none { found.push(number) }
+    if not stage.output.is_empty() { unit = stage.output }
+  }
+
+  found
 }
 
 fn set_sensitivity(edit file: Description, total: Stage, ground: GroundUnit) {

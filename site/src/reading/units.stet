@@ -24,6 +24,8 @@ pub fn parse_ground_unit(text: Str) -> GroundUnit? {
   GroundUnit { motion, size: try prefix_size(try length.strip_suffix("m")) }
 }
 
+pub fn is_same(unit: Str, other: Str) -> Bool { respell(unit) == respell(other) }
+
 // Whether this is a unit of pressure or voltage, or counts for each unit of pressure.
 pub fn is_other_input(unit: Str) -> Bool {
   name = respell(unit)

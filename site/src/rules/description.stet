@@ -63,6 +63,8 @@ pub data Description {
   sensitivity: F64? = none,
   sensitivity_frequency: F64? = none,
   constant: F64? = none,
+  // The numbers of the stages that change the unit and have no gain, though others have theirs.
+  gainless_stages: List<Int> = [],
   // Lines that weren't understood, and could hold a pole.
   unread_lines: List<Int> = [],
   // What was assumed or left out in reading the file.

@@ -20,6 +20,7 @@ pub type Judgment =
   | flagged_elsewhere
   | out_of_phase(PhaseFault)
   | partly_read(line: Int)
+  | gainless_stage(number: Int)
   | too_little
   | unknown_motion
   | doubted(Doubt)
@@ -46,6 +47,7 @@ pub fn judge(
     and (every stage in whole.unplotted { stage.flags().is_empty() })
     and (every stage in whole.unplotted { stage.unread_lines.is_empty() })
     and file.unread_lines.is_empty()
+    and file.gainless_stages.is_empty()
     and wrong_signs(file).is_empty()
     and not file.has_mixed_labels
     and (every check in made { check.agrees() })
@@ -93,6 +95,7 @@ pub fn judge(
   claim if result.is_all_clear() {
     every channel in whole.channels {
       channel.unread_lines.is_empty()
+        and channel.gainless_stages.is_empty()
         and period_doubt(channel) is none
         and every check in run_checks(channel, none) { check.agrees() }
     }
@@ -150,6 +153,7 @@ pub fn judge(
   }
 
   prove every stage in whole.unplotted { stage.unread_lines.is_empty() }
+  if file.gainless_stages.first() is some(number) { return :gainless_stage(number) }
   if not results.any(check => check.subject is :total(_)) { return :too_little }
 
   // Programs go by CONSTANT alone, so a right A0 doesn't vouch for the scaling.
@@ -212,6 +216,7 @@ proof fn a_file_that_passes_is_alike(
 // Whether the channel has a fault other than a flag, has a period in doubt, or wasn't all read.
 pub fn needs_a_look(channel: Description) -> Bool {
   not channel.unread_lines.is_empty()
+    or not channel.gainless_stages.is_empty()
     or channel.has_mixed_labels
     or run_checks(channel, none).any(check => not check.agrees())
     or not wrong_signs(channel).is_empty()

@@ -16,6 +16,7 @@ pub type Obstacle =
   | wrong_sign(Total)
   | mixed_labels
   | partly_read(line: Int)
+  | gainless_stage(number: Int)
   | bad_band
 
 pub fn Reference.baseline(self) -> Baseline? {
@@ -60,6 +61,7 @@ pub fn assess(text: Str, reading: Reading, channel: Int, low: F64?, high: F64?) 
 spec fn is_fit_to_trust(response: Description) -> Bool {
   response.flags().is_empty()
     and response.unread_lines.is_empty()
+    and response.gainless_stages.is_empty()
     and not response.has_mixed_labels
     and wrong_signs(response).is_empty()
     and every check in run_checks(response, none) { check.agrees() }
@@ -71,5 +73,6 @@ fn find_fault(response: Description) -> Obstacle? {
   if not failing.is_empty() { return Obstacle.misscaled(worst_mismatch(failing)) }
   if wrong_signs(response).first() is some(total) { return Obstacle.wrong_sign(total) }
   if response.has_mixed_labels { return Obstacle.mixed_labels }
+  if response.gainless_stages.first() is some(number) { return Obstacle.gainless_stage(number) }
   Obstacle.partly_read(try response.unread_lines.first())
 }

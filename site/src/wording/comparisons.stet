@@ -44,6 +44,7 @@ pub fn why_not_compared(obstacle: Obstacle) -> Text {
     :wrong_sign(total) => "{unused} the sign of {total.phrase} in it doesn't match the rest."
     :mixed_labels => "{unused} its gains are labeled for different kinds of motion."
     :partly_read(line) => "{unused} its line {line} wasn't understood, and could hold a pole."
+    :gainless_stage(number) => "{unused} its stage {number} has no gain."
     :bad_band => "The band can't be used, so there's no comparison with the reference. It has to be two rising numbers above zero."
   }
 }

@@ -58,6 +58,10 @@ fn root_detail(root: Root, flag: Flag, source: Str, is_digital: Bool = false) ->
   "{place}{figures.root(root.at)} {reason}"
 }
 
+pub fn gainless_detail(stage: Int) -> Text {
+  "Stage {stage} has no gain, though it changes the unit, so the gains aren't multiplied out."
+}
+
 pub fn doubt_detail(file: Description, doubt: Doubt) -> Text {
   match doubt {
     :unusual_period(period) => "{figures.seconds(period.written)} is an unusual period. It would be {figures.seconds(period.other)} if the poles are really in {period.other_unit.symbol}. They were read as {file.unit.symbol}."

@@ -10,6 +10,7 @@ pub table tone(judgment: Judgment) -> Tone {
   :partly_read(_) or :fault_elsewhere => :unsure
   :doubted(_) or :reference_flagged   => :unsure
   :not_compared or :shapes_only       => :unsure
+  :gainless_stage(_)                  => :unsure
   else                                => :bad
 }
 
@@ -37,6 +38,7 @@ pub fn headline(judgment: Judgment) -> Text {
     :out_of_phase(:reversed) => "The polarity is reversed from the reference's."
     :out_of_phase(:shifted(degrees, hertz)) => "The phases differ from the reference's, by {figures.degrees(degrees)} at {figures.hertz(hertz)}."
     :partly_read(line) => "Line {line} wasn't understood, and could hold a pole."
+    :gainless_stage(number) => "Stage {number} has no gain."
     :too_little => "There's too little in this file to check its scaling."
     :unknown_motion => "The numbers agree, but the kind of motion couldn't be checked."
     :doubted(:unusual_period(_)) => "The numbers agree, but the poles may be in the wrong unit."

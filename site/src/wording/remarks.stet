@@ -31,6 +31,7 @@ pub fn remarks_on(
     result.has(gain_warning)
   }
 
+  claim every stage in file.gainless_stages { result.has(findings.gainless_detail(stage)) }
   claim every doubt in find_doubts(trial?.corrected else file) {
     result.has(findings.doubt_detail(trial?.corrected else file, doubt))
   }
@@ -81,6 +82,7 @@ pub fn remarks_on(
   for doubt in find_doubts(written) { lines.push(findings.doubt_detail(written, doubt)) }
   if not file.flags().is_empty() { lines.push(flag_warning) }
   if not file.unread_lines.is_empty() { lines.push(unread_warning) }
+  for stage in file.gainless_stages { lines.push(findings.gainless_detail(stage)) }
   if not file.is_scaled() { lines.push(gain_warning) }
   if not checks.wrong_signs(written).is_empty() { lines.push(sign_warning) }
   lines
