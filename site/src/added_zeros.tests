@@ -2,6 +2,7 @@
 import ./calibration_samples { geophone }
 import ./outcomes { all_clear, channel, headline, written }
 import ./reading/reader
+import ./rules/checks
 import ./rules/explanations { diagnose }
 import ./rules/reference { assess }
 import ./wording/findings
@@ -22,3 +23,20 @@ test "a 28 Hz geophone isn't taken for a tilted accelerometer" {
 
 expect headline(geophone.replace("1 Hz", "14 Hz")) == all_clear
 expect headline("{fast}\nZeros (Hz): 0, 0").starts_with("This response is tilted")
+
+test "no sound geophone is blamed, and none is told to change zeros that it never listed" (
+  tenths: u16,
+  percent: u8,
+) {
+  (hertz, damping) = (F64(tenths % 2000 + 1) / 10.0, F64(percent % 150 + 5) / 100.0)
+  text = geophone.replace("0.6", "{damping}").replace("1 Hz", "{hertz} Hz")
+  file = channel(text)
+  expect headline(text) == all_clear or headline(text) == unchecked
+  expect not slips.portrait(file).contains("accelerometer")
+
+  // Recordings that disagree bring on the explanations.
+  found = diagnose(file, checks.measure(file, each(0.01, 100.0), 1.0))
+  for it in found.suggested + found.rejected {
+    expect it.causes.all(cause => cause is not :missing_zero | :extra_zero)
+  }
+}
