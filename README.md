@@ -174,7 +174,8 @@ from knowledge of the formats and sensors. No file from a real data center has b
   first. Otherwise it's a note. A download's comments repeat each doubt about the response in it.
 - **The kind of sensor is judged by its shape,** and so is the kind of motion, going by an ordinary
   seismometer's or accelerometer's curve. An unusual instrument may get no judgment, or a wrong one:
-  a sound 28 Hz geophone and a sound Wood-Anderson are both called tilted. A tilt is measured at 1 Hz.
+  a sound Wood-Anderson is called tilted, and so is a 28 Hz geophone whose zeros are listed. A tilt is
+  measured at 1 Hz.
 - Different slips can give the same mismatch. All that fit are listed, with the most believable
   sensor first. If no one slip fits, pairs are tried, unless there are too many to mean anything.
 - **The numbers can't tell a repeated stage from a gain that's missing from a total.** Both are listed.
@@ -253,8 +254,11 @@ from knowledge of the formats and sensors. No file from a real data center has b
   beside the new ones, and the note says so.
 - **The typed numbers are taken on trust.** An explanation about hertz and radians changes only the
   listed poles and zeros, and which of them give way is then decided afresh. The typed period isn't
-  doubted, since it would be the same with those in the other unit. Explanations treat a velocity
-  sheet's two added zeros, and its normalization frequency, as if they had been typed.
+  doubted, since it would be the same with those in the other unit.
+- **Where the page added the zeros, it never takes the curve for an accelerometer's,** as it would a
+  28 Hz geophone's. It says that the kind of motion couldn't be checked, and the sheet can be a
+  reference. No explanation adds to those zeros or removes one. A download lists them, so a fast
+  geophone's is called tilted if it's pasted back.
 - A missing unit means Hz or s. A unit can be in the label, as in `Damping (%): 60`. Any other unit,
   or a frequency or period that isn't above zero, is refused, even if the other number is lacking.
   A damping of zero or less is read, and its poles are flagged. A line with no digit in its value

@@ -72,6 +72,7 @@ const flat_ratio = 100.0
 fn complete_geophone(edit file: Description, hertz: F64) {
   if file.zeros.is_empty() {
     file.zeros = List.filled(2, Root { at: origin })
+    file.has_added_zeros = true
     file.notes.push(wording.zeros_note)
   }
 

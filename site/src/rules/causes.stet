@@ -65,8 +65,12 @@ fn unit_causes(file: Description) -> List<Cause> {
 }
 
 fn zero_causes(file: Description) -> List<Cause> {
-  var causes: List<Cause> = [:missing_zero]
-  if file.zeros.any(could_be_extra) { causes.push(:extra_zero) }
+  var causes = List<Cause>()
+  if not file.has_added_zeros {
+    causes.push(:missing_zero)
+    if file.zeros.any(could_be_extra) { causes.push(:extra_zero) }
+  }
+
   for motion in Motion.all {
     if motion != file.gain_motion { causes.push(:motion_mislabeled(motion)) }
   }

@@ -62,11 +62,10 @@ pub fn run_checks(
     }
   }
 
-  claim (sensor.identify(file.shape()) is not none)
-    == any check in result { check.subject == :motion }
+  claim (file.identify() is not none) == any check in result { check.subject == :motion }
 
   var checks = Total.all.filter_map(total => check_total(file, total))
-  if sensor.identify(file.shape()) is some(found) {
+  if file.identify() is some(found) {
     // A wrong motion tilts the whole curve. Its size is taken at 1 Hz, where a zero is worth 2π.
     expected = math.tau.powi(found.zeros_lacking(file.gain_motion))
     checks.push(Check { subject: :motion, stated: 1.0, expected })

@@ -3,7 +3,7 @@ import math
 import ./calibration { Calibration }
 import ./complex { Complex }
 import ./flags { Flag, find_flags, lacks_conjugate }
-import ./sensor
+import ./sensor { Sensor }
 import ./transfer { Motion, Transfer }
 
 // `radians` is how many radians per second one of these is.
@@ -44,6 +44,8 @@ pub data Description {
   unit: RootUnit = :radians_per_second,
   // A sheet's natural frequency and damping, from which `poles` was worked out.
   calibration: Calibration? = none,
+  // Its zeros are the two that a geophone's sheet is given if it lists none.
+  has_added_zeros: Bool = false,
   // A SAC file's poles and zeros are for displacement, though its A0 and sensitivity aren't.
   motion: Motion = :velocity,
   gain_motion: Motion = :velocity,
@@ -124,6 +126,13 @@ pub fn Description.shape(self) -> Transfer { @curve(1.0).converted(@gain_motion)
 pub fn Description.sensor_shape(self) -> Transfer {
   zeros = @zeros.filter(zero => not zero.is_later)
   Description { ..self, zeros, poles: @poles.filter(pole => not pole.is_later) }.shape()
+}
+
+// A fast geophone's curve has no bend where an accelerometer's has none, and only the zeros tell the
+// two apart. So zeros that the page added itself are no sign of a tilted accelerometer.
+pub fn Description.identify(self) -> Sensor? {
+  found = try sensor.identify(@shape())
+  if @has_added_zeros and found.kind == :accelerometer { none } else { found }
 }
 
 // The response that a program would get by believing the file.

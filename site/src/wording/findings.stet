@@ -137,6 +137,10 @@ fn motion_detail(file: Description) -> Text {
   found = sensor.identify(file.transfer())
     else return "{label}. Its curve isn't that of a usual seismometer or accelerometer, so the shape can't confirm that."
 
+  if file.identify() is none {
+    return "{label}. Its zeros were added by this page, so the shape can't confirm that."
+  }
+
   described = found.described_motion() else {
     lacking = found.zeros_lacking(file.motion)
     return "{label}, but {found.kind.phrase} would need {lacking.abs()} {if lacking > 0 { "more" } else { "fewer" }} of its zeros at the origin."

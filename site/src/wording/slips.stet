@@ -101,7 +101,7 @@ fn amount(gain: Gain) -> Text { number(gain.value, digits: 6) }
 // The figures that someone can look up on a calibration sheet, to tell explanations apart.
 pub fn portrait(file: Description) -> Text {
   transfer = file.transfer().converted(file.gain_motion)
-  kind = sensor.identify(transfer)?.kind.phrase else "a sensor"
+  kind = file.identify()?.kind.phrase else "a sensor"
   period =
     sensor.natural_period(transfer).map(it => " with a period of {figures.seconds(it)}") else ""
   if not file.is_scaled() { return "{kind}{period}" }
