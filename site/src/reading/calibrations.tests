@@ -223,3 +223,9 @@ test "a remark on the damping isn't a number, and holds nothing back" {
   file = only_channel("{reference_samples.sheet}\nDamping: see the manual\nDamping:")
   expect file.unread_lines == [] and file.notes == ["Not recognized, so not used: lines 6, 7."]
 }
+
+test "a sheet with both a frequency and a period is told that, and not that it lacks a damping" {
+  problem = refusal(geophone.replace("Hz\n", "Hz\nNatural period: 1 s\n"))
+  expect problem.message.starts_with("The natural frequency is given twice, on lines 1 and 2.")
+  expect not problem.message.contains("lacking")
+}
