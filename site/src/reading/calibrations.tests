@@ -229,3 +229,18 @@ test "a sheet with both a frequency and a period is told that, and not that it l
   expect problem.message.starts_with("The natural frequency is given twice, on lines 1 and 2.")
   expect not problem.message.contains("lacking")
 }
+
+test "wherever one sheet repeats either number, the refusal names both lines" {
+  (extra, name, own) = each(
+    ("Natural period: 1 s", "natural frequency", 2),
+    ("Natural frequency: 2 Hz", "natural frequency", 2),
+    ("Damping: 60%", "damping", 3),
+  )
+
+  lines = "Name: Z\n{geophone}".lines().map(line => "{line}")
+  at = each(0..=lines.size)
+  (first, second) = if at < own { (at + 1, own + 1) } else { (own, at + 1) }
+  problem = refusal((lines[..at] + [extra] + lines[at..]).join("\n"))
+  expect problem.message.starts_with("The {name} is given twice, on lines {first} and {second}.")
+  expect not problem.message.contains("lacking")
+}
