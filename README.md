@@ -265,7 +265,9 @@ from knowledge of the formats and sensors. No file from a real data center has b
   gives no number, and isn't understood.
 - A second frequency or period, or a second damping, begins another channel. In a channel with only
   one of the two, that line isn't used, and the page says what's lacking. If that leaves the channel
-  with no poles or zeros, and another has a list or the other number, the text is refused.
+  with no poles or zeros, and another has a list or the other number, the text is refused. If the
+  channel beside it has both numbers, and the two share no other label, the refusal says instead that
+  the frequency or the damping is given twice.
 - These lines aren't read in RESP, in StationXML, or in a channel with SAC's `ZEROS 3` or `POLES 5`.
   A sheet with no lists that comes just above such a channel is taken as part of it.
 

@@ -18,6 +18,19 @@ pub fn lack_notes(channel: [Statement]) -> List<Text> {
   [lack]
 }
 
+// A second frequency or damping begins a channel. If that leaves `lone` without the other number,
+// and it repeats nothing else of its neighbor's, the two were one sheet.
+pub fn find_repeat(lone: [Statement], neighbor: [Statement]) -> Text? {
+  if not statements.is_calibrated(neighbor) { return none }
+  given = try lone.first_where(it => it.is_calibration())
+  other = try find(neighbor, given.field)
+  labels = Set.of(neighbor.filter(it => not it.is_calibration()).map(it => it.label))
+  if lone.any(it => labels.has(it.label)) { return none }
+  name = if given.field == :damping { "damping" } else { "natural frequency" }
+  (first, second) = (min(given.line, other.line), max(given.line, other.line))
+  "The {name} is given twice, on lines {first} and {second}. Put a # before one of them."
+}
+
 // The file's own poles, zeros, unit and motion have been read already.
 pub fn calibrate(edit file: Description, channel: [Statement]) {
   proved require file.calibration is none

@@ -211,7 +211,6 @@ test "such a channel isn't dropped from among others, nor does it borrow their n
     ("{short}\n{faster}", 1),
     ("{faster}\n{short}", 6),
     ("Name: Z\n{short}\nName: N\n{faster}", 6),
-    ("Natural period: 1 s\n{geophone}", 1),
   )
 
   expect refusal(text).line == line and refusal(text).message.contains(" The damping is lacking")

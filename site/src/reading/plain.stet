@@ -38,8 +38,7 @@ pub fn read(text: Str) -> Contents {
     }
 
     if not channel.any(it => it.is_list()) and not is_calibrated(channel) {
-      reason = "This value has been given already, or begins a channel with no poles or zeros."
-      fail unreadable(channel[0].line, ([reason] + calibrations.lack_notes(channel)).join(" "))
+      fail unreadable(channel[0].line, why_no_response(channels, at))
     }
 
     if channel.any(it => it.names_other_input()) {
@@ -59,6 +58,20 @@ pub fn read(text: Str) -> Contents {
   prove every it in all { is_kept(it, files, unplotted) }
   note_left_out(edit files, unplotted.size)
   Contents { channels: files, unplotted }
+}
+
+fn why_no_response(channels: [List<Statement>], at: Size) -> Text {
+  lack = calibrations.lack_notes(channels[at])
+  for other in [at + 1, at - 1] {
+    if channels.get(other) is some(neighbor)
+        and calibrations.find_repeat(channels[at], neighbor) is some(reason) {
+      return reason
+    }
+  }
+
+  (["This value has been given already, or begins a channel with no poles or zeros."] + lack).join(
+    " "
+  )
 }
 
 spec fn has_both_numbers(all: [Statement]) -> Bool {
