@@ -243,3 +243,8 @@ test "wherever one sheet repeats either number, the refusal names both lines" {
   expect problem.message.starts_with("The {name} is given twice, on lines {first} and {second}.")
   expect not problem.message.contains("lacking")
 }
+
+test "an absurd frequency or period is refused" {
+  line = each("Natural period: 1e-320 s", "Natural frequency: 1e300 Hz")
+  expect refusal(geophone.replace("Natural frequency: 1 Hz", line)).line == 1
+}
