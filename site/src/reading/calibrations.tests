@@ -3,6 +3,7 @@ import math
 import ../calibration_samples {
   accelerometer, gains, geophone, high_poles, only_channel, recalibrated,
 }
+import ../outcomes
 import ../reference_samples
 import ../rules/complex { Complex, pair }
 import ../rules/judgment
@@ -247,4 +248,18 @@ test "wherever one sheet repeats either number, the refusal names both lines" {
 test "an absurd frequency or period is refused" {
   line = each("Natural period: 1e-320 s", "Natural frequency: 1e300 Hz")
   expect refusal(geophone.replace("Natural frequency: 1 Hz", line)).line == 1
+}
+
+test "a frequency or period is read just from 10⁻⁶ to 10⁶, and then its download can be read" {
+  (label, digits) = (each("frequency", "period"), each("1", "0.9999999", "1.0000001"))
+  for exponent in -323..=308 {
+    text = geophone.replace("frequency: 1 Hz", "{label}: {digits}e{exponent}")
+    is_in_range = -6 < exponent < 6
+      or (exponent == -6 and digits != "0.9999999")
+      or (exponent == 6 and digits != "1.0000001")
+    expect outcomes.is_refused(text) == not is_in_range
+    if is_in_range {
+      expect only_channel(outcomes.written(text)).constant?.is_near(6.8e7, 1e4) == true
+    }
+  }
 }
