@@ -260,7 +260,7 @@ from knowledge of the formats and sensors. No file from a real data center has b
   reference. No explanation adds to those zeros or removes one. A download lists them, so a fast
   geophone's is called tilted if it's pasted back.
 - A missing unit means Hz or s. A unit can be in the label, as in `Damping (%): 60`. Any other unit,
-  or a frequency or period that isn't above zero, is refused, even if the other number is lacking.
+  or a frequency or period below 10⁻⁶ or above 10⁶, is refused, even if the other number is lacking.
   A damping of zero or less is read, and its poles are flagged. A line with no digit in its value
   gives no number, and isn't understood.
 - A second frequency or period, or a second damping, begins another channel. In a channel with only

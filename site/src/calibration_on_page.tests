@@ -119,13 +119,13 @@ test "the welcome shows the new lines" {
   }
 }
 
-test "absurd frequencies and dampings are shown without a false all-clear" {
+test "extreme frequencies and dampings are shown without a false all-clear" {
   set_time_limit(300s)
   tab = open_with(geophone)
   for (natural, damping) in [
-    ("period: 1e-320", "0"),
-    ("period: 1e-320", "0.6"),
-    ("frequency: 1e308", "1e308"),
+    ("period: 1e-6", "0"),
+    ("period: 1e-6", "0.6"),
+    ("frequency: 1e6", "1e308"),
     ("frequency: 1", "-1e308"),
   ] {
     tab.type(editor, "Natural {natural}\nDamping: {damping}\n{gains}")
@@ -135,8 +135,13 @@ test "absurd frequencies and dampings are shown without a false all-clear" {
 
   // So low a frequency leaves a flat curve, which is cleared just as it is with those poles listed.
   listed = "Zeros (Hz): 0, 0\nPoles (Hz): -6e-321 ± 8e-321j\n{gains}"
-  for text in [listed, geophone.replace("1 Hz", "1e-320 Hz")] {
+  for text in [listed, geophone.replace("1 Hz", "1e-6 Hz")] {
     tab.type(editor, text)
     expect headline(tab) == all_clear
+  }
+
+  for natural in ["period: 1e-320", "frequency: 1e-320", "frequency: 1e308"] {
+    tab.type(editor, "Natural {natural}\nDamping: 0.6\n{gains}")
+    expect tab.has_text(role(:alert), "Line 1: The natural ") and tab.count(css(".chart")) == 0
   }
 }

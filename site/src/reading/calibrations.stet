@@ -110,6 +110,10 @@ fn read_hertz(it: Statement) -> F64 {
     fail unreadable(it.line, "The {it.keyword()} has to be above zero.")
   }
 
+  if not 1e-6 <= number <= 1e6 {
+    fail unreadable(it.line, "The {it.keyword()} has to be from 10⁻⁶ to 10⁶.")
+  }
+
   if is_period { 1.0 / number } else { number }
 }
 
