@@ -1,5 +1,6 @@
 // How numbers are written on the page.
 import ./rules/complex { Complex }
+import ./rules/notation { Notation }
 
 // Rounds to that many significant digits, as in "0.0589", "1500" or "6.29×10⁸". There are no
 // commas between thousands, since an Indonesian reader would take one for a decimal mark.
@@ -14,6 +15,12 @@ pub fn number(value: F64, digits: Int = 4) -> Text {
   }
 
   "{F64.from_decimal(whole, 1 - digits)}×{power_of_ten(exponent)}"
+}
+
+// A gain as the file's own line would have it. One in dB or upside down always has its unit.
+pub fn gain(value: F64, notation: Notation, digits: Int = 6, with_unit: Bool = false) -> Text {
+  figure = number(notation.write(value), digits: digits)
+  if with_unit or notation.form != :ratio { "{figure} {notation.name}".trim() } else { figure }
 }
 
 // As C's "%e" writes it.

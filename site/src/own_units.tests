@@ -63,3 +63,16 @@ expect quote(resp_in_nanometers, :sensitivity)
 
 expect quote(sac_in_nanometers, :constant)
   == "The file says 1.383×10⁶. A0 times the sensitivity is 1.383×10⁶. Both are per nm."
+
+test "gains that don't multiply out as they're written are quoted with their units" {
+  (sensor, digitizer, total, listed, expected) = each(
+    ("1500 V/(m/s)", "2.5 uV/count", "6e8 counts/(m/s)", "1500, 2.5 µV/count", "6×10⁸"),
+    ("15 V per cm/s", "400 counts/mV", "6e8", "15 V/(cm/s), 400 counts/mV", "6×10⁸"),
+    ("1500 V/(m/s)", "4e5", "0.6 (NM/S)", "1500, 400000", "0.6 per nm/s"),
+    ("1500 V/(m/s)", "20 dB", "1.5e7 mV/(m/s)", "1500, 20 dB", "1.5×10⁷ mV/(m/s)"),
+  )
+
+  text = "Poles: -1\nSensor gain: {sensor}\nGain: {digitizer}\nTotal sensitivity: {total}"
+  expect quote(text, :sensitivity)
+    == "The file's sensitivity is {expected}. Its gains ({listed}) come to {expected}."
+}

@@ -323,9 +323,10 @@ fn set_gains(edit file: Description, channel: [Statement]) -> Motion? {
       file.sensor_gain = quantity.value
     } else if it.field == :sensitivity {
       (file.sensitivity, file.sensitivity_frequency) = (quantity.value, it.frequency())
+      file.sensitivity_notation = quantity.notation
     } else {
       label = if it.field == :gain { it.keyword() } else { "sensor gain" }
-      file.gains.push(Gain { label, value: quantity.value })
+      file.gains.push(Gain { label, value: quantity.value, notation: quantity.notation })
       chain.push(quantity)
     }
   }
@@ -399,15 +400,15 @@ fn set_motions(edit file: Description, channel: [Statement], gain_motion: Motion
     )
 
     // Such a gain could be for this unit or for meters, and both are common.
-    if unit.size != 1.0 and gain_motion is none and file.total_gain() is not none {
+    if unit.length != :meter and gain_motion is none and file.total_gain() is not none {
       fail unreadable(
         it.line,
         "With this input, the sensitivity or the sensor's gain needs its unit, such as counts/({it.value}).",
       )
     }
 
-    file.motion = unit.motion
-    file.constant = file.constant.map(constant => constant / unit.size)
+    (file.motion, file.input_length) = (unit.motion, unit.length)
+    file.constant = file.constant.map(constant => constant / unit.length.size)
   } else {
     file.motion = if is_sac(channel) { :displacement } else { gain_motion else :velocity }
     if is_sac(channel) or gain_motion is none {

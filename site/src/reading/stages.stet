@@ -1,6 +1,7 @@
 // RESP and StationXML both describe a channel as a chain of stages, which this joins into one.
 import ../rules/contents { Contents, UnplottedStage }
 import ../rules/description { Description, Format, Gain, Root, RootUnit }
+import ../rules/notation { Notation }
 import ../rules/transfer { Transfer }
 import ../wording/findings
 import ./numbers { unreadable }
@@ -173,10 +174,11 @@ fn describe(channel: Channel, format: Format) -> Description? {
       file.gains.push(Gain {
         label: gain_label(number, stage),
         value: if number == 1 {
-          gain / ground.size
+          gain / ground.length.size
         } else {
           gain * stage.rise(unit, stage.gain_frequency, sensor.gain_frequency)
         },
+        notation: if number == 1 { ground.notation() } else { Notation {} },
       })
     }
 
@@ -189,7 +191,7 @@ fn describe(channel: Channel, format: Format) -> Description? {
   if not file.gainless_stages.is_empty() {
     file.notes.append(file.gainless_stages.map(findings.gainless_detail))
     file.gains = []
-    file.sensor_gain = sensor.gain.map(gain => gain / ground.size)
+    file.sensor_gain = sensor.gain.map(gain => gain / ground.length.size)
   }
 
   file
@@ -213,7 +215,8 @@ fn find_gainless_stages(channel: Channel) -> List<Int> {
 
 fn set_sensitivity(edit file: Description, total: Stage, ground: GroundUnit) {
   unit = units.parse_ground_unit(total.input) else ground
-  file.sensitivity = total.gain.map(gain => gain / unit.size)
+  file.sensitivity = total.gain.map(gain => gain / unit.length.size)
+  file.sensitivity_notation = unit.notation()
   file.sensitivity_frequency = total.gain_frequency
   if unit.motion != ground.motion {
     file.has_mixed_labels = true

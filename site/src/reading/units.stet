@@ -1,18 +1,24 @@
 // The units of ground motion and of gains.
+import ../rules/notation { Length, Notation }
 import ../rules/transfer { Motion }
 
-// `size` is in meters and seconds, so nm/s has a size of 1e-9.
-pub data GroundUnit { motion: Motion, size: F64 }
+pub data GroundUnit { motion: Motion, length: Length }
 
-const standard_gravity = 9.80665
+fn GroundUnit.name(self) -> Text { @length.unit(@motion) }
+
+// For a gain whose line names only its input.
+pub fn GroundUnit.notation(self) -> Notation { Notation { length: @length }.named("per {@name()}") }
 
 pub fn parse_ground_unit(text: Str) -> GroundUnit? {
   name = respell(text)
   if name == "g" {
-    return GroundUnit { motion: :acceleration, size: standard_gravity }
+    return GroundUnit { motion: :acceleration, length: :gravity }
   }
 
-  if name == "gal" { return GroundUnit { motion: :acceleration, size: 0.01 } }
+  if name == "gal" {
+    return GroundUnit { motion: :acceleration, length: :centimeter }
+  }
+
   (length, time) = name.cut('/')
   motion: Motion = match time else "" {
     "" => :displacement
@@ -21,7 +27,10 @@ pub fn parse_ground_unit(text: Str) -> GroundUnit? {
     else => return none
   }
 
-  GroundUnit { motion, size: try prefix_size(try length.strip_suffix("m")) }
+  GroundUnit {
+    motion,
+    length: try Length.all.first_where(it => it != :gravity and respell(it.symbol) == length),
+  }
 }
 
 pub fn is_same(unit: Str, other: Str) -> Bool { respell(unit) == respell(other) }
@@ -37,6 +46,7 @@ pub fn is_other_input(unit: Str) -> Bool {
 // for one between volts and counts.
 pub data Quantity {
   value: F64,
+  notation: Notation = Notation {},
   motion: Motion? = none,
   gives_volts: Bool = false,
   follows_sensor: Bool = false,
@@ -46,35 +56,63 @@ pub data Quantity {
 pub fn convert_gain(value: F64, unit: Str) -> Quantity? {
   name = respell(unit)
   if name == "" { return Quantity { value } }
-  if name is "x" | "db" {
-    ratio = if name == "db" { 10.0.pow(value / 20.0) } else { value }
-    return Quantity { value: ratio, gives_volts: true, follows_sensor: true }
+  if name == "x" {
+    return Quantity { value, gives_volts: true, follows_sensor: true }
+  }
+
+  if name == "db" {
+    notation = Notation { form: :decibels, name: "dB" }
+    return Quantity {
+      value: 10.0.pow(value / 20.0),
+      notation,
+      gives_volts: true,
+      follows_sensor: true,
+    }
   }
 
   // A SAC header names just the input, as in "(M/S)".
   if parse_ground_unit(name) is some(ground) {
-    return Quantity { value: value / ground.size, motion: ground.motion }
+    return Quantity {
+      value: value / ground.length.size,
+      notation: ground.notation(),
+      motion: ground.motion,
+    }
   }
 
   (top, some(bottom)) = name.cut('/') else return none
   gives_volts = top != "count"
-  output = if gives_volts { value * (try volts(top)) } else { value }
+  scale = if gives_volts { try volts(top) } else { 1.0 }
+  output = value * scale
   if parse_ground_unit(bottom) is some(ground) {
-    return Quantity { value: output / ground.size, motion: ground.motion, gives_volts }
+    notation = Notation { scale, length: ground.length }.named("{spell(top)}/({ground.name()})")
+    return Quantity {
+      value: output / ground.length.size,
+      notation,
+      motion: ground.motion,
+      gives_volts,
+    }
   }
 
   // A digitizer is often described upside down, by the voltage of one count.
   if bottom == "count" {
-    ratio = if gives_volts { 1.0 / output } else { output }
-    return Quantity { value: ratio, follows_sensor: true, digitizes: gives_volts }
+    if not gives_volts { return Quantity { value, follows_sensor: true } }
+    notation = Notation { form: :inverse, scale, name: "{spell(top)}/count" }
+    return Quantity { value: 1.0 / output, notation, follows_sensor: true, digitizes: true }
   }
 
+  input = try volts(bottom)
   Quantity {
-    value: output / (try volts(bottom)),
+    value: output / input,
+    notation: Notation { scale: scale / input }.named("{spell(top)}/{spell(bottom)}"),
     gives_volts,
     follows_sensor: true,
     digitizes: not gives_volts,
   }
+}
+
+// Undoes `respell` for counts or a voltage.
+fn spell(name: Str) -> Text {
+  if name == "count" { "counts" } else { name.replace("v", "V").replace("u", "µ") }
 }
 
 fn volts(name: Str) -> F64? { prefix_size(try name.strip_suffix("v")) }

@@ -2,6 +2,7 @@
 import math
 import ./comparison { Baseline, reference_tolerance }
 import ./description { Description }
+import ./notation { Notation }
 import ./sensor
 
 // The numbers that follow from others. Each may depend on those before it.
@@ -143,6 +144,14 @@ pub fn stated_total(file: Description, total: Total) -> F64? {
     :factor => file.factor
     :sensitivity => file.sensitivity
     :constant => file.constant
+  }
+}
+
+pub fn notation_of(file: Description, total: Total) -> Notation {
+  match total {
+    :factor => Notation {}
+    :sensitivity => file.sensitivity_notation
+    :constant => Notation { length: file.input_length else :meter }
   }
 }
 

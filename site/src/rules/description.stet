@@ -3,6 +3,7 @@ import math
 import ./calibration { Calibration }
 import ./complex { Complex }
 import ./flags { Flag, find_flags, lacks_conjugate }
+import ./notation { Length, Notation }
 import ./sensor { Sensor }
 import ./transfer { Motion, Transfer }
 
@@ -32,7 +33,7 @@ pub spec fn is_converted(after: Complex, before: Complex) -> Bool {
 }
 
 // `is_from_reference` is for one that's suspected in a file because the reference has it.
-pub data Gain { label: Text, value: F64, is_from_reference: Bool = false }
+pub data Gain { label: Text, value: F64, notation: Notation = Notation {}, is_from_reference: Bool = false }
 
 pub type Format = sheet | sac | resp | station_xml
 
@@ -64,7 +65,10 @@ pub data Description {
   sensor_gain: F64? = none,
   sensitivity: F64? = none,
   sensitivity_frequency: F64? = none,
+  sensitivity_notation: Notation = Notation {},
   constant: F64? = none,
+  // The length in the unit of a SAC file's or a sheet's input, if it names one. CONSTANT is per that.
+  input_length: Length? = none,
   // The numbers of the stages that change the unit and have no gain, though others have theirs.
   gainless_stages: List<Int> = [],
   // Lines that weren't understood, and could hold a pole.

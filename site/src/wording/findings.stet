@@ -94,18 +94,38 @@ pub fn check_detail(file: Description, check: Check) -> Text {
   (stated, expected) = (number(check.stated), number(check.expected))
   match check.subject {
     :total(:factor) => "The file says {stated}. {recomputed_factor(file)}"
-    :total(:sensitivity) => {
-      chain =
-        file.gains.filter(gain => gain.value != 1.0).map(gain => number(gain.value, digits: 6))
-      listed = if chain.size > 1 { " ({chain.join(", ")})" } else { "" }
-      "The file's sensitivity is {stated}. Its gains{listed} come to {expected}."
-    }
-    :total(:constant) => "The file says {stated}. A0 times the sensitivity is {expected}."
+    :total(:sensitivity) => chain_detail(file, check)
+    :total(:constant) => constant_detail(file, check)
     :motion => motion_detail(file)
     :amplitude => "The file gives {stated} {file.output} per m/s at that frequency. Your recordings imply {expected}."
     :reference =>
       "Its amplitudes and the reference's differ by {figures.mismatch(check.mismatch())}."
   }
+}
+
+fn chain_detail(file: Description, check: Check) -> Text {
+  own = file.sensitivity_notation
+  var product = 1.0
+  for gain in file.gains { product *= gain.notation.write(1.0) }
+
+  // Bare numbers would puzzle the reader if their units kept them from multiplying out.
+  with_unit = not (product / own.write(1.0)).is_near(1.0, 1e-9)
+  chain = file.gains
+    .filter(gain => gain.value != 1.0)
+    .map(gain => figures.gain(gain.value, gain.notation, with_unit: with_unit))
+  listed = if chain.size > 1 { " ({chain.join(", ")})" } else { "" }
+  stated = figures.gain(check.stated, own, digits: 4, with_unit: with_unit)
+  expected = figures.gain(check.expected, own, digits: 4, with_unit: with_unit)
+  "The file's sensitivity is {stated}. Its gains{listed} come to {expected}."
+}
+
+fn constant_detail(file: Description, check: Check) -> Text {
+  own = checks.notation_of(file, :constant)
+  stated = figures.gain(check.stated, own, digits: 4)
+  expected = figures.gain(check.expected, own, digits: 4)
+  is_converted = own.length != :meter or file.sensitivity_notation.name != ""
+  unit = if is_converted { " Both are per {own.length.unit(file.motion)}." } else { "" }
+  "The file says {stated}. A0 times the sensitivity is {expected}.{unit}"
 }
 
 // What can be said when there's too little in the file for a check.

@@ -55,13 +55,16 @@ fn name(gain: Gain) -> Text {
 pub fn instructions(file: Description, explanation: Explanation) -> Text {
   var sentences = explanation.causes.map(cause => remedy(file, cause))
   changes = Total.all.filter_map(total => {
-    value = try checks.stated_total(explanation.corrected, total)
-    if checks.stated_total(file, total) == value { return none }
-    "{total.phrase} {number(value, digits: 6)}"
+    value = try as_written(explanation.corrected, total)
+    if as_written(file, total) == value { none } else { "{total.phrase} {value}" }
   })
 
   if not changes.is_empty() { sentences.push("Make {changes.join(", and ")}.") }
   sentences.join(" ")
+}
+
+fn as_written(file: Description, total: Total) -> Text? {
+  figures.gain(try checks.stated_total(file, total), checks.notation_of(file, total))
 }
 
 fn remedy(file: Description, cause: Cause) -> Text {
@@ -91,7 +94,7 @@ fn remedy(file: Description, cause: Cause) -> Text {
     }
     :gain_twice(total, gain) => "Divide {total.phrase} by {amount(gain)}."
     :gain_left_out(total, gain) => "Multiply {total.phrase} by {amount(gain)}."
-    :stage_repeated(gain) => "Remove the second stage whose gain is {amount(gain)}."
+    :stage_repeated(gain) => "Remove the second stage whose gain is {figures.gain(gain.value, gain.notation)}."
     :stage_left_out(gain) => "Add a stage whose gain is {amount(gain)}."
   }
 }
