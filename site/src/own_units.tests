@@ -76,3 +76,16 @@ test "gains that don't multiply out as they're written are quoted with their uni
   expect quote(text, :sensitivity)
     == "The file's sensitivity is {expected}. Its gains ({listed}) come to {expected}."
 }
+
+test "a gain per g that's really per m/s keeps its number, in the download too" {
+  text = outcomes.broadband.replace("V/(m/s)", "V/g")
+  expect advice(text) == "Keep the numbers, and change the unit from g to m/s."
+  corrected = diagnose(channel(text), none).suggested[0].corrected
+  expect sac_writer.write(corrected, :displacement, []).ends_with("CONSTANT 3.429046e+17\n")
+}
+
+test "a change of motion leaves each line its own length" {
+  text = "{outcomes.broadband.replace("1500 V/(m/s)", "15 V/cm")}\nTotal sensitivity: 0.6 counts/nm"
+  expect advice(text)
+    == "Keep the numbers, and change the unit from cm to cm/s, and from nm to nm/s."
+}

@@ -6,6 +6,7 @@ import ./checks { Total }
 import ./comparison { Baseline }
 import ./complex { origin }
 import ./description { Description, Gain, Root, RootUnit }
+import ./notation { Length }
 import ./transfer { Motion }
 
 pub type Cause =
@@ -229,15 +230,15 @@ fn undo(take file: Description, cause: Cause) -> Description {
     :missing_zero => file.zeros.push(Root { at: origin })
     :extra_zero => remove_zero(edit file)
     :motion_mislabeled(motion) => {
-      if file.motion == file.gain_motion { file.motion = motion }
-      file.gain_motion = motion
+      if file.motion == file.gain_motion { relabel_input(edit file, motion) }
+      relabel_gains(edit file, motion)
     }
     :made_from_wrong_label(label, real) => {
       // The other slip of a pair may have changed the label, or taken the zeros.
       if not can_relabel(file, label, real) { return file }
       for _ in label.order..real.order { file.zeros.push(Root { at: origin }) }
       for _ in real.order..label.order { remove_zero(edit file) }
-      file.gain_motion = real
+      relabel_gains(edit file, real)
     }
     :gain_twice(total, gain) => scale_total(edit file, total, 1.0 / gain.value)
     :gain_left_out(total, gain) => scale_total(edit file, total, gain.value)
@@ -267,6 +268,27 @@ fn carry_forward(before: Description, take after: Description) -> Description {
   }
 
   after
+}
+
+// A new label keeps the numbers as they're written. Only acceleration can be in g, so a number that
+// was per g is then per meter.
+fn relabel_gains(edit file: Description, motion: Motion) {
+  if file.gain_motion == :acceleration {
+    for edit gain in file.gains { gain.value *= gain.notation.leave_gravity() }
+    ratio = file.sensitivity_notation.leave_gravity()
+    scale_total(edit file, :sensitivity, ratio)
+  }
+
+  file.gain_motion = motion
+}
+
+fn relabel_input(edit file: Description, motion: Motion) {
+  if file.input_length == Length.gravity {
+    scale_total(edit file, :constant, Length.gravity.size)
+    file.input_length = Length.meter
+  }
+
+  file.motion = motion
 }
 
 fn remove_zero(edit file: Description) {

@@ -33,6 +33,13 @@ pub fn Notation.write(self, gain: F64) -> F64 {
   }
 }
 
+// Changes g to meters, and returns how many times larger that makes a gain whose number is kept.
+pub fn Notation.leave_gravity(edit self) -> F64 {
+  if @length != :gravity { return 1.0 }
+  self = Notation { scale: @scale }
+  Length.gravity.size
+}
+
 pub fn Notation.named(self, unit: Str) -> Notation {
   if self == Notation {} { self } else { Notation { ..self, name: unit } }
 }

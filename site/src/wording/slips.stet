@@ -6,7 +6,9 @@ import ../rules/checks { Total }
 import ../rules/description { Description, Gain }
 import ../rules/doubts { frequency_doubt }
 import ../rules/explanations { Explanation }
+import ../rules/notation { Length }
 import ../rules/sensor
+import ../rules/transfer { Motion }
 
 // The page gets an explanation's name only together with what it would leave, and any guess that
 // this rests on.
@@ -17,7 +19,7 @@ pub fn summarize(explanation: Explanation) -> Summary {
   claim (result.guess is none) == (frequency_doubt(explanation.corrected) is none)
 
   Summary {
-    title: explanation.causes.map(cause => "{title(cause)}.").join(" "),
+    title: explanation.causes.map(cause => "{title(cause, explanation.corrected)}.").join(" "),
     leftover: figures.mismatch(explanation.leftover),
     guess: frequency_doubt(explanation.corrected).map(it => {
       "This is at a guessed {figures.hertz(it.guess)}. At 1 Hz, A0's mismatch would be {figures.mismatch(it.mismatch)}."
@@ -25,7 +27,7 @@ pub fn summarize(explanation: Explanation) -> Summary {
   }
 }
 
-fn title(cause: Cause) -> Text {
+fn title(cause: Cause, corrected: Description) -> Text {
   match cause {
     :unit_mislabeled(unit) => "The poles, zeros and A0 are really in {unit.symbol}"
     :roots_too_small => "The poles and zeros lack a factor of 2π"
@@ -37,7 +39,7 @@ fn title(cause: Cause) -> Text {
     :extra_zero => "There's a zero too many at the origin"
     :motion_mislabeled(motion) => "The input is really {motion.name}"
     :made_from_wrong_label(_, real) =>
-      "The file was made from the wrong label, and its sensitivity is really per {real.unit}"
+      "The file was made from the wrong label, and its sensitivity is really per {corrected.sensitivity_notation.length.unit(real)}"
     :gain_twice(total, gain) => "The {name(gain)} is applied twice, through {total.phrase}"
     :gain_left_out(total, gain) => "The {name(gain)} is missing from {total.phrase}"
     :stage_repeated(gain) => "The {gain.label} repeats an earlier stage"
@@ -53,7 +55,12 @@ fn name(gain: Gain) -> Text {
 // What to change in the file. It names each total's new value, since one change can carry into
 // others.
 pub fn instructions(file: Description, explanation: Explanation) -> Text {
-  var sentences = explanation.causes.map(cause => remedy(file, cause))
+  // The second of two changes is made to the file as the first has left it.
+  var sentences = List<Text>()
+  for i, cause in explanation.causes {
+    sentences.push(remedy(causes.correct(file, explanation.causes[..i]), cause))
+  }
+
   changes = Total.all.filter_map(total => {
     value = try as_written(explanation.corrected, total)
     if as_written(file, total) == value { none } else { "{total.phrase} {value}" }
@@ -85,18 +92,45 @@ fn remedy(file: Description, cause: Cause) -> Text {
     :missing_zero =>
       "Each step from acceleration to velocity to displacement needs one more. Add one."
     :extra_zero => "That happens when a response is converted twice. Remove one."
-    :motion_mislabeled(motion) =>
-      "Keep the numbers, and change the unit from {file.gain_motion.unit} to {motion.unit}."
+    :motion_mislabeled(motion) => {
+      input: List<Length> = if file.motion == file.gain_motion and file.input_length is some(length) { [length] } else { [] }
+      "Keep the numbers, and change the unit {unit_changes(gain_lengths(file) + input, file.gain_motion, motion)}."
+    }
     :made_from_wrong_label(label, real) => {
       verb = if real.order > label.order { "add" } else { "remove" }
       zeros = (real.order - label.order).abs().with_noun("zero", "zeros")
-      "Change the sensitivity's unit from {label.unit} to {real.unit}, and {verb} {zeros} at the origin. Keep the other numbers."
+      lengths = gain_lengths(file)
+      is_plain = file.gains.is_empty() or lengths.all(length => length == :meter)
+      whose = if is_plain { "the sensitivity's" } else { "each gain's" }
+      "Change {whose} unit {unit_changes(lengths, label, real)}, and {verb} {zeros} at the origin. Keep the other numbers."
     }
     :gain_twice(total, gain) => "Divide {total.phrase} by {amount(gain)}."
     :gain_left_out(total, gain) => "Multiply {total.phrase} by {amount(gain)}."
     :stage_repeated(gain) => "Remove the second stage whose gain is {figures.gain(gain.value, gain.notation)}."
     :stage_left_out(gain) => "Add a stage whose gain is {amount(gain)}."
   }
+}
+
+// The lengths in the units of the sensor's gain and the sensitivity, if the file has them.
+fn gain_lengths(file: Description) -> List<Length> {
+  var lengths = List<Length>()
+  if not file.gains.is_empty() {
+    lengths.push(file.gains.map(it => it.notation.length).first_where(it => it != :meter) else :meter)
+  }
+
+  if file.sensitivity is not none { lengths.push(file.sensitivity_notation.length) }
+  lengths
+}
+
+// Each line keeps its length, so that its number keeps its meaning.
+fn unit_changes(lengths: [Length], from: Motion, to: Motion) -> Text {
+  var changes = List<Text>()
+  for length in if lengths.is_empty() { [Length.meter] } else { lengths } {
+    change = "from {length.unit(from)} to {length.unit(to)}"
+    if not changes.has(change) { changes.push(change) }
+  }
+
+  changes.join(", and ")
 }
 
 fn amount(gain: Gain) -> Text { number(gain.value, digits: 6) }
