@@ -110,6 +110,10 @@ is within 5% and 10° at every frequency tested. With that box blank, no answer 
   and that it isn't overstated; which reason is given for not comparing; the lines to add; keeping the
   reference's text; and that a blank box changes no other answer.
 
+**A frequency that's written beside A0, the sensor's gain or the total is never dropped without a
+word.** It's used, or the line is refused or named in a note. One in a comment isn't read.
+- Only tested: all of this.
+
 **Converting velocity to displacement adds exactly one zero at the origin.**
 - Proved: below its comments, a velocity response's SAC file for displacement is its file for
   velocity, with one more in the count of zeros and one more row at the origin. No name or remark
@@ -125,7 +129,8 @@ is within 5% and 10° at every frequency tested. With that box blank, no answer 
   the best guess, which may fit by chance. The reference changes only a download's comments.
 - Only tested: all of this, after each way that a response can come to be showing.
 
-**A suggested explanation always shows how much mismatch it would leave.**
+**A suggested explanation always shows how much mismatch it would leave, and typing in its totals and
+making its other changes leaves that mismatch, apart from rounding.**
 - Proved: an explanation's mismatch left is the worst of its corrected file's checks. If the correction
   makes a check impossible, that one still counts, at least as much as it did before. A file that
   passes its checks gets no suggestion.
@@ -137,8 +142,9 @@ is within 5% and 10° at every frequency tested. With that box blank, no answer 
   any lost gain, wrong sign or doubt that was found. **They don't warn** of labels for two kinds of motion, or of
   a flag in the channel's digital stages.
 - Only tested: rounding and showing the figure and any guess that it rests on, the wording of the
-  remarks, that the corrections do the right arithmetic, that the right slip is found, and that a
-  corrected file passes its checks when it's pasted back.
+  remarks, that the corrections do the right arithmetic, that the right slip is found and put first,
+  that following its words leaves that mismatch, and that a corrected file passes its checks when it's
+  pasted back.
 
 The proofs are about calls that return, and those on downloads assume that Stet's page runtime
 behaves as its model says. All else is only tested, on generated poles, answers worked out by hand,
@@ -181,6 +187,13 @@ from knowledge of the formats and sensors. No file from a real data center has b
 - **The numbers can't tell a repeated stage from a gain that's missing from a total.** Both are listed.
   Where removing the stage fits, that comes before any explanation that multiplies a total by its
   gain. If the chain really has two such stages, the later one is right.
+- **The numbers that an explanation says to type, and those that a check quotes or sets beside them,
+  are in the unit of the file's own line,** such as counts/g, nm or dB. Units are named where the gains
+  wouldn't multiply out without them. A stage to add has no line yet, so its gain is in volts, counts
+  and meters, as downloads are. What a total is divided or multiplied by is a plain ratio. So a sensor's
+  gain that was applied twice as a number per g or per nm isn't found.
+- A change of motion keeps each line's number and length, so nm/s becomes nm/s², and g becomes m/s.
+  Where the file names no unit, one has to be added.
 - One slip is that a SAC file was made from the wrong label, for any two kinds of motion. Its mend
   changes the sensitivity's unit and the zeros at the origin, and keeps A0, the sensitivity's number
   and CONSTANT. The numbers can't tell it from missing or extra zeros, so those are listed beside it,
@@ -259,6 +272,8 @@ from knowledge of the formats and sensors. No file from a real data center has b
   28 Hz geophone's. It says that the kind of motion couldn't be checked, and the sheet can be a
   reference. No explanation adds to those zeros or removes one. A download lists them, so a fast
   geophone's is called tilted if it's pasted back.
+- An explanation that changes a sheet's motion gives or takes back those zeros and that frequency, just
+  as editing the sheet would.
 - A missing unit means Hz or s. A unit can be in the label, as in `Damping (%): 60`. Any other unit,
   or a frequency or period below 10⁻⁶ or above 10⁶, is refused, even if the other number is lacking.
   A damping of zero or less is read, and its poles are flagged. A line with no digit in its value

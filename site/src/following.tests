@@ -168,8 +168,11 @@ fn sound(sensor: Sensor, layout: Layout, stage: Length, whole: Length) -> Draft 
       draft.poles = pair(-222.1, 222.1) + [Complex(-1000.0, 0.0)]
       draft.factor = 9.871e7
     }
-    :calibrated_geophone => draft.natural = 1.0
-    :calibrated_accelerometer => draft.natural = 50.0
+    :calibrated_geophone | :calibrated_accelerometer => {
+      (hertz, factor) = if order == 1 { (1.0, 1.0) } else { (50.0, 2500.0) }
+      (draft.natural, draft.root_unit) = (hertz, "Hz")
+      if layout == :odd_sheet { draft.factor = factor }
+    }
   }
 
   if layout == :no_total { draft.total = none }
@@ -208,7 +211,7 @@ fn Draft.make(edit self, slip: Slip) {
     :total_too_large => if edit @total is some(total) { total.number *= 10.0 }
     :total_too_small => if edit @total is some(total) { total.number /= 4e5 }
     :constant_too_large => @constant = @constant.map(it => it * 4e5)
-    :amplifier_repeated => @stages.push(@stages[1])
+    :amplifier_repeated => @stages += @stages.filter(it => it.output is "x" | "dB")
     :amplifier_lost => _ = @stages.remove(1)
     :zero_lost => @zeros = max(0, @zeros - 1)
     :zero_added => @zeros += 1

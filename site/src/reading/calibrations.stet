@@ -1,8 +1,7 @@
 // Reads a sheet's natural frequency or period and its damping, and puts their poles in its
 // response.
 import ../rules/calibration { Calibration }
-import ../rules/complex { origin }
-import ../rules/description { Description, Root }
+import ../rules/description { Description }
 import ../wording/calibrations as wording
 import ./numbers { max_count, unreadable }
 import ./statements { Statement, find }
@@ -34,6 +33,8 @@ pub fn find_repeat(lone: [Statement], neighbor: [Statement]) -> Text? {
 // The file's own poles, zeros, unit and motion have been read already.
 pub fn calibrate(edit file: Description, channel: [Statement]) {
   proved require file.calibration is none
+    and not file.has_added_zeros
+    and not file.has_added_frequency
   claim if succeeds {
     (file.calibration is not none) == statements.is_calibrated(channel)
       and file.follows_calibration()
@@ -75,23 +76,11 @@ pub fn calibrate(edit file: Description, channel: [Statement]) {
   found = Calibration { hertz, damping, line, listed: file.poles }
   file.poles = found.poles(file.unit)
   file.notes.push(wording.poles_note(found, file.unit))
-  if file.motion == :velocity and found.listed.is_empty() { complete_geophone(edit file, hertz) }
   file.calibration = found
-}
-
-// This many times above its natural frequency, a geophone's curve is flat.
-const flat_ratio = 100.0
-
-fn complete_geophone(edit file: Description, hertz: F64) {
-  if file.zeros.is_empty() {
-    file.zeros = List.filled(2, Root { at: origin })
-    file.has_added_zeros = true
-    file.notes.push(wording.zeros_note)
-  }
-
-  if file.frequency is none {
-    file.frequency = flat_ratio * hertz
-    file.notes.push(wording.frequency_note(flat_ratio * hertz))
+  file.complete_geophone()
+  if file.has_added_zeros { file.notes.push(wording.zeros_note) }
+  if file.has_added_frequency and file.frequency is some(added) {
+    file.notes.push(wording.frequency_note(added))
   }
 }
 

@@ -5,7 +5,8 @@ import ../calibration_samples {
 }
 import ../outcomes
 import ../reference_samples
-import ../rules/complex { Complex, pair }
+import ../rules/complex { Complex, origin, pair }
+import ../rules/description { Root }
 import ../rules/judgment
 import ./numbers { Unreadable }
 import ./reader

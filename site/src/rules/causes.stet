@@ -69,7 +69,10 @@ fn zero_causes(file: Description) -> List<Cause> {
   var causes = List<Cause>()
   if not file.has_added_zeros {
     causes.push(:missing_zero)
-    if file.zeros.any(could_be_extra) { causes.push(:extra_zero) }
+
+    // Without its only zero, a geophone's sheet would be given two.
+    is_needed = file.is_geophone() and file.zeros.size == 1
+    if file.zeros.any(could_be_extra) and not is_needed { causes.push(:extra_zero) }
   }
 
   for motion in Motion.all {
@@ -250,6 +253,7 @@ fn undo(take file: Description, cause: Cause) -> Description {
 
   // The natural frequency stays as it was typed, and other listed poles may now give way to it.
   if file.calibration is some(typed) { file.poles = typed.poles(file.unit) }
+  file.complete_geophone()
   file
 }
 

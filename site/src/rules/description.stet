@@ -1,7 +1,7 @@
 // What a file says about one channel, right or wrong, and what follows from that.
 import math
 import ./calibration { Calibration }
-import ./complex { Complex }
+import ./complex { Complex, origin }
 import ./flags { Flag, find_flags, lacks_conjugate }
 import ./notation { Length, Notation }
 import ./sensor { Sensor }
@@ -45,8 +45,9 @@ pub data Description {
   unit: RootUnit = :radians_per_second,
   // A sheet's natural frequency and damping, from which `poles` was worked out.
   calibration: Calibration? = none,
-  // Its zeros are the two that a geophone's sheet is given if it lists none.
+  // Its zeros, or its normalization frequency, are what a geophone's sheet is given if it has none.
   has_added_zeros: Bool = false,
+  has_added_frequency: Bool = false,
   // A SAC file's poles and zeros are for displacement, though its A0 and sensitivity aren't.
   motion: Motion = :velocity,
   gain_motion: Motion = :velocity,
@@ -85,6 +86,26 @@ pub spec fn Description.listed_poles(self) -> [Root] {
 // If it has a calibration, its poles are just those that this gives.
 pub spec fn Description.follows_calibration(self) -> Bool {
   if @calibration is some(typed) { identical(@poles, typed.poles(@unit)) }
+}
+
+// Whether it's a velocity sheet whose only poles are those of its natural frequency and damping.
+pub fn Description.is_geophone(self) -> Bool {
+  @motion == :velocity and @calibration is some(typed) and typed.listed.is_empty()
+}
+
+// This many times above its natural frequency, a geophone's curve is flat.
+const flat_ratio = 100.0
+
+// Gives a geophone the zeros and the frequency that its sheet lacks, and takes them back from a sheet
+// that's no longer a geophone's.
+pub fn Description.complete_geophone(edit self) {
+  typed = @calibration else return
+  if @has_added_zeros { @zeros = [] }
+  if @has_added_frequency { @frequency = none }
+  @has_added_zeros = @is_geophone() and @zeros.is_empty()
+  @has_added_frequency = @is_geophone() and @frequency is none
+  if @has_added_zeros { @zeros = List.filled(2, Root { at: origin }) }
+  if @has_added_frequency { @frequency = flat_ratio * typed.hertz }
 }
 
 pub proof fn a_bad_listed_pole_is_flagged(file: Description, pole: Root) {
