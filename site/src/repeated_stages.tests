@@ -53,3 +53,15 @@ test "whichever stages are repeated, the best guess leaves a right total alone" 
   expect (best.sensitivity, best.constant) == (file.sensitivity, file.constant)
   expect found.any(it => it.fits() and it.causes.any(cause => cause is :gain_left_out(_, _)))
 }
+
+test "a sensor's gain is seen to be repeated when its number isn't per meter" {
+  text = repeated_digitizer
+    .replace("M/S", "NM/S")
+    .replace(" 170", " 1.7E-07")
+    .replace("Gain: 419430", "Gain: 1.7E-07")
+    .replace("2.28E+09", "2.28")
+
+  best = diagnose(channel(text), none).suggested[0]
+  expect slips.instructions(channel(text), best)
+    == "Remove the second stage whose gain is 1.7×10⁻⁷."
+}

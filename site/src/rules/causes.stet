@@ -114,11 +114,17 @@ fn gain_causes(file: Description, trusted: [Gain]) -> List<Cause> {
   }
 
   for i, gain in file.gains {
-    is_second = file.gains[..i].count(earlier => earlier.value == gain.value) == 1
+    is_second = file.gains[..i].count(earlier => repeats(gain, earlier)) == 1
     if is_second and not is_unity(gain) { causes.push(:stage_repeated(gain)) }
   }
 
   causes
+}
+
+// A sensor's number that's copied into a later stage is no longer per g or per nm there.
+fn repeats(gain: Gain, earlier: Gain) -> Bool {
+  gain.value == earlier.value
+    or (earlier.value * earlier.notation.length.size / gain.value).is_near(1.0, 1e-12)
 }
 
 // The gains that might have gone into a total the wrong number of times, with no value repeated.
