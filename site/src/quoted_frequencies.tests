@@ -112,7 +112,7 @@ test "so is one whose frequency isn't one number of hertz" {
   line = lines[each(0..lines.size)]
   spellings = line.spellings(each("5 kHz", "3 rad/s", "1,5 Hz", "1-10 Hz"))
   expect spellings.filter(text => not is_refused(line.sheet(text))) == []
-  for phrase in ["(at 50 s)", "(above 5 Hz)", "(1 to 10 Hz)", "(4.5 Hz geophone)"] {
+  for phrase in ["(at 50 s)", "(at 5 cps)", "(above 5 Hz)", "(1 to 10 Hz)", "(4.5 Hz geophone)"] {
     expect refusal(line.sheet("{line.label} {phrase}: {line.number} {line.unit}")).line == 4
   }
 }
@@ -153,4 +153,9 @@ test "RESP has a field for each frequency, so one beside the number is refused" 
   )
 
   expect refusal(Example.gain_twice.contents().replace(from, to)).line == line
+}
+
+test "a label that could be A0's or its frequency's isn't taken for either" {
+  file = channel("Poles: -2\nNormalization factor (freq. 5 Hz): 1.414")
+  expect file.unread_lines == [2] and file.frequency is none and file.factor is none
 }

@@ -48,7 +48,7 @@ fn cut_unit(text: Str) -> (Str, Str) {
 fn is_frequency(before: Str, number: Str, unit: Str, after: Str) -> Bool {
   // This is the 0 of "A0".
   if before.ends_with("a") and number == "0" { return false }
-  if unit.ends_with("hz") or unit.ends_with("hertz") or unit.contains("rad") { return true }
+  if ["hz", "hertz", "cps", "rad"].any(word => unit.contains(word)) { return true }
   is_bare = unit == "" and after.get(0) is some(')' | ']' | ',')
   (is_bare or unit is "s" | "sec" | "second" | "seconds") and before_at(before) is not none
 }

@@ -128,6 +128,7 @@ fn parse_statement(content: Str, line: Int) -> Statement {
     // "Damping: see the manual" is only a remark.
     has_digit = value.bytes.any(byte => byte.is_digit())
     if field is :natural_frequency | :damping and not has_digit { field = :unknown }
+    if field == :frequency and not mentions.is_empty() { field = :unknown }
     if field == :gain and is_never_a_stage(name, value) { field = :unknown }
     return Statement { line, field, label: name, value: value.trim() }.with_frequencies(mentions)
   }
