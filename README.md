@@ -57,14 +57,15 @@ poles are in. A text without those lines is read as it was before they were acce
 - Proved: such a channel gets two new poles, both real or else exact conjugates. A listed pole gives
   way to them exactly when it's complex, has its conjugate, isn't unstable, and is from half to twice
   the frequency in size.
-- Proved: only a velocity sheet that lists no poles is given two zeros or a normalization frequency,
-  and neither replaces what the sheet says.
+- Proved: as it's read, only a velocity sheet that lists no poles is given two zeros or a normalization
+  frequency, and neither replaces what the sheet says. With those zeros, its kind of motion is checked
+  only if its curve was found to be a seismometer's.
 - Proved: no explanation changes the frequency or the damping, and its corrected file's poles are
   still worked out from them in that way.
 - Proved: no pole gives way or is added by these lines unless the text has both numbers. In a plotted
   channel that doesn't use such a line, it counts as unread.
-- Only tested: that the two poles have the typed figures, in both units; refusals; the notes; leaving
-  SAC files alone; and that nothing else about other texts has changed.
+- Only tested: that the two poles have the typed figures, in both units; refusals; the notes; keeping
+  track of added zeros, in reading and in explanations; leaving SAC files alone; and that nothing else about other texts has changed.
 
 **A flagged, failing or doubted file never gets the all-clear.**
 - Proved: with no reference, the all-clear, "This response agrees with itself", is given exactly when
@@ -88,8 +89,8 @@ poles are in. A text without those lines is read as it was before they were acce
   A check passes exactly when its mismatch is within 2% (20% for recordings, 5% for a reference),
   and a mismatch is never less than the ratio of the two numbers' sizes.
 - Only tested: the number that each check expects; finding wrong signs, mixed labels, a sheet's
-  missing stage, a lost gain, doubtful periods, and lines that could hold a pole; the figures in a doubt; the
-  wording of the other headlines; and that the page judges the channel that it shows.
+  missing stage, a lost gain, doubtful periods, and lines that could hold a pole; the figures in a
+  doubt; the wording of the other headlines; and that the page judges the channel that it shows.
 
 **With anything in the reference box, a file gets the all-clear only if it was compared in height, and
 is within 5% and 10° at every frequency tested. With that box blank, no answer changes.**
@@ -139,8 +140,8 @@ making its other changes leaves that mismatch, apart from rounding.**
 - Proved: a download's remarks give the mismatch left, or the mismatch of an uncorrected file that
   fails. They say how the downloaded response compares with the reference, or why it wasn't compared.
 - Proved: they also warn of flags on the plotted poles and zeros, unread lines, having no gain, and
-  any lost gain, wrong sign or doubt that was found. **They don't warn** of labels for two kinds of motion, or of
-  a flag in the channel's digital stages.
+  any lost gain, wrong sign or doubt that was found. **They don't warn** of labels for two kinds of
+  motion, or of a flag in the channel's digital stages.
 - Only tested: rounding and showing the figure and any guess that it rests on, the wording of the
   remarks, that the corrections do the right arithmetic, that the right slip is found and put first,
   that following its words leaves that mismatch, and that a corrected file passes its checks when it's
@@ -275,9 +276,9 @@ from knowledge of the formats and sensors. No file from a real data center has b
 - An explanation that changes a sheet's motion gives or takes back those zeros and that frequency, just
   as editing the sheet would.
 - A missing unit means Hz or s. A unit can be in the label, as in `Damping (%): 60`. Any other unit,
-  or a frequency or period below 10⁻⁶ or above 10⁶, is refused, even if the other number is lacking.
-  A damping of zero or less is read, and its poles are flagged. A line with no digit in its value
-  gives no number, and isn't understood.
+  or a frequency or period below 10⁻⁶ or above 10⁶, is refused, even if the other number is
+  lacking. A damping of zero or less is read, and its poles are flagged. A line with no digit in its
+  value gives no number, and isn't understood.
 - A second frequency or period, or a second damping, begins another channel. In a channel with only
   one of the two, that line isn't used, and the page says what's lacking. If that leaves the channel
   with no poles or zeros, and another has a list or the other number, the text is refused. If the

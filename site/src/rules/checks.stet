@@ -63,7 +63,9 @@ pub fn run_checks(
     }
   }
 
-  claim (file.identify() is not none) == any check in result { check.subject == :motion }
+  claim (any check in result { check.subject == :motion })
+    == (sensor.identify(file.shape()) is some(found)
+      and (found.kind == :seismometer or not file.has_added_zeros))
 
   var checks = Total.all.filter_map(total => check_total(file, total))
   if file.identify() is some(found) {
