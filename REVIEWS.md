@@ -1,5 +1,9 @@
 # Reviews
 
+Each review describes the commit that it names. **Still open** are bugs 4, 5, 6, 9 and 11, the part of
+bug 8 about a gain applied twice, and the gaps, apart from the 28 Hz geophone whose zeros the page adds
+and the order of a repeated stage's explanations. Bug 4's third case is now refused.
+
 ## 2027-01-08, of commit 34dd930
 
 **Tried,** on the page in Chromium: labels that resemble a gain's, a line or a sheet given twice, one

@@ -1,8 +1,8 @@
 // Finds the frequencies on a line that gives A0 or a gain, wherever they're written.
 import ./numbers { unreadable }
 
-// `unclear` is for a range, a frequency in another unit, or one that may be of something else, as in
-// "4.5 Hz geophone".
+// `unclear` is for a range, a frequency in another unit, or one that may be of something else, as
+// in "4.5 Hz geophone".
 pub type Mention = hertz(number: Text) | unclear
 
 const number_start = ascii_set("0123456789+-.")
@@ -78,7 +78,8 @@ pub fn cut_at(text: Str) -> (Str, Str?) {
 }
 
 pub fn is_in(text: Str) -> Bool {
-  not take_out(text).1.is_empty() or (cut_at(text).1 is some(rest) and numbers.parse_real(rest) is not none)
+  not take_out(text).1.is_empty()
+    or (cut_at(text).1 is some(rest) and numbers.parse_real(rest) is not none)
 }
 
 // The one frequency that a line gives, if it gives any.

@@ -198,14 +198,16 @@ fn describe(channel: Channel, format: Format) -> Description? {
 }
 
 fn find_gainless_stages(channel: Channel) -> List<Int> {
-  if channel.stages.all((number, stage) => number == whole_chain or stage.gain is none) { return [] }
+  in_order = channel.stages.keys().filter(number => number != whole_chain).sorted()
+  if in_order.all(number => channel.stages[number].gain is none) { return [] }
 
   // A stage that names no input takes what the one before it gives.
   var found = List<Int>(), unit = ""
-  for number in channel.stages.keys().filter(number => number != whole_chain).sorted() {
+  for number in in_order {
     stage = channel.stages[number]
     if not stage.input.is_empty() { unit = stage.input }
-    changes_unit = if stage.output.is_empty() { number == 1 } else { not units.is_same(unit, stage.output) }
+    changes_unit =
+      if stage.output.is_empty() { number == 1 } else { not units.is_same(unit, stage.output) }
     if changes_unit and stage.gain is none { found.push(number) }
     if not stage.output.is_empty() { unit = stage.output }
   }

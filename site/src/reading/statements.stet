@@ -23,8 +23,8 @@ pub data Row { line: Int, text: Text }
 
 // `rows` are the lines of bare numbers that follow. `is_counted` is for SAC's "POLES 4", where the
 // value is how many there are. `is_addition` is for "Pole 2: -80", which may be one of several.
-// `is_header` is for a field in a SAC file's comments. `mentions` are the frequencies that have been
-// taken out of the label and the value of A0 or a gain.
+// `is_header` is for a field in a SAC file's comments. `mentions` are the frequencies that have
+// been taken out of the label and the value of A0 or a gain.
 pub data Statement {
   line: Int,
   field: Field,
@@ -227,7 +227,7 @@ const letters = ascii_set_where(c => c is 'a'..='z')
 // Whether a text in lower case has this word other than inside a longer one.
 fn has_word(text: Str, word: Str) -> Bool {
   text.bytes.find_all_bytes(word).any(at => {
-    not letters.has(text.get(at - 1) else ' ') and not letters.has(text.get(at + word.size) else ' ')
+    [at - 1, at + word.size].all(beside => not letters.has(text.get(beside) else ' '))
   })
 }
 

@@ -33,7 +33,12 @@ pub spec fn is_converted(after: Complex, before: Complex) -> Bool {
 }
 
 // `is_from_reference` is for one that's suspected in a file because the reference has it.
-pub data Gain { label: Text, value: F64, notation: Notation = Notation {}, is_from_reference: Bool = false }
+pub data Gain {
+  label: Text,
+  value: F64,
+  notation: Notation = Notation {},
+  is_from_reference: Bool = false,
+}
 
 pub type Format = sheet | sac | resp | station_xml
 
@@ -68,7 +73,7 @@ pub data Description {
   sensitivity_frequency: F64? = none,
   sensitivity_notation: Notation = Notation {},
   constant: F64? = none,
-  // The length in the unit of a SAC file's or a sheet's input, if it names one. CONSTANT is per that.
+  // The length in a SAC file's or a sheet's input unit, if it names one. CONSTANT is per that.
   input_length: Length? = none,
   // The numbers of the stages that change the unit and have no gain, though others have theirs.
   gainless_stages: List<Int> = [],
@@ -96,8 +101,8 @@ pub fn Description.is_geophone(self) -> Bool {
 // This many times above its natural frequency, a geophone's curve is flat.
 const flat_ratio = 100.0
 
-// Gives a geophone the zeros and the frequency that its sheet lacks, and takes them back from a sheet
-// that's no longer a geophone's.
+// Gives a geophone the zeros and the frequency that its sheet lacks, and takes them back from a
+// sheet that's no longer a geophone's.
 pub fn Description.complete_geophone(edit self) {
   typed = @calibration else return
   if @has_added_zeros { @zeros = [] }
@@ -153,8 +158,8 @@ pub fn Description.sensor_shape(self) -> Transfer {
   Description { ..self, zeros, poles: @poles.filter(pole => not pole.is_later) }.shape()
 }
 
-// A fast geophone's curve has no bend where an accelerometer's has none, and only the zeros tell the
-// two apart. So zeros that the page added itself are no sign of a tilted accelerometer.
+// A fast geophone bends where an accelerometer does, and only the zeros tell the two apart. So
+// zeros that the page added itself are no sign of a tilted accelerometer.
 pub fn Description.identify(self) -> Sensor? {
   found = try sensor.identify(@shape())
   if @has_added_zeros and found.kind == :accelerometer { none } else { found }

@@ -22,7 +22,12 @@ pub type Form = ratio | inverse | decibels
 
 // How a line writes a gain. `scale` is for its voltages, as 1e-3 is for mV/g. `name` is its unit,
 // unless that's the one that gains are worked with.
-pub data Notation { form: Form = :ratio, scale: F64 = 1.0, length: Length = :meter, name: Text = "" }
+pub data Notation {
+  form: Form = :ratio,
+  scale: F64 = 1.0,
+  length: Length = :meter,
+  name: Text = "",
+}
 
 // The number that such a line would have for this gain.
 pub fn Notation.write(self, gain: F64) -> F64 {

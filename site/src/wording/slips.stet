@@ -38,8 +38,10 @@ fn title(cause: Cause, corrected: Description) -> Text {
     :missing_zero => "A zero at the origin is missing"
     :extra_zero => "There's a zero too many at the origin"
     :motion_mislabeled(motion) => "The input is really {motion.name}"
-    :made_from_wrong_label(_, real) =>
-      "The file was made from the wrong label, and its sensitivity is really per {corrected.sensitivity_notation.length.unit(real)}"
+    :made_from_wrong_label(_, real) => {
+      unit = corrected.sensitivity_notation.length.unit(real)
+      "The file was made from the wrong label, and its sensitivity is really per {unit}"
+    }
     :gain_twice(total, gain) => "The {name(gain)} is applied twice, through {total.phrase}"
     :gain_left_out(total, gain) => "The {name(gain)} is missing from {total.phrase}"
     :stage_repeated(gain) => "The {gain.label} repeats an earlier stage"
@@ -93,8 +95,12 @@ fn remedy(file: Description, cause: Cause) -> Text {
       "Each step from acceleration to velocity to displacement needs one more. Add one."
     :extra_zero => "That happens when a response is converted twice. Remove one."
     :motion_mislabeled(motion) => {
-      input: List<Length> = if file.motion == file.gain_motion and file.input_length is some(length) { [length] } else { [] }
-      "Keep the numbers, and change the unit {unit_changes(gain_lengths(file) + input, file.gain_motion, motion)}."
+      var lengths = gain_lengths(file)
+      if file.motion == file.gain_motion and file.input_length is some(input) {
+        lengths.push(input)
+      }
+
+      "Keep the numbers, and change the unit {unit_changes(lengths, file.gain_motion, motion)}."
     }
     :made_from_wrong_label(label, real) => {
       verb = if real.order > label.order { "add" } else { "remove" }
@@ -106,7 +112,8 @@ fn remedy(file: Description, cause: Cause) -> Text {
     }
     :gain_twice(total, gain) => "Divide {total.phrase} by {amount(gain)}."
     :gain_left_out(total, gain) => "Multiply {total.phrase} by {amount(gain)}."
-    :stage_repeated(gain) => "Remove the second stage whose gain is {figures.gain(gain.value, gain.notation)}."
+    :stage_repeated(gain) =>
+      "Remove the second stage whose gain is {figures.gain(gain.value, gain.notation)}."
     :stage_left_out(gain) => "Add a stage whose gain is {amount(gain)}."
   }
 }
@@ -115,7 +122,8 @@ fn remedy(file: Description, cause: Cause) -> Text {
 fn gain_lengths(file: Description) -> List<Length> {
   var lengths = List<Length>()
   if not file.gains.is_empty() {
-    lengths.push(file.gains.map(it => it.notation.length).first_where(it => it != :meter) else :meter)
+    own = file.gains.first_where(it => it.notation.length != :meter)?.notation.length
+    lengths.push(own else :meter)
   }
 
   if file.sensitivity is not none { lengths.push(file.sensitivity_notation.length) }
