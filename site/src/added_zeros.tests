@@ -21,6 +21,11 @@ test "a 28 Hz geophone isn't taken for a tilted accelerometer" {
   expect written(fast).ends_with("CONSTANT 6.799810e+07\n")
 }
 
+test "a lightly damped geophone's peak isn't taken for a third step, or for a reversal" {
+  text = geophone.replace("0.6", "0.2").replace("1 Hz", each("0.9 Hz", "4.5 Hz"))
+  expect headline(text) == unchecked and channel(text).transfer().scale > 0.0
+}
+
 expect headline(geophone.replace("1 Hz", "14 Hz")) == all_clear
 expect headline("{fast}\nZeros (Hz): 0, 0").starts_with("This response is tilted")
 
@@ -32,7 +37,7 @@ test "no sound geophone is blamed, and none is told to change zeros that it neve
   text = geophone.replace("0.6", "{damping}").replace("1 Hz", "{hertz} Hz")
   file = channel(text)
   expect headline(text) == all_clear or headline(text) == unchecked
-  expect not slips.portrait(file).contains("accelerometer")
+  expect not slips.portrait(file).contains("accelerometer") and file.transfer().scale > 0.0
 
   // Recordings that disagree bring on the explanations.
   found = diagnose(file, checks.measure(file, each(0.01, 100.0), 1.0))
