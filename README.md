@@ -59,7 +59,7 @@ poles are in. A text without those lines is read as it was before they were acce
   the frequency in size.
 - Proved: as it's read, only a velocity sheet that lists no poles is given two zeros or a normalization
   frequency, and neither replaces what the sheet says. With those zeros, its kind of motion is checked
-  only if its curve was found to be a seismometer's.
+  only if its curve was found to need just those.
 - Proved: no explanation changes the frequency or the damping, and its corrected file's poles are
   still worked out from them in that way.
 - Proved: no pole gives way or is added by these lines unless the text has both numbers. In a plotted
@@ -270,8 +270,8 @@ from knowledge of the formats and sensors. No file from a real data center has b
   listed poles and zeros, and which of them give way is then decided afresh. The typed period isn't
   doubted, since it would be the same with those in the other unit.
 - **Where the page added the zeros, it never takes the curve for an accelerometer's,** as it would a
-  28 Hz geophone's. It says that the kind of motion couldn't be checked, and the sheet can be a
-  reference. No explanation adds to those zeros or removes one. A download lists them, so a fast
+  28 Hz geophone's, and never calls it tilted. It says that the kind of motion couldn't be checked, and
+  the sheet can be a reference. No explanation adds to those zeros or removes one. A download lists them, so a fast
   geophone's is called tilted if it's pasted back.
 - An explanation that changes a sheet's motion gives or takes back those zeros and that frequency, just
   as editing the sheet would.

@@ -65,7 +65,7 @@ pub fn run_checks(
 
   claim (any check in result { check.subject == :motion })
     == (sensor.identify(file.shape()) is some(found)
-      and (found.kind == :seismometer or not file.has_added_zeros))
+      and (not file.has_added_zeros or found.zeros_lacking(file.gain_motion) == 0))
 
   var checks = Total.all.filter_map(total => check_total(file, total))
   if file.identify() is some(found) {

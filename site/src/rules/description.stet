@@ -158,11 +158,16 @@ pub fn Description.sensor_shape(self) -> Transfer {
   Description { ..self, zeros, poles: @poles.filter(pole => not pole.is_later) }.shape()
 }
 
-// A fast geophone bends where an accelerometer does, and only the zeros tell the two apart. So
-// zeros that the page added itself are no sign of a tilted accelerometer.
+// A fast geophone bends where an accelerometer does, and a lightly damped one's peak can pass for a
+// filter. Zeros that the page added are right, so a guess that would blame them is a wrong guess.
 pub fn Description.identify(self) -> Sensor? {
   found = try sensor.identify(@shape())
-  if @has_added_zeros and found.kind == :accelerometer { none } else { found }
+  if @has_added_zeros and found.zeros_lacking(@gain_motion) != 0 { none } else { found }
+}
+
+// Whether one of this file's curves is upside down in its passband.
+pub fn Description.is_inverted(self, curve: Transfer) -> Bool {
+  if @has_added_zeros { curve.scale < 0.0 } else { sensor.is_inverted(curve) }
 }
 
 // The response that a program would get by believing the file.
@@ -205,7 +210,7 @@ pub fn Description.is_scaled(self) -> Bool { @constant is not none or @total_gai
 // It's negative if the poles and zeros alone would turn the passband upside down.
 pub fn Description.expected_factor(self) -> F64 {
   shape = @shape()
-  sign = if sensor.is_inverted(shape) { -1.0 } else { 1.0 }
+  sign = if @is_inverted(shape) { -1.0 } else { 1.0 }
   sign / shape.amplitude(@reference_frequency())
 }
 

@@ -5,7 +5,6 @@ import ../rules/comparison { Baseline }
 import ../rules/description { Description }
 import ../rules/doubts
 import ../rules/judgment { Judgment }
-import ../rules/sensor
 import ../session
 import ../wording/comparisons
 import ../wording/findings
@@ -157,7 +156,7 @@ fn sign_notes(file: Description) -> List<Text> {
   var notes = checks.wrong_signs(file)
     .map(total => "The sign of {total.phrase} doesn't match that of its parts.")
 
-  if sensor.is_inverted(file.transfer()) {
+  if file.is_inverted(file.transfer()) {
     notes.push("The polarity is reversed: in the passband, the output falls as the ground rises.")
   }
 
