@@ -66,8 +66,9 @@ fn before_word(text: Str, word: Str) -> Str? {
   if letters.has(rest.bytes.last() else ' ') { none } else { rest }
 }
 
-const phrase_ends: List<Text> =
-  ["(", "[", ")", "]", ",", "a0", "k", "factor", "gain", "sensitivity", "constant"]
+const phrase_ends: List<Text> = [
+  "(", "[", ")", "]", ",", "a0", "k", "factor", "gain", "sensitivity", "constant",
+]
 
 // Unlike "gain above", a label that ends in one of these leaves a frequency's meaning alone.
 fn ends_a_phrase(label: Str) -> Bool { phrase_ends.any(end => label.trim_end().ends_with(end)) }

@@ -206,8 +206,12 @@ fn find_gainless_stages(channel: Channel) -> List<Int> {
   for number in in_order {
     stage = channel.stages[number]
     if not stage.input.is_empty() { unit = stage.input }
-    changes_unit =
-      if stage.output.is_empty() { number == 1 } else { not units.is_same(unit, stage.output) }
+    changes_unit = if stage.output.is_empty() {
+      number == 1
+    } else {
+      not units.is_same(unit, stage.output)
+    }
+
     if changes_unit and stage.gain is none { found.push(number) }
     if not stage.output.is_empty() { unit = stage.output }
   }

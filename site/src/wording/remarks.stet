@@ -79,10 +79,10 @@ pub fn remarks_on(
     }
   }
 
-  for doubt in find_doubts(written) { lines.push(findings.doubt_detail(written, doubt)) }
+  lines.append(find_doubts(written).map(doubt => findings.doubt_detail(written, doubt)))
   if not file.flags().is_empty() { lines.push(flag_warning) }
   if not file.unread_lines.is_empty() { lines.push(unread_warning) }
-  for stage in file.gainless_stages { lines.push(findings.gainless_detail(stage)) }
+  lines.append(file.gainless_stages.map(findings.gainless_detail))
   if not file.is_scaled() { lines.push(gain_warning) }
   if not checks.wrong_signs(written).is_empty() { lines.push(sign_warning) }
   lines
