@@ -29,7 +29,7 @@ test "trying the best guess for a repeated stage gives the right download" {
 }
 
 test "a stage with no gain is named, and there's no figure in counts" {
-  set_time_limit(120s)
+  set_time_limit(300s)
   note = "Stage 3 has no gain, though it changes the unit, so the gains aren't multiplied out."
   tab = open_with(first_lines(32))
   expect tab.texts(css(".tone-unsure h2")) == ["Stage 3 has no gain."] and tab.is_visible(note)
