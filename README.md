@@ -65,7 +65,8 @@ poles are in. A text without those lines is read as it was before they were acce
 - Proved: no pole gives way or is added by these lines unless the text has both numbers. In a plotted
   channel that doesn't use such a line, it counts as unread.
 - Only tested: that the two poles have the typed figures, in both units; refusals; the notes; keeping
-  track of added zeros, in reading and in explanations; leaving SAC files alone; and that nothing else about other texts has changed.
+  track of added zeros, in reading and in explanations; leaving SAC files alone; and that nothing else
+  about other texts has changed.
 
 **A flagged, failing or doubted file never gets the all-clear.**
 - Proved: with no reference, the all-clear, "This response agrees with itself", is given exactly when
@@ -131,7 +132,8 @@ word.** It's used, or the line is refused or named in a note. One in a comment i
 - Only tested: all of this, after each way that a response can come to be showing.
 
 **A suggested explanation always shows how much mismatch it would leave, and typing in its totals and
-making its other changes leaves that mismatch, apart from rounding.**
+making its other changes leaves that mismatch, apart from rounding.** The mended file can show less if
+the mend makes a check impossible, since the promise still counts that one.
 - Proved: an explanation's mismatch left is the worst of its corrected file's checks. If the correction
   makes a check impossible, that one still counts, at least as much as it did before. A file that
   passes its checks gets no suggestion.
@@ -187,7 +189,7 @@ from knowledge of the formats and sensors. No file from a real data center has b
   sensor first. If no one slip fits, pairs are tried, unless there are too many to mean anything.
 - **The numbers can't tell a repeated stage from a gain that's missing from a total.** Both are listed.
   Where removing the stage fits, that comes before any explanation that multiplies a total by its
-  gain. If the chain really has two such stages, the later one is right.
+  gain. If the chain really has two such stages, it's the total that needs mending.
 - **The numbers that an explanation says to type, and those that a check quotes or sets beside them,
   are in the unit of the file's own line,** such as counts/g, nm or dB. Units are named where the gains
   wouldn't multiply out without them. A stage to add has no line yet, so its gain is in volts, counts
@@ -271,8 +273,8 @@ from knowledge of the formats and sensors. No file from a real data center has b
   doubted, since it would be the same with those in the other unit.
 - **Where the page added the zeros, it never takes the curve for an accelerometer's,** as it would a
   28 Hz geophone's, and never calls it tilted. It says that the kind of motion couldn't be checked, and
-  the sheet can be a reference. No explanation adds to those zeros or removes one. A download lists them, so a fast
-  geophone's is called tilted if it's pasted back.
+  the sheet can be a reference. No explanation adds to those zeros or removes one. A download lists
+  them, so a fast geophone's is called tilted if it's pasted back.
 - An explanation that changes a sheet's motion gives or takes back those zeros and that frequency, just
   as editing the sheet would.
 - A missing unit means Hz or s. A unit can be in the label, as in `Damping (%): 60`. Any other unit,
