@@ -1,14 +1,14 @@
 // A velocity sheet that lists no poles or zeros gets two zeros from the page.
-import ./calibration_samples { geophone }
-import ./outcomes { all_clear, channel, headline, written }
 import ./reading/reader
 import ./rules/checks
 import ./rules/explanations { diagnose }
 import ./rules/reference { assess }
+import ./testing/outcomes { all_clear, channel, headline, written }
+import ./testing/samples { calibrated_geophone }
 import ./wording/findings
 import ./wording/slips
 
-const fast = geophone.replace("1 Hz", "28 Hz")
+const fast = calibrated_geophone.replace("1 Hz", "28 Hz")
 const unchecked = "The numbers agree, but the kind of motion couldn't be checked."
 
 test "a 28 Hz geophone isn't taken for a tilted accelerometer" {
@@ -22,11 +22,11 @@ test "a 28 Hz geophone isn't taken for a tilted accelerometer" {
 }
 
 test "a lightly damped geophone's peak isn't taken for a third step, or for a reversal" {
-  text = geophone.replace("0.6", "0.2").replace("1 Hz", each("0.9 Hz", "4.5 Hz"))
+  text = calibrated_geophone.replace("0.6", "0.2").replace("1 Hz", each("0.9 Hz", "4.5 Hz"))
   expect headline(text) == unchecked and channel(text).transfer().scale > 0.0
 }
 
-expect headline(geophone.replace("1 Hz", "14 Hz")) == all_clear
+expect headline(calibrated_geophone.replace("1 Hz", "14 Hz")) == all_clear
 expect headline("{fast}\nZeros (Hz): 0, 0").starts_with("This response is tilted")
 
 test "no sound geophone is blamed, and none is told to change zeros that it never listed" (
@@ -34,7 +34,7 @@ test "no sound geophone is blamed, and none is told to change zeros that it neve
   percent: u8,
 ) {
   (hertz, damping) = (F64(tenths % 2000 + 1) / 10.0, F64(percent % 150 + 5) / 100.0)
-  text = geophone.replace("0.6", "{damping}").replace("1 Hz", "{hertz} Hz")
+  text = calibrated_geophone.replace("0.6", "{damping}").replace("1 Hz", "{hertz} Hz")
   file = channel(text)
   expect headline(text) == all_clear or headline(text) == unchecked
   expect not slips.portrait(file).contains("accelerometer") and file.transfer().scale > 0.0

@@ -52,7 +52,7 @@ test "a CONSTANT with a gain in it twice isn't cleared because A0 is right" {
 }
 
 // A sound accelerometer, if both units are for acceleration.
-fn accelerometer(stage_unit: Str, total_unit: Str) -> Text {
+fn labeled_accelerometer(stage_unit: Str, total_unit: Str) -> Text {
   total = "<InputUnits><Name>{total_unit}</Name></InputUnits></InstrumentSensitivity>"
   Example.wrong_motion.contents()
     .replace("m/s", stage_unit)
@@ -60,12 +60,13 @@ fn accelerometer(stage_unit: Str, total_unit: Str) -> Text {
 }
 
 test "an accelerometer whose sensitivity is labeled for velocity isn't cleared" {
-  expect not is_cleared(accelerometer("m/s**2", "m/s"))
+  expect not is_cleared(labeled_accelerometer("m/s**2", "m/s"))
 }
 
 test "each gain's label has to name the right motion, in any format that has two" {
   (stage, total) = (each("m", "m/s", "m/s**2"), each("m", "m/s", "m/s**2"))
-  expect is_cleared(accelerometer(stage, total)) == (stage == "m/s**2" and total == "m/s**2")
+  expect is_cleared(labeled_accelerometer(stage, total))
+    == (stage == "m/s**2" and total == "m/s**2")
   sheet =
     Example.sound.contents().replace("V/(m/s)", "V/({stage})").replace("s/(m/s)", "s/({total})")
   sac = """
@@ -84,7 +85,8 @@ test "each gain's label has to name the right motion, in any format that has two
 }
 
 test "an unstable pole that's typed below StationXML isn't passed over" {
-  expect reader.read(accelerometer("m/s**2", "m/s**2") + "Pole: 500") is :unreadable(problem)
+  expect reader.read(labeled_accelerometer("m/s**2", "m/s**2") + "Pole: 500")
+      is :unreadable(problem)
     and problem.line == 35
 }
 
@@ -99,7 +101,7 @@ fn sound_files() -> List<Text> {
     Example.sound.contents(),
     Example.missing_zero.contents().replace("ZEROS 5", "ZEROS 6"),
     Example.gain_twice.contents().replace("7.29E+10", "2.28E+09"),
-    accelerometer("m/s**2", "m/s**2"),
+    labeled_accelerometer("m/s**2", "m/s**2"),
   ]
 }
 

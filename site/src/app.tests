@@ -1,10 +1,11 @@
 import test_tabs { css, role }
-import ./page_helpers { editor, geophone, open_with, path_of }
+import ./testing/browsing { editor, open_with, path_of }
+import ./testing/samples { listed_geophone }
 
 with test_tabs
 
 test "the curve passes through the right places on its axes" {
-  tab = open_with(geophone)
+  tab = open_with(listed_geophone)
   expect tab.texts(css("#chart-title")) == ["Sensitivity V per m/s"]
   expect tab.texts(css(".tick.below")) == ["0.01", "0.1", "1", "10", "100"]
   expect tab.texts(css(".amplitude .tick")) == ["10⁻²", "10⁻¹", "10⁰", "10¹", "10²", "10³", "10⁴"]
@@ -31,7 +32,7 @@ test "text that can't be read gets a reason, and no stale curve" {
 }
 
 test "the curve can be read at a frequency that's typed or pointed at" {
-  tab = open_with(geophone)
+  tab = open_with(listed_geophone)
   expect tab.texts(css(".key")) == ["As written: 1000, +90°"]
   tab.type("Frequency to read at", "0.01")
   expect tab.texts(css(".key")) == ["As written: 0.12, +179°"]
@@ -45,7 +46,7 @@ test "absurd numbers are shown without a false all-clear" {
   set_time_limit(120s)
   tab = open_with(
     each(
-      "{geophone}\nTotal gain: 0",
+      "{listed_geophone}\nTotal gain: 0",
       "Poles (Hz): -1e308\nA0: 1",
       "Zeros (Hz): 0±1j\nA0: 1",
       "ZEROS 100\nA0: 1",
@@ -58,7 +59,7 @@ test "absurd numbers are shown without a false all-clear" {
 
 test "random use breaks nothing" {
   set_time_limit(120s)
-  open_with(geophone).run_random_steps(60)
+  open_with(listed_geophone).run_random_steps(60)
 }
 
 test "every tab fits a phone" {

@@ -1,11 +1,12 @@
 // A SAC file can have channels that don't record ground motion, which are set aside.
 import test_tabs { css }
 import ./examples { Example }
-import ./page_helpers { broadband_sac, download, editor, open_with }
 import ./reading/reader
 import ./rules/contents { Contents }
 import ./rules/description { Description }
 import ./rules/judgment
+import ./testing/browsing { download, editor, open_with }
+import ./testing/samples { broadband_sac }
 
 const barometer = """
   * CHANNEL : BDF

@@ -1,12 +1,13 @@
 import test_tabs { css, open_tab }
-import ./page_helpers { editor, geophone, open_with, path_of }
+import ./testing/browsing { editor, open_with, path_of }
+import ./testing/samples { listed_geophone }
 
 with test_tabs
 
 fn pin(number: Int) -> Text { css(".chart .pin", text: "{number}") }
 
 test "a pin is on its bend, and pressing it shows the curve without that bend" {
-  tab = open_with(geophone)
+  tab = open_with(listed_geophone)
   place = tab.attribute(css(".stem:has(.pole)"), "style") else ""
   expect place.contains("left: 50%") and place.contains("top: 16.67%")
   tab.click(pin(2))
@@ -33,7 +34,7 @@ test "the table lists the bends in order, and shares its choice with the chart" 
   tab.click(css(".bend-table .pin", text: "5"))
   expect tab.attribute(pin(5), "aria-pressed") == "true"
   expect tab.has_text(css(".story"), "from falling ×100 a decade to falling ×1000 a decade")
-  tab.type(editor, geophone)
+  tab.type(editor, listed_geophone)
   expect tab.count(css(".pin[aria-pressed=true]")) == 0
 }
 

@@ -1,9 +1,11 @@
 // What the page makes of a natural frequency and a damping. The numbers in the titles are the
 // ticket's cases.
 import test_tabs { BrowserTab, css, role }
-import ./calibration_samples { accelerometer, gains, geophone, high_poles, recalibrated }
-import ./page_helpers { download, editor, open_both, open_with, reference_editor }
-import ./reference_samples { old_sensor }
+import ./testing/browsing { download, editor, open_both, open_with, reference_editor }
+import ./testing/samples {
+  calibrated_accelerometer, calibrated_geophone, geophone_gains, high_poles, old_sensor,
+  recalibrated,
+}
 
 with test_tabs
 
@@ -18,7 +20,7 @@ fn readout(tab: BrowserTab) -> Text { tab.texts(css(".key"))[0] }
 
 test "1: a geophone is cleared, drawn and downloaded, by its frequency or its period" {
   set_time_limit(120s)
-  tab = open_with(each(geophone, "Natural period: 1 s\nDamping: 60%\n{gains}"))
+  tab = open_with(each(calibrated_geophone, "Natural period: 1 s\nDamping: 60%\n{geophone_gains}"))
   expect headline(tab) == all_clear and says(tab, "give the poles −0.6 ± 0.8j Hz.")
   expect readout(tab) == "As written: 5.67×10⁷, +90°"
   written = download(tab)
@@ -38,17 +40,17 @@ test "1: a geophone is cleared, drawn and downloaded, by its frequency or its pe
 
 test "2: a damping of 1 or more gives real poles, and no flag" {
   set_time_limit(120s)
-  tab = open_with("Natural period: 0.5 s\nDamping: 1.25\n{gains}")
+  tab = open_with("Natural period: 0.5 s\nDamping: 1.25\n{geophone_gains}")
   expect says(tab, "give the poles −1 and −4 Hz.") and tab.count(css(".flags li")) == 0
   expect readout(tab) == "As written: 1.17×10⁷, +121°"
-  tab.type(editor, "Natural period: 0.5 s\nDamping: 1\n{gains}")
+  tab.type(editor, "Natural period: 0.5 s\nDamping: 1\n{geophone_gains}")
   expect says(tab, "give the poles −2 and −2 Hz.") and tab.count(css(".flags li")) == 0
   expect readout(tab) == "As written: 1.36×10⁷, +127°"
 }
 
 test "3: an accelerometer gets no zeros" {
   set_time_limit(120s)
-  tab = open_with(accelerometer)
+  tab = open_with(calibrated_accelerometer)
   expect says(tab, "give the poles −30 ± 40j Hz.") and not says(tab, "zeros")
   expect says(tab, "an accelerometer, giving 102000 counts per m/s² at 1 Hz.")
 }
@@ -76,24 +78,24 @@ test "5: a sheet's high poles are joined by the two" {
 
 test "6: a geophone's sheet can be the reference" {
   set_time_limit(120s)
-  tab = open_both(old_sensor, geophone)
+  tab = open_both(old_sensor, calibrated_geophone)
   expect headline(tab) == "This response and the reference differ by 18%."
   expect says(tab, "it differs from the reference by 18%, at 1 Hz.")
   expect says(tab, "In the reference: The natural frequency and damping give the poles −0.6 ± 0.8j")
-  tab.type(reference_editor, geophone.replace("0.6", "0.707"))
+  tab.type(reference_editor, calibrated_geophone.replace("0.6", "0.707"))
   expect headline(tab) == "This response agrees with itself and with the reference."
   expect says(tab, "The mismatch is 0.03%")
 }
 
 test "7: a bad frequency is refused, and a lacking damping is named, in either box" {
   set_time_limit(120s)
-  short = geophone.replace("Damping: 0.6\n", "")
+  short = calibrated_geophone.replace("Damping: 0.6\n", "")
   lack = "The damping is lacking, so the natural frequency on line 1 isn't used."
   tab = open_with(short)
   expect tab.texts(role(:alert)) == ["No poles or zeros were found in this text. {lack}"]
   expect tab.count(css(".chart")) == 0
   for bad in ["0 Hz", "6.28 rad/s"] {
-    tab.type(editor, geophone.replace("1 Hz", bad))
+    tab.type(editor, calibrated_geophone.replace("1 Hz", bad))
     expect tab.has_text(role(:alert), "Line 1: ") and tab.count(css(".chart")) == 0
   }
 
@@ -104,7 +106,9 @@ test "7: a bad frequency is refused, and a lacking damping is named, in either b
 
 test "8: each channel has its own poles" {
   set_time_limit(120s)
-  tab = open_with("Name: Z\n{geophone}\nName: N\n{geophone.replace("1 Hz", "2 Hz")}")
+  tab = open_with(
+    "Name: Z\n{calibrated_geophone}\nName: N\n{calibrated_geophone.replace("1 Hz", "2 Hz")}"
+  )
   expect tab.texts(css(".channel-picker option")) == ["1. Z", "2. N"]
   expect says(tab, "give the poles −0.6 ± 0.8j Hz.")
   tab.type("Channel", "2. N")
@@ -121,27 +125,27 @@ test "the welcome shows the new lines" {
 
 test "extreme frequencies and dampings are shown without a false all-clear" {
   set_time_limit(300s)
-  tab = open_with(geophone)
+  tab = open_with(calibrated_geophone)
   for (natural, damping) in [
     ("period: 1e-6", "0"),
     ("period: 1e-6", "0.6"),
     ("frequency: 1e6", "1e308"),
     ("frequency: 1", "-1e308"),
   ] {
-    tab.type(editor, "Natural {natural}\nDamping: {damping}\n{gains}")
+    tab.type(editor, "Natural {natural}\nDamping: {damping}\n{geophone_gains}")
     for topic in ["Poles and zeros", "Convert", "Diagnosis"] { tab.click(topic) }
     expect tab.count(css(".chart")) == 1 and tab.count(css(".tone-good")) == 0
   }
 
   // So low a frequency leaves a flat curve, which is cleared just as it is with those poles listed.
-  listed = "Zeros (Hz): 0, 0\nPoles (Hz): -6e-321 ± 8e-321j\n{gains}"
-  for text in [listed, geophone.replace("1 Hz", "1e-6 Hz")] {
+  listed = "Zeros (Hz): 0, 0\nPoles (Hz): -6e-321 ± 8e-321j\n{geophone_gains}"
+  for text in [listed, calibrated_geophone.replace("1 Hz", "1e-6 Hz")] {
     tab.type(editor, text)
     expect headline(tab) == all_clear
   }
 
   for natural in ["period: 1e-320", "frequency: 1e-320", "frequency: 1e308"] {
-    tab.type(editor, "Natural {natural}\nDamping: 0.6\n{gains}")
+    tab.type(editor, "Natural {natural}\nDamping: 0.6\n{geophone_gains}")
     expect tab.has_text(role(:alert), "Line 1: The natural ") and tab.count(css(".chart")) == 0
   }
 }

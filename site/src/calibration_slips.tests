@@ -1,12 +1,12 @@
 // A slip in the unit of the listed poles is no slip in the natural frequency that's beside them.
 import math
-import ./calibration_samples { accelerometer, geophone, high_poles, only_channel, recalibrated }
 import ./rules/causes
 import ./rules/comparison { Band, Baseline }
 import ./rules/description { Description }
 import ./rules/doubts
 import ./rules/explanations
-import ./rules/sensor
+import ./testing/outcomes { only_channel }
+import ./testing/samples { calibrated_accelerometer, calibrated_geophone, high_poles, recalibrated }
 
 test "mending the unit gives what the right label would, even as to which poles give way" {
   right = high_poles.replace("-251.3", each("-251.3", "-0.037 ± 0.037j, -251.3"))
@@ -29,7 +29,7 @@ test "a factor of 2π is given to the listed poles alone" {
 }
 
 test "no slip, nor any pair of them, changes the typed frequency or damping" {
-  file = only_channel(each(recalibrated, high_poles, "{geophone}\nPoles: -80\nA0: 3"))
+  file = only_channel(each(recalibrated, high_poles, "{calibrated_geophone}\nPoles: -80\nA0: 3"))
   typed = file.transfer().poles[0]
   possible = causes.possible_causes(file)
   for first in possible {
@@ -43,7 +43,7 @@ test "no slip, nor any pair of them, changes the typed frequency or damping" {
 
 test "a sheet that lists no poles isn't told that they're in the wrong unit" {
   // This A0 is for rad/s.
-  file = only_channel("{accelerometer}\nA0: 98680 at 1 Hz")
+  file = only_channel("{calibrated_accelerometer}\nA0: 98680 at 1 Hz")
   expect explanations.diagnose(file, none).suggested.map(it => it.causes)
     == [[:factor_converted_to(:radians_per_second)]]
   for cause in causes.possible_causes(file) {
@@ -52,7 +52,9 @@ test "a sheet that lists no poles isn't told that they're in the wrong unit" {
 }
 
 test "a typed period isn't doubted, though the same poles would be if they were listed" {
-  file = only_channel(each(geophone.replace("1 Hz", "3 Hz"), high_poles.replace("120 s", "188 s")))
+  file = only_channel(
+    each(calibrated_geophone.replace("1 Hz", "3 Hz"), high_poles.replace("120 s", "188 s"))
+  )
 
   expect doubts.period_doubt(file) is none
   expect doubts.period_doubt(Description { ..file, calibration: none }) is not none

@@ -1,10 +1,11 @@
 import test_tabs { css, open_tab }
-import ./page_helpers { editor, geophone, open_with, try_best_guess }
+import ./testing/browsing { editor, open_with, try_best_guess }
+import ./testing/samples { listed_geophone }
 
 with test_tabs
 
 test "a velocity response is downloaded with exactly one more zero for displacement" {
-  tab = open_with(geophone)
+  tab = open_with(listed_geophone)
   tab.click("Convert")
   expect tab.has_text(css(".conversion"), "velocity to displacement adds 1 zero at the origin.")
   tab.click("Download")
@@ -53,7 +54,7 @@ test "a file that's converted without mending says so" {
 }
 
 test "the download is what the page showed, with its warnings" {
-  tab = open_with("{geophone}\nPole: 500\nKutub: 600")
+  tab = open_with("{listed_geophone}\nPole: 500\nKutub: 600")
   tab.click("Convert")
   tab.click("Download")
   lines = tab.downloads()[0].text().lines().map(line => "{line.trim()}")
@@ -64,7 +65,7 @@ test "the download is what the page showed, with its warnings" {
 }
 
 test "a sheet with no gain isn't downloaded as if it gave one count for each m/s" {
-  tab = open_with(geophone.replace("Sensor gain", "#"))
+  tab = open_with(listed_geophone.replace("Sensor gain", "#"))
   tab.click("Convert")
   tab.click("Download")
   expect tab.downloads()[0].text().contains("* No sensitivity is known, so CONSTANT is only A0.")

@@ -1,5 +1,6 @@
 import test_tabs { BrowserTab, css, open_tab }
-import ./page_helpers { broadband_sac, download, editor, geophone, open_with }
+import ./testing/browsing { download, editor, open_with, try_best_guess }
+import ./testing/samples { broadband_sac, listed_geophone }
 
 with test_tabs
 
@@ -41,7 +42,7 @@ test "a period that would be usual in the other unit holds back the all-clear" {
 
 test "an unusual period marks its channel, and is a note under a worse headline" {
   set_time_limit(120s)
-  tab = open_with("{geophone}\n{wrong_unit}")
+  tab = open_with("{listed_geophone}\n{wrong_unit}")
   expect headline(tab, "unsure") == ["Another channel or epoch in this file needs a look."]
   expect tab.texts(css(".channel-picker option")) == ["1. Unnamed", "2. Unnamed (needs a look)"]
   tab.type(editor, wrong_unit.replace("2304000", "3456000"))
@@ -59,7 +60,7 @@ test "a download doubts the period that's written, and not the one that was past
   // With an A0 for radians, the poles are what's wrong.
   tab.type(editor, wrong_unit.replace("2304000", "5.715e8"))
   expect download(tab).contains(period_warning)
-  page_helpers.try_best_guess(tab)
+  try_best_guess(tab)
   expect tab.texts(css(".tried h3")) == ["The poles and zeros lack a factor of 2π."]
   expect not download(tab).contains("unusual period")
 }
@@ -135,7 +136,7 @@ test "an explanation that rests on a guess says so, wherever it says what it lea
   expect tab.texts(css(".suggestion:first-of-type .badge")) == ["Mismatch left: 0.064%"]
   expect tab.texts(css(".suggestion:first-of-type .guess")) == [guess]
   expect not download(tab).contains("right only if")
-  page_helpers.try_best_guess(tab)
+  try_best_guess(tab)
   expect download(tab).contains(
     "* The mismatch left is 0.064%.\n* A0 is right only if it was set at 0.2 Hz, and is off by ×5 at 1 Hz.\n"
   )

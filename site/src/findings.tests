@@ -1,6 +1,7 @@
 import test_tabs { css, open_tab }
 import ./examples { Example }
-import ./page_helpers { geophone, open_with }
+import ./testing/browsing { editor, open_with }
+import ./testing/samples { listed_geophone }
 
 with test_tabs
 
@@ -29,13 +30,13 @@ test "the lines that the page suggests adding do what it says" {
   expect tab.has_text(css(".checks"), "It implies a sensitivity of 6×10⁸ counts per m/s.")
   expect tab.has_text(css(".note"), "taken to describe displacement")
   added = "Total sensitivity: 6e8 counts/(m/s)\nSensor gain: 1500\nDigitizer gain: 400000 counts/V\nFrequency: 5 Hz"
-  tab.type(page_helpers.editor, bare + added)
+  tab.type(editor, bare + added)
   expect tab.texts(css(".checks .badge")) == ["Not checked", "Agrees", "Agrees", "Agrees"]
   expect tab.is_visible("The file doesn't give one. Its poles and zeros need 1 at 5 Hz.")
 }
 
 test "each bad pole is flagged, with its line" {
-  tab = open_with(geophone)
+  tab = open_with(listed_geophone)
   expect tab.count(css(".flags li")) == 0
   tab.click("Mistyped poles")
   expect tab.texts(css(".flags li")) == [
@@ -47,11 +48,15 @@ test "each bad pole is flagged, with its line" {
 
 test "the headline has the color of its judgment" {
   (text, tone, headline) = each(
-    ("{geophone}", "good", "This response agrees with itself."),
-    (geophone.replace("-0.6", "0.6"), "bad", "These poles and zeros can't be a real sensor's."),
-    (geophone.replace("A0: 1", "A0: 3"), "bad", "This response is off by ×3."),
+    ("{listed_geophone}", "good", "This response agrees with itself."),
     (
-      geophone.replace("A0", "# A0"),
+      listed_geophone.replace("-0.6", "0.6"),
+      "bad",
+      "These poles and zeros can't be a real sensor's.",
+    ),
+    (listed_geophone.replace("A0: 1", "A0: 3"), "bad", "This response is off by ×3."),
+    (
+      listed_geophone.replace("A0", "# A0"),
       "unsure",
       "There's too little in this file to check its scaling.",
     ),
@@ -61,17 +66,17 @@ test "the headline has the color of its judgment" {
 }
 
 test "a pole on a line of its own is flagged" {
-  tab = open_with("{geophone}\nPole: 500")
+  tab = open_with("{listed_geophone}\nPole: 500")
   expect tab.texts(css(".verdict h2")) == ["These poles and zeros can't be a real sensor's."]
   expect tab.has_text(css(".flags"), "Unstable pole Line 5: 500 has a positive real part")
 }
 
 test "a line that could be a pole holds back the all-clear, until it's made a comment" {
-  tab = open_with("{geophone}\nKutub: 500")
+  tab = open_with("{listed_geophone}\nKutub: 500")
   expect tab.texts(css(".tone-unsure h2")) == ["Line 5 wasn't understood, and could hold a pole."]
   expect tab.has_text(css(".lead"), "put a # before it")
   tab.click("Clear")
-  tab.paste(page_helpers.editor, "{geophone}\n# Kutub: 500")
+  tab.paste(editor, "{listed_geophone}\n# Kutub: 500")
   expect tab.is_visible("This response agrees with itself.")
 }
 
@@ -110,7 +115,7 @@ test "so are that channel's undamped poles, and its zeros with no conjugate" {
 }
 
 test "a total with the wrong sign doesn't agree, on the page or in the download" {
-  tab = open_with("{geophone}\nCONSTANT -1200")
+  tab = open_with("{listed_geophone}\nCONSTANT -1200")
   expect tab.texts(css(".tone-bad h2")) == ["The sign of CONSTANT doesn't match the rest."]
   expect tab.texts(css(".checks .badge")) == ["Agrees", "Wrong sign", "Not checked", "Agrees"]
   tab.click("Convert")

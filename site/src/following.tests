@@ -2,11 +2,13 @@
 // promised. Nothing here knows how the page works its corrections out.
 import math
 import ./figures
-import ./outcomes { channel }
 import ./rules/checks { run_checks, worst_mismatch }
 import ./rules/comparison { Band, Baseline }
 import ./rules/complex { Complex, pair }
 import ./rules/explanations { diagnose }
+import ./testing/descriptions { broadband }
+import ./testing/outcomes { channel }
+import ./testing/samples { calibrated_accelerometer, calibrated_geophone, factor_in_hertz }
 import ./wording/findings
 import ./wording/slips
 

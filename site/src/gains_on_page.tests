@@ -1,11 +1,10 @@
 // What the page shows and downloads of gains that could be misread.
 import test_tabs { BrowserTab, css, role }
-import ./calibration_samples { geophone }
-import ./lost_gains { first_lines }
-import ./outcomes { all_clear, broadband }
-import ./own_units { per_g }
-import ./page_helpers { download, editor, open_with, reference_editor, try_best_guess }
-import ./repeated_stages { repeated_digitizer }
+import ./testing/browsing { download, editor, open_with, reference_editor, try_best_guess }
+import ./testing/outcomes { all_clear }
+import ./testing/samples {
+  broadband_sheet, calibrated_geophone, per_g, repeated_digitizer, resp_cut_at,
+}
 
 with test_tabs
 
@@ -13,9 +12,9 @@ fn headline(tab: BrowserTab) -> Text { tab.texts(css(".verdict h2"))[0] }
 
 test "a second sensor's gain is refused, and a remark is named" {
   set_time_limit(120s)
-  tab = open_with("{broadband}\nSystem sensitivity: 6e8 counts/(m/s)")
+  tab = open_with("{broadband_sheet}\nSystem sensitivity: 6e8 counts/(m/s)")
   expect tab.has_text(role(:alert), "Line 6: Lines 4 and 6 both give a gain per ground motion")
-  tab.type(editor, "{broadband}\nCross-axis sensitivity: -40 dB")
+  tab.type(editor, "{broadband_sheet}\nCross-axis sensitivity: -40 dB")
   expect headline(tab) == "Line 6 wasn't understood, and could hold a pole."
   expect tab.has_text(css(".portrait"), "giving 6×10⁸ counts per m/s")
 }
@@ -31,13 +30,13 @@ test "trying the best guess for a repeated stage gives the right download" {
 test "a stage with no gain is named, and there's no figure in counts" {
   set_time_limit(300s)
   note = "Stage 3 has no gain, though it changes the unit, so the gains aren't multiplied out."
-  tab = open_with(first_lines(32))
+  tab = open_with(resp_cut_at(32))
   expect tab.texts(css(".tone-unsure h2")) == ["Stage 3 has no gain."] and tab.is_visible(note)
   expect not tab.screen().contains("counts per")
   expect download(tab).contains("* {note}\n")
-  tab.type(editor, first_lines(34))
+  tab.type(editor, resp_cut_at(34))
   expect headline(tab) == all_clear
-  tab.type(reference_editor, first_lines(32))
+  tab.type(reference_editor, resp_cut_at(32))
   expect tab.texts(css(".obstacle")) == ["The reference isn't used, since its stage 3 has no gain."]
 }
 
@@ -52,7 +51,7 @@ test "a sheet per g is quoted and mended per g" {
 
 test "a fast geophone's motion isn't checked, and it can be the reference" {
   set_time_limit(120s)
-  fast = geophone.replace("1 Hz", "28 Hz")
+  fast = calibrated_geophone.replace("1 Hz", "28 Hz")
   tab = open_with(fast)
   expect headline(tab) == "The numbers agree, but the kind of motion couldn't be checked."
   expect tab.count(css(".suggestion")) == 0 and not tab.screen().contains("accelerometer")

@@ -1,33 +1,29 @@
 // RESP and StationXML in which a stage has lost its gain.
 import ./examples { Example }
-import ./outcomes { all_clear, channel, has_height, headline, written }
 import ./reading/reader
-import ./reference_samples
 import ./rules/judgment
 import ./rules/reference { assess }
+import ./testing/outcomes { all_clear, channel, has_height, headline, read, written }
+import ./testing/samples { resp_cut_at }
 import ./wording/comparisons
 import ./wording/slips
 
-pub fn first_lines(count: Int) -> Text {
-  Example.gain_twice.contents().lines()[..count].map(line => "{line}").join("\n")
-}
-
 // Its sensor's gain is left, but not the digitizer's or the total.
-const accelerometer = Example.wrong_motion.contents()
+const xml_without_digitizer = Example.wrong_motion.contents()
   .replace("m/s", "m/s**2")
   .replace("<Value>427819</Value>", "")
   .replace("<StageGain><Value>419430</Value><Frequency>1</Frequency></StageGain>", "")
 
 fn without_sensor_gain() -> Text {
-  lines = first_lines(34).lines().map(line => "{line}")
+  lines = resp_cut_at(34).lines().map(line => "{line}")
   (lines[..19] + lines[22..]).join("\n")
 }
 
 test "a stage that changes the unit and has no gain is named, and the others aren't multiplied" {
   (text, stage, factor) = each(
-    (first_lines(32), 3, "1.000800e+00"),
+    (resp_cut_at(32), 3, "1.000800e+00"),
     (without_sensor_gain(), 1, "1.000800e+00"),
-    (accelerometer, 2, "2.459570e+13"),
+    (xml_without_digitizer, 2, "2.459570e+13"),
   )
 
   expect headline(text) == "Stage {stage} has no gain."
@@ -41,8 +37,8 @@ test "a stage that changes the unit and has no gain is named, and the others are
 }
 
 test "a file that ends after its last stage's gain is whole" {
-  expect headline(first_lines(34)) == all_clear
-    and has_height(channel(first_lines(34)), 2.282e9, hertz: 5.0)
+  expect headline(resp_cut_at(34)) == all_clear
+    and has_height(channel(resp_cut_at(34)), 2.282e9, hertz: 5.0)
 }
 
 // `code` is the RESP blockette that gives its units, and `fields` are those of its number, its
@@ -113,8 +109,8 @@ test "whichever gains are lost, a chain is cleared only at its true height, or w
 
 test "such a channel holds back the all-clear from the others, and a whole one doesn't" {
   // The end date opens a stage before its turn.
-  second = first_lines(each(32, 34)).replace("03:00:00", "03:00:00\nB052F23 End date: None")
-  whole = reference_samples.read("{first_lines(34)}\n{second}")
+  second = resp_cut_at(each(32, 34)).replace("03:00:00", "03:00:00\nB052F23 End date: None")
+  whole = read("{resp_cut_at(34)}\n{second}")
   expect judgment.judge(whole.channels[0], whole, none)
     == if second.contains("419430") { :sound } else { :fault_elsewhere }
 }

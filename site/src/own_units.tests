@@ -1,20 +1,12 @@
 // An explanation's numbers, and a check's, are in the unit of the file's own line.
 import ./examples { Example }
-import ./outcomes { all_clear, channel, headline }
 import ./rules/checks { Total }
 import ./rules/explanations { diagnose }
 import ./sac_writer
+import ./testing/outcomes { all_clear, channel, headline }
+import ./testing/samples { broadband_sheet, per_g }
 import ./wording/findings
 import ./wording/slips
-
-// Its total should be 10⁶.
-pub const per_g = """
-  Poles (Hz): -30 ± 40j
-  A0: 2500 at 1 Hz
-  Sensor gain: 2.5 V/g
-  Digitizer gain: 400000 counts/V
-  Total sensitivity: 4e11 counts/g
-  """
 
 const resp_in_nanometers = Example.gain_twice.contents()
   .replace("M/S", "NM/S")
@@ -78,14 +70,14 @@ test "gains that don't multiply out as they're written are quoted with their uni
 }
 
 test "a gain per g that's really per m/s keeps its number, in the download too" {
-  text = outcomes.broadband.replace("V/(m/s)", "V/g")
+  text = broadband_sheet.replace("V/(m/s)", "V/g")
   expect advice(text) == "Keep the numbers, and change the unit from g to m/s."
   corrected = diagnose(channel(text), none).suggested[0].corrected
   expect sac_writer.write(corrected, :displacement, []).ends_with("CONSTANT 3.429046e+17\n")
 }
 
 test "a change of motion leaves each line its own length" {
-  text = "{outcomes.broadband.replace("1500 V/(m/s)", "15 V/cm")}\nTotal sensitivity: 0.6 counts/nm"
+  text = "{broadband_sheet.replace("1500 V/(m/s)", "15 V/cm")}\nTotal sensitivity: 0.6 counts/nm"
   expect advice(text)
     == "Keep the numbers, and change the unit from cm to cm/s, and from nm to nm/s."
 }

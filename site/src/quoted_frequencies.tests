@@ -1,9 +1,9 @@
 // The frequency that's written beside A0, the sensor's gain or the total.
 import ./examples { Example }
-import ./outcomes { all_clear, channel, has_height, headline, is_refused, refusal, written }
+import ./testing/outcomes { all_clear, channel, has_height, headline, is_refused, refusal, written }
 
 // A0 should be 1.414 at 1 Hz, and 1.001 at 5 Hz.
-fn geophone(factor: Str) -> Text {
+fn sheet_with_factor(factor: Str) -> Text {
   """
     Zeros (Hz): 0, 0
     Poles (Hz): -0.707 ± 0.707j
@@ -15,10 +15,10 @@ fn geophone(factor: Str) -> Text {
 
 test "A0 is checked at the frequency in its label" {
   label = each("Normalization factor (at 5 Hz)", "A0 (at 5 Hz)", "A0 (5 Hz)")
-  expect headline(geophone("{label}: 1.414")) == "This response is off by 41%."
+  expect headline(sheet_with_factor("{label}: 1.414")) == "This response is off by 41%."
 }
 
-expect refusal(geophone("A0 (at 1 Hz): 1.414 at 5 Hz")).line == 3
+expect refusal(sheet_with_factor("A0 (at 1 Hz): 1.414 at 5 Hz")).line == 3
 
 test "the sensor's gain is for the frequency in its label, or after a number with no unit" {
   gain = each("Sensor gain (at 1 Hz): 141.7 V/(m/s)", "Sensor gain: 141.7 at 1 Hz")

@@ -1,5 +1,6 @@
 import test_tabs { css, open_tab }
-import ./page_helpers { editor, geophone, open_with, path_of, try_best_guess }
+import ./testing/browsing { editor, open_with, path_of, try_best_guess }
+import ./testing/samples { listed_geophone }
 
 with test_tabs
 
@@ -20,7 +21,9 @@ test "a missing zero makes slow waves too small and fast ones too large, by 2πf
 }
 
 test "a comparison finds a slip in a file that agrees with itself" {
-  tab = open_with("{geophone}\nAmplifier gain: 32\nInput gain: 32\nTotal sensitivity: 1228800")
+  tab = open_with(
+    "{listed_geophone}\nAmplifier gain: 32\nInput gain: 32\nTotal sensitivity: 1228800"
+  )
   expect tab.is_visible("This response agrees with itself.")
   tab.type("How many times", "30")
   tab.type("Which way", "times too small")
@@ -34,7 +37,7 @@ test "a comparison finds a slip in a file that agrees with itself" {
 }
 
 test "a comparison isn't used while it's half filled, or for the next file" {
-  tab = open_with(geophone)
+  tab = open_with(listed_geophone)
   tab.type("How many times", "30")
   tab.type("Frequency of the comparison", each("", "0"))
   expect tab.is_visible("This isn't used until both numbers are above zero.")
@@ -45,7 +48,7 @@ test "a comparison isn't used while it's half filled, or for the next file" {
 
 test "a file that's been mended isn't blamed again for the same comparison" {
   set_time_limit(120s)
-  mended = "{geophone}\nAmplifier gain: 32"
+  mended = "{listed_geophone}\nAmplifier gain: 32"
   tab = open_with("{mended}\nInput gain: 32")
   tab.type("How many times", "30")
   tab.type("Which way", "times too small")
@@ -59,7 +62,7 @@ test "a file that's been mended isn't blamed again for the same comparison" {
 
 test "a comparison counts only against the response that it was made with" {
   set_time_limit(120s)
-  tab = open_with(geophone)
+  tab = open_with(listed_geophone)
   tab.type("How many times", "30")
   for (before, after, is_same_response) in [
     ("1200", "600", false),
@@ -70,7 +73,7 @@ test "a comparison counts only against the response that it was made with" {
     ("(m/s)", "m", false),
     ("1200", "1.2e3", true),
   ] {
-    tab.type(editor, geophone.replace(before, after))
+    tab.type(editor, listed_geophone.replace(before, after))
     expect tab.texts(css(".checks h3")).has("Your recordings") == is_same_response
     expect tab.value("How many times") == "30"
   }

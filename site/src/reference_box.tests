@@ -1,8 +1,10 @@
 // Giving the page a reference, and what becomes of it.
 import test_tabs { becomes_true, css, open_tab }
 import ./examples { Example }
-import ./page_helpers { editor, open_both, open_with, reference_editor, set_band, try_best_guess }
-import ./reference_samples { digitizer_twice, old_sensor, sac, sheet }
+import ./testing/browsing {
+  editor, open_both, open_with, reference_editor, set_band, try_best_guess,
+}
+import ./testing/samples { digitizer_twice, old_sensor, station_sac, station_sheet }
 
 with test_tabs
 
@@ -10,24 +12,24 @@ const all_clear = "This response agrees with itself and with the reference."
 
 test "a reference stays through a reload and a change of file, until it's cleared" {
   set_time_limit(300s)
-  tab = open_both(sac, sheet)
+  tab = open_both(station_sac, station_sheet)
   expect tab.texts(css(".tone-good h2")) == [all_clear]
   tab.reload()
   expect tab.texts(css(".tone-good h2")) == [all_clear]
   tab.click("Clear the reference")
   expect tab.texts(css(".tone-good h2")) == ["This response agrees with itself."]
   tab.click("Undo")
-  expect tab.value(editor) == sac and tab.is_visible(all_clear)
+  expect tab.value(editor) == station_sac and tab.is_visible(all_clear)
   for button in ["Gain twice", "Clear"] {
     tab.click(button)
-    expect tab.value(reference_editor) == sheet
+    expect tab.value(reference_editor) == station_sheet
   }
 }
 
 test "a reference is kept even if it's an example's text, and the page says if it can't be" {
   set_time_limit(300s)
   warning = "This browser can't keep this text, so copy it before you leave."
-  tab = open_both(sac, Example.sound.contents())
+  tab = open_both(station_sac, Example.sound.contents())
   tab.reload()
   expect tab.value(reference_editor) == Example.sound.contents() and not tab.is_visible(warning)
   tab.set_storage_full(true)
@@ -37,11 +39,11 @@ test "a reference is kept even if it's an example's text, and the page says if i
 
 test "each tab keeps its own reference, or its lack of one, and a new tab has the latest" {
   set_time_limit(300s)
-  (without, first) = (open_with(sac), open_both(sac, sheet))
+  (without, first) = (open_with(station_sac), open_both(station_sac, station_sheet))
   second = open_tab("/")
-  expect second.value(reference_editor) == sheet
+  expect second.value(reference_editor) == station_sheet
   second.type(reference_editor, old_sensor)
-  for (tab, own) in [(without, ""), (first, sheet), (second, old_sensor)] {
+  for (tab, own) in [(without, ""), (first, station_sheet), (second, old_sensor)] {
     tab.reload()
     expect tab.value(reference_editor) == own
   }
@@ -49,8 +51,8 @@ test "each tab keeps its own reference, or its lack of one, and a new tab has th
 
 test "a reference can be dropped, and has its own choice of channel" {
   set_time_limit(300s)
-  tab = open_with("{sac}\n{sac}")
-  tab.add_file("two.txt", "text/plain", "{old_sensor}\n{sheet}".bytes)
+  tab = open_with("{station_sac}\n{station_sac}")
+  tab.add_file("two.txt", "text/plain", "{old_sensor}\n{station_sheet}".bytes)
   tab.drop_files(css(".reference .drop-zone"), ["two.txt"])
   expect becomes_true(2s, () => tab.is_visible("This response and the reference differ by ×72500."))
   tab.type("Reference's channel", "2. Unnamed")
@@ -65,12 +67,12 @@ test "a reference can be dropped, and has its own choice of channel" {
 
 test "changing the reference, its channel or the band switches an explanation off" {
   set_time_limit(300s)
-  tab = open_both(digitizer_twice, "{sheet}\n{sheet}")
+  tab = open_both(digitizer_twice, "{station_sheet}\n{station_sheet}")
   for step in ["edit", "channel", "low", "high", "clear"] {
     try_best_guess(tab)
     expect tab.count(css("input:checked")) == 1
     match step {
-      "edit" => tab.type(reference_editor, "{sheet}\n{sheet}\n")
+      "edit" => tab.type(reference_editor, "{station_sheet}\n{station_sheet}\n")
       "channel" => tab.type("Reference's channel", "2. Unnamed")
       "low" => tab.type("Band's lowest frequency", "0.02")
       "high" => tab.type("Band's highest frequency", "5")
@@ -86,14 +88,14 @@ test "changing the reference, its channel or the band switches an explanation of
 
 test "the band starts as 0.01 to 10 Hz, and means nothing without a reference" {
   set_time_limit(300s)
-  tab = open_with(sac)
+  tab = open_with(station_sac)
   expect tab.value("Band's lowest frequency") == "0.01"
   expect tab.value("Band's highest frequency") == "10"
   before = tab.texts(css(".results"))
   set_band(tab, "10", "1")
   tab.type(reference_editor, " \n")
   expect tab.texts(css(".results")) == before
-  tab.type(reference_editor, sheet)
+  tab.type(reference_editor, station_sheet)
   for (low, high, is_usable) in [
     ("1", "2", true), ("x", "2", false), ("1", "", false), ("0", "2", false),
   ] {

@@ -1,13 +1,16 @@
 // What a download says of the reference. The numbers in the titles are the ticket's cases.
 import test_tabs
-import ./page_helpers { download, editor, open_both, open_with, reference_editor, try_best_guess }
-import ./reference_samples { digitizer_twice, old_sensor, sac, sheet, sheet_in_volts }
+import ./testing/browsing {
+  download, editor, open_both, open_with, reference_editor, try_best_guess,
+}
+import ./testing/outcomes { read }
+import ./testing/samples { digitizer_twice, old_sensor, sheet_in_volts, station_sac, station_sheet }
 
 with test_tabs
 
 test "2: a download says how the response in it compares, corrected or not" {
   set_time_limit(300s)
-  tab = open_both(digitizer_twice, sheet)
+  tab = open_both(digitizer_twice, station_sheet)
   untouched = download(tab)
   expect untouched.ends_with("CONSTANT 1.371840e+23\n")
   expect untouched.contains(
@@ -22,7 +25,7 @@ test "2: a download says how the response in it compares, corrected or not" {
     "agree with the reference's. The mismatch is 0.016%, across the band.\n"
   )
   expect not corrected.contains("differs")
-  tab.type(reference_editor, "{sheet}\n")
+  tab.type(reference_editor, "{station_sheet}\n")
   expect download(tab) == untouched
 
   tab.type(editor, corrected)
@@ -31,14 +34,14 @@ test "2: a download says how the response in it compares, corrected or not" {
 
 test "7: whatever the reference is, it only adds comments, and they're read back as comments" {
   set_time_limit(300s)
-  tab = open_with(sac)
+  tab = open_with(station_sac)
   alone = download(tab).cut_text("corrected.\n").1 else panic("It should say that it's as pasted.")
   for (reference, remark) in [
-    (sheet.replace("1500", "-1500"), "* The polarity is reversed from the reference's"),
+    (station_sheet.replace("1500", "-1500"), "* The polarity is reversed from the reference's"),
     (old_sensor, "it differs from the reference by ×72500, at 0.01 Hz."),
     (sheet_in_volts, "* Only the shapes were compared, from 0.01 to 10 Hz, and they agree."),
     (
-      sheet.replace("2304000", "230400"),
+      station_sheet.replace("2304000", "230400"),
       "* The reference isn't used, since it's off by ×10 itself.",
     ),
     ("Poles: -1\nInput: A0 : 7", "* The reference isn't used, since it was refused at line 2."),
@@ -46,6 +49,6 @@ test "7: whatever the reference is, it only adds comments, and they're read back
     tab.type(reference_editor, reference)
     written = download(tab)
     expect written.contains(remark) and written.ends_with(alone)
-    expect reference_samples.read(written).channels.map(it => it.factor) == [5.716e8]
+    expect read(written).channels.map(it => it.factor) == [5.716e8]
   }
 }

@@ -1,8 +1,8 @@
 // What the page says of a file and its reference. The numbers in the titles are the ticket's cases.
 import test_tabs { BrowserTab, css }
-import ./page_helpers { editor, open_both, open_with, reference_editor, set_band }
-import ./reference_samples {
-  digitizer_twice, factor_in_hertz, misread, old_sensor, sac, sheet, sheet_in_volts,
+import ./testing/browsing { editor, open_both, open_with, reference_editor, set_band }
+import ./testing/samples {
+  digitizer_twice, factor_in_hertz, misread, old_sensor, sheet_in_volts, station_sac, station_sheet,
 }
 
 with test_tabs
@@ -18,14 +18,14 @@ fn listed(tab: BrowserTab) -> List<Text> { tab.texts(css(".checks li:last-child 
 
 test "1: a file that's within 5% of its sheet is cleared, with the band and the mismatch" {
   set_time_limit(300s)
-  tab = open_both(sac, sheet)
+  tab = open_both(station_sac, station_sheet)
   expect tab.texts(css(".tone-good h2")) == [all_clear]
     and listed(tab) == ["The reference", "Agrees"]
   agree = "Compared {whole_band}, its amplitudes agree with the reference's. The mismatch is"
   expect leads(tab) == ["{agree} 0.016%, across the band."]
-  tab.type(reference_editor, sheet.replace("1500", "1440"))
+  tab.type(reference_editor, station_sheet.replace("1500", "1440"))
   expect tab.is_visible(all_clear) and leads(tab) == ["{agree} 4.2%, across the band."]
-  tab.type(reference_editor, sheet.replace("1500", "1425"))
+  tab.type(reference_editor, station_sheet.replace("1500", "1425"))
   expect tab.texts(css(".tone-bad h2")) == ["This response and the reference differ by 5.3%."]
   expect leads(tab)
     .has("Compared {whole_band}, it differs from the reference by 5.3%, across the band.")
@@ -37,7 +37,7 @@ test "1: a file that's within 5% of its sheet is cleared, with the band and the 
 
 test "2: a gain that's in both totals twice is the best guess" {
   set_time_limit(120s)
-  tab = open_both(digitizer_twice, sheet)
+  tab = open_both(digitizer_twice, station_sheet)
   expect tab.texts(css(".tone-bad h2")) == ["This response and the reference differ by ×400000."]
   expect leads(tab) == [
     "Compared {whole_band}, it differs from the reference by ×400000, across the band.",
@@ -68,7 +68,7 @@ test "4: a file that's off by itself keeps its headline, and one explanation of 
   set_time_limit(300s)
   tab = open_with(factor_in_hertz)
   expect tab.is_visible("This response is off by ×248.") and tab.count(css(".suggestion")) == 2
-  tab.paste(reference_editor, sheet)
+  tab.paste(reference_editor, station_sheet)
   expect tab.is_visible("This response is off by ×248.")
   expect tab.texts(css(".suggestion h3")) == ["A0 is scaled for hertz, unlike the poles."]
   tab.click(css("summary"))
@@ -78,7 +78,7 @@ test "4: a file that's off by itself keeps its headline, and one explanation of 
 
 test "5: the verdict first says that a file which nothing explains may be another sensor's" {
   set_time_limit(120s)
-  tab = open_both(old_sensor, sheet)
+  tab = open_both(old_sensor, station_sheet)
   expect tab.texts(css(".verdict p"))[..2] == [
     "This may be another sensor's file. It's a seismometer with a period of 1 s, giving 6.8×10⁷ counts per m/s at 10 Hz. The reference is a seismometer with a period of 120 s, giving 6×10⁸ counts per m/s at 1 Hz.",
     "Compared {whole_band}, it differs from the reference by ×72500, at 0.01 Hz.",
@@ -89,8 +89,8 @@ test "5: the verdict first says that a file which nothing explains may be anothe
 
 test "6: a reference in volts gives only the shape" {
   set_time_limit(300s)
-  tab = open_both(sac, sheet_in_volts)
-  for file in [sac, digitizer_twice] {
+  tab = open_both(station_sac, sheet_in_volts)
+  for file in [station_sac, digitizer_twice] {
     tab.type(editor, file)
     expect tab.texts(css(".tone-unsure h2"))
       == ["The shapes agree, but the heights couldn't be compared."]
@@ -108,11 +108,11 @@ test "7: reversed polarity takes the headline, or is a note under a bad one" {
   set_time_limit(300s)
   detail =
     "The polarity is reversed from the reference's, as the phases differ by over 170° throughout."
-  tab = open_both(sac, sheet.replace("1500", "-1500"))
+  tab = open_both(station_sac, station_sheet.replace("1500", "-1500"))
   expect tab.texts(css(".tone-bad h2")) == ["The polarity is reversed from the reference's."]
   expect leads(tab)[0].contains("amplitudes agree") and leads(tab)[1] == detail
   expect tab.count(css(".suggestion")) == 0
-  tab.type(editor, "{sac}\nPOLES 1\n5 0")
+  tab.type(editor, "{station_sac}\nPOLES 1\n5 0")
   expect tab.is_visible("Poles or zeros are flagged elsewhere in this file.") and leads(tab) == []
   expect notes(tab).size == 2
     and notes(tab)[0].contains("amplitudes agree")
@@ -123,13 +123,13 @@ test "8: a reference that's flagged, or off by itself, isn't used" {
   set_time_limit(300s)
   headline = "The file's own numbers agree, but it wasn't compared with the reference."
   flag = "Unstable pole Line 2 of the reference: 80 has a positive real part, so the output would grow without end. Was a minus sign lost?"
-  tab = open_both(sac, sheet.replace("-80", "80"))
+  tab = open_both(station_sac, station_sheet.replace("-80", "80"))
   expect tab.texts(css(".tone-unsure h2")) == [headline] and tab.texts(css(".flags li")) == [flag]
   expect tab.count(css(".comparison, .suggestion")) == 0
   tab.type(editor, "")
   expect tab.texts(css(".flags li")) == [flag]
-  tab.type(editor, sac)
-  tab.type(reference_editor, sheet.replace("2304000", "230400"))
+  tab.type(editor, station_sac)
+  tab.type(reference_editor, station_sheet.replace("2304000", "230400"))
   expect tab.texts(css(".tone-unsure h2")) == [headline] and tab.count(css(".flags li")) == 0
   expect leads(tab) == ["The reference isn't used, since it's off by ×10 itself."]
 }
@@ -145,8 +145,8 @@ test "a refused reference's reason is given, under any headline" {
 test "every flag in the reference's other channels can be seen, set aside or not" {
   set_time_limit(300s)
   tab = open_both(
-    sac,
-    "{sac}\n{"POLES 1\n5 0\n".repeat(13)}* INPUT UNIT : PA\nPOLES 1\n-1 2\nCONSTANT 1",
+    station_sac,
+    "{station_sac}\n{"POLES 1\n5 0\n".repeat(13)}* INPUT UNIT : PA\nPOLES 1\n-1 2\nCONSTANT 1",
   )
   expect tab.texts(css(".tone-unsure h2"))
     == ["The curves agree, but poles or zeros are flagged in the reference."]
@@ -174,9 +174,9 @@ test "a match doesn't settle the file's doubt, or come before it" {
 
 test "absurd references and bands are shown without a false all-clear" {
   set_time_limit(300s)
-  tab = open_with(sac)
+  tab = open_with(station_sac)
   for reference in [
-    sheet.replace("1500", "0"), sheet.replace("1500", "1e308"), "Zeros (Hz): 0±1j",
+    station_sheet.replace("1500", "0"), station_sheet.replace("1500", "1e308"), "Zeros (Hz): 0±1j",
     "Poles (Hz): -1e308", "POLES 0",
   ] {
     tab.type(reference_editor, reference)
@@ -184,12 +184,12 @@ test "absurd references and bands are shown without a false all-clear" {
     expect tab.count(css(".chart")) == 1 and tab.count(css(".tone-good")) == 0
   }
 
-  tab.type(reference_editor, sheet)
+  tab.type(reference_editor, station_sheet)
   set_band(tab, "1e-300", "1e308")
   expect tab.count(css(".comparison")) == 1 and tab.count(css(".tone-good")) == 0
 }
 
 test "random use with a reference breaks nothing" {
   set_time_limit(300s)
-  open_both(digitizer_twice, "{sheet}\n{sheet_in_volts}").run_random_steps(60)
+  open_both(digitizer_twice, "{station_sheet}\n{sheet_in_volts}").run_random_steps(60)
 }

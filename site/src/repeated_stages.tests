@@ -1,24 +1,11 @@
 // A gain that's in the stages twice looks just like one that's missing from the total.
-import ./examples { Example }
-import ./outcomes { channel }
 import ./rules/description { Description, Gain }
 import ./rules/explanations { diagnose }
-import ./rules/samples { broadband, broadband_as_sac }
 import ./sac_writer
+import ./testing/descriptions { broadband, broadband_as_sac }
+import ./testing/outcomes { channel }
+import ./testing/samples { repeated_digitizer }
 import ./wording/slips
-
-// The total is right, and the digitizer's gain is there again as stage 4.
-pub const repeated_digitizer = Example.gain_twice.contents()
-  .replace("7.29E+10", "2.28E+09")
-  .replace(
-    "# The whole chain",
-    """
-      B058F03 Stage sequence number: 4
-      B058F04 Gain: 419430
-      B058F05 Frequency of gain: 5 HZ
-      # The whole chain
-      """,
-  )
 
 test "removing a repeated stage is the best guess, and the opposite is listed after it" {
   found = diagnose(channel(repeated_digitizer), none).suggested

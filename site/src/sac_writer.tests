@@ -1,7 +1,7 @@
 import ./reading/plain
 import ./rules/checks
 import ./rules/description { RootUnit }
-import ./rules/samples { broadband, broadband_as_sac, broadband_in_hertz, roots }
+import ./testing/descriptions { broadband, broadband_as_sac, broadband_in_hertz, roots }
 
 test "what's written reads back as the same sound instrument" (motion: Motion) {
   file = each(broadband(), broadband_in_hertz(), broadband_as_sac())

@@ -1,7 +1,7 @@
 import test_tabs { becomes_true, css, open_tab }
-import ./calibration_samples
 import ./examples { Example }
-import ./page_helpers
+import ./testing/browsing { open_both, open_with }
+import ./testing/samples { broadband_sac, calibrated_geophone }
 
 with test_tabs
 
@@ -22,7 +22,7 @@ test "so is a SAC file of that size, in which every other channel is a barometer
   set_time_limit(300s)
   comments = "* COMMENT     : as a data center writes one\n".repeat(20)
   barometer = "* CHANNEL : BDF\n* INPUT UNIT : PA\nZEROS 1\nPOLES 1\n-0.0628 0\nCONSTANT 8000\n"
-  network = "{comments}{page_helpers.broadband_sac}\n{comments}{barometer}".repeat(990)
+  network = "{comments}{broadband_sac}\n{comments}{barometer}".repeat(990)
   expect 1_900_000 < network.size <= 2_000_000
   tab = open_tab("/")
   tab.add_file("network.sacpz", "text/plain", network.bytes)
@@ -34,9 +34,7 @@ test "so is a SAC file of that size, in which every other channel is a barometer
 test "a channel with the most poles and zeros is diagnosed" {
   set_time_limit(300s)
   roots = List.filled_by(100, i => "-{i + 1}").join(", ")
-  tab = page_helpers.open_with(
-    "Zeros: {roots}\nPoles: {roots}\nA0: 7\nGain: 7\nTotal gain: 1e9\nCONSTANT 3"
-  )
+  tab = open_with("Zeros: {roots}\nPoles: {roots}\nA0: 7\nGain: 7\nTotal gain: 1e9\nCONSTANT 3")
   expect tab.count(css(".tone-bad")) == 1
 }
 
@@ -59,7 +57,7 @@ test "two channels with the most poles, zeros and gains are compared, and pairs 
   roots = List.filled_by(100, i => "-{i + 1}").join(", ")
   gains = List.filled_by(100, i => "Gain: {if i < 4 { i + 2 } else { 1 }}").join("\n")
   reference = "Input: m/s2\nZeros: {roots}\nPoles: {roots}\n{gains}"
-  tab = page_helpers.open_both(
+  tab = open_both(
     "Zeros: {roots}\nPoles: {roots}\nA0: 7\nGain: 7\nTotal gain: 1e9\nCONSTANT 3",
     reference,
   )
@@ -68,7 +66,7 @@ test "two channels with the most poles, zeros and gains are compared, and pairs 
 
 test "a sheet of the largest size is read, with thousands of geophones and no list" {
   set_time_limit(300s)
-  network = "{calibration_samples.geophone}\n".repeat(14_800)
+  network = "{calibrated_geophone}\n".repeat(14_800)
   expect 1_900_000 < network.size <= 2_000_000
   tab = open_tab("/")
   tab.add_file("geophones.txt", "text/plain", network.bytes)
@@ -81,7 +79,7 @@ test "a calibrated channel with the most poles and zeros is diagnosed" {
   set_time_limit(300s)
   zeros = List.filled_by(100, i => "-{i + 1}").join(", ")
   poles = List.filled_by(50, i => "-{i + 1} ± 1j").join(", ")
-  tab = page_helpers.open_with(
+  tab = open_with(
     "Zeros: {zeros}\nPoles: {poles}\nNatural frequency: 4\nDamping: 0.6\nA0: 7\nGain: 7\nTotal gain: 1e9"
   )
   expect tab.count(css(".tone-bad")) == 1 and tab.has_text(css(".verdict"), "gave way")

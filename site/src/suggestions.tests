@@ -1,5 +1,6 @@
 import test_tabs { css, open_tab }
-import ./page_helpers { editor, geophone, open_with, path_of, try_best_guess }
+import ./testing/browsing { editor, open_with, path_of, try_best_guess }
+import ./testing/samples { listed_geophone }
 
 with test_tabs
 
@@ -61,7 +62,7 @@ test "following an explanation's instructions mends the file" {
 }
 
 test "one explanation is tried at a time, and its curve is drawn" {
-  tab = open_with("{geophone}\nAmplifier gain: 10 V/V\nTotal sensitivity: 120000 V/(m/s)")
+  tab = open_with("{listed_geophone}\nAmplifier gain: 10 V/V\nTotal sensitivity: 120000 V/(m/s)")
   tab.click(switch_of(1))
 
   // At 1 Hz, these are 10⁵ and 10⁴ on an axis from 10⁻¹ to 10⁶.
@@ -74,12 +75,12 @@ test "one explanation is tried at a time, and its curve is drawn" {
   expect tab.is_checked(switch_of(1))
   tab.click(switch_of(2))
   expect tab.is_checked(switch_of(2)) and not tab.is_checked(switch_of(1))
-  tab.type(editor, geophone)
+  tab.type(editor, listed_geophone)
   expect tab.count(css("path.corrected")) == 0
 }
 
 test "partial and rejected explanations show what they leave too" {
-  tab = open_with("{geophone}\nAmplifier gain: 10\nTotal sensitivity: 180000")
+  tab = open_with("{listed_geophone}\nAmplifier gain: 10\nTotal sensitivity: 180000")
   expect tab.texts(css(".suggestion .badge")) == ["Mismatch left: 50%"]
   expect not tab.is_checked(switch_of(1))
   tab.click(css("summary"))
@@ -88,9 +89,9 @@ test "partial and rejected explanations show what they leave too" {
 }
 
 test "a reversed polarity is noted" {
-  tab = open_with(geophone)
+  tab = open_with(listed_geophone)
   expect tab.count(css(".note")) == 0
-  tab.type(editor, "{geophone}\nTotal sensitivity: -1200")
+  tab.type(editor, "{listed_geophone}\nTotal sensitivity: -1200")
   expect tab.texts(css(".note")).map(note => "{note.first_bytes(24)}")
     == ["The sign of the sensitiv", "The polarity is reversed"]
 }
@@ -106,7 +107,7 @@ test "the corrected curve has its own phase and readout, for the motion that's p
 
 test "a gain that's applied twice is divided out, and one that's missing is multiplied in" {
   (total, advice) = each((120000, "Divide"), (1200, "Multiply"))
-  tab = open_with("{geophone}\nAmplifier gain: 10\nTotal sensitivity: {total}")
+  tab = open_with("{listed_geophone}\nAmplifier gain: 10\nTotal sensitivity: {total}")
   expect tab.is_visible("{advice} the sensitivity by 10. Make the sensitivity 12000.")
 }
 

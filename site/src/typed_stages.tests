@@ -1,8 +1,8 @@
 // Which of a sheet's lines are multiplied into its gain.
-import ./outcomes {
-  all_clear, broadband, channel, has_height, headline, is_refused, refusal, written,
+import ./testing/outcomes {
+  all_clear, channel, has_height, headline, is_refused, read, refusal, written,
 }
-import ./reference_samples
+import ./testing/samples { broadband_sheet }
 
 test "a second gain for the sensor or the digitizer is refused, with both lines" {
   (line, first) = each(
@@ -12,28 +12,28 @@ test "a second gain for the sensor or the digitizer is refused, with both lines"
     ("Bit weight: 2.5 µV/count", 5),
   )
 
-  problem = refusal("{broadband}\n{line}")
+  problem = refusal("{broadband_sheet}\n{line}")
   expect problem.line == 6 and problem.message.starts_with("Lines {first} and 6 ")
   expect problem.message.contains("“Total sensitivity: 6e8 counts/(m/s)”")
 }
 
 test "a sheet that's pasted twice is two channels" {
-  files = reference_samples.read("{broadband}\n{broadband}").channels
+  files = read("{broadband_sheet}\n{broadband_sheet}").channels
   expect files.size == 2 and files.all(file => has_height(file, 6e8))
 }
 
 test "a sensitivity in dB isn't understood, and nor is a longer word with gain in it" {
-  text = "{broadband}\n{each("Cross-axis sensitivity: -40 dB", "Calibrated against: 4021")}"
+  text = "{broadband_sheet}\n{each("Cross-axis sensitivity: -40 dB", "Calibrated against: 4021")}"
   expect headline(text) == "Line 6 wasn't understood, and could hold a pole."
   expect has_height(channel(text), 6e8) and written(text).ends_with("CONSTANT 3.429046e+17\n")
 }
 
 test "an amplifier's gain in dB is a stage" {
-  text = "{broadband}\nPreamp gain: 20 dB"
+  text = "{broadband_sheet}\nPreamp gain: 20 dB"
   expect headline(text) == all_clear and has_height(channel(text), 6e9)
 }
 
-const roots = broadband.cut_text("\nSensor").0
+const roots = broadband_sheet.cut_text("\nSensor").0
 
 // True things that a sheet could say of that sensor and digitizer, of which none is another stage.
 fn bystanders() -> List<Text> {

@@ -1,14 +1,15 @@
 // Nothing is corrected until the person switches an explanation on.
 import test_tabs { BrowserTab, css }
 import ./examples { Example }
-import ./page_helpers { download, editor, geophone, open_with, try_best_guess }
 import ./reading/reader
 import ./sac_writer
+import ./testing/browsing { download, editor, open_with, try_best_guess }
+import ./testing/samples { listed_geophone }
 
 with test_tabs
 
 // A 118 s sensor, whose only fault is an A0 that's 3% too large.
-const sheet = """
+const slightly_off = """
   Zeros: 0, 0, -90, -160.7, -3108
   Poles: -0.03852 ± 0.03658j, -178, -135 ± 160j, -671 ± 1154j
   A0: 317700 at 1 Hz
@@ -36,7 +37,7 @@ const as_typed = """
 
 test "a sheet whose A0 is 3% off is downloaded as typed, until an explanation is switched on" {
   set_time_limit(120s)
-  tab = open_with(sheet)
+  tab = open_with(slightly_off)
   expect tab.texts(css(".verdict h2")) == ["This response is off by 3%."]
   untouched = download(tab)
   expect untouched.ends_with(as_typed)
@@ -48,7 +49,7 @@ test "a sheet whose A0 is 3% off is downloaded as typed, until an explanation is
   expect tab.count(css(".how-to-try")) == 0
   corrected = download(tab)
   expect corrected.starts_with("* Corrected for") and not corrected.ends_with(as_typed)
-  tab.type(editor, "{sheet}\n")
+  tab.type(editor, "{slightly_off}\n")
   expect download(tab) == untouched
 }
 
@@ -73,13 +74,13 @@ fn switch_on(tab: BrowserTab) {
 
 test "however a response comes to be showing, it's as pasted until its own switch is pressed" {
   set_time_limit(300s)
-  tab = open_with("{sheet}\n{sheet}")
+  tab = open_with("{slightly_off}\n{slightly_off}")
   for step in ["switch off", "edit", "channel", "reload", "example", "undo", "geophone"] {
     expect_as_pasted(tab)
     switch_on(tab)
     match step {
       "switch off" => tab.click(css(".tried input"))
-      "edit" => tab.type(editor, "{sheet}\n{sheet} # Checked.")
+      "edit" => tab.type(editor, "{slightly_off}\n{slightly_off} # Checked.")
       "channel" => tab.type("Channel", "2. Unnamed (needs a look)")
       "reload" => tab.reload()
       "example" => tab.click("Gain twice")
@@ -99,7 +100,7 @@ test "no example is corrected unasked, and nor is a file that's unlike its recor
     expect_as_pasted(tab)
   }
 
-  tab.type(editor, "{geophone}\nAmplifier gain: 32\nInput gain: 32")
+  tab.type(editor, "{listed_geophone}\nAmplifier gain: 32\nInput gain: 32")
   tab.type("How many times", "30")
   tab.type("Which way", "times too small")
   expect tab.count(css(".suggestion .success")) > 0

@@ -2,12 +2,14 @@
 import math
 import test_tabs { css }
 import ./examples { Example }
-import ./page_helpers { editor, geophone, open_with, try_best_guess }
 import ./reading/reader
 import ./rules/causes { Cause, possible_causes }
 import ./rules/description { Description }
 import ./rules/explanations { diagnose }
 import ./rules/transfer { Motion }
+import ./testing/browsing { editor, open_with, try_best_guess }
+import ./testing/descriptions { broadband }
+import ./testing/samples { listed_geophone }
 
 // An accelerometer that was entered as a velocity sensor.
 const mislabeled = """
@@ -127,7 +129,7 @@ test "a wrong label is found together with a second slip" {
 
 test "it isn't tried where nothing was converted, or there's no gain to have a label" {
   :readable(whole) = reader.read(
-    each(geophone, Example.wrong_motion.contents(), mislabeled.replace("* SENS", "# SENS"))
+    each(listed_geophone, Example.wrong_motion.contents(), mislabeled.replace("* SENS", "# SENS"))
   ) else panic("It should be read.")
   expect possible_causes(whole.channels[0]).all(it => not it.is_wrong_label())
 }

@@ -1,13 +1,13 @@
 // The numbers in the titles are the ticket's cases.
 import math
-import ../calibration_samples {
-  accelerometer, gains, geophone, high_poles, only_channel, recalibrated,
-}
-import ../outcomes
-import ../reference_samples
 import ../rules/complex { Complex, origin, pair }
 import ../rules/description { Root }
 import ../rules/judgment
+import ../testing/outcomes { is_refused, only_channel, read, written }
+import ../testing/samples {
+  calibrated_accelerometer, calibrated_geophone, geophone_gains, high_poles, old_sensor,
+  recalibrated, station_sac, station_sheet,
+}
 import ./numbers { Unreadable }
 import ./reader
 
@@ -31,7 +31,9 @@ test "1: each way of writing the two numbers gives the same geophone" {
   )
 
   damping = each("Damping: 0.6", "Damping: 60%", "damping: 60 %", "Damping (%): 60")
-  file = only_channel(each("{natural}\n{damping}\n{gains}", "{damping}\n{gains}\n{natural}"))
+  file = only_channel(
+    each("{natural}\n{damping}\n{geophone_gains}", "{damping}\n{geophone_gains}\n{natural}")
+  )
   expect points(file.poles) == pair(-1.2, 1.6) and file.unit == :hertz
   expect points(file.zeros) == [origin, origin] and file.frequency == 200.0
   expect file.unread_lines == []
@@ -62,7 +64,7 @@ test "only a velocity sheet that lists no poles gets zeros or a frequency, if it
 }
 
 test "3: an accelerometer has just the two poles" {
-  file = only_channel(accelerometer)
+  file = only_channel(calibrated_accelerometer)
   expect points(file.poles) == pair(-30.0, 40.0) and file.zeros == [] and file.frequency is none
 }
 
@@ -90,8 +92,7 @@ test "4 and 5: the note names the poles that gave way, if any did" {
 
 test "a stated A0 is checked against the new curve" {
   // Two poles at −1.6 Hz bring the curve at 10 Hz down by 1 + 0.16².
-  whole =
-    reference_samples.read("{reference_samples.old_sensor}\nNatural frequency: 1.6\nDamping: 1")
+  whole = read("{old_sensor}\nNatural frequency: 1.6\nDamping: 1")
   expect judgment.judge(whole.channels[0], whole, none) is :misscaled(worst)
     and worst.is_near(1.0256, 1e-9)
 }
@@ -104,7 +105,7 @@ test "a bad pole is flagged, though it's near the natural frequency" {
     ("-0.00589 0.00589, -0.00589 -0.00598", "−0.00589 + 0.00589j and −0.00589 − 0.00598j"),
   )
 
-  whole = reference_samples.read(recalibrated.replace("-0.00589 ± 0.00589j", poles))
+  whole = read(recalibrated.replace("-0.00589 ± 0.00589j", poles))
   file = whole.channels[0]
   expect judgment.judge(file, whole, none) == :flagged
   expect file.flags().any(flag => file.flagged_root(flag).line == 2)
@@ -112,7 +113,7 @@ test "a bad pole is flagged, though it's near the natural frequency" {
 }
 
 test "a damping of zero or less is flagged at its line" {
-  file = only_channel(geophone.replace("0.6", each("0", "-0.6", "-1", "-125%")))
+  file = only_channel(calibrated_geophone.replace("0.6", each("0", "-0.6", "-1", "-125%")))
   expect file.flags().map(flag => file.flagged_root(flag).line else 0) == [2, 2]
 }
 
@@ -132,11 +133,11 @@ test "7: another unit, or a number that isn't above zero, is refused with its li
     ("Natural frequency: about 1 Hz", "Expected a number, but found “about 1 Hz”."),
   )
 
-  problem = refusal(geophone.replace("Natural frequency: 1 Hz", line))
+  problem = refusal(calibrated_geophone.replace("Natural frequency: 1 Hz", line))
   expect problem.line == 1 and problem.message.starts_with(message)
 }
 
-expect refusal(geophone.replace("0.6", each("0.6 Hz", "3 dB", "0,6", "60‰"))).line == 2
+expect refusal(calibrated_geophone.replace("0.6", each("0.6 Hz", "3 dB", "0,6", "60‰"))).line == 2
 
 test "a SAC file doesn't use the lines, wherever they are and whatever they say" {
   lines = each(
@@ -147,45 +148,45 @@ test "a SAC file doesn't use the lines, wherever they are and whatever they say"
     "* Natural period: 100 s\n* Damping: 0.6",
   )
 
-  sac = "* NETWORK : XX\n{reference_samples.sac}"
+  sac = "* NETWORK : XX\n{station_sac}"
   text = each("{lines}\n{sac}", "{sac}\n{lines}", sac.replace("ZEROS", "{lines}\nZEROS"))
   expect only_channel(text) == only_channel(text.replace("Natural", "A").replace("Damping", "B"))
 }
 
 test "the limit on poles counts both those that are listed and those that result" {
-  expect only_channel("{geophone}\nPoles (Hz): {"-80, ".repeat(98)}").poles.size == 100
-  expect only_channel("{geophone}\nPoles (Hz): {"-1 ± 1j, ".repeat(50)}").poles.size == 2
+  expect only_channel("{calibrated_geophone}\nPoles (Hz): {"-80, ".repeat(98)}").poles.size == 100
+  expect only_channel("{calibrated_geophone}\nPoles (Hz): {"-1 ± 1j, ".repeat(50)}").poles.size == 2
   poles = each("-80, ".repeat(99), "-1 ± 1j, ".repeat(51))
-  expect refusal("{geophone}\nPoles (Hz): {poles}") == numbers.too_many()
+  expect refusal("{calibrated_geophone}\nPoles (Hz): {poles}") == numbers.too_many()
 }
 
-const faster = geophone.replace("1 Hz", "2 Hz")
+const faster = calibrated_geophone.replace("1 Hz", "2 Hz")
 
 test "8: named sheets are two channels" {
-  [z, n] = reference_samples.read("Name: Z\n{geophone}\nName: N\n{faster}").channels
+  [z, n] = read("Name: Z\n{calibrated_geophone}\nName: N\n{faster}").channels
     else panic("There should be two channels.")
   expect z.name == "Z" and points(z.poles) == pair(-0.6, 0.8)
   expect n.name == "N" and points(n.poles) == pair(-1.2, 1.6)
 }
 
 test "a second frequency or period, or a second damping, begins another channel" {
-  first = each(geophone, "{geophone}\nPoles (Hz): -80")
+  first = each(calibrated_geophone, "{calibrated_geophone}\nPoles (Hz): -80")
   second = each(
     faster,
-    "Natural period: 0.5\nDamping: 0.6\n{gains}",
-    "Damping: 0.6\n{gains}\nNatural frequency: 2",
+    "Natural period: 0.5\nDamping: 0.6\n{geophone_gains}",
+    "Damping: 0.6\n{geophone_gains}\nNatural frequency: 2",
   )
 
-  files = reference_samples.read("{first}\n{second}").channels
+  files = read("{first}\n{second}").channels
   expect files.map(file => points(file.poles[..2])) == [pair(-0.6, 0.8), pair(-1.2, 1.6)]
   expect files.map(file => file.expected_sensitivity() else 0.0) == [6.8e7, 6.8e7]
 }
 
 test "a sheet is read beside a SAC file's channel" {
-  sac = "Name: S\n{reference_samples.sac}\nDamping: 0.7"
-  after = reference_samples.read("{sac}\nName: Z\n{geophone}\nName: N\n{faster}").channels
+  sac = "Name: S\n{station_sac}\nDamping: 0.7"
+  after = read("{sac}\nName: Z\n{calibrated_geophone}\nName: N\n{faster}").channels
   expect after.map(file => file.calibration?.hertz else 0.0) == [0.0, 1.0, 2.0]
-  before = reference_samples.read("Name: Z\n{recalibrated}\n{sac}").channels
+  before = read("Name: Z\n{recalibrated}\n{sac}").channels
   expect before.map(file => file.calibration?.hertz else 0.0) == [0.01, 0.0]
 }
 
@@ -196,19 +197,19 @@ test "4: one number without the other isn't used, and a note says what's lacking
     ("Damping: 0.6", "The natural frequency or period is lacking, so the damping"),
   )
 
-  unknown = only_channel("{reference_samples.sheet}\nKutub: 1")
-  expect only_channel("{reference_samples.sheet}\n{line}")
+  unknown = only_channel("{station_sheet}\nKutub: 1")
+  expect only_channel("{station_sheet}\n{line}")
     == Description { ..unknown, notes: unknown.notes + ["{lack} on line 6 isn't used."] }
 }
 
 test "7: without poles either, there's no channel" {
-  whole = reference_samples.read(geophone.replace("Damping: 0.6", each("", "Damping: unknown")))
+  whole = read(calibrated_geophone.replace("Damping: 0.6", each("", "Damping: unknown")))
   expect whole.channels == []
   expect whole.notes == ["The damping is lacking, so the natural frequency on line 1 isn't used."]
 }
 
 test "such a channel isn't dropped from among others, nor does it borrow their numbers" {
-  short = geophone.replace("Damping: 0.6\n", "")
+  short = calibrated_geophone.replace("Damping: 0.6\n", "")
   (text, line) = each(
     ("{short}\n{faster}", 1),
     ("{faster}\n{short}", 6),
@@ -221,12 +222,12 @@ test "such a channel isn't dropped from among others, nor does it borrow their n
 expect refusal("{each("", "Poles: -1")}\nNatural frequency: {each("0", "1 rad/s")}").line == 2
 
 test "a remark on the damping isn't a number, and holds nothing back" {
-  file = only_channel("{reference_samples.sheet}\nDamping: see the manual\nDamping:")
+  file = only_channel("{station_sheet}\nDamping: see the manual\nDamping:")
   expect file.unread_lines == [] and file.notes == ["Not recognized, so not used: lines 6, 7."]
 }
 
 test "a sheet with both a frequency and a period is told that, and not that it lacks a damping" {
-  problem = refusal(geophone.replace("Hz\n", "Hz\nNatural period: 1 s\n"))
+  problem = refusal(calibrated_geophone.replace("Hz\n", "Hz\nNatural period: 1 s\n"))
   expect problem.message.starts_with("The natural frequency is given twice, on lines 1 and 2.")
   expect not problem.message.contains("lacking")
 }
@@ -238,7 +239,7 @@ test "wherever one sheet repeats either number, the refusal names both lines" {
     ("Damping: 60%", "damping", 3),
   )
 
-  lines = "Name: Z\n{geophone}".lines().map(line => "{line}")
+  lines = "Name: Z\n{calibrated_geophone}".lines().map(line => "{line}")
   at = each(0..=lines.size)
   (first, second) = if at < own { (at + 1, own + 1) } else { (own, at + 1) }
   problem = refusal((lines[..at] + [extra] + lines[at..]).join("\n"))
@@ -248,19 +249,19 @@ test "wherever one sheet repeats either number, the refusal names both lines" {
 
 test "an absurd frequency or period is refused" {
   line = each("Natural period: 1e-320 s", "Natural frequency: 1e300 Hz")
-  expect refusal(geophone.replace("Natural frequency: 1 Hz", line)).line == 1
+  expect refusal(calibrated_geophone.replace("Natural frequency: 1 Hz", line)).line == 1
 }
 
 test "a frequency or period is read just from 10⁻⁶ to 10⁶, and then its download can be read" {
   (label, digits) = (each("frequency", "period"), each("1", "0.9999999", "1.0000001"))
   for exponent in -323..=308 {
-    text = geophone.replace("frequency: 1 Hz", "{label}: {digits}e{exponent}")
+    text = calibrated_geophone.replace("frequency: 1 Hz", "{label}: {digits}e{exponent}")
     is_in_range = -6 < exponent < 6
       or (exponent == -6 and digits != "0.9999999")
       or (exponent == 6 and digits != "1.0000001")
-    expect outcomes.is_refused(text) == not is_in_range
+    expect is_refused(text) == not is_in_range
     if is_in_range {
-      expect only_channel(outcomes.written(text)).constant?.is_near(6.8e7, 1e4) == true
+      expect only_channel(written(text)).constant?.is_near(6.8e7, 1e4) == true
     }
   }
 }

@@ -1,4 +1,4 @@
-import ./samples { broadband, broadband_in_hertz, roots }
+import ../testing/descriptions { broadband, broadband_in_hertz, roots }
 
 test "bends are at the same frequencies in either unit" {
   bends = find_bends(each(broadband(), broadband_in_hertz()))

@@ -1,6 +1,6 @@
+import ../testing/descriptions { roots }
 import ./complex { pair }
 import ./description { Description }
-import ./samples { roots }
 
 fn calibrated(listed: [Complex], hertz: F64 = 1.0, unit: RootUnit = :hertz) -> List<Complex> {
   Calibration { hertz, damping: 0.6, listed: roots(listed) }.poles(unit).map(pole => pole.at)

@@ -1,13 +1,13 @@
+import ../testing/descriptions { broadband, broadband_as_sac, broadband_in_hertz, roots }
 import ./complex { origin, pair }
 import ./description { Gain }
-import ./samples { broadband, broadband_as_sac, broadband_in_hertz, roots }
 
 fn failing(file: Description, measurement: Measurement? = none) -> List<Subject> {
   run_checks(file, measurement).filter(check => not check.agrees()).map(check => check.subject)
 }
 
 // Its curve is 1 at high frequencies, and 1 / 1.2 at 1 Hz.
-fn geophone() -> Description {
+fn bare_geophone() -> Description {
   Description { zeros: roots([origin, origin]), poles: roots(pair(-0.6, 0.8)), unit: :hertz }
 }
 
@@ -37,15 +37,21 @@ test "a missing zero is noticed even where A0 hides it" {
 
 test "gains that are quoted at different frequencies are compared along the curve" {
   gains = [Gain { label: "sensor", value: 120.0 }]
-  file = Description { ..geophone(), gains, gain_frequency: 1000.0, sensitivity_frequency: 1.0 }
+  file = Description {
+    ..bare_geophone(),
+    gains,
+    gain_frequency: 1000.0,
+    sensitivity_frequency: 1.0,
+  }
+
   expect file.expected_sensitivity()?.is_near(100.0, 0.001) == true
   expect file.transfer().amplitude(1.0).is_near(100.0, 0.001)
 }
 
 test "an unstated frequency is one that suits A0, but is never far down the slope" {
-  expect Description { ..geophone(), factor: 1.2 }.reference_frequency() == 1.0
-  expect Description { ..geophone(), factor: 1.0 }.reference_frequency() == 5.0
-  expect failing(Description { ..geophone(), factor: 100.0 }) == [:total(:factor)]
+  expect Description { ..bare_geophone(), factor: 1.2 }.reference_frequency() == 1.0
+  expect Description { ..bare_geophone(), factor: 1.0 }.reference_frequency() == 5.0
+  expect failing(Description { ..bare_geophone(), factor: 100.0 }) == [:total(:factor)]
 }
 
 test "recordings that are too large mean that the file's response is too low" {
@@ -67,7 +73,7 @@ test "a right A0 passes with no frequency, if that was a usual one within 3 dB o
     // A damped spring's response, as the textbooks give it.
     x = hertz / corner
     height = x * x / (1.0 - x * x).hypot(2.0 * damping * x)
-    file = Description { ..geophone(), poles, factor: 1.0 / height }
+    file = Description { ..bare_geophone(), poles, factor: 1.0 / height }
     if height > 0.75 { expect failing(file) == [] }
     if height < 0.5 { expect failing(file) == [:total(:factor)] }
   }

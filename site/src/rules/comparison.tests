@@ -1,6 +1,6 @@
 import math
+import ../testing/descriptions { broadband, broadband_as_sac, broadband_in_hertz, roots }
 import ./complex { Complex, origin, pair }
-import ./samples { broadband, broadband_as_sac, broadband_in_hertz, roots }
 
 fn against(response: Description, low: F64 = 0.01, high: F64 = 10.0) -> Baseline {
   Baseline { response, band: Band { low, high } }

@@ -1,5 +1,5 @@
+import ../testing/descriptions { roots }
 import ./complex { Complex, pair }
-import ./samples { roots }
 
 fn flags_of(poles: [Complex], is_digital: Bool) -> List<Flag> {
   UnplottedStage { poles: roots(poles), is_digital }.flags()

@@ -1,6 +1,6 @@
 import math
+import ../testing/descriptions { roots }
 import ./complex { Complex, origin, pair }
-import ./samples { roots }
 
 // A spring with a damping of 0.6, whose poles are this far from the origin.
 fn spring(length: F64, unit: RootUnit) -> Description {

@@ -1,7 +1,7 @@
 import math
+import ../testing/descriptions { broadband, broadband_as_sac, broadband_in_hertz, roots }
 import ./complex { Complex, origin, pair }
 import ./description { Gain }
-import ./samples { broadband, broadband_as_sac, broadband_in_hertz, roots }
 
 const amplifier = Gain { label: "amplifier", value: 8.0 }
 

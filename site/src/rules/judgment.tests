@@ -1,5 +1,5 @@
+import ../testing/descriptions { broadband, roots }
 import ./complex { Complex, origin }
-import ./samples { broadband, roots }
 
 fn judge_alone(file: Description, measurement: Measurement?) -> Judgment {
   judge(file, Contents { channels: [file] }, measurement)

@@ -1,6 +1,7 @@
 import ../examples { Example }
-import ../reference_samples { read, sac, sheet, sheet_in_volts }
 import ../rules/comparison { Band }
+import ../testing/outcomes { read }
+import ../testing/samples { sheet_in_volts, station_sac, station_sheet }
 
 fn advice(file: Str, trusted: Str) -> Text {
   how_to_compare_heights(read(file).channels[0], read(trusted).channels[0])
@@ -19,12 +20,12 @@ fn gives_heights(file: Str, trusted: Str) -> Bool {
 
 test "adding the lines that are asked for, to whichever text lacks them, gives heights" {
   texts: List<Text> = [
-    sheet,
-    sac,
+    station_sheet,
+    station_sac,
     sheet_in_volts,
-    sheet.replace("Sensor gain", "#"),
+    station_sheet.replace("Sensor gain", "#"),
     sheet_in_volts.replace("Sensor gain", "#"),
-    sac.replace("* SENS", "* ").replace("CONSTANT", "#"),
+    station_sac.replace("* SENS", "* ").replace("CONSTANT", "#"),
     Example.gain_twice.contents().replace("B058", "# "),
   ]
 
@@ -38,7 +39,7 @@ test "adding the lines that are asked for, to whichever text lacks them, gives h
 }
 
 test "a text whose totals are in volts is told that one line isn't enough" {
-  expect advice("{sheet_in_volts}\nTotal sensitivity: 1500 V/(m/s)", sheet)
+  expect advice("{sheet_in_volts}\nTotal sensitivity: 1500 V/(m/s)", station_sheet)
     == "The two curves were made equal at 1 Hz. The file's output is V, not counts. To compare heights, the file needs a line such as “Digitizer gain: 400000 counts/V”, and its output and totals changed to counts."
 }
 
@@ -46,7 +47,7 @@ test "StationXML is given a line that it can hold" {
   bare = Example.wrong_motion.contents()
     .replace("StageGain", "Other")
     .replace("InstrumentSensitivity", "Other")
-  expect not gives_heights(bare, sheet)
-  line = lines_for("file", advice(bare, sheet))
-  expect gives_heights(bare.replace("<Response>", "<Response>{line}"), sheet)
+  expect not gives_heights(bare, station_sheet)
+  line = lines_for("file", advice(bare, station_sheet))
+  expect gives_heights(bare.replace("<Response>", "<Response>{line}"), station_sheet)
 }

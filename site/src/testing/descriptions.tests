@@ -1,7 +1,7 @@
-// Files for the rules' tests, with numbers that can be worked out by hand.
+// Responses as they are once they've been read, with numbers that can be worked out by hand.
 import math
-import ./complex { Complex, origin, pair }
-import ./description { Description, Gain, Root }
+import ../rules/complex { Complex, origin, pair }
+import ../rules/description { Description, Gain, Root }
 
 pub fn roots(points: [Complex]) -> List<Root> { points.map(at => Root { at }) }
 
