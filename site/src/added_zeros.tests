@@ -1,9 +1,7 @@
 // A velocity sheet that lists no poles or zeros gets two zeros from the page.
-import ./reading/reader
 import ./rules/checks
 import ./rules/explanations { diagnose }
-import ./rules/reference { assess }
-import ./testing/outcomes { all_clear, channel, headline, written }
+import ./testing/outcomes { all_clear, channel, headline, reference_from, written }
 import ./testing/samples { calibrated_geophone }
 import ./wording/findings
 import ./wording/slips
@@ -16,7 +14,7 @@ test "a 28 Hz geophone isn't taken for a tilted accelerometer" {
   expect headline(fast) == unchecked and diagnose(file, none).suggested == []
   expect slips.portrait(file) == "a sensor, giving 6.8×10⁷ counts per m/s at 2800 Hz"
   expect not findings.unchecked_detail(file, :motion).contains("accelerometer")
-  expect assess(fast, reader.read(fast), 0, 0.01, 10.0) is :usable(_, _)
+  expect reference_from(fast) is :usable(_, _)
   expect written(fast).contains("ZEROS 3\n{"   0.000000e+00   0.000000e+00\n".repeat(3)}POLES 2")
   expect written(fast).ends_with("CONSTANT 6.799810e+07\n")
 }

@@ -1,19 +1,9 @@
 // Damages sound files in every way of some kind, and expects the all-clear only where it's true.
 import ./examples { Example }
 import ./reading/reader
-import ./rules/contents { Contents }
 import ./rules/judgment
+import ./testing/outcomes { channel, contents_of, is_cleared }
 import ./wording/findings
-
-fn read(text: Str) -> Contents {
-  :readable(whole) = reader.read(text) else panic("It should be read.")
-  whole
-}
-
-fn is_cleared(text: Str) -> Bool {
-  whole = read(text)
-  judgment.judge(whole.channels[0], whole, none) == :sound
-}
 
 // A zero in the right half-plane, as some Güralp sensors have, calls for a negative A0.
 fn roots_with(zero_sign: Int) -> Text {
@@ -36,7 +26,7 @@ test "signs have to multiply out, whichever of them are negative" {
 
 test "an A0 that the page works out leaves the polarity to the gain" {
   (zero, gain) = (each(1, -1), each(1, -1))
-  file = read("{roots_with(zero)}\nSensor gain: {gain * 800} V/(m/s)").channels[0]
+  file = contents_of("{roots_with(zero)}\nSensor gain: {gain * 800} V/(m/s)").channels[0]
   expect file.transfer().phase(1.0).to_radians().cos().is_near(F64(gain), 0.01)
 }
 
@@ -93,7 +83,7 @@ test "an unstable pole that's typed below StationXML isn't passed over" {
 test "a remark after a RESP file's pole doesn't take its place" {
   text = Example.gain_twice.contents()
     .replace("-4.443   4.443  0  0", "4.443 4.443 0 0 # was: 0 -4.443 4.443")
-  expect read(text).channels[0].flags().has(:unstable_pole(0))
+  expect channel(text).flags().has(:unstable_pole(0))
 }
 
 fn sound_files() -> List<Text> {
@@ -124,13 +114,13 @@ test "an unstable pole in any format, on any line of any other, ends the all-cle
 
 test "a remark at the end of any line changes nothing that's read" {
   text = sound_files()[each(0..3)]
-  expect read(text.replace("\n", " # was: 0 -1 0\n")) == read(text)
+  expect contents_of(text.replace("\n", " # was: 0 -1 0\n")) == contents_of(text)
 }
 
 test "nor does a comment in the middle of any of StationXML's numbers" {
   text = sound_files()[3]
   start = each(">-", ">1", ">2", ">4")
-  expect read(text.replace(start, "{start}<!-- was: -1 -->")) == read(text)
+  expect contents_of(text.replace(start, "{start}<!-- was: -1 -->")) == contents_of(text)
 }
 
 // A 1 Hz geophone with a damping of 0.707. Its A0 is 1.0008 at 5 Hz, 1.031 at 2 Hz, and √2 at 1 Hz.
@@ -154,7 +144,7 @@ test "an A0 that rests on a guess isn't cleared in any format, and the line to a
     ),
   )
 
-  whole = read(text)
+  whole = contents_of(text)
   :doubted(:guessed_frequency(doubt)) =
     judgment.judge(whole.channels[0], whole, none) else panic("It should be doubted.")
   advice = findings.how_to_settle(whole.channels[0], doubt)

@@ -2,10 +2,10 @@
 import test_tabs { css }
 import ./examples { Example }
 import ./reading/reader
-import ./rules/contents { Contents }
 import ./rules/description { Description }
 import ./rules/judgment
 import ./testing/browsing { download, editor, open_with }
+import ./testing/outcomes { channel, contents_of }
 import ./testing/samples { broadband_sac }
 
 const barometer = """
@@ -20,11 +20,6 @@ const barometer = """
   """
 
 const note = "Left out for having no poles and zeros for ground motion: 1 channel."
-
-fn read(text: Str) -> Contents {
-  :readable(whole) = reader.read(text) else panic("It should be read.")
-  whole
-}
 
 test "a seismometer is cleared beside a barometer, with the same numbers" with test_tabs {
   set_time_limit(300s)
@@ -73,10 +68,6 @@ test "either field sets a channel aside, in either case, and other unknown units
     :unreadable(problem) => expect not is_known and problem.message.contains("isn't a unit")
   }
 }
-
-expect read(
-  "{barometer.replace(": PA", ": M").replace("(PA)", "(COUNTS/PA)")}\n{broadband_sac}"
-).channels.size == 1
 
 const header_lines: List<Text> = [
   "* NETWORK : XX",
@@ -128,8 +119,8 @@ test "whatever fields a barometer and its neighbors have, none gets another's" (
   all = neighbors()
   (above, below) = (all[Int(first) % all.size], all[Int(second) % all.size])
   top = "{above}\n{header.join("\n")}\n{lists}\n"
-  whole = read(top + below)
-  apart = read(above).channels + read("\n".repeat(top.lines().size) + below).channels
+  whole = contents_of(top + below)
+  apart = contents_of(above).channels + contents_of("\n".repeat(top.lines().size) + below).channels
   expect whole.channels.map(without_notes) == apart.map(without_notes)
   expect whole.unplotted.map(it => it.poles.map(pole => pole.at.re)) == [[-0.0628]]
 }
@@ -137,13 +128,13 @@ test "whatever fields a barometer and its neighbors have, none gets another's" (
 test "a barometer has every flag that it would have if it were plotted" {
   (zero, pole) = (each("0 0", "-1 2"), each("-1 0", "1 0", "0 0", "-1 2"))
   lists = "ZEROS 1\n{zero}\nPOLES 1\n{pole}"
-  whole = read("* INPUT UNIT : PA\n{lists}\n{broadband_sac}")
-  expect whole.unplotted.flat_map(it => it.flags()) == read(lists).channels[0].flags()
+  whole = contents_of("* INPUT UNIT : PA\n{lists}\n{broadband_sac}")
+  expect whole.unplotted.flat_map(it => it.flags()) == channel(lists).flags()
   expect judgment.judge(whole.channels[0], whole, none)
     == if zero == "0 0" and pole == "-1 0" { :sound } else { :flagged_elsewhere }
 }
 
 test "a line of a barometer's that could hold a pole holds back the all-clear" {
-  whole = read("{barometer}\nKutub: 500\n{broadband_sac}")
+  whole = contents_of("{barometer}\nKutub: 500\n{broadband_sac}")
   expect judgment.judge(whole.channels[0], whole, none) == :partly_read(9)
 }

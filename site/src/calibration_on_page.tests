@@ -1,7 +1,10 @@
 // What the page makes of a natural frequency and a damping. The numbers in the titles are the
 // ticket's cases.
 import test_tabs { BrowserTab, css, role }
-import ./testing/browsing { download, editor, open_both, open_with, reference_editor }
+import ./testing/browsing {
+  download, editor, open_both, open_with, reference_editor, shown_headline,
+}
+import ./testing/outcomes { all_clear }
 import ./testing/samples {
   calibrated_accelerometer, calibrated_geophone, geophone_gains, high_poles, old_sensor,
   recalibrated,
@@ -9,10 +12,7 @@ import ./testing/samples {
 
 with test_tabs
 
-const all_clear = "This response agrees with itself."
 const origin_row = "   0.000000e+00   0.000000e+00\n"
-
-fn headline(tab: BrowserTab) -> Text { tab.texts(css(".verdict h2"))[0] }
 
 fn says(tab: BrowserTab, words: Str) -> Bool { tab.has_text(css(".verdict"), words) }
 
@@ -21,7 +21,7 @@ fn readout(tab: BrowserTab) -> Text { tab.texts(css(".key"))[0] }
 test "1: a geophone is cleared, drawn and downloaded, by its frequency or its period" {
   set_time_limit(120s)
   tab = open_with(each(calibrated_geophone, "Natural period: 1 s\nDamping: 60%\n{geophone_gains}"))
-  expect headline(tab) == all_clear and says(tab, "give the poles −0.6 ± 0.8j Hz.")
+  expect shown_headline(tab) == all_clear and says(tab, "give the poles −0.6 ± 0.8j Hz.")
   expect readout(tab) == "As written: 5.67×10⁷, +90°"
   written = download(tab)
   expect written.contains("* FREQUENCY   : 1.000000e+02 Hz\n")
@@ -35,7 +35,7 @@ test "1: a geophone is cleared, drawn and downloaded, by its frequency or its pe
   )
 
   tab.type(editor, written)
-  expect headline(tab) == all_clear
+  expect shown_headline(tab) == all_clear
 }
 
 test "2: a damping of 1 or more gives real poles, and no flag" {
@@ -59,19 +59,19 @@ test "4: a field calibration wins over the maker's poles, but only with its damp
   set_time_limit(120s)
   tab = open_with(recalibrated)
   expect says(tab, "−0.00589 ± 0.00589j gave way to −0.006 ± 0.008j")
-  expect headline(tab) == all_clear and says(tab, "a seismometer with a period of 100 s")
+  expect shown_headline(tab) == all_clear and says(tab, "a seismometer with a period of 100 s")
   expect download(tab)
     .contains("POLES 5\n  -3.769911e-02   5.026548e-02\n  -3.769911e-02  -5.026548e-02\n")
 
   tab.type(editor, recalibrated.replace("\nDamping: 0.6", ""))
-  expect headline(tab) == "Line 6 wasn't understood, and could hold a pole."
+  expect shown_headline(tab) == "Line 6 wasn't understood, and could hold a pole."
   expect says(tab, "a period of 120 s") and says(tab, "The damping is lacking")
 }
 
 test "5: a sheet's high poles are joined by the two" {
   set_time_limit(120s)
   tab = open_with(high_poles)
-  expect headline(tab) == all_clear and not says(tab, "gave way")
+  expect shown_headline(tab) == all_clear and not says(tab, "gave way")
   expect download(tab)
     .contains("POLES 5\n  -3.701843e-02   3.702961e-02\n  -3.701843e-02  -3.702961e-02\n")
 }
@@ -79,11 +79,11 @@ test "5: a sheet's high poles are joined by the two" {
 test "6: a geophone's sheet can be the reference" {
   set_time_limit(120s)
   tab = open_both(old_sensor, calibrated_geophone)
-  expect headline(tab) == "This response and the reference differ by 18%."
+  expect shown_headline(tab) == "This response and the reference differ by 18%."
   expect says(tab, "it differs from the reference by 18%, at 1 Hz.")
   expect says(tab, "In the reference: The natural frequency and damping give the poles −0.6 ± 0.8j")
   tab.type(reference_editor, calibrated_geophone.replace("0.6", "0.707"))
-  expect headline(tab) == "This response agrees with itself and with the reference."
+  expect shown_headline(tab) == "This response agrees with itself and with the reference."
   expect says(tab, "The mismatch is 0.03%")
 }
 
@@ -141,7 +141,7 @@ test "extreme frequencies and dampings are shown without a false all-clear" {
   listed = "Zeros (Hz): 0, 0\nPoles (Hz): -6e-321 ± 8e-321j\n{geophone_gains}"
   for text in [listed, calibrated_geophone.replace("1 Hz", "1e-6 Hz")] {
     tab.type(editor, text)
-    expect headline(tab) == all_clear
+    expect shown_headline(tab) == all_clear
   }
 
   for natural in ["period: 1e-320", "frequency: 1e-320", "frequency: 1e308"] {

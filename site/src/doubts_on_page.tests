@@ -1,10 +1,9 @@
-import test_tabs { BrowserTab, css, open_tab }
-import ./testing/browsing { download, editor, open_with, try_best_guess }
+import test_tabs { css, open_tab }
+import ./testing/browsing { download, editor, headlines_in, open_with, try_best_guess }
+import ./testing/outcomes { all_clear }
 import ./testing/samples { broadband_sac, listed_geophone }
 
 with test_tabs
-
-const all_clear = "This response agrees with itself."
 
 // A 30 s sensor's numbers in hertz.
 const wrong_unit = """
@@ -16,12 +15,11 @@ const wrong_unit = """
 
 const period_warning = "189 s is an unusual period. It would be 30 s if the poles are really in Hz. They were read as rad/s."
 
-fn headline(tab: BrowserTab, tone: Str) -> List<Text> { tab.texts(css(".tone-{tone} h2")) }
-
 test "a period that would be usual in the other unit holds back the all-clear" {
   set_time_limit(120s)
   tab = open_with(wrong_unit)
-  expect headline(tab, "unsure") == ["The numbers agree, but the poles may be in the wrong unit."]
+  expect headlines_in(tab, "unsure")
+    == ["The numbers agree, but the poles may be in the wrong unit."]
   expect tab.texts(css(".lead")) == [period_warning]
   expect tab.count(css(".suggestion, .note")) == 0
   text = download(tab)
@@ -37,16 +35,16 @@ test "a period that would be usual in the other unit holds back the all-clear" {
     """)
 
   tab.type(editor, wrong_unit.replace("rad/s", "Hz"))
-  expect headline(tab, "good") == [all_clear]
+  expect headlines_in(tab, "good") == [all_clear]
 }
 
 test "an unusual period marks its channel, and is a note under a worse headline" {
   set_time_limit(120s)
   tab = open_with("{listed_geophone}\n{wrong_unit}")
-  expect headline(tab, "unsure") == ["Another channel or epoch in this file needs a look."]
+  expect headlines_in(tab, "unsure") == ["Another channel or epoch in this file needs a look."]
   expect tab.texts(css(".channel-picker option")) == ["1. Unnamed", "2. Unnamed (needs a look)"]
   tab.type(editor, wrong_unit.replace("2304000", "3456000"))
-  expect headline(tab, "bad") == ["This response is off by 49%."]
+  expect headlines_in(tab, "bad") == ["This response is off by 49%."]
   expect tab.texts(css(".note")) == [period_warning]
 }
 
@@ -77,7 +75,7 @@ const guess_advice =
 
 test "a SAC file whose A0 is right at 1 Hz is cleared with no doubt" {
   tab = open_with(broadband_sac)
-  expect headline(tab, "good") == [all_clear] and tab.count(css(".lead, .note")) == 0
+  expect headlines_in(tab, "good") == [all_clear] and tab.count(css(".lead, .note")) == 0
   expect download(tab).starts_with("* Nothing has been corrected.\n* NAME ")
 }
 
@@ -85,29 +83,29 @@ test "an A0 that's right only at a guess isn't cleared, until the file names the
   set_time_limit(300s)
   text = sac_with("6.25e8", "2.5e17")
   tab = open_with(text)
-  expect headline(tab, "unsure") == [guess_headline]
+  expect headlines_in(tab, "unsure") == [guess_headline]
   expect tab.texts(css(".lead")) == ["{guess_warning} {guess_advice}"]
   expect tab.count(css(".suggestion")) == 0
   written = download(tab)
   expect written.contains("* {guess_warning}\n") and written.ends_with("CONSTANT 2.500000e+17\n")
   tab.type(editor, "Frequency: 0.05 Hz\n{text}")
-  expect headline(tab, "good") == [all_clear]
+  expect headlines_in(tab, "good") == [all_clear]
   tab.type(editor, "Frequency: 1 Hz\n{text}")
-  expect headline(tab, "bad") == ["This response is off by 9.3%."]
+  expect headlines_in(tab, "bad") == ["This response is off by 9.3%."]
 
   // Passing through the page doesn't turn the guess into a fact.
   tab.type(editor, written)
-  expect headline(tab, "unsure") == [guess_headline]
+  expect headlines_in(tab, "unsure") == [guess_headline]
 }
 
 test "a guess doesn't mark its channel, and comes before another channel's fault" {
   set_time_limit(120s)
   guessed = sac_with("6.25e8", "2.5e17")
   tab = open_with("{broadband_sac}\n{guessed}")
-  expect headline(tab, "good") == [all_clear]
+  expect headlines_in(tab, "good") == [all_clear]
   expect tab.texts(css(".channel-picker option")) == ["1. Unnamed", "2. Unnamed"]
   tab.type(editor, "{guessed}\n{wrong_unit}")
-  expect headline(tab, "unsure") == [guess_headline]
+  expect headlines_in(tab, "unsure") == [guess_headline]
 }
 
 test "a guess is a note under the period's headline, or a worse one" {
@@ -115,11 +113,12 @@ test "a guess is a note under the period's headline, or a worse one" {
 
   // At 5 Hz, the three high poles bring the curve down by 1.074 × 1.019 × 1.015.
   tab = open_with(wrong_unit.replace("2304000 at 1 Hz", "2560000"))
-  expect headline(tab, "unsure") == ["The numbers agree, but the poles may be in the wrong unit."]
+  expect headlines_in(tab, "unsure")
+    == ["The numbers agree, but the poles may be in the wrong unit."]
   expect tab.texts(css(".lead")) == [period_warning]
   expect tab.has_text(css(".note"), "A0 is right only if it was set at 5 Hz")
   tab.type(editor, sac_with("6.25e8", "7.5e17"))
-  expect headline(tab, "bad") == ["This response is off by ×3."]
+  expect headlines_in(tab, "bad") == ["This response is off by ×3."]
   expect tab.texts(css(".note")) == ["{guess_warning} {guess_advice}"]
 }
 
@@ -127,7 +126,7 @@ test "an explanation that rests on a guess says so, wherever it says what it lea
   set_time_limit(120s)
   guess = "This is at a guessed 0.2 Hz. At 1 Hz, A0's mismatch would be ×5."
   tab = open_with(sac_with("7.18e8", "2.872e17"))
-  expect headline(tab, "bad") == ["This response is off by 26%."]
+  expect headlines_in(tab, "bad") == ["This response is off by 26%."]
   expect tab.count(css("input:checked")) == 0
   expect tab.texts(css(".lead")) == [
     "Best guess: The input is really acceleration. Mending that would leave a mismatch of 0.064%. {guess}",

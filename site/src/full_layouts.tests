@@ -1,7 +1,7 @@
 // Files with the fields that data centers add around the numbers, which the examples leave out.
 // They're written from knowledge of those layouts, and weren't downloaded.
-import ./reading/reader
 import ./rules/judgment
+import ./testing/outcomes { contents_of }
 import ./wording/slips
 
 const resp = """
@@ -90,7 +90,7 @@ const station_xml = """
   """
 
 test "a sound sensor with a negative A0 is cleared in either layout" {
-  :readable(whole) = reader.read(each(resp, station_xml)) else panic("It should be read.")
+  whole = contents_of(each(resp, station_xml))
   [file] = whole.channels else panic("There should be one channel.")
   expect judgment.judge(file, whole, none) == :sound and file.notes == []
   expect slips.portrait(file)

@@ -1,17 +1,11 @@
 // Many digitizers have an analog filter, whose poles and A0 are a stage after the sensor's.
 import math
 import ./examples { Example }
-import ./reading/reader
 import ./rules/causes
 import ./rules/checks { Total }
-import ./rules/description { Description }
 import ./rules/explanations { diagnose }
+import ./testing/outcomes { channel }
 import ./wording/slips
-
-fn read(text: Str) -> Description {
-  :readable(whole) = reader.read(text) else panic("It should be read.")
-  whole.channels[0]
-}
 
 const anti_alias = """
   <Stage number="3"><PolesZeros>
@@ -25,7 +19,7 @@ const anti_alias = """
 test "a sensor's A0 in hertz is found behind a filter, and the new A0 is the sensor's own" {
   slipped =
     Example.wrong_motion.contents().replace("m/s", "m/s**2").replace("2.45957e13", "1.57812e10")
-  file = read(slipped.replace("</Response>", "{anti_alias}</Response>"))
+  file = channel(slipped.replace("</Response>", "{anti_alias}</Response>"))
   best = diagnose(file, none).suggested[0]
   expect slips.instructions(file, best).ends_with("Multiply it by 1559. Make A0 2.45957×10¹³.")
   expect best.fits()
@@ -34,7 +28,7 @@ test "a sensor's A0 in hertz is found behind a filter, and the new A0 is the sen
 test "a wrong A0 in the filter fails the check of A0 too" {
   sound = Example.wrong_motion.contents().replace("m/s", "m/s**2")
   file =
-    read(sound.replace("</Response>", "{anti_alias.replace(">63165<", ">6316.5<")}</Response>"))
+    channel(sound.replace("</Response>", "{anti_alias.replace(">63165<", ">6316.5<")}</Response>"))
   expect checks.check_total(file, :factor)?.mismatch().is_near(10.0, 0.001) == true
 }
 
@@ -76,8 +70,8 @@ test "a sound filter changes no total's mismatch, and no correction changes the 
 
   // Its gains and its A0 are for 5 Hz.
   sensor = Example.gain_twice.contents().replace("type:  A", "type: {each("A", "B")}")
-  alone = read(sensor)
-  joined = read(sensor.replace("7.29E+10", "{7.29e10 * filter.gain(5.0)}") + filter.stage())
+  alone = channel(sensor)
+  joined = channel(sensor.replace("7.29E+10", "{7.29e10 * filter.gain(5.0)}") + filter.stage())
   var tries: List<List<causes.Cause>> = [[]]
   for cause in causes.possible_causes(alone) { tries.push([cause]) }
   for tried in tries {

@@ -1,9 +1,9 @@
 // RESP and StationXML in which a stage has lost its gain.
 import ./examples { Example }
-import ./reading/reader
 import ./rules/judgment
-import ./rules/reference { assess }
-import ./testing/outcomes { all_clear, channel, has_height, headline, read, written }
+import ./testing/outcomes {
+  all_clear, channel, contents_of, has_height, headline, reference_from, written,
+}
 import ./testing/samples { resp_cut_at }
 import ./wording/comparisons
 import ./wording/slips
@@ -32,7 +32,7 @@ test "a stage that changes the unit and has no gain is named, and the others are
   expect written(text).contains("\n* Stage {stage} has no gain, ")
   expect written(text).ends_with("CONSTANT {factor}\n")
     and not written(text).contains("SENSITIVITY")
-  expect assess(text, reader.read(text), 0, 0.01, 10.0) is :unusable(obstacle)
+  expect reference_from(text) is :unusable(obstacle)
     and comparisons.why_not_compared(obstacle).ends_with("its stage {stage} has no gain.")
 }
 
@@ -110,7 +110,7 @@ test "whichever gains are lost, a chain is cleared only at its true height, or w
 test "such a channel holds back the all-clear from the others, and a whole one doesn't" {
   // The end date opens a stage before its turn.
   second = resp_cut_at(each(32, 34)).replace("03:00:00", "03:00:00\nB052F23 End date: None")
-  whole = read("{resp_cut_at(34)}\n{second}")
+  whole = contents_of("{resp_cut_at(34)}\n{second}")
   expect judgment.judge(whole.channels[0], whole, none)
     == if second.contains("419430") { :sound } else { :fault_elsewhere }
 }

@@ -4,22 +4,21 @@ import ./examples { Example }
 import ./testing/browsing {
   editor, open_both, open_with, reference_editor, set_band, try_best_guess,
 }
+import ./testing/outcomes { all_clear_with_reference }
 import ./testing/samples { digitizer_twice, old_sensor, station_sac, station_sheet }
 
 with test_tabs
 
-const all_clear = "This response agrees with itself and with the reference."
-
 test "a reference stays through a reload and a change of file, until it's cleared" {
   set_time_limit(300s)
   tab = open_both(station_sac, station_sheet)
-  expect tab.texts(css(".tone-good h2")) == [all_clear]
+  expect tab.texts(css(".tone-good h2")) == [all_clear_with_reference]
   tab.reload()
-  expect tab.texts(css(".tone-good h2")) == [all_clear]
+  expect tab.texts(css(".tone-good h2")) == [all_clear_with_reference]
   tab.click("Clear the reference")
   expect tab.texts(css(".tone-good h2")) == ["This response agrees with itself."]
   tab.click("Undo")
-  expect tab.value(editor) == station_sac and tab.is_visible(all_clear)
+  expect tab.value(editor) == station_sac and tab.is_visible(all_clear_with_reference)
   for button in ["Gain twice", "Clear"] {
     tab.click(button)
     expect tab.value(reference_editor) == station_sheet
@@ -56,7 +55,7 @@ test "a reference can be dropped, and has its own choice of channel" {
   tab.drop_files(css(".reference .drop-zone"), ["two.txt"])
   expect becomes_true(2s, () => tab.is_visible("This response and the reference differ by ×72500."))
   tab.type("Reference's channel", "2. Unnamed")
-  expect tab.is_visible(all_clear) and tab.value("Channel") == "0"
+  expect tab.is_visible(all_clear_with_reference) and tab.value("Channel") == "0"
   tab.click("Nothing wrong")
   expect tab.value("Reference's channel") == "1"
 
@@ -100,6 +99,6 @@ test "the band starts as 0.01 to 10 Hz, and means nothing without a reference" {
     ("1", "2", true), ("x", "2", false), ("1", "", false), ("0", "2", false),
   ] {
     set_band(tab, low, high)
-    expect tab.is_visible(all_clear) == is_usable
+    expect tab.is_visible(all_clear_with_reference) == is_usable
   }
 }

@@ -3,7 +3,7 @@ import test_tabs
 import ./testing/browsing {
   download, editor, open_both, open_with, reference_editor, try_best_guess,
 }
-import ./testing/outcomes { read }
+import ./testing/outcomes { contents_of }
 import ./testing/samples { digitizer_twice, old_sensor, sheet_in_volts, station_sac, station_sheet }
 
 with test_tabs
@@ -49,6 +49,6 @@ test "7: whatever the reference is, it only adds comments, and they're read back
     tab.type(reference_editor, reference)
     written = download(tab)
     expect written.contains(remark) and written.ends_with(alone)
-    expect read(written).channels.map(it => it.factor) == [5.716e8]
+    expect contents_of(written).channels.map(it => it.factor) == [5.716e8]
   }
 }

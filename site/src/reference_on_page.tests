@@ -1,13 +1,13 @@
 // What the page says of a file and its reference. The numbers in the titles are the ticket's cases.
 import test_tabs { BrowserTab, css }
 import ./testing/browsing { editor, open_both, open_with, reference_editor, set_band }
+import ./testing/outcomes { all_clear_with_reference }
 import ./testing/samples {
   digitizer_twice, factor_in_hertz, misread, old_sensor, sheet_in_volts, station_sac, station_sheet,
 }
 
 with test_tabs
 
-const all_clear = "This response agrees with itself and with the reference."
 const whole_band = "from 0.01 to 10 Hz"
 
 fn leads(tab: BrowserTab) -> List<Text> { tab.texts(css(".verdict .lead")) }
@@ -19,12 +19,13 @@ fn listed(tab: BrowserTab) -> List<Text> { tab.texts(css(".checks li:last-child 
 test "1: a file that's within 5% of its sheet is cleared, with the band and the mismatch" {
   set_time_limit(300s)
   tab = open_both(station_sac, station_sheet)
-  expect tab.texts(css(".tone-good h2")) == [all_clear]
+  expect tab.texts(css(".tone-good h2")) == [all_clear_with_reference]
     and listed(tab) == ["The reference", "Agrees"]
   agree = "Compared {whole_band}, its amplitudes agree with the reference's. The mismatch is"
   expect leads(tab) == ["{agree} 0.016%, across the band."]
   tab.type(reference_editor, station_sheet.replace("1500", "1440"))
-  expect tab.is_visible(all_clear) and leads(tab) == ["{agree} 4.2%, across the band."]
+  expect tab.is_visible(all_clear_with_reference)
+    and leads(tab) == ["{agree} 4.2%, across the band."]
   tab.type(reference_editor, station_sheet.replace("1500", "1425"))
   expect tab.texts(css(".tone-bad h2")) == ["This response and the reference differ by 5.3%."]
   expect leads(tab)
@@ -58,7 +59,8 @@ test "3: a misread sensor shows in amplitude, in phase or not at all, as the ban
     == "Compared from 1 to 10 Hz, its amplitudes agree with the reference's. The mismatch is 1.6%, at 10 Hz."
   expect tab.count(css(".suggestion")) == 0 and listed(tab) == ["The reference", "Phases differ"]
   set_band(tab, "1", "2")
-  expect tab.is_visible(all_clear) and leads(tab)[0].starts_with("Compared from 1 to 2 Hz,")
+  expect tab.is_visible(all_clear_with_reference)
+    and leads(tab)[0].starts_with("Compared from 1 to 2 Hz,")
   set_band(tab, "10", "1")
   expect tab.count(css(".tone-unsure")) == 1 and leads(tab)[0].starts_with("The band can't be used")
   expect listed(tab) == ["The reference", "Not checked"]
@@ -159,7 +161,7 @@ test "every flag in the reference's other channels can be seen, set aside or not
 test "the reference's doubts are notes" {
   set_time_limit(120s)
   tab = open_both(old_sensor, old_sensor.replace("1 at 10 Hz", "1"))
-  expect tab.is_visible(all_clear) and notes(tab).size == 1
+  expect tab.is_visible(all_clear_with_reference) and notes(tab).size == 1
   expect notes(tab)[0].starts_with("In the reference: A0 is right only if it was set at ")
 }
 

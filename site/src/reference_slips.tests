@@ -1,19 +1,14 @@
 // What a reference adds to the explanations.
 import ./rules/causes
-import ./rules/comparison { Band, Baseline }
 import ./rules/explanations { Diagnosis, diagnose }
-import ./testing/outcomes { read }
+import ./testing/outcomes { baseline_of, channel }
 import ./testing/samples {
   digitizer_twice, factor_in_hertz, misread, old_sensor, sheet_in_volts, station_sac, station_sheet,
 }
 import ./wording/slips
 
-fn baseline_of(reference: Str) -> Baseline {
-  Baseline { response: read(reference).channels[0], band: Band { low: 0.01, high: 10.0 } }
-}
-
 fn diagnosis(file: Str, reference: Str) -> Diagnosis {
-  diagnose(read(file).channels[0], none, baseline: baseline_of(reference))
+  diagnose(channel(file), none, baseline: baseline_of(reference))
 }
 
 fn fitting(file: Str, reference: Str) -> List<Text> {
@@ -59,7 +54,7 @@ test "a 120 s sensor that's misread as 19 s is found" {
 }
 
 test "the reference tells apart two slips that fit alike" {
-  alone = diagnose(read(factor_in_hertz).channels[0], none).suggested
+  alone = diagnose(channel(factor_in_hertz), none).suggested
   expect alone.map(it => it.causes) == [[:factor_converted_to(:hertz)], [:roots_too_large]]
   expect slips.summarize(alone[1]).leftover == "0.45%"
   found = diagnosis(factor_in_hertz, station_sheet)
@@ -79,10 +74,8 @@ test "neither a phase nor a height that can't be compared brings a suggestion" {
 
 test "whatever slip is planted, each mismatch left counts the reference" {
   set_time_limit(120s)
-  (sound, baseline) = (
-    read(each(station_sac, station_sheet)).channels[0],
-    baseline_of(each(station_sheet, sheet_in_volts)),
-  )
+  (sound, baseline) =
+    (channel(each(station_sac, station_sheet)), baseline_of(each(station_sheet, sheet_in_volts)))
   for slip in causes.possible_causes(sound, baseline: baseline) {
     found = diagnose(causes.correct(sound, [slip]), none, baseline: baseline)
     for it in found.suggested + found.rejected {

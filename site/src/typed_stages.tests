@@ -1,6 +1,6 @@
 // Which of a sheet's lines are multiplied into its gain.
 import ./testing/outcomes {
-  all_clear, channel, has_height, headline, is_refused, read, refusal, written,
+  all_clear, channel, contents_of, has_height, headline, is_refused, refusal, written,
 }
 import ./testing/samples { broadband_sheet }
 
@@ -18,7 +18,7 @@ test "a second gain for the sensor or the digitizer is refused, with both lines"
 }
 
 test "a sheet that's pasted twice is two channels" {
-  files = read("{broadband_sheet}\n{broadband_sheet}").channels
+  files = contents_of("{broadband_sheet}\n{broadband_sheet}").channels
   expect files.size == 2 and files.all(file => has_height(file, 6e8))
 }
 

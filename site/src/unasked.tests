@@ -1,9 +1,9 @@
 // Nothing is corrected until the person switches an explanation on.
 import test_tabs { BrowserTab, css }
 import ./examples { Example }
-import ./reading/reader
 import ./sac_writer
 import ./testing/browsing { download, editor, open_with, try_best_guess }
+import ./testing/outcomes { contents_of }
 import ./testing/samples { listed_geophone }
 
 with test_tabs
@@ -59,7 +59,7 @@ const fast_geophone =
 
 // The chart and the download have the channel's own response, and no switch is on.
 fn expect_as_pasted(tab: BrowserTab) {
-  :readable(whole) = reader.read(tab.value(editor)) else panic("It should be read.")
+  whole = contents_of(tab.value(editor))
   index = if whole.channels.size == 1 { 0 } else { tab.value("Channel").to_int() else -1 }
   written = download(tab)
   expect written.starts_with("* Nothing has been corrected.")

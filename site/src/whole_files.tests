@@ -8,6 +8,7 @@ import ./rules/contents { Contents }
 import ./rules/description { Description }
 import ./rules/explanations
 import ./sac_writer
+import ./testing/outcomes { contents_of, only_channel }
 import ./wording/findings
 import ./wording/slips
 
@@ -31,9 +32,7 @@ fn sac_file(model: Model, origin_zeros: Int = 3, extra_gain: F64 = 1.0) -> Descr
     CONSTANT {model.factor * 6e8 * extra_gain}
     """
 
-  :readable(Contents { channels: [file], .. }) =
-    reader.read(text) else panic("It should have one channel.")
-  file
+  only_channel(text)
 }
 
 fn best_guess(file: Description) -> List<Cause> {
@@ -92,14 +91,14 @@ const borehole = """
   """
 
 test "a SAC file that's normalized on the shoulder of its passband needs no correction" {
-  :readable(whole) = reader.read(borehole) else panic("It should be read.")
+  whole = contents_of(borehole)
   expect whole.channels[0].reference_frequency() == 0.02
   expect best_guess(whole.channels[0]) == []
 }
 
 test "a sheet may leave out the digitizer's gain" {
   text = Example.sound.contents().replace("Digitizer gain", "#")
-  :readable(whole) = reader.read(text) else panic("It should be read.")
+  whole = contents_of(text)
   expect best_guess(whole.channels[0]) == []
 }
 
@@ -117,8 +116,7 @@ test "true gains, in any order, give a true height in the right unit or none at 
   (kept, places) =
     ([has_sensor, true, has_digitizer, has_total], [ranks.0, ranks.1, ranks.2, ranks.3])
   lines = [0, 1, 2, 3].filter(i => kept[i]).sorted_by(i => places[i]).map(i => true_gains[i])
-  :readable(whole) = reader.read("Zeros: 0, 0\nPoles: -0.04±0.04j\nA0: 1\n{lines.join("\n")}")
-    else panic("It should be read.")
+  whole = contents_of("Zeros: 0, 0\nPoles: -0.04±0.04j\nA0: 1\n{lines.join("\n")}")
   file = whole.channels[0]
   expect checks.run_checks(file, none).all(check => check.agrees())
   expect (checks.check_total(file, :sensitivity) is not none) == kept.all(is_kept => is_kept)

@@ -2,13 +2,13 @@
 import math
 import test_tabs { css }
 import ./examples { Example }
-import ./reading/reader
 import ./rules/causes { Cause, possible_causes }
 import ./rules/description { Description }
 import ./rules/explanations { diagnose }
 import ./rules/transfer { Motion }
 import ./testing/browsing { editor, open_with, try_best_guess }
 import ./testing/descriptions { broadband }
+import ./testing/outcomes { contents_of }
 import ./testing/samples { listed_geophone }
 
 // An accelerometer that was entered as a velocity sensor.
@@ -65,7 +65,7 @@ fn converted(sensor: Sensor, real: Motion, label: Motion, input: Motion) -> Desc
   zeros = sensor.zeros - real.order + label.order - input.order
   if zeros < 0 { return none }
   factor = sensor.factor * math.tau.powi(real.order - sensor.flat_for.order)
-  :readable(whole) = reader.read("""
+  whole = contents_of("""
     * INPUT UNIT : {input.unit}
     * SENSITIVITY : 1.07e5 ({label.unit})
     * A0 : {factor}
@@ -73,7 +73,6 @@ fn converted(sensor: Sensor, real: Motion, label: Motion, input: Motion) -> Desc
     Poles: {sensor.poles}
     CONSTANT {factor * 1.07e5}
     """)
-    else panic("It should be read.")
   whole.channels[0]
 }
 
@@ -128,8 +127,8 @@ test "a wrong label is found together with a second slip" {
 }
 
 test "it isn't tried where nothing was converted, or there's no gain to have a label" {
-  :readable(whole) = reader.read(
+  whole = contents_of(
     each(listed_geophone, Example.wrong_motion.contents(), mislabeled.replace("* SENS", "# SENS"))
-  ) else panic("It should be read.")
+  )
   expect possible_causes(whole.channels[0]).all(it => not it.is_wrong_label())
 }

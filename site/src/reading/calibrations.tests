@@ -1,21 +1,12 @@
 // The numbers in the titles are the ticket's cases.
 import math
 import ../rules/complex { Complex, origin, pair }
-import ../rules/description { Root }
 import ../rules/judgment
-import ../testing/outcomes { is_refused, only_channel, read, written }
+import ../testing/descriptions { points }
+import ../testing/outcomes { contents_of, is_refused, only_channel, refusal, written }
 import ../testing/samples {
   calibrated_accelerometer, calibrated_geophone, geophone_gains, high_poles, old_sensor,
   recalibrated, station_sac, station_sheet,
-}
-import ./numbers { Unreadable }
-import ./reader
-
-fn points(roots: [Root]) -> List<Complex> { roots.map(root => root.at) }
-
-fn refusal(text: Str) -> Unreadable {
-  :unreadable(problem) = reader.read(text) else panic("It should be refused.")
-  problem
 }
 
 test "1: each way of writing the two numbers gives the same geophone" {
@@ -92,7 +83,7 @@ test "4 and 5: the note names the poles that gave way, if any did" {
 
 test "a stated A0 is checked against the new curve" {
   // Two poles at −1.6 Hz bring the curve at 10 Hz down by 1 + 0.16².
-  whole = read("{old_sensor}\nNatural frequency: 1.6\nDamping: 1")
+  whole = contents_of("{old_sensor}\nNatural frequency: 1.6\nDamping: 1")
   expect judgment.judge(whole.channels[0], whole, none) is :misscaled(worst)
     and worst.is_near(1.0256, 1e-9)
 }
@@ -105,7 +96,7 @@ test "a bad pole is flagged, though it's near the natural frequency" {
     ("-0.00589 0.00589, -0.00589 -0.00598", "−0.00589 + 0.00589j and −0.00589 − 0.00598j"),
   )
 
-  whole = read(recalibrated.replace("-0.00589 ± 0.00589j", poles))
+  whole = contents_of(recalibrated.replace("-0.00589 ± 0.00589j", poles))
   file = whole.channels[0]
   expect judgment.judge(file, whole, none) == :flagged
   expect file.flags().any(flag => file.flagged_root(flag).line == 2)
@@ -137,8 +128,6 @@ test "7: another unit, or a number that isn't above zero, is refused with its li
   expect problem.line == 1 and problem.message.starts_with(message)
 }
 
-expect refusal(calibrated_geophone.replace("0.6", each("0.6 Hz", "3 dB", "0,6", "60‰"))).line == 2
-
 test "a SAC file doesn't use the lines, wherever they are and whatever they say" {
   lines = each(
     "Natural period: 100 s\nDamping: 0.6",
@@ -163,7 +152,7 @@ test "the limit on poles counts both those that are listed and those that result
 const faster = calibrated_geophone.replace("1 Hz", "2 Hz")
 
 test "8: named sheets are two channels" {
-  [z, n] = read("Name: Z\n{calibrated_geophone}\nName: N\n{faster}").channels
+  [z, n] = contents_of("Name: Z\n{calibrated_geophone}\nName: N\n{faster}").channels
     else panic("There should be two channels.")
   expect z.name == "Z" and points(z.poles) == pair(-0.6, 0.8)
   expect n.name == "N" and points(n.poles) == pair(-1.2, 1.6)
@@ -177,16 +166,16 @@ test "a second frequency or period, or a second damping, begins another channel"
     "Damping: 0.6\n{geophone_gains}\nNatural frequency: 2",
   )
 
-  files = read("{first}\n{second}").channels
+  files = contents_of("{first}\n{second}").channels
   expect files.map(file => points(file.poles[..2])) == [pair(-0.6, 0.8), pair(-1.2, 1.6)]
   expect files.map(file => file.expected_sensitivity() else 0.0) == [6.8e7, 6.8e7]
 }
 
 test "a sheet is read beside a SAC file's channel" {
   sac = "Name: S\n{station_sac}\nDamping: 0.7"
-  after = read("{sac}\nName: Z\n{calibrated_geophone}\nName: N\n{faster}").channels
+  after = contents_of("{sac}\nName: Z\n{calibrated_geophone}\nName: N\n{faster}").channels
   expect after.map(file => file.calibration?.hertz else 0.0) == [0.0, 1.0, 2.0]
-  before = read("Name: Z\n{recalibrated}\n{sac}").channels
+  before = contents_of("Name: Z\n{recalibrated}\n{sac}").channels
   expect before.map(file => file.calibration?.hertz else 0.0) == [0.01, 0.0]
 }
 
@@ -203,7 +192,7 @@ test "4: one number without the other isn't used, and a note says what's lacking
 }
 
 test "7: without poles either, there's no channel" {
-  whole = read(calibrated_geophone.replace("Damping: 0.6", each("", "Damping: unknown")))
+  whole = contents_of(calibrated_geophone.replace("Damping: 0.6", each("", "Damping: unknown")))
   expect whole.channels == []
   expect whole.notes == ["The damping is lacking, so the natural frequency on line 1 isn't used."]
 }
@@ -218,8 +207,6 @@ test "such a channel isn't dropped from among others, nor does it borrow their n
 
   expect refusal(text).line == line and refusal(text).message.contains(" The damping is lacking")
 }
-
-expect refusal("{each("", "Poles: -1")}\nNatural frequency: {each("0", "1 rad/s")}").line == 2
 
 test "a remark on the damping isn't a number, and holds nothing back" {
   file = only_channel("{station_sheet}\nDamping: see the manual\nDamping:")

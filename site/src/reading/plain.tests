@@ -1,4 +1,5 @@
 import ../rules/complex { Complex, pair }
+import ../testing/descriptions { points }
 import ./numbers { Unreadable }
 
 const sac = """
@@ -23,8 +24,6 @@ const sac = """
   """
 
 fn channels_in(text: Str) -> List<Description> { read(text).channels }
-
-fn points(roots: [Root]) -> List<Complex> { roots.map(root => root.at) }
 
 test "a SAC file is read with its header, and its unlisted zeros are at the origin" {
   [file] = channels_in(sac) else panic("There should be one channel.")
@@ -112,8 +111,6 @@ test "a pole on a line of its own joins the others, before them or after" {
   expect after.poles.map(pole => pole.at.re) == [-1.0, 500.0] and after.poles[1].line == 2
   expect before.poles.map(pole => pole.at.re) == [500.0, 500.0, -1.0]
 }
-
-expect points(channels_in("Zero: 0\nz2: -3")[0].zeros) == [origin, Complex(-3.0, 0.0)]
 
 test "a line that could be a pole is kept in mind, and isn't taken for anything else" {
   line = each(

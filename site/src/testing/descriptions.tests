@@ -5,6 +5,8 @@ import ../rules/description { Description, Gain, Root }
 
 pub fn roots(points: [Complex]) -> List<Root> { points.map(at => Root { at }) }
 
+pub fn points(roots: [Root]) -> List<Complex> { roots.map(root => root.at) }
+
 // The curve is flat at 1 Hz, so A0 is the product of the three high poles, to within 0.01%.
 pub fn broadband() -> Description {
   Description {

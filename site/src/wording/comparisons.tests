@@ -1,10 +1,10 @@
 import ../examples { Example }
 import ../rules/comparison { Band }
-import ../testing/outcomes { read }
+import ../testing/outcomes { channel }
 import ../testing/samples { sheet_in_volts, station_sac, station_sheet }
 
 fn advice(file: Str, trusted: Str) -> Text {
-  how_to_compare_heights(read(file).channels[0], read(trusted).channels[0])
+  how_to_compare_heights(channel(file), channel(trusted))
 }
 
 // The lines that the advice quotes for one of the two texts.
@@ -14,8 +14,8 @@ fn lines_for(name: Str, advice: Str) -> Text {
 }
 
 fn gives_heights(file: Str, trusted: Str) -> Bool {
-  baseline = Baseline { response: read(trusted).channels[0], band: Band { low: 1.0, high: 2.0 } }
-  baseline.gives_heights(read(file).channels[0])
+  baseline = Baseline { response: channel(trusted), band: Band { low: 1.0, high: 2.0 } }
+  baseline.gives_heights(channel(file))
 }
 
 test "adding the lines that are asked for, to whichever text lacks them, gives heights" {
