@@ -1,5 +1,4 @@
-// What the page makes of a natural frequency and a damping. The numbers in the titles are the
-// ticket's cases.
+// What the page makes of a natural frequency and a damping.
 import test_tabs { BrowserTab, css, role }
 import ./testing/browsing {
   download, editor, open_both, open_with, reference_editor, shown_headline,
@@ -18,7 +17,7 @@ fn says(tab: BrowserTab, words: Str) -> Bool { tab.has_text(css(".verdict"), wor
 
 fn readout(tab: BrowserTab) -> Text { tab.texts(css(".key"))[0] }
 
-test "1: a geophone is cleared, drawn and downloaded, by its frequency or its period" {
+test "a geophone is cleared, drawn and downloaded, by its frequency or its period" {
   set_time_limit(120s)
   tab = open_with(each(calibrated_geophone, "Natural period: 1 s\nDamping: 60%\n{geophone_gains}"))
   expect shown_headline(tab) == all_clear and says(tab, "give the poles −0.6 ± 0.8j Hz.")
@@ -38,7 +37,7 @@ test "1: a geophone is cleared, drawn and downloaded, by its frequency or its pe
   expect shown_headline(tab) == all_clear
 }
 
-test "2: a damping of 1 or more gives real poles, and no flag" {
+test "a damping of 1 or more gives real poles, and no flag" {
   set_time_limit(120s)
   tab = open_with("Natural period: 0.5 s\nDamping: 1.25\n{geophone_gains}")
   expect says(tab, "give the poles −1 and −4 Hz.") and tab.count(css(".flags li")) == 0
@@ -48,14 +47,14 @@ test "2: a damping of 1 or more gives real poles, and no flag" {
   expect readout(tab) == "As written: 1.36×10⁷, +127°"
 }
 
-test "3: an accelerometer gets no zeros" {
+test "an accelerometer gets no zeros" {
   set_time_limit(120s)
   tab = open_with(calibrated_accelerometer)
   expect says(tab, "give the poles −30 ± 40j Hz.") and not says(tab, "zeros")
   expect says(tab, "an accelerometer, giving 102000 counts per m/s² at 1 Hz.")
 }
 
-test "4: a field calibration wins over the maker's poles, but only with its damping" {
+test "a field calibration wins over the maker's poles, but only with its damping" {
   set_time_limit(120s)
   tab = open_with(recalibrated)
   expect says(tab, "−0.00589 ± 0.00589j gave way to −0.006 ± 0.008j")
@@ -68,7 +67,7 @@ test "4: a field calibration wins over the maker's poles, but only with its damp
   expect says(tab, "a period of 120 s") and says(tab, "The damping is lacking")
 }
 
-test "5: a sheet's high poles are joined by the two" {
+test "a sheet's high poles are joined by the two" {
   set_time_limit(120s)
   tab = open_with(high_poles)
   expect shown_headline(tab) == all_clear and not says(tab, "gave way")
@@ -76,7 +75,7 @@ test "5: a sheet's high poles are joined by the two" {
     .contains("POLES 5\n  -3.701843e-02   3.702961e-02\n  -3.701843e-02  -3.702961e-02\n")
 }
 
-test "6: a geophone's sheet can be the reference" {
+test "a geophone's sheet can be the reference" {
   set_time_limit(120s)
   tab = open_both(old_sensor, calibrated_geophone)
   expect shown_headline(tab) == "This response and the reference differ by 18%."
@@ -87,7 +86,7 @@ test "6: a geophone's sheet can be the reference" {
   expect says(tab, "The mismatch is 0.03%")
 }
 
-test "7: a bad frequency is refused, and a lacking damping is named, in either box" {
+test "a bad frequency is refused, and a lacking damping is named, in either box" {
   set_time_limit(120s)
   short = calibrated_geophone.replace("Damping: 0.6\n", "")
   lack = "The damping is lacking, so the natural frequency on line 1 isn't used."
@@ -104,7 +103,7 @@ test "7: a bad frequency is refused, and a lacking damping is named, in either b
     == ["The reference isn't used, since no poles or zeros were found in it. {lack}"]
 }
 
-test "8: each channel has its own poles" {
+test "each channel has its own poles" {
   set_time_limit(120s)
   tab = open_with(
     "Name: Z\n{calibrated_geophone}\nName: N\n{calibrated_geophone.replace("1 Hz", "2 Hz")}"
@@ -115,7 +114,7 @@ test "8: each channel has its own poles" {
   expect says(tab, "give the poles −1.2 ± 1.6j Hz.")
 }
 
-test "the welcome shows the new lines" {
+test "the welcome shows how to type a natural frequency and a damping" {
   tab = test_tabs.open_tab("/")
   tab.click("Clear")
   for line in ["Natural frequency: 1 Hz", "Natural period: 1 s", "Damping: 0.6", "Damping: 60%"] {

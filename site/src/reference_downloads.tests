@@ -1,4 +1,4 @@
-// What a download says of the reference. The numbers in the titles are the ticket's cases.
+// What a download says of the reference.
 import test_tabs
 import ./testing/browsing {
   download, editor, open_both, open_with, reference_editor, try_best_guess,
@@ -8,7 +8,7 @@ import ./testing/samples { digitizer_twice, old_sensor, sheet_in_volts, station_
 
 with test_tabs
 
-test "2: a download says how the response in it compares, corrected or not" {
+test "a download says how the response in it compares, corrected or not" {
   set_time_limit(300s)
   tab = open_both(digitizer_twice, station_sheet)
   untouched = download(tab)
@@ -32,7 +32,7 @@ test "2: a download says how the response in it compares, corrected or not" {
   expect tab.is_visible("This response agrees with itself and with the reference.")
 }
 
-test "7: whatever the reference is, it only adds comments, and they're read back as comments" {
+test "whatever the reference is, it only adds comments, and they're read back as comments" {
   set_time_limit(300s)
   tab = open_with(station_sac)
   alone = download(tab).cut_text("corrected.\n").1 else panic("It should say that it's as pasted.")

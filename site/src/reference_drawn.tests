@@ -31,7 +31,7 @@ test "a reference that gives only a shape meets the file at 1 Hz, or else the co
   expect tab.texts(css(".key"))[2] == "Reference, made equal at 1 Hz: 6×10⁸, −1°"
 }
 
-test "5: the old sensor's file makes waves too large, if the reference is right" {
+test "the old sensor's file makes waves too large, if the reference is right" {
   set_time_limit(120s)
   tab = open_both(old_sensor, station_sheet)
   expect tab.has_text(css(".recordings"), "If the reference is right")

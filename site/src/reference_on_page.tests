@@ -1,4 +1,4 @@
-// What the page says of a file and its reference. The numbers in the titles are the ticket's cases.
+// What the page says of a file and its reference.
 import test_tabs { BrowserTab, css }
 import ./testing/browsing { editor, open_both, open_with, reference_editor, set_band }
 import ./testing/outcomes { all_clear_with_reference }
@@ -16,7 +16,7 @@ fn notes(tab: BrowserTab) -> List<Text> { tab.texts(css(".verdict .note")) }
 
 fn listed(tab: BrowserTab) -> List<Text> { tab.texts(css(".checks li:last-child :is(h3, .badge)")) }
 
-test "1: a file that's within 5% of its sheet is cleared, with the band and the mismatch" {
+test "a file that's within 5% of its sheet is cleared, with the band and the mismatch" {
   set_time_limit(300s)
   tab = open_both(station_sac, station_sheet)
   expect tab.texts(css(".tone-good h2")) == [all_clear_with_reference]
@@ -36,7 +36,7 @@ test "1: a file that's within 5% of its sheet is cleared, with the band and the 
   expect listed(tab) == ["Kind of motion", "Agrees"]
 }
 
-test "2: a gain that's in both totals twice is the best guess" {
+test "a gain that's in both totals twice is the best guess" {
   set_time_limit(120s)
   tab = open_both(digitizer_twice, station_sheet)
   expect tab.texts(css(".tone-bad h2")) == ["This response and the reference differ by ×400000."]
@@ -46,7 +46,7 @@ test "2: a gain that's in both totals twice is the best guess" {
   ]
 }
 
-test "3: a misread sensor shows in amplitude, in phase or not at all, as the band narrows" {
+test "a misread sensor shows in amplitude, in phase or not at all, as the band narrows" {
   set_time_limit(300s)
   tab = open_both(misread, misread.replace("(Hz)", "(rad/s)"))
   expect leads(tab)[0]
@@ -66,7 +66,7 @@ test "3: a misread sensor shows in amplitude, in phase or not at all, as the ban
   expect listed(tab) == ["The reference", "Not checked"]
 }
 
-test "4: a file that's off by itself keeps its headline, and one explanation of two" {
+test "a file that's off by itself keeps its headline, and one explanation of two" {
   set_time_limit(300s)
   tab = open_with(factor_in_hertz)
   expect tab.is_visible("This response is off by ×248.") and tab.count(css(".suggestion")) == 2
@@ -78,7 +78,7 @@ test "4: a file that's off by itself keeps its headline, and one explanation of 
     .has("The poles and zeros have a factor of 2π too many. Leaves 43%")
 }
 
-test "5: the verdict first says that a file which nothing explains may be another sensor's" {
+test "the verdict first says that a file which nothing explains may be another sensor's" {
   set_time_limit(120s)
   tab = open_both(old_sensor, station_sheet)
   expect tab.texts(css(".verdict p"))[..2] == [
@@ -89,7 +89,7 @@ test "5: the verdict first says that a file which nothing explains may be anothe
   expect tab.count(css(".suggestion .success")) == 0
 }
 
-test "6: a reference in volts gives only the shape" {
+test "a reference in volts gives only the shape" {
   set_time_limit(300s)
   tab = open_both(station_sac, sheet_in_volts)
   for file in [station_sac, digitizer_twice] {
@@ -106,7 +106,7 @@ test "6: a reference in volts gives only the shape" {
   expect leads(tab)[1].ends_with("It differs in shape from the reference by ×5810, at 0.01 Hz.")
 }
 
-test "7: reversed polarity takes the headline, or is a note under a bad one" {
+test "reversed polarity takes the headline, or is a note under a bad one" {
   set_time_limit(300s)
   detail =
     "The polarity is reversed from the reference's, as the phases differ by over 170° throughout."
@@ -121,7 +121,7 @@ test "7: reversed polarity takes the headline, or is a note under a bad one" {
     and notes(tab)[1] == detail
 }
 
-test "8: a reference that's flagged, or off by itself, isn't used" {
+test "a reference that's flagged, or off by itself, isn't used" {
   set_time_limit(300s)
   headline = "The file's own numbers agree, but it wasn't compared with the reference."
   flag = "Unstable pole Line 2 of the reference: 80 has a positive real part, so the output would grow without end. Was a minus sign lost?"

@@ -1,4 +1,3 @@
-// The numbers in the titles are the ticket's cases.
 import math
 import ../rules/complex { Complex, origin, pair }
 import ../rules/judgment
@@ -9,7 +8,7 @@ import ../testing/samples {
   recalibrated, station_sac, station_sheet,
 }
 
-test "1: each way of writing the two numbers gives the same geophone" {
+test "each way of writing the two numbers gives the same geophone" {
   natural = each(
     "Natural frequency: 2 Hz",
     "Natural frequency: 2",
@@ -54,7 +53,7 @@ test "only a velocity sheet that lists no poles gets zeros or a frequency, if it
   expect file.zeros.size == zeros and file.frequency == hertz
 }
 
-test "3: an accelerometer has just the two poles" {
+test "an accelerometer has just the two poles" {
   file = only_channel(calibrated_accelerometer)
   expect points(file.poles) == pair(-30.0, 40.0) and file.zeros == [] and file.frequency is none
 }
@@ -71,7 +70,7 @@ test "the two poles are the same whichever unit the listed roots are in" {
   expect points(file.poles + file.zeros).has(Complex(-80.0, 0.0))
 }
 
-test "4 and 5: the note names the poles that gave way, if any did" {
+test "the note names the poles that gave way, if any did" {
   expect only_channel(recalibrated).notes == [
     "The natural frequency and damping give the poles −0.006 ± 0.008j Hz. The listed −0.00589 ± 0.00589j gave way to −0.006 ± 0.008j Hz.",
   ]
@@ -108,7 +107,7 @@ test "a damping of zero or less is flagged at its line" {
   expect file.flags().map(flag => file.flagged_root(flag).line else 0) == [2, 2]
 }
 
-test "7: another unit, or a number that isn't above zero, is refused with its line" {
+test "another unit, or a number that isn't above zero, is refused with its line" {
   (line, message) = each(
     ("Natural frequency: 0 Hz", "The natural frequency has to be above zero."),
     ("Natural frequency: -1", "The natural frequency has to be above zero."),
@@ -151,7 +150,7 @@ test "the limit on poles counts both those that are listed and those that result
 
 const faster = calibrated_geophone.replace("1 Hz", "2 Hz")
 
-test "8: named sheets are two channels" {
+test "named sheets are two channels" {
   [z, n] = contents_of("Name: Z\n{calibrated_geophone}\nName: N\n{faster}").channels
     else panic("There should be two channels.")
   expect z.name == "Z" and points(z.poles) == pair(-0.6, 0.8)
@@ -179,7 +178,7 @@ test "a sheet is read beside a SAC file's channel" {
   expect before.map(file => file.calibration?.hertz else 0.0) == [0.01, 0.0]
 }
 
-test "4: one number without the other isn't used, and a note says what's lacking" {
+test "one number without the other isn't used, and a note says what's lacking" {
   (line, lack) = each(
     ("Natural period: 100 s", "The damping is lacking, so the natural period"),
     ("Natural frequency: 0.01", "The damping is lacking, so the natural frequency"),
@@ -191,7 +190,7 @@ test "4: one number without the other isn't used, and a note says what's lacking
     == Description { ..unknown, notes: unknown.notes + ["{lack} on line 6 isn't used."] }
 }
 
-test "7: without poles either, there's no channel" {
+test "a sheet with one of the two numbers and no poles has no channel" {
   whole = contents_of(calibrated_geophone.replace("Damping: 0.6", each("", "Damping: unknown")))
   expect whole.channels == []
   expect whole.notes == ["The damping is lacking, so the natural frequency on line 1 isn't used."]
