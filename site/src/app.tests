@@ -1,46 +1,11 @@
-import test_tabs { css, role }
-import ./testing/browsing { editor, open_with, path_of }
-import ./testing/samples { listed_geophone }
+// The page as a whole. The tests of its parts are in on_page/.
+import test_tabs { css }
+import ./testing/browsing { open_both, open_with, try_best_guess }
+import ./testing/samples {
+  digitizer_twice, factor_in_hertz, listed_geophone, sheet_in_volts, station_sheet,
+}
 
 with test_tabs
-
-test "the curve passes through the right places on its axes" {
-  tab = open_with(listed_geophone)
-  expect tab.texts(css("#chart-title")) == ["Sensitivity V per m/s"]
-  expect tab.texts(css(".tick.below")) == ["0.01", "0.1", "1", "10", "100"]
-  expect tab.texts(css(".amplitude .tick")) == ["10⁻²", "10⁻¹", "10⁰", "10¹", "10²", "10³", "10⁴"]
-  expect path_of(tab, ".amplitude path.written").contains("L50.00,16.67 ")
-  expect path_of(tab, ".phase path.written").contains("L50.00,25.00 ")
-
-  // For acceleration it's 1000 / 2π, on an axis from 10⁻¹ to 10³.
-  tab.click("Acceleration")
-  expect tab.texts(css("#chart-title")) == ["Sensitivity V per m/s²"]
-  expect path_of(tab, ".amplitude path.written").contains("L50.00,19.95 ")
-  expect path_of(tab, ".phase path.written").contains("L50.00,50.00 ")
-}
-
-test "text that can't be read gets a reason, and no stale curve" {
-  tab = open_with("POLES 1\n-0,5 0")
-  expect tab.has_text(role(:alert), "Line 2: A comma between digits")
-  expect tab.count(css(".chart")) == 0
-  tab.type(editor, "Selamat pagi")
-  expect tab.is_visible("No poles or zeros were found in this text.")
-  tab.type(editor, "")
-  expect tab.count(css(".alert")) == 0 and tab.is_visible("What you can paste")
-  tab.click("Nothing wrong")
-  expect tab.value(editor).starts_with("Name: A 30 s") and tab.count(css(".chart")) == 1
-}
-
-test "the curve can be read at a frequency that's typed or pointed at" {
-  tab = open_with(listed_geophone)
-  expect tab.texts(css(".key")) == ["As written: 1000, +90°"]
-  tab.type("Frequency to read at", "0.01")
-  expect tab.texts(css(".key")) == ["As written: 0.12, +179°"]
-  tab.type("Frequency to read at", each("", "0", "-1"))
-  expect tab.texts(css(".key")) == ["As written"]
-  tab.hover(css(".amplitude"))
-  expect tab.value("Frequency to read at").to_float()?.is_near(1.0, 0.02) == true
-}
 
 test "absurd numbers are shown without a false all-clear" {
   set_time_limit(120s)
@@ -83,4 +48,19 @@ test "no column is squeezed, on any screen" {
       }
     }
   }
+}
+
+test "random use with a reference breaks nothing" {
+  set_time_limit(300s)
+  open_both(digitizer_twice, "{station_sheet}\n{sheet_in_volts}").run_random_steps(60)
+}
+
+test "three curves and their keys fit a phone" {
+  set_time_limit(120s)
+  tab = open_both(factor_in_hertz, "{sheet_in_volts}\n{station_sheet}")
+  try_best_guess(tab)
+  tab.resize(360, 800)
+  expect tab.count(css(".key")) == 3 and not tab.overflows_horizontally(css("html"))
+  expect not tab.overflows_horizontally(css(".readout"))
+  expect tab.bounding_box(css(".reference .drop-zone")).width >= 300.0
 }

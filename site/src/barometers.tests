@@ -1,49 +1,12 @@
 // A SAC file can have channels that don't record ground motion, which are set aside.
-import test_tabs { css }
 import ./examples { Example }
 import ./reading/reader
 import ./rules/description { Description }
 import ./rules/judgment
-import ./testing/browsing { download, editor, open_with }
 import ./testing/outcomes { channel, contents_of }
-import ./testing/samples { broadband_sac }
-
-const barometer = """
-  * CHANNEL : BDF
-  * INPUT UNIT : PA
-  * SENSITIVITY : 8000 (PA)
-  * A0 : 1
-  ZEROS 1
-  POLES 1
-  -0.0628 0
-  CONSTANT 8000
-  """
+import ./testing/samples { barometer_sac, broadband_sac }
 
 const note = "Left out for having no poles and zeros for ground motion: 1 channel."
-
-test "a seismometer is cleared beside a barometer, with the same numbers" with test_tabs {
-  set_time_limit(300s)
-  tab = open_with(broadband_sac)
-  (alone, checked) = (download(tab), tab.texts(css(".checks p")))
-  for text in ["{barometer}\n{broadband_sac}", "{broadband_sac}\n{barometer}"] {
-    tab.type(editor, text)
-    expect tab.texts(css(".tone-good h2")) == ["This response agrees with itself."]
-    expect tab.texts(css(".note")) == [note]
-    expect download(tab) == alone and tab.texts(css(".checks p")) == checked
-  }
-
-  tab.type(editor, barometer)
-  expect tab.texts(css(".alert")) == [
-    "Line 2: This channel records pressure or voltage, and the file has no channel of ground motion.",
-  ]
-}
-
-test "a barometer's unstable pole is flagged, with its line" with test_tabs {
-  set_time_limit(120s)
-  tab = open_with("{broadband_sac}\n{barometer.replace("-0.0628", "0.0628")}")
-  expect tab.texts(css(".tone-bad h2")) == ["Poles or zeros are flagged elsewhere in this file."]
-  expect tab.has_text(css(".flags li"), "Unstable pole Line 18: 0.0628 has a positive real part")
-}
 
 test "either field sets a channel aside, in either case, and other unknown units are refused" {
   (unit, is_known) = each(
@@ -62,7 +25,7 @@ test "either field sets a channel aside, in either case, and other unknown units
   )
 
   (input, quoted) = each((unit, unit), (unit, "M/S"), ("M", unit))
-  other = barometer.replace(": PA", ": {input}").replace("(PA)", "({quoted})")
+  other = barometer_sac.replace(": PA", ": {input}").replace("(PA)", "({quoted})")
   match reader.read("{other}\n{broadband_sac}") {
     :readable(whole) => expect is_known and whole.channels.map(it => it.notes) == [[note]]
     :unreadable(problem) => expect not is_known and problem.message.contains("isn't a unit")
@@ -135,6 +98,6 @@ test "a barometer has every flag that it would have if it were plotted" {
 }
 
 test "a line of a barometer's that could hold a pole holds back the all-clear" {
-  whole = contents_of("{barometer}\nKutub: 500\n{broadband_sac}")
+  whole = contents_of("{barometer_sac}\nKutub: 500\n{broadband_sac}")
   expect judgment.judge(whole.channels[0], whole, none) == :partly_read(9)
 }

@@ -1,58 +1,13 @@
 // A SAC file gets its zeros at the origin from the sensitivity's label, even if that's wrong.
 import math
-import test_tabs { css }
 import ./examples { Example }
 import ./rules/causes { Cause, possible_causes }
 import ./rules/description { Description }
 import ./rules/explanations { diagnose }
 import ./rules/transfer { Motion }
-import ./testing/browsing { editor, open_with, try_best_guess }
 import ./testing/descriptions { broadband }
 import ./testing/outcomes { contents_of }
-import ./testing/samples { listed_geophone }
-
-// An accelerometer that was entered as a velocity sensor.
-const mislabeled = """
-  * INPUT UNIT : M
-  * SENSITIVITY : 1.07e5 (M/S)
-  * A0 : 9.866e7
-  ZEROS 1
-  POLES 3
-  -222.1 222.1
-  -222.1 -222.1
-  -1000 0
-  CONSTANT 1.05566e13
-  """
-
-test "an accelerometer that was entered as a velocity sensor is offered that slip" with test_tabs {
-  set_time_limit(120s)
-  tab = open_with(mislabeled)
-  expect tab.texts(css(".suggestion h3")) == [
-    "The file was made from the wrong label, and its sensitivity is really per m/s².",
-    "A zero at the origin is missing.",
-  ]
-
-  expect tab.texts(css(".suggestion .badge"))[0] == "Mismatch left: under 0.01%"
-  expect tab.is_visible(
-    "Change the sensitivity's unit from m/s to m/s², and add 1 zero at the origin. Keep the other numbers."
-  )
-
-  try_best_guess(tab)
-  tab.click("Convert")
-  tab.click("Download")
-  text = tab.downloads()[0].text()
-  for line in [
-    "* A0          : 9.866000e+07",
-    "* SENSITIVITY : 1.070000e+05 (M/S**2)",
-    "ZEROS 2",
-    "CONSTANT 1.055660e+13",
-  ] {
-    expect text.lines().has(line)
-  }
-
-  tab.type(editor, text)
-  expect tab.is_visible("This response agrees with itself.")
-}
+import ./testing/samples { listed_geophone, mislabeled_accelerometer }
 
 // `zeros` is how many it has for displacement, and `factor` is A0 at 1 Hz where the curve is flat.
 table Sensor    | zeros: Int | flat_for: Motion | factor: F64 | poles: Str {
@@ -128,7 +83,11 @@ test "a wrong label is found together with a second slip" {
 
 test "it isn't tried where nothing was converted, or there's no gain to have a label" {
   whole = contents_of(
-    each(listed_geophone, Example.wrong_motion.contents(), mislabeled.replace("* SENS", "# SENS"))
+    each(
+      listed_geophone,
+      Example.wrong_motion.contents(),
+      mislabeled_accelerometer.replace("* SENS", "# SENS"),
+    )
   )
   expect possible_causes(whole.channels[0]).all(it => not it.is_wrong_label())
 }

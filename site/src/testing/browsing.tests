@@ -27,6 +27,8 @@ pub fn shown_headline(tab: BrowserTab) -> Text { tab.texts(css(".verdict h2"))[0
 // It's empty if the verdict is in another tone.
 pub fn headlines_in(tab: BrowserTab, tone: Str) -> List<Text> { tab.texts(css(".tone-{tone} h2")) }
 
+pub fn verdict_says(tab: BrowserTab, words: Str) -> Bool { tab.has_text(css(".verdict"), words) }
+
 pub fn path_of(tab: BrowserTab, selector: Str) -> Text { tab.attribute(css(selector), "d") else "" }
 
 pub fn try_best_guess(tab: BrowserTab) { tab.click(css(".suggestion:first-of-type input")) }

@@ -138,3 +138,28 @@ pub const repeated_digitizer = Example.gain_twice.contents()
 pub fn resp_cut_at(count: Int) -> Text {
   Example.gain_twice.contents().lines()[..count].map(line => "{line}").join("\n")
 }
+
+// A SAC file's channel that records air pressure.
+pub const barometer_sac = """
+  * CHANNEL : BDF
+  * INPUT UNIT : PA
+  * SENSITIVITY : 8000 (PA)
+  * A0 : 1
+  ZEROS 1
+  POLES 1
+  -0.0628 0
+  CONSTANT 8000
+  """
+
+// An accelerometer that was entered as a velocity sensor.
+pub const mislabeled_accelerometer = """
+  * INPUT UNIT : M
+  * SENSITIVITY : 1.07e5 (M/S)
+  * A0 : 9.866e7
+  ZEROS 1
+  POLES 3
+  -222.1 222.1
+  -222.1 -222.1
+  -1000 0
+  CONSTANT 1.05566e13
+  """

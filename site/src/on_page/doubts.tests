@@ -1,7 +1,8 @@
+// An unusual period, and an A0 that rests on a guessed frequency.
 import test_tabs { css, open_tab }
-import ./testing/browsing { download, editor, headlines_in, open_with, try_best_guess }
-import ./testing/outcomes { all_clear }
-import ./testing/samples { broadband_sac, listed_geophone }
+import ../testing/browsing { download, editor, headlines_in, open_with, try_best_guess }
+import ../testing/outcomes { all_clear }
+import ../testing/samples { broadband_sac, listed_geophone }
 
 with test_tabs
 

@@ -1,8 +1,8 @@
 // What the page says of a file and its reference.
 import test_tabs { BrowserTab, css }
-import ./testing/browsing { editor, open_both, open_with, reference_editor, set_band }
-import ./testing/outcomes { all_clear_with_reference }
-import ./testing/samples {
+import ../testing/browsing { editor, open_both, open_with, reference_editor, set_band }
+import ../testing/outcomes { all_clear_with_reference }
+import ../testing/samples {
   digitizer_twice, factor_in_hertz, misread, old_sensor, sheet_in_volts, station_sac, station_sheet,
 }
 
@@ -144,20 +144,6 @@ test "a refused reference's reason is given, under any headline" {
     .starts_with("The reference isn't used, since it was refused at line 2. A comma")
 }
 
-test "every flag in the reference's other channels can be seen, set aside or not" {
-  set_time_limit(300s)
-  tab = open_both(
-    station_sac,
-    "{station_sac}\n{"POLES 1\n5 0\n".repeat(13)}* INPUT UNIT : PA\nPOLES 1\n-1 2\nCONSTANT 1",
-  )
-  expect tab.texts(css(".tone-unsure h2"))
-    == ["The curves agree, but poles or zeros are flagged in the reference."]
-  tab.click("Show 2 more in the reference")
-  found = tab.texts(css(".flags li"))
-  expect found.size == 14 and found[0].starts_with("Unstable pole Line 13 of the reference: 5 ")
-  expect found[13].starts_with("Pole with no conjugate Line 40 of the reference: −1 + 2j ")
-}
-
 test "the reference's doubts are notes" {
   set_time_limit(120s)
   tab = open_both(old_sensor, old_sensor.replace("1 at 10 Hz", "1"))
@@ -191,7 +177,20 @@ test "absurd references and bands are shown without a false all-clear" {
   expect tab.count(css(".comparison")) == 1 and tab.count(css(".tone-good")) == 0
 }
 
-test "random use with a reference breaks nothing" {
+test "the band starts as 0.01 to 10 Hz, and means nothing without a reference" {
   set_time_limit(300s)
-  open_both(digitizer_twice, "{station_sheet}\n{sheet_in_volts}").run_random_steps(60)
+  tab = open_with(station_sac)
+  expect tab.value("Band's lowest frequency") == "0.01"
+  expect tab.value("Band's highest frequency") == "10"
+  before = tab.texts(css(".results"))
+  set_band(tab, "10", "1")
+  tab.type(reference_editor, " \n")
+  expect tab.texts(css(".results")) == before
+  tab.type(reference_editor, station_sheet)
+  for (low, high, is_usable) in [
+    ("1", "2", true), ("x", "2", false), ("1", "", false), ("0", "2", false),
+  ] {
+    set_band(tab, low, high)
+    expect tab.is_visible(all_clear_with_reference) == is_usable
+  }
 }

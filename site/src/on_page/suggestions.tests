@@ -1,6 +1,7 @@
+// The explanations that are offered, and what each would leave.
 import test_tabs { css, open_tab }
-import ./testing/browsing { editor, open_with, path_of, try_best_guess }
-import ./testing/samples { listed_geophone }
+import ../testing/browsing { download, editor, open_with, path_of, try_best_guess }
+import ../testing/samples { listed_geophone, mislabeled_accelerometer, repeated_digitizer }
 
 with test_tabs
 
@@ -88,23 +89,6 @@ test "partial and rejected explanations show what they leave too" {
     .has("The sensor gain is applied twice, through the sensitivity. Leaves ×80")
 }
 
-test "a reversed polarity is noted" {
-  tab = open_with(listed_geophone)
-  expect tab.count(css(".note")) == 0
-  tab.type(editor, "{listed_geophone}\nTotal sensitivity: -1200")
-  expect tab.texts(css(".note")).map(note => "{note.first_bytes(24)}")
-    == ["The sign of the sensitiv", "The polarity is reversed"]
-}
-
-test "the corrected curve has its own phase and readout, for the motion that's plotted" {
-  tab = open_with("ZEROS 2\nPOLES 2\n-3.769911 5.026548\n-3.769911 -5.026548\nCONSTANT 1200")
-  try_best_guess(tab)
-  expect tab.texts(css(".tried h3")) == ["A zero at the origin is missing."]
-  expect tab.texts(css(".key")) == ["As written: 159, 0°", "Corrected: 1000, +90°"]
-  expect path_of(tab, ".phase path.written").contains("L50.00,50.00 ")
-  expect path_of(tab, ".phase path.corrected").contains("L50.00,25.00 ")
-}
-
 test "a gain that's applied twice is divided out, and one that's missing is multiplied in" {
   (total, advice) = each((120000, "Divide"), (1200, "Multiply"))
   tab = open_with("{listed_geophone}\nAmplifier gain: 10\nTotal sensitivity: {total}")
@@ -131,4 +115,42 @@ test "a slip that would only hide a tilt isn't the best guess, and says what it 
   tab.click(css("summary"))
   expect tab.texts(css(".rejected li"))
     .has("The poles and zeros have a factor of 2π too many. Leaves ×6.28")
+}
+
+test "an accelerometer that was entered as a velocity sensor is offered that slip" {
+  set_time_limit(120s)
+  tab = open_with(mislabeled_accelerometer)
+  expect tab.texts(css(".suggestion h3")) == [
+    "The file was made from the wrong label, and its sensitivity is really per m/s².",
+    "A zero at the origin is missing.",
+  ]
+
+  expect tab.texts(css(".suggestion .badge"))[0] == "Mismatch left: under 0.01%"
+  expect tab.is_visible(
+    "Change the sensitivity's unit from m/s to m/s², and add 1 zero at the origin. Keep the other numbers."
+  )
+
+  try_best_guess(tab)
+  tab.click("Convert")
+  tab.click("Download")
+  text = tab.downloads()[0].text()
+  for line in [
+    "* A0          : 9.866000e+07",
+    "* SENSITIVITY : 1.070000e+05 (M/S**2)",
+    "ZEROS 2",
+    "CONSTANT 1.055660e+13",
+  ] {
+    expect text.lines().has(line)
+  }
+
+  tab.type(editor, text)
+  expect tab.is_visible("This response agrees with itself.")
+}
+
+test "trying the best guess for a repeated stage gives the right download" {
+  set_time_limit(120s)
+  tab = open_with(repeated_digitizer)
+  expect tab.has_text(css(".lead"), "Best guess: The stage 4 gain repeats an earlier stage.")
+  try_best_guess(tab)
+  expect download(tab).ends_with("CONSTANT 2.281824e+09\n")
 }

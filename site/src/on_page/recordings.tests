@@ -1,6 +1,11 @@
+// Comparing the station's recordings, and what a slip does to them.
 import test_tabs { css, open_tab }
-import ./testing/browsing { editor, open_with, path_of, try_best_guess }
-import ./testing/samples { listed_geophone }
+import ../testing/browsing {
+  editor, open_both, open_with, path_of, reference_editor, try_best_guess,
+}
+import ../testing/samples {
+  digitizer_twice, listed_geophone, old_sensor, sheet_in_volts, station_sac, station_sheet,
+}
 
 with test_tabs
 
@@ -77,4 +82,26 @@ test "a comparison counts only against the response that it was made with" {
     expect tab.texts(css(".checks h3")).has("Your recordings") == is_same_response
     expect tab.value("How many times") == "30"
   }
+}
+
+test "the old sensor's file makes waves too large, if the reference is right" {
+  set_time_limit(120s)
+  tab = open_both(old_sensor, station_sheet)
+  expect tab.has_text(css(".recordings"), "If the reference is right")
+  expect tab.texts(css(".trace strong"))
+    == ["×3530 too large", "×12.5 too large", "×8.81 too large"]
+  expect tab.texts(css(".magnitude")) == ["Magnitude +3.55", "Magnitude +1.10", "Magnitude +0.94"]
+  tab.type(reference_editor, sheet_in_volts)
+  expect tab.count(css(".trace")) == 0
+}
+
+test "the traces give way to an explanation's, and go when the heights agree" {
+  set_time_limit(120s)
+  tab = open_both(digitizer_twice, station_sheet.replace("1500", "1440"))
+  expect tab.texts(css(".trace strong"))[1] == "×417000 too small"
+  try_best_guess(tab)
+  expect tab.has_text(css(".recordings"), "If the explanation that you're trying is right")
+  expect tab.texts(css(".trace strong"))[1] == "×400000 too small"
+  tab.type(editor, station_sac)
+  expect tab.count(css(".trace")) == 0
 }

@@ -1,7 +1,8 @@
+// The largest inputs that the limits allow.
 import test_tabs { becomes_true, css, open_tab }
-import ./examples { Example }
-import ./testing/browsing { open_both, open_with }
-import ./testing/samples { broadband_sac, calibrated_geophone }
+import ../examples { Example }
+import ../testing/browsing { open_both, open_with }
+import ../testing/samples { broadband_sac, calibrated_geophone }
 
 with test_tabs
 

@@ -1,10 +1,10 @@
 // What the page makes of a natural frequency and a damping.
 import test_tabs { BrowserTab, css, role }
-import ./testing/browsing {
-  download, editor, open_both, open_with, reference_editor, shown_headline,
+import ../testing/browsing {
+  download, editor, open_both, open_with, reference_editor, shown_headline, verdict_says,
 }
-import ./testing/outcomes { all_clear }
-import ./testing/samples {
+import ../testing/outcomes { all_clear }
+import ../testing/samples {
   calibrated_accelerometer, calibrated_geophone, geophone_gains, high_poles, old_sensor,
   recalibrated,
 }
@@ -13,14 +13,12 @@ with test_tabs
 
 const origin_row = "   0.000000e+00   0.000000e+00\n"
 
-fn says(tab: BrowserTab, words: Str) -> Bool { tab.has_text(css(".verdict"), words) }
-
 fn readout(tab: BrowserTab) -> Text { tab.texts(css(".key"))[0] }
 
 test "a geophone is cleared, drawn and downloaded, by its frequency or its period" {
   set_time_limit(120s)
   tab = open_with(each(calibrated_geophone, "Natural period: 1 s\nDamping: 60%\n{geophone_gains}"))
-  expect shown_headline(tab) == all_clear and says(tab, "give the poles −0.6 ± 0.8j Hz.")
+  expect shown_headline(tab) == all_clear and verdict_says(tab, "give the poles −0.6 ± 0.8j Hz.")
   expect readout(tab) == "As written: 5.67×10⁷, +90°"
   written = download(tab)
   expect written.contains("* FREQUENCY   : 1.000000e+02 Hz\n")
@@ -40,37 +38,38 @@ test "a geophone is cleared, drawn and downloaded, by its frequency or its perio
 test "a damping of 1 or more gives real poles, and no flag" {
   set_time_limit(120s)
   tab = open_with("Natural period: 0.5 s\nDamping: 1.25\n{geophone_gains}")
-  expect says(tab, "give the poles −1 and −4 Hz.") and tab.count(css(".flags li")) == 0
+  expect verdict_says(tab, "give the poles −1 and −4 Hz.") and tab.count(css(".flags li")) == 0
   expect readout(tab) == "As written: 1.17×10⁷, +121°"
   tab.type(editor, "Natural period: 0.5 s\nDamping: 1\n{geophone_gains}")
-  expect says(tab, "give the poles −2 and −2 Hz.") and tab.count(css(".flags li")) == 0
+  expect verdict_says(tab, "give the poles −2 and −2 Hz.") and tab.count(css(".flags li")) == 0
   expect readout(tab) == "As written: 1.36×10⁷, +127°"
 }
 
 test "an accelerometer gets no zeros" {
   set_time_limit(120s)
   tab = open_with(calibrated_accelerometer)
-  expect says(tab, "give the poles −30 ± 40j Hz.") and not says(tab, "zeros")
-  expect says(tab, "an accelerometer, giving 102000 counts per m/s² at 1 Hz.")
+  expect verdict_says(tab, "give the poles −30 ± 40j Hz.") and not verdict_says(tab, "zeros")
+  expect verdict_says(tab, "an accelerometer, giving 102000 counts per m/s² at 1 Hz.")
 }
 
 test "a field calibration wins over the maker's poles, but only with its damping" {
   set_time_limit(120s)
   tab = open_with(recalibrated)
-  expect says(tab, "−0.00589 ± 0.00589j gave way to −0.006 ± 0.008j")
-  expect shown_headline(tab) == all_clear and says(tab, "a seismometer with a period of 100 s")
+  expect verdict_says(tab, "−0.00589 ± 0.00589j gave way to −0.006 ± 0.008j")
+  expect shown_headline(tab) == all_clear
+    and verdict_says(tab, "a seismometer with a period of 100 s")
   expect download(tab)
     .contains("POLES 5\n  -3.769911e-02   5.026548e-02\n  -3.769911e-02  -5.026548e-02\n")
 
   tab.type(editor, recalibrated.replace("\nDamping: 0.6", ""))
   expect shown_headline(tab) == "Line 6 wasn't understood, and could hold a pole."
-  expect says(tab, "a period of 120 s") and says(tab, "The damping is lacking")
+  expect verdict_says(tab, "a period of 120 s") and verdict_says(tab, "The damping is lacking")
 }
 
 test "a sheet's high poles are joined by the two" {
   set_time_limit(120s)
   tab = open_with(high_poles)
-  expect shown_headline(tab) == all_clear and not says(tab, "gave way")
+  expect shown_headline(tab) == all_clear and not verdict_says(tab, "gave way")
   expect download(tab)
     .contains("POLES 5\n  -3.701843e-02   3.702961e-02\n  -3.701843e-02  -3.702961e-02\n")
 }
@@ -79,11 +78,14 @@ test "a geophone's sheet can be the reference" {
   set_time_limit(120s)
   tab = open_both(old_sensor, calibrated_geophone)
   expect shown_headline(tab) == "This response and the reference differ by 18%."
-  expect says(tab, "it differs from the reference by 18%, at 1 Hz.")
-  expect says(tab, "In the reference: The natural frequency and damping give the poles −0.6 ± 0.8j")
+  expect verdict_says(tab, "it differs from the reference by 18%, at 1 Hz.")
+  expect verdict_says(
+    tab,
+    "In the reference: The natural frequency and damping give the poles −0.6 ± 0.8j",
+  )
   tab.type(reference_editor, calibrated_geophone.replace("0.6", "0.707"))
   expect shown_headline(tab) == "This response agrees with itself and with the reference."
-  expect says(tab, "The mismatch is 0.03%")
+  expect verdict_says(tab, "The mismatch is 0.03%")
 }
 
 test "a bad frequency is refused, and a lacking damping is named, in either box" {
@@ -101,25 +103,6 @@ test "a bad frequency is refused, and a lacking damping is named, in either box"
   tab.type(reference_editor, short)
   expect tab.texts(css(".obstacle"))
     == ["The reference isn't used, since no poles or zeros were found in it. {lack}"]
-}
-
-test "each channel has its own poles" {
-  set_time_limit(120s)
-  tab = open_with(
-    "Name: Z\n{calibrated_geophone}\nName: N\n{calibrated_geophone.replace("1 Hz", "2 Hz")}"
-  )
-  expect tab.texts(css(".channel-picker option")) == ["1. Z", "2. N"]
-  expect says(tab, "give the poles −0.6 ± 0.8j Hz.")
-  tab.type("Channel", "2. N")
-  expect says(tab, "give the poles −1.2 ± 1.6j Hz.")
-}
-
-test "the welcome shows how to type a natural frequency and a damping" {
-  tab = test_tabs.open_tab("/")
-  tab.click("Clear")
-  for line in ["Natural frequency: 1 Hz", "Natural period: 1 s", "Damping: 0.6", "Damping: 60%"] {
-    expect tab.has_text(css(".results"), line)
-  }
 }
 
 test "extreme frequencies and dampings are shown without a false all-clear" {
@@ -147,4 +130,14 @@ test "extreme frequencies and dampings are shown without a false all-clear" {
     tab.type(editor, "Natural {natural}\nDamping: 0.6\n{geophone_gains}")
     expect tab.has_text(role(:alert), "Line 1: The natural ") and tab.count(css(".chart")) == 0
   }
+}
+
+test "a fast geophone's motion isn't checked, and it can be the reference" {
+  set_time_limit(120s)
+  fast = calibrated_geophone.replace("1 Hz", "28 Hz")
+  tab = open_with(fast)
+  expect shown_headline(tab) == "The numbers agree, but the kind of motion couldn't be checked."
+  expect tab.count(css(".suggestion")) == 0 and not tab.screen().contains("accelerometer")
+  tab.type(reference_editor, fast)
+  expect tab.has_text(css(".comparison"), "its amplitudes agree with the reference's")
 }

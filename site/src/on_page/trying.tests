@@ -1,10 +1,12 @@
 // Nothing is corrected until the person switches an explanation on.
 import test_tabs { BrowserTab, css }
-import ./examples { Example }
-import ./sac_writer
-import ./testing/browsing { download, editor, open_with, try_best_guess }
-import ./testing/outcomes { contents_of }
-import ./testing/samples { listed_geophone }
+import ../examples { Example }
+import ../sac_writer
+import ../testing/browsing {
+  download, editor, open_both, open_with, reference_editor, try_best_guess,
+}
+import ../testing/outcomes { contents_of }
+import ../testing/samples { digitizer_twice, listed_geophone, station_sheet }
 
 with test_tabs
 
@@ -105,4 +107,25 @@ test "no example is corrected unasked, and nor is a file that's unlike its recor
   tab.type("Which way", "times too small")
   expect tab.count(css(".suggestion .success")) > 0
   expect_as_pasted(tab)
+}
+
+test "changing the reference, its channel or the band switches an explanation off" {
+  set_time_limit(300s)
+  tab = open_both(digitizer_twice, "{station_sheet}\n{station_sheet}")
+  for step in ["edit", "channel", "low", "high", "clear"] {
+    try_best_guess(tab)
+    expect tab.count(css("input:checked")) == 1
+    match step {
+      "edit" => tab.type(reference_editor, "{station_sheet}\n{station_sheet}\n")
+      "channel" => tab.type("Reference's channel", "2. Unnamed")
+      "low" => tab.type("Band's lowest frequency", "0.02")
+      "high" => tab.type("Band's highest frequency", "5")
+      else => {
+        tab.click("Clear the reference")
+        tab.click("Undo")
+      }
+    }
+
+    expect tab.count(css(".suggestion")) == 1 and tab.count(css("input:checked")) == 0
+  }
 }

@@ -1,6 +1,7 @@
+// The pins, the table and the map, which show what each pole and zero does.
 import test_tabs { css, open_tab }
-import ./testing/browsing { editor, open_with, path_of }
-import ./testing/samples { listed_geophone }
+import ../testing/browsing { editor, open_with, path_of }
+import ../testing/samples { listed_geophone }
 
 with test_tabs
 
