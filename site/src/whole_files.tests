@@ -2,13 +2,13 @@
 import ./examples { Example }
 import ./plot { Frame }
 import ./reading/reader
-import ./rules/causes { Cause }
+import ./rules/causes
 import ./rules/checks
 import ./rules/contents { Contents }
 import ./rules/description { Description }
 import ./rules/explanations
 import ./sac_writer
-import ./testing/outcomes { contents_of, only_channel }
+import ./testing/outcomes { best_guess, contents_of, only_channel }
 import ./wording/findings
 import ./wording/slips
 
@@ -33,10 +33,6 @@ fn sac_file(model: Model, origin_zeros: Int = 3, extra_gain: F64 = 1.0) -> Descr
     """
 
   only_channel(text)
-}
-
-fn best_guess(file: Description) -> List<Cause> {
-  explanations.diagnose(file, none).suggested.first()?.causes else []
 }
 
 test "common sensors pass, and slips that are planted in them are found" (model: Model) {
@@ -94,34 +90,4 @@ test "a SAC file that's normalized on the shoulder of its passband needs no corr
   whole = contents_of(borehole)
   expect whole.channels[0].reference_frequency() == 0.02
   expect best_guess(whole.channels[0]) == []
-}
-
-test "a sheet may leave out the digitizer's gain" {
-  text = Example.sound.contents().replace("Digitizer gain", "#")
-  whole = contents_of(text)
-  expect best_guess(whole.channels[0]) == []
-}
-
-const true_gains: List<Text> = [
-  "Sensor gain: 2000 V/(m/s)",
-  "Amplifier gain: 20 dB",
-  "Digitizer gain: 2.5 µV/count",
-  "Total sensitivity: 8e9 counts/(m/s)",
-]
-
-test "true gains, in any order, give a true height in the right unit or none at all" (
-  ranks: (u8, u8, u8, u8),
-) {
-  (has_sensor, has_digitizer, has_total) = (each(true, false), each(true, false), each(true, false))
-  (kept, places) =
-    ([has_sensor, true, has_digitizer, has_total], [ranks.0, ranks.1, ranks.2, ranks.3])
-  lines = [0, 1, 2, 3].filter(i => kept[i]).sorted_by(i => places[i]).map(i => true_gains[i])
-  whole = contents_of("Zeros: 0, 0\nPoles: -0.04±0.04j\nA0: 1\n{lines.join("\n")}")
-  file = whole.channels[0]
-  expect checks.run_checks(file, none).all(check => check.agrees())
-  expect (checks.check_total(file, :sensitivity) is not none) == kept.all(is_kept => is_kept)
-  expect file.is_scaled() == (has_sensor or has_total)
-  if not file.is_scaled() { return }
-  (height, unit) = if has_total or has_digitizer { (8e9, "counts") } else { (2e4, "V") }
-  expect file.output == unit and file.transfer().amplitude(1.0).is_near(height, height * 1e-3)
 }

@@ -1,10 +1,12 @@
 // What the page would make of a text, worked out with no page.
 import ../reading/numbers { Unreadable }
 import ../reading/reader
+import ../rules/causes { Cause }
 import ../rules/checks
 import ../rules/comparison { Band, Baseline }
 import ../rules/contents { Contents }
 import ../rules/description { Description }
+import ../rules/explanations
 import ../rules/judgment { Judgment }
 import ../rules/reference { Reference, assess }
 import ../sac_writer
@@ -68,4 +70,8 @@ pub fn written(text: Str) -> Text {
 // Whether the curve is this high at that frequency, to within 0.2%.
 pub fn has_height(file: Description, height: F64, hertz: F64 = 1.0) -> Bool {
   (file.transfer().amplitude(hertz) / height).is_near(1.0, 0.002)
+}
+
+pub fn best_guess(file: Description) -> List<Cause> {
+  explanations.diagnose(file, none).suggested.first()?.causes else []
 }

@@ -1,10 +1,10 @@
-// A SAC file can have channels that don't record ground motion, which are set aside.
-import ./examples { Example }
-import ./reading/reader
-import ./rules/description { Description }
-import ./rules/judgment
-import ./testing/outcomes { channel, contents_of }
-import ./testing/samples { barometer_sac, broadband_sac }
+// Where a SAC file's or a sheet's channels begin, and which are set aside.
+import ../examples { Example }
+import ../rules/description { Description }
+import ../rules/judgment
+import ../testing/outcomes { channel, contents_of }
+import ../testing/samples { barometer_sac, broadband_sac }
+import ./reader
 
 const note = "Left out for having no poles and zeros for ground motion: 1 channel."
 

@@ -1,6 +1,8 @@
 // The frequency that's written beside A0, the sensor's gain or the total.
-import ./examples { Example }
-import ./testing/outcomes { all_clear, channel, has_height, headline, is_refused, refusal, written }
+import ../examples { Example }
+import ../testing/outcomes {
+  all_clear, channel, has_height, headline, is_refused, refusal, written,
+}
 
 // A0 should be 1.414 at 1 Hz, and 1.001 at 5 Hz.
 fn sheet_with_factor(factor: Str) -> Text {

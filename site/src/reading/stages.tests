@@ -1,12 +1,12 @@
 // RESP and StationXML in which a stage has lost its gain.
-import ./examples { Example }
-import ./rules/judgment
-import ./testing/outcomes {
+import ../examples { Example }
+import ../rules/judgment
+import ../testing/outcomes {
   all_clear, channel, contents_of, has_height, headline, reference_from, written,
 }
-import ./testing/samples { resp_cut_at }
-import ./wording/comparisons
-import ./wording/slips
+import ../testing/samples { resp_cut_at }
+import ../wording/comparisons
+import ../wording/slips
 
 // Its sensor's gain is left, but not the digitizer's or the total.
 const xml_without_digitizer = Example.wrong_motion.contents()
@@ -43,9 +43,9 @@ test "a file that ends after its last stage's gain is whole" {
 
 // `code` is the RESP blockette that gives its units, and `fields` are those of its number, its
 // input and its output.
-data Stage { code: Text, fields: (Text, Text, Text), input: Text, output: Text, gain: F64 }
+data WrittenStage { code: Text, fields: (Text, Text, Text), input: Text, output: Text, gain: F64 }
 
-fn Stage.resp(self, number: Int, has_gain: Bool) -> Text {
+fn WrittenStage.resp(self, number: Int, has_gain: Bool) -> Text {
   gain: Text = if has_gain { "B058F03 Stage: {number}\nB058F04 Gain: {@gain}\n" } else { "" }
   (stage, input, output) = @fields
   units =
@@ -53,7 +53,7 @@ fn Stage.resp(self, number: Int, has_gain: Bool) -> Text {
   if number == 1 { "B053F03 Type: A\n{units}B053F07 A0: 1\n{gain}" } else { units + gain }
 }
 
-fn Stage.xml(self, number: Int, has_gain: Bool) -> Text {
+fn WrittenStage.xml(self, number: Int, has_gain: Bool) -> Text {
   gain: Text = if has_gain { "<StageGain><Value>{@gain}</Value></StageGain>" } else { "" }
   """
     <Stage number="{number}"><PolesZeros>
@@ -77,10 +77,16 @@ test "whichever gains are lost, a chain is cleared only at its true height, or w
 
   // The second and fourth stages change no unit, however that's spelled.
   chain = [
-    Stage { code: "B053", fields: coefficients, input: "M/S**2", output: "V", gain: 2.0 },
-    Stage { code: "B054", fields: coefficients, input: "Volts", output: "V", gain: 1.0 },
-    Stage { code, fields, input: each("V", ""), output: "COUNTS", gain: 4e5 },
-    Stage { code: "B054", fields: coefficients, input: "COUNTS", output: "count", gain: 1.0 },
+    WrittenStage { code: "B053", fields: coefficients, input: "M/S**2", output: "V", gain: 2.0 },
+    WrittenStage { code: "B054", fields: coefficients, input: "Volts", output: "V", gain: 1.0 },
+    WrittenStage { code, fields, input: each("V", ""), output: "COUNTS", gain: 4e5 },
+    WrittenStage {
+      code: "B054",
+      fields: coefficients,
+      input: "COUNTS",
+      output: "count",
+      gain: 1.0,
+    },
   ]
 
   kept = [each(true, false), each(true, false), each(true, false), each(true, false)]

@@ -1,8 +1,10 @@
 // Which of a sheet's lines are multiplied into its gain.
-import ./testing/outcomes {
-  all_clear, channel, contents_of, has_height, headline, is_refused, refusal, written,
+import ../examples { Example }
+import ../rules/checks
+import ../testing/outcomes {
+  all_clear, best_guess, channel, contents_of, has_height, headline, is_refused, refusal, written,
 }
-import ./testing/samples { broadband_sheet }
+import ../testing/samples { broadband_sheet }
 
 test "a second gain for the sensor or the digitizer is refused, with both lines" {
   (line, first) = each(
@@ -92,4 +94,34 @@ test "stages that can follow one another are all multiplied, however they're lab
   digitizer = each("Digitizer gain: 400000 counts/V", "Bit weight: 2.5 µV/count")
   text = "{roots}\n{sensor}: 1500 V/(m/s)\n{amplifiers}\n{digitizer}"
   expect headline(text) == all_clear and has_height(channel(text), 6e9)
+}
+
+test "a sheet may leave out the digitizer's gain" {
+  text = Example.sound.contents().replace("Digitizer gain", "#")
+  whole = contents_of(text)
+  expect best_guess(whole.channels[0]) == []
+}
+
+const true_gains: List<Text> = [
+  "Sensor gain: 2000 V/(m/s)",
+  "Amplifier gain: 20 dB",
+  "Digitizer gain: 2.5 µV/count",
+  "Total sensitivity: 8e9 counts/(m/s)",
+]
+
+test "true gains, in any order, give a true height in the right unit or none at all" (
+  ranks: (u8, u8, u8, u8),
+) {
+  (has_sensor, has_digitizer, has_total) = (each(true, false), each(true, false), each(true, false))
+  (kept, places) =
+    ([has_sensor, true, has_digitizer, has_total], [ranks.0, ranks.1, ranks.2, ranks.3])
+  lines = [0, 1, 2, 3].filter(i => kept[i]).sorted_by(i => places[i]).map(i => true_gains[i])
+  whole = contents_of("Zeros: 0, 0\nPoles: -0.04±0.04j\nA0: 1\n{lines.join("\n")}")
+  file = whole.channels[0]
+  expect checks.run_checks(file, none).all(check => check.agrees())
+  expect (checks.check_total(file, :sensitivity) is not none) == kept.all(is_kept => is_kept)
+  expect file.is_scaled() == (has_sensor or has_total)
+  if not file.is_scaled() { return }
+  (height, unit) = if has_total or has_digitizer { (8e9, "counts") } else { (2e4, "V") }
+  expect file.output == unit and file.transfer().amplitude(1.0).is_near(height, height * 1e-3)
 }
