@@ -127,6 +127,8 @@ test "another unit, or a number that isn't above zero, is refused with its line"
   expect problem.line == 1 and problem.message.starts_with(message)
 }
 
+expect refusal(calibrated_geophone.replace("0.6", each("0.6 Hz", "3 dB", "0,6", "60‰"))).line == 2
+
 test "a SAC file doesn't use the lines, wherever they are and whatever they say" {
   lines = each(
     "Natural period: 100 s\nDamping: 0.6",
@@ -206,6 +208,8 @@ test "such a channel isn't dropped from among others, nor does it borrow their n
 
   expect refusal(text).line == line and refusal(text).message.contains(" The damping is lacking")
 }
+
+expect refusal("{each("", "Poles: -1")}\nNatural frequency: {each("0", "1 rad/s")}").line == 2
 
 test "a remark on the damping isn't a number, and holds nothing back" {
   file = only_channel("{station_sheet}\nDamping: see the manual\nDamping:")

@@ -32,6 +32,10 @@ test "either field sets a channel aside, in either case, and other unknown units
   }
 }
 
+expect contents_of(
+  "{barometer_sac.replace(": PA", ": M").replace("(PA)", "(COUNTS/PA)")}\n{broadband_sac}"
+).channels.size == 1
+
 const header_lines: List<Text> = [
   "* NETWORK : XX",
   "* CHANNEL : BDF",

@@ -112,6 +112,8 @@ test "a pole on a line of its own joins the others, before them or after" {
   expect before.poles.map(pole => pole.at.re) == [500.0, 500.0, -1.0]
 }
 
+expect points(channels_in("Zero: 0\nz2: -3")[0].zeros) == [origin, Complex(-3.0, 0.0)]
+
 test "a line that could be a pole is kept in mind, and isn't taken for anything else" {
   line = each(
     "Pole 500",
