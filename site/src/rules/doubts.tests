@@ -1,6 +1,10 @@
 import math
 import ../testing/descriptions { roots }
+import ../testing/outcomes { contents_of, is_cleared, only_channel }
+import ../testing/samples { calibrated_geophone, high_poles, sound_files }
+import ../wording/findings
 import ./complex { Complex, origin, pair }
+import ./judgment
 
 // A spring with a damping of 0.6, whose poles are this far from the origin.
 fn spring(length: F64, unit: RootUnit) -> Description {
@@ -44,4 +48,54 @@ test "only a seismometer's own poles give a period to doubt" {
   accelerometer = roots(pair(-222.1, 222.1) + [Complex(-1000.0, 0.0)])
   expect period_doubt(Description { poles: accelerometer }) is none
   expect period_doubt(Description { poles: accelerometer + later }) is none
+}
+
+test "a typed period isn't doubted, though the same poles would be if they were listed" {
+  file = only_channel(
+    each(calibrated_geophone.replace("1 Hz", "3 Hz"), high_poles.replace("120 s", "188 s"))
+  )
+
+  expect period_doubt(file) is none
+  expect period_doubt(Description { ..file, calibration: none }) is not none
+}
+
+test "a listed pair that sets the period still is" {
+  file = only_channel("Zeros: 0, 0\nPoles: -0.02 ± 0.0267j\nNatural frequency: 50\nDamping: 0.7")
+  expect period_doubt(file)?.other.is_near(30.0, 0.1) == true
+}
+
+// A 1 Hz geophone with a damping of 0.707. Its A0 is 1.0008 at 5 Hz, 1.031 at 2 Hz, and √2 at 1 Hz.
+const geophone_roots = "ZEROS 3\nPOLES 2\n-4.443 4.443\n-4.443 -4.443"
+
+test "an A0 that rests on a guess isn't cleared in any format, and the line to add settles it" {
+  (text, holder) = each(
+    ("* SENSITIVITY : 100 (M/S)\n* A0 : 1.0008\n{geophone_roots}\nCONSTANT 100.08", "1.0008"),
+    ("* SENSITIVITY : 100 (M/S)\n{geophone_roots}\nCONSTANT 100.08", "CONSTANT"),
+    ("Gain: 100 counts/(m/s)\n{geophone_roots}\nCONSTANT 103.1", "CONSTANT"),
+    ("Zeros: 0, 0\nPoles: -4.443 ± 4.443j\nA0: 1.0008", "1.0008"),
+    (sound_files()[2].replace("B053F08", "#"), "1.0008"),
+    (
+      // The accelerometer's low poles are moved down to 22 Hz, so it's 11% lower at 10 Hz.
+      sound_files()[3]
+        .replace("<NormalizationFrequency>1</NormalizationFrequency>", "")
+        .replace("-981", "-120")
+        .replace("1009", "70")
+        .replace("2.45957e13", "2.66e11"),
+      "2.66e11",
+    ),
+  )
+
+  whole = contents_of(text)
+  :doubted(:guessed_frequency(doubt)) =
+    judgment.judge(whole.channels[0], whole, none) else panic("It should be doubted.")
+  advice = findings.how_to_settle(whole.channels[0], doubt)
+  added = advice.cut_text("“").1?.cut_text("”").0 else panic("It should quote a line.")
+  expect advice.ends_with(if holder == "CONSTANT" { "below CONSTANT." } else { "below A0." })
+  settled =
+    text.lines().map(line => if line.contains(holder) { "{line}\n{added}" } else { "{line}" })
+  expect is_cleared(settled.join("\n"))
+}
+
+test "a CONSTANT rests on no guess if the sensitivity says where it was measured" {
+  expect is_cleared("* SENSITIVITY : 100 (M/S) at 5 Hz\n{geophone_roots}\nCONSTANT 100.08")
 }

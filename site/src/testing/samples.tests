@@ -163,3 +163,31 @@ pub const mislabeled_accelerometer = """
   -1000 0
   CONSTANT 1.05566e13
   """
+
+// A sound accelerometer, if both units are for acceleration.
+pub fn labeled_accelerometer(stage_unit: Str, total_unit: Str) -> Text {
+  total = "<InputUnits><Name>{total_unit}</Name></InputUnits></InstrumentSensitivity>"
+  Example.wrong_motion.contents()
+    .replace("m/s", stage_unit)
+    .replace("</InstrumentSensitivity>", total)
+}
+
+// One in each format: a sheet, SAC, RESP and StationXML.
+pub fn sound_files() -> List<Text> {
+  [
+    Example.sound.contents(),
+    Example.missing_zero.contents().replace("ZEROS 5", "ZEROS 6"),
+    Example.gain_twice.contents().replace("7.29E+10", "2.28E+09"),
+    labeled_accelerometer("m/s**2", "m/s**2"),
+  ]
+}
+
+pub const unstable_sheet = station_sheet.replace("-80", "80")
+
+pub const resp_in_nanometers = Example.gain_twice.contents()
+  .replace("M/S", "NM/S")
+  .replace(" 170", " 1.7E-07")
+  .replace("7.29E+10", "72.9")
+
+pub const sac_in_nanometers =
+  Example.hertz.contents().replace("UNIT  : M", "UNIT  : NM").replace("e+15", "e+06")

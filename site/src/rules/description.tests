@@ -1,10 +1,10 @@
 // A velocity sheet that lists no poles or zeros gets two zeros from the page.
-import ./rules/checks
-import ./rules/explanations { diagnose }
-import ./testing/outcomes { all_clear, channel, headline, reference_from, written }
-import ./testing/samples { calibrated_geophone }
-import ./wording/findings
-import ./wording/slips
+import ../testing/outcomes { all_clear, channel, headline, reference_from, written }
+import ../testing/samples { calibrated_geophone }
+import ../wording/findings
+import ../wording/slips
+import ./checks
+import ./explanations { diagnose }
 
 const fast = calibrated_geophone.replace("1 Hz", "28 Hz")
 const unchecked = "The numbers agree, but the kind of motion couldn't be checked."
