@@ -1,10 +1,11 @@
 // Writes poles out in each format, and expects the same ones back. This covers what the readers'
 // proofs take as given: telling formats apart, knowing labels and tags, and reading numbers.
-import ./reading/reader
-import ./rules/judgment
+import ../reading/reader
+import ../rules/judgment
 
 // There are few values, so that conjugates and repeats are common.
 type Part = Int where -2 <= it <= 2
+
 data Pole { re: Part, im: Part }
 
 type Format = sac | list | single_lines | numbered_lines | resp | station_xml | untyped_stage

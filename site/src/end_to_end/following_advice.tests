@@ -1,16 +1,16 @@
 // Does what an explanation's words say, as a technician would, and expects the mismatch that it
 // promised. Nothing here knows how the page works its corrections out.
 import math
-import ./figures
-import ./rules/checks { run_checks, worst_mismatch }
-import ./rules/comparison { Band, Baseline }
-import ./rules/complex { Complex, pair }
-import ./rules/explanations { diagnose }
-import ./testing/descriptions { broadband }
-import ./testing/outcomes { channel }
-import ./testing/samples { calibrated_accelerometer, calibrated_geophone, factor_in_hertz }
-import ./wording/findings
-import ./wording/slips
+import ../figures
+import ../rules/checks { run_checks, worst_mismatch }
+import ../rules/comparison { Band, Baseline }
+import ../rules/complex { Complex, pair }
+import ../rules/explanations { diagnose }
+import ../testing/descriptions { broadband }
+import ../testing/outcomes { channel }
+import ../testing/samples { calibrated_accelerometer, calibrated_geophone, factor_in_hertz }
+import ../wording/findings
+import ../wording/slips
 
 // A gain, such as 2.5 "mV" per "g". A later stage's has its whole unit in `output`.
 data Line { number: F64, output: Text, per: Text = "" }

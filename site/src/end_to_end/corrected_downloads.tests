@@ -1,10 +1,11 @@
 // Does what a technician would with a suggestion: downloads the corrected file, and pastes it back.
-import ./reading/plain
-import ./rules/causes
-import ./rules/checks { run_checks, worst_mismatch }
-import ./rules/description { Description }
-import ./rules/explanations
-import ./sac_writer
+import ../reading/plain
+import ../rules/causes
+import ../rules/checks { run_checks, worst_mismatch }
+import ../rules/description { Description }
+import ../rules/explanations
+import ../sac_writer
+import ../testing/descriptions { broadband }
 
 table Sensor    | zeros: Str | poles: Str                      | factor: F64 | unit: Str {
   broadband     | "0, 0"     | "-0.04±0.04j, -500±500j, -1000" | 5e8         | "m/s"
