@@ -35,7 +35,7 @@ test "an amplifier's gain in dB is a stage" {
   expect headline(text) == all_clear and has_height(channel(text), 6e9)
 }
 
-const roots = broadband_sheet.cut_text("\nSensor").0
+const without_gains = broadband_sheet.cut_text("\nSensor").0
 
 // True things that a sheet could say of that sensor and digitizer, of which none is another stage.
 fn bystanders() -> List<Text> {
@@ -75,7 +75,7 @@ test "whatever else a sheet says of its gains, and wherever, it has its true hei
   ]
   for line in bystanders() {
     for at in 0..=stages.size {
-      text = "{roots}\n{(stages[..at] + [line] + stages[at..]).join("\n")}"
+      text = "{without_gains}\n{(stages[..at] + [line] + stages[at..]).join("\n")}"
       if is_refused(text) { continue }
       expect has_height(channel(text), 6e9) and channel(text).unread_lines == [4 + at]
     }
@@ -92,7 +92,7 @@ test "stages that can follow one another are all multiplied, however they're lab
   )
 
   digitizer = each("Digitizer gain: 400000 counts/V", "Bit weight: 2.5 µV/count")
-  text = "{roots}\n{sensor}: 1500 V/(m/s)\n{amplifiers}\n{digitizer}"
+  text = "{without_gains}\n{sensor}: 1500 V/(m/s)\n{amplifiers}\n{digitizer}"
   expect headline(text) == all_clear and has_height(channel(text), 6e9)
 }
 

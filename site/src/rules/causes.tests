@@ -127,7 +127,7 @@ test "a wrong label is found together with a second slip" {
     is [:made_from_wrong_label(:velocity, :acceleration), :gain_twice(:constant, _)]
 }
 
-test "it isn't tried where nothing was converted, or there's no gain to have a label" {
+test "a wrong label isn't tried where nothing was converted, or there's no gain to have a label" {
   whole = contents_of(
     each(
       listed_geophone,

@@ -4,7 +4,7 @@ import ../sac_writer
 import ../testing/outcomes { all_clear, channel, headline }
 import ../testing/samples { broadband_sheet, per_g, resp_in_nanometers, sac_in_nanometers }
 
-fn advice(text: Str) -> Text {
+fn best_advice(text: Str) -> Text {
   instructions(channel(text), diagnose(channel(text), none).suggested[0])
 }
 
@@ -27,18 +27,18 @@ test "the best guess's numbers mend the file, and its download is in meters" {
 
   corrected = diagnose(channel(text), none).suggested[0].corrected
   expect sac_writer.write(corrected, :displacement, []).ends_with("CONSTANT {constant}\n")
-  expect advice(text).ends_with(sentence) and headline(mended) == all_clear
+  expect best_advice(text).ends_with(sentence) and headline(mended) == all_clear
 }
 
 test "a gain per g that's really per m/s keeps its number, in the download too" {
   text = broadband_sheet.replace("V/(m/s)", "V/g")
-  expect advice(text) == "Keep the numbers, and change the unit from g to m/s."
+  expect best_advice(text) == "Keep the numbers, and change the unit from g to m/s."
   corrected = diagnose(channel(text), none).suggested[0].corrected
   expect sac_writer.write(corrected, :displacement, []).ends_with("CONSTANT 3.429046e+17\n")
 }
 
 test "a change of motion leaves each line its own length" {
   text = "{broadband_sheet.replace("1500 V/(m/s)", "15 V/cm")}\nTotal sensitivity: 0.6 counts/nm"
-  expect advice(text)
+  expect best_advice(text)
     == "Keep the numbers, and change the unit from cm to cm/s, and from nm to nm/s."
 }
