@@ -1,11 +1,13 @@
 // Texts with several channels, and choosing among them.
 import test_tabs { becomes_true, css }
 import ../examples { Example }
-import ../testing/browsing { download, editor, open_with, verdict_says }
+import ../testing/browsing {
+  download, editor, open_both, open_with, reference_editor, shown_headline, verdict_says,
+}
 import ../testing/outcomes { all_clear_with_reference }
 import ../testing/samples {
-  barometer_sac, broadband_sac, calibrated_geophone, listed_geophone, old_sensor, station_sac,
-  station_sheet,
+  barometer_sac, broadband_sac, broadband_sheet, calibrated_geophone, listed_geophone, old_sensor,
+  station_sac, station_sheet,
 }
 
 with test_tabs
@@ -72,4 +74,15 @@ test "a reference can be dropped, and has its own choice of channel" {
   // The choice was made for the last text.
   tab.drop_files(css(".reference .drop-zone"), ["two.txt"])
   expect becomes_true(2s, () => tab.value("Reference's channel") == "0")
+}
+
+test "if the reference's chosen channel is deleted, its first is used again" {
+  set_time_limit(300s)
+  tab = open_both(broadband_sheet, "{broadband_sheet}\n{broadband_sheet.replace("1500", "750")}")
+  expect shown_headline(tab) == all_clear_with_reference
+  tab.type("Reference's channel", "2. Unnamed")
+  expect shown_headline(tab) == "This response and the reference differ by ×2."
+  tab.type(reference_editor, broadband_sheet)
+  expect shown_headline(tab) == all_clear_with_reference
+    and tab.count(css(".reference-picker")) == 0
 }

@@ -1,8 +1,10 @@
 // The lists of poles and zeros that no real sensor could have.
 import test_tabs { css }
 import ../examples { Example }
-import ../testing/browsing { open_both, open_with }
-import ../testing/samples { barometer_sac, broadband_sac, listed_geophone, station_sac }
+import ../testing/browsing { editor, open_both, open_with, reference_editor }
+import ../testing/samples {
+  barometer_sac, broadband_sac, broadband_sheet, listed_geophone, station_sac,
+}
 
 with test_tabs
 
@@ -76,4 +78,19 @@ test "every flag in the reference's other channels can be seen, set aside or not
   found = tab.texts(css(".flags li"))
   expect found.size == 14 and found[0].starts_with("Unstable pole Line 13 of the reference: 5 ")
   expect found[13].starts_with("Pole with no conjugate Line 40 of the reference: −1 + 2j ")
+}
+
+test "the file's own flags are all listed, and of the others only the first 12" {
+  set_time_limit(300s)
+  poles = "Poles: 1, 2, 3, 4, 5, 6, 7, 8, 9, 10, 11, 12, 13"
+  tab = open_with(poles)
+  expect tab.count(css(".flags .badge")) == 13 and tab.count(css(".flags li")) == 13
+  tab.type(editor, "{broadband_sheet}\n* INPUT UNIT : PA\n{poles}")
+  expect tab.count(css(".flags .badge")) == 12
+  expect tab.texts(css(".flags li"))[12..] == ["And 1 more."]
+  tab.type(editor, broadband_sheet)
+  tab.type(reference_editor, poles)
+  expect tab.count(css(".flags .badge")) == 12
+  tab.click("Show 1 more in the reference")
+  expect tab.count(css(".flags .badge")) == 13 and tab.count(css(".flags li")) == 13
 }

@@ -1,7 +1,9 @@
 // The explanations that are offered, and what each would leave.
 import test_tabs { css, open_tab }
-import ../testing/browsing { download, editor, open_with, path_of, try_best_guess }
-import ../testing/samples { listed_geophone, mislabeled_accelerometer, repeated_digitizer }
+import ../testing/browsing { download, editor, open_with, path_of, shown_headline, try_best_guess }
+import ../testing/samples {
+  broadband_sheet, listed_geophone, mislabeled_accelerometer, repeated_digitizer,
+}
 
 with test_tabs
 
@@ -153,4 +155,18 @@ test "trying the best guess for a repeated stage gives the right download" {
   expect tab.has_text(css(".lead"), "Best guess: The stage 4 gain repeats an earlier stage.")
   try_best_guess(tab)
   expect download(tab).ends_with("CONSTANT 2.281824e+09\n")
+}
+
+// This is the README's example.
+test "a pair of slips is the best guess, and trying it gives the right download" {
+  set_time_limit(120s)
+  pair =
+    "A zero at the origin is missing. The digitizer gain is applied twice, through the sensitivity."
+  tab = open_with("{broadband_sheet.replace("0, 0", "0")}\nTotal sensitivity: 2.4e14 counts/(m/s)")
+  expect shown_headline(tab) == "This response is tilted, and off by ×400000."
+  expect tab.texts(css(".lead"))
+    == ["Best guess: {pair} Mending that would leave a mismatch of 0.011%."]
+  expect tab.texts(css(".suggestion h3"))[1].starts_with("The input is really acceleration.")
+  try_best_guess(tab)
+  expect download(tab).ends_with("CONSTANT 3.429046e+17\n")
 }

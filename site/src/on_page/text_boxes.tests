@@ -146,3 +146,15 @@ test "each tab keeps its own reference, or its lack of one, and a new tab has th
     expect tab.value(reference_editor) == own
   }
 }
+
+test "the reference's text is marked at its chosen channel's flags, or where it was refused" {
+  set_time_limit(300s)
+  marks = css(".reference [class*=mark]")
+  tab = open_both(listed_geophone, "Poles: -1\nPole: 5\nPoles: 7")
+  tab.click(css(".chart .pin", text: "2"))
+  expect tab.texts(marks) == ["Pole: 5"]
+  tab.type("Reference's channel", "2. Unnamed (flagged)")
+  expect tab.texts(marks) == ["Poles: 7"]
+  tab.type(reference_editor, "Zeros: 0\nPoles: -0,5")
+  expect tab.texts(marks) == ["Poles: -0,5"]
+}

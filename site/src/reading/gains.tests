@@ -1,10 +1,12 @@
 // Which of a sheet's lines are multiplied into its gain.
 import ../examples { Example }
 import ../rules/checks
+import ../rules/explanations { diagnose }
 import ../testing/outcomes {
   all_clear, best_guess, channel, contents_of, has_height, headline, is_refused, refusal, written,
 }
-import ../testing/samples { broadband_sheet }
+import ../testing/samples { broadband_sac, broadband_sheet }
+import ../wording/slips
 
 test "a second gain for the sensor or the digitizer is refused, with both lines" {
   (line, first) = each(
@@ -124,4 +126,65 @@ test "true gains, in any order, give a true height in the right unit or none at 
   if not file.is_scaled() { return }
   (height, unit) = if has_total or has_digitizer { (8e9, "counts") } else { (2e4, "V") }
   expect file.output == unit and file.transfer().amplitude(1.0).is_near(height, height * 1e-3)
+}
+
+test "a sensitivity at a frequency is the sensor's if it's in volts, and otherwise the total" {
+  text = each(
+    broadband_sheet.replace("Sensor gain", "Sensitivity at 1 Hz"),
+    "{broadband_sheet}\nSensitivity at 1 Hz: 6e8 counts/(m/s)",
+  )
+
+  expect headline(text) == all_clear and has_height(channel(text), 6e8)
+  expect written(text).ends_with("CONSTANT 3.429046e+17\n")
+}
+
+test "such a total is checked against the stages" {
+  text = "{broadband_sheet}\nSensitivity at 1 Hz: 9e11 counts/(m/s)"
+  expect headline(text) == "This response is off by ×1500."
+  expect slips.summarize(diagnose(channel(text), none).suggested[0]).title
+    == "The sensor gain is applied twice, through the sensitivity."
+}
+
+test "among gains with no unit, it's the label that shows whose frequency counts" {
+  note = "The frequency on line 4 isn't used, since that line isn't taken for the sensor's stage."
+  (label, height, constant, is_noted) = each(
+    ("Generator constant", 1.1336e8, "1.360358e+08", false),
+    ("Coil gain", 9.45e7, "1.133600e+08", true),
+  )
+
+  text = """
+    Natural frequency: 1 Hz
+    Damping: 0.6
+    A0: 1
+    {label} (at 1 Hz): 141.7
+    Preamp gain: 2
+    Digitizer gain: 400000 counts/V
+    """
+
+  expect headline(text) == all_clear and has_height(channel(text), height)
+  expect written(text).ends_with("CONSTANT {constant}\n")
+  expect channel(text).notes.has(note) == is_noted
+}
+
+test "a header's sensor gain gives way to a unit of motion or the word sensor, and nothing else" {
+  (line, values) = each(
+    ("Coil gain: 170 V/(m/s)", [170.0][..]),
+    ("Sensor gain: 170", [170.0][..]),
+    ("Generator constant: 170", [1500.0, 170.0][..]),
+  )
+
+  expect channel("* INSTGAIN : 1500 (M/S)\nPoles: -1\n{line}").gains.map(it => it.value) == values
+}
+
+test "in a SAC file's comments, a sensitivity in volts is only a remark" {
+  expect contents_of("* Sensitivity: 1500 V/(m/s)\n{broadband_sac}")
+    == contents_of("*\n{broadband_sac}")
+}
+
+test "of several bad gains, a stage's is refused first, then a repeat, and then the total's" {
+  total = "Poles: -1\nTotal sensitivity: 6e8 furlongs"
+  repeat = "Gain: 1 V/g\nGain: 2 V/g"
+  expect refusal("{total}\n{repeat}\nGain: 3 furlongs").line == 5
+  expect refusal("{total}\n{repeat}").line == 4
+  expect refusal("{total}\nGain: 1 V/g at 1 kHz").line == 2
 }

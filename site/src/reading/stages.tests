@@ -120,3 +120,10 @@ test "such a channel holds back the all-clear from the others, and a whole one d
   expect judgment.judge(whole.channels[0], whole, none)
     == if second.contains("419430") { :sound } else { :fault_elsewhere }
 }
+
+test "a chain that has lost a gain still has its total's height" {
+  lines = Example.gain_twice.contents().replace("7.29E+10", "2.28E+09").lines().map(it => "{it}")
+  text = (lines[..31] + lines[34..]).join("\n")
+  expect headline(text) == "Stage 3 has no gain." and has_height(channel(text), 2.28e9, hertz: 5.0)
+  expect written(text).ends_with("CONSTANT 2.281824e+09\n")
+}

@@ -1,7 +1,12 @@
 // Wrong signs and mixed labels. Finding a lost gain or an unread line is tested in reading/.
 import ../examples { Example }
-import ../testing/outcomes { contents_of, is_cleared }
-import ../testing/samples { labeled_accelerometer }
+import ../testing/outcomes {
+  channel, contents_of, headline, is_cleared, judgment_of, reference_from,
+}
+import ../testing/samples { broadband_sheet, labeled_accelerometer }
+import ../wording/comparisons
+import ../wording/headlines { Tone }
+import ./judgment
 
 // A zero in the right half-plane, as some Güralp sensors have, calls for a negative A0.
 fn roots_with(zero_sign: Int) -> Text {
@@ -51,4 +56,38 @@ test "each gain's label has to name the right motion, in any format that has two
   for text in [sheet, sac] {
     expect is_cleared(text) == (stage == "m/s" and total == "m/s")
   }
+}
+
+test "a wrong sign comes before mixed labels, and those before an unread line, in either box" {
+  (unit, total, tone, shown, reason) = each(
+    (
+      "m/s2",
+      "-6e8",
+      Tone.bad,
+      "The sign of the sensitivity doesn't match the rest.",
+      "the sign of the sensitivity in it doesn't match the rest.",
+    ),
+    (
+      "m/s2",
+      "6e8",
+      Tone.bad,
+      "The gains are labeled for different kinds of motion.",
+      "its gains are labeled for different kinds of motion.",
+    ),
+    (
+      "m/s",
+      "6e8",
+      Tone.unsure,
+      "Line 7 wasn't understood, and could hold a pole.",
+      "its line 7 wasn't understood, and could hold a pole.",
+    ),
+  )
+
+  text =
+    "{broadband_sheet.replace("m/s", unit)}\nTotal sensitivity: {total} counts/(m/s)\nKutub: 500"
+  expect headline(text) == shown and headlines.tone(judgment_of(text)) == tone
+  expect judgment.needs_a_look(channel(text))
+  expect judgment_of(broadband_sheet, reference: text) == :not_compared
+  expect reference_from(text) is :unusable(obstacle)
+    and comparisons.why_not_compared(obstacle) == "The reference isn't used, since {reason}"
 }
