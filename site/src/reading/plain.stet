@@ -2,14 +2,15 @@
 // The two can be mixed, so that someone can add what a SAC file leaves out.
 import ../rules/complex { origin }
 import ../rules/contents { Contents, UnplottedStage }
-import ../rules/description { Description, Gain, Root, RootUnit }
+import ../rules/description { Description, Root, RootUnit }
 import ../rules/sensor
 import ../rules/transfer { Motion }
 import ./calibrations
+import ./gains
 import ./numbers { max_count, unreadable }
 import ./stages { note_left_out }
-import ./statements { Field, Row, Statement, find, is_calibrated }
-import ./units { Quantity }
+import ./statements { Field, Row, Statement, find, is_calibrated, is_sac }
+import ./units
 
 pub fn read(text: Str) -> Contents {
   claim if succeeds { keeps_poles(result, text) }
@@ -173,7 +174,7 @@ fn describe(channel: [Statement]) -> Description {
   note_unknown_lines(edit file, channel)
   file.notes.append(calibrations.lack_notes(channel))
   set_root_unit(edit file, channel)
-  gain_motion = set_gains(edit file, channel)
+  gain_motion = gains.set_gains(edit file, channel)
   set_motions(edit file, channel, gain_motion)
   calibrations.calibrate(edit file, channel)
   file
@@ -189,8 +190,6 @@ fn note_unknown_lines(edit file: Description, channel: [Statement]) {
     "Not recognized, so not used: {if lines.size == 1 { "line" } else { "lines" }} {lines.join(", ")}."
   )
 }
-
-fn is_sac(channel: [Statement]) -> Bool { channel.any(it => it.is_counted) }
 
 fn name_of(channel: [Statement]) -> Text {
   if name_part(channel, "name") != "" { return name_part(channel, "name") }
@@ -291,105 +290,6 @@ fn read_frequency(it: Statement) -> F64 {
   }
 
   numbers.read_frequency(it.value, it.line)
-}
-
-fn read_quantity(it: Statement) -> Quantity {
-  (number, unit) = it.number_and_unit()
-  units.convert_gain(numbers.read_real(number, it.line), unit) else fail unreadable(
-    it.line,
-    "“{unit.trim()}” isn't a unit that this page knows. Try V/(m/s), V/g or counts/V.",
-  )
-}
-
-// Returns the motion that the gains are quoted for, if they say.
-fn set_gains(edit file: Description, channel: [Statement]) -> Motion? {
-  var motion: Motion? = none, chain = List<Quantity>()
-
-  stages = channel.filter(it => it.field == :gain)
-  refuse_second(stages.filter(it => read_quantity(it).motion is not none), "per ground motion")
-  refuse_second(stages.filter(it => read_quantity(it).digitizes), "between volts and counts")
-
-  // A SAC header's sensor gain joins the chain once the other stages have been added.
-  lacks_sensor = not stages.is_empty()
-    and stages.all(it => not it.label.contains("sensor") and read_quantity(it).motion is none)
-  for it in channel.filter(it => it.field is :sensitivity | :sensor_gain | :gain) {
-    quantity = read_quantity(it)
-    if quantity.motion is some(labeled) {
-      if (motion else labeled) != labeled { file.has_mixed_labels = true }
-      if motion is none or it.field == :sensitivity { motion = labeled }
-    }
-
-    if it.field == :sensor_gain and not lacks_sensor {
-      file.sensor_gain = quantity.value
-    } else if it.field == :sensitivity {
-      (file.sensitivity, file.sensitivity_frequency) = (quantity.value, it.frequency())
-      file.sensitivity_notation = quantity.notation
-    } else {
-      label = if it.field == :gain { it.keyword() } else { "sensor gain" }
-      file.gains.push(Gain { label, value: quantity.value, notation: quantity.notation })
-      chain.push(quantity)
-    }
-  }
-
-  set_gain_frequency(edit file, channel, lacks_sensor)
-  if ends_in_volts(channel, chain) { file.output = "V" }
-  if missing_stage(chain, file.output) is some(stage) {
-    file.notes.push("The {stage}'s gain isn't given, so the gains aren't multiplied out.")
-    file.gains = []
-    file.sensor_gain = chain.first_where(it => it.motion is not none)?.value
-  }
-
-  motion
-}
-
-// Later stages are taken to be flat, so only the sensor's frequency matters. `uses_header` is
-// whether a SAC header's sensor gain is in the chain.
-fn set_gain_frequency(edit file: Description, channel: [Statement], uses_header: Bool) {
-  gains = channel.filter(it => it.field is :gain | :sensor_gain)
-  candidates =
-    gains.filter(it => (it.field == :gain or uses_header) and not read_quantity(it).follows_sensor)
-  line = candidates.first_where(it => read_quantity(it).motion is not none)?.line
-    else candidates.first_where(names_sensor)?.line
-    else if candidates is [only] { only.line } else { none }
-  for it in gains {
-    could_be_sensor = names_sensor(it) or (line is none and not read_quantity(it).follows_sensor)
-    if it.line == line {
-      file.gain_frequency = it.frequency()
-    } else if could_be_sensor and it.frequency() is not none {
-      file.notes.push(
-        "The frequency on line {it.line} isn't used, since that line isn't taken for the sensor's stage."
-      )
-    }
-  }
-}
-
-fn names_sensor(it: Statement) -> Bool {
-  it.field == :sensor_gain or it.label.contains("sensor") or it.label.contains("generator")
-}
-
-// A chain has one sensor and one digitizer, so a second gain for either is a total or a repeat.
-fn refuse_second(alike: [Statement], kind: Str) {
-  [first, second, ..] = alike else return
-  fail unreadable(
-    second.line,
-    "Lines {first.line} and {second.line} both give a gain {kind}, and only one stage can have that. Put a # before one of them. A total is written as in “Total sensitivity: 6e8 counts/(m/s)”.",
-  )
-}
-
-fn ends_in_volts(channel: [Statement], chain: [Quantity]) -> Bool {
-  if find(channel, :output) is some(it) { return it.value.lower_ascii().starts_with("v") }
-  if find(channel, :sensitivity) is some(it) and read_quantity(it).motion is not none {
-    return read_quantity(it).gives_volts
-  }
-
-  not is_sac(channel) and not chain.is_empty() and chain.all(it => it.gives_volts)
-}
-
-// Names a stage if the gains' units show that they don't lead from the ground to the output.
-fn missing_stage(chain: [Quantity], output: Str) -> Text? {
-  if chain.is_empty() { return none }
-  if chain.all(it => it.follows_sensor) { return "sensor" }
-  if output == "counts" and chain.all(it => it.gives_volts) { "digitizer" } else { none }
 }
 
 fn set_motions(edit file: Description, channel: [Statement], gain_motion: Motion?) {

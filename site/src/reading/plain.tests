@@ -1,4 +1,5 @@
 import ../rules/complex { Complex, pair }
+import ../rules/description { Gain }
 import ../testing/descriptions { points }
 import ./numbers { Unreadable }
 

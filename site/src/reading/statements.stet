@@ -260,6 +260,8 @@ pub fn find(channel: [Statement], field: Field) -> Statement? {
   channel.first_where(it => it.field == field)
 }
 
+pub fn is_sac(channel: [Statement]) -> Bool { channel.any(it => it.is_counted) }
+
 // Only a typed sheet's natural frequency and damping are read, and not those in a SAC file.
 pub fn is_sheet(channel: [Statement]) -> Bool {
   not channel.any(it => it.is_counted or it.names_other_input())

@@ -41,72 +41,74 @@ pub fn is_other_input(unit: Str) -> Bool {
   name == "v" or (name.strip_prefix("count/") else name) is "pa" | "hpa" | "mbar"
 }
 
-// A gain in volts, counts, meters and seconds. A sensor's has the motion that it's quoted for, and
-// `follows_sensor` is for one whose unit makes it an amplifier's or a digitizer's. `digitizes` is
-// for one between volts and counts.
-pub data Quantity {
-  value: F64,
-  notation: Notation = Notation {},
-  motion: Motion? = none,
-  gives_volts: Bool = false,
-  follows_sensor: Bool = false,
-  digitizes: Bool = false,
+// The part of a chain that a gain covers, as far as its unit shows.
+pub type Span =
+  | unstated
+  | ground_to_volts(Motion)
+  | ground_to_counts(Motion)
+  | volts_to_volts
+  | volts_to_counts
+  | counts_to_counts
+
+pub fn Span.motion(self) -> Motion? {
+  if self is :ground_to_volts(motion) | :ground_to_counts(motion) { motion } else { none }
 }
+
+pub fn Span.gives_volts(self) -> Bool { self is :ground_to_volts(_) | :volts_to_volts }
+
+pub fn Span.follows_sensor(self) -> Bool {
+  self is :volts_to_volts | :volts_to_counts | :counts_to_counts
+}
+
+// A gain in volts, counts, meters and seconds.
+pub data Quantity { value: F64, span: Span, notation: Notation = Notation {} }
 
 pub fn convert_gain(value: F64, unit: Str) -> Quantity? {
   name = respell(unit)
-  if name == "" { return Quantity { value } }
-  if name == "x" {
-    return Quantity { value, gives_volts: true, follows_sensor: true }
-  }
-
+  if name == "" { return Quantity { value, span: :unstated } }
+  if name == "x" { return Quantity { value, span: :volts_to_volts } }
   if name == "db" {
     notation = Notation { form: :decibels, name: "dB" }
-    return Quantity {
-      value: 10.0.pow(value / 20.0),
-      notation,
-      gives_volts: true,
-      follows_sensor: true,
-    }
+    return Quantity { value: 10.0.pow(value / 20.0), span: :volts_to_volts, notation }
   }
 
-  // A SAC header names just the input, as in "(M/S)".
+  // A SAC header names just the input, as in "(M/S)", and is taken to be in counts.
   if parse_ground_unit(name) is some(ground) {
     return Quantity {
       value: value / ground.length.size,
+      span: :ground_to_counts(ground.motion),
       notation: ground.notation(),
-      motion: ground.motion,
     }
   }
 
   (top, some(bottom)) = name.cut('/') else return none
-  gives_volts = top != "count"
-  scale = if gives_volts { try volts(top) } else { 1.0 }
+  is_counts = top == "count"
+  scale = if is_counts { 1.0 } else { try volts(top) }
   output = value * scale
   if parse_ground_unit(bottom) is some(ground) {
-    notation = Notation { scale, length: ground.length }.named("{spell(top)}/({ground.name()})")
     return Quantity {
       value: output / ground.length.size,
-      notation,
-      motion: ground.motion,
-      gives_volts,
+      span: if is_counts {
+        :ground_to_counts(ground.motion)
+      } else {
+        :ground_to_volts(ground.motion)
+      },
+      notation: Notation { scale, length: ground.length }.named("{spell(top)}/({ground.name()})"),
     }
   }
 
   // A digitizer is often described upside down, by the voltage of one count.
   if bottom == "count" {
-    if not gives_volts { return Quantity { value, follows_sensor: true } }
+    if is_counts { return Quantity { value, span: :counts_to_counts } }
     notation = Notation { form: :inverse, scale, name: "{spell(top)}/count" }
-    return Quantity { value: 1.0 / output, notation, follows_sensor: true, digitizes: true }
+    return Quantity { value: 1.0 / output, span: :volts_to_counts, notation }
   }
 
   input = try volts(bottom)
   Quantity {
     value: output / input,
+    span: if is_counts { :volts_to_counts } else { :volts_to_volts },
     notation: Notation { scale: scale / input }.named("{spell(top)}/{spell(bottom)}"),
-    gives_volts,
-    follows_sensor: true,
-    digitizes: not gives_volts,
   }
 }
 

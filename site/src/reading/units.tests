@@ -8,7 +8,7 @@ test "a sensor's gain is brought to volts for each m/s" {
     each((1500.0, "V/(m/s)"), (1500.0, "V·s/m"), (15.0, "volts per cm/s"), (1500.0, "mV/mm/s"))
   found = convert_gain(value, unit) else panic("It should be known.")
   expect found
-    == Quantity { value: 1500.0, notation: found.notation, motion: :velocity, gives_volts: true }
+    == Quantity { value: 1500.0, span: :ground_to_volts(:velocity), notation: found.notation }
 }
 
 expect convert_gain(9.80665, "V/g")?.value == 1.0

@@ -67,7 +67,8 @@ pub data Description {
   // The gain of each stage, and the frequency at which the sensor's was measured.
   gains: List<Gain> = [],
   gain_frequency: F64? = none,
-  // A SAC header gives the sensor's gain without the other stages'.
+  // The sensor's gain when it isn't among `gains`: a SAC header's that has joined no chain, or all
+  // that's kept of a chain that lacks a stage. Only the search for explanations uses it.
   sensor_gain: F64? = none,
   sensitivity: F64? = none,
   sensitivity_frequency: F64? = none,
