@@ -3,12 +3,13 @@
 import ../rules/calibration { Calibration }
 import ../rules/description { Description }
 import ../wording/calibrations as wording
+import ./channels { find, find_lack, is_calibrated }
 import ./numbers { max_count, unreadable }
-import ./statements { Statement, find }
+import ./statements { Statement }
 
 // Says what's lacking, if a sheet has only one of the two numbers. A bad one is still refused.
 pub fn lack_notes(channel: [Statement]) -> List<Text> {
-  lack = statements.find_lack(channel) else return []
+  lack = find_lack(channel) else return []
   for it in channel {
     if it.field == :natural_frequency { _ = read_hertz(it) }
     if it.field == :damping { _ = read_damping(it) }
@@ -20,7 +21,7 @@ pub fn lack_notes(channel: [Statement]) -> List<Text> {
 // A second frequency or damping begins a channel. If that leaves `lone` without the other number,
 // and it repeats nothing else of its neighbor's, the two were one sheet.
 pub fn find_repeat(lone: [Statement], neighbor: [Statement]) -> Text? {
-  if not statements.is_calibrated(neighbor) { return none }
+  if not is_calibrated(neighbor) { return none }
   given = try lone.first_where(it => it.is_calibration())
   other = try find(neighbor, given.field)
   labels = Set.of(neighbor.filter(it => not it.is_calibration()).map(it => it.label))
@@ -36,17 +37,17 @@ pub fn calibrate(edit file: Description, channel: [Statement]) {
     and not file.has_added_zeros
     and not file.has_added_frequency
   claim if succeeds {
-    (file.calibration is not none) == statements.is_calibrated(channel)
+    (file.calibration is not none) == is_calibrated(channel)
       and file.follows_calibration()
       and identical(file.listed_poles(), old file.poles)
       and identical(file.unread_lines, old file.unread_lines)
   }
 
-  claim statements.is_calibrated(channel) or (succeeds and identical(file, old file))
+  claim is_calibrated(channel) or (succeeds and identical(file, old file))
 
   // No listed zero is lost, and only a velocity sheet with no poles gets zeros or a frequency.
   spec is_geophone =
-    statements.is_calibrated(channel) and old file.motion == :velocity and old file.poles.is_empty()
+    is_calibrated(channel) and old file.motion == :velocity and old file.poles.is_empty()
   claim if succeeds {
     if is_geophone and old file.zeros.is_empty() {
       file.zeros.size == 2 and every zero in file.zeros { zero.at.is_origin() }
@@ -63,7 +64,7 @@ pub fn calibrate(edit file: Description, channel: [Statement]) {
     }
   }
 
-  if not statements.is_calibrated(channel) { return }
+  if not is_calibrated(channel) { return }
   (some(natural), some(damped)) = (find(channel, :natural_frequency), find(channel, :damping))
     else panic("A calibrated channel has both.")
   (hertz, damping) = (read_hertz(natural), read_damping(damped))

@@ -1,8 +1,9 @@
 // Reads the gains of a SAC file or a sheet: its stages, its total and a SAC header's INSTGAIN.
 import ../rules/description { Description, Gain }
 import ../rules/transfer { Motion }
+import ./channels { find, is_sac }
 import ./numbers { unreadable }
-import ./statements { Statement, find }
+import ./statements { Statement }
 import ./units { Quantity, Span }
 
 // What a line's label says that it is, whatever its unit says.
@@ -108,7 +109,7 @@ fn choose_chain(parts: [GainLine]) -> List<GainLine> {
 fn ends_in_volts(channel: [Statement], total: Quantity?, chain: [GainLine]) -> Bool {
   if find(channel, :output) is some(it) { return it.value.lower_ascii().starts_with("v") }
   if total is some(it) and it.span.motion() is not none { return it.span.gives_volts() }
-  not statements.is_sac(channel) and not chain.is_empty() and is_all_in_volts(chain)
+  not is_sac(channel) and not chain.is_empty() and is_all_in_volts(chain)
 }
 
 fn is_all_in_volts(chain: [GainLine]) -> Bool { chain.all(it => it.span().gives_volts()) }

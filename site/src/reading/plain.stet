@@ -6,10 +6,11 @@ import ../rules/description { Description, Root, RootUnit }
 import ../rules/sensor
 import ../rules/transfer { Motion }
 import ./calibrations
+import ./channels { find, is_calibrated, is_sac, split_channels }
 import ./gains
 import ./numbers { max_count, unreadable }
 import ./stages { note_left_out }
-import ./statements { Field, Row, Statement, find, is_calibrated, is_sac }
+import ./statements { Field, Row, Statement }
 import ./units
 
 pub fn read(text: Str) -> Contents {
@@ -28,7 +29,7 @@ pub fn read(text: Str) -> Contents {
   }
 
   var files = List<Description>(), unplotted = List<UnplottedStage>()
-  channels = statements.split_channels(all)
+  channels = split_channels(all)
   for at, channel in channels {
     invariant every done in channels[..at] {
       every it in done { is_kept(it, files, unplotted) }
