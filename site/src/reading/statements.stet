@@ -1,7 +1,8 @@
 // Splits a SAC file or a datasheet into labeled values.
-import ./frequencies { Mention, cut_at }
+import ./frequencies { Mention, Stripped }
 import ./numbers { unreadable }
 import ./units
+import ./words { has_word }
 
 pub type Field =
   | zeros
@@ -116,7 +117,7 @@ fn parse_statement(content: Str, line: Int) -> Statement {
       return Statement { line, field, label: name, value: value.trim(), is_addition: true }
     }
 
-    (bare, mentions) = frequencies.take_out(name, is_label: true)
+    Stripped { text: bare, mentions } = frequencies.strip_label(name)
     if field_for(bare).has_frequency() { name = bare }
 
     // On a datasheet, a plain "sensitivity" in volts is the sensor's own, and not the total.
@@ -151,18 +152,8 @@ fn Statement.with_frequencies(take self, in_label: [Mention]) -> Statement {
   claim result.line == @line and result.rows == @rows
 
   if not @field.has_frequency() { return self }
-  (rest, in_value) = frequencies.take_out(@value)
-  var mentions = in_label + in_value
-
-  // Anything else that follows "at" is taken for a frequency too, so that it's read or refused.
-  (value, other) = cut_at(rest)
-  if other is some(number) { mentions.push(:hertz(number)) }
-  if cut_at(@label).1 is some(number)
-      and (mentions.is_empty() or numbers.parse_real(number) is not none) {
-    mentions.push(:hertz(number))
-  }
-
-  Statement { ..self, value, mentions }
+  rest = frequencies.strip_value(Stripped { text: @label, mentions: in_label }, @value)
+  Statement { ..self, value: rest.text, mentions: rest.mentions }
 }
 
 // Knows labels such as "pole", "zero 2 (hz)" and "p3". A bare "z" is more often a component.
@@ -220,15 +211,6 @@ fn field_for_phrase(label: Str) -> Field {
 fn is_never_a_stage(label: Str, value: Str) -> Bool {
   (label.contains("sensitivity") and has_word("{label} {value}".lower_ascii(), "db"))
     or (label.contains("gain") and not has_word(label, "gain"))
-}
-
-const letters = ascii_set_where(c => c is 'a'..='z')
-
-// Whether a text in lower case has this word other than inside a longer one.
-fn has_word(text: Str, word: Str) -> Bool {
-  text.bytes.find_all_bytes(word).any(at => {
-    [at - 1, at + word.size].all(beside => not letters.has(text.get(beside) else ' '))
-  })
 }
 
 // The label without what's in its parentheses.
