@@ -24,8 +24,8 @@ pub fn find_repeat(lone: [Statement], neighbor: [Statement]) -> Text? {
   if not is_calibrated(neighbor) { return none }
   given = try lone.first_where(it => it.is_calibration())
   other = try find(neighbor, given.field)
-  labels = Set.of(neighbor.filter(it => not it.is_calibration()).map(it => it.label))
-  if lone.any(it => labels.has(it.label)) { return none }
+  labels = Set.of(neighbor.filter(it => not it.is_calibration()).map(it => it.full_label()))
+  if lone.any(it => labels.has(it.full_label())) { return none }
   name = if given.field == :damping { "damping" } else { "natural frequency" }
   (first, second) = (min(given.line, other.line), max(given.line, other.line))
   "The {name} is given twice, on lines {first} and {second}. Put a # before one of them."

@@ -1,6 +1,7 @@
 // Splits the statements of a SAC file or a sheet into channels, and says which kind each one is.
+import ./labels { Field }
 import ./numbers { unreadable }
-import ./statements { Field, Statement }
+import ./statements { Statement }
 
 pub fn find(channel: [Statement], field: Field) -> Statement? {
   channel.first_where(it => it.field == field)

@@ -2,6 +2,7 @@
 import ../rules/description { Description, Gain }
 import ../rules/transfer { Motion }
 import ./channels { find, is_sac }
+import ./labels { keyword_of }
 import ./numbers { unreadable }
 import ./statements { Statement }
 import ./units { Quantity, Span }
@@ -22,7 +23,12 @@ fn GainLine.names_sensor(self) -> Bool { @label != :other }
 fn GainLine.replaces_instgain(self) -> Bool { @has_motion() or @label == :sensor }
 
 fn GainLine.gain(self) -> Gain {
-  label: Text = if @label == :instgain { "sensor gain" } else { @statement.keyword() }
+  label: Text = if @label == :instgain {
+    "sensor gain"
+  } else {
+    keyword_of(@statement.full_label())
+  }
+
   Gain { label, value: @quantity.value, notation: @quantity.notation }
 }
 
@@ -73,7 +79,7 @@ fn read_part(it: Statement) -> GainLine {
 
 fn label_of(it: Statement) -> Label {
   if it.field == :sensor_gain { return :instgain }
-  if it.label.contains("sensor") { return :sensor }
+  if it.is_in_volts or it.label.contains("sensor") { return :sensor }
   if it.label.contains("generator") { :generator } else { :other }
 }
 

@@ -8,9 +8,10 @@ import ../rules/transfer { Motion }
 import ./calibrations
 import ./channels { find, is_calibrated, is_sac, split_channels }
 import ./gains
+import ./labels { Field }
 import ./numbers { max_count, unreadable }
 import ./stages { note_left_out }
-import ./statements { Field, Row, Statement }
+import ./statements { Row, Statement }
 import ./units
 
 pub fn read(text: Str) -> Contents {

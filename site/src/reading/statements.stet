@@ -1,40 +1,28 @@
 // Splits a SAC file or a datasheet into labeled values.
 import ./frequencies { Mention, Stripped }
+import ./labels { Field }
 import ./numbers { unreadable }
 import ./units
 import ./words { has_word }
 
-pub type Field =
-  | zeros
-  | poles
-  | constant
-  | factor
-  | frequency
-  | natural_frequency  // It may be given as a period.
-  | damping
-  | sensitivity
-  | sensor_gain
-  | gain
-  | input
-  | output
-  | name
-  | unknown
-
 pub data Row { line: Int, text: Text }
 
-// `rows` are the lines of bare numbers that follow. `is_counted` is for SAC's "POLES 4", where the
-// value is how many there are. `is_addition` is for "Pole 2: -80", which may be one of several.
-// `is_header` is for a field in a SAC file's comments. `mentions` are the frequencies that have
-// been taken out of the label and the value of A0 or a gain.
 pub data Statement {
   line: Int,
   field: Field,
   label: Text,
   value: Text,
+  // It's like SAC's "POLES 4", where the value is how many there are.
   is_counted: Bool = false,
+  // It's like "Pole 2: -80", which may be one of several.
   is_addition: Bool = false,
+  // It's a field in a SAC file's comments.
   is_header: Bool = false,
+  // Its label begins with "sensitivity", and the line speaks of volts.
+  is_in_volts: Bool = false,
+  // The lines of bare numbers that follow.
   rows: List<Row> = [],
+  // The frequencies that have been taken out of the label and the value of A0 or a gain.
   mentions: List<Mention> = [],
 }
 
@@ -98,13 +86,13 @@ const header_keywords: List<Text> = [
 ]
 
 // A SAC file's comments hold its header, in which a field that isn't known is blank or "None". Any
-// other comment is someone's note, even if it speaks of a gain.
+// other comment is someone's note, even if it speaks of a gain, or of a sensitivity in volts.
 fn parse_header(comment: Str, line: Int) -> Statement? {
   if not comment.has(':') { return none }
   header = parse_statement(comment.trim(), line)
   is_blank =
     header.value.is_empty() or header.value.starts_with("None") or header.value.starts_with("(")
-  if is_blank or not header_keywords.has(header.keyword()) { return none }
+  if is_blank or header.is_in_volts or not header_keywords.has(header.keyword()) { return none }
   Statement { ..header, is_header: true }
 }
 
@@ -112,99 +100,70 @@ fn parse_statement(content: Str, line: Int) -> Statement {
   claim result.line == line and result.rows.is_empty()
 
   if content.replace("=", ":").cut(':') is (label, some(value)) {
-    var name = label.trim().lower_ascii()
-    if list_added_to(name) is some(field) {
-      return Statement { line, field, label: name, value: value.trim(), is_addition: true }
-    }
+    parse_labeled(label.trim().lower_ascii(), value.trim(), line)
+  } else {
+    parse_unlabeled(content, line)
+  }
+}
 
-    Stripped { text: bare, mentions } = frequencies.strip_label(name)
-    if field_for(bare).has_frequency() { name = bare }
+fn parse_labeled(written: Str, value: Str, line: Int) -> Statement {
+  claim result.line == line and result.rows.is_empty()
 
-    // On a datasheet, a plain "sensitivity" in volts is the sensor's own, and not the total.
-    is_in_volts =
-      ["v/", "vs/", "v·s", "v*s", "volt"].any(unit => content.lower_ascii().contains(unit))
-    if name.starts_with("sensitivity") and is_in_volts { name = "sensor {name}" }
-    var field = field_for(name)
+  if labels.list_added_to(written) is some(field) {
+    return Statement { line, field, label: written, value, is_addition: true }
+  }
 
+  label = read_label(written)
+  is_in_volts = label.text.starts_with("sensitivity") and [written, value].any(speaks_of_volts)
+  named = labels.field_for(label.text, is_in_volts: is_in_volts)
+  field = if is_lookalike(named, label, value) { :unknown } else { named }
+  Stripped { text, mentions } = read_value(field, label, value)
+  Statement { line, field, label: label.text, value: text, is_in_volts, mentions }
+}
+
+// SAC's own lines have no colon, as in "POLES 4".
+fn parse_unlabeled(content: Str, line: Int) -> Statement {
+  claim result.line == line and result.rows.is_empty()
+
+  label = (content.words().list().first() else "").lower_ascii()
+  is_known = label is "zeros" | "poles" | "constant" | "a0"
+  field = if is_known { labels.field_for(label) } else { :unknown }
+  Stripped { text, mentions } =
+    read_value(field, Stripped { text: label }, content[label.size..].trim())
+  Statement { line, field, label, value: text, is_counted: field is :zeros | :poles, mentions }
+}
+
+// Only A0 and the gains are quoted at a frequency. In any other label, such as "poles (0.1 Hz)",
+// one is left where it is.
+fn read_label(written: Str) -> Stripped {
+  label = frequencies.strip_label(written)
+  if label.mentions.is_empty() or labels.field_for(label.text).has_frequency() { return label }
+  Stripped { ..label, text: written }
+}
+
+fn read_value(field: Field, label: Stripped, value: Str) -> Stripped {
+  if field.has_frequency() {
+    frequencies.strip_value(label, value)
+  } else {
+    Stripped { text: value }
+  }
+}
+
+fn speaks_of_volts(text: Str) -> Bool {
+  lower = text.lower_ascii()
+  ["v/", "vs/", "v·s", "v*s", "volt"].any(unit => lower.contains(unit))
+}
+
+// Whether a line has this field's label, but plainly doesn't give that field.
+fn is_lookalike(field: Field, label: Stripped, value: Str) -> Bool {
+  match field {
     // "Damping: see the manual" is only a remark.
-    has_digit = value.bytes.any(byte => byte.is_digit())
-    if field is :natural_frequency | :damping and not has_digit { field = :unknown }
-    if field == :frequency and not mentions.is_empty() { field = :unknown }
-    if field == :gain and is_never_a_stage(name, value) { field = :unknown }
-    return Statement { line, field, label: name, value: value.trim() }.with_frequencies(mentions)
+    :natural_frequency | :damping => not value.bytes.any(byte => byte.is_digit())
+    // "Normalization factor (freq. 5 Hz)" could be A0, or its frequency.
+    :frequency => not label.mentions.is_empty()
+    :gain => is_never_a_stage(label.text, value)
+    else => false
   }
-
-  words = content.words().list()
-  label = (words.first() else "").lower_ascii()
-  field = if label is "zeros" | "poles" | "constant" | "a0" { field_for(label) } else { :unknown }
-  Statement {
-    line,
-    field,
-    label,
-    value: content[label.size..].trim(),
-    is_counted: field is :zeros | :poles,
-  }.with_frequencies([])
-}
-
-fn Field.has_frequency(self) -> Bool { self is :factor | :sensitivity | :sensor_gain | :gain }
-
-fn Statement.with_frequencies(take self, in_label: [Mention]) -> Statement {
-  claim result.line == @line and result.rows == @rows
-
-  if not @field.has_frequency() { return self }
-  rest = frequencies.strip_value(Stripped { text: @label, mentions: in_label }, @value)
-  Statement { ..self, value: rest.text, mentions: rest.mentions }
-}
-
-// Knows labels such as "pole", "zero 2 (hz)" and "p3". A bare "z" is more often a component.
-fn list_added_to(label: Str) -> Field? {
-  keyword = label.cut('(').0.trim()
-  for (word, letter, field) in [("pole", "p", Field.poles), ("zero", "z", Field.zeros)] {
-    number = keyword.strip_prefix(word) else keyword.strip_prefix(letter) else continue
-    if keyword == word or number.trim().parse_digits(10) is not none { return field }
-  }
-
-  none
-}
-
-fn field_for(label: Str) -> Field {
-  // A label that speaks of poles is never taken for something else, such as A0 or a gain.
-  claim if label.cut('(').0.trim().contains("pole") { result is :poles | :unknown }
-
-  keyword = label.cut('(').0.trim()
-  if keyword.contains("pole") {
-    return if keyword.starts_with("poles") { :poles } else { :unknown }
-  }
-
-  match keyword {
-    "constant" => :constant
-    "a0" | "k" => :factor
-    "frequency" => :frequency
-    "natural frequency" | "natural period" => :natural_frequency
-    "damping" => :damping
-    "instgain" => :sensor_gain
-    "sensitivity" => :sensitivity
-    "input" | "input unit" | "input units" => :input
-    "output" | "output unit" | "output units" => :output
-    "name" | "network" | "station" | "location" | "channel" | "start" => :name
-    else => field_for_phrase(label)
-  }
-}
-
-fn field_for_phrase(label: Str) -> Field {
-  if label.starts_with("zeros") or label.starts_with("zeroes") { return :zeros }
-  if label.contains("freq") {
-    return if label.contains("normali") { :frequency } else { :unknown }
-  }
-
-  if label.contains("normali") {
-    return if label.contains("period") { :unknown } else { :factor }
-  }
-
-  is_gain = has_word(label, "gain")
-    or ["sensitivity", "generator", "bit weight"].any(word => label.contains(word))
-  if not is_gain { return :unknown }
-  if label.starts_with("total") or label.starts_with("overall") { :sensitivity } else { :gain }
 }
 
 // Such as a cross-axis sensitivity in dB, or a sensitivity against another sensor's.
@@ -213,8 +172,12 @@ fn is_never_a_stage(label: Str, value: Str) -> Bool {
     or (label.contains("gain") and not has_word(label, "gain"))
 }
 
-// The label without what's in its parentheses.
-pub fn Statement.keyword(self) -> Str { @label.cut('(').0.trim() }
+pub fn Statement.keyword(self) -> Str { labels.keyword_of(@label) }
+
+// What the page calls this line. A sensitivity in volts is the sensor's, and is named as such.
+pub fn Statement.full_label(self) -> Text {
+  if @is_in_volts { "sensor {@label}" } else { @label }
+}
 
 pub fn Statement.frequency(self) -> F64? { frequencies.read(@mentions, @line) }
 
