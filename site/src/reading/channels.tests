@@ -103,5 +103,5 @@ test "a barometer has every flag that it would have if it were plotted" {
 
 test "a line of a barometer's that could hold a pole holds back the all-clear" {
   whole = contents_of("{barometer_sac}\nKutub: 500\n{broadband_sac}")
-  expect judgment.judge(whole.channels[0], whole, none) == :partly_read(9)
+  expect judgment.judge(whole.channels[0], whole, none) == :faulty(:partly_read(9))
 }

@@ -1,10 +1,11 @@
 // What a file comes to in all, which the page says in its headline.
-import ./checks { Check, Measurement, Total, run_checks, worst_mismatch, wrong_signs }
+import ./checks { Check, Measurement, run_checks, worst_mismatch, wrong_signs }
 import ./comparison { Baseline, PhaseFault, degrees_apart }
 import ./contents { Contents }
 import ./description { Description }
 import ./distortion { amplitude_ratio }
 import ./doubts { Doubt, find_doubts, frequency_doubt, is_right_at_one_hertz, period_doubt }
+import ./faults { Fault, find_fault }
 import ./flags { lacks_conjugate }
 import ./reference { Reference }
 
@@ -15,12 +16,9 @@ pub type Judgment =
   | misscaled(F64)
   | unlike_recordings(F64)
   | unlike_reference(F64)
-  | wrong_sign(Total)
-  | mixed_labels
+  | faulty(Fault)
   | flagged_elsewhere
   | out_of_phase(PhaseFault)
-  | partly_read(line: Int)
-  | gainless_stage(number: Int)
   | too_little
   | unknown_motion
   | doubted(Doubt)
@@ -78,7 +76,7 @@ pub fn judge(
   claim if phase is some(fault) {
     identical(result, :out_of_phase(fault))
       or result.mismatch() is not none
-      or result is :flagged | :wrong_sign(_) | :mixed_labels | :flagged_elsewhere
+      or result is :flagged | :faulty(:wrong_sign(_) | :mixed_labels) | :flagged_elsewhere
   }
 
   claim (result is :unlike_reference(_))
@@ -142,18 +140,19 @@ pub fn judge(
   }
 
   prove every check in made { check.agrees() }
-  if wrong_signs(file).first() is some(total) { return :wrong_sign(total) }
-  if file.has_mixed_labels { return :mixed_labels }
+  fault = find_fault(file)
+  if fault is some(it) and faults.is_certain(it) { return :faulty(it) }
   if whole.has_flags() { return :flagged_elsewhere }
-  if baseline?.phase_fault(file) is some(fault) { return :out_of_phase(fault) }
-  unread_lines = file.unread_lines + whole.unplotted.flat_map(stage => stage.unread_lines)
-  if unread_lines.first() is some(line) {
+  if baseline?.phase_fault(file) is some(it) { return :out_of_phase(it) }
+  if fault is some(it) { return :faulty(it) }
+
+  // A channel that's set aside can't be chosen, so its unread line is named here.
+  if whole.unplotted.flat_map(stage => stage.unread_lines).first() is some(line) {
     prove not passes
-    return :partly_read(line)
+    return :faulty(:partly_read(line))
   }
 
   prove every stage in whole.unplotted { stage.unread_lines.is_empty() }
-  if file.gainless_stages.first() is some(number) { return :gainless_stage(number) }
   if not results.any(check => check.subject is :total(_)) { return :too_little }
 
   // Programs go by CONSTANT alone, so a right A0 doesn't vouch for the scaling.
@@ -213,13 +212,12 @@ proof fn a_file_that_passes_is_alike(
   }
 }
 
-// Whether the channel has a fault other than a flag, has a period in doubt, or wasn't all read.
+// Whether the channel fails a check, has a fault, or has a period in doubt. Its flags don't count.
 pub fn needs_a_look(channel: Description) -> Bool {
-  not channel.unread_lines.is_empty()
-    or not channel.gainless_stages.is_empty()
-    or channel.has_mixed_labels
-    or run_checks(channel, none).any(check => not check.agrees())
-    or not wrong_signs(channel).is_empty()
+  // A file can have thousands of channels, and this often saves running their checks.
+  if faults.found_in_reading(channel) is not none { return true }
+  run_checks(channel, none).any(check => not check.agrees())
+    or find_fault(channel) is not none
     or period_doubt(channel) is not none
 }
 

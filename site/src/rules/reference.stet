@@ -1,9 +1,10 @@
 // What the reference box comes to: a response to compare the file with, or why there's none.
 import ../reading/numbers { Unreadable }
 import ../reading/reader { Reading }
-import ./checks { Total, run_checks, worst_mismatch, wrong_signs }
+import ./checks { run_checks, worst_mismatch, wrong_signs }
 import ./comparison { Band, Baseline }
 import ./description { Description }
+import ./faults { Fault, find_fault }
 
 // `has_flags` is for any in the rest of its text, since a flagged channel isn't usable.
 pub type Reference = blank | unusable(Obstacle) | usable(baseline: Baseline, has_flags: Bool)
@@ -13,10 +14,7 @@ pub type Obstacle =
   | no_response
   | flagged
   | misscaled(F64)
-  | wrong_sign(Total)
-  | mixed_labels
-  | partly_read(line: Int)
-  | gainless_stage(number: Int)
+  | faulty(Fault)
   | bad_band
 
 pub fn Reference.baseline(self) -> Baseline? {
@@ -49,7 +47,7 @@ pub fn assess(text: Str, reading: Reading, channel: Int, low: F64?, high: F64?) 
     :unreadable(problem) => :unusable(:refused(problem))
     :readable(whole) => {
       response = whole.channels.get(channel) else return :unusable(:no_response)
-      if find_fault(response) is some(fault) { return :unusable(fault) }
+      if find_obstacle(response) is some(obstacle) { return :unusable(obstacle) }
       (some(from), some(to)) = (low, high) else return :unusable(:bad_band)
       if not 0.0 < from < to { return :unusable(:bad_band) }
       :usable(Baseline { response, band: Band { low: from, high: to } }, whole.has_flags())
@@ -67,12 +65,9 @@ spec fn is_fit_to_trust(response: Description) -> Bool {
     and every check in run_checks(response, none) { check.agrees() }
 }
 
-fn find_fault(response: Description) -> Obstacle? {
+fn find_obstacle(response: Description) -> Obstacle? {
   if not response.flags().is_empty() { return Obstacle.flagged }
   failing = run_checks(response, none).filter(check => not check.agrees())
   if not failing.is_empty() { return Obstacle.misscaled(worst_mismatch(failing)) }
-  if wrong_signs(response).first() is some(total) { return Obstacle.wrong_sign(total) }
-  if response.has_mixed_labels { return Obstacle.mixed_labels }
-  if response.gainless_stages.first() is some(number) { return Obstacle.gainless_stage(number) }
-  Obstacle.partly_read(try response.unread_lines.first())
+  Obstacle.faulty(try find_fault(response))
 }

@@ -17,11 +17,11 @@ test "each thing that's wrong with a reference is named" {
   expect reference_from(station_sheet.replace("2304000", "230400")) is :unusable(:misscaled(by))
     and by.is_near(10.0, 0.01)
   expect reference_from("{station_sheet}\nTotal sensitivity: -6e8")
-    == :unusable(:wrong_sign(:sensitivity))
+    == :unusable(:faulty(:wrong_sign(:sensitivity)))
   expect reference_from(
     "{station_sheet.replace("V/(m/s)", "V/m")}\nTotal sensitivity: 6e8 counts/(m/s)"
-  ) == :unusable(:mixed_labels)
-  expect reference_from("{station_sheet}\nKutub: 600") == :unusable(:partly_read(6))
+  ) == :unusable(:faulty(:mixed_labels))
+  expect reference_from("{station_sheet}\nKutub: 600") == :unusable(:faulty(:partly_read(6)))
 }
 
 test "a band is two rising numbers above zero" {

@@ -46,7 +46,7 @@ pub view Verdict(file: Description) {
       </p>
     }
     <UnplottedFlags/>
-    if @judged is :partly_read(_) {
+    if @judged is :faulty(:partly_read(_)) {
       <p class="lead">"If it does, write it as “Pole: -1.5 + 2j”. If not, put a # before it."</p>
     }
     for i, doubt in doubts.find_doubts(file) key i {

@@ -2,6 +2,7 @@
 import ../figures { mismatch, number }
 import ../rules/comparison { Baseline, PhaseFault }
 import ../rules/description { Description }
+import ../rules/faults { Fault }
 import ../rules/reference { Obstacle }
 import ./slips
 
@@ -41,11 +42,17 @@ pub fn why_not_compared(obstacle: Obstacle) -> Text {
     :no_response => "{unused} no poles or zeros were found in it."
     :flagged => "{unused} some of its poles or zeros are flagged."
     :misscaled(worst) => "{unused} it's off by {mismatch(worst)} itself."
-    :wrong_sign(total) => "{unused} the sign of {total.phrase} in it doesn't match the rest."
-    :mixed_labels => "{unused} its gains are labeled for different kinds of motion."
-    :partly_read(line) => "{unused} its line {line} wasn't understood, and could hold a pole."
-    :gainless_stage(number) => "{unused} its stage {number} has no gain."
+    :faulty(fault) => "{unused} {fault_reason(fault)}"
     :bad_band => "The band can't be used, so there's no comparison with the reference. It has to be two rising numbers above zero."
+  }
+}
+
+fn fault_reason(fault: Fault) -> Text {
+  match fault {
+    :wrong_sign(total) => "the sign of {total.phrase} in it doesn't match the rest."
+    :mixed_labels => "its gains are labeled for different kinds of motion."
+    :partly_read(line) => "its line {line} wasn't understood, and could hold a pole."
+    :gainless_stage(number) => "its stage {number} has no gain."
   }
 }
 
