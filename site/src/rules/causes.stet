@@ -218,12 +218,9 @@ fn undo(take file: Description, cause: Cause) -> Description {
 
   factor_holder = checks.factor_holder(file)
   match cause {
-    :unit_mislabeled(unit) => {
-      scale_roots(edit file, file.unit.radians / unit.radians, is_later: true)
-      file.unit = unit
-    }
-    :roots_too_small => scale_roots(edit file, math.tau)
-    :roots_too_large => scale_roots(edit file, 1.0 / math.tau)
+    :unit_mislabeled(unit) => relabel_roots(edit file, unit)
+    :roots_too_small => scale_sensor_roots(edit file, math.tau)
+    :roots_too_large => scale_sensor_roots(edit file, 1.0 / math.tau)
     :factor_converted_to(unit) => {
       power = if unit == :hertz { file.excess_poles() } else { -file.excess_poles() }
       scale_total(edit file, factor_holder, math.tau.powi(power))
@@ -305,23 +302,34 @@ fn remove_zero(edit file: Description) {
   if file.zeros.find_last_where(could_be_extra) is some(i) { _ = file.zeros.remove(i) }
 }
 
-fn scale_roots(edit file: Description, by: F64, is_later: Bool = false) {
+// The sensor's numbers stay as they're written, and only their label changes. But a later stage has
+// a label of its own, and was converted to the sensor's unit as it was read. So its numbers are
+// converted again, which keeps its bends at the same frequencies.
+fn relabel_roots(edit file: Description, unit: RootUnit) {
+  scale_roots(edit file, file.unit.radians / unit.radians, root => root.is_later)
+  file.unit = unit
+}
+
+fn scale_sensor_roots(edit file: Description, by: F64) {
   claim if old file.calibration is some(typed) {
     file.calibration is some(kept)
       and identical(kept.hertz, typed.hertz)
       and identical(kept.damping, typed.damping)
   }
 
+  scale_roots(edit file, by, root => not root.is_later)
+  if edit file.calibration is some(typed) {
+    for edit pole in typed.listed { pole.at = pole.at.scaled(by) }
+  }
+}
+
+fn scale_roots(edit file: Description, by: F64, is_chosen: fn(Root) -> Bool) {
   for edit zero in file.zeros {
-    if zero.is_later == is_later { zero.at = zero.at.scaled(by) }
+    if is_chosen(zero) { zero.at = zero.at.scaled(by) }
   }
 
   for edit pole in file.poles {
-    if pole.is_later == is_later { pole.at = pole.at.scaled(by) }
-  }
-
-  if not is_later and edit file.calibration is some(typed) {
-    for edit pole in typed.listed { pole.at = pole.at.scaled(by) }
+    if is_chosen(pole) { pole.at = pole.at.scaled(by) }
   }
 }
 
