@@ -24,15 +24,28 @@ fn try_out(
   slips: List<Cause>,
   baseline: Baseline? = none,
 ) -> Explanation {
-  claim is_honest(result, file, measurement, baseline, before)
-  claim hides_nothing(result, measurement, baseline, before)
-  claim counts_reference(result, baseline)
+  claim is_truthful(result, file, measurement, baseline, before)
 
   corrected = causes.correct(file, slips)
   after = run_checks(corrected, measurement, baseline: baseline)
   results = checks.with_lost_checks(after, before, corrected.tilt() - file.tilt())
   leftover = worst_mismatch(results)
   Explanation { causes: slips, corrected, checks: results, leftover }
+}
+
+// All that's promised of an explanation, whether it's suggested or rejected.
+spec fn is_truthful(
+  explanation: Explanation,
+  file: Description,
+  measurement: Measurement?,
+  baseline: Baseline?,
+  before: [Check],
+) -> Bool {
+  opaque
+
+  is_honest(explanation, file, measurement, baseline, before)
+    and hides_nothing(explanation, measurement, baseline, before)
+    and counts_reference(explanation, baseline)
 }
 
 // Its checks are those of the very file that its causes would give. It has others only if that
@@ -44,8 +57,6 @@ spec fn is_honest(
   baseline: Baseline?,
   before: [Check],
 ) -> Bool {
-  opaque
-
   after = run_checks(explanation.corrected, measurement, baseline: baseline)
   identical(explanation.corrected, causes.correct(file, explanation.causes))
     and explanation.checks.size == after.size + before.count(was => not was.is_among(after))
@@ -59,17 +70,14 @@ spec fn hides_nothing(
   baseline: Baseline?,
   before: [Check],
 ) -> Bool {
-  opaque
-
   after = run_checks(explanation.corrected, measurement, baseline: baseline)
   every was in before {
     was.is_among(after) or was.mismatch() <= explanation.leftover
   }
 }
 
+// No explanation is made to look closer to the reference than its corrected file is.
 spec fn counts_reference(explanation: Explanation, baseline: Baseline?) -> Bool {
-  opaque
-
   if baseline is some(trusted) {
     trusted.compare(explanation.corrected).mismatch <= explanation.leftover
   }
@@ -97,19 +105,11 @@ pub fn diagnose(
   baseline: Baseline? = none,
 ) -> Diagnosis {
   spec original = run_checks(file, measurement, baseline: baseline)
-  claim every it in result.suggested { is_honest(it, file, measurement, baseline, original) }
-  claim every it in result.rejected { is_honest(it, file, measurement, baseline, original) }
-  claim every it in result.suggested { hides_nothing(it, measurement, baseline, original) }
-  claim every it in result.rejected { hides_nothing(it, measurement, baseline, original) }
-
-  // No explanation is made to look closer to the reference than its corrected file is.
-  claim every it in result.suggested { counts_reference(it, baseline) }
-  claim every it in result.rejected { counts_reference(it, baseline) }
+  claim every it in result.suggested { is_truthful(it, file, measurement, baseline, original) }
+  claim every it in result.rejected { is_truthful(it, file, measurement, baseline, original) }
 
   // Nobody is told to change a file that passes its checks.
-  claim if run_checks(file, measurement, baseline: baseline).all(check => check.agrees()) {
-    result.suggested.is_empty()
-  }
+  claim if original.all(check => check.agrees()) { result.suggested.is_empty() }
 
   before = run_checks(file, measurement, baseline: baseline)
   if before.all(check => check.agrees()) { return Diagnosis {} }
@@ -118,30 +118,36 @@ pub fn diagnose(
   singles = best_first(
     possible.map(cause => try_out(file, measurement, before, [cause], baseline: baseline))
   )
-  prove every it in singles { is_honest(it, file, measurement, baseline, before) }
-  prove every it in singles { hides_nothing(it, measurement, baseline, before) }
-  prove every it in singles { counts_reference(it, baseline) }
-  var suggested = singles.filter(single => single.fits())
-
-  // A wrong label is two changes in one, so it doesn't rule out the pairs of other slips.
-  simple = possible.filter(cause => not cause.is_wrong_label())
-  if suggested.all(it => it.has_wrong_label()) and simple.size <= most_causes_to_pair {
-    doubles = pairs(if suggested.is_empty() { possible } else { simple })
-      .map(slips => try_out(file, measurement, before, slips, baseline: baseline))
-    prove every it in doubles { is_honest(it, file, measurement, baseline, before) }
-    prove every it in doubles { hides_nothing(it, measurement, baseline, before) }
-    prove every it in doubles { counts_reference(it, baseline) }
-    suggested = best_first(suggested + doubles.filter(double => double.fits()))
-    prove every it in suggested { it.is_in(singles) or it.is_in(doubles) }
-  }
-
-  prove every it in suggested { is_honest(it, file, measurement, baseline, before) }
-  prove every it in suggested { hides_nothing(it, measurement, baseline, before) }
-  prove every it in suggested { counts_reference(it, baseline) }
-
-  if suggested.is_empty() { suggested = partial_suggestions(singles, before) }
+  prove every it in singles { is_truthful(it, file, measurement, baseline, before) }
+  doubles = pairs(causes_to_pair(possible, singles))
+    .map(slips => try_out(file, measurement, before, slips, baseline: baseline))
+  suggested = choose_suggestions(singles, doubles, before)
   rejected = singles.filter(single => suggested.all(other => other.causes != single.causes))
   Diagnosis { suggested, rejected }
+}
+
+// Pairs are tried only if no one slip fits. A wrong label is two changes in one, so it doesn't rule
+// out the pairs of other slips.
+fn causes_to_pair(possible: [Cause], singles: [Explanation]) -> List<Cause> {
+  fitting = singles.filter(single => single.fits())
+  simple = possible.filter(cause => not cause.is_wrong_label())
+  if fitting.any(it => not it.has_wrong_label()) or simple.size > most_causes_to_pair { return [] }
+  if fitting.is_empty() { possible } else { simple }
+}
+
+// All that fit are suggested, or else a few single slips that help.
+fn choose_suggestions(
+  singles: [Explanation],
+  doubles: [Explanation],
+  before: [Check],
+) -> List<Explanation> {
+  claim every it in result { it.is_in(singles) or it.is_in(doubles) }
+
+  fitting = singles.filter(it => it.fits()) + doubles.filter(it => it.fits())
+  if fitting.is_empty() { return partial_suggestions(singles, before) }
+
+  // The singles are in order already.
+  if doubles.is_empty() { fitting } else { best_first(fitting) }
 }
 
 // A wrong label takes none of the other slips' places.
