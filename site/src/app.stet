@@ -53,7 +53,7 @@ table Topic | title: Str {
 var topic = Topic.diagnosis
 
 view Results(file: Description) {
-  if session.channels.size > 1 { <ChannelPicker/> }
+  <ChannelPicker entry={session.file_entry}/>
   <Verdict file={file}/>
   <Chart file={file}/>
   <tabs.Tabs

@@ -1,6 +1,5 @@
 // Replacing the whole text, by an example or a file, in a way that can be taken back.
 import widgets/toasts
-import ./examples
 import ./saving { TextBox }
 import ./session
 
@@ -15,7 +14,7 @@ pub action replace_text(box: TextBox, contents: Text) {
   loop {
     previous = session.text_in(box)
     session.load(box, next)
-    if previous.is_blank() or (box == :file and examples.is_example(previous)) { return }
+    if previous.is_blank() or not saving.is_worth_keeping(box, previous) { return }
     message = "Your {if box == :file { "text" } else { "reference" }} was replaced."
     if not await toasts.show_with_button(message, "Undo") { return }
     next = previous

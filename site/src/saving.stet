@@ -1,6 +1,7 @@
 // Keeps the person's own text in the browser. Each tab has a copy, so that two can hold two files
 // side by side, and a new tab starts from the latest.
 import page
+import ./examples { Example }
 
 // The two boxes that take a text.
 pub table TextBox | storage_key: Str {
@@ -8,17 +9,25 @@ pub table TextBox | storage_key: Str {
   reference       | "reference"
 }
 
-pub fn restore(box: TextBox) -> Text? {
+// With nothing saved, the file's box opens on an example, and the reference's is blank.
+pub fn first_text(box: TextBox) -> Text {
+  if restore(box) is some(text) { return text }
+  if box == :file { return Example.hertz.contents() }
+
+  // That blank is kept, or a reload would bring in a reference that another tab was given.
+  _ = save_in(:session, box, "")
+  ""
+}
+
+fn restore(box: TextBox) -> Text? {
   text = Storage.get(:session, box.storage_key) else try Storage.get(:local, box.storage_key)
   _ = Storage.set(:session, box.storage_key, text)
   text
 }
 
-// A blank is kept too, or a reload would bring in a reference that another tab was given.
-pub fn restore_reference() -> Text {
-  if restore(:reference) is some(text) { return text }
-  _ = save_in(:session, :reference, "")
-  ""
+// An example that's only being looked at mustn't take the place of the person's own text.
+pub fn is_worth_keeping(box: TextBox, text: Str) -> Bool {
+  not (box == :file and examples.is_example(text))
 }
 
 // Returns whether the text will outlast this tab.

@@ -1,40 +1,31 @@
+import ../entry { entry_in }
 import ../rules/description { Description }
 import ../rules/judgment
 import ../session
 
-pub view ChannelPicker() {
-  live flagged_count = session.channels.count(channel => not channel.flags().is_empty())
+// It's drawn only if there's a choice to make.
+pub view ChannelPicker(entry: entry_in) {
+  live is_file = entry.box == :file
+  live flagged_count = entry.channels.count(channel => not channel.flags().is_empty())
 
-  <label class="channel-picker">
-    "This file has {session.channels.size} channels or epochs"
+  if entry.channels.size <= 1 { return }
+  <label class={if @is_file { "channel-picker" } else { "reference-picker" }}>
+    "{if @is_file { "This file" } else { "The reference" }} has {entry.channels.size} channels or epochs"
     <select
-      aria-label="Channel"
-      value={session.channel_index}
-      on.change={session.choose_channel(value)}
+      aria-label={if @is_file { "Channel" } else { "Reference's channel" }}
+      value={entry.index}
+      on.change={session.choose_channel(entry.box, value)}
     >
-      for i, channel in session.channels key i {
+      for i, channel in entry.channels key i {
         <option value={i}>"{i + 1}. {title(channel)}"</option>
       }
     </select>
   </label>
-  if @flagged_count > 0 {
+
+  // The verdict lists the flags of all the reference's channels, but of only one of the file's.
+  if @is_file and @flagged_count > 0 {
     <p class="danger">"Poles or zeros are flagged in {@flagged_count} of them."</p>
   }
-}
-
-pub view ReferenceChannelPicker() {
-  <label class="reference-picker">
-    "The reference has {session.reference_whole.channels.size} channels or epochs"
-    <select
-      aria-label="Reference's channel"
-      value={session.reference_index}
-      on.change={session.choose_reference_channel(value)}
-    >
-      for i, channel in session.reference_whole.channels key i {
-        <option value={i}>"{i + 1}. {title(channel)}"</option>
-      }
-    </select>
-  </label>
 }
 
 fn title(channel: Description) -> Text {

@@ -2,38 +2,32 @@
 import icons { Icon }
 import uploads
 import extra/code_view { CodeField, Mark }
+import ../entry { entry_in }
 import ../examples { Example }
 import ../loading
+import ../rules/bends { Bend }
 import ../saving { TextBox }
 import ../session
-import ./channel_picker { ReferenceChannelPicker }
+import ./channel_picker { ChannelPicker }
 
 pub view Source() {
   <section class="source stack" aria-labelledby="source-title">
     <header>
       <h2 id="source-title">"Response file"</h2>
-      <uploads.FileButton class="small" multiple={false} on.files={open_first(:file, value)}>
-        <Icon name={icons.folder_open}/>"Open"
-      </uploads.FileButton>
-      <button class="small" disabled={session.text.is_empty()} on.click={clear(:file)}>
-        <Icon name={icons.eraser}/>"Clear"
-      </button>
+      <Buttons entry={session.file_entry}/>
     </header>
-    <uploads.DropZone on.files={open_first(:file, value)}>
-      <Editor
-        box={:file}
-        id="response-text"
-        label="Response file's text"
-        placeholder="Paste a SAC PZ, RESP or StationXML file"
-      />
-    </uploads.DropZone>
-    if session.is_unsaved { <UnsavedWarning/> }
+    <Editor
+      entry={session.file_entry}
+      label="Response file's text"
+      placeholder="Paste a SAC PZ, RESP or StationXML file"
+      picked={session.bend}
+    />
     <div class="examples" role="group" aria-label="Examples">
       <span class="muted">"Or try a case:"</span>
       for example in Example.all {
         <button
           class="small"
-          aria-pressed={session.text == example.contents()}
+          aria-pressed={session.file_entry.text == example.contents()}
           on.click={loading.replace_text(:file, example.contents())}
         >
           {example.title}
@@ -47,33 +41,18 @@ pub view ReferenceSource() {
   <section class="reference stack" aria-labelledby="reference-title">
     <header>
       <h2 id="reference-title">"Reference " <small class="muted">"optional"</small></h2>
-      <uploads.FileButton
-        class="small"
-        aria-label="Open a reference"
-        multiple={false}
-        on.files={open_first(:reference, value)}
-      >
-        <Icon name={icons.folder_open}/>"Open"
-      </uploads.FileButton>
-      <button
-        class="small"
-        aria-label="Clear the reference"
-        disabled={session.reference_text.is_empty()}
-        on.click={clear(:reference)}
-      >
-        <Icon name={icons.eraser}/>"Clear"
-      </button>
-    </header>
-    <uploads.DropZone on.files={open_first(:reference, value)}>
-      <Editor
-        box={:reference}
-        id="reference-text"
-        label="Reference's text"
-        placeholder="Paste a response that you trust"
+      <Buttons
+        entry={session.reference_entry}
+        open_label="Open a reference"
+        clear_label="Clear the reference"
       />
-    </uploads.DropZone>
-    if session.is_reference_unsaved { <UnsavedWarning/> }
-    if session.reference_whole.channels.size > 1 { <ReferenceChannelPicker/> }
+    </header>
+    <Editor
+      entry={session.reference_entry}
+      label="Reference's text"
+      placeholder="Paste a response that you trust"
+    />
+    <ChannelPicker entry={session.reference_entry}/>
     <BandForm/>
   </section>
 }
@@ -91,10 +70,24 @@ view BandForm() {
   </div>
 }
 
-view UnsavedWarning() {
-  <p class="warning" role="status">
-    "This browser can't keep this text, so copy it before you leave."
-  </p>
+// The labels are for a screen reader, to tell one box's buttons from the other's.
+view Buttons(entry: entry_in, open_label: Str? = none, clear_label: Str? = none) {
+  <uploads.FileButton
+    class="small"
+    aria-label={open_label}
+    multiple={false}
+    on.files={open_first(entry.box, value)}
+  >
+    <Icon name={icons.folder_open}/>"Open"
+  </uploads.FileButton>
+  <button
+    class="small"
+    aria-label={clear_label}
+    disabled={entry.text.is_empty()}
+    on.click={clear(entry.box)}
+  >
+    <Icon name={icons.eraser}/>"Clear"
+  </button>
 }
 
 fn open_first(box: TextBox, files: [File]) {
@@ -103,12 +96,24 @@ fn open_first(box: TextBox, files: [File]) {
 
 fn clear(box: TextBox) {
   loading.replace_text(box, "")
-  Window.focus(if box == :file { "response-text" } else { "reference-text" })
+  Window.focus(field_id(box))
 }
 
-view Editor(box: TextBox, id: HtmlName, label: Str, placeholder: Str) {
-  var draft = session.text_in(box)
-  live text = session.text_in(box)
+table field_id(box: TextBox) -> HtmlName {
+  :file      => "response-text"
+  :reference => "reference-text"
+}
+
+// It marks the line that was refused, or else the lines of the `picked` bend, or else any flags'.
+view Editor(entry: entry_in, label: Str, placeholder: Str, picked: Bend? = none) {
+  var draft = entry.text
+  live text = entry.text
+
+  live marked_lines: List<Int> = if entry.reading is :unreadable(problem) {
+    [problem.line]
+  } else {
+    (picked?.roots else entry.flagged_roots).filter_map(root => root.line)
+  }
 
   task follow_session {
     restart on @text
@@ -116,28 +121,21 @@ view Editor(box: TextBox, id: HtmlName, label: Str, placeholder: Str) {
     @draft = @text
   }
 
-  <CodeField
-    id={id}
-    aria-label={label}
-    placeholder={placeholder}
-    value={edit @draft}
-    marks={whole_lines(
-      @draft,
-      if box == :file { lines_to_mark() } else { reference_lines_to_mark() },
-    )}
-    on.input={session.set_text(box, @draft)}
-  />
-}
-
-fn lines_to_mark() -> List<Int> {
-  if session.reading is :unreadable(problem) { return [problem.line] }
-  (session.bend?.roots else session.flagged_roots).filter_map(root => root.line)
-}
-
-fn reference_lines_to_mark() -> List<Int> {
-  if session.reference_reading is :unreadable(problem) { return [problem.line] }
-  channel = session.reference_channel else return []
-  channel.flags().filter_map(flag => channel.flagged_root(flag).line)
+  <uploads.DropZone on.files={open_first(entry.box, value)}>
+    <CodeField
+      id={field_id(entry.box)}
+      aria-label={label}
+      placeholder={placeholder}
+      value={edit @draft}
+      marks={whole_lines(@draft, @marked_lines)}
+      on.input={session.set_text(entry.box, @draft)}
+    />
+  </uploads.DropZone>
+  if entry.is_unsaved {
+    <p class="warning" role="status">
+      "This browser can't keep this text, so copy it before you leave."
+    </p>
+  }
 }
 
 fn whole_lines(text: Str, numbers: [Int]) -> List<Mark> {

@@ -12,8 +12,12 @@ import ../wording/headlines
 import ../wording/slips
 
 pub view Verdict(file: Description) {
-  live judged =
-    judgment.judge(file, session.whole, observation.measurement(file), reference: session.reference)
+  live judged = judgment.judge(
+    file,
+    session.file_entry.whole,
+    observation.measurement(file),
+    reference: session.reference,
+  )
 
   live is_about_reference = headlines.is_about_comparison(@judged)
   live is_unexplained =
@@ -29,7 +33,7 @@ pub view Verdict(file: Description) {
         <Comparison file={file} baseline={baseline} judged={@judged}/>
       }
     }
-    if not session.flagged.is_empty() {
+    if not session.file_entry.flags.is_empty() {
       <Flags file={file}/>
     } else if session.diagnosis.suggested.first() is some(best) {
       summary = slips.summarize(best)
@@ -63,7 +67,7 @@ pub view Verdict(file: Description) {
       <p class="portrait muted">"As written, it's {slips.portrait(file)}."</p>
     }
     for i, note in file.notes + sign_notes(file) key i { <p class="note">{note}</p> }
-    if session.reference_channel is some(trusted) {
+    if session.reference_entry.channel is some(trusted) {
       for i, note in reference_notes(trusted) key i {
         <p class="note">"In the reference: {note}"</p>
       }
@@ -94,13 +98,13 @@ view Comparison(file: Description, baseline: Baseline, judged: Judgment) {
 // These are shown even while there's no file.
 pub view ReferenceFaults(is_leading: Bool) {
   var is_showing_all = false
-  live found = findings.reference_flags(session.reference_whole)
+  live found = findings.reference_flags(session.reference_entry.whole)
   live count = if @is_showing_all { @found.size } else { min(@found.size, most_listed_flags) }
 
   if session.reference is :unusable(obstacle) {
     <p class="obstacle" class.lead={is_leading} class.note={not is_leading}>
       {comparisons.why_not_compared(obstacle)}
-      for i, note in session.reference_whole.notes key i { " {note}" }
+      for i, note in session.reference_entry.whole.notes key i { " {note}" }
     </p>
   }
   if @found.is_empty() { return }
@@ -124,7 +128,7 @@ fn reference_notes(trusted: Description) -> List<Text> {
 
 view Flags(file: Description) {
   <ul class="flags">
-    for i, flag in session.flagged key i {
+    for i, flag in session.file_entry.flags key i {
       <li>
         <span class="badge danger">{findings.flag_title(flag)}</span>
         " {findings.flag_detail(file, flag)}"
@@ -137,7 +141,7 @@ view Flags(file: Description) {
 const most_listed_flags = 12
 
 view UnplottedFlags() {
-  live found = session.whole.unplotted.flat_map(stage => stage.flags().map(flag => {
+  live found = session.file_entry.whole.unplotted.flat_map(stage => stage.flags().map(flag => {
     (findings.flag_title(flag), findings.unplotted_detail(stage, flag))
   }))
 

@@ -6,12 +6,12 @@ const geophone: Str = embed "../examples/geophone.txt"
 
 // Stands in for the results while there's no response to show.
 pub view Welcome() {
-  if session.reading is :unreadable(problem) {
+  if session.file_entry.reading is :unreadable(problem) {
     <p class="alert danger" role="alert">"Line {problem.line}: {problem.message}"</p>
-  } else if not session.text.is_blank() {
+  } else if not session.file_entry.text.is_blank() {
     <p class="alert warning" role="alert">
       "No poles or zeros were found in this text."
-      for i, note in session.whole.notes key i { " {note}" }
+      for i, note in session.file_entry.whole.notes key i { " {note}" }
     </p>
   }
   <section class="card stack">
