@@ -3,5 +3,4 @@
 .verdict.tone-good { --tone: var(--good) }
 h2 { color: var(--tone); font-size: 1.875rem; line-height: 1.15 }
 .lead { font-size: 1rem }
-.flags { display: grid; gap: 0.375rem; margin: 0.25rem 0; padding: 0; list-style: none }
 .note { padding-inline-start: 0.625rem; border-inline-start: 2px solid var(--muted-foreground); font-size: 0.875rem }

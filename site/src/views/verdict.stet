@@ -10,6 +10,7 @@ import ../wording/comparisons
 import ../wording/findings
 import ../wording/headlines
 import ../wording/slips
+import ./flag_list { FlagList }
 
 pub view Verdict(file: Description) {
   live judged = judgment.judge(
@@ -19,6 +20,8 @@ pub view Verdict(file: Description) {
     reference: session.reference,
   )
 
+  live unplotted_flags =
+    session.file_entry.whole.unplotted.flat_map(stage => findings.unplotted_flags(stage))
   live is_about_reference = headlines.is_about_comparison(@judged)
   live is_unexplained =
     session.is_unlike_reference and not session.diagnosis.suggested.any(it => it.fits())
@@ -34,7 +37,7 @@ pub view Verdict(file: Description) {
       }
     }
     if not session.file_entry.flags.is_empty() {
-      <Flags file={file}/>
+      <FlagList flags={findings.channel_flags(file)} overflow={:listed}/>
     } else if session.diagnosis.suggested.first() is some(best) {
       summary = slips.summarize(best)
       <p class="lead">
@@ -49,7 +52,7 @@ pub view Verdict(file: Description) {
         "The chart and the download show the file as pasted. To try an explanation, switch on its “Try it”, under Diagnosis."
       </p>
     }
-    <UnplottedFlags/>
+    <FlagList flags={@unplotted_flags} overflow={:counted}/>
     if @judged is :faulty(:partly_read(_)) {
       <p class="lead">"If it does, write it as “Pole: -1.5 + 2j”. If not, put a # before it."</p>
     }
@@ -97,63 +100,20 @@ view Comparison(file: Description, baseline: Baseline, judged: Judgment) {
 
 // These are shown even while there's no file.
 pub view ReferenceFaults(is_leading: Bool) {
-  var is_showing_all = false
-  live found = findings.reference_flags(session.reference_entry.whole)
-  live count = if @is_showing_all { @found.size } else { min(@found.size, most_listed_flags) }
+  live whole = session.reference_entry.whole
+  live flags = findings.reference_flags(@whole)
 
   if session.reference is :unusable(obstacle) {
     <p class="obstacle" class.lead={is_leading} class.note={not is_leading}>
       {comparisons.why_not_compared(obstacle)}
-      for i, note in session.reference_entry.whole.notes key i { " {note}" }
+      for i, note in @whole.notes key i { " {note}" }
     </p>
   }
-  if @found.is_empty() { return }
-  <ul class="flags">
-    for i, (title, detail) in @found[..@count] key i {
-      <li><span class="badge danger">{title}</span>" {detail}"</li>
-    }
-    if @count < @found.size {
-      <li>
-        <button class="small" on.click={@is_showing_all = true}>
-          "Show {@found.size - @count} more in the reference"
-        </button>
-      </li>
-    }
-  </ul>
+  <FlagList flags={@flags} overflow={:behind_button("in the reference")}/>
 }
 
 fn reference_notes(trusted: Description) -> List<Text> {
   doubts.find_doubts(trusted).map(doubt => findings.doubt_detail(trusted, doubt)) + trusted.notes
-}
-
-view Flags(file: Description) {
-  <ul class="flags">
-    for i, flag in session.file_entry.flags key i {
-      <li>
-        <span class="badge danger">{findings.flag_title(flag)}</span>
-        " {findings.flag_detail(file, flag)}"
-      </li>
-    }
-  </ul>
-}
-
-// A network's file can repeat one bad filter for every channel.
-const most_listed_flags = 12
-
-view UnplottedFlags() {
-  live found = session.file_entry.whole.unplotted.flat_map(stage => stage.flags().map(flag => {
-    (findings.flag_title(flag), findings.unplotted_detail(stage, flag))
-  }))
-
-  if @found.is_empty() { return }
-  <ul class="flags">
-    for i, (title, detail) in @found[..min(@found.size, most_listed_flags)] key i {
-      <li><span class="badge danger">{title}</span>" {detail}"</li>
-    }
-    if @found.size > most_listed_flags {
-      <li>"And {@found.size - most_listed_flags} more."</li>
-    }
-  </ul>
 }
 
 fn sign_notes(file: Description) -> List<Text> {

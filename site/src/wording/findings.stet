@@ -7,43 +7,37 @@ import ../rules/doubts { Doubt, FrequencyDoubt }
 import ../rules/flags { Flag }
 import ../rules/sensor
 
-pub table flag_title(flag: Flag) -> Str {
+pub data FlagNote { title: Text, detail: Text }
+
+// `source` says which text the lines are in, unless that's the file.
+pub fn channel_flags(file: Description, source: Str = "") -> List<FlagNote> {
+  file.flags().map(flag => {
+    FlagNote { title: flag_title(flag), detail: root_detail(file.flagged_root(flag), flag, source) }
+  })
+}
+
+pub fn unplotted_flags(stage: UnplottedStage, source: Str = "") -> List<FlagNote> {
+  stage.flags().map(flag => {
+    roots = if flag is :unpaired_zero(_) { stage.zeros } else { stage.poles }
+    detail = root_detail(roots[flag.position()], flag, source, is_digital: stage.is_digital)
+    FlagNote { title: flag_title(flag), detail: "{detail} Its stage isn't plotted." }
+  })
+}
+
+// The reference's are given for every channel, and not just the chosen one.
+pub fn reference_flags(whole: Contents) -> List<FlagNote> {
+  source = " of the reference"
+  whole.channels.flat_map(channel => channel_flags(channel, source: source))
+    + whole.unplotted.flat_map(stage => unplotted_flags(stage, source: source))
+}
+
+table flag_title(flag: Flag) -> Str {
   :unstable_pole(_) => "Unstable pole"
   :unpaired_pole(_) => "Pole with no conjugate"
   :undamped_pole(_) => "Undamped pole"
   :unpaired_zero(_) => "Zero with no conjugate"
 }
 
-pub fn flag_detail(file: Description, flag: Flag, source: Str = "") -> Text {
-  root_detail(file.flagged_root(flag), flag, source)
-}
-
-pub fn unplotted_detail(stage: UnplottedStage, flag: Flag, source: Str = "") -> Text {
-  roots = if flag is :unpaired_zero(_) { stage.zeros } else { stage.poles }
-  detail = root_detail(roots[flag.position()], flag, source, is_digital: stage.is_digital)
-  "{detail} Its stage isn't plotted."
-}
-
-// Gives the title and the detail of each flag in any channel or stage.
-pub fn reference_flags(whole: Contents) -> List<(Text, Text)> {
-  source = " of the reference"
-  var found = List<(Text, Text)>()
-  for channel in whole.channels {
-    for flag in channel.flags() {
-      found.push((flag_title(flag), flag_detail(channel, flag, source: source)))
-    }
-  }
-
-  for stage in whole.unplotted {
-    for flag in stage.flags() {
-      found.push((flag_title(flag), unplotted_detail(stage, flag, source: source)))
-    }
-  }
-
-  found
-}
-
-// `source` says which text the line is in, unless that's the file.
 fn root_detail(root: Root, flag: Flag, source: Str, is_digital: Bool = false) -> Text {
   place = if root.line is some(line) { "Line {line}{source}: " } else { "" }
   reason: Text = match flag {
