@@ -1,332 +1,336 @@
 # Seismometer Response Reader
 
-A web page for when a station's amplitudes look wrong. Paste its response, and the page plots the
-sensitivity curve, shows which bend each pole and zero causes, recomputes the normalization factor
-(A0), and tests whether a mismatch looks like hertz taken for radians, a missing zero, the wrong
-kind of motion or a gain applied twice. It has no server, and keeps the text in your browser.
+This web page is for when a seismic station's amplitudes look wrong, as they may after its sensor is
+replaced. You paste the station's *response*, which says how much it puts out for ground motion at
+each frequency. The page plots that curve, checks the numbers against each other, and looks for a
+slip that would explain a mismatch, such as hertz taken for radians, a missing zero or a gain
+applied twice.
 
-It's written in Stet, whose pages are experimental. It has been tried only in Chromium.
+- **Poles and zeros** are complex numbers that give the curve its shape. A pole bends it down at one
+  frequency, and a zero bends it up. A zero at the origin tilts the whole curve, which is what tells
+  displacement, velocity and acceleration apart.
+- **A0,** the normalization factor, scales that shape so that it's 1 at one frequency.
+- **Gains** give the curve its height. Each stage has one, from the sensor to the digitizer, and
+  their product is the total **sensitivity**. A SAC file's **CONSTANT** is A0 times the sensitivity.
 
-    stet run --watch    # serves the page, and needs Node 22.15 or later
-    stet test
-    stet prove
+## Starting it
+
+The page is written in Stet, and has no server. It has been tried only in Chromium.
+
+    stet run --watch    # serves it at http://127.0.0.1:8080, and needs Node 22.15 or later
     stet release        # writes the site to site/dist
 
-## Using it
+## Finding and mending a slip
 
-1. Paste, drop or open a SAC poles-and-zeros file, a SEED RESP file or StationXML. Or type out a
-   calibration sheet as `label: value` lines, with its poles or its natural frequency and damping.
-   **Clear** shows how, and there are six cases to try.
-2. Read the verdict. Press a numbered pin to see the curve without that bend.
-3. Under **Diagnosis**, switch on an explanation's **Try it**. The chart draws the corrected curve,
-   and **Your recordings** shows what the slip does to amplitudes and magnitudes. If you've compared
-   the station with a trusted one, enter the ratio there, and it becomes one more check, until an
-   edit changes the response.
-4. To compare the file with a response that you trust, such as the calibration sheet, put that in the
-   **Reference** box, and set the band. It becomes one more check, and one more curve on the chart.
-5. Under **Convert**, download the response as a SAC file. It's corrected only if an explanation is on.
+Press **Clear**, and paste this calibration sheet into **Response file**.
 
-## The rules that it keeps
+    Zeros (Hz): 0
+    Poles (Hz): -0.02356 ± 0.02356j, -80, -160, -180
+    A0: 2304000 at 1 Hz
+    Sensor gain: 1500 V/(m/s)
+    Digitizer gain: 400000 counts/V
+    Total sensitivity: 2.4e14 counts/(m/s)
 
-**The proofs are about the numbers as they were read. Reading them is only tested:** telling formats
-apart, knowing labels, tags, comments, numbers and units, which lines are gains, and where each channel
-begins and ends. So a misread file can get the all-clear, and REVIEWS.md has cases where it does. Check
-the verdict's "As written" figures against your sheet. What the page draws is only tested too.
+1. The verdict is "This response is tilted, and off by ×400000." Its best guess is "A zero at the
+   origin is missing. The digitizer gain is applied twice, through the sensitivity.", which would
+   leave a mismatch of 0.011%.
+2. Under **Diagnosis**, switch on **Try it** for that first explanation. The chart draws the
+   corrected curve, and **Your recordings** shows what the slip does to amplitudes and magnitudes.
+3. Under **Convert**, press **Download**. The SAC file ends with `CONSTANT 3.429046e+17`.
 
-**Unstable poles, and complex poles with no conjugate, are always flagged.**
-- Proved: a pole that was read is flagged as unstable exactly when its real part is positive (in a
-  digital filter, when it's outside the unit circle), and as unpaired exactly when it's complex and
-  has fewer conjugates than copies. That goes for stages that aren't plotted too.
-- Proved: unless the text is refused, each pole reaches those checks, changed at most between hertz
-  and radians. That's each one in a list of poles in a SAC file or a sheet, on a `B053F15-18` line
-  of RESP, or in a `<Pole>`. None is taken for digital unless the file says so of some stage.
-- Proved: the one exception is a sheet's pole that gives way to a natural frequency and damping. One
-  that's unstable, or has no conjugate among those listed, never does, and still gets its flag.
-- Only tested: that it's the right stage that's digital, that no pole is invented, and that a good
-  file isn't refused.
+You can also paste, drop or open a SAC poles-and-zeros file, a SEED RESP file or StationXML. Press a
+numbered pin to see the curve without that bend. If you have a response that you trust, put it in
+the **Reference** box. If you've compared the station with another, enter the ratio under **Your
+recordings**. Each becomes one more check.
 
-**Setting a channel aside, such as a barometer, hides none of its flags, and changes no other
-channel's numbers.**
-- Proved: an analog stage that isn't plotted gets the same flags as if it were. Its poles, and in a
-  SAC file its unread lines, are kept as any channel's are.
-- Only tested: which channels are set aside, that their zeros are kept, and that their neighbors are
-  read as they would be alone.
+A sound file gets the *all-clear*, "This response agrees with itself." It can still be wrong (see
+[Limits](#limits)), so check the verdict's "As written" figures against your sheet.
 
-**A natural frequency and a damping give two poles with just those figures, whichever unit the listed
-poles are in. A text without those lines is read as it was before they were accepted.**
-- Proved: such a channel gets two new poles, both real or else exact conjugates. A listed pole gives
-  way to them exactly when it's complex, has its conjugate, isn't unstable, and is from half to twice
-  the frequency in size.
-- Proved: as it's read, only a velocity sheet that lists no poles is given two zeros or a normalization
-  frequency, and neither replaces what the sheet says. With those zeros, its kind of motion is checked
-  only if its curve was found to need just those.
-- Proved: no explanation changes the frequency or the damping, and its corrected file's poles are
-  still worked out from them in that way.
-- Proved: no pole gives way or is added by these lines unless the text has both numbers. In a plotted
-  channel that doesn't use such a line, it counts as unread.
-- Only tested: that the two poles have the typed figures, in both units; refusals; the notes; keeping
-  track of added zeros, in reading and in explanations; leaving SAC files alone; and that nothing else
-  about other texts has changed.
+## What is proved, and what is only tested
+
+**The proofs are about the numbers as they were read.** They cover calls that return, and those on
+downloads assume that Stet's page runtime behaves as its model says. These rules are proved. Where a
+limit is 5%, or half or twice a frequency, about 10⁻¹² is added for rounding.
+
+**Bad poles are always flagged.**
+- A pole is flagged as unstable exactly when its real part is positive, or in a digital filter, when
+  it's outside the unit circle. It's flagged as unpaired exactly when it's complex and has fewer
+  exact conjugates than copies. An analog stage that isn't plotted gets the flags that it would if
+  it were.
+- Unless the text is refused, each pole in a list of poles, on a `B053F15-18` line or in a `<Pole>`
+  reaches those checks, changed at most between hertz and radians. None is taken for digital unless
+  the file says so of some stage.
+- The one exception is a listed pole that gives way to the two poles of a sheet's natural frequency
+  and damping, which are both real or else conjugates. It does so exactly when it's complex, has its
+  conjugate, isn't unstable, and is from half to twice that frequency in size.
 
 **A flagged, failing or doubted file never gets the all-clear.**
-- Proved: with no reference, the all-clear, "This response agrees with itself", is given exactly when
-  all of these are true.
-  - Nothing in the whole text is flagged, and no channel fails a check.
-  - No channel was found to have a wrong sign, labels for two kinds of motion, a doubtful period, a
-    stage that has lost its gain, or an unread line that could hold a pole.
-  - The channel that's showing has had its kind of motion checked, and at least one of A0, the total
+- A0 is checked if it was read, and so are the sensitivity and CONSTANT if their parts were. A check
+  passes exactly when its mismatch is within 2%, or 20% for recordings, or 5% for a reference. A
+  mismatch is never less than the ratio of the two numbers' sizes.
+- With a blank reference box, the all-clear is given exactly when all of these are true.
+  - Nothing in the text is flagged, and no channel fails a check or was found to have a
+    [fault or a doubtful period](#checks-faults-and-doubts).
+  - The channel that's showing has had its kind of motion checked, and at least one of A0, the
     sensitivity and CONSTANT. If it has a CONSTANT, that was checked.
-  - Its A0 or CONSTANT wasn't found to be right only at a guessed frequency.
-- **So the all-clear doesn't always vouch for the curve's height.** A right A0 is enough, even if the
-  gains were never checked or there are none. "What was checked" shows which. And a file with no A0,
-  CONSTANT or frequency can be cleared with its height set at a guessed frequency.
-- Proved: if a channel that names no frequency is cleared, its A0, or else any CONSTANT that it has,
-  passes its check at 1 Hz.
-- Proved: if the channel that's showing fails a check, the headline is about its flags, or else goes
-  by its worst failure.
-- Proved: with no reference, a doubt takes the headline exactly when nothing else holds back the
-  all-clear, apart from another channel that needs a look. A doubtful period comes first.
-- Proved: A0 is checked if it was read, and so are the sensitivity and CONSTANT if their parts were.
-  A check passes exactly when its mismatch is within 2% (20% for recordings, 5% for a reference),
-  and a mismatch is never less than the ratio of the two numbers' sizes.
-- Only tested: the number that each check expects; finding wrong signs, mixed labels, a sheet's
-  missing stage, a lost gain, doubtful periods, and lines that could hold a pole; the figures in a
-  doubt; the wording of the other headlines; and that the page judges the channel that it shows.
+  - That channel wasn't found to be right only at a guessed frequency. So if it names none, its A0,
+    or else its CONSTANT, passes at 1 Hz.
+- If the channel that's showing has flags, the headline is about them. Otherwise, if it fails
+  checks, the headline gives the worst. A doubt takes the headline only from the all-clear or from
+  another channel that needs a look, and a doubtful period comes first.
 
-**With anything in the reference box, a file gets the all-clear only if it was compared in height, and
-is within 5% and 10° at every frequency tested. With that box blank, no answer changes.**
-- Proved: the headline is "This response agrees with itself and with the reference" exactly when all
-  that the other all-clear needs is true, the reference is usable and has no flag anywhere, heights
-  were compared, and both amplitudes and phases pass. Only a blank box allows the other all-clear.
-- Proved: a file that's cleared beside a reference has a gain, as the reference does, for the same
-  output. With neither rescaled, their ratio is within 5% either way up, and their phases within 10°,
-  at each of 61 frequencies that include the band's ends. The 5% has 10⁻¹² added for rounding.
-- Proved: a reference is used exactly when it was read, the band is two rising numbers above zero,
-  and its chosen channel has no flag or failing check, and wasn't found to have a wrong sign, mixed
-  labels, a lost gain or an unread line that could hold a pole.
-- Proved: a difference in phase takes the headline, unless that's already in the bad tone. Comparing
-  only shapes, making no comparison, or a flag in the reference changes the headline only if it would
-  have been the all-clear.
-- Only tested: working out the ratio and the angle at one frequency; the frequencies' spacing; knowing
-  two spellings of one output; making shapes equal at 1 Hz; where the worst mismatch is said to be,
-  and that it isn't overstated; which reason is given for not comparing; the lines to add; keeping the
-  reference's text; and that a blank box changes no other answer.
+**Beside a reference, a file is cleared only if it's like it.**
+- A reference is used exactly when it was read, the band is two rising numbers above zero, and its
+  chosen channel has no flag or failing check, and wasn't found to have a fault.
+- With anything in that box, the only all-clear is "This response agrees with itself and with the
+  reference." Besides all that the other needs, the reference is used and has no flag anywhere, and
+  the two have gains for the same output. With neither rescaled, they're within 5% and 10° at each
+  of 61 frequencies, which include the band's ends.
+- A difference in phase takes the headline, unless that's already bad. Comparing only shapes, making
+  no comparison, or a flag in the reference takes it only from the all-clear.
 
-**A frequency that's written beside A0, the sensor's gain or the total is never dropped without a
-word.** It's used, or the line is refused or named in a note. One in a comment isn't read.
-- Only tested: all of this.
+**An explanation always has the mismatch that it would leave.**
+- That's the worst of its corrected file's checks, including the reference's. A check that the
+  correction makes impossible still counts, at least as much as before. A file that passes gets no
+  suggestion.
+- No explanation changes a typed natural frequency or damping, or parts the poles from them.
 
 **Converting velocity to displacement adds exactly one zero at the origin.**
-- Proved: below its comments, a velocity response's SAC file for displacement is its file for
-  velocity, with one more in the count of zeros and one more row at the origin. No name or remark
-  can break out of the comments. Every download is exactly what that writer gives.
-- Proved: no change of motion moves a pole or zero that's off the origin, and going from hertz to
-  radians moves no zero onto it or off it.
-- Only tested: the factor of 2π, the digits that are printed, the header's values, and that the
-  button passes on the chosen response, motion and remarks.
+- Below their comments, the two SAC files differ by just that zero, and no name or remark can break
+  out of the comments. No change of motion moves a pole or zero that's off the origin, and going
+  from hertz to radians moves no zero onto it or off it.
+- Every download is what that writer gives. Its remarks give the mismatch that's left or
+  uncorrected, and how it compares with the reference, or why it wasn't compared. They warn of flags
+  on the plotted poles and zeros, unread lines, having no gain, and any lost gain, wrong sign or
+  doubt that was found.
 
-**A download has the pasted response, converted as you chose, unless you switched an explanation on.**
-- None starts switched on, even if it's the only one that fits. Editing the text or the reference,
-  choosing another channel of either, or changing the band, switches it off. The verdict still names
-  the best guess, which may fit by chance. The reference changes only a download's comments.
-- Only tested: all of this, after each way that a response can come to be showing.
+**Everything else is only tested,** apart from a few details that are marked below. That includes:
+- Reading the text: its format, labels, numbers, units, gains and frequencies, and where each
+  channel begins and ends.
+- The arithmetic: the number that each check expects, the poles that a natural frequency gives, the
+  ratio and angle between two curves, each correction, and the digits of a download.
+- Finding faults and doubts, and finding the right slip and putting it first.
+- All that the page draws and says, including that it judges the channel that it shows, gives each
+  explanation's mismatch left, and downloads the response that you chose.
 
-**A suggested explanation always shows how much mismatch it would leave, and typing in its totals and
-making its other changes leaves that mismatch, apart from rounding.** The mended file can show less if
-the mend makes a check impossible, since the promise still counts that one.
-- Proved: an explanation's mismatch left is the worst of its corrected file's checks. If the correction
-  makes a check impossible, that one still counts, at least as much as it did before. A file that
-  passes its checks gets no suggestion.
-- Proved: no explanation's mismatch left is less than its corrected file's mismatch with the
-  reference, whether it's suggested or among the other slips.
-- Proved: a download's remarks give the mismatch left, or the mismatch of an uncorrected file that
-  fails. They say how the downloaded response compares with the reference, or why it wasn't compared.
-- Proved: they also warn of flags on the plotted poles and zeros, unread lines, having no gain, and
-  any lost gain, wrong sign or doubt that was found. **They don't warn** of labels for two kinds of
-  motion, or of a flag in the channel's digital stages.
-- Only tested: rounding and showing the figure and any guess that it rests on, the wording of the
-  remarks, that the corrections do the right arithmetic, that the right slip is found and put first,
-  that following its words leaves that mismatch, and that a corrected file passes its checks when it's
-  pasted back.
+The tests use generated poles, answers worked out by hand, common sensors' nominal responses and
+damaged copies of the examples. No file from a real data center has been tried.
 
-The proofs are about calls that return, and those on downloads assume that Stet's page runtime
-behaves as its model says. All else is only tested, on generated poles, answers worked out by hand,
-seven common sensors' nominal responses, and damaged copies of the examples. The samples were written
-from knowledge of the formats and sensors. No file from a real data center has been tried.
+## Limits
 
-## What it decides, and what it can't know
+**These can give a false all-clear.**
+- **A `Sensitivity:` line can be mistaken for the total,** and so can `Sensitivity at 1 Hz:`. That
+  happens to a sensor's `1500 V per m/s`, and to a digitizer's `400000 counts/V`. Label them
+  `Sensor gain:` and `Digitizer gain:` instead, and the total `Total sensitivity:`.
+- A line with a gain's label is multiplied in even if it isn't a stage, as
+  `System sensitivity: 6e8`, `Cross-axis sensitivity: 0.01`, `Gain error: 0.1 dB` and an amplifier
+  that's typed twice are. Put a `#` before it, or label it as the total if it is. A
+  `Generator constant` with no unit is multiplied by any `INSTGAIN`, and doesn't replace it.
+- A gain needs its unit. `Bit weight: 2.5e-6` is multiplied rather than divided, and
+  `Preamp gain: 32` is taken to give counts. A `#` always begins a comment, so
+  `Preamp #1 gain: 32 x` gets only a note.
+- When one response is pasted below another, its first lines can go to the one above: its name, its
+  gains, or its A0.
+- Counts can be called volts. That happens with `Output: velocity`, in a later RESP channel with no
+  stage 0, and in StationXML whose digitizer names no units.
+- The all-clear doesn't always vouch for the height. A right A0 is enough, even with no gain or a
+  gain of 0, and a sensitivity that comes without its stages is taken on trust. So a failing file's
+  download can be cleared when it's pasted back. With no A0, CONSTANT or frequency, the height rests
+  on a guess.
+- Hertz and radians can be swapped unnoticed if A0 is in the poles' own unit. That's so of
+  accelerometers, and of most broadband periods, since a 120 s sensor misread as 19 s still has a
+  usual one.
+- A filter that's given by its coefficients is neither checked nor plotted, with no note. RESP's
+  gains in blockette 48 are skipped. A later stage that's missing, or names no output and has no
+  gain, shows only if there's a total.
+- A file can agree with itself and be the old sensor's. A reference shows that, unless it has the
+  same mistake. A narrow peak between two of the 61 frequencies, or a difference outside the band,
+  is missed.
 
-- **A file can agree with itself and still be wrong,** as when it's the old sensor's. A sensitivity
-  that comes without its stages' gains is taken on trust. A reference can show such a fault.
-- A0's sign should keep the passband upright, and each other total's should be that of its parts.
-  A polarity that's reversed in a gain and in its totals alike gets only a note.
-- Numbers agree if they're within 2%, or 20% for a comparison of recordings. Conjugates have to
-  match exactly. Poles on the imaginary axis, and zeros with no conjugate, are flagged too.
-- The curve's height comes from CONSTANT, or else from A0 and the stated sensitivity, or else from
-  A0 and the stages' gains. Some programs choose differently.
-- A SAC file is for displacement unless it says otherwise. It names no normalization frequency, so
-  the page takes 1 Hz or a usual one within 3 dB of the passband, at which A0 is right, if there is
-  one, and says that it has guessed. Only the header's own fields are read from its `*` comments.
-- **An A0 that's right only at that guess is doubted,** whether it's stated or implied by CONSTANT,
-  in any file that names no frequency. The verdict gives the guess, the mismatch at 1 Hz and the
-  line to add. This doesn't mark the channel, so another one can still get the all-clear. A download
-  calls the frequency a guess, so it isn't read back as a fact. An A0 that's right at 1 Hz is taken
-  on trust. An explanation whose corrected file rests on such a guess says so beside its mismatch
-  left.
-- **An unusual period is doubted** if it would be usual with the poles in the other unit, Hz or
-  rad/s, and the channel is marked as needing a look. A usual one is within 10% of 360, 240, 120,
-  100, 60, 40, 30, 20, 10, 5, 2, 1, 0.5, 0.222 or 0.1 s. So a 120 s sensor misread as 19 s still
-  passes. The period is that of the sensor's lowest complex pair, so one with no such pair has none.
-  A download is in rad/s, so if poles in Hz were doubted, only its comments remember that.
-- Neither doubt is a failed check, so neither brings a suggestion or changes a number. A doubt takes
-  the headline, in the unsure tone, only from the all-clear or "Another channel or epoch…", the period
-  first. Otherwise it's a note. A download's comments repeat each doubt about the response in it.
-- **The kind of sensor is judged by its shape,** and so is the kind of motion, going by an ordinary
-  seismometer's or accelerometer's curve. An unusual instrument may get no judgment, or a wrong one:
-  a sound Wood-Anderson is called tilted, and so is a 28 Hz geophone whose zeros are listed. A tilt is
-  measured at 1 Hz.
-- Different slips can give the same mismatch. All that fit are listed, with the most believable
-  sensor first. If no one slip fits, pairs are tried, unless there are too many to mean anything.
-- **The numbers can't tell a repeated stage from a gain that's missing from a total.** Both are listed.
-  Where removing the stage fits, that comes before any explanation that multiplies a total by its
-  gain. If the chain really has two such stages, it's the total that needs mending.
-- **The numbers that an explanation says to type, and those that a check quotes or sets beside them,
-  are in the unit of the file's own line,** such as counts/g, nm or dB. Units are named where the gains
-  wouldn't multiply out without them. A stage to add has no line yet, so its gain is in volts, counts
-  and meters, as downloads are. What a total is divided or multiplied by is a plain ratio. So a sensor's
-  gain that was applied twice as a number per g or per nm isn't found.
-- A change of motion keeps each line's number and length, so nm/s becomes nm/s², and g becomes m/s.
-  Where the file names no unit, one has to be added.
-- One slip is that a SAC file was made from the wrong label, for any two kinds of motion. Its mend
-  changes the sensitivity's unit and the zeros at the origin, and keeps A0, the sensitivity's number
-  and CONSTANT. The numbers can't tell it from missing or extra zeros, so those are listed beside it,
-  even as a pair. It's also tried on a sheet whose input isn't the motion that its gain is for.
-- Digital filter stages, and channels that don't record ground motion, aren't plotted, but their
-  poles are flagged, and such a channel gets every flag that a plotted one would. The first 12 such
-  flags are listed, and the rest counted. A filter that's given by its coefficients isn't checked.
-- **A SAC file's barometer is set aside** in that way, with a note. That's a channel whose header's
-  INPUT UNIT or SENSITIVITY is in Pa, hPa, mbar or V, in either case. A file with no other channel is
-  refused, as is any other unknown unit, or one of these on a typed line. The channel runs from its
-  header to its CONSTANT, and takes in any gains, single poles or unknown lines straight after that.
+**These give a wrong warning or a wrong suggestion, or leave one out.**
+- A sheet that lists poles, and gives both a natural frequency and a period, is split into two
+  channels, or else refused. Give only one of the two.
+- A damping has no upper limit. `Damping: 60` isn't 60%, and `1e308` downloads as CONSTANT Infinity.
+- If a sheet gives a damping and also lists an overdamped sensor's own two poles, they count twice.
+- An unusual instrument can be misjudged. A sound Wood-Anderson is called tilted, and so is a
+  geophone of about 20 Hz or more whose zeros are listed, as they are in a download.
+- `Volt·s/m` and `Volt sec/m` are read as volts per meter. Write `V/(m/s)`.
+- A sensor's gain that was applied twice isn't found if it's per g, cm or nm, and nor is a gain
+  that's been multiplied into another stage's. The best guess may then spoil a right total.
+- A download doesn't warn of mixed labels, or of a flag in a digital stage. Only its comments
+  remember a doubt about poles in Hz, or that it had no gain, and the page doesn't read those back.
+
+**These can lose your work or surprise you.**
+- **Clear,** pressed while an example is showing, erases your saved text with no Undo.
+- If two files are dropped together, the second is ignored without a word.
+- An explanation that was on comes back on if you empty the recordings' ratio and enter another.
+
+## The other rules
+
+### Reading a text
+
+- A sheet is `label: value` lines. It can give roots one to a line, as `Pole: -80`, `Zero 2: 0` or
+  `p3 = -80`. `0 0` is one complex number, `0, 0` is two, and `Zeros: 3` is a zero at 3. A second
+  `Poles:` line begins another channel.
+- A SAC file is for displacement unless it says otherwise. Only the header's own fields are read
+  from its `*` comments.
+- A text is refused if it has a comma between digits, since "1,500" differs in Indonesian and
+  English. So are roots in a unit such as kHz, and gains with no unit of motion when the input is in
+  one such as nm/s.
+- It's also refused where a pole would be lost, as when one is outside any `<Stage>`, its stage has
+  two types, it's in RESP's blockette 43, or there's stray text among XML's elements.
 - Analog stages are joined into one curve. The A0 that's shown and corrected is the sensor's, so a
-  slip in a later stage shows as a mismatch in that. A later stage that gives no type is taken to be
-  analog, in the sensor's unit, with a note.
-- A sheet can give roots one to a line, as `Pole: -80`, `Zero 2: 0` or `p3 = -80`. A line that isn't
-  understood holds back the all-clear if it says "pole", or has a digit and doesn't begin with
-  "serial", "model" or "date". A `#` before it clears that.
-- On a sheet, `0 0` is one complex number and `0, 0` is two. `Zeros: 3` is a zero at 3, and not a
-  count. A second `Poles:` line begins another channel.
-- A file is refused where a pole would otherwise be lost, as when it's outside any `<Stage>`, its
-  stage has two types, it's in RESP's blockette 43, or there's stray text among XML's elements.
-- A comma between digits is refused, since "1,500" differs in Indonesian and English. So are roots
-  in a unit such as kHz, and gains with no unit of motion when the input is in one such as nm/s.
-- Each tab keeps its own text through a reload, and a new tab opens on the latest. Examples and
-  comparisons of recordings aren't kept.
-- A channel can have 100 each of poles, zeros and gains, counting any two poles from a natural
+  slip in a later stage shows in that. A later stage with no type is analog, in the sensor's unit,
+  with a note.
+- Digital stages aren't plotted. A channel that doesn't record ground motion is set aside with a
+  note, and changes no other's numbers. A file with no other channel is refused.
+- In a SAC file, that's a channel whose header's INPUT UNIT or SENSITIVITY is in Pa, hPa, mbar or V,
+  in either case. It runs from its header to its CONSTANT, and takes in any gains, single poles or
+  unknown lines straight after. Any other unknown unit is refused, as is one of these on a typed
+  line.
+- A channel can have 100 each of poles, zeros and gains, counting the two poles of a natural
   frequency. A file to open can be 2 MB.
 
-## How it reads gains
+### Gains and their frequencies
 
-- **These typed lines are multiplied as stages:** any whose label has the word "gain", or has
-  "sensitivity", "generator" or "bit weight". A label that begins with "total" or "overall" gives the
-  total instead, and so does a plain `Sensitivity:` that isn't in volts.
+- A typed line is a stage if its label has the word "gain", or has "sensitivity", "generator" or
+  "bit weight". It's the total instead if the label begins with "total" or "overall", or is a plain
+  `Sensitivity:` on a line with no `V/`, `Vs/`, `V·s`, `V*s` or "volt". `INSTGAIN` is the sensor's
+  gain, with or without its `*`.
+- A sensitivity in dB is never a stage, though a total can be in dB. Nor is a line whose label has
+  "gain" only inside a longer word, such as "against". Those lines aren't understood.
 - A text is refused if two of a channel's typed stages are both per ground motion, or both between
-  volts and counts. A sensitivity in dB is never a stage, and nor is a line whose label has "gain" only
-  inside a longer word, such as "against". Those lines aren't understood. A total can still be in dB,
-  and SAC's `INSTGAIN` is the sensor's gain, with or without its `*`.
-- **Any other line with such a label is still multiplied,** and can get the all-clear. That's so of
-  `System sensitivity: 6e8` with no unit, `Cross-axis sensitivity: 0.01`, `Gain error: 0.1 dB`, an
-  amplifier that's typed twice, and a digitizer beside a `System sensitivity` that's the only gain
-  per ground motion. Put a `#` before a line that isn't a stage.
-- If their units show that a sheet's gains lack the sensor or the digitizer, they aren't multiplied
-  out, and a note says so.
-- **In RESP or StationXML, a stage has lost its gain** if it changes the unit and has none, while
-  another stage has one. The gains then aren't multiplied out, so the height comes from the total, if
-  there is one. Even so, the channel needs a look and can't be a reference. The page and the download
-  name the stage. RESP's units are read from blockettes 53 to 56, 61 and 62. A later stage that names
-  no output, or that's missing altogether, isn't noticed unless the total shows it.
-- **A frequency beside A0, the sensor's gain or the total counts the same anywhere on its line,** as in
-  `A0 (at 5 Hz): 1`, `A0 (5 Hz): 1` or `A0: 1 @ 5 Hz`. "At DC" is 0 Hz. The line is refused if it gives
-  two different ones, a range, one in another unit, or one that may be of something else, as in
-  `(4.5 Hz geophone)`. RESP has fields for these frequencies, so there such a line is always refused.
-- The sensor's gain is the one per ground motion, or else one with no unit whose label has "sensor" or
-  "generator", or else the only one with no unit. Other stages are taken to be flat. If a line that
-  could be the sensor's has a frequency that isn't used, a note says so. So does one if A0's own
-  frequency overrules a `Frequency:` line.
+  volts and counts.
+- Gains aren't multiplied out if a sheet's units show that they lack the sensor or the digitizer, or
+  if a stage has lost its gain. A note says so.
+- The curve's height comes from CONSTANT, or else from A0 and the total, or else from A0 and the
+  stages.
+- The sensor's gain is the one per ground motion, or else one with no unit whose label has "sensor"
+  or "generator", or else the only one with no unit. Other stages are taken to be flat.
+- A frequency beside A0, the sensor's gain or the total is never dropped without a word. There's a
+  note if a line that could be the sensor's has one that isn't used, or if A0's own overrules a
+  `Frequency:` line.
+- Such a frequency counts the same anywhere on its line but a comment, as in `A0 (5 Hz): 1` or
+  `A0: 1 @ 5 Hz`. "At DC" is 0 Hz. The line is refused if it gives two different ones, a range,
+  another unit, or one that may be of something else, as in `(4.5 Hz geophone)`. RESP has fields for
+  these frequencies, so there such a line is always refused.
 
-## How it reads a natural frequency and a damping
+### A natural frequency and a damping
 
-- A typed sheet, in either box, can say `Natural frequency: 1 Hz` or `Natural period: 1 s`, with
-  `Damping: 0.6` or `Damping: 60%`. A frequency f and a damping h give the poles −f(h ± √(h² − 1)) Hz,
-  which are brought to the unit of any listed poles or zeros. A note gives them.
+- A sheet can say `Natural frequency: 1 Hz` or `Natural period: 1 s`, with `Damping: 0.6` or
+  `Damping: 60%`. A frequency f and a damping h give the poles −f(h ± √(h² − 1)) Hz, in the unit of
+  any listed roots. A note gives them, and names each nearby complex pole that gave way or stayed.
+- A missing unit means Hz or s, and a unit can be in the label. Any other unit is refused, as is a
+  frequency or period below 10⁻⁶ or above 10⁶, even if the other number is lacking. A damping of
+  zero or less gives flagged poles. A line with no digit in its value isn't understood.
 - A velocity sheet that lists no poles gets two zeros at the origin, unless it lists zeros, and is
-  normalized at 100 times f, unless it names a frequency. Other sheets get neither. A sheet is for
-  its `Input:`, or else its gain's motion, or else velocity. An empty `Zeros:` or `Poles:` lists none.
-- Each listed complex pole whose size is from half to twice f gives way to the two, and the note names
-  it. The ends have 10⁻¹² added for rounding. Other poles and all zeros stay.
-- **A listed real pole never gives way.** So if a sheet lists an overdamped sensor's own two poles,
-  they're there twice, until you take them out.
-- **Nor does a pole that's unstable or has no conjugate,** since those are always flagged. It stays
-  beside the new ones, and the note says so.
-- **The typed numbers are taken on trust.** An explanation about hertz and radians changes only the
-  listed poles and zeros, and which of them give way is then decided afresh. The typed period isn't
-  doubted, since it would be the same with those in the other unit.
-- **Where the page added the zeros, it never takes the curve for an accelerometer's,** as it would a
-  28 Hz geophone's, and never calls it tilted. It says that the kind of motion couldn't be checked, and
-  the sheet can be a reference. No explanation adds to those zeros or removes one. A download lists
-  them, so a fast geophone's is called tilted if it's pasted back.
-- An explanation that changes a sheet's motion gives or takes back those zeros and that frequency, just
-  as editing the sheet would.
-- A missing unit means Hz or s. A unit can be in the label, as in `Damping (%): 60`. Any other unit,
-  or a frequency or period below 10⁻⁶ or above 10⁶, is refused, even if the other number is
-  lacking. A damping of zero or less is read, and its poles are flagged. A line with no digit in its
-  value gives no number, and isn't understood.
-- A second frequency or period, or a second damping, begins another channel. In a channel with only
-  one of the two, that line isn't used, and the page says what's lacking. If that leaves the channel
-  with no poles or zeros, and another has a list or the other number, the text is refused. If the
-  channel beside it has both numbers, and the two share no other label, the refusal says instead that
-  the frequency or the damping is given twice.
+  normalized at 100 times f, unless it names a frequency. No other sheet gets either (proved). A
+  sheet is for its `Input:`, or else its gain's motion, or else velocity. An empty `Zeros:` or
+  `Poles:` lists none.
+- Those zeros are never blamed. The kind of motion is checked only if the curve was found to need
+  just those (proved), so such a sheet is never called tilted or an accelerometer's.
+- One number without the other isn't used, and counts as unread in a plotted channel (proved). The
+  page says what's lacking.
+- A second frequency or period, or a second damping, begins another channel. If that leaves a
+  channel with no poles or zeros, and another has a list or the other number, the text is refused.
+  The refusal says that the number is given twice if the neighboring channel has both, and the two
+  share no other label.
 - These lines aren't read in RESP, in StationXML, or in a channel with SAC's `ZEROS 3` or `POLES 5`.
-  A sheet with no lists that comes just above such a channel is taken as part of it.
+  A sheet with no lists that comes just above such a channel is part of it.
 
-## How it compares a file with a reference
+### Checks, faults and doubts
 
-- **The reference is taken on trust.** It's checked only against itself, so if it has the file's
-  fault, the two agree. Its doubts are notes, and a match settles none of the file's own.
-- **Only 61 frequencies are tested,** evenly spaced on the logarithmic axis, with both ends of the
-  band. A narrow peak between two of them, or any difference outside the band, is missed.
-- The curves are compared for the same motion. The mismatch is the worst ratio of their amplitudes,
-  either way up, and passes within 5%. It's "across the band" if the ratio varies by under 1%.
-- It's one more check, so its failure brings explanations, and every mismatch left counts it. The
-  reference's stage gains are also tried as gains applied twice or left out. If no explanation fits,
-  the verdict first says that the file may be another sensor's.
-- Those gains are tried in the file's totals. If the file lists its own stages, and has fewer than
-  the reference, each that it lacks is tried as a missing stage too. A gain that's been multiplied
-  into another stage's number isn't found.
-- **Phases** are compared once the amplitudes pass. A difference of over 10° anywhere takes the
-  headline, unless that's already bad, and brings no suggestion. Over 170° throughout is called
-  reversed polarity.
-- **Only shapes are compared** if the outputs differ, as volts and counts do, or either has no gain.
-  The amplitudes are then made equal at 1 Hz, and the verdict says what line to add, whose number is
-  only an example. The phases aren't made equal, so a gain that isn't given counts as positive. On the
-  chart, such a reference meets the corrected curve while an explanation is on.
-- **There's no comparison** if the reference is refused or has no response, if its channel is flagged
-  or needs a look for anything but a doubt, or if the band isn't two rising numbers above zero.
-- Shapes only, no comparison, or a flag anywhere in the reference holds back the all-clear, in the
-  unsure tone, and takes the headline from nothing else.
-- A reference that isn't used isn't drawn. Its flags are listed in any case, even with no file, the
-  first 12 at once and the rest by a button. What was assumed in reading it is a note.
-- The reference's text stays when the file changes, and is kept through a reload as the file's is.
-  Its channel and the band aren't kept. A box with only spaces and line breaks is blank.
+- Poles on the imaginary axis, and zeros with no conjugate, are flagged too. All the flags of the
+  channel that's showing are listed. Of those in stages that aren't plotted, 12 are listed and the
+  rest counted.
+- The kind of sensor and of motion are judged by an ordinary seismometer's or accelerometer's shape.
+  A tilt is measured at 1 Hz.
+- A **fault** marks its channel as needing a look, and there are four.
+  - A sign is wrong. A0's should keep the passband upright, and each other total's should be that of
+    its parts. A polarity that's reversed in a gain and its totals alike gets only a note.
+  - The gains are labeled for different kinds of motion.
+  - A line is unread: it isn't understood, and it says "pole", or has a digit and doesn't begin with
+    "serial", "model" or "date".
+  - A stage of RESP or StationXML has lost its gain: it changes the unit and has none, while another
+    has one. The page names the stage. RESP's units are read from blockettes 53 to 56, 61 and 62.
+- A **doubt** brings no suggestion and changes no number. It's a headline in the unsure tone, or
+  else a note. There are two.
+  - A period is doubtful if it's unusual, and would be usual with the poles in the other unit, Hz or
+    rad/s. That marks its channel. A usual one is within 10% of 360, 240, 120, 100, 60, 40, 30, 20,
+    10, 5, 2, 1, 0.5, 0.222 or 0.1 s. The period is that of the sensor's lowest complex pair, and a
+    typed one isn't doubted.
+  - If a file names no frequency, the page guesses 1 Hz, or a usual one within 3 dB of the passband
+    at which A0 is right, and says so. An A0 that's right only at that guess is doubted, even if
+    it's implied by CONSTANT. The verdict gives the mismatch at 1 Hz and the line to add, and the
+    channel isn't marked. A download calls the frequency a guess, and so does an explanation that
+    rests on one.
+- A ratio from recordings counts until an edit changes the response.
+
+### Explanations
+
+- None starts switched on, so a download has the pasted response until you switch one on. Editing
+  either text, choosing another channel of either, or changing the band switches it off.
+- All that fit are listed, with the most believable sensor first. If no one slip fits, pairs are
+  tried, unless there are too many to mean anything.
+- The numbers can't tell a repeated stage from a gain that's missing from a total. Both are listed,
+  and removing the stage comes first if it fits.
+- One slip is that a SAC file was made from the wrong label. Its mend changes the sensitivity's unit
+  and the zeros at the origin, and keeps the numbers. Missing or extra zeros are listed beside it,
+  even as a pair. It's also tried on a sheet whose input isn't the motion that its gain is for.
+- Following an explanation's words leaves the mismatch that it promised, apart from rounding and any
+  check that it makes impossible.
+- The numbers that an explanation or a check gives are in the unit of the file's own line, which is
+  named if the gains wouldn't multiply out without it. A stage to add is in volts, counts and
+  meters, as downloads are, and what a total is divided or multiplied by is a plain ratio.
+- A change of motion keeps each line's number and length, so nm/s becomes nm/s², and g becomes m/s.
+  Where the file names no unit, one has to be added. It gives or takes back the zeros and the
+  frequency that the page adds, as editing the sheet would, and nothing else changes those zeros.
+- A mend of hertz and radians changes only listed roots, and which of them give way is decided
+  afresh.
+
+### The reference
+
+- The curves are compared for the same motion, at frequencies that are evenly spaced on the
+  logarithmic axis. The mismatch is the worst ratio either way up, and is "across the band" if that
+  varies by under 1%.
+- Phases are compared once the amplitudes pass, and bring no suggestion. Over 170° throughout is
+  called reversed polarity.
+- Only shapes are compared if the outputs differ, as volts and counts do, or if either has no gain.
+  The amplitudes are then made equal at 1 Hz, but not the phases, so a gain that isn't given counts
+  as positive. The verdict gives an example of the line to add. While an explanation is on, such a
+  reference meets the corrected curve on the chart.
+- The reference's gains are also tried as applied twice or left out of the file's totals. If the
+  file lists fewer stages, each that it lacks is tried as a missing one. If nothing fits, the
+  verdict first says that the file may be another sensor's.
+- The reference's doubts and assumptions are notes, and a match settles none of the file's doubts.
+  It changes only the comments of a download.
+- A reference that isn't used isn't drawn. Its flags are listed in any case, even with no file, 12
+  at once and the rest by a button. A box with only spaces and line breaks is blank.
+
+### What is kept
+
+Each tab keeps its own file and reference in the browser through a reload, and a new tab opens on
+the latest. The reference stays when the file changes. Examples, chosen channels, the band and
+comparisons of recordings aren't kept.
 
 ## The code
 
-In site/src, rules/ has the mathematics and the judgment, reading/ the formats, wording/ the
-sentences, and views/ the page, whose state is in session.stet, saving.stet and observation.stet.
-Each claim is beside the code that it's about, and `stet prove --list-claims` lists them.
+A change has to pass `stet prove --thorough`, and then `stet test --thorough --scripts`. Each claim
+is beside the code that it's about, and `stet prove --list-claims` lists them. All of it is in
+site/src.
 
-It uses Stet's look, icons, tabs, toasts, uploads, code_view and data_table. These parts were left:
-zoomable would magnify the chart's labels without redrawing its axes; panes fill a fixed space,
-where this page scrolls, and stacks on a phone; diff_view would mark every line, since the output is
-written afresh in SAC's format; and tooltips and menus would hide what there's room to show.
+| Where | What's there |
+|-|-|
+| reading/ | This turns a text into a `Description` of each channel, starting at reader.stet. |
+| rules/ | This has the mathematics, the checks, the judgment and the search for explanations. |
+| wording/, views/ | These have the sentences and the page, whose state is in session.stet and the files that it imports. |
+| x.tests, beside x.stet | These test that module's rules, with no page. |
+| on_page/ | These tests open the page, and each file is named for the part that it checks. |
+| end_to_end/ | These tests take whole texts from reading to a verdict or a download. |
+| testing/ | This has the samples and helpers that tests share. |
+
+The page uses Stet's look, icons, tabs, toasts, uploads, code_view and data_table. It leaves
+zoomable, which would magnify the chart's labels without redrawing its axes, and panes, which fill a
+fixed space where this page scrolls. It leaves diff_view, which would mark every line of a file
+that's written afresh, and tooltips and menus, which would hide what there's room to show.
 StationXML has a small scanner of its own, since this copy of Stet has no guide to its XML library.
