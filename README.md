@@ -99,7 +99,7 @@ limit is 5%, or half or twice a frequency, about 10⁻¹² is added for rounding
 - Below their comments, the two SAC files differ by just that zero, and no name or remark can break
   out of the comments. No change of motion moves a pole or zero that's off the origin, and going
   from hertz to radians moves no zero onto it or off it.
-- Every download is what that writer gives. Its remarks give the mismatch that's left or
+- Every download is written in just that way. Its remarks give the mismatch that's left or
   uncorrected, and how it compares with the reference, or why it wasn't compared. They warn of flags
   on the plotted poles and zeros, unread lines, having no gain, and any lost gain, wrong sign or
   doubt that was found.
