@@ -126,10 +126,13 @@ fn parse_unlabeled(content: Str, line: Int) -> Statement {
   claim result.line == line and result.rows.is_empty()
 
   label = (content.words().list().first() else "").lower_ascii()
-  is_known = label is "zeros" | "poles" | "constant" | "a0"
-  field = if is_known { labels.field_for(label) } else { :unknown }
-  Stripped { text, mentions } =
-    read_value(field, Stripped { text: label }, content[label.size..].trim())
+  value = content[label.size..].trim()
+  if label is not "zeros" | "poles" | "constant" | "a0" {
+    return Statement { line, field: :unknown, label, value }
+  }
+
+  field = labels.field_for(label)
+  Stripped { text, mentions } = read_value(field, Stripped { text: label }, value)
   Statement { line, field, label, value: text, is_counted: field is :zeros | :poles, mentions }
 }
 
