@@ -125,8 +125,8 @@ fn parse_labeled(written: Str, value: Str, line: Int) -> Statement {
 fn parse_unlabeled(content: Str, line: Int) -> Statement {
   claim result.line == line and result.rows.is_empty()
 
-  label = (content.words().list().first() else "").lower_ascii()
-  value = content[label.size..].trim()
+  end = content.bytes.find_where(byte => byte.is_space()) else content.size
+  (label, value) = (content[..end].lower_ascii(), content[end..].trim())
   if label is not "zeros" | "poles" | "constant" | "a0" {
     return Statement { line, field: :unknown, label, value }
   }
